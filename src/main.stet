@@ -1,0 +1,48 @@
+// columns [FILE]
+//
+// Estimates the assay results that are missing from a file, and prints the most promising pairs.
+import cli
+import io
+import system
+import ./results { BadLine, Results }
+
+// Estimates missing assay results, and suggests which untested pairs to try next.
+data Options {
+  file: cli.File?,  // CSV with the columns extract, assay and value (default: standard input)
+}
+
+Options is cli.Cli { file as "FILE" }
+
+fn read_results(file: cli.File?) -> Results {
+  bytes = io.reader_or_stdin(file?.path()).read_all()
+  Results.parse(bytes.utf8() else fail NotUtf8 {})
+}
+
+type NotUtf8 {}
+
+fn analyze(known: Results) -> Text {
+  "{results.count(known.rows).with_noun("result", "results")}\n"
+}
+
+// Prints the message on standard error, with any control characters escaped, and returns the code.
+fn report_error(exit_code: u8, message: Str) -> u8 {
+  io.report(exit_code, "columns: {system.unquoted_line(message)}")
+}
+
+fn main() -> u8 {
+  options = cli.read<Options>("columns") catch e { return cli.report(e) }
+  known = read_results(options.file) catch e {
+    return match e {
+      BadLine(bad) => report_error(1, bad.message())
+      NotUtf8(_) => report_error(1, "the input isn't UTF-8")
+      io.Error(error) => report_error(2, "{error}")
+    }
+  }
+
+  output = analyze(known)
+  io.with_stdout(add => add(output)) catch e {
+    return report_error(3, "the output is incomplete: {e.text()}")
+  }
+
+  0
+}

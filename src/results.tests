@@ -1,0 +1,60 @@
+const header = "extract,assay,value\n"
+
+fn refusal(text: Str) -> Text {
+  _ = Results.parse(text) catch e { return e.message() }
+  "accepted"
+}
+
+test "names are sorted, and each row is in order of assay" {
+  expect Results.parse("{header}sage,y,1\nmint,y,2.5\nsage,x,-3e2\n") == Results {
+    extracts: ["mint", "sage"],
+    assays: ["x", "y"],
+    rows: [
+      [Measurement { assay: 1, value: 2.5 }],
+      [Measurement { assay: 0, value: -300.0 }, Measurement { assay: 1, value: 1.0 }],
+    ],
+  }
+}
+
+test "it reads a spreadsheet's export" {
+  text = "\u{feff}Value,note, Assay ,EXTRACT\r\n 4 ,dried,x,\"sage, leaf\u{a0}\"\r\n\r\n"
+  expect Results.parse(text) == Results {
+    extracts: ["sage, leaf"],
+    assays: ["x"],
+    rows: [[Measurement { assay: 0, value: 4.0 }]],
+  }
+}
+
+test "replicates are averaged, even if their sum would overflow" {
+  expect Results.parse("{header}a,x,1\na,y,9\na,x,2\na,x,6\n").rows[0].map(each => each.value)
+    == [3.0, 9.0]
+  expect Results.parse("{header}a,x,1.7e308\na,x,1.7e308\n").rows[0][0].value == 1.7e308
+  expect Results.parse("{header}a,x,1.7e308\na,x,-1.7e308\n").rows[0][0].value == 0.0
+}
+
+test "a bad line is refused, with its number" {
+  expect refusal("") == "line 1: the header has no column called extract"
+  expect refusal("extract,assay\n") == "line 1: the header has no column called value"
+  expect refusal("{header}a,x,1\n ,x,1\n") == "line 3: an extract or an assay has no name"
+  expect refusal("{header}a,,1\n") == "line 2: an extract or an assay has no name"
+  expect refusal("{header}a,x,1\na,x\n").starts_with("line 3: ")
+  cell = each("", "NA", "nan", "inf", "1e999", "<5")
+  expect Results.parse("{header}a,x,{cell}\n") fails BadLine { line: 2, problem: :not_a_number(_) }
+}
+
+type Name = a | b | c
+
+test "it agrees with a plain search of the lines" (lines: List<(Name, Name, i8)>) {
+  text = header + lines.map(((extract, assay, value)) => "{extract},{assay},{value}\n").join("")
+  results = Results.parse(text)
+  expect count(results.rows) == Set.of(lines.map(line => (line.0, line.1))).size
+  for extract, row in results.rows {
+    for found in row {
+      same = lines.filter(
+        line => line.0.name == results.extracts[extract]
+          and line.1.name == results.assays[found.assay]
+      )
+      expect (found.value - F64(same.sum(line => Int(line.2))) / F64(same.size)).abs() < 1e-9
+    }
+  }
+}
