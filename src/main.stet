@@ -4,14 +4,17 @@
 import cli
 import io
 import system
+import ./holdout
 import ./results { BadLine, Results }
 
 // Estimates missing assay results, and suggests which untested pairs to try next.
 data Options {
   file: cli.File?,  // CSV with the columns extract, assay and value (default: standard input)
+  withhold: holdout.Percent = 10,  // keep this percentage of the results out of the fit, to test it
+  seed: u64 = 1,  // picks the withheld results and the starting factors
 }
 
-Options is cli.Cli { file as "FILE" }
+Options is cli.Cli { file as "FILE", withhold as "--withhold PERCENT" }
 
 fn read_results(file: cli.File?) -> Results {
   bytes = io.reader_or_stdin(file?.path()).read_all()
@@ -20,8 +23,9 @@ fn read_results(file: cli.File?) -> Results {
 
 type NotUtf8 {}
 
-fn analyze(known: Results) -> Text {
-  "{results.count(known.rows).with_noun("result", "results")}\n"
+fn analyze(known: Results, options: Options) -> Text {
+  parts = holdout.split(known, options.withhold, options.seed)
+  "{results.count(parts.fitted)} to fit, {results.count(parts.withheld)} withheld\n"
 }
 
 // Prints the message on standard error, with any control characters escaped, and returns the code.
@@ -39,7 +43,7 @@ fn main() -> u8 {
     }
   }
 
-  output = analyze(known)
+  output = analyze(known, options)
   io.with_stdout(add => add(output)) catch e {
     return report_error(3, "the output is incomplete: {e.text()}")
   }

@@ -13,8 +13,8 @@ fn refused(exit_code: u8, message: Str) -> CommandResult {
 
 test "it reads a file or standard input" with scenarios {
   with_tool(() => {
-    expect run_command("small.csv") == CommandResult { stdout: "3 results\n" }
-    expect run_command("", input: small) == CommandResult { stdout: "3 results\n" }
+    expect run_command("small.csv") == CommandResult { stdout: "3 to fit, 0 withheld\n" }
+    expect run_command("", input: small) == CommandResult { stdout: "3 to fit, 0 withheld\n" }
   })
 }
 
