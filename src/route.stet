@@ -1,0 +1,50 @@
+// The record of visits that a column carries, and its choice of where to go next.
+
+pub const max_threads = 256  // The runtime can't start more.
+pub type Thread = Int where 0 <= it < max_threads
+
+// `stops` has the threads that have results for the column. The first `visit_count` are those that
+// it has visited in this round, in order. `round` is the number of rounds that it has completed.
+pub type Route {
+  pub readonly stops: List<Thread>,
+  pub readonly visit_count: Size = 0,
+  pub readonly round: Size = 0,
+} where visit_count < stops.size
+
+// Makes a route through those of the threads that are relevant, or returns none if none is.
+pub fn Route.through(is_relevant: [Bool]) -> Route? {
+  require is_relevant.size <= max_threads
+
+  var stops = List<Thread>()
+  for thread, wanted in is_relevant {
+    if wanted { stops.push(thread) }
+  }
+
+  if stops.is_empty() { none } else { Route { stops } }
+}
+
+pub fn Route.visited(self) -> [Thread] { @stops[..@visit_count] }
+
+pub fn Route.unvisited(self) -> [Thread] { @stops[@visit_count..] }
+
+// Returns the unvisited thread that has the shortest queue.
+pub fn Route.next_stop(self, queue_lengths: [Size]) -> Thread {
+  var best = @stops[@visit_count]
+  for thread in @unvisited() {
+    if queue_lengths[thread] < queue_lengths[best] { best = thread }
+  }
+
+  best
+}
+
+// Records a visit to `thread`. If it was the last one left, the next round begins.
+pub fn Route.record_visit(edit self, thread: Thread) {
+  offset = @unvisited().find(thread) else panic("a column is only sent to an unvisited thread")
+  @stops.swap(@visit_count, @visit_count + offset)
+  if @visit_count + 1 < @stops.size {
+    @visit_count += 1
+  } else {
+    @visit_count = 0
+    @round += 1
+  }
+}
