@@ -1,0 +1,92 @@
+// Matrix factorization in the manner of NOMAD (Yun and others, 2014). Each thread keeps its own
+// extracts' factors, and the assays' columns come to it by mail. A step changes one extract and one
+// column, and the thread owns both, so the arithmetic needs no locks.
+import cores
+import random
+import ./column { Column }
+import ./factors { FactorCount, Factors, Step }
+import ./mail { Mail }
+import ./model { Learned, Model }
+import ./results { Measurement }
+import ./route { Route, Thread }
+import ./scale
+import ./shard { Shard, ThreadCount }
+
+const first_rate: F32 = 0.05
+
+pub type Rounds = u32 where it >= 1
+pub type Penalty = F32 where 0.0 <= it <= 1.0
+
+pub data Settings {
+  threads: ThreadCount,
+  factors: FactorCount,
+  rounds: Rounds,
+  penalty: Penalty,
+  seed: u64,
+}
+
+// Learns from `rows`, which has each extract's results.
+pub fn fit(rows: [List<Measurement>], assay_count: Size, settings: Settings) -> Model {
+  var mailboxes = mail.open_mailboxes(settings.threads)
+  learned = with Mail = edit mailboxes { run_threads(rows, assay_count, settings) }
+  mail.close_mailboxes(mailboxes)
+  learned
+}
+
+// Each thread hands in what it has learned as it ends.
+locked port Findings = Model { add, snapshot }
+
+fn run_threads(rows: [List<Measurement>], assay_count: Size, settings: Settings) -> Model {
+  var rng = random.new(settings.seed)
+  scales = scale.of_assays(rows, assay_count)
+  shards = shard.deal(rows, scales, settings.threads, edit rng)
+
+  var columns = List<Column>()
+  for assay in 0..assay_count {
+    if Route.through(shards.map(each => each.needs(assay))) is some(route) {
+      columns.push(Column.new(assay, route, factors.starting(settings.factors, edit rng)))
+    }
+  }
+
+  mail.forward(columns, settings.threads)
+  with Findings = Model.untrained(scales, rows.size) {
+    cores.each(settings.threads, thread => Findings.add(work(thread, shards[thread], settings)))
+    Findings.snapshot()
+  }
+}
+
+// One thread's whole job. It knows how many visits it's due, so it can end without asking the
+// others, and it waits only when its own mailbox is empty.
+fn work(thread: Thread, own: Shard, settings: Settings) -> Learned {
+  var rng = random.stream(settings.seed, thread)
+  var extracts =
+    List.filled_by(own.extracts.size, _ => factors.starting(settings.factors, edit rng))
+  var retired = List<(Size, Factors)>()
+  var visits_due = own.cells.count(cells => not cells.is_empty()) * Int(settings.rounds)
+  while visits_due > 0 {
+    var traveling = List<Column>()
+    for arrived in take mail.receive(thread) {
+      var column = arrived
+      step = settings.step_in_round(column.route.round)
+      column.visit(thread, edit extracts, own.cells[column.assay], step)
+      visits_due -= 1
+      if column.route.round < settings.rounds {
+        traveling.push(column)
+      } else {
+        retired.push(column.retire())
+      }
+    }
+
+    mail.forward(traveling, settings.threads)
+  }
+
+  Learned {
+    extracts: List.filled_by(extracts.size, i => (own.extracts[i], extracts[i])),
+    assays: retired,
+  }
+}
+
+// Steps get steadily smaller. Each column goes by its own round, since there's no shared one.
+fn Settings.step_in_round(self, round: Size) -> Step {
+  Step { rate: first_rate * F32(@rounds - round) / F32(@rounds), penalty: @penalty }
+}

@@ -1,0 +1,145 @@
+import ./helpers { planted_rows }
+
+// Planted tables have no noise, so they need hardly any penalty.
+const usual = Settings { threads: 3, factors: 3, rounds: 300, penalty: 0.002, seed: 1 }
+
+test "it recovers the results that were left out of a planted table" {
+  whole = planted_rows(60, 12, 1.0, 7)
+
+  // The gaps are random. A regular pattern of them can leave several tables that fit equally well.
+  var rng = random.new(5)
+  is_known = List.filled_by(60 * 12, _ => rng.chance(0.75))
+  rows = List.filled_by(60, i => whole[i].filter(each => is_known[12 * i + each.assay]))
+  learned = fit(rows, 12, Settings { ..usual, threads: each(1, 3) })
+
+  var squared_error = 0.0
+  for extract, row in whole {
+    for hidden in row.filter(each => not is_known[12 * extract + each.assay]) {
+      actual = learned.scales[hidden.assay]?.score(hidden.value) else panic("it has a scale")
+      estimate = learned.score(extract, hidden.assay) else panic("it has factors")
+      squared_error += (estimate - actual).powi(2)
+    }
+  }
+
+  // Guessing each assay's mean would be off by about 1.
+  expect (squared_error / F64(is_known.count(known => not known))).sqrt() < 0.1
+}
+
+test "nothing is learned about an extract or an assay that has no scores" {
+  rows: List<List<Measurement>> = [
+    [Measurement { assay: 0, value: 1.0 }],
+    [Measurement { assay: 0, value: 2.0 }, Measurement { assay: 1, value: 5.0 }],
+    [Measurement { assay: 1, value: 5.0 }],
+    [],
+  ]
+
+  learned = fit(rows, 3, Settings { ..usual, threads: each(1, 8) })
+  expect learned.extracts.map(found => found is not none) == [true, true, false, false]
+  expect learned.assays.map(found => found is not none) == [true, false, false]
+}
+
+test "an empty table has an empty model" {
+  expect fit([], 0, usual) == Model { scales: [], extracts: [], assays: [] }
+}
+
+// Tracks where each column is, and fails the test if one turns up anywhere else.
+type Place = mailbox(Int) | hand(Int)
+type Ledger { places: Map<Size, Place> = Map(), visits: Map<Size, List<Int>> = Map() }
+
+locked port Audit = Ledger { sent, collected, visits_of }
+
+fn Ledger.sent(edit self, assay: Size, thread: Int, visited: [Thread]) {
+  if @places.get(assay) is :mailbox(_) { panic("a column was sent while it was in a mailbox") }
+  @places[assay] = :mailbox(thread)
+
+  // The record that the column carries is the end of its real history.
+  if @visits_of(assay).last_items(visited.size) != visited.map(each => Int(each)) {
+    panic("a column's record of its visits is wrong")
+  }
+}
+
+fn Ledger.collected(edit self, assay: Size, thread: Int) {
+  if @places.get(assay) != :mailbox(thread) { panic("a column came from nowhere") }
+  @places[assay] = :hand(thread)
+  @visits.get_or_insert(assay, []).push(thread)
+}
+
+fn Ledger.visits_of(self, assay: Size) -> List<Int> { @visits.get(assay) else [] }
+
+// Wraps the real mailboxes.
+type AuditedMail {}
+
+AuditedMail is Mail {
+  fn deliver(self, thread: Int, take columns: List<Column>) {
+    for each in columns { Audit.sent(each.assay, thread, each.route.visited()) }
+    Mail.deliver(thread, columns)
+  }
+
+  fn collect(self, thread: Int) -> List<Column> {
+    columns = Mail.collect(thread)
+    for each in columns { Audit.collected(each.assay, thread) }
+    columns
+  }
+
+  forward queue_length
+}
+
+type FewThreads = Int where 1 <= it <= 4
+
+test "however threads are scheduled, each round takes a column once to each thread that needs it" (
+  seed: u64,
+  threads: FewThreads,
+) with Audit = Ledger {} {
+  rows = planted_rows(6, 4, 0.5, seed)
+  simulate(only: [], () => {
+    var mailboxes = mail.open_mailboxes(threads)
+    learned = with Mail = edit mailboxes {
+      with Mail = AuditedMail {} {
+        run_threads(rows, 4, Settings { ..usual, threads, rounds: 3, seed })
+      }
+    }
+
+    mail.close_mailboxes(mailboxes)
+    expect learned.assays.map(found => found is not none)
+      == learned.scales.map(each => each?.has_scores() == true)
+  })
+
+  var rng = random.new(seed)
+  scales = scale.of_assays(rows, 4)
+  shards = shard.deal(rows, scales, threads, edit rng)
+  for assay in 0..4 {
+    relevant = List.filled_by(threads, thread => thread).filter(thread => {
+      scales[assay]?.has_scores() == true
+        and shards[thread].extracts.any(extract => rows[extract].any(each => each.assay == assay))
+    })
+
+    visits = Audit.visits_of(assay)
+    expect visits.size == 3 * relevant.size
+    for round in 0..3 {
+      expect visits[round * relevant.size..(round + 1) * relevant.size].sorted() == relevant
+    }
+  }
+}
+
+test "a thread that's held up doesn't stop the threads that share no column with it" {
+  settings = Settings { ..usual, threads: 2, rounds: 5 }
+  cells: List<factors.Cell> = [factors.Cell { extract: 0, score: 1.0 }]
+  shards = [
+    Shard { extracts: [0], cells: [cells, []] },
+    Shard { extracts: [1], cells: [[], cells] },
+  ]
+  var mailboxes = mail.open_mailboxes(2)
+  with Mail = edit mailboxes {
+    for assay in 0..2 {
+      route = Route.through([assay == 0, assay == 1]) else panic("one thread is relevant")
+      mail.forward([Column.new(assay, route, [F32(0.1); 16])], 2)
+    }
+
+    // Thread 1 runs all of its rounds before thread 0 has begun. With a barrier it would hang.
+    for thread in [1, 0] {
+      expect work(thread, shards[thread], settings).assays.map(found => found.0) == [thread]
+    }
+  }
+
+  mail.close_mailboxes(mailboxes)
+}

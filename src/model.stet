@@ -1,0 +1,27 @@
+// What a fit learns, and the estimates that follow from it.
+import ./factors { Factors }
+import ./scale { Scale }
+
+// An extract or an assay has no factors if it had no scores to learn from.
+pub data Model { scales: List<Scale?>, extracts: List<Factors?>, assays: List<Factors?> }
+
+pub fn Model.untrained(take scales: List<Scale?>, extract_count: Size) -> Model {
+  assays = List<Factors?>.filled(scales.size, none)
+  Model { scales, extracts: List<Factors?>.filled(extract_count, none), assays }
+}
+
+// One thread's part of a model. Each list has pairs of an extract's or an assay's number and its
+// factors.
+pub data Learned { extracts: List<(Size, Factors)>, assays: List<(Size, Factors)> }
+
+pub fn Model.add(edit self, learned: Learned) {
+  for (extract, found) in learned.extracts { @extracts[extract] = found }
+  for (assay, found) in learned.assays { @assays[assay] = found }
+}
+
+pub fn Model.snapshot(self) -> Model { self }
+
+// Returns the pair's estimated score, or none if nothing was learned about one of the two.
+pub fn Model.score(self, extract: Size, assay: Size) -> F64? {
+  F64(factors.dot(try @extracts[extract], try @assays[assay]))
+}
