@@ -2,15 +2,25 @@
 //
 // Estimates the assay results that are missing from a file, and prints the most promising pairs.
 import cli
+import cores
 import io
 import system
+import ./accuracy
+import ./factors
+import ./fit
 import ./holdout
+import ./report
 import ./results { BadLine, Results }
+import ./shard
 
 // Estimates missing assay results, and suggests which untested pairs to try next.
 data Options {
   file: cli.File?,  // CSV with the columns extract, assay and value (default: standard input)
   withhold: holdout.Percent = 10,  // keep this percentage of the results out of the fit, to test it
+  factors: factors.FactorCount = 16,  // learn N numbers for each extract and assay
+  rounds: fit.Rounds = 100,  // send each column around N times
+  penalty: fit.Penalty = 0.05,  // how strongly to pull factors toward zero; raise it for noisy data
+  threads: shard.ThreadCount?,  // use N threads (one for each core by default)
   seed: u64 = 1,  // picks the withheld results and the starting factors
 }
 
@@ -25,7 +35,17 @@ type NotUtf8 {}
 
 fn analyze(known: Results, options: Options) -> Text {
   parts = holdout.split(known, options.withhold, options.seed)
-  "{results.count(parts.fitted)} to fit, {results.count(parts.withheld)} withheld\n"
+  settings = fit.Settings {
+    threads: options.threads else cores.count(),
+    factors: options.factors,
+    rounds: options.rounds,
+    penalty: options.penalty,
+    seed: options.seed,
+  }
+
+  learned = fit.fit(parts.fitted, known.assays.size, settings)
+  errors = accuracy.measure(learned, parts.withheld)
+  [report.overview(known, parts), report.errors(errors, results.count(parts.withheld))].join("\n")
 }
 
 // Prints the message on standard error, with any control characters escaped, and returns the code.

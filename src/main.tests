@@ -13,8 +13,14 @@ fn refused(exit_code: u8, message: Str) -> CommandResult {
 
 test "it reads a file or standard input" with scenarios {
   with_tool(() => {
-    expect run_command("small.csv") == CommandResult { stdout: "3 to fit, 0 withheld\n" }
-    expect run_command("", input: small) == CommandResult { stdout: "3 to fit, 0 withheld\n" }
+    expected = """
+      2 extracts and 2 assays. Pairs: 3 fitted, 0 withheld, 1 untested.
+
+      No results were withheld, so the error is unknown.
+
+      """
+    expect run_command("small.csv") == CommandResult { stdout: expected }
+    expect run_command("", input: small) == CommandResult { stdout: expected }
   })
 }
 
@@ -33,5 +39,22 @@ test "a reader that goes away ends the tool with 141" with scenarios {
     process = start_command("small.csv")
     process.close_output()
     expect process.wait_for_exit(1m) == 141
+  })
+}
+
+test "an option that's out of range is refused" with scenarios {
+  option = each(
+    "--threads 0",
+    "--threads 257",
+    "--factors 0",
+    "--factors 17",
+    "--rounds 0",
+    "--withhold 100",
+    "--penalty -1",
+    "--penalty nan",
+  )
+  with_tool(() => {
+    result = run_command("small.csv {option}")
+    expect result.exit_code == 2 and result.stdout == ""
   })
 }

@@ -20,7 +20,7 @@ expect_text() {
 
 printf 'extract,assay,value\nsage,x,1\nsage,y,2\nmint,x,3\n' > in
 expect_exit 0 "$PROGRAM" in
-expect_text out '3 to fit, 0 withheld'
+expect_text out '3 fitted, 0 withheld'
 
 expect_exit 2 "$PROGRAM" missing
 expect_text err 'no such file or folder'

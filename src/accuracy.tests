@@ -1,0 +1,42 @@
+import ./factors { Factors }
+import ./scale
+
+fn only(first: F32) -> Factors {
+  var found = [F32(0); 16]
+  found[0] = first
+  found
+}
+
+fn row(cells: [(Size, F64)]) -> List<Measurement> {
+  cells.map(((assay, value)) => Measurement { assay, value })
+}
+
+// Assay 0 has a mean of 20 and a deviation of 10. Assay 1 is always 5, and assay 2 has no results.
+fn small_model() -> Model {
+  scales = scale.of_assays([row([(0, 10.0), (1, 5.0)]), row([(0, 30.0)])], 3)
+  Model { scales, extracts: [only(2.0), none], assays: [only(0.5), none, none] }
+}
+
+fn matches(errors: Errors?, count: Size, fit_squares: F64, baseline_squares: F64) -> Bool {
+  errors is some(found)
+    and found.count == count
+    and (found.fit - (fit_squares / F64(count)).sqrt()).abs() < 1e-9
+    and (found.baseline - (baseline_squares / F64(count)).sqrt()).abs() < 1e-9
+}
+
+test "errors worked out by hand" {
+  // The estimates are 30, 5 and none for the first extract, and 20 for the second.
+  found = measure(small_model(), [row([(0, 34.0), (1, 7.0), (2, 99.0)]), row([(0, 17.0)])])
+  expect matches(found.measured, 3, 16.0 + 4.0 + 9.0, 196.0 + 4.0 + 9.0)
+  expect matches(found.scored, 2, 0.16 + 0.09, 1.96 + 0.09)
+}
+
+test "with nothing to compare, there's no error rather than an error of zero" {
+  expect measure(small_model(), [row([(2, 1.0)]), []]) == Accuracy { measured: none, scored: none }
+}
+
+test "extreme units neither overflow nor vanish" {
+  size = each(1e300, 1e-300)
+  errors = summarize(List.filled(4, Miss { fit: size, baseline: -size }))
+  expect errors is some(found) and (found.fit / size - 1.0).abs() < 1e-9
+}

@@ -1,0 +1,42 @@
+// The text that the command prints.
+import printf
+import unicode
+import ./accuracy { Accuracy, Errors }
+import ./holdout { Split }
+import ./results { Results }
+
+pub fn overview(known: Results, parts: Split) -> Text {
+  extracts = known.extracts.size.with_noun("extract", "extracts")
+  assays = known.assays.size.with_noun("assay", "assays")
+  (fitted, withheld) = (results.count(parts.fitted), results.count(parts.withheld))
+  untested = known.extracts.size * known.assays.size - fitted - withheld
+  "{extracts} and {assays}. Pairs: {fitted} fitted, {withheld} withheld, {untested} untested.\n"
+}
+
+pub fn errors(found: Accuracy, withheld_count: Int) -> Text {
+  if withheld_count == 0 {
+    return "No results were withheld, so the error is unknown.\n"
+  }
+
+  measured = found.measured
+    else return "Every withheld result's assay has no fitted result, so the error is unknown.\n"
+
+  var rows: List<List<Text>> = [["unit", "results", "this fit", "assay's mean"]]
+  rows.push(error_row("as measured", measured))
+  if found.scored is some(scored) { rows.push(error_row("standard deviations", scored)) }
+  var text = "Error on withheld results (root mean square):\n"
+  text += unicode.format_table(rows, [:left, :right, :right, :right])
+  if measured.count < withheld_count {
+    left_out = (withheld_count - measured.count).with_noun("result", "results")
+    text += "This leaves out {left_out} whose assay has no fitted result.\n"
+  }
+
+  text
+}
+
+fn error_row(unit: Str, found: Errors) -> List<Text> {
+  [unit, "{found.count}", number(found.fit), number(found.baseline)]
+}
+
+// An assay's unit may be of any size, so this counts significant digits and not places.
+fn number(value: F64) -> Text { printf.format_double(value, 'g', 5) }

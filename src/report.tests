@@ -1,0 +1,23 @@
+test "the errors are a table, with a note about any results that it leaves out" {
+  found = Accuracy {
+    measured: Errors { count: 12, fit: 3.14159265, baseline: 2.5e-9 },
+    scored: Errors { count: 9, fit: 0.25, baseline: 1.0 },
+  }
+
+  expected = """
+    Error on withheld results (root mean square):
+    unit                 results  this fit  assay's mean
+    as measured               12    3.1416       2.5e-09
+    standard deviations        9      0.25             1
+
+    """
+  expect errors(found, 12) == expected
+  expect errors(found, 13)
+    == expected + "This leaves out 1 result whose assay has no fitted result.\n"
+}
+
+test "it says why an error is unknown" {
+  nothing = Accuracy { measured: none, scored: none }
+  expect errors(nothing, 0).starts_with("No results were withheld")
+  expect errors(nothing, 2).starts_with("Every withheld result's assay has no fitted result")
+}
