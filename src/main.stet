@@ -12,10 +12,13 @@ import ./holdout
 import ./report
 import ./results { BadLine, Results }
 import ./shard
+import ./suggest
 
 // Estimates missing assay results, and suggests which untested pairs to try next.
 data Options {
   file: cli.File?,  // CSV with the columns extract, assay and value (default: standard input)
+  top: Size = 20,  // suggest N pairs
+  lowest: Bool,  // low results are the promising ones, as with an IC50
   withhold: holdout.Percent = 10,  // keep this percentage of the results out of the fit, to test it
   factors: factors.FactorCount = 16,  // learn N numbers for each extract and assay
   rounds: fit.Rounds = 100,  // send each column around N times
@@ -45,7 +48,13 @@ fn analyze(known: Results, options: Options) -> Text {
 
   learned = fit.fit(parts.fitted, known.assays.size, settings)
   errors = accuracy.measure(learned, parts.withheld)
-  [report.overview(known, parts), report.errors(errors, results.count(parts.withheld))].join("\n")
+  goal: suggest.Goal = if options.lowest { :lowest } else { :highest }
+  pairs = suggest.best(learned, known.rows, goal, options.top)
+  [
+    report.overview(known, parts),
+    report.errors(errors, results.count(parts.withheld)),
+    report.suggestions(known, learned, pairs),
+  ].join("\n")
 }
 
 // Prints the message on standard error, with any control characters escaped, and returns the code.

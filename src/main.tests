@@ -18,6 +18,8 @@ test "it reads a file or standard input" with scenarios {
 
       No results were withheld, so the error is unknown.
 
+      There are no untested pairs to suggest.
+
       """
     expect run_command("small.csv") == CommandResult { stdout: expected }
     expect run_command("", input: small) == CommandResult { stdout: expected }
@@ -56,5 +58,37 @@ test "an option that's out of range is refused" with scenarios {
   with_tool(() => {
     result = run_command("small.csv {option}")
     expect result.exit_code == 2 and result.stdout == ""
+  })
+}
+
+// Sage and thyme act alike, as do mint and basil, and the two assays agree.
+const lookalikes = """
+  extract,assay,value
+  sage,mold,90
+  sage,yeast,9
+  mint,mold,10
+  mint,yeast,1
+  thyme,mold,90
+  basil,mold,10
+  """
+
+// Returns the cells of each line in the table of suggestions.
+fn suggested(stdout: Str) -> List<List<Text>> {
+  (_, some(rest)) = stdout.cut_text("score\n") else return []
+  rest.lines().map(line => line.words().map(word => copy word))
+}
+
+test "a pair is estimated from the extracts that act alike, in the assay's own units"
+    with scenarios {
+  with_tool(() => {
+    // One result can only pin down one factor. Any others would keep part of their random start.
+    arguments = "--withhold 0 --factors 1 --rounds 400"
+    highest = suggested(run_command(arguments, input: lookalikes).stdout)
+    expect highest.map(cells => cells[..2].join(" ")) == ["thyme yeast", "basil yeast"]
+    expect highest[0][2].to_float() is some(high) and 8.0 < high < 10.0
+    expect highest[1][2].to_float() is some(low) and 0.0 < low < 2.0
+
+    lowest = suggested(run_command("{arguments} --lowest --top 1", input: lookalikes).stdout)
+    expect lowest.map(cells => cells[..2].join(" ")) == ["basil yeast"]
   })
 }

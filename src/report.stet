@@ -3,7 +3,9 @@ import printf
 import unicode
 import ./accuracy { Accuracy, Errors }
 import ./holdout { Split }
+import ./model { Model }
 import ./results { Results }
+import ./suggest { Suggestion }
 
 pub fn overview(known: Results, parts: Split) -> Text {
   extracts = known.extracts.size.with_noun("extract", "extracts")
@@ -36,6 +38,23 @@ pub fn errors(found: Accuracy, withheld_count: Int) -> Text {
 
 fn error_row(unit: Str, found: Errors) -> List<Text> {
   [unit, "{found.count}", number(found.fit), number(found.baseline)]
+}
+
+pub fn suggestions(known: Results, learned: Model, pairs: [Suggestion]) -> Text {
+  if pairs.is_empty() { return "There are no untested pairs to suggest.\n" }
+  var rows: List<List<Text>> = [["extract", "assay", "estimate", "score"]]
+  for pair in pairs {
+    scale = learned.scales[pair.assay] else panic("an assay that has factors has a scale")
+    rows.push([
+      known.extracts[pair.extract],
+      known.assays[pair.assay],
+      number(scale.value(pair.score)),
+      pair.score.to_fixed(2),
+    ])
+  }
+
+  "Promising untested pairs (the score is in standard deviations from the assay's mean):\n"
+    + unicode.format_table(rows, [:left, :left, :right, :right])
 }
 
 // An assay's unit may be of any size, so this counts significant digits and not places.

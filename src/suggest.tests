@@ -1,0 +1,43 @@
+import random
+import ./factors { Factors }
+import ./helpers { planted_rows }
+
+// Small whole numbers, so that many scores tie. Some extracts and assays have no factors.
+fn coarse_factors(count: Size, edit rng: random.Rng) -> List<Factors?> {
+  List<Factors?>.filled_by(count, _ => {
+    if rng.chance(0.1) { return none }
+    var found = [F32(0); 16]
+    found[rng.below(2)] = F32(rng.between(-9, 9))
+    found
+  })
+}
+
+fn plain_best(learned: Model, tested: [List<Measurement>], goal: Goal) -> List<Suggestion> {
+  var all = List<Suggestion>()
+  for extract, row in tested {
+    for assay in 0..learned.assays.size {
+      if row.any(each => each.assay == assay) { continue }
+      if learned.score(extract, assay) is some(score) {
+        all.push(Suggestion { extract, assay, score })
+      }
+    }
+  }
+
+  all.sort_with((a, b) => if goal is :highest { a.score > b.score } else { a.score < b.score })
+  all
+}
+
+type ExtractCount = Int where 0 <= it <= 600
+
+test "it agrees with sorting every untested pair" (
+  seed: u64,
+  extract_count: ExtractCount,
+  goal: Goal,
+  count: Size,
+) {
+  var rng = random.new(seed)
+  tested = planted_rows(extract_count, 4, 0.4, seed)
+  extracts = coarse_factors(extract_count, edit rng)
+  learned = Model { scales: [], extracts, assays: coarse_factors(4, edit rng) }
+  expect best(learned, tested, goal, count) == plain_best(learned, tested, goal).first_items(count)
+}
