@@ -41,14 +41,17 @@ pub inline fn dot(a: Factors, b: Factors) -> F32 {
 // product is nearer to the cell's score.
 pub simd fn descend(edit column: Factors, edit extracts: [Factors], cells: [Cell], step: Step) {
   shrink = 1.0 - step.rate * step.penalty
-  var moved = column
+  var moved = column, pulls = [F32(0); batch_size]
   for batch in cells.chunks(batch_size) {
     before = moved
-    for cell in batch {
+    for i, cell in batch { pulls[i] = cell.score - dot(extracts[cell.extract], before) }
+    for i in 0..batch_size { pulls[i] = step.rate * pulls[i].clamp(-max_error, max_error) }
+    for i, cell in batch {
       edit extract = extracts[cell.extract]
-      pull = step.rate * (cell.score - dot(extract, before)).clamp(-max_error, max_error)
-      for k in 0..width { moved[k] = pull.mul_add(extract[k], shrink * moved[k]) }
-      for k in 0..width { extract[k] = pull.mul_add(before[k], shrink * extract[k]) }
+      for k in 0..width { moved[k] = pulls[i].mul_add(extract[k], shrink * moved[k]) }
+      for k in 0..width {
+        extract[k] = pulls[i].mul_add(before[k], shrink * extract[k])
+      }
     }
   }
 

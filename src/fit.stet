@@ -48,7 +48,8 @@ fn run_threads(rows: [List<Measurement>], assay_count: Size, settings: Settings)
     }
   }
 
-  mail.forward(columns, settings.threads)
+  var sender = mail.Sender.new(settings.threads)
+  sender.forward(columns)
   with Findings = Model.untrained(scales, rows.size) {
     cores.each(settings.threads, thread => Findings.add(work(thread, shards[thread], settings)))
     Findings.snapshot()
@@ -61,7 +62,7 @@ fn work(thread: Thread, own: Shard, settings: Settings) -> Learned {
   var rng = random.stream(settings.seed, thread)
   var extracts =
     List.filled_by(own.extracts.size, _ => factors.starting(settings.factors, edit rng))
-  var retired = List<(Size, Factors)>()
+  var sender = mail.Sender.new(settings.threads), retired = List<(Size, Factors)>()
   var visits_due = own.cells.count(cells => not cells.is_empty()) * Int(settings.rounds)
   while visits_due > 0 {
     var traveling = List<Column>()
@@ -77,7 +78,7 @@ fn work(thread: Thread, own: Shard, settings: Settings) -> Learned {
       }
     }
 
-    mail.forward(traveling, settings.threads)
+    sender.forward(traveling)
   }
 
   Learned {

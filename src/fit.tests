@@ -1,7 +1,7 @@
 import ./helpers { planted_rows }
 
 // Planted tables have no noise, so they need hardly any penalty.
-const usual = Settings { threads: 3, factors: 3, rounds: 300, penalty: 0.002, seed: 1 }
+const usual = Settings { threads: 3, factors: 3, rounds: 1000, penalty: 0.002, seed: 1 }
 
 test "it recovers the results that were left out of a planted table" {
   whole = planted_rows(60, 12, 1.0, 7)
@@ -22,7 +22,7 @@ test "it recovers the results that were left out of a planted table" {
   }
 
   // Guessing each assay's mean would be off by about 1.
-  expect (squared_error / F64(is_known.count(known => not known))).sqrt() < 0.1
+  expect (squared_error / F64(is_known.count(known => not known))).sqrt() < 0.03
 }
 
 test "nothing is learned about an extract or an assay that has no scores" {
@@ -70,7 +70,7 @@ fn Ledger.visits_of(self, assay: Size) -> List<Int> { @visits.get(assay) else []
 type AuditedMail {}
 
 AuditedMail is Mail {
-  fn deliver(self, thread: Int, take columns: List<Column>) {
+  fn deliver(self, thread: Int, take columns: List<Column>) -> Size {
     for each in columns { Audit.sent(each.assay, thread, each.route.visited()) }
     Mail.deliver(thread, columns)
   }
@@ -128,11 +128,11 @@ test "a thread that's held up doesn't stop the threads that share no column with
     Shard { extracts: [0], cells: [cells, []] },
     Shard { extracts: [1], cells: [[], cells] },
   ]
-  var mailboxes = mail.open_mailboxes(2)
+  var mailboxes = mail.open_mailboxes(2), sender = mail.Sender.new(2)
   with Mail = edit mailboxes {
     for assay in 0..2 {
       route = Route.through([assay == 0, assay == 1]) else panic("one thread is relevant")
-      mail.forward([Column.new(assay, route, [F32(0.1); 16])], 2)
+      sender.forward([Column.new(assay, route, [F32(0.1); 16])])
     }
 
     // Thread 1 runs all of its rounds before thread 0 has begun. With a barrier it would hang.

@@ -5,12 +5,13 @@ import ./column { Column }
 import ./route { Thread }
 
 // A thread collects several columns at once, so that it takes the lock less often.
-const max_hand = 32
+const max_hand = 128
 const has_mail = tasks.Notify.new()
 
-// It's provided by a list of mailboxes, and `thread` picks one.
+// It's provided by a list of mailboxes, and `thread` picks one. `deliver` returns the new length of
+// the queue.
 pub port Mail {
-  deliver(thread: Int, take columns: List<Column>)
+  deliver(thread: Int, take columns: List<Column>) -> Size
   collect(thread: Int) -> List<Column>
   queue_length(thread: Int) -> Size
 }
@@ -18,10 +19,11 @@ pub port Mail {
 pub locked type Mailbox { queue: Deque<Column> }
 
 pub Mailbox is Mail {
-  fn deliver(edit self, thread: Int, take columns: List<Column>) {
+  fn deliver(edit self, thread: Int, take columns: List<Column>) -> Size {
     // A thread only sleeps while its mailbox is empty.
     if @queue.is_empty() { has_mail.derive(thread).wake_all() }
     for column in take columns { @queue.push_back(column) }
+    @queue.size
   }
 
   // A thread passes nothing on until it has worked through its hand, so it takes at most half of
@@ -52,25 +54,40 @@ pub fn close_mailboxes(take mailboxes: List<Mailbox>) {
 
 // Returns the oldest columns in the thread's mailbox, and waits if there are none.
 pub fn receive(thread: Thread) -> List<Column> {
+  waiting = Mail.collect(thread)
+  if not waiting.is_empty() { return waiting }
+  discard_empty(waiting)
+
   has_arrived = has_mail.derive(thread).wait_until(forever, () => Mail.queue_length(thread) > 0)
   if not has_arrived { panic("nothing cancels a fit") }
   Mail.collect(thread)
 }
 
-// Sends each column to the shortest queue among the threads that it has yet to visit. The queues
-// are measured once, and each column that's sent then counts toward its queue.
-pub fn forward(take columns: List<Column>, thread_count: Size) {
-  var queue_lengths = List<Size>.filled_by(thread_count, thread => Mail.queue_length(thread))
+// What one thread believes about the queues' lengths. Asking every mailbox would take a lock for
+// each, so it goes by the replies to its own deliveries.
+pub type Sender { queue_lengths: List<Size> }
+
+pub fn Sender.new(thread_count: Size) -> Sender {
+  Sender { queue_lengths: List<Size>.filled(thread_count, 0) }
+}
+
+// Sends each column to the shortest queue among the threads that it has yet to visit. Each column
+// counts toward its queue at once, so that they don't all pick the same one.
+pub fn Sender.forward(edit self, take columns: List<Column>) {
   var parcels = List<List<Column>>()
-  for _ in 0..thread_count { parcels.push([]) }
+  for _ in 0..@queue_lengths.size { parcels.push([]) }
   for column in take columns {
-    thread = column.route.next_stop(queue_lengths)
-    queue_lengths[thread] += 1
+    thread = column.route.next_stop(@queue_lengths)
+    @queue_lengths[thread] += 1
     parcels[thread].push(column)
   }
 
   for thread, parcel in take parcels {
-    if parcel.is_empty() { discard_empty(parcel) } else { Mail.deliver(thread, parcel) }
+    if parcel.is_empty() {
+      discard_empty(parcel)
+    } else {
+      @queue_lengths[thread] = Mail.deliver(thread, parcel)
+    }
   }
 }
 

@@ -24,12 +24,27 @@ fn receive_assays(thread: Thread, count: Size) -> List<Size> {
 test "columns fill the shortest queues that they need, and arrive in order" {
   var mailboxes = open_mailboxes(4)
   with Mail = edit mailboxes {
-    forward(columns_for([0, 1], [true, false, false, false]), 4)
-    forward(columns_for([2, 3, 4, 5, 6, 7, 8], [true, true, false, true]), 4)
+    var sender = Sender.new(4)
+    sender.forward(columns_for([0, 1], [true, false, false, false]))
+    sender.forward(columns_for([2, 3, 4, 5, 6, 7, 8], [true, true, false, true]))
     expect receive_assays(0, 3) == [0, 1, 6]
     expect receive_assays(1, 3) == [2, 4, 7]
     expect Mail.queue_length(2) == 0
     expect receive_assays(3, 3) == [3, 5, 8]
+  }
+
+  close_mailboxes(mailboxes)
+}
+
+test "a delivery tells the sender about the columns that others have queued" {
+  var mailboxes = open_mailboxes(2)
+  with Mail = edit mailboxes {
+    var other = Sender.new(2), sender = Sender.new(2)
+    other.forward(columns_for([0, 1, 2], [true, false]))
+    sender.forward(columns_for([3], [true, false]))
+    sender.forward(columns_for([4, 5, 6], [true, true]))
+    expect receive_assays(0, 4) == [0, 1, 2, 3]
+    expect receive_assays(1, 3) == [4, 5, 6]
   }
 
   close_mailboxes(mailboxes)
@@ -43,7 +58,8 @@ test "a waiting thread gets each column once, while two others send at the same 
         if thread == 0 {
           expect receive_assays(0, 4).sorted() == [1, 2, 11, 12]
         } else {
-          for assay in [thread, thread + 10] { forward(columns_for([assay], [true]), 3) }
+          var sender = Sender.new(3)
+          for assay in [thread, thread + 10] { sender.forward(columns_for([assay], [true])) }
         }
       })
     }
