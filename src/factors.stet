@@ -23,6 +23,10 @@ const batch_size = 8
 // can't make the descent diverge.
 const max_error: F32 = 3.0
 
+// A factor that the data doesn't support would shrink until it was a subnormal float, which made a
+// fit 30 times as slow. Adding this at each step stops it well short of that.
+const trickle: F32 = 1e-15
+
 // Returns small random factors. Those after the first `count` are zero, and descent keeps them so.
 pub fn starting(count: FactorCount, edit rng: random.Rng) -> Factors {
   var factors = [F32(0); width]
@@ -41,6 +45,11 @@ pub inline fn dot(a: Factors, b: Factors) -> F32 {
 // product is nearer to the cell's score.
 pub simd fn descend(edit column: Factors, edit extracts: [Factors], cells: [Cell], step: Step) {
   shrink = 1.0 - step.rate * step.penalty
+  var trickles = [F32(0); width]
+  for k in 0..width {
+    trickles[k] = if column[k] == 0.0 { 0.0 } else { trickle }
+  }
+
   var moved = column, pulls = [F32(0); batch_size]
   for batch in cells.chunks(batch_size) {
     before = moved
@@ -48,9 +57,12 @@ pub simd fn descend(edit column: Factors, edit extracts: [Factors], cells: [Cell
     for i in 0..batch_size { pulls[i] = step.rate * pulls[i].clamp(-max_error, max_error) }
     for i, cell in batch {
       edit extract = extracts[cell.extract]
-      for k in 0..width { moved[k] = pulls[i].mul_add(extract[k], shrink * moved[k]) }
       for k in 0..width {
-        extract[k] = pulls[i].mul_add(before[k], shrink * extract[k])
+        moved[k] = pulls[i].mul_add(extract[k], shrink.mul_add(moved[k], trickles[k]))
+      }
+
+      for k in 0..width {
+        extract[k] = pulls[i].mul_add(before[k], shrink.mul_add(extract[k], trickles[k]))
       }
     }
   }

@@ -51,3 +51,36 @@ test "repeated steps reach the scores" {
     expect (dot(column, extracts[cell.extract]) - cell.score).abs() < 1e-3
   }
 }
+
+test "factors that the penalty wears away never become subnormal, and nor do their products" {
+  var rng = random.new(1)
+  var column = starting(4, edit rng), extracts = List.filled_by(1, _ => starting(4, edit rng))
+  cells = [Cell { extract: 0, score: 0.0 }]
+  for _ in 0..3000 {
+    descend(edit column, edit extracts, cells, Step { rate: 0.05, penalty: 1.0 })
+  }
+
+  for k in 0..4 {
+    expect F32.smallest_normal() < column[k] * extracts[0][k] < 1e-20
+  }
+}
+
+test "wild outliers don't make the descent diverge, even with no penalty" (seed: u64) {
+  var rng = random.new(seed)
+  var columns = List.filled_by(2, _ => starting(2, edit rng))
+  var extracts = List.filled_by(8, _ => starting(2, edit rng))
+  cells = List.filled_by(2, _ => {
+    List.filled_by(8, i => Cell { extract: u32(i), score: F32(100.0 * rng.normal()) })
+  })
+
+  for round in 0..400 {
+    descend(edit columns[round % 2], edit extracts, cells[round % 2], Step {
+      rate: 0.05,
+      penalty: 0.0,
+    })
+  }
+
+  for column in columns {
+    expect extracts.all(extract => dot(column, extract).abs() < 1000.0)
+  }
+}
