@@ -7,6 +7,9 @@ import ./model { Model }
 import ./results { Results }
 import ./suggest { Suggestion }
 
+// A fit gets a warning if it leaves more than this share of the baseline's error.
+const useless_share = 0.99
+
 pub fn overview(known: Results, parts: Split) -> Text {
   extracts = known.extracts.size.with_noun("extract", "extracts")
   assays = known.assays.size.with_noun("assay", "assays")
@@ -31,6 +34,10 @@ pub fn errors(found: Accuracy, withheld_count: Int) -> Text {
   if measured.count < withheld_count {
     left_out = (withheld_count - measured.count).with_noun("result", "results")
     text += "This leaves out {left_out} whose assay has no fitted result.\n"
+  }
+
+  if found.scored is some(scored) and scored.fit > useless_share * scored.baseline {
+    text += "The fit does little or no better than each assay's mean, so don't rely on its estimates.\n"
   }
 
   text

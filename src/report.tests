@@ -21,3 +21,9 @@ test "it says why an error is unknown" {
   expect errors(nothing, 0).starts_with("No results were withheld")
   expect errors(nothing, 2).starts_with("Every withheld result's assay has no fitted result")
 }
+
+test "it warns of a fit that hasn't beaten the baseline" {
+  (fit, is_useless) = each((0.9, false), (0.999, true), (1.2, true))
+  found = Errors { count: 5, fit, baseline: 1.0 }
+  expect errors(Accuracy { measured: found, scored: found }, 5).contains("don't rely") == is_useless
+}
