@@ -1,5 +1,7 @@
 // These tests run the real main on a simulated machine.
 import server/scenarios { CommandResult, run_command, start_command, write_file }
+import ./helpers { planted_rows }
+import ./results { Measurement }
 
 const small = "extract,assay,value\nsage,x,1\nsage,y,2\nmint,x,3\n"
 
@@ -90,5 +92,71 @@ test "a pair is estimated from the extracts that act alike, in the assay's own u
 
     lowest = suggested(run_command("{arguments} --lowest --top 1", input: lookalikes).stdout)
     expect lowest.map(cells => cells[..2].join(" ")) == ["basil yeast"]
+  })
+}
+
+fn planted(seed: u64) -> Results {
+  Results {
+    extracts: List.filled_by(9, i => "e{i}"),
+    assays: List.filled_by(5, i => "a{i}"),
+    rows: planted_rows(9, 5, 0.6, seed),
+  }
+}
+
+fn as_csv(names: Results, rows: [List<Measurement>]) -> Text {
+  var text = "extract,assay,value\n"
+  for extract, row in rows {
+    for each in row {
+      text += "{names.extracts[extract]},{names.assays[each.assay]},{each.value}\n"
+    }
+  }
+
+  text
+}
+
+// Returns every pair that the command can suggest.
+fn suggest_all(input: Str, arguments: Str) -> List<List<Text>> {
+  result = run_command("--top 99 --rounds 5 {arguments}", input: input)
+  expect result.exit_code == 0
+  suggested(result.stdout)
+}
+
+test "changing or removing the withheld results changes no estimate" (
+  seed: u64,
+  percent: holdout.Percent,
+) with scenarios {
+  known = planted(seed)
+  parts = holdout.split(known, percent, seed)
+  falsified = List.filled_by(9, i => {
+    parts.withheld[i].map(each => Measurement { ..each, value: 1e6 - each.value }) + parts.fitted[i]
+  })
+
+  with_tool(() => {
+    // On one thread, a run repeats exactly.
+    same = "--threads 1 --seed {seed}"
+    original = suggest_all(as_csv(known, known.rows), "{same} --withhold {percent}")
+    expect suggest_all(as_csv(known, falsified), "{same} --withhold {percent}") == original
+
+    // Once they're gone from the file, the withheld pairs count as untested too.
+    whole_file = as_csv(known, known.rows)
+    without = suggest_all(as_csv(known, parts.fitted), "{same} --withhold 0")
+    expect without.filter(cells => not whole_file.contains("{cells[0]},{cells[1]},")) == original
+  })
+}
+
+test "no pair in the file is suggested, even if it's withheld" (seed: u64) with scenarios {
+  known = planted(seed)
+  input = as_csv(known, known.rows)
+  with_tool(() => {
+    for cells in suggest_all(input, "--threads 3 --withhold 30 --seed {seed}") {
+      expect not input.contains("{cells[0]},{cells[1]},")
+    }
+  })
+}
+
+test "a file with no results is reported as such" with scenarios {
+  with_tool(() => {
+    result = run_command("", input: "extract,assay,value\n")
+    expect result.exit_code == 0 and result.stdout.starts_with("0 extracts and 0 assays.")
   })
 }
