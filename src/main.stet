@@ -37,6 +37,13 @@ fn read_results(file: cli.File?) -> Results {
 type NotUtf8 {}
 
 fn analyze(known: Results, options: Options) -> Text {
+  // The fit is never shown a withheld result, but the search for untested pairs sees them all.
+  claim before fit.fit(rows, _, _) {
+    any holdout.split(_, _, _) returned split { identical(rows, split.fitted) }
+  }
+
+  claim before suggest.best(_, tested, _, _) { identical(tested, known.rows) }
+
   parts = holdout.split(known, options.withhold, options.seed)
   settings = fit.Settings {
     threads: options.threads else cores.count(),

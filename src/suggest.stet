@@ -21,6 +21,8 @@ pub fn best(
   goal: Goal,
   count: Size,
 ) -> List<Suggestion> {
+  claim every pair in result { is_untested(pair, tested) }
+
   if count == 0 { return [] }
   shortlists = parallel.filled_by(tested.size.ceil_div(extracts_per_job), job => {
     first = job * extracts_per_job
@@ -32,6 +34,10 @@ pub fn best(
   found
 }
 
+spec fn is_untested(pair: Suggestion, tested: [List<Measurement>]) -> Bool {
+  pair.extract < tested.size and every each in tested[pair.extract] { each.assay != pair.assay }
+}
+
 // Does the same for the extracts from `first` up to `end`.
 simd fn shortlist(
   learned: Model,
@@ -41,11 +47,17 @@ simd fn shortlist(
   goal: Goal,
   count: Size,
 ) -> List<Suggestion> {
+  claim every pair in result { is_untested(pair, tested) }
+
   // Candidates pile up and are culled now and then, which raises the bar for later ones.
   var found = List<Suggestion>(), bar = -F64.infinity()
   for extract in first..end {
+    invariant every pair in found { is_untested(pair, tested) }
+
     is_tested = tested_assays(tested[extract], learned.assays.size)
     for assay in 0..is_tested.size {
+      invariant every pair in found { is_untested(pair, tested) }
+
       score = learned.score(extract, assay) else continue
       if goal.sign * score <= bar or is_tested[assay] { continue }
       found.push(Suggestion { extract, assay, score })
@@ -61,12 +73,18 @@ simd fn shortlist(
 }
 
 fn tested_assays(row: [Measurement], assay_count: Size) -> List<Bool> {
+  claim every each in row { each.assay < result.size and result[each.assay] }
+
   var is_tested = List.filled(assay_count, false)
   for each in row { is_tested[each.assay] = true }
   is_tested
 }
 
 fn keep_best(edit found: List<Suggestion>, goal: Goal, count: Size) {
+  claim every pair in found {
+    any had in old found { identical(had, pair) }
+  }
+
   found.sort_by(each => -goal.sign * each.score)
   found.truncate(count)
 }
