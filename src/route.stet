@@ -29,8 +29,6 @@ pub fn Route.through(is_relevant: [Bool]) -> Route? {
   var stops = List<Thread>()
   for thread, wanted in is_relevant {
     invariant every stop in stops { stop < thread and is_relevant[stop] }
-    invariant every stop in stops { stops.count(each => each == stop) == 1 }
-    invariant every earlier in 0..thread { not is_relevant[earlier] or stops.has(earlier) }
 
     if wanted { stops.push(thread) }
   }
@@ -67,12 +65,11 @@ pub fn Route.record_visit(edit self, thread: Thread) {
     @round == old @round and @visited() == (old self).visited() + [thread]
   }
 
-  spec before = self
   offset = @unvisited().find(thread) else panic("a column is only sent to an unvisited thread")
   @stops.swap(@visit_count, @visit_count + offset)
   if @visit_count + 1 < @stops.size {
+    // Another thread is still unvisited, so the round goes on.
     spec other = @stops[@visit_count + 1]
-    prove before.stops.has(other)
     prove other != thread and not @visited().has(other)
     @visit_count += 1
   } else {

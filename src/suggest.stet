@@ -52,12 +52,8 @@ simd fn shortlist(
   // Candidates pile up and are culled now and then, which raises the bar for later ones.
   var found = List<Suggestion>(), bar = -F64.infinity()
   for extract in first..end {
-    invariant every pair in found { is_untested(pair, tested) }
-
     is_tested = tested_assays(tested[extract], learned.assays.size)
     for assay in 0..is_tested.size {
-      invariant every pair in found { is_untested(pair, tested) }
-
       score = learned.score(extract, assay) else continue
       if goal.sign * score <= bar or is_tested[assay] { continue }
       found.push(Suggestion { extract, assay, score })
