@@ -11,3 +11,17 @@
 4. Withheld results never influence the fit.
 5. A pair that has been tested is never suggested, even if its result was withheld.
 6. No thread waits at a global barrier, and the fit ends however the threads are scheduled.
+
+## Other rules
+- The header's names may be in any order and case, and other columns are ignored. Spaces around a cell are dropped. Names of extracts and assays are otherwise compared exactly.
+- A value that's blank, or isn't a finite number (such as `NA` or `<5`), is refused with its line number.
+- A pair that's listed several times gets the mean of its values, and is withheld or fitted as a whole.
+- Whether a pair is withheld depends only on its two names, `--withhold` and `--seed`, so the share is approximate, and a pair stays on its side as the file grows.
+- An assay whose fitted results are all the same has no column, and is never suggested. Nor is an extract that has no fitted result in any other assay. Their withheld results are estimated as the assay's mean.
+- A withheld result whose assay has no fitted result is left out of the error, and the report says how many were. The error in standard deviations also leaves out the assays whose fitted results are all the same.
+- The report warns if the error in standard deviations is over 99% of that of guessing each assay's mean.
+- Suggestions are the best `--top` pairs even if they're below their assay's mean. Ties go by the extract's name and then the assay's.
+- Estimates aren't held to a range, so a percentage can come out above 100.
+- In one step, an error counts as at most 3 standard deviations. Results that span orders of magnitude should be given as logarithms.
+- On one thread, the same file and options give the same output. On several, the order of visits varies from run to run, and so do the estimates and their ranking.
+- A column that needs few threads finishes its rounds before the others. So on dozens of threads, an assay with only a handful of results is estimated less well than on a few.
