@@ -1,6 +1,8 @@
 // These tests run the real main on a simulated machine.
+import printf
 import server/scenarios { CommandResult, run_command, start_command, write_file }
 import ./helpers { planted_rows }
+import ./plain
 import ./results { Measurement }
 
 const small = "extract,assay,value\nsage,x,1\nsage,y,2\nmint,x,3\n"
@@ -159,4 +161,56 @@ test "a file with no results is reported as such" with scenarios {
     result = run_command("", input: "extract,assay,value\n")
     expect result.exit_code == 0 and result.stdout.starts_with("0 extracts and 0 assays.")
   })
+}
+
+fn five_digits(value: F64) -> Text { printf.format_double(value, 'g', 5) }
+
+// Checks every number that the command prints for `input` on one thread.
+fn expect_plain_answers(input: Str, percent: holdout.Percent, settings: plain.Settings) {
+  known = plain.parse(input)
+  (fitted, withheld) = plain.split(known, percent, settings.seed)
+  learned = plain.fit(fitted, known.assays.size, settings)
+  fit_options = "--factors {settings.factors} --rounds {settings.rounds} --seed {settings.seed}"
+  stdout = run_command(
+    "--threads 1 --top 999 --withhold {percent} --penalty {settings.penalty} {fit_options}",
+    input: input,
+  ).stdout
+  lines = stdout.lines().map(line => line.words().list().join(" "))
+
+  counts = [fitted, withheld].map(rows => rows.sum(row => row.size))
+  expect lines[0].contains(" {counts[0]} fitted, {counts[1]} withheld")
+
+  (measured, scored) = learned.misses(withheld)
+  for (unit, misses) in [("as measured", measured), ("standard deviations", scored)] {
+    error = five_digits(plain.root_mean_square(misses.map(miss => miss.0)))
+    baseline = five_digits(plain.root_mean_square(misses.map(miss => miss.1)))
+    expect lines.has("{unit} {misses.size} {error} {baseline}") == not misses.is_empty()
+  }
+
+  pairs = learned.ranking(known.rows).map(((extract, assay, score)) => {
+    estimate = learned.scales[assay]?.value(score) else panic("it has a scale")
+    "{known.extracts[extract]} {known.assays[assay]} {five_digits(estimate)} {score.to_fixed(2)}"
+  })
+
+  expect suggested(stdout).map(cells => cells.join(" ")) == pairs
+}
+
+const example: [u8] = embed "../example.csv"
+
+test "on one thread, it gives the plain version's answers for the example" with scenarios {
+  settings = plain.Settings { factors: 16, rounds: 100, penalty: 0.05, seed: 1 }
+  with_tool(() => expect_plain_answers(example.utf8_lossy(), 10, settings))
+}
+
+test "on one thread, it gives the plain version's answers for made-up tables" (
+  seed: u64,
+  percent: holdout.Percent,
+  count: factors.FactorCount,
+) with scenarios {
+  // Two tables under the same names, so that some pairs are repeated.
+  known = planted(seed)
+  more = as_csv(known, planted(seed +% 1).rows).trim_prefix("extract,assay,value\n")
+  input = as_csv(known, known.rows) + more
+  settings = plain.Settings { factors: count, rounds: 4, penalty: 0.1, seed }
+  with_tool(() => expect_plain_answers(input, percent, settings))
 }

@@ -1,0 +1,209 @@
+// What the command works out on one thread, written with no thought for speed. The tests hold the
+// real code to it, so it mustn't share any arithmetic with that code.
+import csv
+import random
+import splitmix
+import unicode
+import xxh
+import ./results { BadLine }
+
+pub data Measurement { assay: Size, value: F64 }
+
+// `rows[i]` has the measurements of `extracts[i]`, in order of assay. The names are sorted.
+pub data Table { extracts: List<Text>, assays: List<Text>, rows: List<List<Measurement>> }
+
+pub fn parse(text: Str) -> Table {
+  pairs = read_pairs(text) catch csv.ParseError(e) {
+    fail BadLine { line: e.line, problem: :not_csv(e.kind) }
+  }
+
+  extracts = Set.of(pairs.map((pair, _) => pair.0)).keys().sorted()
+  assays = Set.of(pairs.map((pair, _) => pair.1)).keys().sorted()
+  rows = extracts.map(extract => {
+    var row = List<Measurement>()
+    for assay, name in assays {
+      values = pairs.get((extract, name)) else continue
+      var mean = values[0]
+      for i in 1..values.size { mean += values[i] / F64(i + 1) - mean / F64(i + 1) }
+      row.push(Measurement { assay, value: mean })
+    }
+
+    row
+  })
+
+  Table { extracts, assays, rows }
+}
+
+fn read_pairs(text: Str) -> Map<(Text, Text), List<F64>> {
+  var reader = csv.named_reader(text, ','), pairs = Map<(Text, Text), List<F64>>()
+  reader.rename_columns(name => name.trim().lower_ascii())
+  at = ["extract", "assay", "value"].map(name => {
+    reader.names.find_where(column => column == name)
+      else fail BadLine { line: reader.line, problem: :missing_column(name) }
+  })
+
+  while reader.next() {
+    extract: Text = unicode.trim(reader.row[at[0]])
+    assay: Text = unicode.trim(reader.row[at[1]])
+    if extract == "" or assay == "" { fail BadLine { line: reader.line, problem: :blank_name } }
+    cell = reader.row[at[2]].trim()
+    value = cell.to_float() else F64.nan()
+    if not value.is_finite() {
+      fail BadLine { line: reader.line, problem: :not_a_number(cell) }
+    }
+
+    pairs.get_or_insert((extract, assay), []).push(value)
+  }
+
+  pairs
+}
+
+// Returns the fitted rows and the withheld ones.
+pub fn split(
+  known: Table,
+  percent: Int,
+  seed: u64,
+) -> (List<List<Measurement>>, List<List<Measurement>>) {
+  var fitted = List<List<Measurement>>(), withheld = List<List<Measurement>>()
+  for extract, row in known.rows {
+    key = splitmix.mix(xxh.xxh64(known.extracts[extract], seed))
+    draws = known.assays.map(name => Int(splitmix.mix(key ^ xxh.xxh64(name, seed)) % 100))
+    fitted.push(row.filter(each => draws[each.assay] >= percent))
+    withheld.push(row.filter(each => draws[each.assay] < percent))
+  }
+
+  (fitted, withheld)
+}
+
+pub data Scale { unit: F64, mean: F64, deviation: F64 }
+
+fn scale_of(rows: [List<Measurement>], assay: Size) -> Scale? {
+  values = rows.flat_map(row => row.filter(each => each.assay == assay).map(each => each.value))
+  unit = try values.map(value => value.abs()).max()
+  if unit == 0.0 { return Scale { unit: 1.0, mean: 0.0, deviation: 0.0 } }
+  mean = values.sum(value => value / unit) / F64(values.size)
+  variance = values.sum(value => (value / unit - mean).powi(2)) / F64(values.size)
+  Scale { unit, mean, deviation: variance.sqrt() }
+}
+
+fn Scale.score(self, value: F64) -> F64? {
+  if @deviation > 0.0 { (value / @unit - @mean) / @deviation } else { none }
+}
+
+pub fn Scale.value(self, score: F64) -> F64 { (@mean + score * @deviation) * @unit }
+
+pub type Factors = [F32; 16]
+
+fn dot(a: Factors, b: Factors) -> F32 {
+  var sums = List.filled_by(16, k => a[k] * b[k])
+  for half in [8, 4, 2, 1] {
+    for k in 0..half { sums[k] += sums[k + half] }
+  }
+
+  sums[0]
+}
+
+// Takes a step for each cell, which is a position in `extracts` and a score, eight at a time.
+pub fn descend(
+  edit column: Factors,
+  edit extracts: [Factors],
+  cells: [(Size, F32)],
+  rate: F32,
+  penalty: F32,
+) {
+  shrink = 1.0 - rate * penalty
+  trickles = column.map(factor => if factor == 0.0 { F32(0) } else { F32(1e-15) })
+  for batch in cells.chunks(8) {
+    before = column
+    for (at, score) in batch {
+      pull = rate * (score - dot(extracts[at], before)).clamp(-3.0, 3.0)
+      for k in 0..16 {
+        column[k] = pull.mul_add(extracts[at][k], shrink.mul_add(column[k], trickles[k]))
+        extracts[at][k] = pull.mul_add(before[k], shrink.mul_add(extracts[at][k], trickles[k]))
+      }
+    }
+  }
+}
+
+fn starting(count: Int, edit rng: random.Rng) -> Factors {
+  var factors = [F32(0); 16]
+  for k in 0..count { factors[k] = F32(0.1 * rng.normal()) }
+  factors
+}
+
+pub data Settings { factors: Int, rounds: Int, penalty: F32, seed: u64 }
+pub data Model { scales: List<Scale?>, extracts: List<Factors?>, assays: List<Factors?> }
+
+pub fn fit(rows: [List<Measurement>], assay_count: Size, settings: Settings) -> Model {
+  scales = List.filled_by(assay_count, assay => scale_of(rows, assay))
+  var order = List<Size>
+    .filled_by(rows.size, i => i)
+    .filter(i => rows[i].any(each => scales[each.assay]?.score(each.value) is not none))
+  var rng = random.new(settings.seed), own_rng = random.stream(settings.seed, 0)
+  rng.shuffle(edit order)
+
+  var cells = List.filled(assay_count, List<(Size, F32)>())
+  for position, extract in order {
+    for each in rows[extract] {
+      score = scales[each.assay]?.score(each.value) else continue
+      cells[each.assay].push((position, F32(score)))
+    }
+  }
+
+  var assays = List<Factors?>.filled_by(assay_count, assay => {
+    if cells[assay].is_empty() { none } else { starting(settings.factors, edit rng) }
+  })
+
+  var learned = List.filled_by(order.size, _ => starting(settings.factors, edit own_rng))
+  for round in 0..settings.rounds {
+    rate = F32(0.05) * F32(settings.rounds - round) / F32(settings.rounds)
+    for assay in 0..assay_count {
+      if edit assays[assay] is some(column) {
+        descend(edit column, edit learned, cells[assay], rate, settings.penalty)
+      }
+    }
+  }
+
+  var extracts = List<Factors?>.filled(rows.size, none)
+  for position, extract in order { extracts[extract] = learned[position] }
+  Model { scales, extracts, assays }
+}
+
+fn Model.score(self, extract: Size, assay: Size) -> F64? {
+  F64(dot(try @extracts[extract], try @assays[assay]))
+}
+
+// Returns the errors of the fit and of the assay's mean for each withheld result, first as measured
+// and then in standard deviations.
+pub fn Model.misses(self, withheld: [List<Measurement>]) -> (List<(F64, F64)>, List<(F64, F64)>) {
+  var measured = List<(F64, F64)>(), scored = List<(F64, F64)>()
+  for extract, row in withheld {
+    for each in row {
+      scale = @scales[each.assay] else continue
+      estimate = @score(extract, each.assay) else 0.0
+      measured.push((scale.value(estimate) - each.value, scale.value(0.0) - each.value))
+      if scale.score(each.value) is some(actual) { scored.push((estimate - actual, -actual)) }
+    }
+  }
+
+  (measured, scored)
+}
+
+pub fn root_mean_square(misses: [F64]) -> F64 {
+  var total = 0.0
+  for miss in misses { total = total.hypot(1.0 / F64(misses.size).sqrt() * miss) }
+  total
+}
+
+// Returns the extract, the assay and the score of every untested pair, with the highest first.
+pub fn Model.ranking(self, tested: [List<Measurement>]) -> List<(Size, Size, F64)> {
+  var pairs = List<(Size, Size, F64)>()
+  for extract, row in tested {
+    for assay in 0..@assays.size {
+      if row.any(each => each.assay == assay) { continue }
+      if @score(extract, assay) is some(score) { pairs.push((extract, assay, score)) }
+    }
+  }
+
+  pairs.sorted_by(pair => -pair.2)
+}
