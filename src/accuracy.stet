@@ -1,6 +1,6 @@
 // Measures a model's error on the withheld results.
 import ./model { Model }
-import ./results { Measurement }
+import ./series { Series }
 
 // The root mean square errors over `count` results. `baseline` is the error of guessing each
 // assay's mean, which the fit has to beat to be of any use.
@@ -10,20 +10,18 @@ pub data Errors { count: Size, fit: F64, baseline: F64 }
 // is in standard deviations, and covers those whose fitted results vary.
 pub data Accuracy { measured: Errors?, scored: Errors? }
 
-pub fn measure(learned: Model, withheld: [List<Measurement>]) -> Accuracy {
+pub fn measure(learned: Model, withheld: [Series]) -> Accuracy {
   var measured = List<Miss>(), scored = List<Miss>()
-  for extract, row in withheld {
-    for each in row {
-      scale = learned.scales[each.assay] else continue
+  for assay, column in withheld {
+    scale = learned.scales[assay] else continue
+    for entry in column.entries {
+      value = column.value(entry.code)
 
       // Where nothing was learned, the estimate is the assay's mean, which is a score of 0.
-      estimate = learned.score(extract, each.assay) else 0.0
-      measured.push(Miss {
-        fit: scale.value(estimate) - each.value,
-        baseline: scale.value(0.0) - each.value,
-      })
+      estimate = learned.score(entry.extract, assay) else 0.0
+      measured.push(Miss { fit: scale.value(estimate) - value, baseline: scale.value(0.0) - value })
 
-      if scale.score(each.value) is some(actual) {
+      if scale.score(value) is some(actual) {
         scored.push(Miss { fit: estimate - actual, baseline: -actual })
       }
     }

@@ -1,4 +1,6 @@
 import ./factors { Factors }
+import ./helpers { columns_of }
+import ./plain { Measurement }
 import ./scale
 
 fn only(first: F32) -> Factors {
@@ -13,7 +15,7 @@ fn row(cells: [(Size, F64)]) -> List<Measurement> {
 
 // Assay 0 has a mean of 20 and a deviation of 10. Assay 1 is always 5, and assay 2 has no results.
 fn small_model() -> Model {
-  scales = scale.of_assays([row([(0, 10.0), (1, 5.0)]), row([(0, 30.0)])], 3)
+  scales = scale.of_assays(columns_of([row([(0, 10.0), (1, 5.0)]), row([(0, 30.0)])], 3))
   Model { scales, extracts: [only(2.0), none], assays: [only(0.5), none, none] }
 }
 
@@ -26,13 +28,15 @@ fn matches(errors: Errors?, count: Size, fit_squares: F64, baseline_squares: F64
 
 test "errors worked out by hand" {
   // The estimates are 30, 5 and none for the first extract, and 20 for the second.
-  found = measure(small_model(), [row([(0, 34.0), (1, 7.0), (2, 99.0)]), row([(0, 17.0)])])
+  withheld = columns_of([row([(0, 34.0), (1, 7.0), (2, 99.0)]), row([(0, 17.0)])], 3)
+  found = measure(small_model(), withheld)
   expect matches(found.measured, 3, 16.0 + 4.0 + 9.0, 196.0 + 4.0 + 9.0)
   expect matches(found.scored, 2, 0.16 + 0.09, 1.96 + 0.09)
 }
 
 test "with nothing to compare, there's no error rather than an error of zero" {
-  expect measure(small_model(), [row([(2, 1.0)]), []]) == Accuracy { measured: none, scored: none }
+  withheld = columns_of([row([(2, 1.0)]), []], 3)
+  expect measure(small_model(), withheld) == Accuracy { measured: none, scored: none }
 }
 
 test "extreme units neither overflow nor vanish" {

@@ -7,9 +7,9 @@ import ./column { Column }
 import ./factors { FactorCount, Factors, Step }
 import ./mail { Mail }
 import ./model { Learned, Model }
-import ./results { Measurement }
 import ./route { Route, Thread }
 import ./scale
+import ./series { Series }
 import ./shard { Shard, ThreadCount }
 
 const first_rate: F32 = 0.05
@@ -25,10 +25,10 @@ pub data Settings {
   seed: u64,
 }
 
-// Learns from `rows`, which has each extract's results.
-pub fn fit(rows: [List<Measurement>], assay_count: Size, settings: Settings) -> Model {
+// Learns from `fitted`, which has each assay's results.
+pub fn fit(take fitted: List<Series>, extract_count: Size, settings: Settings) -> Model {
   var mailboxes = mail.open_mailboxes(settings.threads)
-  learned = with Mail = edit mailboxes { run_threads(rows, assay_count, settings) }
+  learned = with Mail = edit mailboxes { run_threads(fitted, extract_count, settings) }
   mail.close_mailboxes(mailboxes)
   learned
 }
@@ -36,13 +36,13 @@ pub fn fit(rows: [List<Measurement>], assay_count: Size, settings: Settings) -> 
 // Each thread hands in what it has learned as it ends.
 locked port Findings = Model { add, snapshot }
 
-fn run_threads(rows: [List<Measurement>], assay_count: Size, settings: Settings) -> Model {
+fn run_threads(take fitted: List<Series>, extract_count: Size, settings: Settings) -> Model {
   var rng = random.new(settings.seed)
-  scales = scale.of_assays(rows, assay_count)
-  shards = shard.deal(rows, scales, settings.threads, edit rng)
+  scales = scale.of_assays(fitted)
+  shards = shard.deal(fitted, extract_count, scales, settings.threads, edit rng)
 
   var columns = List<Column>()
-  for assay in 0..assay_count {
+  for assay in 0..scales.size {
     if Route.through(shards.map(each => each.needs(assay))) is some(route) {
       columns.push(Column.new(assay, route, factors.starting(settings.factors, edit rng)))
     }
@@ -50,7 +50,7 @@ fn run_threads(rows: [List<Measurement>], assay_count: Size, settings: Settings)
 
   var sender = mail.Sender.new(settings.threads)
   sender.forward(columns)
-  with Findings = Model.untrained(scales, rows.size) {
+  with Findings = Model.untrained(scales, extract_count) {
     cores.each(settings.threads, thread => Findings.add(work(thread, shards[thread], settings)))
     Findings.snapshot()
   }

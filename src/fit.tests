@@ -1,4 +1,5 @@
-import ./helpers { planted_rows }
+import ./helpers { columns_of, planted_rows }
+import ./plain { Measurement }
 
 // Planted tables have no noise, so they need hardly any penalty.
 const usual = Settings { threads: 3, factors: 3, rounds: 1000, penalty: 0.002, seed: 1 }
@@ -10,7 +11,7 @@ test "it recovers the results that were left out of a planted table" {
   var rng = random.new(5)
   is_known = List.filled_by(60 * 12, _ => rng.chance(0.75))
   rows = List.filled_by(60, i => whole[i].filter(each => is_known[12 * i + each.assay]))
-  learned = fit(rows, 12, Settings { ..usual, threads: each(1, 3) })
+  learned = fit(columns_of(rows, 12), 60, Settings { ..usual, threads: each(1, 3) })
 
   var squared_error = 0.0
   for extract, row in whole {
@@ -33,9 +34,22 @@ test "nothing is learned about an extract or an assay that has no scores" {
     [],
   ]
 
-  learned = fit(rows, 3, Settings { ..usual, threads: each(1, 8) })
+  learned = fit(columns_of(rows, 3), 4, Settings { ..usual, threads: each(1, 8) })
   expect learned.extracts.map(found => found is not none) == [true, true, false, false]
   expect learned.assays.map(found => found is not none) == [true, false, false]
+}
+
+test "on one thread, it learns exactly what the plain version does" (
+  seed: u64,
+  count: FactorCount,
+) {
+  rows = planted_rows(70, 5, 0.4, seed)
+  settings = Settings { threads: 1, factors: count, rounds: 3, penalty: 0.05, seed }
+  learned = fit(columns_of(rows, 5), 70, settings)
+  expected = plain.fit(rows, 5, plain.Settings { factors: count, rounds: 3, penalty: 0.05, seed })
+  expect learned.extracts == expected.extracts and learned.assays == expected.assays
+  expect learned.scales.map(each => each?.value(1.0))
+    == expected.scales.map(each => each?.value(1.0))
 }
 
 test "an empty table has an empty model" {
@@ -95,7 +109,7 @@ test "however threads are scheduled, each round takes a column once to each thre
     var mailboxes = mail.open_mailboxes(threads)
     learned = with Mail = edit mailboxes {
       with Mail = AuditedMail {} {
-        run_threads(rows, 4, Settings { ..usual, threads, rounds: 3, seed })
+        run_threads(columns_of(rows, 4), 6, Settings { ..usual, threads, rounds: 3, seed })
       }
     }
 
@@ -105,8 +119,8 @@ test "however threads are scheduled, each round takes a column once to each thre
   })
 
   var rng = random.new(seed)
-  scales = scale.of_assays(rows, 4)
-  shards = shard.deal(rows, scales, threads, edit rng)
+  scales = scale.of_assays(columns_of(rows, 4))
+  shards = shard.deal(columns_of(rows, 4), 6, scales, threads, edit rng)
   for assay in 0..4 {
     relevant = List.filled_by(threads, thread => thread).filter(thread => {
       scales[assay]?.has_scores() == true

@@ -1,70 +1,68 @@
 // Sets some results aside, to measure the fit's error on results that it has never seen.
+import parallel
 import splitmix
 import xxh
-import ./results { Measurement, Results }
+import ./results { Names }
+import ./series { Entry, Series }
 
 pub type Percent = Int where 0 <= it < 100
 
-// Both have a row for each extract.
-pub data Split { fitted: List<List<Measurement>>, withheld: List<List<Measurement>> }
+// Both have a column for each assay.
+pub data Split { fitted: List<Series>, withheld: List<Series> }
 
 // A pair's fate depends on its two names and the seed, and never on a value or on another line. So
 // it stays on the same side as the file grows.
-pub fn split(known: Results, percent: Percent, seed: u64) -> Split {
-  claim result.fitted.size == known.rows.size and result.withheld.size == known.rows.size
+pub fn split(take columns: List<Series>, names: Names, percent: Percent, seed: u64) -> Split {
+  tested claim result.fitted.size == old columns.size and result.withheld.size == old columns.size
 
   // No result is lost, and no pair is on both sides.
-  claim every extract, row in known.rows {
-    result.fitted[extract].size + result.withheld[extract].size == row.size
+  tested claim every assay, column in old columns {
+    result.fitted[assay].entries.size + result.withheld[assay].entries.size == column.entries.size
   }
 
-  claim every extract in 0..known.rows.size {
-    every shown in result.fitted[extract] {
-      every hidden in result.withheld[extract] { shown.assay != hidden.assay }
+  tested claim every assay in 0..result.fitted.size {
+    every shown in result.fitted[assay].entries {
+      every hidden in result.withheld[assay].entries { shown.extract != hidden.extract }
     }
   }
 
-  extract_keys = known.extracts.map(name => xxh.xxh64(name, seed))
-  assay_keys = known.assays.map(name => xxh.xxh64(name, seed))
-  var fitted = List<List<Measurement>>(), withheld = List<List<Measurement>>()
-  for extract, row in known.rows {
-    (to_fit, to_withhold) = split_row(row, extract_keys[extract], assay_keys, percent)
-    fitted.push(to_fit)
-    withheld.push(to_withhold)
-  }
+  // The mix keeps an extract and an assay of the same name from canceling out.
+  extract_keys = names.extracts.map(name => splitmix.mix(xxh.xxh64(name, seed)))
+  var withheld = List.filled(columns.size, Series {})
+  parallel.each_index(columns.size, assay => {
+    assay_key = xxh.xxh64(names.assays[assay], seed)
+    withheld[assay] = withhold(edit columns[assay], extract_keys, assay_key, percent)
+  })
 
-  Split { fitted, withheld }
+  Split { fitted: columns, withheld }
 }
 
-// Returns one extract's fitted and withheld results.
-fn split_row(
-  row: [Measurement],
-  extract_key: u64,
-  assay_keys: [u64],
-  percent: Percent,
-) -> (List<Measurement>, List<Measurement>) {
-  claim result.0.size + result.1.size == row.size
-  claim every shown in result.0 {
-    assay_keys.get(shown.assay) is some(key) and not is_withheld(extract_key, key, percent)
+// Removes one assay's withheld results, and returns them.
+fn withhold(edit column: Series, extract_keys: [u64], assay_key: u64, percent: Percent) -> Series {
+  tested claim column.entries.size + result.entries.size == old column.entries.size
+  tested claim every shown in column.entries {
+    extract_keys.get(shown.extract) is some(key) and not is_withheld(key, assay_key, percent)
   }
 
-  claim every hidden in result.1 {
-    assay_keys.get(hidden.assay) is some(key) and is_withheld(extract_key, key, percent)
+  tested claim every hidden in result.entries {
+    extract_keys.get(hidden.extract) is some(key) and is_withheld(key, assay_key, percent)
   }
 
-  var fitted = List<Measurement>(), withheld = List<Measurement>()
-  for each in row {
-    if is_withheld(extract_key, assay_keys[each.assay], percent) {
-      withheld.push(each)
-    } else {
-      fitted.push(each)
-    }
+  // Each entry is written to both sides and counted on one, which takes no branch.
+  var aside = List.filled(column.entries.size, Entry { extract: 0, code: 0 }), count: Size = 0
+  for i in 0..column.entries.size {
+    entry = column.entries[i]
+    column.entries[i - count] = entry
+    aside[count] = entry
+    count += Int(is_withheld(extract_keys[entry.extract], assay_key, percent))
   }
 
-  (fitted, withheld)
+  column.entries.truncate(column.entries.size - count)
+  var withheld = Series {}
+  withheld.extend(column, aside[..count])
+  withheld
 }
 
 fn is_withheld(extract_key: u64, assay_key: u64, percent: Percent) -> Bool {
-  // The inner mix keeps an extract and an assay of the same name from canceling out.
-  splitmix.mix(splitmix.mix(extract_key) ^ assay_key) % 100 < u64(percent)
+  splitmix.mix(extract_key ^ assay_key) % 100 < u64(percent)
 }

@@ -6,11 +6,13 @@ import cores
 import io
 import system
 import ./accuracy
+import ./coverage
 import ./factors
 import ./fit
-import ./holdout
+import ./holdout { Split }
 import ./report
 import ./results { BadLine, Results }
+import ./series
 import ./shard
 import ./suggest
 
@@ -36,15 +38,21 @@ fn read_results(file: cli.File?) -> Results {
 
 type NotUtf8 {}
 
-fn analyze(known: Results, options: Options) -> Text {
+fn analyze(take known: Results, options: Options) -> Text {
   // The fit is never shown a withheld result, but the search for untested pairs sees them all.
-  claim before fit.fit(rows, _, _) {
-    any holdout.split(_, _, _) returned split { identical(rows, split.fitted) }
+  claim before fit.fit(shown, _, _) {
+    any holdout.split(_, _, _, _) returned split { identical(shown, split.fitted) }
   }
 
-  claim before suggest.best(_, tested, _, _) { identical(tested, known.rows) }
+  claim before coverage.of_assays(covered, _) { identical(covered, old known.columns) }
+  claim before suggest.best(_, searched, _, _) {
+    any coverage.of_assays(_, _) returned found { identical(searched, found) }
+  }
 
-  parts = holdout.split(known, options.withhold, options.seed)
+  Results { names, columns } = take known
+  tested = coverage.of_assays(columns, names.extracts.size)
+  Split { fitted, withheld } = holdout.split(columns, names, options.withhold, options.seed)
+  overview = report.overview(names, series.count(fitted), series.count(withheld))
   settings = fit.Settings {
     threads: options.threads else cores.count(),
     factors: options.factors,
@@ -53,14 +61,14 @@ fn analyze(known: Results, options: Options) -> Text {
     seed: options.seed,
   }
 
-  learned = fit.fit(parts.fitted, known.assays.size, settings)
-  errors = accuracy.measure(learned, parts.withheld)
+  learned = fit.fit(fitted, names.extracts.size, settings)
+  errors = accuracy.measure(learned, withheld)
   goal: suggest.Goal = if options.lowest { :lowest } else { :highest }
-  pairs = suggest.best(learned, known.rows, goal, options.top)
+  pairs = suggest.best(learned, tested, goal, options.top)
   [
-    report.overview(known, parts),
-    report.errors(errors, results.count(parts.withheld)),
-    report.suggestions(known, learned, pairs),
+    overview,
+    report.errors(errors, series.count(withheld)),
+    report.suggestions(names, learned, pairs),
   ].join("\n")
 }
 

@@ -2,8 +2,7 @@
 import printf
 import server/scenarios { CommandResult, run_command, start_command, write_file }
 import ./helpers { planted_rows }
-import ./plain
-import ./results { Measurement }
+import ./plain { Measurement, Table }
 
 const small = "extract,assay,value\nsage,x,1\nsage,y,2\nmint,x,3\n"
 
@@ -97,15 +96,15 @@ test "a pair is estimated from the extracts that act alike, in the assay's own u
   })
 }
 
-fn planted(seed: u64) -> Results {
-  Results {
+fn planted(seed: u64) -> Table {
+  Table {
     extracts: List.filled_by(9, i => "e{i}"),
     assays: List.filled_by(5, i => "a{i}"),
     rows: planted_rows(9, 5, 0.6, seed),
   }
 }
 
-fn as_csv(names: Results, rows: [List<Measurement>]) -> Text {
+fn as_csv(names: Table, rows: [List<Measurement>]) -> Text {
   var text = "extract,assay,value\n"
   for extract, row in rows {
     for each in row {
@@ -128,9 +127,9 @@ test "changing or removing the withheld results changes no estimate" (
   percent: holdout.Percent,
 ) with scenarios {
   known = planted(seed)
-  parts = holdout.split(known, percent, seed)
+  (fitted, withheld) = plain.split(known, percent, seed)
   falsified = List.filled_by(9, i => {
-    parts.withheld[i].map(each => Measurement { ..each, value: 1e6 - each.value }) + parts.fitted[i]
+    withheld[i].map(each => Measurement { ..each, value: 1e6 - each.value }) + fitted[i]
   })
 
   with_tool(() => {
@@ -141,7 +140,7 @@ test "changing or removing the withheld results changes no estimate" (
 
     // Once they're gone from the file, the withheld pairs count as untested too.
     whole_file = as_csv(known, known.rows)
-    without = suggest_all(as_csv(known, parts.fitted), "{same} --withhold 0")
+    without = suggest_all(as_csv(known, fitted), "{same} --withhold 0")
     expect without.filter(cells => not whole_file.contains("{cells[0]},{cells[1]},")) == original
   })
 }

@@ -2,19 +2,17 @@
 import printf
 import unicode
 import ./accuracy { Accuracy, Errors }
-import ./holdout { Split }
 import ./model { Model }
-import ./results { Results }
+import ./results { Names }
 import ./suggest { Suggestion }
 
 // A fit gets a warning if it leaves more than this share of the baseline's error.
 const useless_share = 0.99
 
-pub fn overview(known: Results, parts: Split) -> Text {
-  extracts = known.extracts.size.with_noun("extract", "extracts")
-  assays = known.assays.size.with_noun("assay", "assays")
-  (fitted, withheld) = (results.count(parts.fitted), results.count(parts.withheld))
-  untested = known.extracts.size * known.assays.size - fitted - withheld
+pub fn overview(names: Names, fitted: Int, withheld: Int) -> Text {
+  extracts = names.extracts.size.with_noun("extract", "extracts")
+  assays = names.assays.size.with_noun("assay", "assays")
+  untested = names.extracts.size * names.assays.size - fitted - withheld
   "{extracts} and {assays}. Pairs: {fitted} fitted, {withheld} withheld, {untested} untested.\n"
 }
 
@@ -47,14 +45,14 @@ fn error_row(unit: Str, found: Errors) -> List<Text> {
   [unit, "{found.count}", number(found.fit), number(found.baseline)]
 }
 
-pub fn suggestions(known: Results, learned: Model, pairs: [Suggestion]) -> Text {
+pub fn suggestions(names: Names, learned: Model, pairs: [Suggestion]) -> Text {
   if pairs.is_empty() { return "There are no untested pairs to suggest.\n" }
   var rows: List<List<Text>> = [["extract", "assay", "estimate", "score"]]
   for pair in pairs {
     scale = learned.scales[pair.assay] else panic("an assay that has factors has a scale")
     rows.push([
-      known.extracts[pair.extract],
-      known.assays[pair.assay],
+      names.extracts[pair.extract],
+      names.assays[pair.assay],
       number(scale.value(pair.score)),
       pair.score.to_fixed(2),
     ])

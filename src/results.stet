@@ -1,13 +1,15 @@
 // Reads the chemists' file of results into a sparse table.
 import csv
+import parallel
 import unicode
+import ./series { Entry, Series }
 
-// One extract's result in one assay. `assay` is a position in `Results.assays`.
-pub data Measurement { assay: Size, value: F64 }
+// The names are sorted, so that nothing depends on the order of the file's lines.
+pub data Names { extracts: List<Text>, assays: List<Text> }
 
-// `rows[i]` has the measurements of `extracts[i]`, in order of assay, with one for each pair that
-// was tested. The names are sorted, so that nothing depends on the order of the file's lines.
-pub data Results { extracts: List<Text>, assays: List<Text>, rows: List<List<Measurement>> }
+// `columns[i]` has the results of `names.assays[i]`, in order of extract, with one for each pair
+// that was tested.
+pub data Results { names: Names, columns: List<Series> }
 
 pub type Problem = not_csv(csv.ErrorKind) | missing_column(Text) | blank_name | not_a_number(Text)
 
@@ -31,24 +33,20 @@ pub fn Results.parse(text: Str) -> Results {
     fail BadLine { line: e.line, problem: :not_csv(e.kind) }
   }
 
-  tidy(as_written)
+  tidy([as_written])
 }
 
-// The results in the file's order. Each Map gives a name's number, and `rows` is by extract.
-type AsWritten {
-  extracts: Map<Text, Size> = Map(),
-  assays: Map<Text, Size> = Map(),
-  rows: List<List<Measurement>> = [],
-}
+// The results in a stretch of the file, in its order. A name's position is its number in `columns`.
+data Part { extracts: List<Text>, assays: List<Text>, columns: List<Series> }
 
-fn read_lines(text: Str) -> AsWritten {
+fn read_lines(text: Str) -> Part {
   var reader = csv.named_reader(text, ',')
   reader.rename_columns(name => name.trim().lower_ascii())
   extract_at = find_column(reader, "extract")
   assay_at = find_column(reader, "assay")
   value_at = find_column(reader, "value")
 
-  var file = AsWritten {}
+  var extracts = Map<Text, Size>(), assays = Map<Text, Size>(), columns = List<Series>()
   while reader.next() {
     extract_name = unicode.trim(reader.row[extract_at])
     assay_name = unicode.trim(reader.row[assay_at])
@@ -59,12 +57,16 @@ fn read_lines(text: Str) -> AsWritten {
     cell = reader.row[value_at].trim()
     value = finite_number(cell)
       else fail BadLine { line: reader.line, problem: :not_a_number(cell) }
-    extract = number_of(edit file.extracts, extract_name)
-    if extract == file.rows.size { file.rows.push([]) }
-    file.rows[extract].push(Measurement { assay: number_of(edit file.assays, assay_name), value })
+    assay = number_of(edit assays, assay_name)
+    if assay == columns.size { columns.push(Series {}) }
+    code = columns[assay].long_code(value)
+    columns[assay].entries.push(Entry {
+      extract: u32(number_of(edit extracts, extract_name)),
+      code,
+    })
   }
 
-  file
+  Part { extracts: extracts.keys(), assays: assays.keys(), columns }
 }
 
 fn find_column(reader: csv.Reader, name: Str) -> Int {
@@ -83,37 +85,45 @@ fn number_of(edit numbers: Map<Text, Size>, name: Str) -> Size {
   numbers.get_or_insert(name, next)
 }
 
-fn tidy(file: AsWritten) -> Results {
-  extracts = file.extracts.entry_list().sorted_by(entry => entry.key[..])
-  assays = file.assays.entry_list().sorted_by(entry => entry.key[..])
-  var sorted_position = List<Size>.filled(assays.size, 0)
-  for position, entry in assays { sorted_position[entry.value] = position }
+// Joins the parts of a file, which are given in order.
+fn tidy(take parts: List<Part>) -> Results {
+  (extracts, extract_numbers) = sort_names(parts.map(part => part.extracts[..]))
+  (assays, assay_numbers) = sort_names(parts.map(part => part.assays[..]))
 
-  rows = extracts.map(entry => {
-    var row =
-      file.rows[entry.value].map(each => Measurement { ..each, assay: sorted_position[each.assay] })
-    row.sort_by_int(each => each.assay)
-    merge_replicates(row)
+  // Each assay has a piece from each part that mentions it.
+  var pieces = List.filled(assays.size, List<(Size, Series)>())
+  for number, part in take parts {
+    for assay, column in take part.columns {
+      pieces[assay_numbers[number][assay]].push((number, column))
+    }
+  }
+
+  var columns = List.filled(assays.size, Series {})
+  parallel.each_index(assays.size, assay => {
+    columns[assay] = join(pieces[assay].take(), extract_numbers, extracts.size)
   })
 
-  Results {
-    extracts: extracts.map(entry => entry.key),
-    assays: assays.map(entry => entry.key),
-    rows,
-  }
+  Results { names: Names { extracts, assays }, columns }
 }
 
-// A pair that was measured several times gets the mean, so that it's withheld or fitted as a whole.
-fn merge_replicates(sorted_row: [Measurement]) -> List<Measurement> {
-  var merged = List<Measurement>()
-  for replicates in sorted_row.chunks_by(each => each.assay) {
-    // Unlike a sum, a running mean can't overflow, and it's exact if the values are all the same.
-    var mean = replicates[0].value
-    for i in 1..replicates.size { mean += replicates[i].value / F64(i + 1) - mean / F64(i + 1) }
-    merged.push(Measurement { assay: replicates[0].assay, value: mean })
-  }
-
-  merged
+// Returns the different names in order, and the position there of each name in each list.
+fn sort_names(lists: [[Text]]) -> (List<Text>, List<List<u32>>) {
+  var numbers = Map<Text, Size>()
+  first_numbers = lists.map(names => names.map(name => number_of(edit numbers, name)))
+  sorted = numbers.entry_list().sorted_by(entry => entry.key[..])
+  var positions = List.filled(sorted.size, u32(0))
+  for position, entry in sorted { positions[entry.value] = u32(position) }
+  (sorted.map(entry => entry.key), first_numbers.map(list => list.map(number => positions[number])))
 }
 
-pub fn count(rows: [List<Measurement>]) -> Int { rows.sum(row => row.size) }
+fn join(take pieces: List<(Size, Series)>, numbers: [List<u32>], extract_count: Size) -> Series {
+  var joined = Series {}
+  for (part, column) in take pieces {
+    var piece = column
+    for edit entry in piece.entries { entry.extract = numbers[part][entry.extract] }
+    if joined.entries.is_empty() { joined = piece } else { joined.extend(piece, piece.entries) }
+  }
+
+  joined.merge_replicates(extract_count)
+  joined
+}

@@ -1,4 +1,9 @@
+import ./helpers { table_of }
+import ./plain { Measurement, Table }
+
 const header = "extract,assay,value\n"
+
+fn parse(text: Str) -> Table { table_of(Results.parse(text)) }
 
 fn refusal(text: Str) -> Text {
   _ = Results.parse(text) catch e { return e.message() }
@@ -6,7 +11,7 @@ fn refusal(text: Str) -> Text {
 }
 
 test "names are sorted, and each row is in order of assay" {
-  expect Results.parse("{header}sage,y,1\nmint,y,2.5\nsage,x,-3e2\n") == Results {
+  expect parse("{header}sage,y,1\nmint,y,2.5\nsage,x,-3e2\n") == Table {
     extracts: ["mint", "sage"],
     assays: ["x", "y"],
     rows: [
@@ -18,7 +23,7 @@ test "names are sorted, and each row is in order of assay" {
 
 test "it reads a spreadsheet's export" {
   text = "\u{feff}Value,note, Assay ,EXTRACT\r\n 4 ,dried,x,\"sage, leaf\u{a0}\"\r\n\r\n"
-  expect Results.parse(text) == Results {
+  expect parse(text) == Table {
     extracts: ["sage, leaf"],
     assays: ["x"],
     rows: [[Measurement { assay: 0, value: 4.0 }]],
@@ -26,10 +31,9 @@ test "it reads a spreadsheet's export" {
 }
 
 test "replicates are averaged, even if their sum would overflow" {
-  expect Results.parse("{header}a,x,1\na,y,9\na,x,2\na,x,6\n").rows[0].map(each => each.value)
-    == [3.0, 9.0]
-  expect Results.parse("{header}a,x,1.7e308\na,x,1.7e308\n").rows[0][0].value == 1.7e308
-  expect Results.parse("{header}a,x,1.7e308\na,x,-1.7e308\n").rows[0][0].value == 0.0
+  expect parse("{header}a,x,1\na,y,9\na,x,2\na,x,6\n").rows[0].map(each => each.value) == [3.0, 9.0]
+  expect parse("{header}a,x,1.7e308\na,x,1.7e308\n").rows[0][0].value == 1.7e308
+  expect parse("{header}a,x,1.7e308\na,x,-1.7e308\n").rows[0][0].value == 0.0
 }
 
 test "a bad line is refused, with its number" {
@@ -46,8 +50,9 @@ type Name = a | b | c
 
 test "it agrees with a plain search of the lines" (lines: List<(Name, Name, i8)>) {
   text = header + lines.map(((extract, assay, value)) => "{extract},{assay},{value}\n").join("")
-  results = Results.parse(text)
-  expect count(results.rows) == Set.of(lines.map(line => (line.0, line.1))).size
+  results = parse(text)
+  expect results == plain.parse(text)
+  expect results.rows.sum(row => row.size) == Set.of(lines.map(line => (line.0, line.1))).size
   for extract, row in results.rows {
     for found in row {
       same = lines.filter(

@@ -1,29 +1,34 @@
 // Assays have their own units, so the fit works on scores. A result's score is how many standard
 // deviations it is above its assay's mean.
-import ./results { Measurement }
+import parallel
+import ./series { Series }
 
 // `mean` and `deviation` are in multiples of `unit`, which is the largest magnitude among the
 // assay's values. That keeps every sum and square in range, however large or small the values are.
 pub type Scale { unit: F64, mean: F64, deviation: F64 }
 
-// Returns each assay's scale, or none for an assay that has no results in `rows`.
-pub fn of_assays(rows: [List<Measurement>], assay_count: Size) -> List<Scale?> {
-  var columns = List.filled(assay_count, List<F64>())
-  for row in rows {
-    for each in row { columns[each.assay].push(each.value) }
-  }
-
-  columns.map(values => Scale.of_values(values))
+// Returns each assay's scale, or none for an assay that has no results.
+pub fn of_assays(columns: [Series]) -> List<Scale?> {
+  parallel.map(columns, column => Scale.of_values(column.values()))
 }
 
-fn Scale.of_values(values: [F64]) -> Scale? {
+simd fn Scale.of_values(take values: List<F64>) -> Scale? {
   if values.is_empty() { return none }
   var unit = 0.0
-  for value in values { unit = max(unit, value.abs()) }
+  for value in values {
+    if value.abs() > unit { unit = value.abs() }
+  }
+
   if unit == 0.0 { return Scale { unit: 1.0, mean: 0.0, deviation: 0.0 } }
 
-  mean = values.sum(value => value / unit) / F64(values.size)
-  variance = values.sum(value => (value / unit - mean).powi(2)) / F64(values.size)
+  var total = 0.0
+  for edit value in values {
+    value /= unit
+    total += value
+  }
+
+  mean = total / F64(values.size)
+  variance = values.sum(value => (value - mean).powi(2)) / F64(values.size)
   Scale { unit, mean, deviation: variance.sqrt() }
 }
 

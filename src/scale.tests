@@ -1,3 +1,6 @@
+import ./helpers { columns_of }
+import ./plain { Measurement }
+
 fn scale_of(values: [F64]) -> Scale { Scale.of_values(values) else panic("there are values") }
 
 test "a score counts standard deviations from the mean, in any unit" {
@@ -20,5 +23,5 @@ test "each assay is scaled by its own results" {
     [Measurement { assay: 0, value: 2.0 }],
   ]
 
-  expect of_assays(rows, 3).map(scale => scale?.value(0.0)) == [1.5, none, 50.0]
+  expect of_assays(columns_of(rows, 3)).map(scale => scale?.value(0.0)) == [1.5, none, 50.0]
 }

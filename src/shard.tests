@@ -1,10 +1,10 @@
-import ./helpers { planted_rows }
+import ./helpers { columns_of, planted_rows }
 
 test "each score is in exactly one shard, with its extract" (seed: u64, threads: ThreadCount) {
   rows = planted_rows(8, 5, 0.3, seed)
-  scales = scale.of_assays(rows, 5)
+  scales = scale.of_assays(columns_of(rows, 5))
   var rng = random.new(seed)
-  shards = deal(rows, scales, threads, edit rng)
+  shards = deal(columns_of(rows, 5), 8, scales, threads, edit rng)
 
   var expected = List<(Size, Size, F32)>(), found = List<(Size, Size, F32)>()
   for extract, row in rows {
@@ -32,7 +32,8 @@ test "each score is in exactly one shard, with its extract" (seed: u64, threads:
 test "the threads' loads differ by at most one extract's" (seed: u64) {
   rows = planted_rows(60, 6, 0.5, seed)
   var rng = random.new(seed)
-  loads = deal(rows, scale.of_assays(rows, 6), 4, edit rng)
+  columns = columns_of(rows, 6)
+  loads = deal(columns, 60, scale.of_assays(columns), 4, edit rng)
     .map(shard => shard.cells.sum(cells => cells.size))
     .sorted()
   expect loads[3] - loads[0] <= 6

@@ -1,7 +1,7 @@
 // Picks the most promising of the pairs that have never been tested.
 import parallel
 import ./model { Model }
-import ./results { Measurement }
+import ./coverage { Coverage }
 
 pub data Suggestion { extract: Size, assay: Size, score: F64 }
 
@@ -14,19 +14,15 @@ pub table Goal | sign: F64 {
 const extracts_per_job = 256
 
 // Returns the `count` best untested pairs, with ties in order of extract and then assay. `tested`
-// has to have all of the results, including those that were withheld.
-pub fn best(
-  learned: Model,
-  tested: [List<Measurement>],
-  goal: Goal,
-  count: Size,
-) -> List<Suggestion> {
-  claim every pair in result { is_untested(pair, tested) }
+// is by assay, and has to have all of the results, including those that were withheld.
+pub fn best(learned: Model, tested: [Coverage], goal: Goal, count: Size) -> List<Suggestion> {
+  tested claim every pair in result { is_untested(pair, tested) }
 
   if count == 0 { return [] }
-  shortlists = parallel.filled_by(tested.size.ceil_div(extracts_per_job), job => {
+  extract_count = learned.extracts.size
+  shortlists = parallel.filled_by(extract_count.ceil_div(extracts_per_job), job => {
     first = job * extracts_per_job
-    shortlist(learned, tested, first, min(first + extracts_per_job, tested.size), goal, count)
+    shortlist(learned, tested, first, min(first + extracts_per_job, extract_count), goal, count)
   })
 
   var found = shortlists.flatten()
@@ -34,28 +30,27 @@ pub fn best(
   found
 }
 
-spec fn is_untested(pair: Suggestion, tested: [List<Measurement>]) -> Bool {
-  pair.extract < tested.size and every each in tested[pair.extract] { each.assay != pair.assay }
+spec fn is_untested(pair: Suggestion, tested: [Coverage]) -> Bool {
+  pair.assay < tested.size and not tested[pair.assay].has(pair.extract)
 }
 
 // Does the same for the extracts from `first` up to `end`.
 simd fn shortlist(
   learned: Model,
-  tested: [List<Measurement>],
+  tested: [Coverage],
   first: Size,
   end: Size,
   goal: Goal,
   count: Size,
 ) -> List<Suggestion> {
-  claim every pair in result { is_untested(pair, tested) }
+  tested claim every pair in result { is_untested(pair, tested) }
 
   // Candidates pile up and are culled now and then, which raises the bar for later ones.
   var found = List<Suggestion>(), bar = -F64.infinity()
   for extract in first..end {
-    is_tested = tested_assays(tested[extract], learned.assays.size)
-    for assay in 0..is_tested.size {
+    for assay in 0..learned.assays.size {
       score = learned.score(extract, assay) else continue
-      if goal.sign * score <= bar or is_tested[assay] { continue }
+      if goal.sign * score <= bar or tested[assay].has(extract) { continue }
       found.push(Suggestion { extract, assay, score })
       if found.size == 2 * count {
         keep_best(edit found, goal, count)
@@ -68,16 +63,8 @@ simd fn shortlist(
   found
 }
 
-fn tested_assays(row: [Measurement], assay_count: Size) -> List<Bool> {
-  claim every each in row { each.assay < result.size and result[each.assay] }
-
-  var is_tested = List.filled(assay_count, false)
-  for each in row { is_tested[each.assay] = true }
-  is_tested
-}
-
 fn keep_best(edit found: List<Suggestion>, goal: Goal, count: Size) {
-  claim every pair in found {
+  tested claim every pair in found {
     any had in old found { identical(had, pair) }
   }
 

@@ -1,6 +1,7 @@
 import random
 import ./factors { Factors }
-import ./helpers { planted_rows }
+import ./helpers { columns_of, planted_rows }
+import ./plain { Measurement }
 
 // Small whole numbers, so that many scores tie. Some extracts and assays have no factors.
 fn coarse_factors(count: Size, edit rng: random.Rng) -> List<Factors?> {
@@ -39,5 +40,6 @@ test "it agrees with sorting every untested pair" (
   tested = planted_rows(extract_count, 4, 0.4, seed)
   extracts = coarse_factors(extract_count, edit rng)
   learned = Model { scales: [], extracts, assays: coarse_factors(4, edit rng) }
-  expect best(learned, tested, goal, count) == plain_best(learned, tested, goal).first_items(count)
+  covered = coverage.of_assays(columns_of(tested, 4), extract_count)
+  expect best(learned, covered, goal, count) == plain_best(learned, tested, goal).first_items(count)
 }
