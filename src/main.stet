@@ -10,6 +10,7 @@ import ./coverage
 import ./factors
 import ./fit
 import ./holdout { Split }
+import ./input { NotUtf8 }
 import ./report
 import ./results { BadLine, Results }
 import ./series
@@ -30,13 +31,6 @@ data Options {
 }
 
 Options is cli.Cli { file as "FILE", withhold as "--withhold PERCENT" }
-
-fn read_results(file: cli.File?) -> Results {
-  bytes = io.reader_or_stdin(file?.path()).read_all()
-  Results.parse(bytes.utf8() else fail NotUtf8 {})
-}
-
-type NotUtf8 {}
 
 fn analyze(take known: Results, options: Options) -> Text {
   // The fit is never shown a withheld result, but the search for untested pairs sees them all.
@@ -79,7 +73,7 @@ fn report_error(exit_code: u8, message: Str) -> u8 {
 
 fn main() -> u8 {
   options = cli.read<Options>("columns") catch e { return cli.report(e) }
-  known = read_results(options.file) catch e {
+  known = input.read(options.file?.path()) catch e {
     return match e {
       BadLine(bad) => report_error(1, bad.message())
       NotUtf8(_) => report_error(1, "the input isn't UTF-8")

@@ -33,19 +33,35 @@ pub fn Results.parse(text: Str) -> Results {
     fail BadLine { line: e.line, problem: :not_csv(e.kind) }
   }
 
-  tidy([as_written])
+  join_parts([as_written])
 }
 
 // The results in a stretch of the file, in its order. A name's position is its number in `columns`.
-data Part { extracts: List<Text>, assays: List<Text>, columns: List<Series> }
+// An extract may have several, if it was spelled in several ways.
+pub data Part { extracts: List<Text>, assays: List<Text>, columns: List<Series> }
+
+// How many cells a row has, and which of them matter.
+pub data Layout { cell_count: Size, extract_at: Size, assay_at: Size, value_at: Size }
+
+fn Layout.of(edit reader: csv.Reader) -> Layout {
+  reader.rename_columns(name => name.trim().lower_ascii())
+  Layout {
+    cell_count: reader.names.size,
+    extract_at: find_column(reader, "extract"),
+    assay_at: find_column(reader, "assay"),
+    value_at: find_column(reader, "value"),
+  }
+}
+
+// Returns none unless the line is a whole header that `Results.parse` accepts.
+pub fn Layout.of_header(line: [u8]) -> Layout? {
+  var reader = csv.named_reader(try line.utf8(), ',') catch _ { return none }
+  Layout.of(edit reader) catch _ { return none }
+}
 
 fn read_lines(text: Str) -> Part {
   var reader = csv.named_reader(text, ',')
-  reader.rename_columns(name => name.trim().lower_ascii())
-  extract_at = find_column(reader, "extract")
-  assay_at = find_column(reader, "assay")
-  value_at = find_column(reader, "value")
-
+  Layout { extract_at, assay_at, value_at, .. } = Layout.of(edit reader)
   var extracts = Map<Text, Size>(), assays = Map<Text, Size>(), columns = List<Series>()
   while reader.next() {
     extract_name = unicode.trim(reader.row[extract_at])
@@ -86,7 +102,7 @@ fn number_of(edit numbers: Map<Text, Size>, name: Str) -> Size {
 }
 
 // Joins the parts of a file, which are given in order.
-fn tidy(take parts: List<Part>) -> Results {
+pub fn join_parts(take parts: List<Part>) -> Results {
   (extracts, extract_numbers) = sort_names(parts.map(part => part.extracts[..]))
   (assays, assay_numbers) = sort_names(parts.map(part => part.assays[..]))
 

@@ -22,6 +22,19 @@ printf 'extract,assay,value\nsage,x,1\nsage,y,2\nmint,x,3\n' > in
 expect_exit 0 "$PROGRAM" in
 expect_text out '3 fitted, 0 withheld'
 
+# A file is read at several offsets, but a pipe can only be read in order.
+mv out from_file
+expect_exit 0 "$PROGRAM" < in
+cmp out from_file
+cat in | "$PROGRAM" | cmp - from_file
+mkfifo pipe
+cat in > pipe &
+"$PROGRAM" pipe | cmp - from_file
+
+printf 'mint,y,NA\n' >> in
+expect_exit 1 "$PROGRAM" < in
+expect_text err 'line 5: "NA"'
+
 expect_exit 2 "$PROGRAM" missing
 expect_text err 'no such file or folder'
 

@@ -1,0 +1,115 @@
+// Reads the input on all cores. Each takes a stretch of it, and holds only a little at a time.
+import cores
+import io
+import ./results { Layout, Part, Results }
+import ./scanner { Scanner, margin }
+
+pub type NotUtf8 {}
+
+// `buffer` is how many bytes a core reads at once, and `part` is how many are worth a core.
+data Sizes { buffer: Size = 128 * 1024, part: Size = 1 << 20 }
+
+// Each part has its own table of names, and with more parts, joining those would take too long.
+const max_parts = 16
+
+// Reads standard input if there's no path.
+pub fn read(path: Path?) -> Results {
+  opened: io.File? = if path is some(named) { io.open(named) } else { io.open_stdin() }
+  file = take opened else return from_bytes(io.read_stdin())
+  stat = file.stat()
+  if stat.kind is not :file or stat.size == 0 { return from_bytes(file.into_reader().read_all()) }
+  scan(stat.size, Sizes {}, (at, edit into) => file.read_at(at, edit into))
+    else parse_slowly(file.into_reader().read_all())
+}
+
+fn from_bytes(bytes: [u8]) -> Results { scan_bytes(bytes, Sizes {}) else parse_slowly(bytes) }
+
+// Finds what's wrong with an input that the scanner gave up on.
+fn parse_slowly(bytes: [u8]) -> Results { Results.parse(bytes.utf8() else fail NotUtf8 {}) }
+
+fn scan_bytes(bytes: [u8], sizes: Sizes) -> Results? {
+  scan(bytes.size, sizes, (at, edit into) => {
+    into.copy_from(bytes[at..at + into.size])
+    into.size
+  })
+}
+
+// `read_at` fills a buffer from an offset, and returns how many bytes it got.
+fn scan<E: Copy>(
+  size: Size,
+  sizes: Sizes,
+  read_at: concurrent fn(Int, edit [u8]) -> Int fails E,
+) -> Results? {
+  header = try line_at(0, size, sizes, read_at)
+  layout = try Layout.of_header(header)
+
+  var cuts: List<Size> = [header.size]
+  part_count = min(min(cores.count(), max_parts), size.ceil_div(sizes.part))
+  for part in 1..part_count {
+    at = max(size / part_count * part, cuts[part - 1])
+    if line_at(at, size, sizes, read_at) is some(rest) { cuts.push(at + rest.size) } else { break }
+  }
+
+  cuts.push(size)
+  scan_parts(layout, cuts, sizes, read_at) else {
+    // A cut may have fallen on a line break inside quotes.
+    if cuts.size > 2 { scan_parts(layout, [header.size, size], sizes, read_at) } else { none }
+  }
+}
+
+// Returns the bytes from `start` to the end of the line, with any LF, if they fit in a buffer.
+fn line_at<E>(
+  start: Size,
+  size: Size,
+  sizes: Sizes,
+  read_at: concurrent fn(Int, edit [u8]) -> Int fails E,
+) -> List<u8>? {
+  var buffer = List.filled(min(sizes.buffer, size - start), u8(0))
+  buffer.truncate(read_at(start, edit buffer))
+  if buffer.find('\n') is some(at) { return copy buffer[..at + 1] }
+  if start + buffer.size == size { buffer } else { none }
+}
+
+fn scan_parts<E: Copy>(
+  layout: Layout,
+  cuts: [Size],
+  sizes: Sizes,
+  read_at: concurrent fn(Int, edit [u8]) -> Int fails E,
+) -> Results? {
+  ranges = List.filled_by(cuts.size - 1, part => (cuts[part], cuts[part + 1]))
+  scanned = cores.map(ranges, ((start, end)) => scan_part(layout, start, end, sizes, read_at))
+  var parts = List<Part>()
+  for part in take scanned { parts.push(try part) }
+  results.join_parts(parts)
+}
+
+// Returns none unless the bytes from `start` to `end` are whole rows, and nothing's wrong in them.
+fn scan_part<E>(
+  layout: Layout,
+  start: Size,
+  end: Size,
+  sizes: Sizes,
+  read_at: concurrent fn(Int, edit [u8]) -> Int fails E,
+) -> Part? {
+  var rows = Scanner.new(layout), buffer = List<u8>(), at = start, held: Size = 0
+  while at < end {
+    // What's held over is an unfinished row. If it's long, the buffer doubles.
+    count = min(max(sizes.buffer, held), end - at)
+    buffer.grow_to(held + count + 1 + margin, 0)
+    if read_at(at, edit buffer[held..held + count]) < count { return none }
+    (at, held) = (at + count, held + count)
+
+    // The file's last line needn't end in LF, but that doesn't excuse a lone CR.
+    if at == end and buffer[held - 1] != '\n' and buffer[held - 1] != '\r' {
+      buffer[held] = '\n'
+      held += 1
+    }
+
+    used = rows.add_rows(buffer, held) catch _ { return none }
+    held -= used
+    buffer.copy_items(used, 0, held)
+  }
+
+  if held > 0 { return none }
+  rows.finish() catch _ { return none }
+}

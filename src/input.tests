@@ -1,0 +1,129 @@
+import random
+import ./helpers { table_of }
+import ./plain { Table }
+
+const names: List<Text> = [
+  "a",
+  " a",
+  "a\u{a0}",
+  "\"a\"",
+  "\" a \"",
+  "b",
+  "\u{feff}b",
+  "é",
+  "eight 08",
+  "eight 09",
+  "NP-004217 flower",
+  "NP-004217 flowers",
+  "\"sage, leaf\"",
+  "\"two\nlines\"",
+  "\"two\r\nlines\"",
+  "\"lone\rCR\"",
+  "\"say \"\"a\"\"\"",
+  "\"\"\"\"",
+  "\"\nb,b,1\n\"",
+  "a name of thirty-one bytes ....",
+  "a name of thirty-two bytes .....",
+  "a name that is far too long for a whole line of it to fit in one block",
+  "a name that is far too long for a whole line of it to fit in one BLOCK",
+]
+
+const values: List<Text> = [
+  "1", "-0", "0.5", "-12.34", ".5", "5.", "99999999", "-1234.567", "123456789", "0.0001234", "+7",
+  "1.235e+04", " 3 ", "\"4.5\"", "\" 6\"", "1.7e308",
+]
+
+// Each of these is wrong in some cells, or in all.
+const slips: List<Text> = [
+  "", " ", "\"\"", "\"", "a\"b", "\"a\"b", " \"a\"", "\"a\" ", "a\rb", "a\r", "a,b", "a\nb", ".",
+  "-", "--1", "1.2.3", "1/2", "nan", "1e999", "\"1\"\"\"",
+]
+
+fn pick(choices: [Text], edit rng: random.Rng) -> Text { choices[rng.below(choices.size)] }
+
+fn made_up_csv(line_count: Size, slip_chance: F64, edit rng: random.Rng) -> Text {
+  var header: List<Text> = ["extract", "\"Assay\"", " value", "note", "plate"]
+  header.truncate(3 + rng.below(3))
+  rng.shuffle(edit header)
+  var text = pick(["", "\u{feff}"], edit rng) + header.join(",")
+  for _ in 0..line_count {
+    text += pick(["\n", "\n", "\n", "\r\n", "\n\n", "\r\n\r\n"], edit rng)
+    cells = header.map(column => {
+      if rng.chance(slip_chance) { return pick(slips, edit rng) }
+      pick(if column == " value" { values[..] } else { names[..] }, edit rng)
+    })
+
+    text += cells.join(",")
+  }
+
+  text + pick(["", "\n", "\r\n", "\n\n", if slip_chance > 0.0 { "\r" } else { "" }], edit rng)
+}
+
+fn scanned(text: Str, sizes: Sizes) -> Table? { table_of(try scan_bytes(text.bytes, sizes)) }
+
+test "the scanner reads what the plain version does, and gives up on just what that refuses" (
+  seed: u64,
+) {
+  var rng = random.new(seed)
+  for slip_chance in [0.0, 0.02, 0.02, 0.2] {
+    text = made_up_csv(rng.below(12), slip_chance, edit rng)
+    expected: Table? = plain.parse(text) catch _ { none }
+    sizes = Sizes { buffer: 50 + rng.below(100), part: 1 + rng.below(400) }
+    expect scanned(text, sizes) == expected
+  }
+}
+
+test "every slip is treated as the plain version treats it, in every cell" {
+  for slip in slips + names + values {
+    for at in 0..4 {
+      var cells: List<Text> = ["a", "b", "1", "note"]
+      cells[at] = slip
+      for ending in ["", "\n", "\r\n"] {
+        text = "extract,assay,value,note\n{cells.join(",")}{ending}"
+        expected: Table? = plain.parse(text) catch _ { none }
+        expect scanned(text, Sizes {}) == expected
+      }
+    }
+  }
+}
+
+test "a long file with many names is read the same in any number of parts" {
+  var rng = random.new(1), text = "extract,assay,value\n"
+  for line in 0..3000 {
+    assay = if line < 2000 { line / 700 } else { rng.below(5) }
+    text += "NP-{rng.below(900)} leaf,assay {assay},{rng.normal().to_fixed(rng.below(9))}\n"
+  }
+
+  expected = plain.parse(text)
+  for part in [1 << 20, 40_000, 1000] {
+    expect scanned(text, Sizes { buffer: 9000, part }) == expected
+  }
+}
+
+test "bytes that aren't UTF-8 are refused, even in a column that's ignored or after a bad line" {
+  start = each("extract,assay,value,note\na,x,1,", "extract,assay,value,note\na,x,NA,\na,x,1,")
+  expect from_bytes(concat([start, [u8(0xe9)], "\n"])) fails NotUtf8 {}
+}
+
+test "a header that the scanner can't find is left to the csv library" {
+  header = each("\n\nextract,assay,value,note", "extract,assay,value,\"two\nlines\"")
+  text = "{header}\na,x,1,\n"
+  expect table_of(from_bytes(text.bytes)) == plain.parse(text)
+}
+
+test "a file that shrinks while it's read isn't taken for a whole one" {
+  text = "extract,assay,value\na,x,1\n"
+  found = scan(text.size + 6, Sizes {}, (at, edit into) => {
+    left = text.bytes[at..]
+    into[..left.size].copy_from(left)
+    left.size
+  })
+
+  expect found is none
+}
+
+test "replicates are averaged in the file's order, however their names are spelled" {
+  text = "extract,assay,value\na,x,1e17\n a, x,-1e17\na,x,1\n"
+  expect scanned(text, Sizes {}) == plain.parse(text)
+  expect scanned(text, Sizes {})?.rows == [[plain.Measurement { assay: 0, value: 1.0 / 3.0 }]]
+}
