@@ -1,6 +1,9 @@
 // An assay's column, which is the only part of the fit that passes between threads.
-import ./factors { Cell, Factors, Step }
+import ./descent { Mover, Step }
+import ./factors { Factors }
+import ./lanes
 import ./route { Route, Thread }
+import ./shard { Portion, Shard }
 
 // A column can't be copied or dropped, so it always has exactly one holder, and that holder needs
 // no lock to change it. `retire` is the only way to be rid of one.
@@ -14,16 +17,24 @@ pub fn Column.new(assay: Size, take route: Route, factors: Factors) -> Column {
   Column { assay, route, factors }
 }
 
-// Learns from one thread's cells in this column, and records the visit.
-pub fn Column.visit(
-  edit self,
+// Learns from one thread's cells in each column that it holds, and records the visits. `table` has
+// the factors of the thread's extracts.
+pub simd fn visit(
+  edit hand: [Column],
   thread: Thread,
-  edit extracts: [Factors],
-  cells: [Cell],
-  step: Step,
+  own: Shard,
+  edit table: [F32],
+  step_in_round: fn(Size) -> Step,
 ) {
-  @route.record_visit(thread)
-  factors.descend(edit @factors, edit extracts, cells, step)
+  var movers = hand.map(column => Mover.new(column.factors, step_in_round(column.route.round)))
+  var portions = List<read Portion>()
+  portions.reserve(hand.size)
+  for column in hand { portions.push(own.portions[column.assay]) }
+  lanes.work_through(edit movers, portions, edit table, (_, _) => {})
+  for i, edit column in hand {
+    column.factors = movers[i].factors
+    column.route.record_visit(thread)
+  }
 }
 
 // Ends the column's travels, and returns its assay and what it has learned.

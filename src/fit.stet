@@ -4,7 +4,8 @@
 import cores
 import random
 import ./column { Column }
-import ./factors { FactorCount, Factors, Step }
+import ./descent { Step }
+import ./factors { FactorCount, Factors }
 import ./mail { Mail }
 import ./model { Learned, Model }
 import ./route { Route, Thread }
@@ -60,31 +61,28 @@ fn run_threads(take fitted: List<Series>, extract_count: Size, settings: Setting
 // others, and it waits only when its own mailbox is empty.
 fn work(thread: Thread, own: Shard, settings: Settings) -> Learned {
   var rng = random.stream(settings.seed, thread)
-  var extracts =
-    List.filled_by(own.extracts.size, _ => factors.starting(settings.factors, edit rng))
+  var table = own.new_table(() => factors.starting(settings.factors, edit rng))
   var sender = mail.Sender.new(settings.threads), retired = List<(Size, Factors)>()
-  var visits_due = own.cells.count(cells => not cells.is_empty()) * Int(settings.rounds)
+  column_count = own.portions.count(portion => not portion.is_empty())
+  hand_limit = mail.hand_limit(column_count, settings.threads)
+  var visits_due = column_count * Int(settings.rounds)
   while visits_due > 0 {
-    var traveling = List<Column>()
-    for arrived in take mail.receive(thread) {
-      var column = arrived
-      step = settings.step_in_round(column.route.round)
-      column.visit(thread, edit extracts, own.cells[column.assay], step)
-      visits_due -= 1
-      if column.route.round < settings.rounds {
-        traveling.push(column)
+    var hand = mail.receive(thread, hand_limit), traveling = List<Column>()
+    column.visit(edit hand, thread, own, edit table, round => settings.step_in_round(round))
+    visits_due -= hand.size
+    traveling.reserve(hand.size)
+    for visitor in take hand {
+      if visitor.route.round < settings.rounds {
+        traveling.push(visitor)
       } else {
-        retired.push(column.retire())
+        retired.push(visitor.retire())
       }
     }
 
     sender.forward(traveling)
   }
 
-  Learned {
-    extracts: List.filled_by(extracts.size, i => (own.extracts[i], extracts[i])),
-    assays: retired,
-  }
+  Learned { extracts: own.read_table(table), assays: retired }
 }
 
 // Steps get steadily smaller. Each column goes by its own round, since there's no shared one.

@@ -89,8 +89,8 @@ AuditedMail is Mail {
     Mail.deliver(thread, columns)
   }
 
-  fn collect(self, thread: Int) -> List<Column> {
-    columns = Mail.collect(thread)
+  fn collect(self, thread: Int, limit: Size) -> List<Column> {
+    columns = Mail.collect(thread, limit)
     for each in columns { Audit.collected(each.assay, thread) }
     columns
   }
@@ -124,7 +124,8 @@ test "however threads are scheduled, each round takes a column once to each thre
   for assay in 0..4 {
     relevant = List.filled_by(threads, thread => thread).filter(thread => {
       scales[assay]?.has_scores() == true
-        and shards[thread].extracts.any(extract => rows[extract].any(each => each.assay == assay))
+        and shards[thread].bands.flatten()
+          .any(extract => rows[extract].any(each => each.assay == assay))
     })
 
     visits = Audit.visits_of(assay)
@@ -137,10 +138,11 @@ test "however threads are scheduled, each round takes a column once to each thre
 
 test "a thread that's held up doesn't stop the threads that share no column with it" {
   settings = Settings { ..usual, threads: 2, rounds: 5 }
-  cells: List<factors.Cell> = [factors.Cell { extract: 0, score: 1.0 }]
+  batch = descent.Batch { offsets: [128, 16, 32, 48, 64, 80, 96, 112], scores: [1.0; 8] }
+  portion = shard.Portion { batches: [batch], ends: [1, 8, 8, 8] }
   shards = [
-    Shard { extracts: [0], cells: [cells, []] },
-    Shard { extracts: [1], cells: [[], cells] },
+    Shard { bands: [[0], [], [], []], portions: [portion, shard.Portion {}] },
+    Shard { bands: [[1], [], [], []], portions: [shard.Portion {}, portion] },
   ]
   var mailboxes = mail.open_mailboxes(2), sender = mail.Sender.new(2)
   with Mail = edit mailboxes {

@@ -1,8 +1,11 @@
 // Made-up results for tests.
 import random
+import ./descent { batch_size }
+import ./factors { width }
 import ./plain { Measurement, Table }
 import ./results { Results }
 import ./series { Entry, Series }
+import ./shard { Shard }
 
 // Each pair is tested with the given chance. Its value is the product of two hidden numbers for
 // the extract with two for the assay, plus an offset for the assay.
@@ -55,4 +58,28 @@ pub fn rows_of(columns: [Series], extract_count: Size) -> List<List<Measurement>
 pub fn table_of(known: Results) -> Table {
   rows = rows_of(known.columns, known.names.extracts.size)
   Table { extracts: known.names.extracts, assays: known.names.assays, rows }
+}
+
+// Returns the extract and the score of each cell that the shard has in a band of a column.
+pub fn cells_of(own: Shard, assay: Size, band: Size) -> List<(Size, F32)> {
+  var extract_in_row = List<Size?>()
+  for each in own.bands {
+    extract_in_row.grow_by(batch_size, none)
+    for extract in each { extract_in_row.push(extract) }
+  }
+
+  run = own.portions[assay].run(band) else return []
+  var cells = List<(Size, F32)>()
+  for n, batch in run.batches {
+    for i in 0..batch_size {
+      found = extract_in_row[batch.offsets[i] / width]
+      expect (found is none) == (n == run.batches.size - 1 and i >= run.last_size)
+      if found is some(extract) {
+        expect own.bands[band].has(extract)
+        cells.push((extract, batch.scores[i]))
+      }
+    }
+  }
+
+  cells
 }

@@ -4,7 +4,8 @@ import tasks
 import ./column { Column }
 import ./route { Thread }
 
-// A thread collects several columns at once, so that it takes the lock less often.
+// A thread collects several columns at once, so that it takes the lock less often and can keep its
+// lanes full.
 const max_hand = 128
 const has_mail = tasks.Notify.new()
 
@@ -12,7 +13,7 @@ const has_mail = tasks.Notify.new()
 // the queue.
 pub port Mail {
   deliver(thread: Int, take columns: List<Column>) -> Size
-  collect(thread: Int) -> List<Column>
+  collect(thread: Int, limit: Size) -> List<Column>
   queue_length(thread: Int) -> Size
 }
 
@@ -26,10 +27,8 @@ pub Mailbox is Mail {
     @queue.size
   }
 
-  // A thread passes nothing on until it has worked through its hand, so it takes at most half of
-  // the queue. Otherwise it could hold every column while the other threads had none.
-  fn collect(edit self, _thread: Int) -> List<Column> {
-    hand_size = min(@queue.size.ceil_div(2), max_hand)
+  fn collect(edit self, _thread: Int, limit: Size) -> List<Column> {
+    hand_size = min(@queue.size, limit)
     var hand = List<Column>()
     hand.reserve(hand_size)
     while hand.size < hand_size and @queue.pop_front() is some(column) { hand.push(column) }
@@ -52,15 +51,21 @@ pub fn close_mailboxes(take mailboxes: List<Mailbox>) {
   }
 }
 
-// Returns the oldest columns in the thread's mailbox, and waits if there are none.
-pub fn receive(thread: Thread) -> List<Column> {
-  waiting = Mail.collect(thread)
+// A thread passes nothing on until it has worked through its hand, so it takes at most half of its
+// share of the columns. Otherwise it could hold them all while the other threads had none.
+pub fn hand_limit(column_count: Size, thread_count: Size) -> Size {
+  min(column_count.ceil_div(2 * thread_count), max_hand)
+}
+
+// Returns the oldest columns in the thread's mailbox, up to `limit`, and waits if there are none.
+pub fn receive(thread: Thread, limit: Size) -> List<Column> {
+  waiting = Mail.collect(thread, limit)
   if not waiting.is_empty() { return waiting }
   discard_empty(waiting)
 
   has_arrived = has_mail.derive(thread).wait_until(forever, () => Mail.queue_length(thread) > 0)
   if not has_arrived { panic("nothing cancels a fit") }
-  Mail.collect(thread)
+  Mail.collect(thread, limit)
 }
 
 // What one thread believes about the queues' lengths. Asking every mailbox would take a lock for

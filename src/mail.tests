@@ -15,7 +15,7 @@ fn columns_for(assays: [Size], is_relevant: [Bool]) -> List<Column> {
 fn receive_assays(thread: Thread, count: Size) -> List<Size> {
   var assays = List<Size>()
   while assays.size < count {
-    for column in take receive(thread) { assays.push(column.retire().0) }
+    for column in take receive(thread, 2) { assays.push(column.retire().0) }
   }
 
   assays
@@ -66,4 +66,8 @@ test "a waiting thread gets each column once, while two others send at the same 
 
     close_mailboxes(mailboxes)
   })
+}
+
+test "a hand is at most half of a thread's share of the columns, but never empty" {
+  expect hand_limit(900, 4) == 113 and hand_limit(3, 256) == 1 and hand_limit(9000, 1) == max_hand
 }

@@ -1,4 +1,4 @@
-import ./helpers { columns_of, planted_rows }
+import ./helpers { cells_of, columns_of, planted_rows }
 
 test "each score is in exactly one shard, with its extract" (seed: u64, threads: ThreadCount) {
   rows = planted_rows(8, 5, 0.3, seed)
@@ -16,17 +16,21 @@ test "each score is in exactly one shard, with its extract" (seed: u64, threads:
   }
 
   for shard in shards {
-    for assay, cells in shard.cells {
-      for cell in cells {
-        found.push((shard.extracts[cell.extract], assay, cell.score))
+    for assay in 0..5 {
+      for band in 0..lane_count {
+        for (extract, score) in cells_of(shard, assay, band) { found.push((extract, assay, score)) }
       }
     }
   }
 
   expect shards.size == threads
   expect found.sorted_by(cell => (cell.0, cell.1)) == expected
-  expect shards.flat_map(shard => shard.extracts).sorted()
+  expect shards.flat_map(shard => shard.bands.flatten()).sorted()
     == Set.of(expected.map(cell => cell.0)).keys()
+}
+
+fn load_of(shard: Shard, band: Size) -> Int {
+  List.filled_by(shard.portions.size, assay => cells_of(shard, assay, band).size).sum()
 }
 
 test "the threads' loads differ by at most one extract's" (seed: u64) {
@@ -34,7 +38,19 @@ test "the threads' loads differ by at most one extract's" (seed: u64) {
   var rng = random.new(seed)
   columns = columns_of(rows, 6)
   loads = deal(columns, 60, scale.of_assays(columns), 4, edit rng)
-    .map(shard => shard.cells.sum(cells => cells.size))
+    .map(shard => [0, 1, 2, 3].sum(band => load_of(shard, band)))
     .sorted()
   expect loads[3] - loads[0] <= 6
+}
+
+test "a thread's bands have about the same load, unless it's the only thread" (seed: u64) {
+  columns = columns_of(planted_rows(60, 6, 0.5, seed), 6)
+  var rng = random.new(seed)
+  for shard in deal(columns, 60, scale.of_assays(columns), 2, edit rng) {
+    loads = [0, 1, 2, 3].map(band => load_of(shard, band)).sorted()
+    expect loads[3] - loads[0] <= 12
+  }
+
+  alone = deal(columns, 60, scale.of_assays(columns), 1, edit rng)[0]
+  expect alone.bands[1..].all(band => band.is_empty())
 }
