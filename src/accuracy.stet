@@ -1,4 +1,5 @@
 // Measures a model's error on the withheld results.
+import parallel
 import ./model { Model }
 import ./series { Series }
 
@@ -11,37 +12,80 @@ pub data Errors { count: Size, fit: F64, baseline: F64 }
 pub data Accuracy { measured: Errors?, scored: Errors? }
 
 pub fn measure(learned: Model, withheld: [Series]) -> Accuracy {
+  by_assay = parallel.filled_by(withheld.size, assay => tally(learned, assay, withheld[assay]))
+  var measured = Tally {}, scored = Tally {}
+  for (more_measured, more_scored) in by_assay {
+    measured.add(more_measured)
+    scored.add(more_scored)
+  }
+
+  Accuracy { measured: measured.errors(), scored: scored.errors() }
+}
+
+// Adds up one assay's misses, as measured and in standard deviations.
+simd fn tally(learned: Model, assay: Size, column: Series) -> (Tally, Tally) {
+  scale = learned.scales[assay] else return (Tally {}, Tally {})
   var measured = List<Miss>(), scored = List<Miss>()
-  for assay, column in withheld {
-    scale = learned.scales[assay] else continue
-    for entry in column.entries {
-      value = column.value(entry.code)
+  measured.reserve(column.entries.size)
+  scored.reserve(column.entries.size)
+  for entry in column.entries {
+    value = column.value(entry.code)
 
-      // Where nothing was learned, the estimate is the assay's mean, which is a score of 0.
-      estimate = learned.score(entry.extract, assay) else 0.0
-      measured.push(Miss { fit: scale.value(estimate) - value, baseline: scale.value(0.0) - value })
-
-      if scale.score(value) is some(actual) {
-        scored.push(Miss { fit: estimate - actual, baseline: -actual })
-      }
+    // Where nothing was learned, the estimate is the assay's mean, which is a score of 0.
+    estimate = learned.score(entry.extract, assay) else 0.0
+    measured.push(Miss { fit: scale.value(estimate) - value, baseline: scale.value(0.0) - value })
+    if scale.score(value) is some(actual) {
+      scored.push(Miss { fit: estimate - actual, baseline: -actual })
     }
   }
 
-  Accuracy { measured: summarize(measured), scored: summarize(scored) }
+  (Tally.of(measured), Tally.of(scored))
 }
 
 data Miss { fit: F64, baseline: F64 }
+data Tally { count: Size = 0, fit: Squares = Squares {}, baseline: Squares = Squares {} }
 
-fn summarize(misses: [Miss]) -> Errors? {
-  if misses.is_empty() { return none }
+fn Tally.of(misses: [Miss]) -> Tally {
+  Tally {
+    count: misses.size,
+    fit: Squares.of(misses, miss => miss.fit),
+    baseline: Squares.of(misses, miss => miss.baseline),
+  }
+}
 
-  // Unlike a sum of squares, hypot stays in range for very large and very small units.
-  weight = 1.0 / F64(misses.size).sqrt()
-  var errors = Errors { count: misses.size, fit: 0.0, baseline: 0.0 }
+fn Tally.add(edit self, more: Tally) {
+  @count += more.count
+  @fit.add(more.fit)
+  @baseline.add(more.baseline)
+}
+
+fn Tally.errors(self) -> Errors? {
+  if @count == 0 { return none }
+  Errors { count: @count, fit: @fit.root_mean(@count), baseline: @baseline.root_mean(@count) }
+}
+
+// A sum of squares, with each number in multiples of `unit`, which is the largest of them. That
+// keeps it in range for very large and very small units.
+data Squares { unit: F64 = 0.0, sum: F64 = 0.0 }
+
+inline fn Squares.of(misses: [Miss], part: fn(Miss) -> F64) -> Squares {
+  var unit = 0.0
   for miss in misses {
-    errors.fit = errors.fit.hypot(weight * miss.fit)
-    errors.baseline = errors.baseline.hypot(weight * miss.baseline)
+    if part(miss).abs() > unit { unit = part(miss).abs() }
   }
 
-  errors
+  Squares { unit, sum: misses.sum(miss => share(part(miss).abs(), unit).powi(2)) }
 }
+
+fn Squares.add(edit self, more: Squares) {
+  unit = max(@unit, more.unit)
+  @sum = @sum * share(@unit, unit).powi(2) + more.sum * share(more.unit, unit).powi(2)
+  @unit = unit
+}
+
+// Unlike a plain division, this has an answer when both are zero or infinite.
+fn share(size: F64, unit: F64) -> F64 {
+  if size == unit { 1.0 } else { size / unit }
+}
+
+fn Squares.root_mean(self, count: Size) -> F64 { @unit * (@sum / F64(count)).sqrt() }

@@ -41,6 +41,23 @@ test "with nothing to compare, there's no error rather than an error of zero" {
 
 test "extreme units neither overflow nor vanish" {
   size = each(1e300, 1e-300)
-  errors = summarize(List.filled(4, Miss { fit: size, baseline: -size }))
+  errors = Tally.of(List.filled(4, Miss { fit: size, baseline: -size })).errors()
   expect errors is some(found) and (found.fit / size - 1.0).abs() < 1e-9
+}
+
+test "tallies add up to the plain version's error, even with misses of zero or infinity" {
+  sizes = [0.0, 1e-300, -2.5, 1.7e308, F64.infinity()]
+  for a in sizes {
+    for b in sizes {
+      var total = Tally {}
+      for group in [[a, a], [a, b], [b, b]] {
+        total.add(Tally.of(group.map(size => Miss { fit: size, baseline: 0.0 })))
+      }
+
+      expected = plain.root_mean_square([a, a, a, b, b, b])
+      found = total.errors() else panic("there are misses")
+      expect found.fit == expected or (found.fit / expected - 1.0).abs() < 1e-14
+      expect found.baseline == 0.0
+    }
+  }
 }

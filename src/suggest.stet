@@ -1,5 +1,6 @@
 // Picks the most promising of the pairs that have never been tested.
 import parallel
+import ./factors
 import ./model { Model }
 import ./coverage { Coverage }
 
@@ -11,7 +12,8 @@ pub table Goal | sign: F64 {
   lowest       | -1.0
 }
 
-const extracts_per_job = 256
+// The extracts are searched in this many jobs. The longer a job is, the more of it can be skipped.
+const job_count = 16
 
 // Returns the `count` best untested pairs, with ties in order of extract and then assay. `tested`
 // is by assay, and has to have all of the results, including those that were withheld.
@@ -20,9 +22,11 @@ pub fn best(learned: Model, tested: [Coverage], goal: Goal, count: Size) -> List
 
   if count == 0 { return [] }
   extract_count = learned.extracts.size
-  shortlists = parallel.filled_by(extract_count.ceil_div(extracts_per_job), job => {
-    first = job * extracts_per_job
-    shortlist(learned, tested, first, min(first + extracts_per_job, extract_count), goal, count)
+  reach =
+    learned.assays.map(each => factors.length_bound(each else [0.0; factors.width])).max() else 0.0
+  shortlists = parallel.filled_by(job_count, job => {
+    (first, end) = (extract_count * job / job_count, extract_count * (job + 1) / job_count)
+    shortlist(learned, tested, first, end, reach, goal, count)
   })
 
   var found = shortlists.flatten()
@@ -34,12 +38,14 @@ spec fn is_untested(pair: Suggestion, tested: [Coverage]) -> Bool {
   pair.assay < tested.size and not tested[pair.assay].has(pair.extract)
 }
 
-// Does the same for the extracts from `first` up to `end`.
+// Does the same for the extracts from `first` up to `end`. No assay's factors are longer than
+// `reach`.
 simd fn shortlist(
   learned: Model,
   tested: [Coverage],
   first: Size,
   end: Size,
+  reach: F64,
   goal: Goal,
   count: Size,
 ) -> List<Suggestion> {
@@ -48,6 +54,9 @@ simd fn shortlist(
   // Candidates pile up and are culled now and then, which raises the bar for later ones.
   var found = List<Suggestion>(), bar = -F64.infinity()
   for extract in first..end {
+    // A dot product is at most the product of the lengths, so most extracts can't clear the bar.
+    own = learned.extracts[extract] else continue
+    if factors.length_bound(own) * reach < bar { continue }
     for assay in 0..learned.assays.size {
       score = learned.score(extract, assay) else continue
       if goal.sign * score <= bar or tested[assay].has(extract) { continue }
