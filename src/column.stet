@@ -1,9 +1,9 @@
 // An assay's column, which is the only part of the fit that passes between threads.
-import ./descent { Mover, Step }
+import ./descent { Mover, Offset, Step }
 import ./factors { Factors }
 import ./lanes
 import ./route { Route, Thread }
-import ./shard { Portion, Shard }
+import ./shard { Shard }
 
 // A column can't be copied or dropped, so it always has exactly one holder, and that holder needs
 // no lock to change it. `retire` is the only way to be rid of one.
@@ -19,18 +19,15 @@ pub fn Column.new(assay: Size, take route: Route, factors: Factors) -> Column {
 
 // Learns from one thread's cells in each column that it holds, and records the visits. `table` has
 // the factors of the thread's extracts.
-pub simd fn visit(
+pub simd fn visit<O: Offset + Plain>(
   edit hand: [Column],
   thread: Thread,
-  own: Shard,
+  own: Shard<O>,
   edit table: [F32],
   step_in_round: fn(Size) -> Step,
 ) {
   var movers = hand.map(column => Mover.new(column.factors, step_in_round(column.route.round)))
-  var portions = List<read Portion>()
-  portions.reserve(hand.size)
-  for column in hand { portions.push(own.portions[column.assay]) }
-  lanes.work_through(edit movers, portions, edit table, (_, _) => {})
+  lanes.work_through(edit movers, hand.map(column => column.assay), own, edit table, (_, _) => {})
   for i, edit column in hand {
     column.factors = movers[i].factors
     column.route.record_visit(thread)

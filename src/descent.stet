@@ -5,11 +5,33 @@ import ./factors { Factors, width }
 // wait for the one before it.
 pub const batch_size = 8
 
-// Known scores in one column. Each offset is where an extract's factors begin in a thread's table.
-pub data Batch { offsets: [u32; batch_size], scores: [F32; batch_size] }
+// Says where an extract's factors are in a thread's table, counting from the start of its band.
+pub trait Offset {
+  of_row(row: Size) -> Self
+  position(self) -> Size
+}
 
-// Only `last_size` cells of the last batch count. The others are for spare rows of the table.
-pub data Run { batches: [Batch], last_size: LastSize }
+// A u16 will do if no band has more than `narrow_rows` rows. It's smaller, and since a table goes
+// on for `narrow_reach` numbers after any band's start, it also needs no bounds check.
+pub const narrow_rows = 4096
+pub const narrow_reach = (narrow_rows + 1) * width
+
+pub u16 is Offset {
+  fn of_row(row: Size) -> u16 { u16(width * row) }
+  fn position(self) -> Size { self }
+}
+
+pub u32 is Offset {
+  fn of_row(row: Size) -> u32 { u32(row) }
+  fn position(self) -> Size { width * Int(self) }
+}
+
+// Known scores in one column.
+pub data Batch<O> { offsets: [O; batch_size], scores: [F32; batch_size] }
+
+// A column's cells in the band that starts at position `band_start` of the table. Only `last_size`
+// cells of the last batch count, and the others are for spare rows.
+pub data Run<O> { band_start: Size, batches: [Batch<O>], last_size: LastSize }
 pub type LastSize = Int where 1 <= it <= batch_size
 
 // `rate` is the size of a step, and `penalty` is how strongly factors are pulled toward zero.
@@ -37,17 +59,24 @@ pub inline fn Mover.new(factors: Factors, step: Step) -> Mover {
 
 // Takes a step for each cell, which moves the column's and the extract's factors so that their
 // product is nearer to the cell's score.
-pub simd fn descend(edit column: Mover, edit table: [F32], run: Run) {
+pub simd fn descend<O: Offset + Plain>(edit column: Mover, edit table: [F32], run: Run<O>) {
+  require run.band_start + narrow_reach <= table.size
+
   var mover = column
-  rates = [mover.rate; 2 * batch_size]
   for n, batch in run.batches {
+    run.batches.prefetch(n + batches_ahead)
     before = mover.factors
-    sums = partial_dots(table, batch, before)
-    pulls = pulls_of(sums, sums, batch, batch, rates)
+    sums = partial_dots(table, run.band_start, batch, before)
+    pulls = pulls_of(sums, sums, batch, batch, mover.rate, mover.rate)
     if n + 1 < run.batches.size {
-      for i in 0..batch_size { mover.step(edit table, batch.offsets[i], pulls[i], before) }
+      prefetch_rows(table, run.band_start, run.batches[n + 1])
+      for i in 0..batch_size {
+        mover.step(edit table, run.band_start, batch.offsets[i], pulls[i], before)
+      }
     } else {
-      for i in 0..run.last_size { mover.step(edit table, batch.offsets[i], pulls[i], before) }
+      for i in 0..run.last_size {
+        mover.step(edit table, run.band_start, batch.offsets[i], pulls[i], before)
+      }
     }
   }
 
@@ -58,72 +87,113 @@ pub simd fn descend(edit column: Mover, edit table: [F32], run: Run) {
 // columns keep it busy.
 pub const lane_count = 4
 
-// Does what `descend` does for four columns, as far as the end of the shortest run, and returns how
-// many batches that is. No two runs may have a row of the table in common.
-pub simd fn descend_together(
-  edit columns: [Mover; lane_count],
+// A thread's batches don't fit in its cache, so they're fetched this far in advance.
+pub const batches_ahead = 8
+
+// Scratch space for `descend_together`: each lane's column after each cell of a batch.
+pub type Trail = [[Factors; lane_count]; batch_size]
+
+pub fn new_trail() -> Trail { [[[0.0; width]; lane_count]; batch_size] }
+
+// Does what `descend` does for `columns[picks[lane]]` and `runs[lane]` in each lane, but only for
+// the first `count` batches. No two lanes may have the same column or band. `upcoming` has the run
+// that each lane expects next, whose first rows are fetched in advance.
+pub simd fn descend_together<O: Offset + Plain>(
+  edit columns: [Mover],
+  picks: [Size; lane_count],
   edit table: [F32],
-  runs: [Run; lane_count],
-) -> Size {
-  count = min(
-    min(runs[0].batches.size, runs[1].batches.size),
-    min(runs[2].batches.size, runs[3].batches.size),
-  )
+  runs: [Run<O>; lane_count],
+  count: Size,
+  upcoming: [[Batch<O>]; lane_count],
+  edit trail: Trail,
+) {
+  require count > 0
+  require runs[0].band_start + narrow_reach <= table.size
+  require runs[1].band_start + narrow_reach <= table.size
+  require runs[2].band_start + narrow_reach <= table.size
+  require runs[3].band_start + narrow_reach <= table.size
 
-  var movers = copy columns, rates = [[F32(0); 2 * batch_size]; 2]
-  for pair in 0..2 {
-    for k in 0..2 * batch_size {
-      rates[pair][k] = if k < batch_size {
-        movers[2 * pair].rate
-      } else {
-        movers[2 * pair + 1].rate
-      }
-    }
-  }
-
+  var movers = [columns[picks[0]], columns[picks[1]], columns[picks[2]], columns[picks[3]]]
+  starts = [runs[0].band_start, runs[1].band_start, runs[2].band_start, runs[3].band_start]
   (a, b) = (runs[0].batches[..count], runs[1].batches[..count])
   (c, d) = (runs[2].batches[..count], runs[3].batches[..count])
   for n in 0..count - 1 {
-    before = [movers[0].factors, movers[1].factors, movers[2].factors, movers[3].factors]
-    p = pair_pulls(table, a[n], b[n], before[0], before[1], rates[0])
-    q = pair_pulls(table, c[n], d[n], before[2], before[3], rates[1])
-    for i in 0..batch_size {
-      movers[0].step(edit table, a[n].offsets[i], p[i], before[0])
-      movers[1].step(edit table, b[n].offsets[i], p[i + batch_size], before[1])
-      movers[2].step(edit table, c[n].offsets[i], q[i], before[2])
-      movers[3].step(edit table, d[n].offsets[i], q[i + batch_size], before[3])
-      table.prefetch(a[n + 1].offsets[i])
-      table.prefetch(b[n + 1].offsets[i])
-      table.prefetch(c[n + 1].offsets[i])
-      table.prefetch(d[n + 1].offsets[i])
-    }
+    a.prefetch(n + batches_ahead)
+    b.prefetch(n + batches_ahead)
+    c.prefetch(n + batches_ahead)
+    d.prefetch(n + batches_ahead)
+    batches: Abreast<O> = (a[n], b[n], c[n], d[n])
+    following: Abreast<O> = (a[n + 1], b[n + 1], c[n + 1], d[n + 1])
+    step_together(edit movers, edit table, starts, batches, following, (_, _) => {})
   }
 
   // Any of the last four batches may be short. Every cell is stepped anyway, which takes no branch,
   // and each column then goes back to where it was after its last real one.
-  n = count - 1
-  before = [movers[0].factors, movers[1].factors, movers[2].factors, movers[3].factors]
-  p = pair_pulls(table, a[n], b[n], before[0], before[1], rates[0])
-  q = pair_pulls(table, c[n], d[n], before[2], before[3], rates[1])
-  var trail = [before; batch_size]
-  for i in 0..batch_size {
-    movers[0].step(edit table, a[n].offsets[i], p[i], before[0])
-    movers[1].step(edit table, b[n].offsets[i], p[i + batch_size], before[1])
-    movers[2].step(edit table, c[n].offsets[i], q[i], before[2])
-    movers[3].step(edit table, d[n].offsets[i], q[i + batch_size], before[3])
-    for lane in 0..lane_count { trail[i][lane] = movers[lane].factors }
+  var rests = upcoming
+  for lane in 0..lane_count {
+    if count < runs[lane].batches.size { rests[lane] = runs[lane].batches[count..] }
   }
+
+  last: Abreast<O> = (a[count - 1], b[count - 1], c[count - 1], d[count - 1])
+  after_last: Abreast<O> = (rests[0][0], rests[1][0], rests[2][0], rests[3][0])
+  step_together(edit movers, edit table, starts, last, after_last, (i, moved) => {
+    for lane in 0..lane_count { trail[i][lane] = moved[lane].factors }
+  })
 
   for lane in 0..lane_count {
     size = if runs[lane].batches.size == count { runs[lane].last_size } else { batch_size }
-    columns[lane].factors = trail[size - 1][lane]
+    columns[picks[lane]].factors = trail[size - 1][lane]
   }
-
-  count
 }
 
-inline fn Mover.step(edit self, edit table: [F32], offset: u32, pull: F32, before: Factors) {
-  edit row = table[offset..Int(offset) + width]
+// A batch for each lane.
+type Abreast<O> = (read Batch<O>, read Batch<O>, read Batch<O>, read Batch<O>)
+
+// Steps one batch in each lane, and starts fetching the rows of the following ones. `after_cell` is
+// called once every lane has stepped its cell `i`.
+inline fn step_together<O: Offset + Plain>(
+  edit movers: [Mover; lane_count],
+  edit table: [F32],
+  starts: [Size; lane_count],
+  batches: Abreast<O>,
+  following: Abreast<O>,
+  after_cell: fn(Size, [Mover; lane_count]),
+) {
+  (a, b, c, d) = batches
+  before = [movers[0].factors, movers[1].factors, movers[2].factors, movers[3].factors]
+  a_sums = partial_dots(table, starts[0], a, before[0])
+  prefetch_rows(table, starts[0], following.0)
+  b_sums = partial_dots(table, starts[1], b, before[1])
+  prefetch_rows(table, starts[1], following.1)
+  p = pulls_of(a_sums, b_sums, a, b, movers[0].rate, movers[1].rate)
+  c_sums = partial_dots(table, starts[2], c, before[2])
+  prefetch_rows(table, starts[2], following.2)
+  d_sums = partial_dots(table, starts[3], d, before[3])
+  prefetch_rows(table, starts[3], following.3)
+  q = pulls_of(c_sums, d_sums, c, d, movers[2].rate, movers[3].rate)
+  for i in 0..batch_size {
+    movers[0].step(edit table, starts[0], a.offsets[i], p[i], before[0])
+    movers[1].step(edit table, starts[1], b.offsets[i], p[i + batch_size], before[1])
+    movers[2].step(edit table, starts[2], c.offsets[i], q[i], before[2])
+    movers[3].step(edit table, starts[3], d.offsets[i], q[i + batch_size], before[3])
+    after_cell(i, movers)
+  }
+}
+
+inline fn prefetch_rows<O: Offset>(table: [F32], band_start: Size, batch: Batch<O>) {
+  for i in 0..batch_size { table.prefetch(band_start + batch.offsets[i].position()) }
+}
+
+inline fn Mover.step<O: Offset>(
+  edit self,
+  edit table: [F32],
+  band_start: Size,
+  offset: O,
+  pull: F32,
+  before: Factors,
+) {
+  at = band_start + offset.position()
+  edit row = table[at..at + width]
   var extract = [F32(0); width]
   for k in 0..width { extract[k] = row[k] }
   for k in 0..width {
@@ -137,21 +207,21 @@ inline fn Mover.step(edit self, edit table: [F32], offset: u32, pull: F32, befor
 
 type Vector = [F32; 16]
 
-inline fn pair_pulls(
-  table: [F32],
-  a: Batch,
-  b: Batch,
-  a_column: Factors,
-  b_column: Factors,
-  rates: Vector,
-) -> Vector {
-  pulls_of(partial_dots(table, a, a_column), partial_dots(table, b, b_column), a, b, rates)
-}
-
 // Returns each cell's error times the rate, for one batch and then the other.
-inline fn pulls_of(a_sums: Vector, b_sums: Vector, a: Batch, b: Batch, rates: Vector) -> Vector {
+inline fn pulls_of<O>(
+  a_sums: Vector,
+  b_sums: Vector,
+  a: Batch<O>,
+  b: Batch<O>,
+  a_rate: F32,
+  b_rate: F32,
+) -> Vector {
   dots = fold(a_sums, b_sums, 1, k => 16 * (k / 8) + 4 * (k % 4) + 2 * (k / 4 % 2))
-  var pulls = [F32(0); 16]
+  var pulls = [F32(0); 16], rates = [F32(0); 16]
+  for k in 0..16 {
+    rates[k] = if k < batch_size { a_rate } else { b_rate }
+  }
+
   for k in 0..batch_size { pulls[k] = a.scores[k] }
   for k in 0..batch_size { pulls[k + batch_size] = b.scores[k] }
   for k in 0..16 {
@@ -163,10 +233,16 @@ inline fn pulls_of(a_sums: Vector, b_sums: Vector, a: Batch, b: Batch, rates: Ve
 
 // Works out a batch's eight dot products side by side, all but the last addition of each. They add
 // in the same order as `factors.dot`.
-inline fn partial_dots(table: [F32], batch: Batch, column: Factors) -> Vector {
+inline fn partial_dots<O: Offset>(
+  table: [F32],
+  band_start: Size,
+  batch: Batch<O>,
+  column: Factors,
+) -> Vector {
   var products = [[F32(0); width]; batch_size], eights = [[F32(0); 16]; 4]
   for i in 0..batch_size {
-    row = table[batch.offsets[i]..Int(batch.offsets[i]) + width]
+    at = band_start + batch.offsets[i].position()
+    row = table[at..at + width]
     for k in 0..width { products[i][k] = row[k] * column[k] }
   }
 

@@ -6,12 +6,12 @@ import ./plain
 data Cell { extract: u32, score: F32 }
 
 // Lays out the cells of the extracts from `first` on, with spare rows after the last extract's.
-fn batches_of(cells: [Cell], first: Size, spare_row: Size) -> List<Batch> {
+fn batches_of(cells: [Cell], first: Size, spare_row: Size) -> List<Batch<u16>> {
   cells.chunks(batch_size).map(chunk => {
-    var batch = Batch { offsets: [0; batch_size], scores: [0.0; batch_size] }
+    var batch = Batch<u16> { offsets: [0; batch_size], scores: [0.0; batch_size] }
     for i in 0..batch_size {
       row = if i < chunk.size { first + chunk[i].extract } else { spare_row + i }
-      batch.offsets[i] = u32(width * row)
+      batch.offsets[i] = u16.of_row(row)
       batch.scores[i] = if i < chunk.size { chunk[i].score } else { 0.0 }
     }
 
@@ -20,14 +20,19 @@ fn batches_of(cells: [Cell], first: Size, spare_row: Size) -> List<Batch> {
 }
 
 fn table_of(extracts: [Factors]) -> List<F32> {
-  extracts.flat_map(extract => extract.list()) + List.filled(width * batch_size, F32(0))
+  extracts.flat_map(extract => extract.list()) + List.filled(narrow_reach, F32(0))
 }
 
 fn descend_cells(edit column: Factors, edit extracts: [Factors], cells: [Cell], step: Step) {
   if cells.is_empty() { return }
   var mover = Mover.new(column, step), table = table_of(extracts)
   batches = batches_of(cells, 0, extracts.size)
-  descend(edit mover, edit table, Run { batches, last_size: (cells.size - 1) % batch_size + 1 })
+  descend(edit mover, edit table, Run {
+    band_start: 0,
+    batches,
+    last_size: (cells.size - 1) % batch_size + 1,
+  })
+
   column = mover.factors
   for row, edit extract in extracts { extract.copy_from(table.chunk(row, width)) }
 }
@@ -90,14 +95,17 @@ test "four columns together get exactly what the plain version gives each" (
   steps = lanes.map(lane => Step { rate: 0.05 / F32(lane + 1), penalty: 0.1 })
   batches = lanes.map(lane => batches_of(cells[lane], 40 * lane, extracts.size))
   runs = arrays.map(lanes, lane => Run {
+    band_start: 0,
     batches: batches[lane],
     last_size: cell_counts[lane] % batch_size + 1,
   })
 
   var movers = arrays.map(lanes, lane => Mover.new(columns[lane], steps[lane]))
   var table = table_of(extracts)
-  done = descend_together(edit movers, edit table, runs)
-  expect done == batches.map(each => each.size).min()
+  var trail = new_trail()
+  done = 1 + rng.below(batches.map(each => each.size).min() else 0)
+  upcoming = arrays.map(runs, run => run.batches)
+  descend_together(edit movers, [0, 1, 2, 3], edit table, runs, done, upcoming, edit trail)
 
   for lane in lanes {
     pairs = cells[lane].first_items(done * batch_size)

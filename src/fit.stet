@@ -4,7 +4,7 @@
 import cores
 import random
 import ./column { Column }
-import ./descent { Step }
+import ./descent { Offset, Step }
 import ./factors { FactorCount, Factors }
 import ./mail { Mail }
 import ./model { Learned, Model }
@@ -40,10 +40,23 @@ locked port Findings = Model { add, snapshot }
 fn run_threads(take fitted: List<Series>, extract_count: Size, settings: Settings) -> Model {
   var rng = random.new(settings.seed)
   scales = scale.of_assays(fitted)
-  shards = shard.deal(fitted, extract_count, scales, settings.threads, edit rng)
+  seating = shard.deal(fitted, extract_count, scales, settings.threads, edit rng)
+  untrained = Model.untrained(scales, extract_count)
+  if seating.is_narrow() {
+    train(untrained, seating.shards<u16>(fitted, scales), settings, edit rng)
+  } else {
+    train(untrained, seating.shards<u32>(fitted, scales), settings, edit rng)
+  }
+}
 
+fn train<O: Offset + Plain>(
+  take untrained: Model,
+  shards: [Shard<O>],
+  settings: Settings,
+  edit rng: random.Rng,
+) -> Model {
   var columns = List<Column>()
-  for assay in 0..scales.size {
+  for assay in 0..untrained.assays.size {
     if Route.through(shards.map(each => each.needs(assay))) is some(route) {
       columns.push(Column.new(assay, route, factors.starting(settings.factors, edit rng)))
     }
@@ -51,7 +64,7 @@ fn run_threads(take fitted: List<Series>, extract_count: Size, settings: Setting
 
   var sender = mail.Sender.new(settings.threads)
   sender.forward(columns)
-  with Findings = Model.untrained(scales, extract_count) {
+  with Findings = take untrained {
     cores.each(settings.threads, thread => Findings.add(work(thread, shards[thread], settings)))
     Findings.snapshot()
   }
@@ -59,11 +72,11 @@ fn run_threads(take fitted: List<Series>, extract_count: Size, settings: Setting
 
 // One thread's whole job. It knows how many visits it's due, so it can end without asking the
 // others, and it waits only when its own mailbox is empty.
-fn work(thread: Thread, own: Shard, settings: Settings) -> Learned {
+fn work<O: Offset + Plain>(thread: Thread, own: Shard<O>, settings: Settings) -> Learned {
   var rng = random.stream(settings.seed, thread)
   var table = own.new_table(() => factors.starting(settings.factors, edit rng))
   var sender = mail.Sender.new(settings.threads), retired = List<(Size, Factors)>()
-  column_count = own.portions.count(portion => not portion.is_empty())
+  column_count = own.portions.count(portion => not portion.batches.is_empty())
   hand_limit = mail.hand_limit(column_count, settings.threads)
   var visits_due = column_count * Int(settings.rounds)
   while visits_due > 0 {

@@ -1,4 +1,4 @@
-import ./helpers { columns_of, planted_rows }
+import ./helpers { columns_of, planted_rows, shards_of }
 import ./plain { Measurement }
 
 // Planted tables have no noise, so they need hardly any penalty.
@@ -43,9 +43,16 @@ test "on one thread, it learns exactly what the plain version does" (
   seed: u64,
   count: FactorCount,
 ) {
-  rows = planted_rows(70, 5, 0.4, seed)
+  expect_plain_fit(planted_rows(70, 5, 0.4, seed), count, seed)
+}
+
+test "so it does with too many extracts for narrow offsets" {
+  expect_plain_fit(planted_rows(5000, 5, 0.4, 1), 16, 1)
+}
+
+fn expect_plain_fit(rows: [List<Measurement>], count: FactorCount, seed: u64) {
   settings = Settings { threads: 1, factors: count, rounds: 3, penalty: 0.05, seed }
-  learned = fit(columns_of(rows, 5), 70, settings)
+  learned = fit(columns_of(rows, 5), rows.size, settings)
   expected = plain.fit(rows, 5, plain.Settings { factors: count, rounds: 3, penalty: 0.05, seed })
   expect learned.extracts == expected.extracts and learned.assays == expected.assays
   expect learned.scales.map(each => each?.value(1.0))
@@ -120,7 +127,7 @@ test "however threads are scheduled, each round takes a column once to each thre
 
   var rng = random.new(seed)
   scales = scale.of_assays(columns_of(rows, 4))
-  shards = shard.deal(columns_of(rows, 4), 6, scales, threads, edit rng)
+  shards = shards_of<u16>(rows, 4, threads, edit rng)
   for assay in 0..4 {
     relevant = List.filled_by(threads, thread => thread).filter(thread => {
       scales[assay]?.has_scores() == true
@@ -138,11 +145,12 @@ test "however threads are scheduled, each round takes a column once to each thre
 
 test "a thread that's held up doesn't stop the threads that share no column with it" {
   settings = Settings { ..usual, threads: 2, rounds: 5 }
-  batch = descent.Batch { offsets: [128, 16, 32, 48, 64, 80, 96, 112], scores: [1.0; 8] }
-  portion = shard.Portion { batches: [batch], ends: [1, 8, 8, 8] }
+  batch = descent.Batch<u16> { offsets: [128, 16, 32, 48, 64, 80, 96, 112], scores: [1.0; 8] }
+  (one_cell, no_cells) =
+    (shard.Portion { batches: [batch], ends: [1, 8, 8, 8] }, shard.Portion<u16> {})
   shards = [
-    Shard { bands: [[0], [], [], []], portions: [portion, shard.Portion {}] },
-    Shard { bands: [[1], [], [], []], portions: [shard.Portion {}, portion] },
+    Shard { ..Shard<u16>.new([[0], [], [], []]), portions: [one_cell, no_cells] },
+    Shard { ..Shard<u16>.new([[1], [], [], []]), portions: [no_cells, one_cell] },
   ]
   var mailboxes = mail.open_mailboxes(2), sender = mail.Sender.new(2)
   with Mail = edit mailboxes {

@@ -1,9 +1,10 @@
 // Made-up results for tests.
 import random
-import ./descent { batch_size }
+import ./descent { Offset, batch_size }
 import ./factors { width }
 import ./plain { Measurement, Table }
 import ./results { Results }
+import ./scale
 import ./series { Entry, Series }
 import ./shard { Shard }
 
@@ -60,19 +61,30 @@ pub fn table_of(known: Results) -> Table {
   Table { extracts: known.names.extracts, assays: known.names.assays, rows }
 }
 
+pub fn shards_of<O: Offset + Plain>(
+  rows: [List<Measurement>],
+  assay_count: Size,
+  threads: shard.ThreadCount,
+  edit rng: random.Rng,
+) -> List<Shard<O>> {
+  columns = columns_of(rows, assay_count)
+  scales = scale.of_assays(columns)
+  shard.deal(columns, rows.size, scales, threads, edit rng).shards<O>(columns, scales)
+}
+
 // Returns the extract and the score of each cell that the shard has in a band of a column.
-pub fn cells_of(own: Shard, assay: Size, band: Size) -> List<(Size, F32)> {
+pub fn cells_of<O: Offset>(own: Shard<O>, assay: Size, band: Size) -> List<(Size, F32)> {
   var extract_in_row = List<Size?>()
   for each in own.bands {
     extract_in_row.grow_by(batch_size, none)
     for extract in each { extract_in_row.push(extract) }
   }
 
-  run = own.portions[assay].run(band) else return []
+  run = own.run(assay, band) else return []
   var cells = List<(Size, F32)>()
   for n, batch in run.batches {
     for i in 0..batch_size {
-      found = extract_in_row[batch.offsets[i] / width]
+      found = extract_in_row[(run.band_start + batch.offsets[i].position()) / width]
       expect (found is none) == (n == run.batches.size - 1 and i >= run.last_size)
       if found is some(extract) {
         expect own.bands[band].has(extract)

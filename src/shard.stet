@@ -2,7 +2,7 @@
 import parallel
 import random
 import ./ranks { Ranks }
-import ./descent { Batch, Run, batch_size, lane_count }
+import ./descent { Batch, Offset, Run, batch_size, lane_count, narrow_reach, narrow_rows }
 import ./factors { Factors, width }
 import ./route { max_threads }
 import ./scale { Scale }
@@ -10,24 +10,31 @@ import ./series { Series }
 
 pub type ThreadCount = Int where 1 <= it <= max_threads
 
-// One thread's extracts, in a band for each lane. `portions[assay]` has their scores in that assay.
+// One thread's extracts, in a band for each lane.
+pub type Bands = [List<Size>; lane_count]
+
+// Says which extracts each thread has. It also numbers them, through all of the bands of all of the
+// threads: `seats` has each extract's number, and `band_seats` each band's first, and then the
+// total.
+pub type Seating { threads: List<Bands>, seats: List<u32>, band_seats: List<Size> }
+
+// One thread's extracts, and in `portions[assay]` their scores in that assay.
 //
-// The thread keeps their factors in a table, with a row for each extract. Each band's rows come
-// after a batch's worth of spare ones, which pad its short batches.
-pub data Shard { bands: [List<Size>; lane_count], portions: List<Portion> }
+// The thread keeps their factors in a table, with a row for each extract. A band begins at its
+// position in `band_starts` with a batch's worth of spare rows, which pad its short batches.
+pub data Shard<O> { bands: Bands, band_starts: [Size; lane_count], portions: List<Portion<O>> = [] }
 
 // Each band's cells start a new batch. `ends[band]` is where they end, counted in cells.
-pub data Portion { batches: List<Batch> = [], ends: [Size; lane_count] = [0; lane_count] }
+pub data Portion<O> { batches: List<Batch<O>> = [], ends: [Size; lane_count] = [0; lane_count] }
 
-// Returns a shard for each thread, with about the same number of scores in each. An extract that
-// has no scores is in none of them.
+// Gives each thread about the same number of scores. An extract that has no scores goes to none.
 pub fn deal(
-  take columns: List<Series>,
+  columns: [Series],
   extract_count: Size,
   scales: [Scale?],
   thread_count: ThreadCount,
   edit rng: random.Rng,
-) -> List<Shard> {
+) -> Seating {
   score_counts = count_scores(columns, extract_count, scales)
   var extracts = List<Size>.filled_by(extract_count, i => i).filter(i => score_counts[i] > 0)
 
@@ -44,23 +51,7 @@ pub fn deal(
 
   // Lanes reorder the steps. A lone thread uses just one, so that its columns take strict turns.
   lanes_used = if thread_count == 1 { 1 } else { lane_count }
-  var shards = List.filled_by(thread_count, thread => {
-    Shard { bands: cut_into_bands(hands[thread], score_counts, lanes_used), portions: [] }
-  })
-
-  // Each column is freed as soon as it's been divided.
-  seating = Seating.of(shards, extract_count)
-  var portions = List.filled(columns.size, List<Portion>())
-  parallel.each_index(columns.size, assay => {
-    cells = in_dealt_order(replace(edit columns[assay], Series {}), scales[assay], seating.seats)
-    portions[assay] = seating.divide(cells)
-  })
-
-  for column in take portions {
-    for thread, portion in take column { shards[thread].portions.push(portion) }
-  }
-
-  shards
+  Seating.of(hands.map(hand => cut_into_bands(hand, score_counts, lanes_used)), extract_count)
 }
 
 fn count_scores(columns: [Series], extract_count: Size, scales: [Scale?]) -> List<u32> {
@@ -80,9 +71,9 @@ fn count_scores(columns: [Series], extract_count: Size, scales: [Scale?]) -> Lis
 }
 
 // Cuts a thread's extracts into `count` bands, with about the same number of scores in each.
-fn cut_into_bands(hand: [Size], score_counts: [u32], count: Int) -> [List<Size>; lane_count] {
+fn cut_into_bands(hand: [Size], score_counts: [u32], count: Int) -> Bands {
   total = hand.sum(extract => score_counts[extract])
-  var bands: [List<Size>; lane_count] = [[], [], [], []], dealt = 0
+  var bands: Bands = [[], [], [], []], dealt = 0
   for extract in hand {
     bands[count * dealt / total].push(extract)
     dealt += score_counts[extract]
@@ -91,21 +82,42 @@ fn cut_into_bands(hand: [Size], score_counts: [u32], count: Int) -> [List<Size>;
   bands
 }
 
-// Numbers the extracts through all of the bands of all of the threads. `seats` has each extract's
-// number, and `band_starts` has each band's first, and then the total.
-type Seating { seats: List<u32>, band_starts: List<Size> }
-
-fn Seating.of(shards: [Shard], extract_count: Size) -> Seating {
-  var seats = List.filled(extract_count, u32(0)), band_starts: List<Size> = [0], next: Size = 0
-  for shard in shards {
-    for band in shard.bands {
+fn Seating.of(take threads: List<Bands>, extract_count: Size) -> Seating {
+  var seats = List.filled(extract_count, u32(0)), band_seats: List<Size> = [0], next: Size = 0
+  for bands in threads {
+    for band in bands {
       for position, extract in band { seats[extract] = u32(next + position) }
       next += band.size
-      band_starts.push(next)
+      band_seats.push(next)
     }
   }
 
-  Seating { seats, band_starts }
+  Seating { threads, seats, band_seats }
+}
+
+// Says whether u16 will do for the shards' offsets.
+pub fn Seating.is_narrow(self) -> Bool {
+  @threads.all(bands => bands.all(band => batch_size + band.size <= narrow_rows))
+}
+
+// Returns a shard for each thread. Each column is freed as soon as it's been divided among them.
+pub fn Seating.shards<O: Offset + Plain>(
+  self,
+  take columns: List<Series>,
+  scales: [Scale?],
+) -> List<Shard<O>> {
+  var portions = List.filled(columns.size, List<Portion<O>>())
+  parallel.each_index(columns.size, assay => {
+    cells = in_dealt_order(replace(edit columns[assay], Series {}), scales[assay], @seats)
+    portions[assay] = @divide<O>(cells)
+  })
+
+  var shards = @threads.map(bands => Shard<O>.new(bands))
+  for column in take portions {
+    for thread, portion in take column { shards[thread].portions.push(portion) }
+  }
+
+  shards
 }
 
 data Cell { seat: u32, score: F32 }
@@ -126,11 +138,11 @@ simd fn in_dealt_order(column: Series, assay_scale: Scale?, seats: [u32]) -> Lis
 }
 
 // Returns each thread's portion of one column's cells.
-simd fn Seating.divide(self, cells: [Cell]) -> List<Portion> {
-  cuts = @band_starts.map(start => cells.partition_point(cell => cell.seat < start))
-  List.filled_by(cuts.size / lane_count, thread => {
+simd fn Seating.divide<O: Offset + Plain>(self, cells: [Cell]) -> List<Portion<O>> {
+  cuts = @band_seats.map(first => cells.partition_point(cell => cell.seat < first))
+  List.filled_by(@threads.size, thread => {
     first = thread * lane_count
-    var portion = Portion {}, batch_count = 0
+    var portion = Portion<O> {}, batch_count = 0
     for band in first..first + lane_count {
       batch_count += (cuts[band + 1] - cuts[band]).ceil_div(batch_size)
     }
@@ -139,17 +151,8 @@ simd fn Seating.divide(self, cells: [Cell]) -> List<Portion> {
     for lane in 0..lane_count {
       band_cells = cells[cuts[first + lane]..cuts[first + lane + 1]]
       portion.ends[lane] = batch_size * portion.batches.size + band_cells.size
-      start = @band_starts[first + lane]
-      spare_row = start - @band_starts[first] + lane * batch_size
       for chunk in band_cells.chunks(batch_size) {
-        var batch = Batch { offsets: [0; batch_size], scores: [0.0; batch_size] }
-        for i in 0..batch_size { batch.offsets[i] = u32(width * (spare_row + i)) }
-        for i, cell in chunk {
-          batch.offsets[i] = u32(width * (spare_row + batch_size + cell.seat - start))
-          batch.scores[i] = cell.score
-        }
-
-        portion.batches.push(batch)
+        portion.batches.push(batch_of<O>(chunk, @band_seats[first + lane]))
       }
     }
 
@@ -157,52 +160,70 @@ simd fn Seating.divide(self, cells: [Cell]) -> List<Portion> {
   })
 }
 
-pub fn Portion.is_empty(self) -> Bool { @batches.is_empty() }
+inline fn batch_of<O: Offset + Plain>(cells: [Cell], first_seat: Size) -> Batch<O> {
+  var batch = Batch { offsets: [O.of_row(0); batch_size], scores: [0.0; batch_size] }
+  for i in 0..batch_size {
+    if cells.get(i) is some(cell) {
+      batch.offsets[i] = O.of_row(batch_size + Int(cell.seat) - first_seat)
+      batch.scores[i] = cell.score
+    } else {
+      batch.offsets[i] = O.of_row(i)
+    }
+  }
 
-inline fn Portion.first_batch(self, band: Size) -> Size {
-  if band == 0 { 0 } else { @ends[band - 1].ceil_div(batch_size) }
+  batch
 }
 
-// Returns the band's cells, or none if it has none.
-pub inline fn Portion.run(self, band: Size) -> Run? {
-  (first, end) = (@first_batch(band), @ends[band])
-  if end == batch_size * first { return none }
-  Run { batches: @batches[first..end.ceil_div(batch_size)], last_size: (end - 1) % batch_size + 1 }
-}
+pub fn Shard.new(take bands: Bands) -> Shard<O> {
+  var band_starts: [Size; lane_count] = [0; lane_count]
+  for band in 1..lane_count {
+    band_starts[band] = band_starts[band - 1] + width * (batch_size + bands[band - 1].size)
+  }
 
-// Starts loading the beginning of the band's cells.
-pub inline fn Portion.prefetch(self, band: Size) {
-  first = @first_batch(band)
-  for i in 0..4 { @batches.prefetch(first + i) }
+  Shard { bands, band_starts }
 }
 
 // Says whether the assay's column has to visit this shard's thread.
-pub fn Shard.needs(self, assay: Size) -> Bool { not @portions[assay].is_empty() }
+pub fn Shard.needs(self, assay: Size) -> Bool { not @portions[assay].batches.is_empty() }
+
+// Returns the assay's cells in a band, or none if it has none there.
+pub inline fn Shard.run(self, assay: Size, band: Size) -> Run<O>? {
+  portion = @portions[assay]
+  first = if band == 0 { 0 } else { portion.ends[band - 1].ceil_div(batch_size) }
+  end = portion.ends[band]
+  if end == batch_size * first { return none }
+  Run {
+    band_start: @band_starts[band],
+    batches: portion.batches[first..end.ceil_div(batch_size)],
+    last_size: (end - 1) % batch_size + 1,
+  }
+}
 
 // Returns a table in which each extract's factors come from `starting`.
 pub fn Shard.new_table(self, starting: fn() -> Factors) -> List<F32> {
-  var table = List<F32>()
-  table.reserve_exact(width * @bands.sum(band => batch_size + band.size))
-  for band in @bands {
-    table.grow_by(width * batch_size, 0.0)
-    for _ in band { table.extend(starting()) }
-  }
-
+  last = lane_count - 1
+  size = @band_starts[last] + max(width * (batch_size + @bands[last].size), narrow_reach)
+  var table = List.filled(size, F32(0))
+  @each_row((_, at) => table[at..at + width].copy_from(starting()))
   table
 }
 
 // Returns each extract's number and its factors.
 pub fn Shard.read_table(self, table: [F32]) -> List<(Size, Factors)> {
-  var found = List<(Size, Factors)>(), row = 0
-  for band in @bands {
-    row += batch_size
-    for extract in band {
-      var learned = [F32(0); width]
-      learned.copy_from(table.chunk(row, width))
-      found.push((extract, learned))
-      row += 1
-    }
-  }
+  var found = List<(Size, Factors)>()
+  found.reserve_exact(@bands.sum(band => band.size))
+  @each_row((extract, at) => {
+    var learned = [F32(0); width]
+    learned.copy_from(table[at..at + width])
+    found.push((extract, learned))
+  })
 
   found
+}
+
+// Passes `f` each extract, and the position of its row in the table.
+fn Shard.each_row(self, f: fn(Size, Size)) {
+  for band, extracts in @bands {
+    for i, extract in extracts { f(extract, @band_starts[band] + width * (batch_size + i)) }
+  }
 }

@@ -1,10 +1,10 @@
-import ./helpers { cells_of, columns_of, planted_rows }
+import ./helpers { cells_of, columns_of, planted_rows, shards_of }
 
 test "each score is in exactly one shard, with its extract" (seed: u64, threads: ThreadCount) {
   rows = planted_rows(8, 5, 0.3, seed)
   scales = scale.of_assays(columns_of(rows, 5))
   var rng = random.new(seed)
-  shards = deal(columns_of(rows, 5), 8, scales, threads, edit rng)
+  shards = shards_of<u16>(rows, 5, threads, edit rng)
 
   var expected = List<(Size, Size, F32)>(), found = List<(Size, Size, F32)>()
   for extract, row in rows {
@@ -29,28 +29,42 @@ test "each score is in exactly one shard, with its extract" (seed: u64, threads:
     == Set.of(expected.map(cell => cell.0)).keys()
 }
 
-fn load_of(shard: Shard, band: Size) -> Int {
+fn load_of(shard: Shard<u16>, band: Size) -> Int {
   List.filled_by(shard.portions.size, assay => cells_of(shard, assay, band).size).sum()
 }
 
 test "the threads' loads differ by at most one extract's" (seed: u64) {
   rows = planted_rows(60, 6, 0.5, seed)
   var rng = random.new(seed)
-  columns = columns_of(rows, 6)
-  loads = deal(columns, 60, scale.of_assays(columns), 4, edit rng)
+  loads = shards_of<u16>(rows, 6, 4, edit rng)
     .map(shard => [0, 1, 2, 3].sum(band => load_of(shard, band)))
     .sorted()
   expect loads[3] - loads[0] <= 6
 }
 
 test "a thread's bands have about the same load, unless it's the only thread" (seed: u64) {
-  columns = columns_of(planted_rows(60, 6, 0.5, seed), 6)
+  rows = planted_rows(60, 6, 0.5, seed)
   var rng = random.new(seed)
-  for shard in deal(columns, 60, scale.of_assays(columns), 2, edit rng) {
+  for shard in shards_of<u16>(rows, 6, 2, edit rng) {
     loads = [0, 1, 2, 3].map(band => load_of(shard, band)).sorted()
     expect loads[3] - loads[0] <= 12
   }
 
-  alone = deal(columns, 60, scale.of_assays(columns), 1, edit rng)[0]
+  alone = shards_of<u16>(rows, 6, 1, edit rng)[0]
   expect alone.bands[1..].all(band => band.is_empty())
+}
+
+test "offsets are narrow just as long as the last row of a band can be reached" {
+  for count in [narrow_rows - batch_size, narrow_rows - batch_size + 1] {
+    rows = planted_rows(count, 1, 1.0, 1)
+    columns = columns_of(rows, 1)
+    scales = scale.of_assays(columns)
+    var rng = random.new(1)
+    seating = deal(columns, count, scales, 1, edit rng)
+    expect seating.is_narrow() == (count + batch_size == narrow_rows)
+    if seating.is_narrow() {
+      expect seating.shards<u16>(columns, scales)[0].portions[0].batches.last()?.offsets.max()
+        == 65_520
+    }
+  }
 }
