@@ -7,7 +7,7 @@ import ./scanner { Scanner, margin }
 pub type NotUtf8 {}
 
 // `buffer` is how many bytes a core reads at once, and `part` is how many are worth a core.
-data Sizes { buffer: Size = 128 * 1024, part: Size = 1 << 20 }
+data Sizes { buffer: Size = 64 * 1024, part: Size = 1 << 20 }
 
 // Each part has its own table of names, and with more parts, joining those would take too long.
 const max_parts = 16

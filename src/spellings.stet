@@ -1,35 +1,46 @@
 // A hash table that numbers names just as they're spelled in the file, with any quotes and spaces.
-import masks
 
-// Names are compared this many bytes at a time. So that many must be readable from a name's start,
-// however short it is.
-pub const margin = 32
+// This many bytes must be readable from a name's start, however short it is.
+pub const margin = 16
 
-// The table is compact, to stay in a core's cache. `records` has each name's number and size, as
-// two u32s, and then its bytes. A slot has the place of a record, or 0 if it's empty.
-pub type Spellings { slots: List<u32>, records: List<u8>, pub readonly size: Size = 0 }
+// A name of up to 16 bytes is its own tag, padded with 0xff. A longer one's has a hash of it, and
+// then `long_mark`. Neither that nor the padding can be part of UTF-8.
+pub data Tag { low: u64, high: u64 }
 
-// Where a name's record is. 0 is a record that matches no name.
-pub type Place = u32
+const long_mark: u64 = 0xfe
 
-// A name in some text, and its hash.
-pub data Name { start: Size, size: u32, hash: u32 }
+// This is no name's tag.
+pub const no_tag = Tag { low: 0, high: 0xfd }
 
-const header_size = 8
+const paddings: [Tag; 17] = padding_for_each_size()
 
-// The names take more than 4 GB.
-pub type Full {}
-
-pub inline fn Name.of(text: [u8], start: Size, end: Size) -> Name {
-  size = u32.of(end - start) else fail Full {}
-  var first = text.load_le64(start), last = u64(size)
-  if size >= 8 { last ^= text.load_le64(end - 8) } else { first &= (u64(1) << (8 * size)) - 1 }
-
-  if size > 16 {
-    for at in start + 8..end - 8 by 8 { first = mix(first, text.load_le64(at)) }
+fn padding_for_each_size() -> [Tag; 17] {
+  var all = [Tag { low: 0, high: 0 }; 17]
+  for size in 0..8 {
+    all[size] = Tag { low: ~u64(0) <<% (8 * size), high: ~u64(0) }
+    all[size + 8].high = ~u64(0) <<% (8 * size)
   }
 
-  Name { start, size, hash: u32.wrap(mix(first, last)) }
+  all
+}
+
+// `text[start..end]` has to be UTF-8.
+pub inline fn Tag.of(text: [u8], start: Int, end: Int) -> Tag {
+  bytes = text[start..start + margin]
+  size = end - start
+  if 0 <= size <= 16 {
+    padding = paddings[size]
+    return Tag { low: bytes.load_le64(0) | padding.low, high: bytes.load_le64(8) | padding.high }
+  }
+
+  var hash = mix(u64(size), text.load_le64(end - 8))
+  for at in start..end - 8 by 8 { hash = mix(hash, text.load_le64(at)) }
+  Tag { low: hash, high: long_mark }
+}
+
+// Says whether two names are sure to be the same, which two long ones never are.
+pub inline fn Tag.proves_same(self, other: Tag) -> Bool {
+  ((@low ^ other.low) | (@high ^ other.high) == 0) & (@high != long_mark)
 }
 
 inline fn mix(a: u64, b: u64) -> u64 {
@@ -37,81 +48,77 @@ inline fn mix(a: u64, b: u64) -> u64 {
   (x *% y) ^ x.mul_high(y)
 }
 
+// A slot has a name's number plus one, or 0 if it's empty, and that's its position in `tags`. Most
+// searches read only those two lists, which are small enough to stay in a core's cache. `bytes` has
+// the names end to end, and name i is between `bounds[i]` and `bounds[i + 1]`.
+pub type Spellings { slots: List<u32>, tags: List<Tag>, bytes: List<u8>, bounds: List<Size> }
+
 pub fn Spellings.new() -> Spellings {
-  var records = List.filled(header_size + margin, u8(0))
-  records.store_le32(4, u32.max_value())
-  Spellings { slots: List.filled(256, u32(0)), records }
+  Spellings { slots: List.filled(256, u32(0)), tags: [no_tag], bytes: [], bounds: [0] }
 }
 
-pub inline fn Spellings.number_at(self, place: Place) -> u32 { @records.load_le32(place) }
+pub fn Spellings.size(self) -> Size { @bounds.size - 1 }
 
-// Says whether the name at `place` is the `size` bytes from `start`.
-pub inline fn Spellings.matches(self, place: Place, text: [u8], start: Size, size: Size) -> Bool {
-  at = Int(place) + header_size
-  if size >= margin {
-    return @records.load_le32(at - 4) == size
-      and @records[at..at + size] == text[start..start + size]
-  }
+pub fn Spellings.name(self, number: Size) -> [u8] { @bytes[@bounds[number]..@bounds[number + 1]] }
 
-  (ours, theirs) = (@records[at - 4..at + margin], text[start..start + margin])
-  same_bytes = masks.bitmask_x32(k => ours[k + 4] != theirs[k]).trailing_zeros()
-  (ours.load_le32(0) == size) & (same_bytes >= size)
+inline fn slot_of(tag: Tag, slot_count: Size) -> Size {
+  Int(mix(tag.low, tag.high) >> 8) & (slot_count - 1)
 }
 
-// Returns the place of the name, which gets the next number if it's new.
-pub inline fn Spellings.find_or_add(edit self, text: [u8], name: Name) -> Place {
-  var slot = @slot_of(name)
-  loop {
-    place = @slots[slot]
-    if @matches(place, text, name.start, name.size) { return place }
-    if place == 0 { return @add(slot, text[name.start..name.start + name.size]) }
+// Returns the name's number, which is the next one if it's new.
+pub fn Spellings.find_or_add(edit self, name: [u8], tag: Tag) -> u32 {
+  var slot = slot_of(tag, @slots.size)
+  while @slots[slot] != 0 {
+    number = @slots[slot] - 1
+    if @tags[number + 1] == tag and (tag.high != long_mark or @name(number) == name) {
+      return number
+    }
+
     slot = (slot + 1) & (@slots.size - 1)
   }
-}
 
-inline fn Spellings.slot_of(self, name: Name) -> Size { Int(name.hash) & (@slots.size - 1) }
-
-// A search reads a slot and then a record. To avoid waiting for memory, call these two in turn,
-// each a good while before the next step.
-pub inline fn Spellings.prefetch_slot(self, name: Name) { @slots.prefetch(@slot_of(name)) }
-
-pub inline fn Spellings.prefetch_record(self, name: Name) {
-  place = @slots[@slot_of(name)]
-  @records.prefetch(place)
-  @records.prefetch(Int(place) + header_size + margin - 1)
-}
-
-fn Spellings.add(edit self, slot: Size, name: [u8]) -> Place {
-  at = @records.size - margin
-  _end = u32.of(at + header_size + name.size) else fail Full {}
-  @records.grow_by(header_size + name.size, 0)
-  @records.store_le32(at, u32(@size))
-  @records.store_le32(at + 4, u32(name.size))
-  @records[at + header_size..at + header_size + name.size].copy_from(name)
-  @slots[slot] = u32(at)
-  @size += 1
-  if 5 * @size > @slots.size { @grow() }
-  u32(at)
+  @slots[slot] = u32(@tags.size)
+  @tags.push(tag)
+  @bytes.extend(name)
+  @bounds.push(@bytes.size)
+  if 5 * @tags.size > @slots.size { @grow() }
+  u32(@size() - 1)
 }
 
 fn Spellings.grow(edit self) {
   @slots = List.filled(2 * @slots.size, u32(0))
-  var at: Size = header_size
-  for _ in 0..@size {
-    end = at + header_size + @records.load_le32(at + 4)
-    var slot = @slot_of(Name.of(@records, at + header_size, end))
+  for position in 1..@tags.size {
+    var slot = slot_of(@tags[position], @slots.size)
     while @slots[slot] != 0 { slot = (slot + 1) & (@slots.size - 1) }
-    @slots[slot] = u32(at)
-    at = end
+    @slots[slot] = u32(position)
   }
 }
 
-// Returns the names in order of their numbers.
-pub fn Spellings.all(self) -> List<[u8]> {
-  var at: Size = header_size
-  List.filled_by(@size, _ => {
-    start = at + header_size
-    at = start + @records.load_le32(at + 4)
-    @records[start..at]
-  })
+// Does what `find_or_add` does for each of `tags`, where `name(i)` is the name for `tags[i]`. It
+// makes a pass for each list that it reads, so that the waits for memory overlap.
+pub inline fn Spellings.number_all(
+  edit self,
+  tags: [Tag],
+  name: fn(Size) -> [u8],
+  edit numbers: [u32],
+) {
+  require numbers.size == tags.size
+
+  for i, tag in tags {
+    numbers[i] = u32.wrap(slot_of(tag, @slots.size))
+    @slots.prefetch(numbers[i])
+  }
+
+  for edit number in numbers {
+    number = @slots[number]
+    @tags.prefetch(number)
+  }
+
+  for i, tag in tags {
+    numbers[i] = if tag.proves_same(@tags[numbers[i]]) {
+      numbers[i] - 1
+    } else {
+      @find_or_add(name(i), tag)
+    }
+  }
 }
