@@ -2,6 +2,7 @@
 import csv
 import parallel
 import unicode
+import ./names { NameList }
 import ./series { Entry, Series }
 
 // The names are sorted, so that nothing depends on the order of the file's lines.
@@ -38,7 +39,7 @@ pub fn Results.parse(text: Str) -> Results {
 
 // The results in a stretch of the file, in its order. A name's position is its number in `columns`.
 // An extract may have several, if it was spelled in several ways.
-pub data Part { extracts: List<Text>, assays: List<Text>, columns: List<Series> }
+pub data Part { extracts: NameList, assays: NameList, columns: List<Series> }
 
 // How many cells a row has, and which of them matter.
 pub data Layout { cell_count: Size, extract_at: Size, assay_at: Size, value_at: Size }
@@ -82,7 +83,7 @@ fn read_lines(text: Str) -> Part {
     })
   }
 
-  Part { extracts: extracts.keys(), assays: assays.keys(), columns }
+  Part { extracts: NameList.of(extracts), assays: NameList.of(assays), columns }
 }
 
 fn find_column(reader: csv.Reader, name: Str) -> Int {
@@ -103,14 +104,24 @@ fn number_of(edit numbers: Map<Text, Size>, name: Str) -> Size {
 
 // Joins the parts of a file, which are given in order.
 pub fn join_parts(take parts: List<Part>) -> Results {
-  (extracts, extract_numbers) = sort_names(parts.map(part => part.extracts[..]))
-  (assays, assay_numbers) = sort_names(parts.map(part => part.assays[..]))
+  var extract_lists = List<NameList>()
+  var assay_lists = List<NameList>()
+  var by_part = List<List<Series>>()
+  for part in take parts {
+    Part { extracts, assays, columns } = take part
+    extract_lists.push(extracts)
+    assay_lists.push(assays)
+    by_part.push(columns)
+  }
+
+  (extracts, extract_numbers) = names.sort(extract_lists)
+  (assays, assay_numbers) = names.sort(assay_lists)
 
   // Each assay has a piece from each part that mentions it.
   var pieces = List.filled(assays.size, List<(Size, Series)>())
-  for number, part in take parts {
-    for assay, column in take part.columns {
-      pieces[assay_numbers[number][assay]].push((number, column))
+  for part, part_columns in take by_part {
+    for assay, column in take part_columns {
+      pieces[assay_numbers[part][assay]].push((part, column))
     }
   }
 
@@ -120,16 +131,6 @@ pub fn join_parts(take parts: List<Part>) -> Results {
   })
 
   Results { names: Names { extracts, assays }, columns }
-}
-
-// Returns the different names in order, and the position there of each name in each list.
-fn sort_names(lists: [[Text]]) -> (List<Text>, List<List<u32>>) {
-  var numbers = Map<Text, Size>()
-  first_numbers = lists.map(names => names.map(name => number_of(edit numbers, name)))
-  sorted = numbers.entry_list().sorted_by(entry => entry.key[..])
-  var positions = List.filled(sorted.size, u32(0))
-  for position, entry in sorted { positions[entry.value] = u32(position) }
-  (sorted.map(entry => entry.key), first_numbers.map(list => list.map(number => positions[number])))
 }
 
 fn join(take pieces: List<(Size, Series)>, numbers: [List<u32>], extract_count: Size) -> Series {

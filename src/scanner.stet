@@ -2,6 +2,7 @@
 // and leaves that to the csv library.
 import unicode
 import ./cells { Cells }
+import ./names { NameList }
 import ./numbers { Numbers, group_size, not_short }
 import ./results { Layout, Part }
 import ./series { Code, Entry, Series }
@@ -115,7 +116,7 @@ simd fn Assays.add(edit self, names: Strip, values: Strip, extracts: [u32], code
 
 // Returns the first row from `from` on that doesn't name the latest assay in the same way.
 inline fn Assays.end_of_run(self, names: Strip, from: Size, count: Size) -> Size {
-  latest = @spellings.name(@latest_spelling)
+  latest = @spellings.names.get(@latest_spelling)
   tag = @latest_tag
   var at = from * names.stride
   for row in from..count {
@@ -133,10 +134,10 @@ inline fn Assays.end_of_run(self, names: Strip, from: Size, count: Size) -> Size
   count
 }
 
-fn Assays.switch_to(edit self, name: [u8], tag: Tag) {
-  spelling = @spellings.find_or_add(name, tag)
+fn Assays.switch_to(edit self, cell: [u8], tag: Tag) {
+  spelling = @spellings.find_or_add(cell, tag)
   if spelling == @by_spelling.size {
-    number = @by_name.get_or_insert(name_of(name), u32(@columns.size))
+    number = with_name(cell, name => copy @by_name.get_or_insert(name, u32(@columns.size)))
     @by_spelling.push(number)
     if number == @columns.size { @columns.push(Series {}) }
   }
@@ -159,8 +160,12 @@ fn Assays.end_run(edit self) {
 
 pub fn Scanner.finish(take self) -> Part {
   @assays.end_run()
-  extracts = List.filled_by(@extracts.size(), number => name_of(@extracts.name(number)))
-  Part { extracts, assays: @assays.by_name.keys(), columns: take @assays.columns }
+  var extracts = NameList.new()
+  for number in 0..@extracts.names.size() {
+    with_name(@extracts.names.get(number), name => extracts.push(name))
+  }
+
+  Part { extracts, assays: NameList.of(@assays.by_name), columns: take @assays.columns }
 }
 
 const line_breaks = ascii_set("\r\n")
@@ -171,9 +176,9 @@ fn contents(cell: [u8]) -> [u8] {
   if bare.starts_with("\"") { bare[1..bare.size - 1] } else { bare }
 }
 
-fn name_of(spelling: [u8]) -> Text {
-  cell = contents(spelling).utf8() else panic("its row was UTF-8")
-  name = unicode.trim(cell).replace("\"\"", "\"")
+// Passes `f` the name that a cell spells.
+fn with_name<R: Owned>(spelling: [u8], f: fn(Str) -> R) -> R {
+  name = unicode.trim(contents(spelling).utf8() else panic("its row was UTF-8"))
   if name.is_empty() { fail GaveUp {} }
-  name
+  if name.has('"') { f(name.replace("\"\"", "\"")) } else { f(name) }
 }

@@ -1,4 +1,5 @@
 // A hash table that numbers names just as they're spelled in the file, with any quotes and spaces.
+import ./names { NameList }
 
 // This many bytes must be readable from a name's start, however short it is.
 pub const margin = 16
@@ -38,8 +39,15 @@ pub inline fn Tag.of(text: [u8], start: Int, end: Int) -> Tag {
   Tag { low: hash, high: long_mark }
 }
 
+inline fn Tag.of_name(name: [u8]) -> Tag {
+  if name.size >= margin { return Tag.of(name, 0, name.size) }
+  var padded = [u8(0); margin]
+  padded[..name.size].copy_from(name)
+  Tag.of(padded, 0, name.size)
+}
+
 // Says whether two names are sure to be the same, which two long ones never are.
-pub inline fn Tag.proves_same(self, other: Tag) -> Bool {
+inline fn Tag.proves_same(self, other: Tag) -> Bool {
   ((@low ^ other.low) | (@high ^ other.high) == 0) & (@high != long_mark)
 }
 
@@ -49,17 +57,12 @@ inline fn mix(a: u64, b: u64) -> u64 {
 }
 
 // A slot has a name's number plus one, or 0 if it's empty, and that's its position in `tags`. Most
-// searches read only those two lists, which are small enough to stay in a core's cache. `bytes` has
-// the names end to end, and name i is between `bounds[i]` and `bounds[i + 1]`.
-pub type Spellings { slots: List<u32>, tags: List<Tag>, bytes: List<u8>, bounds: List<Size> }
+// searches read only those two lists, which are small enough to stay in a core's cache.
+pub type Spellings { slots: List<u32>, tags: List<Tag>, pub readonly names: NameList }
 
 pub fn Spellings.new() -> Spellings {
-  Spellings { slots: List.filled(256, u32(0)), tags: [no_tag], bytes: [], bounds: [0] }
+  Spellings { slots: List.filled(256, u32(0)), tags: [no_tag], names: NameList.new() }
 }
-
-pub fn Spellings.size(self) -> Size { @bounds.size - 1 }
-
-pub fn Spellings.name(self, number: Size) -> [u8] { @bytes[@bounds[number]..@bounds[number + 1]] }
 
 inline fn slot_of(tag: Tag, slot_count: Size) -> Size {
   Int(mix(tag.low, tag.high) >> 8) & (slot_count - 1)
@@ -70,7 +73,7 @@ pub fn Spellings.find_or_add(edit self, name: [u8], tag: Tag) -> u32 {
   var slot = slot_of(tag, @slots.size)
   while @slots[slot] != 0 {
     number = @slots[slot] - 1
-    if @tags[number + 1] == tag and (tag.high != long_mark or @name(number) == name) {
+    if @tags[number + 1] == tag and (tag.high != long_mark or @names.get(number) == name) {
       return number
     }
 
@@ -79,10 +82,9 @@ pub fn Spellings.find_or_add(edit self, name: [u8], tag: Tag) -> u32 {
 
   @slots[slot] = u32(@tags.size)
   @tags.push(tag)
-  @bytes.extend(name)
-  @bounds.push(@bytes.size)
+  @names.push(name)
   if 5 * @tags.size > @slots.size { @grow() }
-  u32(@size() - 1)
+  u32(@names.size() - 1)
 }
 
 fn Spellings.grow(edit self) {
@@ -121,4 +123,17 @@ pub inline fn Spellings.number_all(
       @find_or_add(name(i), tag)
     }
   }
+}
+
+// Returns the number of each name in the list.
+pub simd fn Spellings.number_list(edit self, list: NameList) -> List<u32> {
+  var numbers = List.filled(list.size(), u32(0)), tags = List<Tag>()
+  for first in 0..numbers.size by 256 {
+    end = min(first + 256, numbers.size)
+    tags.clear()
+    for i in first..end { tags.push(Tag.of_name(list.get(i))) }
+    @number_all(tags, i => list.get(first + i), edit numbers[first..end])
+  }
+
+  numbers
 }

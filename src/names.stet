@@ -1,0 +1,42 @@
+// Lists of names that take no allocation for each.
+import parallel
+import ./spellings { Spellings }
+
+// Name i is between `bounds[i]` and `bounds[i + 1]`.
+pub type NameList { bytes: List<u8> = [], bounds: List<Size> = [0] }
+
+pub fn NameList.new() -> NameList { NameList {} }
+
+// Lists the keys of a Map that numbers them in order.
+pub fn NameList.of<N>(numbers: Map<Text, N>) -> NameList {
+  var list = NameList {}
+  for name, _ in numbers { list.push(name) }
+  list
+}
+
+pub fn NameList.size(self) -> Size { @bounds.size - 1 }
+
+pub fn NameList.get(self, number: Size) -> [u8] { @bytes[@bounds[number]..@bounds[number + 1]] }
+
+// The name has to be UTF-8.
+pub fn NameList.push(edit self, name: [u8]) {
+  @bytes.extend(name)
+  @bounds.push(@bytes.size)
+}
+
+// Returns the different names in order, and the position there of each name in each list.
+pub fn sort(lists: [NameList]) -> (List<Text>, List<List<u32>>) {
+  var different = Spellings.new()
+  var numbers = lists.map(list => different.number_list(list))
+  var sorted =
+    List.filled_by(different.names.size(), number => (different.names.get(number), number))
+  parallel.sort_owned(edit sorted, (a, b) => a.0.less(b.0))
+
+  var positions = List.filled(sorted.size, u32(0))
+  for position, (_, number) in sorted { positions[number] = u32(position) }
+  for edit list in numbers {
+    for edit number in list { number = positions[number] }
+  }
+
+  (sorted.map(((name, _)) => copy (name.utf8() else panic("names are UTF-8"))), numbers)
+}
