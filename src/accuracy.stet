@@ -26,13 +26,11 @@ pub fn measure(learned: Model, withheld: [Series]) -> Accuracy {
 simd fn tally(learned: Model, assay: Size, column: Series) -> (Tally, Tally) {
   scale = learned.scales[assay] else return (Tally {}, Tally {})
   var measured = List<Miss>(), scored = List<Miss>()
-  measured.reserve(column.entries.size)
-  scored.reserve(column.entries.size)
-  for entry in column.entries {
-    value = column.value(entry.code)
-
+  measured.reserve(column.size())
+  scored.reserve(column.size())
+  for i, value in column.values() {
     // Where nothing was learned, the estimate is the assay's mean, which is a score of 0.
-    estimate = learned.score(entry.extract, assay) else 0.0
+    estimate = learned.score(column.extract(i), assay) else 0.0
     measured.push(Miss { fit: scale.value(estimate) - value, baseline: scale.value(0.0) - value })
     if scale.score(value) is some(actual) {
       scored.push(Miss { fit: estimate - actual, baseline: -actual })

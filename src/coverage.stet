@@ -11,12 +11,14 @@ pub fn of_assays(columns: [Series], extract_count: Size) -> List<Coverage> {
 }
 
 fn Coverage.of(column: Series, extract_count: Size) -> Coverage {
-  if 32 * column.entries.size < extract_count {
-    return :sparse(column.entries.map(entry => entry.extract))
-  }
+  if 32 * column.size() < extract_count { return :sparse(column.extracts()) }
 
   var words = List.filled(extract_count.ceil_div(64), u64(0))
-  for entry in column.entries { words[entry.extract >> 6] |= u64(1) << (entry.extract & 63) }
+  for i in 0..column.size() {
+    extract = column.extract(i)
+    words[extract >> 6] |= u64(1) << (extract & 63)
+  }
+
   :dense(words)
 }
 

@@ -5,7 +5,7 @@ import ./factors { width }
 import ./plain { Measurement, Table }
 import ./results { Results }
 import ./scale
-import ./series { Entry, Series }
+import ./series { Series }
 import ./shard { Shard }
 
 // Each pair is tested with the given chance. Its value is the product of two hidden numbers for
@@ -33,11 +33,11 @@ pub fn planted_rows(
 
 // Tests are easier to read with a row for each extract, but the code keeps a column for each assay.
 pub fn columns_of(rows: [List<Measurement>], assay_count: Size) -> List<Series> {
-  var columns = List.filled(assay_count, Series {})
+  var columns = List.filled(assay_count, Series.new())
   for extract, row in rows {
     for each in row {
       code = columns[each.assay].long_code(each.value)
-      columns[each.assay].entries.push(Entry { extract: u32(extract), code })
+      columns[each.assay].extend([u32(extract)], [code])
     }
   }
 
@@ -47,10 +47,8 @@ pub fn columns_of(rows: [List<Measurement>], assay_count: Size) -> List<Series> 
 pub fn rows_of(columns: [Series], extract_count: Size) -> List<List<Measurement>> {
   var rows = List.filled(extract_count, List<Measurement>())
   for assay, column in columns {
-    expect column.entries.is_sorted_by(entry => entry.extract)
-    for entry in column.entries {
-      rows[entry.extract].push(Measurement { assay, value: column.value(entry.code) })
-    }
+    expect column.extracts().is_sorted()
+    for i, value in column.values() { rows[column.extract(i)].push(Measurement { assay, value }) }
   }
 
   rows

@@ -3,7 +3,7 @@ import parallel
 import splitmix
 import xxh
 import ./results { Names }
-import ./series { Entry, Series }
+import ./series { Series }
 
 pub type Percent = Int where 0 <= it < 100
 
@@ -17,18 +17,18 @@ pub fn split(take columns: List<Series>, names: Names, percent: Percent, seed: u
 
   // No result is lost, and no pair is on both sides.
   tested claim every assay, column in old columns {
-    result.fitted[assay].entries.size + result.withheld[assay].entries.size == column.entries.size
+    result.fitted[assay].size() + result.withheld[assay].size() == column.size()
   }
 
   tested claim every assay in 0..result.fitted.size {
-    every shown in result.fitted[assay].entries {
-      every hidden in result.withheld[assay].entries { shown.extract != hidden.extract }
+    every shown in result.fitted[assay].extracts() {
+      every hidden in result.withheld[assay].extracts() { shown != hidden }
     }
   }
 
   // The mix keeps an extract and an assay of the same name from canceling out.
   extract_keys = names.extracts.map(name => splitmix.mix(xxh.xxh64(name, seed)))
-  var withheld = List.filled(columns.size, Series {})
+  var withheld = List.filled(columns.size, Series.new())
   parallel.each_index(columns.size, assay => {
     assay_key = xxh.xxh64(names.assays[assay], seed)
     withheld[assay] = withhold(edit columns[assay], extract_keys, assay_key, percent)
@@ -39,27 +39,28 @@ pub fn split(take columns: List<Series>, names: Names, percent: Percent, seed: u
 
 // Removes one assay's withheld results, and returns them.
 fn withhold(edit column: Series, extract_keys: [u64], assay_key: u64, percent: Percent) -> Series {
-  tested claim column.entries.size + result.entries.size == old column.entries.size
-  tested claim every shown in column.entries {
-    extract_keys.get(shown.extract) is some(key) and not is_withheld(key, assay_key, percent)
+  tested claim column.size() + result.size() == old column.size()
+  tested claim every shown in column.extracts() {
+    extract_keys.get(shown) is some(key) and not is_withheld(key, assay_key, percent)
   }
 
-  tested claim every hidden in result.entries {
-    extract_keys.get(hidden.extract) is some(key) and is_withheld(key, assay_key, percent)
+  tested claim every hidden in result.extracts() {
+    extract_keys.get(hidden) is some(key) and is_withheld(key, assay_key, percent)
   }
 
-  // Each entry is written to both sides and counted on one, which takes no branch.
-  var aside = List.filled(column.entries.size, Entry { extract: 0, code: 0 }), count: Size = 0
-  for i in 0..column.entries.size {
-    entry = column.entries[i]
-    column.entries[i - count] = entry
-    aside[count] = entry
-    count += Int(is_withheld(extract_keys[entry.extract], assay_key, percent))
+  // Each result is written to both sides and counted on one, which takes no branch.
+  var extracts = column.extracts(), codes = copy column.codes, count: Size = 0
+  var aside = List.filled(codes.size, u32(0)), aside_codes = List.filled(codes.size, u32(0))
+  for i in 0..codes.size {
+    (extract, code) = (extracts[i], codes[i])
+    (extracts[i - count], codes[i - count]) = (extract, code)
+    (aside[count], aside_codes[count]) = (extract, code)
+    count += Int(is_withheld(extract_keys[extract], assay_key, percent))
   }
 
-  column.entries.truncate(column.entries.size - count)
-  var withheld = Series {}
-  withheld.extend(column, aside[..count])
+  var withheld = Series.new()
+  withheld.extend_from(column, aside[..count], aside_codes[..count])
+  column.refill(extracts[..codes.size - count], codes[..codes.size - count])
   withheld
 }
 

@@ -7,6 +7,14 @@ pub type NameList { bytes: List<u8> = [], bounds: List<Size> = [0] }
 
 pub fn NameList.new() -> NameList { NameList {} }
 
+// Returns an empty list that has room for as much as another holds.
+pub fn NameList.with_room_of(other: NameList) -> NameList {
+  var list = NameList {}
+  list.bytes.reserve_exact(other.bytes.size)
+  list.bounds.reserve_exact(other.size())
+  list
+}
+
 // Lists the keys of a Map that numbers them in order.
 pub fn NameList.of<N>(numbers: Map<Text, N>) -> NameList {
   var list = NameList {}

@@ -3,13 +3,10 @@
 // A set of keys. `before[i]` counts the bits that are set in the words before `words[i]`.
 pub type Ranks { words: List<u64>, before: List<Size>, pub readonly size: Size }
 
-// Each item's key has to be below `bound`. A key that's repeated counts once.
-pub inline fn Ranks.of<T>(items: [T], bound: Size, key: fn(T) -> u32) -> Ranks {
+// Each key has to be below `bound`. A key that's repeated counts once.
+pub inline fn Ranks.of(keys: [u32], bound: Size) -> Ranks {
   var words = List.filled(bound.ceil_div(64), u64(0))
-  for item in items {
-    number = key(item)
-    words[number >> 6] |= u64(1) << (number & 63)
-  }
+  for key in keys { words[key >> 6] |= u64(1) << (key & 63) }
 
   var before = List<Size>.filled(words.size, 0), size: Size = 0
   for i, word in words {

@@ -3,7 +3,7 @@ import csv
 import parallel
 import unicode
 import ./names { NameList }
-import ./series { Entry, Series }
+import ./series { Series }
 
 // The names are sorted, so that nothing depends on the order of the file's lines.
 pub data Names { extracts: List<Text>, assays: List<Text> }
@@ -75,12 +75,10 @@ fn read_lines(text: Str) -> Part {
     value = finite_number(cell)
       else fail BadLine { line: reader.line, problem: :not_a_number(cell) }
     assay = number_of(edit assays, assay_name)
-    if assay == columns.size { columns.push(Series {}) }
+    if assay == columns.size { columns.push(Series.new()) }
     code = columns[assay].long_code(value)
-    columns[assay].entries.push(Entry {
-      extract: u32(number_of(edit extracts, extract_name)),
-      code,
-    })
+    extract = u32(number_of(edit extracts, extract_name))
+    columns[assay].extend([extract], [code])
   }
 
   Part { extracts: NameList.of(extracts), assays: NameList.of(assays), columns }
@@ -125,7 +123,7 @@ pub fn join_parts(take parts: List<Part>) -> Results {
     }
   }
 
-  var columns = List.filled(assays.size, Series {})
+  var columns = List.filled(assays.size, Series.new())
   parallel.each_index(assays.size, assay => {
     columns[assay] = join(pieces[assay].take(), extract_numbers, extracts.size)
   })
@@ -134,13 +132,18 @@ pub fn join_parts(take parts: List<Part>) -> Results {
 }
 
 fn join(take pieces: List<(Size, Series)>, numbers: [List<u32>], extract_count: Size) -> Series {
-  var joined = Series {}
-  for (part, column) in take pieces {
-    var piece = column
-    for edit entry in piece.entries { entry.extract = numbers[part][entry.extract] }
-    if joined.entries.is_empty() { joined = piece } else { joined.extend(piece, piece.entries) }
+  var joined = Series.new(), extracts = List<u32>()
+  for (part, piece) in take pieces {
+    var renumbered = piece.extracts()
+    for edit extract in renumbered { extract = numbers[part][extract] }
+    if joined.size() == 0 {
+      (joined, extracts) = (piece, renumbered)
+    } else {
+      joined.extend_from(piece, renumbered, piece.codes)
+      extracts.append(renumbered)
+    }
   }
 
-  joined.merge_replicates(extract_count)
+  joined.merge_replicates(extracts, extract_count)
   joined
 }

@@ -15,19 +15,11 @@ pub fn of_assays(columns: [Series]) -> List<Scale?> {
 simd fn Scale.of_values(take values: List<F64>) -> Scale? {
   if values.is_empty() { return none }
   var unit = 0.0
-  for value in values {
-    if value.abs() > unit { unit = value.abs() }
-  }
-
+  for value in values { unit = max(unit, value.abs()) }
   if unit == 0.0 { return Scale { unit: 1.0, mean: 0.0, deviation: 0.0 } }
 
-  var total = 0.0
-  for edit value in values {
-    value /= unit
-    total += value
-  }
-
-  mean = total / F64(values.size)
+  for edit value in values { value /= unit }
+  mean = values.sum() / F64(values.size)
   variance = values.sum(value => (value - mean).powi(2)) / F64(values.size)
   Scale { unit, mean, deviation: variance.sqrt() }
 }
@@ -37,6 +29,13 @@ pub fn Scale.has_scores(self) -> Bool { @deviation > 0.0 }
 
 pub fn Scale.score(self, value: F64) -> F64? {
   if @has_scores() { (value / @unit - @mean) / @deviation } else { none }
+}
+
+// Returns each value's score, as the fit takes it.
+pub simd fn Scale.scores(self, values: [F64]) -> List<F32> {
+  require @has_scores()
+
+  values.map(value => F32((value / @unit - @mean) / @deviation))
 }
 
 // Turns a score back into the assay's own units.

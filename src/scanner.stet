@@ -5,7 +5,7 @@ import ./cells { Cells }
 import ./names { NameList }
 import ./numbers { Numbers, group_size, not_short }
 import ./results { Layout, Part }
-import ./series { Code, Entry, Series }
+import ./series { Code, Series }
 import ./spellings { Spellings, Tag }
 
 pub type GaveUp {}
@@ -21,7 +21,7 @@ pub type Scanner {
 }
 
 // All spellings of an assay get the same number, so that replicates stay in the file's order.
-// `latest` and `latest_tag` are for the one that was named last, and `run` has its results since
+// `latest` and `latest_tag` are for the one that was named last, and the run is its results since
 // then. Gathering those lets a column be allocated at its exact size, if the file goes assay by
 // assay.
 type Assays {
@@ -32,7 +32,8 @@ type Assays {
   latest: u32 = 0,
   latest_spelling: u32 = 0,
   latest_tag: Tag = spellings.no_tag,
-  run: List<Entry> = [],
+  run_extracts: List<u32> = [],
+  run_codes: List<Code> = [],
 }
 
 pub fn Scanner.new(layout: Layout) -> Scanner { Scanner { layout } }
@@ -59,7 +60,7 @@ pub fn Scanner.add_rows(edit self, text: [u8], size: Size) -> Size {
     read_extracts(extracts, edit tags[..count], edit @extracts, edit extract_numbers[..count])
     read_values(value_cells, count, edit values)
     values.decode(edit codes)
-    @assays.add(assays, value_cells, extract_numbers[..count], codes[..count])
+    @assays.add(assays, value_cells, extract_numbers[..count], edit codes[..count])
   }
 
   used
@@ -98,7 +99,7 @@ simd fn read_values(cells: Strip, count: Size, edit values: Numbers) {
 }
 
 // Adds each row's result to its assay, and reads any value that wasn't short.
-simd fn Assays.add(edit self, names: Strip, values: Strip, extracts: [u32], codes: [Code]) {
+simd fn Assays.add(edit self, names: Strip, values: Strip, extracts: [u32], edit codes: [Code]) {
   require extracts.size == codes.size
 
   var row: Size = 0
@@ -106,11 +107,14 @@ simd fn Assays.add(edit self, names: Strip, values: Strip, extracts: [u32], code
     @switch_to(names.cell(row), names.tag(row))
     first = row
     row = @end_of_run(names, first + 1, codes.size)
-    for i in first..row {
-      var code = codes[i]
-      if code == not_short { code = @long_code(values.cell(i)) }
-      @run.push(Entry { extract: extracts[i], code })
+    if codes[first..row].has(not_short) {
+      for i in first..row {
+        if codes[i] == not_short { codes[i] = @long_code(values.cell(i)) }
+      }
     }
+
+    @run_extracts.extend(extracts[first..row])
+    @run_codes.extend(codes[first..row])
   }
 }
 
@@ -139,7 +143,7 @@ fn Assays.switch_to(edit self, cell: [u8], tag: Tag) {
   if spelling == @by_spelling.size {
     number = with_name(cell, name => copy @by_name.get_or_insert(name, u32(@columns.size)))
     @by_spelling.push(number)
-    if number == @columns.size { @columns.push(Series {}) }
+    if number == @columns.size { @columns.push(Series.new()) }
   }
 
   if @by_spelling[spelling] != @latest { @end_run() }
@@ -151,19 +155,17 @@ fn Assays.long_code(edit self, cell: [u8]) -> Code {
 }
 
 fn Assays.end_run(edit self) {
-  if @run.is_empty() { return }
-  edit entries = @columns[@latest].entries
-  if entries.is_empty() { entries.reserve_exact(@run.size) }
-  entries.extend(@run)
-  @run.clear()
+  if @run_codes.is_empty() { return }
+  @columns[@latest].extend(@run_extracts, @run_codes)
+  @run_extracts.clear()
+  @run_codes.clear()
 }
 
 pub fn Scanner.finish(take self) -> Part {
   @assays.end_run()
-  var extracts = NameList.new()
-  for number in 0..@extracts.names.size() {
-    with_name(@extracts.names.get(number), name => extracts.push(name))
-  }
+  spelled = (take @extracts).into_names()
+  var extracts = NameList.with_room_of(spelled)
+  for number in 0..spelled.size() { with_name(spelled.get(number), name => extracts.push(name)) }
 
   Part { extracts, assays: NameList.of(@assays.by_name), columns: take @assays.columns }
 }

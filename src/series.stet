@@ -1,28 +1,69 @@
-// One assay's results, at eight bytes each.
+// One assay's results, at six bytes each as a rule.
 import ./ranks { Ranks }
 
-// `extract` is an extract's number, and `code` stands for the value, which its Series can give.
-pub data Entry { extract: u32, code: Code }
-
-// Nearly every value is written with a few digits, so its code holds just those. From the top, the
-// bits are a zero, the sign, three for the number of decimal places and 27 for the digits. For any
-// other value, the top bit is set and the rest are a position in `Series.long_values`.
+// Stands for a value. Nearly every value is written with a few digits, so its code holds just
+// those. From the top, the bits are a zero, the sign, three for the number of decimal places and 27
+// for the digits. For any other value, the top bit is set and the rest are a position in
+// `long_values`.
 pub type Code = u32
 
 const long_bit: Code = 1 << 31
+const sign_bit: Code = 1 << 30
 pub type Digits = Int where 0 <= it < 1 << 27
 pub type Places = Int where 0 <= it < 8
 
-// A negative value has its own divisors, so that -0 keeps its sign.
-const divisors: [F64; 16] = [
-  1.0, 1e1, 1e2, 1e3, 1e4, 1e5, 1e6, 1e7,
-  -1.0, -1e1, -1e2, -1e3, -1e4, -1e5, -1e6, -1e7,
-]
-
-pub data Series { entries: List<Entry> = [], long_values: List<F64> = [] }
-
 pub inline fn short_code(is_negative: Bool, digits: Digits, places: Places) -> Code {
   u32(((8 * Int(is_negative) + places) << 27) | digits)
+}
+
+// The digits and the divisor are both exact, so the quotient is the F64 that's nearest the text.
+inline fn short_value(code: Code) -> F64 {
+  divisor = (if code & (1 << 27) == 0 { 1.0 } else { 1e1 })
+    * (if code & (1 << 28) == 0 { 1.0 } else { 1e2 })
+    * (if code & (1 << 29) == 0 { 1.0 } else { 1e4 })
+    * (if code & sign_bit == 0 { 1.0 } else { -1.0 })
+  F64(i32(code & ((1 << 27) - 1))) / divisor
+}
+
+// Each result has an extract's number and a code. `lows` and `highs` have the two halves of those
+// numbers, but `highs` stays empty for as long as it would be all zeros.
+pub type Series {
+  lows: List<u16> = [],
+  highs: List<u16> = [],
+  pub readonly codes: List<Code> = [],
+  long_values: List<F64> = [],
+}
+
+pub fn Series.new() -> Series { Series {} }
+
+pub inline fn Series.size(self) -> Size { @codes.size }
+
+pub fn count(columns: [Series]) -> Int { columns.sum(column => column.size()) }
+
+pub inline fn Series.extract(self, i: Size) -> u32 {
+  if @highs.is_empty() { @lows[i] } else { (u32(@highs[i]) << 16) | @lows[i] }
+}
+
+pub simd fn Series.extracts(self) -> List<u32> {
+  var extracts = @lows.map(low => u32(low))
+  for i, high in @highs { extracts[i] |= u32(high) << 16 }
+  extracts
+}
+
+pub inline fn Series.value(self, code: Code) -> F64 {
+  if code >= long_bit { @long_values[code - long_bit] } else { short_value(code) }
+}
+
+// Treating every code as short at first lets that loop be vectorized.
+pub simd fn Series.values(self) -> List<F64> {
+  var values = @codes.map(code => short_value(code))
+  if not @long_values.is_empty() {
+    for i, code in @codes {
+      if code >= long_bit { values[i] = @value(code) }
+    }
+  }
+
+  values
 }
 
 // Stores a value that has no short code, and returns a code that's good for this series alone.
@@ -31,54 +72,95 @@ pub fn Series.long_code(edit self, value: F64) -> Code {
   long_bit + u32(@long_values.size - 1)
 }
 
-// The digits and the divisor are both exact, so the quotient is the F64 that's nearest the text.
-pub inline fn Series.value(self, code: Code) -> F64 {
-  if code >= long_bit { return @long_values[code - long_bit] }
-  F64(code & ((1 << 27) - 1)) / divisors[code >> 27]
+// Adds results whose codes are short, or this series' own. The first that it gets take no more room
+// than they need.
+pub simd fn Series.extend(edit self, extracts: [u32], codes: [Code]) {
+  require extracts.size == codes.size
+
+  if @codes.is_empty() {
+    @lows.reserve_exact(codes.size)
+    @codes.reserve_exact(codes.size)
+  }
+
+  var all_bits = u32(0)
+  for extract in extracts { all_bits |= extract }
+  if all_bits >> 16 != 0 or not @highs.is_empty() {
+    @highs.grow_to(@lows.size, 0)
+    for extract in extracts { @highs.push(u16(extract >> 16)) }
+  }
+
+  for extract in extracts { @lows.push(u16.wrap(extract)) }
+  @codes.extend(codes)
 }
 
-pub fn Series.values(self) -> List<F64> { @entries.map(entry => @value(entry.code)) }
-
-// Returns this series' code for a value of another's.
-inline fn Series.code_for(edit self, other: Series, code: Code) -> Code {
-  if code >= long_bit { @long_code(other.value(code)) } else { code }
-}
-
-// Adds some of another series' entries after this one's.
-pub fn Series.extend(edit self, other: Series, entries: [Entry]) {
-  @entries.reserve_exact(entries.size)
-  for entry in entries {
-    code = @code_for(other, entry.code)
-    @entries.push(Entry { ..entry, code })
+// Adds results whose codes are another series'.
+pub fn Series.extend_from(edit self, other: Series, extracts: [u32], codes: [Code]) {
+  first = @size()
+  @extend(extracts, codes)
+  for i in first..@size() {
+    if @codes[i] >= long_bit { @codes[i] = @long_code(other.value(@codes[i])) }
   }
 }
 
-// Puts the results in order of extract. A pair that was measured several times gets the mean, so
-// that it's withheld or fitted as a whole.
-pub simd fn Series.merge_replicates(edit self, extract_count: Size) {
-  unsorted = copy @entries
-  order = Ranks.of(unsorted, extract_count, entry => entry.extract)
-  @entries.truncate(order.size)
+// Replaces the results with others, whose codes are short or this series' own.
+pub fn Series.refill(edit self, extracts: [u32], codes: [Code]) {
+  @lows.clear()
+  @highs.clear()
+  @codes.clear()
+  @extend(extracts, codes)
+}
 
-  var counts = List.filled(order.size, u32(0))
-  for entry in unsorted {
-    at = order.rank(entry.extract)
-    counts[at] += 1
-    if counts[at] == 1 {
-      @entries[at] = entry
+// Puts the results in order of extract, where `extracts` has new numbers for them. A pair that was
+// measured several times gets the mean, so that it's withheld or fitted as a whole.
+pub simd fn Series.merge_replicates(edit self, take extracts: List<u32>, extract_count: Size) {
+  require extracts.size == @size()
+
+  if extracts.is_sorted() {
+    @merge_neighbors(extracts)
+  } else {
+    @sort_and_merge(extracts, extract_count)
+  }
+}
+
+inline fn Series.merge_neighbors(edit self, take extracts: List<u32>) {
+  var codes = copy @codes, size: Size = 0, count = 0, previous = -1
+  for i in 0..extracts.size {
+    if extracts[i] == previous {
+      count += 1
+      codes[size - 1] = @add_to_mean(codes[size - 1], count, codes[i])
     } else {
-      @entries[at].code = @add_to_mean(@entries[at].code, counts[at], entry.code)
+      (previous, count) = (extracts[i], 1)
+      (extracts[size], codes[size]) = (extracts[i], codes[i])
+      size += 1
     }
   }
+
+  @refill(extracts[..size], codes[..size])
+}
+
+inline fn Series.sort_and_merge(edit self, extracts: [u32], extract_count: Size) {
+  order = Ranks.of(extracts, extract_count)
+  var sorted = List.filled(order.size, u32(0)), codes = List.filled(order.size, u32(0))
+  var counts = List.filled(order.size, u32(0))
+  for i, extract in extracts {
+    at = order.rank(extract)
+    counts[at] += 1
+    sorted[at] = extract
+    codes[at] = if counts[at] == 1 {
+      @codes[i]
+    } else {
+      @add_to_mean(codes[at], counts[at], @codes[i])
+    }
+  }
+
+  @refill(sorted, codes)
 }
 
 // Unlike a sum, a running mean can't overflow, and it's exact if the values are all the same.
-fn Series.add_to_mean(edit self, mean_code: Code, count: u32, code: Code) -> Code {
+fn Series.add_to_mean(edit self, mean_code: Code, count: Int, code: Code) -> Code {
   (mean, share) = (@value(mean_code), F64(count))
   next = mean + (@value(code) / share - mean / share)
   if mean_code < long_bit { return @long_code(next) }
   @long_values[mean_code - long_bit] = next
   mean_code
 }
-
-pub fn count(columns: [Series]) -> Int { columns.sum(column => column.entries.size) }

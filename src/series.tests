@@ -9,17 +9,34 @@ test "a short code gives exactly the number that its text does" (
 
 test "replicates are averaged, whichever kinds of code they have" {
   var column = Series {}
-  for (extract, value) in [(70, 1), (3, 2), (70, 3), (3, 4), (9, 5), (70, 8)] {
+  last = each(70, 70_000)
+  lines = [(last, 1), (3, 2), (last, 3), (3, 4), (9, 5), (last, 8)]
+  for (extract, value) in each(lines.list(), lines.sorted()) {
     code = if value % 2 == each(0, 1) {
       column.long_code(F64(value))
     } else {
       short_code(false, 10 * value, 1)
     }
 
-    column.entries.push(Entry { extract: u32(extract), code })
+    column.extend([u32(extract)], [code])
   }
 
-  column.merge_replicates(71)
-  expect column.entries.map(entry => entry.extract) == [3, 9, 70]
+  column.merge_replicates(column.extracts(), last + 1)
+  expect column.extracts() == [3, 9, u32(last)]
   expect column.values() == [3.0, 5.0, 4.0]
+}
+
+test "it keeps extracts' numbers whole, whenever the first large one comes" (
+  groups: List<List<u16>>,
+  large: u32,
+) {
+  var column = Series {}, expected = List<u32>()
+  for group in groups {
+    extracts = group.map(number => if number % 7 == 1 { large } else { u32(number) })
+    column.extend(extracts, List.filled(group.size, u32(0)))
+    expected.extend(extracts)
+  }
+
+  expect column.extracts() == expected
+  expect List.filled_by(column.size(), i => column.extract(i)) == expected
 }

@@ -61,7 +61,8 @@ fn count_scores(columns: [Series], extract_count: Size, scales: [Scale?]) -> Lis
     List.filled(extract_count, u32(0)),
     (edit counts, assay) => {
       if scales[assay]?.has_scores() == true {
-        for entry in columns[assay].entries { counts[entry.extract] += 1 }
+        column = columns[assay]
+        for i in 0..column.size() { counts[column.extract(i)] += 1 }
       }
     },
     (edit counts, take more) => {
@@ -108,7 +109,7 @@ pub fn Seating.shards<O: Offset + Plain>(
 ) -> List<Shard<O>> {
   var portions = List.filled(columns.size, List<Portion<O>>())
   parallel.each_index(columns.size, assay => {
-    cells = in_dealt_order(replace(edit columns[assay], Series {}), scales[assay], @seats)
+    cells = in_dealt_order(replace(edit columns[assay], Series.new()), scales[assay], @seats)
     portions[assay] = @divide<O>(cells)
   })
 
@@ -126,14 +127,12 @@ data Cell { seat: u32, score: F32 }
 simd fn in_dealt_order(column: Series, assay_scale: Scale?, seats: [u32]) -> List<Cell> {
   scale = assay_scale else return []
   if not scale.has_scores() { return [] }
-  order = Ranks.of(column.entries, seats.size, entry => seats[entry.extract])
+  scores = scale.scores(column.values())
+  var taken = column.extracts()
+  for edit number in taken { number = seats[number] }
+  order = Ranks.of(taken, seats.size)
   var cells = List.filled(order.size, Cell { seat: 0, score: 0.0 })
-  for entry in column.entries {
-    seat = seats[entry.extract]
-    score = scale.score(column.value(entry.code)) else panic("it has scores")
-    cells[order.rank(seat)] = Cell { seat, score: F32(score) }
-  }
-
+  for i, seat in taken { cells[order.rank(seat)] = Cell { seat, score: scores[i] } }
   cells
 }
 

@@ -64,6 +64,8 @@ pub fn Spellings.new() -> Spellings {
   Spellings { slots: List.filled(256, u32(0)), tags: [no_tag], names: NameList.new() }
 }
 
+pub fn Spellings.into_names(take self) -> NameList { take @names }
+
 inline fn slot_of(tag: Tag, slot_count: Size) -> Size {
   Int(mix(tag.low, tag.high) >> 8) & (slot_count - 1)
 }
