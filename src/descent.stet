@@ -62,25 +62,26 @@ pub inline fn Mover.new(factors: Factors, step: Step) -> Mover {
 pub simd fn descend<O: Offset + Plain>(edit column: Mover, edit table: [F32], run: Run<O>) {
   require run.band_start + narrow_reach <= table.size
 
-  var mover = column
+  mover = column
+  var moved = column.factors
   for n, batch in run.batches {
     run.batches.prefetch(n + batches_ahead)
-    before = mover.factors
+    before = moved
     sums = partial_dots(table, run.band_start, batch, before)
     pulls = pulls_of(sums, sums, batch, batch, mover.rate, mover.rate)
     if n + 1 < run.batches.size {
       prefetch_rows(table, run.band_start, run.batches[n + 1])
       for i in 0..batch_size {
-        mover.step(edit table, run.band_start, batch.offsets[i], pulls[i], before)
+        mover.step(edit moved, edit table, run.band_start, batch.offsets[i], pulls[i], before)
       }
     } else {
       for i in 0..run.last_size {
-        mover.step(edit table, run.band_start, batch.offsets[i], pulls[i], before)
+        mover.step(edit moved, edit table, run.band_start, batch.offsets[i], pulls[i], before)
       }
     }
   }
 
-  column = mover
+  column.factors = moved
 }
 
 // Each batch of a column has to wait for the one before, which leaves most of a core idle. Four
@@ -88,7 +89,13 @@ pub simd fn descend<O: Offset + Plain>(edit column: Mover, edit table: [F32], ru
 pub const lane_count = 4
 
 // A thread's batches don't fit in its cache, so they're fetched this far in advance.
-pub const batches_ahead = 8
+const batches_ahead = 8
+
+// Fetches the batches that come too early in a run for that. Every other one reaches nearly all of
+// their cache lines.
+pub inline fn prefetch_start<O>(batches: [Batch<O>]) {
+  for i in 0..min(batches.size, batches_ahead) by 2 { batches.prefetch(i) }
+}
 
 // Scratch space for `descend_together`: each lane's column after each cell of a batch.
 pub type Trail = [[Factors; lane_count]; batch_size]
@@ -113,7 +120,8 @@ pub simd fn descend_together<O: Offset + Plain>(
   require runs[2].band_start + narrow_reach <= table.size
   require runs[3].band_start + narrow_reach <= table.size
 
-  var movers = [columns[picks[0]], columns[picks[1]], columns[picks[2]], columns[picks[3]]]
+  movers = [columns[picks[0]], columns[picks[1]], columns[picks[2]], columns[picks[3]]]
+  var moved = [movers[0].factors, movers[1].factors, movers[2].factors, movers[3].factors]
   starts = [runs[0].band_start, runs[1].band_start, runs[2].band_start, runs[3].band_start]
   (a, b) = (runs[0].batches[..count], runs[1].batches[..count])
   (c, d) = (runs[2].batches[..count], runs[3].batches[..count])
@@ -124,7 +132,7 @@ pub simd fn descend_together<O: Offset + Plain>(
     d.prefetch(n + batches_ahead)
     batches: Abreast<O> = (a[n], b[n], c[n], d[n])
     following: Abreast<O> = (a[n + 1], b[n + 1], c[n + 1], d[n + 1])
-    step_together(edit movers, edit table, starts, batches, following, (_, _) => {})
+    step_together(movers, edit moved, edit table, starts, batches, following, (_, _, _) => {})
   }
 
   // Any of the last four batches may be short. Every cell is stepped anyway, which takes no branch,
@@ -136,8 +144,8 @@ pub simd fn descend_together<O: Offset + Plain>(
 
   last: Abreast<O> = (a[count - 1], b[count - 1], c[count - 1], d[count - 1])
   after_last: Abreast<O> = (rests[0][0], rests[1][0], rests[2][0], rests[3][0])
-  step_together(edit movers, edit table, starts, last, after_last, (i, moved) => {
-    for lane in 0..lane_count { trail[i][lane] = moved[lane].factors }
+  step_together(movers, edit moved, edit table, starts, last, after_last, (i, lane, found) => {
+    trail[i][lane] = found
   })
 
   for lane in 0..lane_count {
@@ -150,17 +158,18 @@ pub simd fn descend_together<O: Offset + Plain>(
 type Abreast<O> = (read Batch<O>, read Batch<O>, read Batch<O>, read Batch<O>)
 
 // Steps one batch in each lane, and starts fetching the rows of the following ones. `after_cell` is
-// called once every lane has stepped its cell `i`.
+// given each cell's position, its lane, and the column's factors after it.
 inline fn step_together<O: Offset + Plain>(
-  edit movers: [Mover; lane_count],
+  movers: [Mover; lane_count],
+  edit moved: [Factors; lane_count],
   edit table: [F32],
   starts: [Size; lane_count],
   batches: Abreast<O>,
   following: Abreast<O>,
-  after_cell: fn(Size, [Mover; lane_count]),
+  after_cell: fn(Size, Size, Factors),
 ) {
   (a, b, c, d) = batches
-  before = [movers[0].factors, movers[1].factors, movers[2].factors, movers[3].factors]
+  before = moved
   a_sums = partial_dots(table, starts[0], a, before[0])
   prefetch_rows(table, starts[0], following.0)
   b_sums = partial_dots(table, starts[1], b, before[1])
@@ -172,11 +181,11 @@ inline fn step_together<O: Offset + Plain>(
   prefetch_rows(table, starts[3], following.3)
   q = pulls_of(c_sums, d_sums, c, d, movers[2].rate, movers[3].rate)
   for i in 0..batch_size {
-    movers[0].step(edit table, starts[0], a.offsets[i], p[i], before[0])
-    movers[1].step(edit table, starts[1], b.offsets[i], p[i + batch_size], before[1])
-    movers[2].step(edit table, starts[2], c.offsets[i], q[i], before[2])
-    movers[3].step(edit table, starts[3], d.offsets[i], q[i + batch_size], before[3])
-    after_cell(i, movers)
+    movers[0].step(edit moved[0], edit table, starts[0], a.offsets[i], p[i], before[0])
+    movers[1].step(edit moved[1], edit table, starts[1], b.offsets[i], p[i + batch_size], before[1])
+    movers[2].step(edit moved[2], edit table, starts[2], c.offsets[i], q[i], before[2])
+    movers[3].step(edit moved[3], edit table, starts[3], d.offsets[i], q[i + batch_size], before[3])
+    for lane in 0..lane_count { after_cell(i, lane, moved[lane]) }
   }
 }
 
@@ -185,7 +194,8 @@ inline fn prefetch_rows<O: Offset>(table: [F32], band_start: Size, batch: Batch<
 }
 
 inline fn Mover.step<O: Offset>(
-  edit self,
+  self,
+  edit moved: Factors,
   edit table: [F32],
   band_start: Size,
   offset: O,
@@ -197,7 +207,7 @@ inline fn Mover.step<O: Offset>(
   var extract = [F32(0); width]
   for k in 0..width { extract[k] = row[k] }
   for k in 0..width {
-    @factors[k] = pull.mul_add(extract[k], @shrink.mul_add(@factors[k], @trickles[k]))
+    moved[k] = pull.mul_add(extract[k], @shrink.mul_add(moved[k], @trickles[k]))
   }
 
   for k in 0..width {
@@ -216,7 +226,7 @@ inline fn pulls_of<O>(
   a_rate: F32,
   b_rate: F32,
 ) -> Vector {
-  dots = fold(a_sums, b_sums, 1, k => 16 * (k / 8) + 4 * (k % 4) + 2 * (k / 4 % 2))
+  dots = fold(a_sums, b_sums, 1, first_ones)
   var pulls = [F32(0); 16], rates = [F32(0); 16]
   for k in 0..16 {
     rates[k] = if k < batch_size { a_rate } else { b_rate }
@@ -247,21 +257,30 @@ inline fn partial_dots<O: Offset>(
   }
 
   for i in 0..4 {
-    eights[i] = fold(products[2 * i], products[2 * i + 1], 8, k => k + 8 * (k / 8))
+    eights[i] = fold(products[2 * i], products[2 * i + 1], 8, first_eights)
   }
 
-  low = fold(eights[0], eights[1], 4, k => k + 4 * (k / 4))
-  high = fold(eights[2], eights[3], 4, k => k + 4 * (k / 4))
-  fold(low, high, 2, k => 16 * (k / 2 % 2) + 4 * (k / 4) + k % 2)
+  low = fold(eights[0], eights[1], 4, first_fours)
+  high = fold(eights[2], eights[3], 4, first_fours)
+  fold(low, high, 2, first_twos)
 }
 
-// With `a` and `b` end to end, item k of the result is item `pick(k)` plus the one `gap` after it.
-inline fn fold(a: Vector, b: Vector, gap: Int, pick: fn(Int) -> Int) -> Vector {
+// Each fold halves how many terms a product has. These pick its first half, in orders that suit the
+// shuffle instructions, and that together leave the products in order.
+type Picks = [u8; 16]
+
+const first_eights: Picks = [0, 1, 2, 3, 4, 5, 6, 7, 16, 17, 18, 19, 20, 21, 22, 23]
+const first_fours: Picks = [0, 1, 2, 3, 8, 9, 10, 11, 16, 17, 18, 19, 24, 25, 26, 27]
+const first_twos: Picks = [0, 1, 16, 17, 4, 5, 20, 21, 8, 9, 24, 25, 12, 13, 28, 29]
+const first_ones: Picks = [0, 4, 8, 12, 2, 6, 10, 14, 16, 20, 24, 28, 18, 22, 26, 30]
+
+// With `a` and `b` end to end, item k of the result is item `picks[k]` plus the one `gap` after it.
+inline fn fold(a: Vector, b: Vector, gap: Int, picks: Picks) -> Vector {
   var both = [F32(0); 32], x = [F32(0); 16], y = [F32(0); 16]
   for k in 0..16 { both[k] = a[k] }
   for k in 0..16 { both[k + 16] = b[k] }
-  for k in 0..16 { x[k] = both[pick(k)] }
-  for k in 0..16 { y[k] = both[pick(k) + gap] }
+  for k in 0..16 { x[k] = both[Int(picks[k])] }
+  for k in 0..16 { y[k] = both[Int(picks[k]) + gap] }
   for k in 0..16 { x[k] += y[k] }
   x
 }

@@ -36,7 +36,7 @@ pub inline fn work_through<O: Offset + Plain>(
       task = tasks[next[lane]]
       next[lane] += 1
       upcoming[lane] = tasks[min(next[lane], bounds[lane + 1] - 1)].run.batches
-      for i in 0..descent.batches_ahead { upcoming[lane].prefetch(i) }
+      descent.prefetch_start(upcoming[lane])
 
       // A lane seldom catches up with another, unless the hand is small.
       for other in 0..lane_count {

@@ -6,7 +6,7 @@ import ./route { Thread }
 
 // A thread collects several columns at once, so that it takes the lock less often and can keep its
 // lanes full.
-const max_hand = 128
+const max_hand = 512
 const has_mail = tasks.Notify.new()
 
 // It's provided by a list of mailboxes, and `thread` picks one. `deliver` returns the new length of
