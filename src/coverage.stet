@@ -1,4 +1,5 @@
 // Remembers which pairs were tested, in far less room than their results take.
+import masks { Lane64 }
 import parallel
 import ./series { Series }
 
@@ -7,16 +8,25 @@ import ./series { Series }
 pub type Coverage = dense(List<u64>) | sparse(List<u32>)
 
 pub fn of_assays(columns: [Series], extract_count: Size) -> List<Coverage> {
+  claim result.size == columns.size
+  claim every assay, column in columns {
+    every i in 0..column.size() { result[assay].has(column.extract(i)) }
+  }
+
   parallel.map(columns, column => Coverage.of(column, extract_count))
 }
 
 fn Coverage.of(column: Series, extract_count: Size) -> Coverage {
-  if 32 * column.size() < extract_count { return :sparse(column.extracts()) }
+  claim every i in 0..column.size() { result.has(column.extract(i)) }
+
+  // A column is in order already, but sorting it spares the proof from showing that.
+  if 32 * column.size() < extract_count { return :sparse(column.extracts().sorted()) }
 
   var words = List.filled(extract_count.ceil_div(64), u64(0))
   for i in 0..column.size() {
-    extract = column.extract(i)
-    words[extract >> 6] |= u64(1) << (extract & 63)
+    invariant every k in 0..i { has_bit(words, column.extract(k)) }
+
+    set_bit(edit words, column.extract(i))
   }
 
   :dense(words)
@@ -24,10 +34,33 @@ fn Coverage.of(column: Series, extract_count: Size) -> Coverage {
 
 pub fn Coverage.has(self, extract: Size) -> Bool {
   match self {
-    :dense(words) => (words[extract >> 6] >> (extract & 63)) & 1 == 1
+    :dense(words) => has_bit(words, extract)
     :sparse(numbers) => {
       at = numbers.partition_point(number => number < extract)
       at < numbers.size and numbers[at] == extract
     }
   }
+}
+
+inline fn has_bit(words: [u64], at: Size) -> Bool {
+  at / 64 < words.size and is_set(words[at / 64], at % 64)
+}
+
+inline fn set_bit(edit words: [u64], at: Size) {
+  claim has_bit(words, at)
+  claim every other: Size {
+    if has_bit(old words, other) { has_bit(words, other) }
+  }
+
+  words[at / 64] = with_bit(words[at / 64], at % 64)
+}
+
+inline fn is_set(word: u64, bit: Lane64) -> Bool { (word >> bit) & 1 == 1 }
+
+inline fn with_bit(word: u64, bit: Lane64) -> u64 {
+  claim every other: Lane64 {
+    is_set(result, other) == (other == bit or is_set(word, other))
+  } by bits
+
+  word | (u64(1) << bit)
 }

@@ -13,14 +13,14 @@ pub data Split { fitted: List<Series>, withheld: List<Series> }
 // A pair's fate depends on its two names and the seed, and never on a value or on another line. So
 // it stays on the same side as the file grows.
 pub fn split(take columns: List<Series>, names: Names, percent: Percent, seed: u64) -> Split {
-  tested claim result.fitted.size == old columns.size and result.withheld.size == old columns.size
+  claim result.fitted.size == old columns.size and result.withheld.size == old columns.size
 
   // No result is lost, and no pair is on both sides.
-  tested claim every assay, column in old columns {
+  claim every assay, column in old columns {
     result.fitted[assay].size() + result.withheld[assay].size() == column.size()
   }
 
-  tested claim every assay in 0..result.fitted.size {
+  claim every assay in 0..result.fitted.size {
     every shown in result.fitted[assay].extracts() {
       every hidden in result.withheld[assay].extracts() { shown != hidden }
     }
@@ -39,19 +39,26 @@ pub fn split(take columns: List<Series>, names: Names, percent: Percent, seed: u
 
 // Removes one assay's withheld results, and returns them.
 fn withhold(edit column: Series, extract_keys: [u64], assay_key: u64, percent: Percent) -> Series {
-  tested claim column.size() + result.size() == old column.size()
-  tested claim every shown in column.extracts() {
-    extract_keys.get(shown) is some(key) and not is_withheld(key, assay_key, percent)
+  claim column.size() + result.size() == old column.size()
+  claim every i in 0..column.size() {
+    has_fate(column.extract(i), false, extract_keys, assay_key, percent)
   }
 
-  tested claim every hidden in result.extracts() {
-    extract_keys.get(hidden) is some(key) and is_withheld(key, assay_key, percent)
+  claim every i in 0..result.size() {
+    has_fate(result.extract(i), true, extract_keys, assay_key, percent)
   }
 
   // Each result is written to both sides and counted on one, which takes no branch.
   var extracts = column.extracts(), codes = copy column.codes, count: Size = 0
   var aside = List.filled(codes.size, u32(0)), aside_codes = List.filled(codes.size, u32(0))
   for i in 0..codes.size {
+    invariant count <= i
+    invariant every k in 0..i - count {
+      has_fate(extracts[k], false, extract_keys, assay_key, percent)
+    }
+
+    invariant every k in 0..count { has_fate(aside[k], true, extract_keys, assay_key, percent) }
+
     (extract, code) = (extracts[i], codes[i])
     (extracts[i - count], codes[i - count]) = (extract, code)
     (aside[count], aside_codes[count]) = (extract, code)
@@ -62,6 +69,16 @@ fn withhold(edit column: Series, extract_keys: [u64], assay_key: u64, percent: P
   withheld.extend_from(column, aside[..count], aside_codes[..count])
   column.refill(extracts[..codes.size - count], codes[..codes.size - count])
   withheld
+}
+
+spec fn has_fate(
+  extract: u32,
+  is_hidden: Bool,
+  keys: [u64],
+  assay_key: u64,
+  percent: Percent,
+) -> Bool {
+  keys.get(extract) is some(key) and is_withheld(key, assay_key, percent) == is_hidden
 }
 
 fn is_withheld(extract_key: u64, assay_key: u64, percent: Percent) -> Bool {

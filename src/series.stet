@@ -33,6 +33,7 @@ pub type Series {
   pub readonly codes: List<Code> = [],
   long_values: List<F64> = [],
 }
+  claim @lows.size == @codes.size and (@highs.is_empty() or @highs.size == @lows.size)
 
 pub fn Series.new() -> Series { Series {} }
 
@@ -41,13 +42,14 @@ pub inline fn Series.size(self) -> Size { @codes.size }
 pub fn count(columns: [Series]) -> Int { columns.sum(column => column.size()) }
 
 pub inline fn Series.extract(self, i: Size) -> u32 {
-  if @highs.is_empty() { @lows[i] } else { (u32(@highs[i]) << 16) | @lows[i] }
+  if @highs.is_empty() { @lows[i] } else { 65_536 * u32(@highs[i]) + @lows[i] }
 }
 
 pub simd fn Series.extracts(self) -> List<u32> {
-  var extracts = @lows.map(low => u32(low))
-  for i, high in @highs { extracts[i] |= u32(high) << 16 }
-  extracts
+  claim result.size == @size() and every i in 0..result.size { result[i] == @extract(i) }
+
+  if @highs.is_empty() { return @lows.map(low => u32(low)) }
+  List.filled_by(@size(), i => @extract(i))
 }
 
 pub inline fn Series.value(self, code: Code) -> F64 {
@@ -76,25 +78,28 @@ pub fn Series.long_code(edit self, value: F64) -> Code {
 // than they need.
 pub simd fn Series.extend(edit self, extracts: [u32], codes: [Code]) {
   require extracts.size == codes.size
+  claim @size() == old @size() + extracts.size
+  claim every i in 0..extracts.size { @extract(old @size() + i) == extracts[i] }
 
   if @codes.is_empty() {
     @lows.reserve_exact(codes.size)
     @codes.reserve_exact(codes.size)
   }
 
-  var all_bits = u32(0)
-  for extract in extracts { all_bits |= extract }
-  if all_bits >> 16 != 0 or not @highs.is_empty() {
+  if not @highs.is_empty() or extracts.any(extract => extract >= 65_536) {
     @highs.grow_to(@lows.size, 0)
-    for extract in extracts { @highs.push(u16(extract >> 16)) }
+    for extract in extracts { @highs.push(u16(extract / 65_536)) }
   }
 
-  for extract in extracts { @lows.push(u16.wrap(extract)) }
+  for extract in extracts { @lows.push(u16(extract % 65_536)) }
   @codes.extend(codes)
 }
 
 // Adds results whose codes are another series'.
 pub fn Series.extend_from(edit self, other: Series, extracts: [u32], codes: [Code]) {
+  claim @size() == old @size() + extracts.size
+  claim every i in 0..extracts.size { @extract(old @size() + i) == extracts[i] }
+
   first = @size()
   @extend(extracts, codes)
   for i in first..@size() {
@@ -104,6 +109,8 @@ pub fn Series.extend_from(edit self, other: Series, extracts: [u32], codes: [Cod
 
 // Replaces the results with others, whose codes are short or this series' own.
 pub fn Series.refill(edit self, extracts: [u32], codes: [Code]) {
+  claim @size() == extracts.size and every i in 0..extracts.size { @extract(i) == extracts[i] }
+
   @lows.clear()
   @highs.clear()
   @codes.clear()

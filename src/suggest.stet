@@ -1,8 +1,8 @@
 // Picks the most promising of the pairs that have never been tested.
 import parallel
+import ./coverage { Coverage }
 import ./factors
 import ./model { Model }
-import ./coverage { Coverage }
 
 pub data Suggestion { extract: Size, assay: Size, score: F64 }
 
@@ -18,7 +18,7 @@ const job_count = 16
 // Returns the `count` best untested pairs, with ties in order of extract and then assay. `tested`
 // is by assay, and has to have all of the results, including those that were withheld.
 pub fn best(learned: Model, tested: [Coverage], goal: Goal, count: Size) -> List<Suggestion> {
-  tested claim every pair in result { is_untested(pair, tested) }
+  claim every pair in result { is_untested(pair, tested) }
 
   if count == 0 { return [] }
   extract_count = learned.extracts.size
@@ -49,7 +49,7 @@ simd fn shortlist(
   goal: Goal,
   count: Size,
 ) -> List<Suggestion> {
-  tested claim every pair in result { is_untested(pair, tested) }
+  claim every pair in result { is_untested(pair, tested) }
 
   // Candidates pile up and are culled now and then, which raises the bar for later ones.
   var found = List<Suggestion>(), bar = -F64.infinity()
@@ -73,7 +73,7 @@ simd fn shortlist(
 }
 
 fn keep_best(edit found: List<Suggestion>, goal: Goal, count: Size) {
-  tested claim every pair in found {
+  claim every pair in found {
     any had in old found { identical(had, pair) }
   }
 
