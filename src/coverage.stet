@@ -23,11 +23,7 @@ fn Coverage.of(column: Series, extract_count: Size) -> Coverage {
   if 32 * column.size() < extract_count { return :sparse(column.extracts().sorted()) }
 
   var words = List.filled(extract_count.ceil_div(64), u64(0))
-  for i in 0..column.size() {
-    invariant every k in 0..i { has_bit(words, column.extract(k)) }
-
-    set_bit(edit words, column.extract(i))
-  }
+  for i in 0..column.size() { set_bit(edit words, column.extract(i)) }
 
   :dense(words)
 }

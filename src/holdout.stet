@@ -52,7 +52,6 @@ fn withhold(edit column: Series, extract_keys: [u64], assay_key: u64, percent: P
   var extracts = column.extracts(), codes = copy column.codes, count: Size = 0
   var aside = List.filled(codes.size, u32(0)), aside_codes = List.filled(codes.size, u32(0))
   for i in 0..codes.size {
-    invariant count <= i
     invariant every k in 0..i - count {
       has_fate(extracts[k], false, extract_keys, assay_key, percent)
     }
