@@ -1,4 +1,3 @@
-import arrays
 import random
 import ./factors { FactorCount, dot, starting }
 import ./plain
@@ -78,13 +77,15 @@ test "it agrees with the plain version" (seed: u64, count: FactorCount, cell_cou
   expect column[count..].all(factor => factor == 0.0)
 }
 
+fn for_each_lane<T>(f: fn(Size) -> T) -> [T; lane_count] { [f(0), f(1), f(2), f(3)] }
+
 test "four columns together get exactly what the plain version gives each" (
   seed: u64,
   count: FactorCount,
   cell_counts: [CellCount; lane_count],
 ) {
   var rng = random.new(seed)
-  var columns = arrays.map(cell_counts, _ => starting(count, edit rng))
+  var columns = cell_counts.map(_ => starting(count, edit rng))
   var extracts = List.filled_by(lane_count * 40, _ => starting(count, edit rng))
   cells = cell_counts.map(cell_count => {
     rng.sample(List.filled_by(40, i => u32(i)), cell_count + 1)
@@ -94,17 +95,17 @@ test "four columns together get exactly what the plain version gives each" (
   lanes = [0, 1, 2, 3]
   steps = lanes.map(lane => Step { rate: 0.05 / F32(lane + 1), penalty: 0.1 })
   batches = lanes.map(lane => batches_of(cells[lane], 40 * lane, extracts.size))
-  runs = arrays.map(lanes, lane => Run {
+  runs = for_each_lane(lane => Run {
     band_start: 0,
     batches: batches[lane],
     last_size: cell_counts[lane] % batch_size + 1,
   })
 
-  var movers = arrays.map(lanes, lane => Mover.new(columns[lane], steps[lane]))
+  var movers = for_each_lane(lane => Mover.new(columns[lane], steps[lane]))
   var table = table_of(extracts)
   var trail = new_trail()
   done = 1 + rng.below(batches.map(each => each.size).min() else 0)
-  upcoming = arrays.map(runs, run => run.batches)
+  upcoming = for_each_lane(lane => runs[lane].batches)
   descend_together(edit movers, [0, 1, 2, 3], edit table, runs, done, upcoming, edit trail)
 
   for lane in lanes {

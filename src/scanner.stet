@@ -69,9 +69,10 @@ pub fn Scanner.add_rows(edit self, text: [u8], size: Size) -> Size {
 // One of the file's columns, in a group of rows.
 data Strip { text: [u8], starts: [u32], stride: Size }
 
-inline fn Strip.each(self, from: Size, to: Size, f: fn(Size, Int, Int)) {
-  var at = from * @stride
-  for row in from..to {
+// Passes `f` each of the first `count` rows, and where its cell starts and ends.
+inline fn Strip.each(self, count: Size, f: fn(Size, Int, Int)) {
+  var at = 0
+  for row in 0..count {
     f(row, @starts[at], Int(@starts[at + 1]) - 1)
     at += @stride
   }
@@ -86,14 +87,14 @@ inline fn Strip.tag(self, row: Size) -> Tag {
 }
 
 simd fn read_extracts(names: Strip, edit tags: [Tag], edit known: Spellings, edit numbers: [u32]) {
-  names.each(0, tags.size, (row, start, end) => { tags[row] = Tag.of(names.text, start, end) })
+  names.each(tags.size, (row, start, end) => { tags[row] = Tag.of(names.text, start, end) })
   known.number_all(tags, row => names.cell(row), edit numbers)
 }
 
 simd fn read_values(cells: Strip, count: Size, edit values: Numbers) {
   require count <= group_size
 
-  cells.each(0, count, (row, start, end) => {
+  cells.each(count, (row, start, end) => {
     values.set(row, cells.text, start, end - Int(cells.text[max(end - 1, 0)] == '\r'))
   })
 }
