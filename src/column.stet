@@ -18,16 +18,23 @@ pub fn Column.new(assay: Size, take route: Route, factors: Factors) -> Column {
 }
 
 // Learns from one thread's cells in each column that it holds, and records the visits. `table` has
-// the factors of the thread's extracts.
+// the factors of the thread's extracts. Unless they have to go `in_turn`, the visits overlap.
 pub simd fn visit<O: Offset + Plain>(
   edit hand: [Column],
   thread: Thread,
   own: Shard<O>,
   edit table: [F32],
+  in_turn: Bool,
   step_in_round: fn(Size) -> Step,
 ) {
   var movers = hand.map(column => Mover.new(column.factors, step_in_round(column.route.round)))
-  lanes.work_through(edit movers, hand.map(column => column.assay), own, edit table, (_, _) => {})
+  runs = hand.map(column => own.run(column.assay))
+  if in_turn {
+    lanes.work_in_turn(edit movers, runs, edit table)
+  } else {
+    lanes.work_through(edit movers, runs, edit table)
+  }
+
   for i, edit column in hand {
     column.factors = movers[i].factors
     column.route.record_visit(thread)

@@ -5,20 +5,21 @@ import ./factors { Factors, width }
 // wait for the one before it.
 pub const batch_size = 8
 
-// Says where an extract's factors are in a thread's table, counting from the start of its band.
+// Says where an extract's factors are in a thread's table.
 pub trait Offset {
   of_row(row: Size) -> Self
   position(self) -> Size
 }
 
-// A u16 will do if no band has more than `narrow_rows` rows. It's smaller, and since a table goes
-// on for `narrow_reach` numbers after any band's start, it also needs no bounds check.
-pub const narrow_rows = 4096
+// A u16 will do for a table of up to `narrow_rows` rows. It's smaller, and since every table has at
+// least `narrow_reach` numbers, it also needs no bounds check. It counts in quarters of a row,
+// which keeps that reach small.
+pub const narrow_rows = 16_384
 pub const narrow_reach = (narrow_rows + 1) * width
 
 pub u16 is Offset {
-  fn of_row(row: Size) -> u16 { u16(width * row) }
-  fn position(self) -> Size { self }
+  fn of_row(row: Size) -> u16 { u16(4 * row) }
+  fn position(self) -> Size { width / 4 * Int(self) }
 }
 
 pub u32 is Offset {
@@ -29,9 +30,9 @@ pub u32 is Offset {
 // Known scores in one column.
 pub data Batch<O> { offsets: [O; batch_size], scores: [F32; batch_size] }
 
-// A column's cells in the band that starts at position `band_start` of the table. Only `last_size`
-// cells of the last batch count, and the others are for spare rows.
-pub data Run<O> { band_start: Size, batches: [Batch<O>], last_size: LastSize }
+// A thread's cells in one column. Only `last_size` cells of the last batch count, and the others
+// are for spare rows of the table.
+pub data Run<O> { batches: [Batch<O>], last_size: LastSize }
 pub type LastSize = Int where 1 <= it <= batch_size
 
 // `rate` is the size of a step, and `penalty` is how strongly factors are pulled toward zero.
@@ -60,23 +61,23 @@ pub inline fn Mover.new(factors: Factors, step: Step) -> Mover {
 // Takes a step for each cell, which moves the column's and the extract's factors so that their
 // product is nearer to the cell's score.
 pub simd fn descend<O: Offset + Plain>(edit column: Mover, edit table: [F32], run: Run<O>) {
-  require run.band_start + narrow_reach <= table.size
+  require narrow_reach <= table.size
 
   mover = column
   var moved = column.factors
   for n, batch in run.batches {
     run.batches.prefetch(n + batches_ahead)
     before = moved
-    sums = partial_dots(table, run.band_start, batch, before)
+    sums = partial_dots(table, batch, before)
     pulls = pulls_of(sums, sums, batch, batch, mover.rate, mover.rate)
     if n + 1 < run.batches.size {
-      prefetch_rows(table, run.band_start, run.batches[n + 1])
+      prefetch_rows(table, run.batches[n + 1])
       for i in 0..batch_size {
-        mover.step(edit moved, edit table, run.band_start, batch.offsets[i], pulls[i], before)
+        mover.step(edit moved, edit table, batch.offsets[i], pulls[i], before)
       }
     } else {
       for i in 0..run.last_size {
-        mover.step(edit moved, edit table, run.band_start, batch.offsets[i], pulls[i], before)
+        mover.step(edit moved, edit table, batch.offsets[i], pulls[i], before)
       }
     }
   }
@@ -103,26 +104,24 @@ pub type Trail = [[Factors; lane_count]; batch_size]
 pub fn new_trail() -> Trail { [[[0.0; width]; lane_count]; batch_size] }
 
 // Does what `descend` does for `columns[picks[lane]]` and `runs[lane]` in each lane, but only for
-// the first `count` batches. No two lanes may have the same column or band. `upcoming` has the run
-// that each lane expects next, whose first rows are fetched in advance.
+// the first `count` batches. No two lanes may have the same column. `upcoming` is the run that will
+// begin next, whose first rows are fetched in advance.
+//
+// The lanes' batches go in fours, whose errors are all worked out before any step is taken. So if
+// an extract is in several of them, it takes each step, but by an error from before the first.
 pub simd fn descend_together<O: Offset + Plain>(
   edit columns: [Mover],
   picks: [Size; lane_count],
   edit table: [F32],
   runs: [Run<O>; lane_count],
   count: Size,
-  upcoming: [[Batch<O>]; lane_count],
+  upcoming: [Batch<O>],
   edit trail: Trail,
 ) {
-  require count > 0
-  require runs[0].band_start + narrow_reach <= table.size
-  require runs[1].band_start + narrow_reach <= table.size
-  require runs[2].band_start + narrow_reach <= table.size
-  require runs[3].band_start + narrow_reach <= table.size
+  require count > 0, narrow_reach <= table.size
 
   movers = [columns[picks[0]], columns[picks[1]], columns[picks[2]], columns[picks[3]]]
   var moved = [movers[0].factors, movers[1].factors, movers[2].factors, movers[3].factors]
-  starts = [runs[0].band_start, runs[1].band_start, runs[2].band_start, runs[3].band_start]
   (a, b) = (runs[0].batches[..count], runs[1].batches[..count])
   (c, d) = (runs[2].batches[..count], runs[3].batches[..count])
   for n in 0..count - 1 {
@@ -132,19 +131,19 @@ pub simd fn descend_together<O: Offset + Plain>(
     d.prefetch(n + batches_ahead)
     batches: Abreast<O> = (a[n], b[n], c[n], d[n])
     following: Abreast<O> = (a[n + 1], b[n + 1], c[n + 1], d[n + 1])
-    step_together(movers, edit moved, edit table, starts, batches, following, (_, _, _) => {})
+    step_together(movers, edit moved, edit table, batches, following, (_, _, _) => {})
   }
 
   // Any of the last four batches may be short. Every cell is stepped anyway, which takes no branch,
   // and each column then goes back to where it was after its last real one.
-  var rests = upcoming
+  var rests = [upcoming; lane_count]
   for lane in 0..lane_count {
     if count < runs[lane].batches.size { rests[lane] = runs[lane].batches[count..] }
   }
 
   last: Abreast<O> = (a[count - 1], b[count - 1], c[count - 1], d[count - 1])
   after_last: Abreast<O> = (rests[0][0], rests[1][0], rests[2][0], rests[3][0])
-  step_together(movers, edit moved, edit table, starts, last, after_last, (i, lane, found) => {
+  step_together(movers, edit moved, edit table, last, after_last, (i, lane, found) => {
     trail[i][lane] = found
   })
 
@@ -163,46 +162,44 @@ inline fn step_together<O: Offset + Plain>(
   movers: [Mover; lane_count],
   edit moved: [Factors; lane_count],
   edit table: [F32],
-  starts: [Size; lane_count],
   batches: Abreast<O>,
   following: Abreast<O>,
   after_cell: fn(Size, Size, Factors),
 ) {
   (a, b, c, d) = batches
   before = moved
-  a_sums = partial_dots(table, starts[0], a, before[0])
-  prefetch_rows(table, starts[0], following.0)
-  b_sums = partial_dots(table, starts[1], b, before[1])
-  prefetch_rows(table, starts[1], following.1)
+  a_sums = partial_dots(table, a, before[0])
+  prefetch_rows(table, following.0)
+  b_sums = partial_dots(table, b, before[1])
+  prefetch_rows(table, following.1)
   p = pulls_of(a_sums, b_sums, a, b, movers[0].rate, movers[1].rate)
-  c_sums = partial_dots(table, starts[2], c, before[2])
-  prefetch_rows(table, starts[2], following.2)
-  d_sums = partial_dots(table, starts[3], d, before[3])
-  prefetch_rows(table, starts[3], following.3)
+  c_sums = partial_dots(table, c, before[2])
+  prefetch_rows(table, following.2)
+  d_sums = partial_dots(table, d, before[3])
+  prefetch_rows(table, following.3)
   q = pulls_of(c_sums, d_sums, c, d, movers[2].rate, movers[3].rate)
   for i in 0..batch_size {
-    movers[0].step(edit moved[0], edit table, starts[0], a.offsets[i], p[i], before[0])
-    movers[1].step(edit moved[1], edit table, starts[1], b.offsets[i], p[i + batch_size], before[1])
-    movers[2].step(edit moved[2], edit table, starts[2], c.offsets[i], q[i], before[2])
-    movers[3].step(edit moved[3], edit table, starts[3], d.offsets[i], q[i + batch_size], before[3])
+    movers[0].step(edit moved[0], edit table, a.offsets[i], p[i], before[0])
+    movers[1].step(edit moved[1], edit table, b.offsets[i], p[i + batch_size], before[1])
+    movers[2].step(edit moved[2], edit table, c.offsets[i], q[i], before[2])
+    movers[3].step(edit moved[3], edit table, d.offsets[i], q[i + batch_size], before[3])
     for lane in 0..lane_count { after_cell(i, lane, moved[lane]) }
   }
 }
 
-inline fn prefetch_rows<O: Offset>(table: [F32], band_start: Size, batch: Batch<O>) {
-  for i in 0..batch_size { table.prefetch(band_start + batch.offsets[i].position()) }
+inline fn prefetch_rows<O: Offset>(table: [F32], batch: Batch<O>) {
+  for i in 0..batch_size { table.prefetch(batch.offsets[i].position()) }
 }
 
 inline fn Mover.step<O: Offset>(
   self,
   edit moved: Factors,
   edit table: [F32],
-  band_start: Size,
   offset: O,
   pull: F32,
   before: Factors,
 ) {
-  at = band_start + offset.position()
+  at = offset.position()
   edit row = table[at..at + width]
   var extract = [F32(0); width]
   for k in 0..width { extract[k] = row[k] }
@@ -243,15 +240,10 @@ inline fn pulls_of<O>(
 
 // Works out a batch's eight dot products side by side, all but the last addition of each. They add
 // in the same order as `factors.dot`.
-inline fn partial_dots<O: Offset>(
-  table: [F32],
-  band_start: Size,
-  batch: Batch<O>,
-  column: Factors,
-) -> Vector {
+inline fn partial_dots<O: Offset>(table: [F32], batch: Batch<O>, column: Factors) -> Vector {
   var products = [[F32(0); width]; batch_size], eights = [[F32(0); 16]; 4]
   for i in 0..batch_size {
-    at = band_start + batch.offsets[i].position()
+    at = batch.offsets[i].position()
     row = table[at..at + width]
     for k in 0..width { products[i][k] = row[k] * column[k] }
   }

@@ -26,11 +26,7 @@ fn descend_cells(edit column: Factors, edit extracts: [Factors], cells: [Cell], 
   if cells.is_empty() { return }
   var mover = Mover.new(column, step), table = table_of(extracts)
   batches = batches_of(cells, 0, extracts.size)
-  descend(edit mover, edit table, Run {
-    band_start: 0,
-    batches,
-    last_size: (cells.size - 1) % batch_size + 1,
-  })
+  descend(edit mover, edit table, Run { batches, last_size: (cells.size - 1) % batch_size + 1 })
 
   column = mover.factors
   for row, edit extract in extracts { extract.copy_from(table.chunk(row, width)) }
@@ -79,7 +75,7 @@ test "it agrees with the plain version" (seed: u64, count: FactorCount, cell_cou
 
 fn for_each_lane<T>(f: fn(Size) -> T) -> [T; lane_count] { [f(0), f(1), f(2), f(3)] }
 
-test "four columns together get exactly what the plain version gives each" (
+test "four columns with no extract in common get exactly what each would alone" (
   seed: u64,
   count: FactorCount,
   cell_counts: [CellCount; lane_count],
@@ -96,7 +92,6 @@ test "four columns together get exactly what the plain version gives each" (
   steps = lanes.map(lane => Step { rate: 0.05 / F32(lane + 1), penalty: 0.1 })
   batches = lanes.map(lane => batches_of(cells[lane], 40 * lane, extracts.size))
   runs = for_each_lane(lane => Run {
-    band_start: 0,
     batches: batches[lane],
     last_size: cell_counts[lane] % batch_size + 1,
   })
@@ -105,8 +100,7 @@ test "four columns together get exactly what the plain version gives each" (
   var table = table_of(extracts)
   var trail = new_trail()
   done = 1 + rng.below(batches.map(each => each.size).min() else 0)
-  upcoming = for_each_lane(lane => runs[lane].batches)
-  descend_together(edit movers, [0, 1, 2, 3], edit table, runs, done, upcoming, edit trail)
+  descend_together(edit movers, [0, 1, 2, 3], edit table, runs, done, batches[0], edit trail)
 
   for lane in lanes {
     pairs = cells[lane].first_items(done * batch_size)

@@ -78,10 +78,20 @@ fn work<O: Offset + Plain>(thread: Thread, own: Shard<O>, settings: Settings) ->
   var sender = mail.Sender.new(settings.threads), retired = List<(Size, Factors)>()
   column_count = own.portions.count(portion => not portion.batches.is_empty())
   hand_limit = mail.hand_limit(column_count, settings.threads)
+
+  // Several threads take the columns in no fixed order anyway. One keeps to a simple, exact one.
+  in_turn = settings.threads == 1
   var visits_due = column_count * Int(settings.rounds)
   while visits_due > 0 {
     var hand = mail.receive(thread, hand_limit), traveling = List<Column>()
-    column.visit(edit hand, thread, own, edit table, round => settings.step_in_round(round))
+    column.visit(
+      edit hand,
+      thread,
+      own,
+      edit table,
+      in_turn,
+      round => settings.step_in_round(round),
+    )
     visits_due -= hand.size
     traveling.reserve(hand.size)
     for visitor in take hand {

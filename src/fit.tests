@@ -26,6 +26,20 @@ test "it recovers the results that were left out of a planted table" {
   expect (squared_error / F64(is_known.count(known => not known))).sqrt() < 0.03
 }
 
+test "it converges even if every extract is in all four lanes at once" {
+  // Full columns of one length go through the extracts in step. Each hand has ten of them.
+  rows = planted_rows(48, 40, 1.0, 7)
+  learned =
+    fit(columns_of(rows, 40), 48, Settings { ..usual, threads: 2, rounds: 200, penalty: 0.0 })
+  for extract, row in rows {
+    for each in row {
+      actual = learned.scales[each.assay]?.score(each.value) else panic("it has a scale")
+      expect learned.score(extract, each.assay) is some(estimate)
+        and (estimate - actual).abs() < 0.05
+    }
+  }
+}
+
 test "nothing is learned about an extract or an assay that has no scores" {
   rows: List<List<Measurement>> = [
     [Measurement { assay: 0, value: 1.0 }],
@@ -47,7 +61,7 @@ test "on one thread, it learns exactly what the plain version does" (
 }
 
 test "so it does with too many extracts for narrow offsets" {
-  expect_plain_fit(planted_rows(5000, 5, 0.4, 1), 16, 1)
+  expect_plain_fit(planted_rows(18_000, 5, 0.5, 1), 16, 1)
 }
 
 fn expect_plain_fit(rows: [List<Measurement>], count: FactorCount, seed: u64) {
@@ -131,8 +145,7 @@ test "however threads are scheduled, each round takes a column once to each thre
   for assay in 0..4 {
     relevant = List.filled_by(threads, thread => thread).filter(thread => {
       scales[assay]?.has_scores() == true
-        and shards[thread].bands.flatten()
-          .any(extract => rows[extract].any(each => each.assay == assay))
+        and shards[thread].extracts.any(extract => rows[extract].any(each => each.assay == assay))
     })
 
     visits = Audit.visits_of(assay)
@@ -145,12 +158,11 @@ test "however threads are scheduled, each round takes a column once to each thre
 
 test "a thread that's held up doesn't stop the threads that share no column with it" {
   settings = Settings { ..usual, threads: 2, rounds: 5 }
-  batch = descent.Batch<u16> { offsets: [128, 16, 32, 48, 64, 80, 96, 112], scores: [1.0; 8] }
-  (one_cell, no_cells) =
-    (shard.Portion { batches: [batch], ends: [1, 8, 8, 8] }, shard.Portion<u16> {})
+  batch = descent.Batch<u16> { offsets: [32, 4, 8, 12, 16, 20, 24, 28], scores: [1.0; 8] }
+  (one_cell, no_cells) = (shard.Portion { batches: [batch], last_size: 1 }, shard.Portion<u16> {})
   shards = [
-    Shard { ..Shard<u16>.new([[0], [], [], []]), portions: [one_cell, no_cells] },
-    Shard { ..Shard<u16>.new([[1], [], [], []]), portions: [no_cells, one_cell] },
+    Shard { extracts: [0], portions: [one_cell, no_cells] },
+    Shard { extracts: [1], portions: [no_cells, one_cell] },
   ]
   var mailboxes = mail.open_mailboxes(2), sender = mail.Sender.new(2)
   with Mail = edit mailboxes {

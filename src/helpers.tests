@@ -70,23 +70,16 @@ pub fn shards_of<O: Offset + Plain>(
   shard.deal(columns, rows.size, scales, threads, edit rng).shards<O>(columns, scales)
 }
 
-// Returns the extract and the score of each cell that the shard has in a band of a column.
-pub fn cells_of<O: Offset>(own: Shard<O>, assay: Size, band: Size) -> List<(Size, F32)> {
-  var extract_in_row = List<Size?>()
-  for each in own.bands {
-    extract_in_row.grow_by(batch_size, none)
-    for extract in each { extract_in_row.push(extract) }
-  }
-
-  run = own.run(assay, band) else return []
+// Returns the extract and the score of each cell that the shard has in a column, in order.
+pub fn cells_of<O: Offset>(own: Shard<O>, assay: Size) -> List<(Size, F32)> {
+  run = own.run(assay)
   var cells = List<(Size, F32)>()
   for n, batch in run.batches {
     for i in 0..batch_size {
-      found = extract_in_row[(run.band_start + batch.offsets[i].position()) / width]
-      expect (found is none) == (n == run.batches.size - 1 and i >= run.last_size)
-      if found is some(extract) {
-        expect own.bands[band].has(extract)
-        cells.push((extract, batch.scores[i]))
+      row = batch.offsets[i].position() / width
+      expect (row < batch_size) == (n == run.batches.size - 1 and i >= run.last_size)
+      if row >= batch_size {
+        cells.push((own.extracts[row - batch_size], batch.scores[i]))
       }
     }
   }

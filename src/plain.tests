@@ -1,4 +1,4 @@
-// What the command works out on one thread, written with no thought for speed. The tests hold the
+// What the command works out, written with no thought for speed. The tests hold the
 // real code to it, so it mustn't share any arithmetic with that code.
 import csv
 import random
@@ -122,6 +122,51 @@ pub fn descend(
         extracts[at][k] = pull.mul_add(before[k], shrink.mul_add(extracts[at][k], trickles[k]))
       }
     }
+  }
+}
+
+// Does the same for each column and its cells, as a thread does with its hand when there are
+// several threads. The four longest go first, a batch of each at a time, and whichever ends makes
+// way for the next. When there's no next, the rest are finished one by one.
+pub fn descend_hand(
+  edit columns: [Factors],
+  edit extracts: [Factors],
+  cells: [List<(Size, F32)>],
+  rate: F32,
+  penalty: F32,
+) {
+  var left = cells.list()
+  var lanes = List<Size>.filled_by(columns.size, i => i)
+  var waiting = List<Size>()
+  if lanes.size >= 4 {
+    lanes.sort_by(i => -cells[i].size.ceil_div(8))
+    waiting = lanes.split_off(4)
+  }
+
+  shrink = 1.0 - rate * penalty
+  while lanes.size == 4 and lanes.all(job => not left[job].is_empty()) {
+    (columns_before, extracts_before) = (columns.list(), extracts.list())
+    for i in 0..8 {
+      for job in lanes {
+        (at, score) = left[job].get(i) else continue
+        before = columns_before[job]
+        pull = rate * (score - dot(extracts_before[at], before)).clamp(-3.0, 3.0)
+        for k in 0..16 {
+          trickle = if before[k] == 0.0 { F32(0) } else { F32(1e-15) }
+          columns[job][k] = pull.mul_add(extracts[at][k], shrink.mul_add(columns[job][k], trickle))
+          extracts[at][k] = pull.mul_add(before[k], shrink.mul_add(extracts[at][k], trickle))
+        }
+      }
+    }
+
+    for edit job in lanes {
+      left[job].remove_range(0, min(8, left[job].size))
+      if left[job].is_empty() and not waiting.is_empty() { job = waiting.remove(0) }
+    }
+  }
+
+  for job in lanes {
+    descend(edit columns[job], edit extracts, left[job], rate, penalty)
   }
 }
 

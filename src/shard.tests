@@ -17,44 +17,32 @@ test "each score is in exactly one shard, with its extract" (seed: u64, threads:
 
   for shard in shards {
     for assay in 0..5 {
-      for band in 0..lane_count {
-        for (extract, score) in cells_of(shard, assay, band) { found.push((extract, assay, score)) }
-      }
+      cells = cells_of(shard, assay)
+      for (extract, score) in cells { found.push((extract, assay, score)) }
+
+      // Every column has the extracts in the same order.
+      expect cells.is_sorted_by(cell => shard.extracts.find(cell.0) else -1)
     }
   }
 
   expect shards.size == threads
   expect found.sorted_by(cell => (cell.0, cell.1)) == expected
-  expect shards.flat_map(shard => shard.bands.flatten()).sorted()
+  expect shards.flat_map(shard => shard.extracts).sorted()
     == Set.of(expected.map(cell => cell.0)).keys()
 }
 
-fn load_of(shard: Shard<u16>, band: Size) -> Int {
-  List.filled_by(shard.portions.size, assay => cells_of(shard, assay, band).size).sum()
+fn load_of(shard: Shard<u16>) -> Int {
+  List.filled_by(shard.portions.size, assay => cells_of(shard, assay).size).sum()
 }
 
 test "the threads' loads differ by at most one extract's" (seed: u64) {
   rows = planted_rows(60, 6, 0.5, seed)
   var rng = random.new(seed)
-  loads = shards_of<u16>(rows, 6, 4, edit rng)
-    .map(shard => [0, 1, 2, 3].sum(band => load_of(shard, band)))
-    .sorted()
+  loads = shards_of<u16>(rows, 6, 4, edit rng).map(shard => load_of(shard)).sorted()
   expect loads[3] - loads[0] <= 6
 }
 
-test "a thread's bands have about the same load, unless it's the only thread" (seed: u64) {
-  rows = planted_rows(60, 6, 0.5, seed)
-  var rng = random.new(seed)
-  for shard in shards_of<u16>(rows, 6, 2, edit rng) {
-    loads = [0, 1, 2, 3].map(band => load_of(shard, band)).sorted()
-    expect loads[3] - loads[0] <= 12
-  }
-
-  alone = shards_of<u16>(rows, 6, 1, edit rng)[0]
-  expect alone.bands[1..].all(band => band.is_empty())
-}
-
-test "offsets are narrow just as long as the last row of a band can be reached" {
+test "offsets are narrow just as long as the last row of a table can be reached" {
   for count in [narrow_rows - batch_size, narrow_rows - batch_size + 1] {
     rows = planted_rows(count, 1, 1.0, 1)
     columns = columns_of(rows, 1)
@@ -64,7 +52,7 @@ test "offsets are narrow just as long as the last row of a band can be reached" 
     expect seating.is_narrow() == (count + batch_size == narrow_rows)
     if seating.is_narrow() {
       expect seating.shards<u16>(columns, scales)[0].portions[0].batches.last()?.offsets.max()
-        == 65_520
+        == 65_532
     }
   }
 }

@@ -34,5 +34,30 @@ done
 
 "$PROGRAM" --threads 1 --top 5000 < results.csv | cmp - out1
 
+# Neither a pipe, nor quotes and CR LF, nor the number of cores that read the file changes anything.
+quick="--threads 1 --rounds 1"
+STET_CORES=1 "$PROGRAM" results.csv $quick > expected
+awk -F , '{ printf "\"%s\",\"%s\",%s\r\n", $1, $2, $3 }' results.csv | "$PROGRAM" $quick |
+  cmp - expected
+
+# About 70,000 extracts are too many for 16-bit numbers, and on 2 threads, for 16-bit offsets. Every
+# assay ranks them in the same order, so the best are among the last.
+awk 'BEGIN {
+  srand(1)
+  print "extract,assay,value"
+  for (a = 0; a < 300; a++) {
+    for (e = int(50 * rand()); e < 70000; e += 1 + int(50 * rand())) {
+      printf "e%05d,a%d,%d\n", e, a, e * (a + 1)
+    }
+  }
+}' > tall.csv
+
+"$PROGRAM" tall.csv --threads 2 --top 100 > out
+awk -v lines="$(wc -l < tall.csv)" '/Pairs:/ { has_all = $7 + $9 == lines - 1 }
+  /^standard deviations/ { is_near = $4 < 0.1 }
+  /^e[0-9]/ { right += substr($1, 2) + 0 > 65536 }
+  END { exit !(has_all && is_near && right == 100) }' out ||
+  { echo "the report on 70,000 extracts is wrong:"; head -n 15 out; exit 1; }
+
 # With many more threads than cores, mailboxes are often empty, so a lost wake-up would hang here.
 head -n 20000 results.csv | timeout 60 "$PROGRAM" --threads 256 --rounds 5 > /dev/null
