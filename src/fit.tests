@@ -79,9 +79,14 @@ test "an empty table has an empty model" {
 
 // Tracks where each column is, and fails the test if one turns up anywhere else.
 type Place = mailbox(Int) | hand(Int)
-type Ledger { places: Map<Size, Place> = Map(), visits: Map<Size, List<Int>> = Map() }
 
-locked port Audit = Ledger { sent, collected, visits_of }
+type Ledger {
+  places: Map<Size, Place> = Map(),
+  visits: Map<Size, List<Int>> = Map(),
+  hand_sizes: Set<Size> = Set(),
+}
+
+locked port Audit = Ledger { sent, collected, visits_of, largest_hand }
 
 fn Ledger.sent(edit self, assay: Size, thread: Int, visited: [Thread]) {
   if @places.get(assay) is :mailbox(_) { panic("a column was sent while it was in a mailbox") }
@@ -93,11 +98,16 @@ fn Ledger.sent(edit self, assay: Size, thread: Int, visited: [Thread]) {
   }
 }
 
-fn Ledger.collected(edit self, assay: Size, thread: Int) {
-  if @places.get(assay) != :mailbox(thread) { panic("a column came from nowhere") }
-  @places[assay] = :hand(thread)
-  @visits.get_or_insert(assay, []).push(thread)
+fn Ledger.collected(edit self, assays: [Size], thread: Int) {
+  @hand_sizes.add(assays.size)
+  for assay in assays {
+    if @places.get(assay) != :mailbox(thread) { panic("a column came from nowhere") }
+    @places[assay] = :hand(thread)
+    @visits.get_or_insert(assay, []).push(thread)
+  }
 }
+
+fn Ledger.largest_hand(self) -> Size { @hand_sizes.keys().max() else 0 }
 
 fn Ledger.visits_of(self, assay: Size) -> List<Int> { @visits.get(assay) else [] }
 
@@ -112,25 +122,21 @@ AuditedMail is Mail {
 
   fn collect(self, thread: Int, limit: Size) -> List<Column> {
     columns = Mail.collect(thread, limit)
-    for each in columns { Audit.collected(each.assay, thread) }
+    Audit.collected(columns.map(each => each.assay), thread)
     columns
   }
 
   forward queue_length
 }
 
-type FewThreads = Int where 1 <= it <= 4
-
-test "however threads are scheduled, each round takes a column once to each thread that needs it" (
-  seed: u64,
-  threads: FewThreads,
-) with Audit = Ledger {} {
-  rows = planted_rows(6, 4, 0.5, seed)
+// Runs three rounds under each simulated schedule, and checks where every column went.
+fn audit_fit(rows: [List<Measurement>], assay_count: Size, threads: ThreadCount, seed: u64) {
+  columns = columns_of(rows, assay_count)
   simulate(only: [], () => {
     var mailboxes = mail.open_mailboxes(threads)
     learned = with Mail = edit mailboxes {
       with Mail = AuditedMail {} {
-        run_threads(columns_of(rows, 4), 6, Settings { ..usual, threads, rounds: 3, seed })
+        run_threads(columns, rows.size, Settings { ..usual, threads, rounds: 3, seed })
       }
     }
 
@@ -140,9 +146,9 @@ test "however threads are scheduled, each round takes a column once to each thre
   })
 
   var rng = random.new(seed)
-  scales = scale.of_assays(columns_of(rows, 4))
-  shards = shards_of<u16>(rows, 4, threads, edit rng)
-  for assay in 0..4 {
+  scales = scale.of_assays(columns)
+  shards = shards_of<u16>(rows, assay_count, threads, edit rng)
+  for assay in 0..assay_count {
     relevant = List.filled_by(threads, thread => thread).filter(thread => {
       scales[assay]?.has_scores() == true
         and shards[thread].extracts.any(extract => rows[extract].any(each => each.assay == assay))
@@ -154,6 +160,25 @@ test "however threads are scheduled, each round takes a column once to each thre
       expect visits[round * relevant.size..(round + 1) * relevant.size].sorted() == relevant
     }
   }
+}
+
+type FewThreads = Int where 1 <= it <= 4
+
+test "however threads are scheduled, each round takes a column once to each thread that needs it" (
+  seed: u64,
+  threads: FewThreads,
+) with Audit = Ledger {} {
+  audit_fit(planted_rows(6, 4, 0.5, seed), 4, threads, seed)
+}
+
+test "so it does when a hand has more columns than there are lanes" (seed: u64, threads: FewThreads)
+    with Audit = Ledger {} {
+  // Some columns need one thread or none, and others have several batches on each.
+  var rng = random.new(seed)
+  rows = planted_rows(36, 64, 1.0, seed)
+    .map(row => row.filter(each => rng.chance([0.05, 0.3, 0.5, 1.0][each.assay % 4])))
+  audit_fit(rows, 64, threads, seed)
+  expect Audit.largest_hand() > descent.lane_count
 }
 
 test "a thread that's held up doesn't stop the threads that share no column with it" {
