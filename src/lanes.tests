@@ -1,9 +1,9 @@
 import random
-import ./descent { Step }
+import ./descent { Batch, Step, batch_size }
 import ./factors { Factors }
 import ./helpers { cells_of, planted_rows, shards_of }
 import ./plain
-import ./shard { Shard }
+import ./shard { Portion, Shard }
 
 type AssayCount = Int where 0 <= it <= 12
 
@@ -32,4 +32,32 @@ fn check_hand<O: Offset + Plain>(own: Shard<O>, edit rng: random.Rng) {
 
   expect columns.map(column => column.factors) == expected
   for (extract, found) in own.read_table(table) { expect found == extracts[extract] }
+}
+
+test "wild outliers don't make the four lanes diverge, even with no penalty" (seed: u64) {
+  // Every extract is in every lane, so it takes four steps by errors from before the first. If the
+  // columns are alike, those all go the same way.
+  are_alike = each(false, true)
+  var rng = random.new(seed)
+  portions = List.filled_by(8, assay => {
+    var draws = random.stream(seed, if are_alike { 0 } else { assay })
+    var batch = Batch<u16> { offsets: [0; batch_size], scores: [0.0; batch_size] }
+    for i in 0..batch_size {
+      batch.offsets[i] = u16.of_row(batch_size + i)
+      batch.scores[i] = F32(100.0 * draws.normal())
+    }
+
+    Portion { batches: [batch] }
+  })
+
+  own = Shard { extracts: List<Size>.filled_by(batch_size, i => i), portions }
+  runs = List.filled_by(portions.size, assay => own.run(assay))
+  step = Step { rate: 0.05, penalty: 0.0 }
+  var table = own.new_table(() => factors.starting(2, edit rng))
+  var columns = runs.map(_ => Mover.new(factors.starting(2, edit rng), step))
+  for _ in 0..200 { work_through(edit columns, runs, edit table) }
+
+  for (_, extract) in own.read_table(table) {
+    for column in columns { expect factors.dot(column.factors, extract).abs() < 1000.0 }
+  }
 }

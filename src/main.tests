@@ -96,11 +96,11 @@ test "a pair is estimated from the extracts that act alike, in the assay's own u
   })
 }
 
-fn planted(seed: u64) -> Table {
+fn planted(seed: u64, extract_count: Size = 9, assay_count: Size = 5) -> Table {
   Table {
-    extracts: List.filled_by(9, i => "e{i}"),
-    assays: List.filled_by(5, i => "a{i}"),
-    rows: planted_rows(9, 5, 0.6, seed),
+    extracts: List.filled_by(extract_count, i => "e{i}"),
+    assays: List.filled_by(assay_count, i => "a{i}"),
+    rows: planted_rows(extract_count, assay_count, 0.6, seed),
   }
 }
 
@@ -117,24 +117,20 @@ fn as_csv(names: Table, rows: [List<Measurement>]) -> Text {
 
 // Returns every pair that the command can suggest.
 fn suggest_all(input: Str, arguments: Str) -> List<List<Text>> {
-  result = run_command("--top 99 --rounds 5 {arguments}", input: input)
+  result = run_command("--top 9999 --rounds 5 {arguments}", input: input)
   expect result.exit_code == 0
   suggested(result.stdout)
 }
 
-test "changing or removing the withheld results changes no estimate" (
-  seed: u64,
-  percent: holdout.Percent,
-) with scenarios {
-  known = planted(seed)
+fn expect_no_influence(known: Table, percent: holdout.Percent, threads: Int, seed: u64) {
   (fitted, withheld) = plain.split(known, percent, seed)
-  falsified = List.filled_by(9, i => {
+  falsified = List.filled_by(known.rows.size, i => {
     withheld[i].map(each => Measurement { ..each, value: 1e6 - each.value }) + fitted[i]
   })
 
   with_tool(() => {
-    // On one thread, a run repeats exactly.
-    same = "--threads 1 --seed {seed}"
+    // Simulated threads take their turns in the same order each time, so a run repeats exactly.
+    same = "--threads {threads} --seed {seed}"
     original = suggest_all(as_csv(known, known.rows), "{same} --withhold {percent}")
     expect suggest_all(as_csv(known, falsified), "{same} --withhold {percent}") == original
 
@@ -143,6 +139,23 @@ test "changing or removing the withheld results changes no estimate" (
     without = suggest_all(as_csv(known, fitted), "{same} --withhold 0")
     expect without.filter(cells => not whole_file.contains("{cells[0]},{cells[1]},")) == original
   })
+}
+
+test "changing or removing the withheld results changes no estimate" (
+  seed: u64,
+  percent: holdout.Percent,
+) with scenarios {
+  expect_no_influence(planted(seed), percent, 1, seed)
+}
+
+type SeveralThreads = Int where 2 <= it <= 4
+
+test "nor does it on several threads, with enough assays to fill their lanes" (
+  seed: u64,
+  percent: holdout.Percent,
+  threads: SeveralThreads,
+) with scenarios {
+  expect_no_influence(planted(seed, 36, 40), percent, threads, seed)
 }
 
 test "no pair in the file is suggested, even if it's withheld" (seed: u64) with scenarios {
