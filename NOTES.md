@@ -26,4 +26,5 @@
 - On one thread, the same file and options give the same output. On several, the order of visits varies from run to run, and so do the estimates and their ranking.
 - A column that needs few threads finishes its rounds before the others. So on dozens of threads, an assay with only a handful of results is estimated less well than on a few.
 - On several threads, an extract can take a step in up to four columns at once. Each of those steps goes by the error from before the first.
-- The fit can get stuck if `--factors` leaves none to spare, or if there are tens of thousands of extracts and only a couple of dozen assays. The error on withheld results shows it.
+- An assay with over 1,024 fitted results takes smaller steps, which add up to at most 1,024 full ones a round. At full pace, a library of tens of thousands of extracts got stuck with a poor fit.
+- Nothing guarantees the best fit, least of all if `--factors` leaves none to spare. The error on withheld results shows how good it is.

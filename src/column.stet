@@ -11,10 +11,11 @@ pub unique type Column {
   pub readonly assay: Size,
   pub readonly route: Route,
   factors: Factors,
+  pace: F32,
 } must finish
 
-pub fn Column.new(assay: Size, take route: Route, factors: Factors) -> Column {
-  Column { assay, route, factors }
+pub fn Column.new(assay: Size, take route: Route, factors: Factors, pace: F32) -> Column {
+  Column { assay, route, factors, pace }
 }
 
 // Learns from one thread's cells in each column that it holds, and records the visits. `table` has
@@ -27,7 +28,10 @@ pub simd fn visit<O: Offset + Plain>(
   in_turn: Bool,
   step_in_round: fn(Size) -> Step,
 ) {
-  var movers = hand.map(column => Mover.new(column.factors, step_in_round(column.route.round)))
+  var movers = hand.map(column => {
+    Mover.new(column.factors, step_in_round(column.route.round), column.pace)
+  })
+
   runs = hand.map(column => own.run(column.assay))
   if in_turn {
     lanes.work_in_turn(edit movers, runs, edit table)
@@ -36,13 +40,13 @@ pub simd fn visit<O: Offset + Plain>(
   }
 
   for i, edit column in hand {
-    column.factors = movers[i].factors
+    column.factors = movers[i].factors()
     column.route.record_visit(thread)
   }
 }
 
 // Ends the column's travels, and returns its assay and what it has learned.
 pub fn Column.retire(take self) -> (Size, Factors) {
-  Column { assay, route: _, factors: learned } = take self
+  Column { assay, route: _, factors: learned, pace: _ } = take self
   (assay, learned)
 }

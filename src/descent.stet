@@ -46,16 +46,54 @@ const max_error: F32 = 3.0
 // fit 30 times as slow. Adding this at each step stops it well short of that.
 const trickle: F32 = 1e-15
 
-// A column's factors during a visit, and what each step does to them.
-pub type Mover { pub readonly factors: Factors, trickles: Factors, rate: F32, shrink: F32 }
+// A column that took thousands of full steps in a round would follow each stretch of extracts as it
+// passed, and the stretches would never have to agree with one another. So a long column takes only
+// a share of each step, and they add up to at most this many.
+const steps_per_round = 1024
 
-pub inline fn Mover.new(factors: Factors, step: Step) -> Mover {
-  var trickles = [F32(0); width]
+// Returns that share for a column that has `cell_count` cells on all threads. It's a power of two,
+// so that scaling by it doesn't round.
+pub fn pace_of(cell_count: Size) -> F32 {
+  var slowness = 1
+  while slowness * steps_per_round < cell_count { slowness *= 2 }
+  1.0 / F32(slowness)
+}
+
+// A column during a visit, and what each step does to it. `stretched` is its factors divided by its
+// pace. Those take full steps, which saves a multiplication for each cell.
+pub type Mover {
+  stretched: Factors,
+  trickles: Factors,
+  rate: F32,
+  pace: F32,
+  extract_shrink: F32,
+  column_shrink: F32,
+}
+
+pub inline fn Mover.new(factors: Factors, step: Step, pace: F32) -> Mover {
+  var stretched = [F32(0); width], trickles = [F32(0); width]
   for k in 0..width {
+    stretched[k] = factors[k] / pace
     trickles[k] = if factors[k] == 0.0 { 0.0 } else { trickle }
   }
 
-  Mover { factors, trickles, rate: step.rate, shrink: 1.0 - step.rate * step.penalty }
+  decay = step.rate * step.penalty
+  Mover {
+    stretched,
+    trickles,
+    rate: step.rate,
+    pace,
+    extract_shrink: 1.0 - decay,
+    column_shrink: 1.0 - pace * decay,
+  }
+}
+
+pub inline fn Mover.factors(self) -> Factors { @unstretch(@stretched) }
+
+inline fn Mover.unstretch(self, stretched: Factors) -> Factors {
+  var factors = [F32(0); width]
+  for k in 0..width { factors[k] = @pace * stretched[k] }
+  factors
 }
 
 // Takes a step for each cell, which moves the column's and the extract's factors so that their
@@ -64,10 +102,10 @@ pub simd fn descend<O: Offset + Plain>(edit column: Mover, edit table: [F32], ru
   require narrow_reach <= table.size
 
   mover = column
-  var moved = column.factors
+  var moved = column.stretched
   for n, batch in run.batches {
     run.batches.prefetch(n + batches_ahead)
-    before = moved
+    before = mover.unstretch(moved)
     sums = partial_dots(table, batch, before)
     pulls = pulls_of(sums, sums, batch, batch, mover.rate, mover.rate)
     if n + 1 < run.batches.size {
@@ -82,7 +120,7 @@ pub simd fn descend<O: Offset + Plain>(edit column: Mover, edit table: [F32], ru
     }
   }
 
-  column.factors = moved
+  column.stretched = moved
 }
 
 // Each batch of a column has to wait for the one before, which leaves most of a core idle. Four
@@ -121,7 +159,7 @@ pub simd fn descend_together<O: Offset + Plain>(
   require count > 0, narrow_reach <= table.size
 
   movers = [columns[picks[0]], columns[picks[1]], columns[picks[2]], columns[picks[3]]]
-  var moved = [movers[0].factors, movers[1].factors, movers[2].factors, movers[3].factors]
+  var moved = [movers[0].stretched, movers[1].stretched, movers[2].stretched, movers[3].stretched]
   (a, b) = (runs[0].batches[..count], runs[1].batches[..count])
   (c, d) = (runs[2].batches[..count], runs[3].batches[..count])
   for n in 0..count - 1 {
@@ -149,7 +187,7 @@ pub simd fn descend_together<O: Offset + Plain>(
 
   for lane in 0..lane_count {
     size = if runs[lane].batches.size == count { runs[lane].last_size } else { batch_size }
-    columns[picks[lane]].factors = trail[size - 1][lane]
+    columns[picks[lane]].stretched = trail[size - 1][lane]
   }
 }
 
@@ -157,7 +195,7 @@ pub simd fn descend_together<O: Offset + Plain>(
 type Abreast<O> = (read Batch<O>, read Batch<O>, read Batch<O>, read Batch<O>)
 
 // Steps one batch in each lane, and starts fetching the rows of the following ones. `after_cell` is
-// given each cell's position, its lane, and the column's factors after it.
+// given each cell's position, its lane, and the column's stretched factors after it.
 inline fn step_together<O: Offset + Plain>(
   movers: [Mover; lane_count],
   edit moved: [Factors; lane_count],
@@ -167,7 +205,12 @@ inline fn step_together<O: Offset + Plain>(
   after_cell: fn(Size, Size, Factors),
 ) {
   (a, b, c, d) = batches
-  before = moved
+  before = [
+    movers[0].unstretch(moved[0]),
+    movers[1].unstretch(moved[1]),
+    movers[2].unstretch(moved[2]),
+    movers[3].unstretch(moved[3]),
+  ]
   a_sums = partial_dots(table, a, before[0])
   prefetch_rows(table, following.0)
   b_sums = partial_dots(table, b, before[1])
@@ -204,11 +247,11 @@ inline fn Mover.step<O: Offset>(
   var extract = [F32(0); width]
   for k in 0..width { extract[k] = row[k] }
   for k in 0..width {
-    moved[k] = pull.mul_add(extract[k], @shrink.mul_add(moved[k], @trickles[k]))
+    moved[k] = pull.mul_add(extract[k], @column_shrink.mul_add(moved[k], @trickles[k]))
   }
 
   for k in 0..width {
-    row[k] = pull.mul_add(before[k], @shrink.mul_add(extract[k], @trickles[k]))
+    row[k] = pull.mul_add(before[k], @extract_shrink.mul_add(extract[k], @trickles[k]))
   }
 }
 

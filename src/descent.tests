@@ -22,13 +22,19 @@ fn table_of(extracts: [Factors]) -> List<F32> {
   extracts.flat_map(extract => extract.list()) + List.filled(narrow_reach, F32(0))
 }
 
-fn descend_cells(edit column: Factors, edit extracts: [Factors], cells: [Cell], step: Step) {
+fn descend_cells(
+  edit column: Factors,
+  edit extracts: [Factors],
+  cells: [Cell],
+  step: Step,
+  pace: F32 = 1.0,
+) {
   if cells.is_empty() { return }
-  var mover = Mover.new(column, step), table = table_of(extracts)
+  var mover = Mover.new(column, step, pace), table = table_of(extracts)
   batches = batches_of(cells, 0, extracts.size)
   descend(edit mover, edit table, Run { batches, last_size: (cells.size - 1) % batch_size + 1 })
 
-  column = mover.factors
+  column = mover.factors()
   for row, edit extract in extracts { extract.copy_from(table.chunk(row, width)) }
 }
 
@@ -39,7 +45,13 @@ fn is_close(fast: Factors, plain: [F64]) -> Bool {
 }
 
 // The textbook's update, in F64 and without vectors.
-fn plain_descend(edit column: List<F64>, edit extracts: [List<F64>], cells: [Cell], step: Step) {
+fn plain_descend(
+  edit column: List<F64>,
+  edit extracts: [List<F64>],
+  cells: [Cell],
+  step: Step,
+  pace: F64,
+) {
   (rate, penalty) = (F64(step.rate), F64(step.penalty))
   var seen = copy column
   for i, cell in cells {
@@ -49,7 +61,7 @@ fn plain_descend(edit column: List<F64>, edit extracts: [List<F64>], cells: [Cel
     for k in 0..16 { error -= extract[k] * seen[k] }
     error = max(-3.0, min(error, 3.0))
     for k in 0..16 {
-      column[k] += rate * (error * extract[k] - penalty * column[k])
+      column[k] += pace * rate * (error * extract[k] - penalty * column[k])
       extract[k] += rate * (error * seen[k] - penalty * extract[k])
     }
   }
@@ -65,9 +77,10 @@ test "it agrees with the plain version" (seed: u64, count: FactorCount, cell_cou
     .map(extract => Cell { extract, score: F32(3.0 * rng.normal()) })
   var plain_column = widen(column), plain_extracts = extracts.map(widen)
   step = Step { rate: 0.05, penalty: 0.1 }
+  pace = each(F32(1), 0.125)
 
-  descend_cells(edit column, edit extracts, cells, step)
-  plain_descend(edit plain_column, edit plain_extracts, cells, step)
+  descend_cells(edit column, edit extracts, cells, step, pace)
+  plain_descend(edit plain_column, edit plain_extracts, cells, step, pace)
   expect is_close(column, plain_column)
   for i, extract in extracts { expect is_close(extract, plain_extracts[i]) }
   expect column[count..].all(factor => factor == 0.0)
@@ -90,13 +103,14 @@ test "four columns with no extract in common get exactly what each would alone" 
 
   lanes = [0, 1, 2, 3]
   steps = lanes.map(lane => Step { rate: 0.05 / F32(lane + 1), penalty: 0.1 })
+  paces = lanes.map(lane => 1.0 / F32(1 << lane))
   batches = lanes.map(lane => batches_of(cells[lane], 40 * lane, extracts.size))
   runs = for_each_lane(lane => Run {
     batches: batches[lane],
     last_size: cell_counts[lane] % batch_size + 1,
   })
 
-  var movers = for_each_lane(lane => Mover.new(columns[lane], steps[lane]))
+  var movers = for_each_lane(lane => Mover.new(columns[lane], steps[lane], paces[lane]))
   var table = table_of(extracts)
   var trail = new_trail()
   done = 1 + rng.below(batches.map(each => each.size).min() else 0)
@@ -106,11 +120,17 @@ test "four columns with no extract in common get exactly what each would alone" 
     pairs = cells[lane].first_items(done * batch_size)
       .map(cell => { (Size(40 * lane + cell.extract), cell.score) })
 
-    plain.descend(edit columns[lane], edit extracts, pairs, steps[lane].rate, steps[lane].penalty)
-    expect movers[lane].factors == columns[lane]
+    Step { rate, penalty } = steps[lane]
+    plain.descend(edit columns[lane], edit extracts, pairs, rate, penalty, paces[lane])
+    expect movers[lane].factors() == columns[lane]
   }
 
   for row, extract in extracts { expect table.chunk(row, width) == extract[..] }
+}
+
+test "only a long column is slowed" {
+  expect pace_of(1) == 1.0 and pace_of(1024) == 1.0
+  expect pace_of(1025) == 0.5 and pace_of(20_000) == 0.03125
 }
 
 test "repeated steps reach the scores" {
@@ -130,8 +150,9 @@ test "factors that the penalty wears away never become subnormal, and nor do the
   var rng = random.new(1)
   var column = starting(4, edit rng), extracts = List.filled_by(1, _ => starting(4, edit rng))
   cells = [Cell { extract: 0, score: 0.0 }]
+  pace = each(F32(1), 0.25)
   for _ in 0..3000 {
-    descend_cells(edit column, edit extracts, cells, Step { rate: 0.05, penalty: 1.0 })
+    descend_cells(edit column, edit extracts, cells, Step { rate: 0.05, penalty: 1.0 }, pace)
   }
 
   for k in 0..4 {

@@ -58,7 +58,8 @@ fn train<O: Offset + Plain>(
   var columns = List<Column>()
   for assay in 0..untrained.assays.size {
     if Route.through(shards.map(each => each.needs(assay))) is some(route) {
-      columns.push(Column.new(assay, route, factors.starting(settings.factors, edit rng)))
+      pace = descent.pace_of(shards.sum(each => each.cell_count(assay)))
+      columns.push(Column.new(assay, route, factors.starting(settings.factors, edit rng), pace))
     }
   }
 

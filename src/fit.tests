@@ -64,6 +64,10 @@ test "so it does with too many extracts for narrow offsets" {
   expect_plain_fit(planted_rows(18_000, 5, 0.5, 1), 16, 1)
 }
 
+test "so it does with columns on either side of the length that slows them" {
+  expect_plain_fit(planted_rows(each(1024, 1025), 5, 1.0, 1), 3, 1)
+}
+
 fn expect_plain_fit(rows: [List<Measurement>], count: FactorCount, seed: u64) {
   settings = Settings { threads: 1, factors: count, rounds: 3, penalty: 0.05, seed }
   learned = fit(columns_of(rows, 5), rows.size, settings)
@@ -193,7 +197,7 @@ test "a thread that's held up doesn't stop the threads that share no column with
   with Mail = edit mailboxes {
     for assay in 0..2 {
       route = Route.through([assay == 0, assay == 1]) else panic("one thread is relevant")
-      sender.forward([Column.new(assay, route, [F32(0.1); 16])])
+      sender.forward([Column.new(assay, route, [F32(0.1); 16], 1.0)])
     }
 
     // Thread 1 runs all of its rounds before thread 0 has begun. With a barrier it would hang.

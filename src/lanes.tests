@@ -24,13 +24,15 @@ fn check_hand<O: Offset + Plain>(own: Shard<O>, edit rng: random.Rng) {
   var extracts = List<Factors>.filled(250, [0.0; 16])
   for (extract, found) in own.read_table(table) { extracts[extract] = found }
   var expected = assays.map(_ => factors.starting(5, edit rng))
-  var columns = expected.map(column => Mover.new(column, Step { rate: 0.05, penalty: 0.1 }))
+  paces = assays.map(_ => 1.0 / F32(1 << rng.below(4)))
+  step = Step { rate: 0.05, penalty: 0.1 }
+  var columns = List.filled_by(assays.size, i => Mover.new(expected[i], step, paces[i]))
 
   work_through(edit columns, assays.map(assay => own.run(assay)), edit table)
   cells = assays.map(assay => cells_of(own, assay))
-  plain.descend_hand(edit expected, edit extracts, cells, 0.05, 0.1)
+  plain.descend_hand(edit expected, edit extracts, cells, 0.05, 0.1, paces)
 
-  expect columns.map(column => column.factors) == expected
+  expect columns.map(column => column.factors()) == expected
   for (extract, found) in own.read_table(table) { expect found == extracts[extract] }
 }
 
@@ -54,10 +56,10 @@ test "wild outliers don't make the four lanes diverge, even with no penalty" (se
   runs = List.filled_by(portions.size, assay => own.run(assay))
   step = Step { rate: 0.05, penalty: 0.0 }
   var table = own.new_table(() => factors.starting(2, edit rng))
-  var columns = runs.map(_ => Mover.new(factors.starting(2, edit rng), step))
+  var columns = runs.map(_ => Mover.new(factors.starting(2, edit rng), step, 1.0))
   for _ in 0..200 { work_through(edit columns, runs, edit table) }
 
   for (_, extract) in own.read_table(table) {
-    for column in columns { expect factors.dot(column.factors, extract).abs() < 1000.0 }
+    for column in columns { expect factors.dot(column.factors(), extract).abs() < 1000.0 }
   }
 }

@@ -5,7 +5,7 @@ fn columns_for(assays: [Size], is_relevant: [Bool]) -> List<Column> {
   var columns = List<Column>()
   for assay in assays {
     route = Route.through(is_relevant) else panic("some thread is relevant")
-    columns.push(Column.new(assay, route, [F32(0); 16]))
+    columns.push(Column.new(assay, route, [F32(0); 16], 1.0))
   }
 
   columns

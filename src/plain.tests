@@ -103,22 +103,25 @@ fn dot(a: Factors, b: Factors) -> F32 {
   sums[0]
 }
 
-// Takes a step for each cell, which is a position in `extracts` and a score, eight at a time.
+// Takes a step for each cell, which is a position in `extracts` and a score, eight at a time. The
+// column only goes `pace` of the way.
 pub fn descend(
   edit column: Factors,
   edit extracts: [Factors],
   cells: [(Size, F32)],
   rate: F32,
   penalty: F32,
+  pace: F32,
 ) {
-  shrink = 1.0 - rate * penalty
+  (shrink, column_shrink) = (1.0 - rate * penalty, 1.0 - pace * rate * penalty)
   trickles = column.map(factor => if factor == 0.0 { F32(0) } else { F32(1e-15) })
   for batch in cells.chunks(8) {
     before = column
     for (at, score) in batch {
       pull = rate * (score - dot(extracts[at], before)).clamp(-3.0, 3.0)
       for k in 0..16 {
-        column[k] = pull.mul_add(extracts[at][k], shrink.mul_add(column[k], trickles[k]))
+        shrunk = column_shrink.mul_add(column[k], pace * trickles[k])
+        column[k] = (pace * pull).mul_add(extracts[at][k], shrunk)
         extracts[at][k] = pull.mul_add(before[k], shrink.mul_add(extracts[at][k], trickles[k]))
       }
     }
@@ -134,6 +137,7 @@ pub fn descend_hand(
   cells: [List<(Size, F32)>],
   rate: F32,
   penalty: F32,
+  paces: [F32],
 ) {
   var left = cells.list()
   var lanes = List<Size>.filled_by(columns.size, i => i)
@@ -149,11 +153,12 @@ pub fn descend_hand(
     for i in 0..8 {
       for job in lanes {
         (at, score) = left[job].get(i) else continue
-        before = columns_before[job]
+        (before, pace) = (columns_before[job], paces[job])
         pull = rate * (score - dot(extracts_before[at], before)).clamp(-3.0, 3.0)
         for k in 0..16 {
           trickle = if before[k] == 0.0 { F32(0) } else { F32(1e-15) }
-          columns[job][k] = pull.mul_add(extracts[at][k], shrink.mul_add(columns[job][k], trickle))
+          shrunk = (1.0 - pace * rate * penalty).mul_add(columns[job][k], pace * trickle)
+          columns[job][k] = (pace * pull).mul_add(extracts[at][k], shrunk)
           extracts[at][k] = pull.mul_add(before[k], shrink.mul_add(extracts[at][k], trickle))
         }
       }
@@ -166,7 +171,7 @@ pub fn descend_hand(
   }
 
   for job in lanes {
-    descend(edit columns[job], edit extracts, left[job], rate, penalty)
+    descend(edit columns[job], edit extracts, left[job], rate, penalty, paces[job])
   }
 }
 
@@ -204,7 +209,9 @@ pub fn fit(rows: [List<Measurement>], assay_count: Size, settings: Settings) -> 
     rate = F32(0.05) * F32(settings.rounds - round) / F32(settings.rounds)
     for assay in 0..assay_count {
       if edit assays[assay] is some(column) {
-        descend(edit column, edit learned, cells[assay], rate, settings.penalty)
+        var pace = F32(1)
+        while pace * F32(cells[assay].size) > 1024.0 { pace /= 2.0 }
+        descend(edit column, edit learned, cells[assay], rate, settings.penalty, pace)
       }
     }
   }

@@ -143,6 +143,12 @@ inline fn batch_of<O: Offset + Plain>(cells: [Cell], first_seat: Size) -> Batch<
 // Says whether the assay's column has to visit this shard's thread.
 pub fn Shard.needs(self, assay: Size) -> Bool { not @portions[assay].batches.is_empty() }
 
+pub fn Shard.cell_count(self, assay: Size) -> Size {
+  portion = @portions[assay]
+  if portion.batches.is_empty() { return 0 }
+  batch_size * (portion.batches.size - 1) + portion.last_size
+}
+
 pub inline fn Shard.run(self, assay: Size) -> Run<O> {
   Run { batches: @portions[assay].batches, last_size: @portions[assay].last_size }
 }

@@ -2,24 +2,28 @@
 # Runs the built program, $PROGRAM, on real threads and on as much data as SPEC.md speaks of.
 set -e
 
-# 9,000 extracts by 900 assays, with a tenth of the pairs tested. A result is a sum of four hidden
-# products, with a standard deviation of about 2, plus noise with one of 0.4.
-awk 'function noise() { return (rand() + rand() + rand() + rand() - 2) * sqrt(3) }
-BEGIN {
-  srand(1)
-  print "extract,assay,value"
-  for (i = 0; i < 900 * 4; i++) assay[i] = noise()
-  for (e = 0; e < 9000; e++) {
-    for (k = 0; k < 4; k++) extract[k] = noise()
-    for (a = 0; a < 900; a++) {
-      if (rand() >= 0.1) continue
-      value = a + 0.4 * noise()
-      for (k = 0; k < 4; k++) value += extract[k] * assay[4 * a + k]
-      printf "e%d,a%d,%.3f\n", e, a, value
+# planted EXTRACTS ASSAYS CHANCE RANK NOISE prints a table in which each pair is tested with that
+# chance. A result is a sum of RANK hidden products, plus noise with that standard deviation.
+planted() {
+  awk -v extracts="$1" -v assays="$2" -v chance="$3" -v rank="$4" -v spread="$5" '
+  function noise() { return (rand() + rand() + rand() + rand() - 2) * sqrt(3) }
+  BEGIN {
+    srand(1)
+    print "extract,assay,value"
+    for (i = 0; i < assays * rank; i++) assay[i] = noise()
+    for (e = 0; e < extracts; e++) {
+      for (k = 0; k < rank; k++) extract[k] = noise()
+      for (a = 0; a < assays; a++) {
+        if (rand() >= chance) continue
+        value = a + spread * noise()
+        for (k = 0; k < rank; k++) value += extract[k] * assay[rank * a + k]
+        printf "e%d,a%d,%.3f\n", e, a, value
+      }
     }
-  }
-}' > results.csv
+  }'
+}
 
+planted 9000 900 0.1 4 0.4 > results.csv
 for threads in 1 4 16; do
   "$PROGRAM" results.csv --threads $threads --top 5000 > "out$threads"
 
@@ -58,6 +62,15 @@ awk -v lines="$(wc -l < tall.csv)" '/Pairs:/ { has_all = $7 + $9 == lines - 1 }
   /^e[0-9]/ { right += substr($1, 2) + 0 > 65536 }
   END { exit !(has_all && is_near && right == 100) }' out ||
   { echo "the report on 70,000 extracts is wrong:"; head -n 15 out; exit 1; }
+
+# 45,000 extracts by 100 assays, with 45% of the pairs tested, make columns of 18,000 cells. There
+# are three hidden products, and noise of 0.3. At full pace, such columns left the fit stuck.
+planted 45000 100 0.45 3 0.3 > library.csv
+for threads in 1 4; do
+  "$PROGRAM" library.csv --threads $threads > out
+  awk '/^as measured/ { is_near = $4 > 0.29 && $4 < 0.37 } END { exit !is_near }' out ||
+    { echo "the fit of long columns is poor on $threads threads:"; head out; exit 1; }
+done
 
 # With many more threads than cores, mailboxes are often empty, so a lost wake-up would hang here.
 head -n 20000 results.csv | timeout 60 "$PROGRAM" --threads 256 --rounds 5 > /dev/null
