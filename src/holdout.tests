@@ -48,3 +48,10 @@ test "a pair stays on its side when the file grows" (percent: Percent, seed: u64
     expect after.withheld[extract].filter(each => each.assay < 4) == row
   }
 }
+
+test "the fitted side keeps no trace of the withheld values" (percent: Percent, seed: u64) {
+  known = full_grid(7)
+  names = Names { extracts: known.extracts, assays: known.assays }
+  (fitted, _) = plain.split(known, percent, seed)
+  expect split(columns_of(known.rows, 7), names, percent, seed).fitted == columns_of(fitted, 7)
+}

@@ -56,8 +56,32 @@ pub inline fn Series.value(self, code: Code) -> F64 {
   if code >= long_bit { @long_values[code - long_bit] } else { short_value(code) }
 }
 
+// What a code stands for, or none if it points past the end of `long_values`.
+spec fn meaning(code: Code, long_values: [F64]) -> F64? {
+  if code >= long_bit { long_values.get(code - long_bit) } else { short_value(code) }
+}
+
+pub spec fn Series.meaning(self, code: Code) -> F64? { meaning(code, @long_values) }
+
+// Each result's extract and value.
+pub spec fn Series.results(self) -> [(u32, F64?)] {
+  range_list(0, @size()).map(i => (@extract(i), @meaning(@codes[i])))
+}
+
+// Says that it holds no value besides those of its results.
+pub spec fn Series.has_nothing_else(self) -> Bool {
+  every slot in 0..@long_values.size {
+    any code in @codes { code == long_bit + slot }
+  }
+}
+
 // Treating every code as short at first lets that loop be vectorized.
 pub simd fn Series.values(self) -> List<F64> {
+  claim result.size == @size()
+  claim every i, code in @codes {
+    if @meaning(code) is some(value) { identical(result[i], value) }
+  }
+
   var values = @codes.map(code => short_value(code))
   if not @long_values.is_empty() {
     for i, code in @codes {
@@ -80,6 +104,8 @@ pub simd fn Series.extend(edit self, extracts: [u32], codes: [Code]) {
   require extracts.size == codes.size
   claim @size() == old @size() + extracts.size
   claim every i in 0..extracts.size { @extract(old @size() + i) == extracts[i] }
+  claim every i in 0..old @size() { @extract(i) == (old self).extract(i) }
+  claim @codes == old @codes + codes and identical(@long_values, old @long_values)
 
   if @codes.is_empty() {
     @lows.reserve_exact(codes.size)
@@ -99,16 +125,35 @@ pub simd fn Series.extend(edit self, extracts: [u32], codes: [Code]) {
 pub fn Series.extend_from(edit self, other: Series, extracts: [u32], codes: [Code]) {
   claim @size() == old @size() + extracts.size
   claim every i in 0..extracts.size { @extract(old @size() + i) == extracts[i] }
+  claim codes.size == extracts.size
+  claim every i, code in codes {
+    identical(@meaning(@codes[old @size() + i]), other.meaning(code))
+  }
+
+  claim if (old self).has_nothing_else() { @has_nothing_else() }
 
   first = @size()
   @extend(extracts, codes)
   for i in first..@size() {
+    invariant @codes.size == first + codes.size
+    invariant every k in i..@size() { @codes[k] == codes[k - first] }
+    invariant every k in first..i { @codes[k] < long_bit + @long_values.size }
+    invariant every k in first..i {
+      identical(@meaning(@codes[k]), other.meaning(codes[k - first]))
+    }
+
+    invariant if (old self).has_nothing_else() {
+      every slot in 0..@long_values.size {
+        any k in 0..i { @codes[k] == long_bit + slot }
+      }
+    }
+
     if @codes[i] >= long_bit { @codes[i] = @long_code(other.value(@codes[i])) }
   }
 }
 
 // Replaces the results with others, whose codes are short or this series' own.
-pub fn Series.refill(edit self, extracts: [u32], codes: [Code]) {
+fn Series.refill(edit self, extracts: [u32], codes: [Code]) {
   claim @size() == extracts.size and every i in 0..extracts.size { @extract(i) == extracts[i] }
 
   @lows.clear()
