@@ -1,6 +1,6 @@
 // Remembers which pairs were tested, in far less room than their results take.
-import masks { Lane64 }
 import parallel
+import ./bits { is_set, with_bit }
 import ./series { Series }
 
 // The extracts that have a result in one assay: either a bit for each extract, or a sorted list of
@@ -49,14 +49,4 @@ inline fn set_bit(edit words: [u64], at: Size) {
   }
 
   words[at / 64] = with_bit(words[at / 64], at % 64)
-}
-
-inline fn is_set(word: u64, bit: Lane64) -> Bool { (word >> bit) & 1 == 1 }
-
-inline fn with_bit(word: u64, bit: Lane64) -> u64 {
-  claim every other: Lane64 {
-    is_set(result, other) == (other == bit or is_set(word, other))
-  } by bits
-
-  word | (u64(1) << bit)
 }

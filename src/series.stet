@@ -162,10 +162,29 @@ fn Series.refill(edit self, extracts: [u32], codes: [Code]) {
   @extend(extracts, codes)
 }
 
+pub spec fn Series.has(self, extract: u32) -> Bool {
+  any i in 0..@size() { @extract(i) == extract }
+}
+
+// Says that the results are in order of extract, and that no extract has two.
+pub spec fn Series.is_merged(self) -> Bool {
+  every j in 0..@size() {
+    every i in 0..j { @extract(i) < @extract(j) }
+  }
+}
+
+// Says that it has exactly one result for each of these extracts, and no other.
+pub spec fn Series.is_merge_of(self, extracts: [u32]) -> Bool {
+  @is_merged()
+    and (every extract in extracts { @has(extract) })
+    and (every i in 0..@size() { extracts.has(@extract(i)) })
+}
+
 // Puts the results in order of extract, where `extracts` has new numbers for them. A pair that was
 // measured several times gets the mean, so that it's withheld or fitted as a whole.
 pub simd fn Series.merge_replicates(edit self, take extracts: List<u32>, extract_count: Size) {
   require extracts.size == @size()
+  claim @is_merge_of(old extracts)
 
   if extracts.is_sorted() {
     @merge_neighbors(extracts)
@@ -175,8 +194,33 @@ pub simd fn Series.merge_replicates(edit self, take extracts: List<u32>, extract
 }
 
 inline fn Series.merge_neighbors(edit self, take extracts: List<u32>) {
+  proved require every j in 0..extracts.size {
+    every i in 0..j { extracts[i] <= extracts[j] }
+  }
+
+  claim @is_merge_of(old extracts)
+
+  spec given = extracts
   var codes = copy @codes, size: Size = 0, count = 0, previous = -1
   for i in 0..extracts.size {
+    invariant size <= i and extracts.size == given.size
+    invariant if i == 0 {
+      previous == -1
+    } else {
+      size > 0 and previous == given[i - 1] and previous == extracts[size - 1]
+    }
+
+    invariant every k in i..given.size { extracts[k] == given[k] }
+    invariant every j in 0..size {
+      every k in 0..j { extracts[k] < extracts[j] }
+    }
+
+    invariant every k in 0..i {
+      any j in 0..size { extracts[j] == given[k] }
+    }
+
+    invariant every k in 0..size { given.has(extracts[k]) }
+
     if extracts[i] == previous {
       count += 1
       codes[size - 1] = @add_to_mean(codes[size - 1], count, codes[i])
@@ -191,10 +235,18 @@ inline fn Series.merge_neighbors(edit self, take extracts: List<u32>) {
 }
 
 inline fn Series.sort_and_merge(edit self, extracts: [u32], extract_count: Size) {
+  claim @is_merge_of(extracts)
+
   order = Ranks.of(extracts, extract_count)
   var sorted = List.filled(order.size, u32(0)), codes = List.filled(order.size, u32(0))
   var counts = List.filled(order.size, u32(0))
   for i, extract in extracts {
+    invariant every k in 0..i {
+      every j, key in order.keys() {
+        if key == extracts[k] { sorted[j] == key }
+      }
+    }
+
     at = order.rank(extract)
     counts[at] += 1
     sorted[at] = extract
@@ -205,6 +257,7 @@ inline fn Series.sort_and_merge(edit self, extracts: [u32], extract_count: Size)
     }
   }
 
+  prove every j, key in order.keys() { sorted[j] == key }
   @refill(sorted, codes)
 }
 
