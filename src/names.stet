@@ -4,6 +4,14 @@ import ./spellings { Spellings }
 
 // Name i is between `bounds[i]` and `bounds[i + 1]`.
 pub type NameList { bytes: List<u8> = [], bounds: List<Size> = [0] }
+  claim @bounds.last() == @bytes.size and every bound in @bounds { bound <= @bytes.size }
+  claim every i in 1..@bounds.size { @bounds[i - 1] <= @bounds[i] }
+
+pub spec fn NameList.items(self) -> [[u8]] {
+  claim result.size == @size()
+
+  range_list(0, @size()).map(number => @bytes[@bounds[number]..@bounds[number + 1]])
+}
 
 pub fn NameList.new() -> NameList { NameList {} }
 
@@ -24,10 +32,17 @@ pub fn NameList.of<N>(numbers: Map<Text, N>) -> NameList {
 
 pub fn NameList.size(self) -> Size { @bounds.size - 1 }
 
-pub fn NameList.get(self, number: Size) -> [u8] { @bytes[@bounds[number]..@bounds[number + 1]] }
+pub fn NameList.get(self, number: Size) -> [u8] {
+  claim number < @size() and result == @items()[number]
+
+  @bytes[@bounds[number]..@bounds[number + 1]]
+}
 
 // The name has to be UTF-8.
 pub fn NameList.push(edit self, name: [u8]) {
+  claim @size() == old @size() + 1 and @items()[old @size()] == name
+  claim every number, had in old @items() { @items()[number] == had }
+
   @bytes.extend(name)
   @bounds.push(@bytes.size)
 }

@@ -6,12 +6,13 @@ import ./names { NameList }
 import ./numbers { Numbers, group_size, not_short }
 import ./results { Layout, Part }
 import ./series { Code, Series }
-import ./spellings { Spellings, Tag }
+import ./spellings { Spellings }
+import ./tags { Tag, no_tag }
 
 pub type GaveUp {}
 
 // How many bytes have to be readable after the rows. What they are doesn't matter.
-pub const margin = max(cells.margin, spellings.margin)
+pub const margin = max(cells.margin, tags.margin)
 
 pub type Scanner {
   layout: Layout,
@@ -31,7 +32,7 @@ type Assays {
   columns: List<Series> = [],
   latest: u32 = 0,
   latest_spelling: u32 = 0,
-  latest_tag: Tag = spellings.no_tag,
+  latest_tag: Tag = no_tag,
   run_extracts: List<u32> = [],
   run_codes: List<Code> = [],
 }
@@ -48,7 +49,7 @@ pub fn Scanner.add_rows(edit self, text: [u8], size: Size) -> Size {
   used = @found.find(text, u32.of(end) else fail GaveUp {}, cell_count)
 
   // Each stage takes a group of rows, in a short loop of its own.
-  var tags = [spellings.no_tag; group_size], values = Numbers.new()
+  var tags = [no_tag; group_size], values = Numbers.new()
   var extract_numbers: [u32; group_size] = [0; group_size]
   var codes: [Code; group_size] = [0; group_size]
   for first in 0..@found.row_count by group_size {
