@@ -8,9 +8,29 @@ pub type NameList { bytes: List<u8> = [], bounds: List<Size> = [0] }
   claim every i in 1..@bounds.size { @bounds[i - 1] <= @bounds[i] }
 
 pub spec fn NameList.items(self) -> [[u8]] {
+  opaque
+
   claim result.size == @size()
 
   range_list(0, @size()).map(number => @bytes[@bounds[number]..@bounds[number + 1]])
+}
+
+pub spec fn NameList.has_at(self, number: Int, name: [u8]) -> Bool {
+  0 <= number < @size() and @items()[number] == name
+}
+
+pub spec fn NameList.begins_with(self, other: NameList) -> Bool {
+  every number, name in other.items() { @has_at(number, name) }
+}
+
+pub spec fn NameList.are_different(self) -> Bool {
+  every j in 0..@size() {
+    every i in 0..j { @items()[i] != @items()[j] }
+  }
+}
+
+pub spec fn NameList.is_utf8(self) -> Bool {
+  every name in @items() { is_utf8(name) }
 }
 
 pub fn NameList.new() -> NameList { NameList {} }
@@ -25,6 +45,8 @@ pub fn NameList.with_room_of(other: NameList) -> NameList {
 
 // Lists the keys of a Map that numbers them in order.
 pub fn NameList.of<N>(numbers: Map<Text, N>) -> NameList {
+  claim result.is_utf8()
+
   var list = NameList {}
   for name, _ in numbers { list.push(name) }
   list
@@ -42,24 +64,73 @@ pub fn NameList.get(self, number: Size) -> [u8] {
 pub fn NameList.push(edit self, name: [u8]) {
   claim @size() == old @size() + 1 and @items()[old @size()] == name
   claim every number, had in old @items() { @items()[number] == had }
+  claim if (old self).is_utf8() and is_utf8(name) { @is_utf8() }
 
   @bytes.extend(name)
   @bounds.push(@bytes.size)
 }
 
+pub spec fn are_different(names: [Text]) -> Bool {
+  every j in 0..names.size {
+    every i in 0..j { names[i] != names[j] }
+  }
+}
+
+// Says that `numbers` has the position in `all` of each name in the list.
+pub spec fn NameList.is_numbered(self, numbers: [u32], all: [Text]) -> Bool {
+  numbers.size == @size()
+    and every i, number in numbers { number < all.size and all[number].bytes == @items()[i] }
+}
+
 // Returns the different names in order, and the position there of each name in each list.
 pub fn sort(lists: [NameList]) -> (List<Text>, List<List<u32>>) {
-  var different = Spellings.new()
-  var numbers = lists.map(list => different.number_list(list))
-  var sorted =
-    List.filled_by(different.names.size(), number => (different.names.get(number), number))
-  parallel.sort_owned(edit sorted, (a, b) => a.0.less(b.0))
+  proved require every list in lists { list.is_utf8() }
 
-  var positions = List.filled(sorted.size, u32(0))
-  for position, (_, number) in sorted { positions[number] = u32(position) }
-  for edit list in numbers {
-    for edit number in list { number = positions[number] }
+  // A name gets exactly one number, whichever lists it's in, and no other name gets that number.
+  claim are_different(result.0)
+  claim result.1.size == lists.size
+    and every i, list in lists { list.is_numbered(result.1[i], result.0) }
+
+  var different = Spellings.new(), numbers = List<List<u32>>()
+  for done, list in lists {
+    invariant different.is_sound() and numbers.size == done
+    invariant every k in 0..done {
+      numbers[k].size == lists[k].size()
+        and every i, name in lists[k].items() { different.names.has_at(numbers[k][i], name) }
+    }
+
+    numbers.push(different.number_list(list))
   }
 
-  (sorted.map(((name, _)) => copy (name.utf8() else panic("names are UTF-8"))), numbers)
+  (sorted, positions) = different.names.sorted()
+  (sorted, numbers.map(list => list.map(number => positions[number])))
+}
+
+// Returns the names in order, and the position there of each.
+fn NameList.sorted(self) -> (List<Text>, List<u32>) {
+  claim if @are_different() { are_different(result.0) }
+  claim @is_numbered(result.1, result.0)
+
+  var order = List.filled_by(@size(), number => (@get(number), number))
+  spec unsorted = order
+  parallel.sort_owned(edit order, (a, b) => a.0.less(b.0))
+  prove every entry in order { @has_at(entry.1, entry.0) }
+  prove every j in 0..order.size {
+    every i in 0..j { order[i].1 != order[j].1 }
+  }
+
+  prove every number in 0..@size() {
+    any entry in order { entry.1 == number }
+  } by {
+    prove order.has(unsorted[number])
+  }
+
+  var positions = List.filled(order.size, u32(0))
+  for position, (_, number) in order {
+    invariant every k in 0..position { positions[order[k].1] == k }
+
+    positions[number] = u32(position)
+  }
+
+  (order.map(((name, _)) => copy (name.utf8() else panic("names are UTF-8"))), positions)
 }

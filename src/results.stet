@@ -39,7 +39,18 @@ pub fn Results.parse(text: Str) -> Results {
 
 // The results in a stretch of the file, in its order. A name's position is its number in `columns`.
 // An extract may have several, if it was spelled in several ways.
-pub data Part { extracts: NameList, assays: NameList, columns: List<Series> }
+pub type Part { extracts: NameList, assays: NameList, columns: List<Series> }
+  claim @extracts.is_utf8() and @assays.is_utf8()
+
+pub fn Part.new(
+  take extracts: NameList,
+  take assays: NameList,
+  take columns: List<Series>,
+) -> Part {
+  proved require extracts.is_utf8() and assays.is_utf8()
+
+  Part { extracts, assays, columns }
+}
 
 // How many cells a row has, and which of them matter.
 pub data Layout { cell_count: Size, extract_at: Size, assay_at: Size, value_at: Size }

@@ -169,7 +169,7 @@ pub fn Scanner.finish(take self) -> Part {
   var extracts = NameList.with_room_of(spelled)
   for number in 0..spelled.size() { with_name(spelled.get(number), name => extracts.push(name)) }
 
-  Part { extracts, assays: NameList.of(@assays.by_name), columns: take @assays.columns }
+  Part.new(extracts, NameList.of(@assays.by_name), take @assays.columns)
 }
 
 const line_breaks = ascii_set("\r\n")
