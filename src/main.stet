@@ -43,7 +43,7 @@ fn analyze(take known: Results, options: Options) -> Text {
     any coverage.of_assays(_, _) returned found { identical(searched, found) }
   }
 
-  Results { names, columns } = take known
+  (names, columns) = known.take_apart()
   tested = coverage.of_assays(columns, names.extracts.size)
   Split { fitted, withheld } = holdout.split(columns, names, options.withhold, options.seed)
   overview = report.overview(names, series.count(fitted), series.count(withheld))

@@ -1,4 +1,6 @@
 // Reads the chemists' file of results into a sparse table.
+part joining
+
 import csv
 import parallel
 import unicode
@@ -8,9 +10,26 @@ import ./series { Series }
 // The names are sorted, so that nothing depends on the order of the file's lines.
 pub data Names { extracts: List<Text>, assays: List<Text> }
 
-// `columns[i]` has the results of `names.assays[i]`, in order of extract, with one for each pair
-// that was tested.
-pub data Results { names: Names, columns: List<Series> }
+// Says that a name stands for just one extract, or just one assay.
+pub spec fn Names.are_different(self) -> Bool {
+  names.are_different(@extracts) and names.are_different(@assays)
+}
+
+// `columns[i]` has the results of `names.assays[i]`, in order of extract.
+pub type Results { pub readonly names: Names, pub readonly columns: List<Series> }
+  // No pair of names has two results.
+  claim @names.are_different() and @columns.size == @names.assays.size
+  claim every column in @columns { column.is_merged() }
+
+pub spec fn Results.has_pair(self, extract: Str, assay: Str) -> Bool {
+  any a, column in @columns {
+    @names.assays[a] == assay and any number: u32 {
+      column.has(number) and @names.extracts.get(number) == extract
+    }
+  }
+}
+
+pub fn Results.take_apart(take self) -> (Names, List<Series>) { (take @names, take @columns) }
 
 pub type Problem = not_csv(csv.ErrorKind) | missing_column(Text) | blank_name | not_a_number(Text)
 
@@ -50,6 +69,13 @@ pub fn Part.new(
   proved require extracts.is_utf8() and assays.is_utf8()
 
   Part { extracts, assays, columns }
+}
+
+spec fn Part.has_pair(self, extract: Str, assay: Str) -> Bool {
+  any a, column in @columns {
+    @assays.has_at(a, assay)
+      and any number: u32 { column.has(number) and @extracts.has_at(number, extract) }
+  }
 }
 
 // How many cells a row has, and which of them matter.
@@ -109,52 +135,4 @@ fn finite_number(cell: Str) -> F64? {
 fn number_of(edit numbers: Map<Text, Size>, name: Str) -> Size {
   next = numbers.size
   numbers.get_or_insert(name, next)
-}
-
-// Joins the parts of a file, which are given in order.
-pub fn join_parts(take parts: List<Part>) -> Results {
-  var extract_lists = List<NameList>()
-  var assay_lists = List<NameList>()
-  var by_part = List<List<Series>>()
-  for part in take parts {
-    Part { extracts, assays, columns } = take part
-    extract_lists.push(extracts)
-    assay_lists.push(assays)
-    by_part.push(columns)
-  }
-
-  (extracts, extract_numbers) = names.sort(extract_lists)
-  (assays, assay_numbers) = names.sort(assay_lists)
-
-  // Each assay has a piece from each part that mentions it.
-  var pieces = List.filled(assays.size, List<(Size, Series)>())
-  for part, part_columns in take by_part {
-    for assay, column in take part_columns {
-      pieces[assay_numbers[part][assay]].push((part, column))
-    }
-  }
-
-  var columns = List.filled(assays.size, Series.new())
-  parallel.each_index(assays.size, assay => {
-    columns[assay] = join(pieces[assay].take(), extract_numbers, extracts.size)
-  })
-
-  Results { names: Names { extracts, assays }, columns }
-}
-
-fn join(take pieces: List<(Size, Series)>, numbers: [List<u32>], extract_count: Size) -> Series {
-  var joined = Series.new(), extracts = List<u32>()
-  for (part, piece) in take pieces {
-    var renumbered = piece.extracts()
-    for edit extract in renumbered { extract = numbers[part][extract] }
-    if joined.size() == 0 {
-      (joined, extracts) = (piece, renumbered)
-    } else {
-      joined.extend_from(piece, renumbered, piece.codes)
-      extracts.append(renumbered)
-    }
-  }
-
-  joined.merge_replicates(extracts, extract_count)
-  joined
 }

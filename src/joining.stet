@@ -1,0 +1,235 @@
+// Makes one table from the parts of a file, each of which has numbered the names in its own way.
+part of results
+
+// Joins the parts of a file, which are given in order.
+pub fn join_parts(take parts: List<Part>) -> Results {
+  // No pair is lost, and none is made up.
+  claim every extract: Text {
+    every assay: Text {
+      result.has_pair(extract, assay) == any part in old parts { part.has_pair(extract, assay) }
+    }
+  }
+
+  var extract_lists = List<NameList>()
+  var assay_lists = List<NameList>()
+  var by_part = List<List<Series>>()
+  for i, part in take parts {
+    invariant extract_lists.size == i and assay_lists.size == i and by_part.size == i
+    invariant every k in 0..i {
+      identical(extract_lists[k], (old parts)[k].extracts)
+        and identical(assay_lists[k], (old parts)[k].assays)
+        and identical(by_part[k], (old parts)[k].columns)
+    }
+
+    Part { extracts, assays, columns } = take part
+    extract_lists.push(extracts)
+    assay_lists.push(assays)
+    by_part.push(columns)
+  }
+
+  (extracts, extract_numbers) = names.sort(extract_lists)
+  (assays, assay_numbers) = names.sort(assay_lists)
+  numbering = Numbering { extracts: extract_numbers, assays: assay_numbers }
+  spec pieces = by_part
+  columns = join_columns(by_part, numbering, extracts.size, assays.size)
+  joined = Results { names: Names { extracts, assays }, columns }
+  proof same_pairs_by_name(old parts, pieces, numbering, joined)
+  joined
+}
+
+// `extracts[part][i]` is the number in the whole table of that part's extract i, and so for assays.
+data Numbering { extracts: List<List<u32>>, assays: List<List<u32>> }
+
+// Says that the part's column has the extract whose number in the whole table is given.
+spec fn Numbering.piece_has(self, part: Int, piece: Series, extract: u32) -> Bool {
+  any own: u32 {
+    piece.has(own) and is_renumbered(@extracts, part, own, extract)
+  }
+}
+
+spec fn is_renumbered(numbers: [List<u32>], part: Int, own: Int, whole: Int) -> Bool {
+  0 <= part < numbers.size and 0 <= own < numbers[part].size and numbers[part][own] == whole
+}
+
+// Says that some part has the pair whose numbers in the whole table are given.
+spec fn Numbering.has_pair(self, by_part: [List<Series>], extract: u32, assay: Int) -> Bool {
+  any part, columns in by_part {
+    any own, piece in columns {
+      is_renumbered(@assays, part, own, assay) and @piece_has(part, piece, extract)
+    }
+  }
+}
+
+fn join_columns(
+  take by_part: List<List<Series>>,
+  numbering: Numbering,
+  extract_count: Size,
+  assay_count: Size,
+) -> List<Series> {
+  claim result.size == assay_count and every column in result { column.is_merged() }
+  claim every assay, column in result {
+    every extract: u32 {
+      column.has(extract) == numbering.has_pair(old by_part, extract, assay)
+    }
+  }
+
+  var pieces = group_by_assay(by_part, numbering, assay_count)
+  var columns = List.filled(assay_count, Series.new())
+  parallel.each_index(assay_count, assay => {
+    columns[assay] = join(pieces[assay].take(), numbering, extract_count)
+  })
+
+  columns
+}
+
+// One part's results for one assay.
+data Piece { part: Size, column: Series }
+
+spec fn Numbering.pieces_have(self, pieces: [Piece], extract: u32) -> Bool {
+  any piece in pieces { @piece_has(piece.part, piece.column, extract) }
+}
+
+// Each assay gets a piece from each part that mentions it.
+fn group_by_assay(
+  take by_part: List<List<Series>>,
+  numbering: Numbering,
+  assay_count: Size,
+) -> List<List<Piece>> {
+  claim result.size == assay_count
+  claim every assay, group in result {
+    every extract: u32 {
+      numbering.pieces_have(group, extract) == numbering.has_pair(old by_part, extract, assay)
+    }
+  }
+
+  spec all = by_part
+  var pieces = List.filled(assay_count, List<Piece>())
+  for part, columns in take by_part {
+    invariant numbering.are_grouped(pieces, all, part, 0)
+
+    for own, column in take columns {
+      invariant numbering.are_grouped(pieces, all, part, own)
+
+      pieces[numbering.assays[part][own]].push(Piece { part, column })
+    }
+  }
+
+  pieces
+}
+
+// Says that each group has only its own assay's pieces, and has all that come before the given one.
+spec fn Numbering.are_grouped(
+  self,
+  groups: [List<Piece>],
+  by_part: [List<Series>],
+  next_part: Int,
+  next_own: Int,
+) -> Bool {
+  are_own = every assay, group in groups {
+    every piece in group {
+      piece.part < by_part.size and any own, column in by_part[piece.part] {
+        is_renumbered(@assays, piece.part, own, assay) and identical(column, piece.column)
+      }
+    }
+  }
+
+  are_own and every part, columns in by_part {
+    every own, column in columns {
+      every assay, group in groups {
+        if (part < next_part or (part == next_part and own < next_own))
+            and is_renumbered(@assays, part, own, assay) {
+          any piece in group { piece.part == part and identical(column, piece.column) }
+        }
+      }
+    }
+  }
+}
+
+fn join(take pieces: List<Piece>, numbering: Numbering, extract_count: Size) -> Series {
+  claim result.is_merged()
+  claim every extract: u32 {
+    result.has(extract) == numbering.pieces_have(old pieces, extract)
+  }
+
+  var joined = Series.new(), extracts = List<u32>()
+  for i, piece in take pieces {
+    invariant every extract: u32 {
+      extracts.has(extract) == numbering.pieces_have((old pieces)[..i], extract)
+    }
+
+    renumbered = numbering.extracts_of(piece)
+    if extracts.is_empty() {
+      (joined, extracts) = (take piece.column, renumbered)
+    } else {
+      joined.extend_from(piece.column, renumbered, piece.column.codes)
+      extracts.append(renumbered)
+    }
+  }
+
+  joined.merge_replicates(extracts, extract_count)
+  joined
+}
+
+// Returns each result's extract, as it's numbered in the whole table.
+fn Numbering.extracts_of(self, piece: Piece) -> List<u32> {
+  claim every extract: u32 {
+    result.has(extract) == @piece_has(piece.part, piece.column, extract)
+  }
+
+  var extracts = piece.column.extracts()
+  for edit extract in extracts { extract = @extracts[piece.part][extract] }
+  prove every i, extract in extracts {
+    is_renumbered(@extracts, piece.part, piece.column.extract(i), extract)
+  }
+
+  extracts
+}
+
+// A table that has the parts' pairs by their numbers has them by their names too.
+proof fn same_pairs_by_name(
+  parts: [Part],
+  by_part: [List<Series>],
+  numbering: Numbering,
+  joined: Results,
+) {
+  require by_part.size == parts.size,
+    numbering.extracts.size == parts.size,
+    numbering.assays.size == parts.size
+  require every i, part in parts {
+    identical(by_part[i], part.columns)
+      and part.extracts.is_numbered(numbering.extracts[i], joined.names.extracts)
+      and part.assays.is_numbered(numbering.assays[i], joined.names.assays)
+  }
+
+  require every assay, column in joined.columns {
+    every extract: u32 {
+      column.has(extract) == numbering.has_pair(by_part, extract, assay)
+    }
+  }
+
+  claim every extract: Text {
+    every assay: Text {
+      if joined.has_pair(extract, assay) {
+        any part in parts { part.has_pair(extract, assay) }
+      }
+    }
+  }
+
+  claim every extract: Text {
+    every assay: Text {
+      if any part in parts { part.has_pair(extract, assay) } { joined.has_pair(extract, assay) }
+    }
+  }
+
+  prove every i, part in parts {
+    every a, column in part.columns {
+      every e: u32 {
+        if a < part.assays.size() and e < part.extracts.size() and column.has(e) {
+          numbering.piece_has(i, column, numbering.extracts[i][e])
+            and numbering.has_pair(by_part, numbering.extracts[i][e], numbering.assays[i][a])
+            and joined.columns[numbering.assays[i][a]].has(numbering.extracts[i][e])
+        }
+      }
+    }
+  }
+}
