@@ -22,9 +22,3 @@ pub inline fn dot(a: Factors, b: Factors) -> F32 {
   for k in 0..4 { four[k] = eight[k] + eight[k + 4] }
   (four[0] + four[2]) + (four[1] + four[3])
 }
-
-// Returns a little more than the factors' length. The excess covers any rounding in `dot`, so that
-// never exceeds the product of two of these.
-pub inline fn length_bound(factors: Factors) -> F64 {
-  1.0001 * factors.sum(factor => F64(factor) * F64(factor)).sqrt() + 1e-20
-}

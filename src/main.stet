@@ -11,6 +11,7 @@ import ./factors
 import ./fit
 import ./holdout { Split }
 import ./input { NotUtf8 }
+import ./ranking
 import ./report
 import ./results { BadLine, Results }
 import ./series
@@ -57,7 +58,7 @@ fn analyze(take known: Results, options: Options) -> Text {
 
   learned = fit.fit(fitted, names.extracts.size, settings)
   errors = accuracy.measure(learned, withheld)
-  goal: suggest.Goal = if options.lowest { :lowest } else { :highest }
+  goal: ranking.Goal = if options.lowest { :lowest } else { :highest }
   pairs = suggest.best(learned, tested, goal, options.top)
   [
     overview,

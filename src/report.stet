@@ -3,8 +3,8 @@ import printf
 import unicode
 import ./accuracy { Accuracy, Errors }
 import ./model { Model }
+import ./ranking { Suggestion }
 import ./results { Names }
-import ./suggest { Suggestion }
 
 // A fit gets a warning if it leaves more than this share of the baseline's error.
 const useless_share = 0.99
@@ -54,7 +54,7 @@ pub fn suggestions(names: Names, learned: Model, pairs: [Suggestion]) -> Text {
       names.extracts[pair.extract],
       names.assays[pair.assay],
       number(scale.value(pair.score)),
-      pair.score.to_fixed(2),
+      F64(pair.score).to_fixed(2),
     ])
   }
 

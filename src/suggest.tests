@@ -19,7 +19,7 @@ fn plain_best(learned: Model, tested: [List<Measurement>], goal: Goal) -> List<S
     for assay in 0..learned.assays.size {
       if row.any(each => each.assay == assay) { continue }
       if learned.score(extract, assay) is some(score) {
-        all.push(Suggestion { extract, assay, score })
+        all.push(Suggestion { extract, assay, score: F32(score) })
       }
     }
   }
@@ -30,16 +30,32 @@ fn plain_best(learned: Model, tested: [List<Measurement>], goal: Goal) -> List<S
 
 type ExtractCount = Int where 0 <= it <= 600
 
+fn expect_plain_best(extract_count: Size, assay_count: Size, goal: Goal, count: Size, seed: u64) {
+  var rng = random.new(seed)
+  tested = planted_rows(extract_count, assay_count, 0.4, seed)
+  extracts = coarse_factors(extract_count, edit rng)
+  learned = Model { scales: [], extracts, assays: coarse_factors(assay_count, edit rng) }
+  covered = coverage.of_assays(columns_of(tested, assay_count), extract_count)
+  expect best(learned, covered, goal, count) == plain_best(learned, tested, goal).first_items(count)
+}
+
 test "it agrees with sorting every untested pair" (
   seed: u64,
   extract_count: ExtractCount,
   goal: Goal,
   count: Size,
 ) {
-  var rng = random.new(seed)
-  tested = planted_rows(extract_count, 4, 0.4, seed)
-  extracts = coarse_factors(extract_count, edit rng)
-  learned = Model { scales: [], extracts, assays: coarse_factors(4, edit rng) }
-  covered = coverage.of_assays(columns_of(tested, 4), extract_count)
-  expect best(learned, covered, goal, count) == plain_best(learned, tested, goal).first_items(count)
+  expect_plain_best(extract_count, 4, goal, count, seed)
+}
+
+test "so it does with several groups of assays" (seed: u64, goal: Goal, count: u8) {
+  expect_plain_best(100, 2 * group_size + 3, goal, count, seed)
+}
+
+test "a score that isn't a number is never suggested, and hides no other" {
+  extracts: List<Factors?> = [[F32.nan(); 16], [F32(1); 16]]
+  learned = Model { scales: [], extracts, assays: [[F32.nan(); 16], [F32(0.5); 16]] }
+  covered = coverage.of_assays(columns_of([], 2), 2)
+  expect best(learned, covered, each(Goal.all), 9)
+    == [Suggestion { extract: 1, assay: 1, score: 8.0 }]
 }

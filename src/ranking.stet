@@ -1,0 +1,145 @@
+// The order of suggestions, and how to keep the best few of many.
+
+pub data Suggestion { extract: Size, assay: Size, score: F32 }
+
+// Which end of an assay's range is the promising one.
+pub type Goal = highest | lowest
+
+pub inline fn Goal.merit(self, score: F32) -> F32 {
+  match self {
+    :highest => score
+    :lowest => -score
+  }
+}
+
+pub spec fn Suggestion.is_before(self, extract: Int, assay: Int) -> Bool {
+  @extract < extract or (@extract == extract and @assay < assay)
+}
+
+pub spec fn Goal.prefers(self, a: Suggestion, b: Suggestion) -> Bool {
+  if a.score == b.score { return a.is_before(b.extract, b.assay) }
+  match self {
+    :highest => a.score > b.score
+    :lowest => a.score < b.score
+  }
+}
+
+pub spec fn Suggestion.is_in(self, pairs: [Suggestion]) -> Bool {
+  any pair in pairs { identical(pair, self) }
+}
+
+pub spec fn is_in_order(pairs: [Suggestion], goal: Goal) -> Bool {
+  every j in 0..pairs.size {
+    every i in 0..j { goal.prefers(pairs[i], pairs[j]) }
+  }
+}
+
+pub spec fn are_different(pairs: [Suggestion]) -> Bool {
+  every j in 0..pairs.size {
+    every i in 0..j {
+      pairs[i].extract != pairs[j].extract or pairs[i].assay != pairs[j].assay
+    }
+  }
+}
+
+// Says that the pair needs no more thought: it's been found, or `count` better ones have.
+pub spec fn is_settled(pair: Suggestion, found: [Suggestion], goal: Goal, count: Int) -> Bool {
+  opaque
+  pair.is_in(found) or found.count(each => goal.prefers(each, pair)) >= count
+}
+
+// Pairs pile up and are culled now and then, which raises the bar for later ones.
+pub type Pile {
+  pub readonly goal: Goal,
+  pub readonly count: Size,
+  pub readonly found: List<Suggestion> = [],
+  pub readonly bar: F32 = -F32.infinity(),
+}
+  claim are_different(@found)
+    and not @bar.is_nan()
+    and every pair in @found { not pair.score.is_nan() }
+
+pub inline fn Pile.new(goal: Goal, count: Size) -> Pile { Pile { goal, count } }
+
+pub fn Pile.add(edit self, added: Suggestion) {
+  proved require not added.score.is_nan()
+    and every pair in @found { pair.is_before(added.extract, added.assay) }
+  claim @goal == old @goal and @count == old @count
+  claim every pair in @found { identical(pair, added) or pair.is_in(old @found) }
+  claim is_settled(added, @found, @goal, @count)
+  claim every pair: Suggestion {
+    if is_settled(pair, old @found, @goal, @count) { is_settled(pair, @found, @goal, @count) }
+  }
+
+  // A later pair that doesn't clear a new bar can be ignored.
+  claim identical(@bar, old @bar) or every pair: Suggestion {
+    if added.is_before(pair.extract, pair.assay) and @goal.merit(pair.score) <= @bar {
+      is_settled(pair, @found, @goal, @count)
+    }
+  }
+
+  proof joining_keeps_settled(@found, [added], @goal, @count)
+  @found.push(added)
+  prove is_settled(added, @found, @goal, @count)
+  if @found.size == 2 * @count {
+    keep_best(edit @found, @goal, @count)
+    @bar = @goal.merit(@found[@count - 1].score)
+    prove every pair: Suggestion {
+      if added.is_before(pair.extract, pair.assay) and @goal.merit(pair.score) <= @bar {
+        is_settled(pair, @found, @goal, @count)
+      }
+    } by {
+      prove every each in @found { @goal.prefers(each, pair) }
+    }
+  }
+}
+
+pub fn keep_best(edit found: List<Suggestion>, goal: Goal, count: Size) {
+  proved require are_different(found) and every pair in found { not pair.score.is_nan() }
+  claim every pair in found { pair.is_in(old found) }
+  claim found.size == min(old found.size, count)
+    and is_in_order(found, goal)
+    and are_different(found)
+  claim every pair: Suggestion {
+    if is_settled(pair, old found, goal, count) {
+      is_settled(pair, found, goal, count)
+        and (pair.is_in(found)
+          or (found.size == count and every listed in found { goal.prefers(listed, pair) }))
+    }
+  }
+
+  found.sort_by(each => (-goal.merit(each.score), each.extract, each.assay))
+  prove are_different(found)
+  prove every pair in found { not pair.score.is_nan() }
+  prove is_in_order(found, goal)
+  spec sorted = found
+  found.truncate(count)
+  prove every pair: Suggestion {
+    if is_settled(pair, old found, goal, count) {
+      pair.is_in(found)
+        or (found.size == count and every listed in found { goal.prefers(listed, pair) })
+    }
+  } by {
+    prove is_settled(pair, sorted, goal, count)
+    better_ones_come_first(sorted, goal, pair)
+  }
+}
+
+proof fn better_ones_come_first(sorted: [Suggestion], goal: Goal, pair: Suggestion) {
+  require is_in_order(sorted, goal)
+  claim every i in 0..sorted.count(each => goal.prefers(each, pair)) {
+    goal.prefers(sorted[i], pair)
+  }
+
+  if sorted.size > 0 {
+    better_ones_come_first(sorted[..sorted.size - 1], goal, pair)
+  }
+}
+
+pub proof fn joining_keeps_settled(a: [Suggestion], b: [Suggestion], goal: Goal, count: Int) {
+  claim every pair: Suggestion {
+    if is_settled(pair, a, goal, count) or is_settled(pair, b, goal, count) {
+      is_settled(pair, a + b, goal, count)
+    }
+  }
+}
