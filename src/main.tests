@@ -168,6 +168,15 @@ test "no pair in the file is suggested, even if it's withheld" (seed: u64) with 
   })
 }
 
+test "an invisible mark in a name doesn't make a suggestion read like a tested pair"
+    with scenarios {
+  with_tool(() => {
+    pairs = suggest_all("{lookalikes}\nsage\u{200e},mold,80", "--withhold 0")
+      .map(cells => cells[..2].join(" "))
+    expect pairs.sorted() == ["basil yeast", `sage\u{200e} yeast`, "thyme yeast"]
+  })
+}
+
 test "a file with no results is reported as such" with scenarios {
   with_tool(() => {
     result = run_command("", input: "extract,assay,value\n")

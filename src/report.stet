@@ -51,8 +51,8 @@ pub fn suggestions(names: Names, learned: Model, pairs: [Suggestion]) -> Text {
   for pair in pairs {
     scale = learned.scales[pair.assay] else panic("an assay that has factors has a scale")
     rows.push([
-      names.extracts[pair.extract],
-      names.assays[pair.assay],
+      printable(names.extracts[pair.extract]),
+      printable(names.assays[pair.assay]),
       number(scale.value(pair.score)),
       F64(pair.score).to_fixed(2),
     ])
@@ -60,6 +60,21 @@ pub fn suggestions(names: Names, learned: Model, pairs: [Suggestion]) -> Text {
 
   "Promising untested pairs (the score is in standard deviations from the assay's mean):\n"
     + unicode.format_table(rows, [:left, :left, :right, :right])
+}
+
+// The table would drop or replace a control character or a direction mark, and an untested pair
+// could then read just like a tested one. So those are spelled out.
+fn printable(name: Str) -> Text {
+  var text = ""
+  for char in name.replace(`\u{`, `\u{5c}u{`).chars {
+    if char.is_unsafe_to_print() {
+      text += `\u{` + Int(char).hex(1) + `}`
+    } else {
+      text.push_char(char)
+    }
+  }
+
+  text
 }
 
 // An assay's unit may be of any size, so this counts significant digits and not places.

@@ -27,3 +27,10 @@ test "it warns of a fit that hasn't beaten the baseline" {
   found = Errors { count: 5, fit, baseline: 1.0 }
   expect errors(Accuracy { measured: found, scored: found }, 5).contains("don't rely") == is_useless
 }
+
+test "names that differ are printed differently" {
+  names: List<Text> = ["ab", "a\u{200e}b", "a\nb", "a\tb", "a\u{fffd}b", `a\u{a}b`, `a\u{5c}u{a}b`]
+  printed = names.map(name => unicode.format_table([[printable(name)]], []))
+  expect Set.of(printed).size == names.size
+  expect printable(`Salvia 5\6 é`) == `Salvia 5\6 é`
+}
