@@ -13,11 +13,21 @@ pub fn of_assays(columns: [Series], extract_count: Size) -> List<Coverage> {
     every i in 0..column.size() { result[assay].has(column.extract(i)) }
   }
 
+  // Nor does any untested pair count as tested.
+  claim every assay, column in columns {
+    every extract: u32 {
+      if result[assay].has(extract) { column.has(extract) }
+    }
+  }
+
   parallel.map(columns, column => Coverage.of(column, extract_count))
 }
 
 fn Coverage.of(column: Series, extract_count: Size) -> Coverage {
   claim every i in 0..column.size() { result.has(column.extract(i)) }
+  claim every extract: u32 {
+    if result.has(extract) { column.has(extract) }
+  }
 
   // A column is in order already, but sorting it spares the proof from showing that.
   if 32 * column.size() < extract_count { return :sparse(column.extracts().sorted()) }
@@ -45,7 +55,7 @@ inline fn has_bit(words: [u64], at: Size) -> Bool {
 inline fn set_bit(edit words: [u64], at: Size) {
   claim has_bit(words, at)
   claim every other: Size {
-    if has_bit(old words, other) { has_bit(words, other) }
+    other == at or has_bit(words, other) == has_bit(old words, other)
   }
 
   words[at / 64] = with_bit(words[at / 64], at % 64)

@@ -44,6 +44,32 @@ fn analyze(take known: Results, options: Options) -> Text {
     any coverage.of_assays(_, _) returned found { identical(searched, found) }
   }
 
+  // What's split is the table that was read, and the suggestions come from the only fit.
+  claim before holdout.split(whole, named, _, _) {
+    identical(whole, old known.columns) and named == old known.names
+  }
+
+  claim fit.fit.calls.size <= 1
+  claim before suggest.best(model, _, sought, count) {
+    count == options.top
+      and (sought is :lowest) == options.lowest
+      and any fit.fit(_, _, _) returned found { identical(model, found) }
+  }
+
+  claim before report.suggestions(_, _, listed) {
+    any suggest.best(_, _, _, _) returned found { identical(listed, found) }
+  }
+
+  // No suggestion's two names have a result in the table that was read.
+  claim before report.suggestions(named, _, listed) {
+    every pair in listed {
+      if named.extracts.get(pair.extract) is some(extract)
+          and named.assays.get(pair.assay) is some(assay) {
+        not (old known).has_pair(extract, assay)
+      }
+    }
+  }
+
   (names, columns) = known.take_apart()
   tested = coverage.of_assays(columns, names.extracts.size)
   Split { fitted, withheld } = holdout.split(columns, names, options.withhold, options.seed)

@@ -45,10 +45,22 @@ fn error_row(unit: Str, found: Errors) -> List<Text> {
   [unit, "{found.count}", number(found.fit), number(found.baseline)]
 }
 
+const suggestions_title =
+  "Promising untested pairs (the score is in standard deviations from the assay's mean):\n"
+
 pub fn suggestions(names: Names, learned: Model, pairs: [Suggestion]) -> Text {
+  // After its heading, the table has a row for each pair, in order and under the pair's own names.
+  claim pairs.is_empty() or any unicode.format_table(rows, _) returned table {
+    result == suggestions_title + table
+      and rows.size == pairs.size + 1
+      and every i, pair in pairs { is_row_of(rows[i + 1], pair, names) }
+  }
+
   if pairs.is_empty() { return "There are no untested pairs to suggest.\n" }
   var rows: List<List<Text>> = [["extract", "assay", "estimate", "score"]]
-  for pair in pairs {
+  for i, pair in pairs {
+    invariant rows.size == i + 1 and every k in 0..i { is_row_of(rows[k + 1], pairs[k], names) }
+
     scale = learned.scales[pair.assay] else panic("an assay that has factors has a scale")
     rows.push([
       printable(names.extracts[pair.extract]),
@@ -58,8 +70,15 @@ pub fn suggestions(names: Names, learned: Model, pairs: [Suggestion]) -> Text {
     ])
   }
 
-  "Promising untested pairs (the score is in standard deviations from the assay's mean):\n"
-    + unicode.format_table(rows, [:left, :left, :right, :right])
+  suggestions_title + unicode.format_table(rows, [:left, :left, :right, :right])
+}
+
+spec fn is_row_of(row: [Text], pair: Suggestion, names: Names) -> Bool {
+  row.size == 4
+    and names.extracts.get(pair.extract) is some(extract)
+    and names.assays.get(pair.assay) is some(assay)
+    and row[0] == printable(extract)
+    and row[1] == printable(assay)
 }
 
 // The table would drop or replace a control character or a direction mark, and an untested pair
