@@ -18,6 +18,25 @@ pub fn Column.new(assay: Size, take route: Route, factors: Factors, pace: F32) -
   Column { assay, route, factors, pace }
 }
 
+// How many more visits the thread is due from these columns.
+pub spec fn visits_left(columns: [Column], thread: Int, rounds: Int) -> Int {
+  columns.sum(column => column.route.visits_left(thread, rounds))
+}
+
+// A thread ends when it's due no more visits. By then no column can be sent to it, and until then,
+// some column is still traveling.
+pub proof fn threads_end_on_time(columns: [Column], thread: Thread, rounds: u32) {
+  claim if visits_left(columns, thread, rounds) == 0 {
+    every column in columns {
+      column.route.round >= rounds or not column.route.unvisited().has(thread)
+    }
+  } else {
+    any column in columns {
+      column.route.round < rounds and column.route.stops.has(thread)
+    }
+  }
+}
+
 // Learns from one thread's cells in each column that it holds, and records the visits. `table` has
 // the factors of the thread's extracts. Unless they have to go `in_turn`, the visits overlap.
 pub simd fn visit<O: Offset + Plain>(
@@ -28,6 +47,18 @@ pub simd fn visit<O: Offset + Plain>(
   in_turn: Bool,
   step_in_round: fn(Size) -> Step,
 ) {
+  claim every i, column in hand { column.assay == (old hand)[i].assay }
+
+  // Each column makes one of the visits that this thread is due, and none of another's.
+  claim every rounds: u32 {
+    every counted: Thread {
+      if every column in old hand { column.route.round < rounds } {
+        visits_left(hand, counted, rounds)
+          == visits_left(old hand, counted, rounds) - if counted == thread { hand.size } else { 0 }
+      }
+    }
+  }
+
   var movers = hand.map(column => {
     Mover.new(column.factors, step_in_round(column.route.round), column.pace)
   })
@@ -40,6 +71,17 @@ pub simd fn visit<O: Offset + Plain>(
   }
 
   for i, edit column in hand {
+    invariant every k in i..hand.size { identical(hand[k], (old hand)[k]) }
+    invariant every k in 0..i { hand[k].assay == (old hand)[k].assay }
+    invariant every rounds: u32 {
+      every counted: Thread {
+        if every each in old hand { each.route.round < rounds } {
+          visits_left(hand, counted, rounds)
+            == visits_left(old hand, counted, rounds) - if counted == thread { i } else { 0 }
+        }
+      }
+    }
+
     column.factors = movers[i].factors()
     column.route.record_visit(thread)
   }

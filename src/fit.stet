@@ -55,29 +55,88 @@ fn train<O: Offset + Plain>(
   settings: Settings,
   edit rng: random.Rng,
 ) -> Model {
-  var columns = List<Column>()
-  for assay in 0..untrained.assays.size {
-    if Route.through(shards.map(each => each.needs(assay))) is some(route) {
-      pace = descent.pace_of(shards.sum(each => each.cell_count(assay)))
-      columns.push(Column.new(assay, route, factors.starting(settings.factors, edit rng), pace))
-    }
-  }
+  // The columns are made just once.
+  claim new_columns.calls.size == 1
 
   var sender = mail.Sender.new(settings.threads)
-  sender.forward(columns)
+  sender.forward(new_columns(untrained.assays.size, shards, settings, edit rng))
   with Findings = take untrained {
     cores.each(settings.threads, thread => Findings.add(work(thread, shards[thread], settings)))
     Findings.snapshot()
   }
 }
 
+fn new_columns<O>(
+  assay_count: Size,
+  shards: [Shard<O>],
+  settings: Settings,
+  edit rng: random.Rng,
+) -> List<Column> {
+  // An assay gets exactly one column if some thread needs it, and that's routed to just those
+  // threads.
+  claim every assay in 0..assay_count {
+    result.count(each => each.assay == assay) == Int(shards.any(own => own.has_cells(assay)))
+  }
+
+  claim every each in result { each.assay < assay_count and is_new(each, shards) }
+
+  // Together they'll make exactly the visits that each thread waits for.
+  claim every thread, own in shards {
+    if own.portions.size == assay_count {
+      column.visits_left(result, thread, settings.rounds)
+        == own.column_count() * Int(settings.rounds)
+    }
+  }
+
+  var columns = List<Column>()
+  for assay in 0..assay_count {
+    invariant every each in columns { each.assay < assay and is_new(each, shards) }
+    invariant every done in 0..assay {
+      columns.count(each => each.assay == done) == Int(shards.any(own => own.has_cells(done)))
+    }
+
+    invariant every thread, own in shards {
+      if own.portions.size == assay_count {
+        column.visits_left(columns, thread, settings.rounds)
+          == own.portions[..assay].count(portion => not portion.batches.is_empty())
+            * Int(settings.rounds)
+      }
+    }
+
+    if Route.through(shards.map(each => each.needs(assay))) is some(route) {
+      pace = descent.pace_of(shards.sum(each => each.cell_count(assay)))
+      columns.push(Column.new(assay, route, factors.starting(settings.factors, edit rng), pace))
+    }
+  }
+
+  columns
+}
+
+// Says that the column has yet to set out, and that its stops are the threads that have cells in
+// it.
+spec fn is_new<O>(made: Column, shards: [Shard<O>]) -> Bool {
+  made.route.round == 0 and made.route.visit_count == 0 and every thread: Thread {
+    made.route.stops.has(thread) == (thread < shards.size and shards[thread].has_cells(made.assay))
+  }
+}
+
 // One thread's whole job. It knows how many visits it's due, so it can end without asking the
 // others, and it waits only when its own mailbox is empty.
 fn work<O: Offset + Plain>(thread: Thread, own: Shard<O>, settings: Settings) -> Learned {
+  // A column is only retired after its last round, and never travels on after that.
+  claim before Column.retire(done) { done.route.round >= settings.rounds }
+  claim before mail.Sender.forward(_, sent) {
+    every each in sent { each.route.round < settings.rounds }
+  }
+
+  // It takes columns from its own mailbox alone, and records the visits as its own.
+  claim before Mail.collect(mailbox, _) { mailbox == thread }
+  claim before Route.record_visit(_, visited) { visited == thread }
+
   var rng = random.stream(settings.seed, thread)
   var table = own.new_table(() => factors.starting(settings.factors, edit rng))
   var sender = mail.Sender.new(settings.threads), retired = List<(Size, Factors)>()
-  column_count = own.portions.count(portion => not portion.batches.is_empty())
+  column_count = own.column_count()
   hand_limit = mail.hand_limit(column_count, settings.threads)
 
   // Several threads take the columns in no fixed order anyway. One keeps to a simple, exact one.

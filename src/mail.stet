@@ -21,6 +21,8 @@ pub locked type Mailbox { queue: Deque<Column> }
 
 pub Mailbox is Mail {
   fn deliver(edit self, thread: Int, take columns: List<Column>) -> Size {
+    claim identical(@queue.items(), old @queue.items() + old columns) and result == @queue.size
+
     // A thread only sleeps while its mailbox is empty.
     if @queue.is_empty() { has_mail.derive(thread).wake_all() }
     for column in take columns { @queue.push_back(column) }
@@ -28,6 +30,9 @@ pub Mailbox is Mail {
   }
 
   fn collect(edit self, _thread: Int, limit: Size) -> List<Column> {
+    claim identical(result + @queue.items(), old @queue.items())
+    claim result.size == min(old @queue.size, limit)
+
     hand_size = min(@queue.size, limit)
     var hand = List<Column>()
     hand.reserve(hand_size)
@@ -79,9 +84,14 @@ pub fn Sender.new(thread_count: Size) -> Sender {
 // Sends each column to the shortest queue among the threads that it has yet to visit. Each column
 // counts toward its queue at once, so that they don't all pick the same one.
 pub fn Sender.forward(edit self, take columns: List<Column>) {
+  // A column is only ever delivered to a thread that it still has to visit in this round.
+  claim before Mail.deliver(to, parcel) { are_due_at(parcel, to) }
+
   var parcels = List<List<Column>>()
   for _ in 0..@queue_lengths.size { parcels.push([]) }
   for column in take columns {
+    invariant every to, parcel in parcels { are_due_at(parcel, to) }
+
     thread = column.route.next_stop(@queue_lengths)
     @queue_lengths[thread] += 1
     parcels[thread].push(column)
@@ -94,6 +104,10 @@ pub fn Sender.forward(edit self, take columns: List<Column>) {
       @queue_lengths[thread] = Mail.deliver(thread, parcel)
     }
   }
+}
+
+spec fn are_due_at(columns: [Column], thread: Int) -> Bool {
+  every column in columns { column.route.unvisited().any(stop => stop == thread) }
 }
 
 // Even an empty list of columns can't simply be dropped.

@@ -6,17 +6,26 @@ import cores
 import io
 import system
 import ./accuracy
+import ./column
 import ./coverage
 import ./factors
 import ./fit
 import ./holdout { Split }
 import ./input { NotUtf8 }
+import ./mail
 import ./ranking
 import ./report
 import ./results { BadLine, Results }
 import ./series
 import ./shard
 import ./suggest
+
+// Columns are made, sent, collected and retired only by the functions whose claims cover that.
+claim never uses column.Column.new except [fit.new_columns]
+claim never uses fit.new_columns except [fit.train]
+claim never uses mail.Mail.deliver except [mail.Sender.forward]
+claim never uses mail.Mail.collect except [fit.work]
+claim never uses column.Column.retire except [fit.work]
 
 // Estimates missing assay results, and suggests which untested pairs to try next.
 data Options {

@@ -40,6 +40,16 @@ pub fn Route.visited(self) -> [Thread] { @stops[..@visit_count] }
 
 pub fn Route.unvisited(self) -> [Thread] { @stops[@visit_count..] }
 
+// How many more times the column has to visit the thread, to complete that many rounds.
+pub spec fn Route.visits_left(self, thread: Int, rounds: Int) -> Int {
+  opaque
+
+  claim result >= 0
+
+  if @round >= rounds or not @stops.any(stop => stop == thread) { return 0 }
+  rounds - @round - Int(@visited().any(stop => stop == thread))
+}
+
 // Returns the unvisited thread that has the shortest queue.
 pub fn Route.next_stop(self, queue_lengths: [Size]) -> Thread {
   claim @unvisited().has(result) and not @visited().has(result)
@@ -63,6 +73,16 @@ pub fn Route.record_visit(edit self, thread: Thread) {
     @round == old @round + 1 and @visit_count == 0
   } else {
     @round == old @round and @visited() == (old self).visited() + [thread]
+  }
+
+  // It counts as one visit to this thread, and none to any other.
+  claim every rounds: u32 {
+    every counted: Thread {
+      if old @round < rounds {
+        @visits_left(counted, rounds)
+          == (old self).visits_left(counted, rounds) - Int(counted == thread)
+      }
+    }
   }
 
   offset = @unvisited().find(thread) else panic("a column is only sent to an unvisited thread")

@@ -143,6 +143,15 @@ inline fn batch_of<O: Offset + Plain>(cells: [Cell], first_seat: Size) -> Batch<
 // Says whether the assay's column has to visit this shard's thread.
 pub fn Shard.needs(self, assay: Size) -> Bool { not @portions[assay].batches.is_empty() }
 
+pub spec fn Shard.has_cells(self, assay: Int) -> Bool {
+  @portions.get(assay) is some(portion) and portion.batches.size > 0
+}
+
+// Returns how many columns have to visit this shard's thread.
+pub fn Shard.column_count(self) -> Size {
+  @portions.count(portion => not portion.batches.is_empty())
+}
+
 pub fn Shard.cell_count(self, assay: Size) -> Size {
   portion = @portions[assay]
   if portion.batches.is_empty() { return 0 }
