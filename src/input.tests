@@ -127,3 +127,34 @@ test "replicates are averaged in the file's order, however their names are spell
   expect scanned(text, Sizes {}) == plain.parse(text)
   expect scanned(text, Sizes {})?.rows == [[plain.Measurement { assay: 0, value: 1.0 / 3.0 }]]
 }
+
+test "awkward rows are read the same when there are several groups of them" (seed: u64) {
+  var rng = random.new(seed)
+  text = made_up_csv(600, 0.0, edit rng)
+  sizes = Sizes { buffer: 50 + rng.below(40_000), part: 1 + rng.below(60_000) }
+  expect scanned(text, sizes) == plain.parse(text)
+}
+
+test "every short mix of quotes and separators is read the same across a block's edge" {
+  marks: List<Text> = ["1", ",", "\"", "\r", "\n"]
+  mix = "{each(marks)}{each(marks)}{each(marks)}{each(marks)}"
+  for before in 60..=64 {
+    for ending in ["", "\nb,y,2,\n", "\"\nb,y,2,\n"] {
+      text = "extract,assay,value,note\n{"a".repeat(before - 5)},x,1,{mix}{ending}"
+      expected: Table? = plain.parse(text) catch _ { none }
+      expect scanned(text, Sizes {}) == expected
+    }
+  }
+}
+
+test "names that differ in just one byte are told apart, even on neighboring lines" {
+  size = each(1..=34)
+  usual = "n".repeat(size)
+  var text = "extract,assay,value\n"
+  for at in 0..=size {
+    odd = "{usual[..at]}\u{0}{usual[min(at + 1, size)..]}"
+    text += "{usual},{usual},1\n{odd},{odd},{at}\n{odd},{usual},2\n"
+  }
+
+  expect scanned(text, Sizes {}) == plain.parse(text)
+}

@@ -31,6 +31,9 @@ mkfifo pipe
 cat in > pipe &
 "$PROGRAM" pipe | cmp - from_file
 
+expect_exit 3 sh -c '"$PROGRAM" in > /dev/full'
+expect_text err 'the output is incomplete'
+
 printf 'mint,y,NA\n' >> in
 expect_exit 1 "$PROGRAM" < in
 expect_text err 'line 5: "NA"'
