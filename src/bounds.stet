@@ -17,11 +17,7 @@ pub fn Bounds.of(assays: [Factors?]) -> Bounds {
   }
 
   var low = [F32(0); width], high = [F32(0); width]
-  for k in 0..width {
-    invariant every done in 0..k { is_range(assays, done, low[done], high[done]) }
-
-    (low[k], high[k]) = range_of(assays, k)
-  }
+  for k in 0..width { (low[k], high[k]) = range_of(assays, k) }
 
   Bounds { low, high }
 }
@@ -108,12 +104,8 @@ proof fn product_keeps_order(a: F32, low: F32, b: F32, high: F32) {
 proof fn sum_keeps_order(a: F32, b: F32, x: F32, y: F32) {
   claim if not (a > x) and not (b > y) { not (a + b > x + y) }
 
-  if a <= x and b <= y and a + b > x + y {
-    prove not (a + b > x + b) and not (x + b > x + y)
-    prove not (a + b > a + y) and not (a + y > x + y)
-    prove (x + b).is_nan() and (a + y).is_nan()
-    prove not x.is_finite() and not b.is_finite()
-  }
+  // Raise one term at a time.
+  if a <= x and b <= y and a + b > x + y { prove not (a + b > x + b) and not (x + b > x + y) }
 }
 
 // Adds up every `stride`th term from `k` on, in the order that `dot` does.
@@ -149,6 +141,4 @@ proof fn dot_keeps_order(a: Factors, b: Factors, c: Factors) {
   claim not (dot(a, b) > dot(a, c))
 
   partial_dot_keeps_order(a, b, c, 0, 1)
-  prove identical(dot(a, b), partial_dot(a, b, 0, 1)) by { unfold partial_dot(a, b, 0, 1) 5 }
-  prove identical(dot(a, c), partial_dot(a, c, 0, 1)) by { unfold partial_dot(a, c, 0, 1) 5 }
 }

@@ -71,17 +71,6 @@ pub simd fn visit<O: Offset + Plain>(
   }
 
   for i, edit column in hand {
-    invariant every k in i..hand.size { identical(hand[k], (old hand)[k]) }
-    invariant every k in 0..i { hand[k].assay == (old hand)[k].assay }
-    invariant every rounds: u32 {
-      every counted: Thread {
-        if every each in old hand { each.route.round < rounds } {
-          visits_left(hand, counted, rounds)
-            == visits_left(old hand, counted, rounds) - if counted == thread { i } else { 0 }
-        }
-      }
-    }
-
     column.factors = movers[i].factors()
     column.route.record_visit(thread)
   }

@@ -93,7 +93,6 @@ pub fn sort(lists: [NameList]) -> (List<Text>, List<List<u32>>) {
 
   var different = Spellings.new(), numbers = List<List<u32>>()
   for done, list in lists {
-    invariant different.is_sound() and numbers.size == done
     invariant every k in 0..done {
       numbers[k].size == lists[k].size()
         and every i, name in lists[k].items() { different.names.has_at(numbers[k][i], name) }
@@ -112,18 +111,7 @@ fn NameList.sorted(self) -> (List<Text>, List<u32>) {
   claim @is_numbered(result.1, result.0)
 
   var order = List.filled_by(@size(), number => (@get(number), number))
-  spec unsorted = order
   parallel.sort_owned(edit order, (a, b) => a.0.less(b.0))
-  prove every entry in order { @has_at(entry.1, entry.0) }
-  prove every j in 0..order.size {
-    every i in 0..j { order[i].1 != order[j].1 }
-  }
-
-  prove every number in 0..@size() {
-    any entry in order { entry.1 == number }
-  } by {
-    prove order.has(unsorted[number])
-  }
 
   var positions = List.filled(order.size, u32(0))
   for position, (_, number) in order {

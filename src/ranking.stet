@@ -78,22 +78,14 @@ pub fn Pile.add(edit self, added: Suggestion) {
     }
   }
 
-  proof joining_keeps_settled(@found, [added], @goal, @count)
   @found.push(added)
-  prove is_settled(added, @found, @goal, @count)
   if @found.size == 2 * @count {
     keep_best(edit @found, @goal, @count)
     @bar = @goal.merit(@found[@count - 1].score)
-    prove every pair: Suggestion {
-      if added.is_before(pair.extract, pair.assay) and @goal.merit(pair.score) <= @bar {
-        is_settled(pair, @found, @goal, @count)
-      }
-    } by {
-      prove every each in @found { @goal.prefers(each, pair) }
-    }
   }
 }
 
+// Sorts the pairs, best first, and drops all but `count` of them.
 pub fn keep_best(edit found: List<Suggestion>, goal: Goal, count: Size) {
   proved require are_different(found) and every pair in found { not pair.score.is_nan() }
   claim every pair in found { pair.is_in(old found) }
@@ -109,8 +101,6 @@ pub fn keep_best(edit found: List<Suggestion>, goal: Goal, count: Size) {
   }
 
   found.sort_by(each => (-goal.merit(each.score), each.extract, each.assay))
-  prove are_different(found)
-  prove every pair in found { not pair.score.is_nan() }
   prove is_in_order(found, goal)
   spec sorted = found
   found.truncate(count)
@@ -120,7 +110,6 @@ pub fn keep_best(edit found: List<Suggestion>, goal: Goal, count: Size) {
         or (found.size == count and every listed in found { goal.prefers(listed, pair) })
     }
   } by {
-    prove is_settled(pair, sorted, goal, count)
     better_ones_come_first(sorted, goal, pair)
   }
 }
@@ -133,13 +122,5 @@ proof fn better_ones_come_first(sorted: [Suggestion], goal: Goal, pair: Suggesti
 
   if sorted.size > 0 {
     better_ones_come_first(sorted[..sorted.size - 1], goal, pair)
-  }
-}
-
-pub proof fn joining_keeps_settled(a: [Suggestion], b: [Suggestion], goal: Goal, count: Int) {
-  claim every pair: Suggestion {
-    if is_settled(pair, a, goal, count) or is_settled(pair, b, goal, count) {
-      is_settled(pair, a + b, goal, count)
-    }
   }
 }

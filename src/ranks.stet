@@ -97,8 +97,6 @@ proof fn counts_bits(words: [u64], i: Int, bit: Lane64) {
   if bit > 0 {
     counts_bits(words, i, bit - 1)
     prove count_below(word, bit) == count_below(word, bit - 1) + Int(is_set(word, bit - 1)) by bits
-  } else {
-    prove count_below(word, 0) == 0 by bits
   }
 }
 
@@ -107,7 +105,5 @@ proof fn counts_word(words: [u64], i: Int) {
   claim keys_below(words, 64 * (i + 1)).size
     == keys_below(words, 64 * i).size + words[i].count_ones()
 
-  word = words[i]
   counts_bits(words, i, 63)
-  prove word.count_ones() == count_below(word, 63) + Int(is_set(word, 63)) by bits
 }

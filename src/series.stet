@@ -135,12 +135,8 @@ pub fn Series.extend_from(edit self, other: Series, extracts: [u32], codes: [Cod
   first = @size()
   @extend(extracts, codes)
   for i in first..@size() {
-    invariant @codes.size == first + codes.size
     invariant every k in i..@size() { @codes[k] == codes[k - first] }
     invariant every k in first..i { @codes[k] < long_bit + @long_values.size }
-    invariant every k in first..i {
-      identical(@meaning(@codes[k]), other.meaning(codes[k - first]))
-    }
 
     invariant if (old self).has_nothing_else() {
       every slot in 0..@long_values.size {
@@ -203,7 +199,6 @@ inline fn Series.merge_neighbors(edit self, take extracts: List<u32>) {
   spec given = extracts
   var codes = copy @codes, size: Size = 0, count = 0, previous = -1
   for i in 0..extracts.size {
-    invariant size <= i and extracts.size == given.size
     invariant if i == 0 {
       previous == -1
     } else {
@@ -218,8 +213,6 @@ inline fn Series.merge_neighbors(edit self, take extracts: List<u32>) {
     invariant every k in 0..i {
       any j in 0..size { extracts[j] == given[k] }
     }
-
-    invariant every k in 0..size { given.has(extracts[k]) }
 
     if extracts[i] == previous {
       count += 1

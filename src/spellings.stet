@@ -51,14 +51,6 @@ proof fn tags_tell_names_apart(a: [u8], a_tag: Tag, b: [u8], b_tag: Tag) {
   tags.short_tag_has_one_name(a_tag, a, b)
 }
 
-proof fn short_tag_finds_name(known: Spellings, position: Int, name: [u8]) {
-  claim if known.is_sound()
-      and 0 < position < known.tags.size
-      and is_tagged(name, known.tags[position]) {
-    known.tags[position].is_long() or known.names.has_at(position - 1, name)
-  }
-}
-
 pub fn Spellings.new() -> Spellings {
   claim result.is_sound() and result.names.size() == 0
 
@@ -82,7 +74,6 @@ pub fn Spellings.find_or_add(edit self, name: [u8], tag: Tag) -> u32 {
 
   var slot = slot_of(tag, @slots.size)
   spec home = home_of(tag, @slots.size)
-  prove slot == home
   while @slots[slot] != 0 {
     invariant every passed, position in @slots {
       if is_on_way(home, passed, slot) {
@@ -102,12 +93,6 @@ pub fn Spellings.find_or_add(edit self, name: [u8], tag: Tag) -> u32 {
   // The name is new, since a search for it would have come this way.
   prove if @is_sound() and is_tagged(name, tag) {
     every had in @names.items() { had != name }
-  } by {
-    prove every number, had in @names.items() {
-      if had == name {
-        @tags[number + 1] == tag and can_find(@slots, tag, number + 1)
-      }
-    }
   }
 
   @slots[slot] = u32(@tags.size)
@@ -124,12 +109,11 @@ fn Spellings.grow(edit self) {
 
   @slots = List.filled(2 * @slots.size, u32(0))
   for position in 1..@tags.size {
-    invariant every placed in @slots { placed < position }
+    // Filling an empty slot never cuts off the way to a name that's already been placed.
     invariant every placed in 1..position { can_find(@slots, @tags[placed], placed) }
 
     var slot = slot_of(@tags[position], @slots.size)
     spec home = home_of(@tags[position], @slots.size)
-    prove slot == home
     while @slots[slot] != 0 {
       invariant every passed in 0..@slots.size {
         if is_on_way(home, passed, slot) { @slots[passed] != 0 }
@@ -168,22 +152,12 @@ pub inline fn Spellings.number_all(
   }
 
   for i, tag in tags {
-    invariant @names.begins_with(old @names)
     invariant if (old self).is_sound()
         and every k, each in tags { name(k) returns spelled and is_tagged(spelled, each) } {
       @is_sound() and every k in 0..i { @names.has_at(numbers[k], name(k)) }
     }
 
     numbers[i] = if tag.proves_same(@tags[numbers[i]]) {
-      prove if name(i) returns spelled
-          and @is_sound()
-          and is_tagged(spelled, tag)
-          and numbers[i] > 0 {
-        @names.has_at(numbers[i] - 1, spelled)
-      } by {
-        short_tag_finds_name(self, numbers[i], name(i))
-      }
-
       numbers[i] - 1
     } else {
       @find_or_add(name(i), tag)
@@ -200,7 +174,6 @@ pub simd fn Spellings.number_list(edit self, list: NameList) -> List<u32> {
 
   var numbers = List.filled(list.size(), u32(0)), tags = List<Tag>()
   for first in 0..numbers.size by 256 {
-    invariant @names.begins_with(old @names)
     invariant if (old self).is_sound() and list.is_utf8() {
       @is_sound() and every i in 0..first { @names.has_at(numbers[i], list.items()[i]) }
     }

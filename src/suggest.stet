@@ -34,7 +34,6 @@ pub fn best(learned: Model, tested: [Coverage], goal: Goal, count: Size) -> List
 
   var found = List<Suggestion>()
   for job, more in shortlists {
-    invariant are_different(found)
     invariant every pair in found {
       is_candidate(pair, learned, tested, goal) and pair.extract < starts[job]
     }
@@ -45,7 +44,6 @@ pub fn best(learned: Model, tested: [Coverage], goal: Goal, count: Size) -> List
       }
     }
 
-    proof ranking.joining_keeps_settled(found, more, goal, count)
     found.extend(more)
   }
 
@@ -114,19 +112,16 @@ simd fn shortlist(
 
   var pile = ranking.Pile.new(goal, count)
   for extract in first..end {
-    invariant pile.goal == goal and pile.count == count
     invariant has_searched(pile, learned, tested, first, extract, 0)
 
     // Many extracts can't clear the bar in any assay, and the rest can only in a few groups.
     own = learned.extracts[extract] else continue
     if best_merit(own, limits.overall, goal) <= pile.bar { continue }
     for group, group_limits in limits.by_group {
-      invariant pile.goal == goal and pile.count == count
       invariant has_searched(pile, learned, tested, first, extract, group_size * group)
 
       if best_merit(own, group_limits, goal) <= pile.bar { continue }
       for assay in group_size * group..min(group_size * (group + 1), learned.assays.size) {
-        invariant pile.goal == goal and pile.count == count
         invariant has_searched(pile, learned, tested, first, extract, assay)
 
         score = factors.dot(own, learned.assays[assay] else continue)

@@ -34,6 +34,8 @@ pub inline fn Tag.of(text: [u8], start: Int, end: Int) -> Tag {
   if 0 <= size <= 16 {
     padding = paddings[size]
     tag = Tag { low: bytes.load_le64(0) | padding.low, high: bytes.load_le64(8) | padding.high }
+
+    // The padding leaves the name's bytes alone, and covers all of the others.
     prove every k in 0..16 {
       tag.byte(k) == if k < size { bytes[k] } else { 0xff }
     } by {
@@ -99,10 +101,6 @@ pub spec fn Tag.is_of(self, name: [u8]) -> Bool {
 
 pub proof fn name_has_one_tag(name: [u8], a: Tag, b: Tag) {
   claim if a.is_of(name) and b.is_of(name) { a == b }
-
-  prove if every k in 0..16 { a.byte(k) == b.byte(k) } {
-    a.low == b.low and a.high == b.high
-  } by bits
 }
 
 pub proof fn short_tag_has_one_name(tag: Tag, a: [u8], b: [u8]) {
@@ -110,6 +108,7 @@ pub proof fn short_tag_has_one_name(tag: Tag, a: [u8], b: [u8]) {
     a == b
   }
 
+  // Where the shorter name has padding, the longer would need a byte that UTF-8 never has.
   if a.size < b.size and is_utf8(b) { prove b[a.size] != 0xff }
   if b.size < a.size and is_utf8(a) { prove a[b.size] != 0xff }
 }
