@@ -79,6 +79,9 @@ fn analyze(take known: Results, options: Options) -> Text {
     }
   }
 
+  // Those suggestions are what the report ends with.
+  claim any report.suggestions(_, _, _) returned text { result.ends_with(text) }
+
   (names, columns) = known.take_apart()
   tested = coverage.of_assays(columns, names.extracts.size)
   Split { fitted, withheld } = holdout.split(columns, names, options.withhold, options.seed)
