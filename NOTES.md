@@ -11,6 +11,9 @@
 4. Withheld results never influence the fit.
 5. A pair that has been tested is never suggested, even if its result was withheld.
 6. No thread waits at a global barrier, and the fit ends however the threads are scheduled.
+7. Each assay that has scores gets exactly one column, which is retired only after its last round.
+8. A name gets exactly one number, and a pair in the file ends up with exactly one result.
+9. The suggestions are the best of the untested pairs, in order, and none is repeated.
 
 ## Other rules
 - The header's names may be in any order and case, and other columns are ignored. Spaces around a cell are dropped. Names of extracts and assays are otherwise compared exactly.
