@@ -177,6 +177,15 @@ test "an invisible mark in a name doesn't make a suggestion read like a tested p
   })
 }
 
+test "another lab's assays aren't suggested if it shares no extract or assay" with scenarios {
+  other_lab = "kelp,rust,5\nkelp,blight,50\ndulse,rust,1\ndulse,blight,10"
+  with_tool(() => {
+    pairs =
+      suggest_all("{lookalikes}\n{other_lab}", "--withhold 0").map(cells => cells[..2].join(" "))
+    expect pairs.sorted() == ["basil yeast", "thyme yeast"]
+  })
+}
+
 test "a file with no results is reported as such" with scenarios {
   with_tool(() => {
     result = run_command("", input: "extract,assay,value\n")
