@@ -4,6 +4,7 @@ import server/scenarios { CommandResult, run_command, start_command, write_file 
 import ./helpers { planted_rows }
 import ./plain { Measurement, Table }
 
+const header = "extract,assay,value\n"
 const small = "extract,assay,value\nsage,x,1\nsage,y,2\nmint,x,3\n"
 
 fn with_tool(scene: fn()) {
@@ -122,6 +123,10 @@ fn suggest_all(input: Str, arguments: Str) -> List<List<Text>> {
   suggested(result.stdout)
 }
 
+fn pairs_to_suggest(input: Str, arguments: Str) -> List<Text> {
+  suggest_all(input, arguments).map(cells => cells[..2].join(" ")).sorted()
+}
+
 fn expect_no_influence(known: Table, percent: holdout.Percent, threads: Int, seed: u64) {
   (fitted, withheld) = plain.split(known, percent, seed)
   falsified = List.filled_by(known.rows.size, i => {
@@ -183,6 +188,26 @@ test "another lab's assays aren't suggested if it shares no extract or assay" wi
     pairs =
       suggest_all("{lookalikes}\n{other_lab}", "--withhold 0").map(cells => cells[..2].join(" "))
     expect pairs.sorted() == ["basil yeast", "thyme yeast"]
+  })
+}
+
+test "putting separate labs' results in one file adds no pair to suggest, and loses none" (
+  seed: u64,
+  percent: holdout.Percent,
+  threads: SeveralThreads,
+) with scenarios {
+  // The labs have only a control in common, whose results are all the same and so say nothing.
+  labs = List.filled_by(3, lab => {
+    var own = planted(seed +% u64(lab), 6, 3)
+    for edit name in own.extracts { name += "-{lab}" }
+    for edit name in own.assays { name += "-{lab}" }
+    as_csv(own, own.rows).trim_prefix(header) + "e0-{lab},control,1\n"
+  })
+
+  options = "--withhold {percent} --threads {threads} --seed {seed}"
+  with_tool(() => {
+    apart = labs.flat_map(lines => pairs_to_suggest(header + lines, options))
+    expect pairs_to_suggest(header + labs.join(""), options) == apart.sorted()
   })
 }
 
