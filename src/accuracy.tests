@@ -1,4 +1,5 @@
 import ./factors { Factors }
+import ./groups { Groups }
 import ./helpers { columns_of }
 import ./plain { Measurement }
 import ./scale
@@ -15,8 +16,10 @@ fn row(cells: [(Size, F64)]) -> List<Measurement> {
 
 // Assay 0 has a mean of 20 and a deviation of 10. Assay 1 is always 5, and assay 2 has no results.
 fn small_model() -> Model {
-  scales = scale.of_assays(columns_of([row([(0, 10.0), (1, 5.0)]), row([(0, 30.0)])], 3))
-  Model { scales, extracts: [only(2.0), none], assays: [only(0.5), none, none] }
+  fitted = columns_of([row([(0, 10.0), (1, 5.0)]), row([(0, 30.0)])], 3)
+  scales = scale.of_assays(fitted)
+  groups = Groups.of(fitted, 2, scales)
+  Model { scales, groups, extracts: [only(2.0), none], assays: [only(0.5), none, none] }
 }
 
 fn matches(errors: Errors?, count: Size, fit_squares: F64, baseline_squares: F64) -> Bool {

@@ -6,6 +6,7 @@ import random
 import ./column { Column }
 import ./descent { Offset, Step }
 import ./factors { FactorCount, Factors }
+import ./groups { Groups }
 import ./mail { Mail }
 import ./model { Learned, Model }
 import ./route { Route, Thread }
@@ -41,7 +42,7 @@ fn run_threads(take fitted: List<Series>, extract_count: Size, settings: Setting
   var rng = random.new(settings.seed)
   scales = scale.of_assays(fitted)
   seating = shard.deal(fitted, extract_count, scales, settings.threads, edit rng)
-  untrained = Model.untrained(scales, extract_count)
+  untrained = Model.untrained(scales, Groups.of(fitted, extract_count, scales))
   if seating.is_narrow() {
     train(untrained, seating.shards<u16>(fitted, scales), settings, edit rng)
   } else {

@@ -78,7 +78,8 @@ fn expect_plain_fit(rows: [List<Measurement>], count: FactorCount, seed: u64) {
 }
 
 test "an empty table has an empty model" {
-  expect fit([], 0, usual) == Model { scales: [], extracts: [], assays: [] }
+  groups = Groups { extracts: [], assays: [], count: 0 }
+  expect fit([], 0, usual) == Model { scales: [], groups, extracts: [], assays: [] }
 }
 
 // Tracks where each column is, and fails the test if one turns up anywhere else.

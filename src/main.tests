@@ -188,6 +188,8 @@ test "another lab's assays aren't suggested if it shares no extract or assay" wi
     pairs =
       suggest_all("{lookalikes}\n{other_lab}", "--withhold 0").map(cells => cells[..2].join(" "))
     expect pairs.sorted() == ["basil yeast", "thyme yeast"]
+    expect run_command("--withhold 0", input: "{lookalikes}\n{other_lab}").stdout
+      .contains("fall into 2 unconnected groups")
   })
 }
 

@@ -181,8 +181,32 @@ fn starting(count: Int, edit rng: random.Rng) -> Factors {
   factors
 }
 
+// Returns, for each extract, the assays that a chain of scores leads to, in order.
+pub fn linked_assays(rows: [List<Measurement>], assay_count: Size) -> List<List<Size>> {
+  varies = List.filled_by(assay_count, assay => scale_of(rows, assay)?.score(0.0) is not none)
+  scored = rows.map(row => row.map(each => each.assay).filter(assay => varies[assay]))
+  different = Set.of(scored).keys()
+  scored.map(own => {
+    var reached = Set.of(own), size_before = 0
+    while reached.size > size_before {
+      size_before = reached.size
+      for assays in different {
+        if assays.any(assay => reached.has(assay)) { reached.extend(assays) }
+      }
+    }
+
+    reached.keys().sorted()
+  })
+}
+
 pub data Settings { factors: Int, rounds: Int, penalty: F32, seed: u64 }
-pub data Model { scales: List<Scale?>, extracts: List<Factors?>, assays: List<Factors?> }
+
+pub data Model {
+  scales: List<Scale?>,
+  linked: List<List<Size>>,
+  extracts: List<Factors?>,
+  assays: List<Factors?>,
+}
 
 pub fn fit(rows: [List<Measurement>], assay_count: Size, settings: Settings) -> Model {
   scales = List.filled_by(assay_count, assay => scale_of(rows, assay))
@@ -218,10 +242,11 @@ pub fn fit(rows: [List<Measurement>], assay_count: Size, settings: Settings) -> 
 
   var extracts = List<Factors?>.filled(rows.size, none)
   for position, extract in order { extracts[extract] = learned[position] }
-  Model { scales, extracts, assays }
+  Model { scales, linked: linked_assays(rows, assay_count), extracts, assays }
 }
 
 fn Model.score(self, extract: Size, assay: Size) -> F64? {
+  if not @linked[extract].has(assay) { return none }
   F64(dot(try @extracts[extract], try @assays[assay]))
 }
 

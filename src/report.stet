@@ -16,6 +16,11 @@ pub fn overview(names: Names, fitted: Int, withheld: Int) -> Text {
   "{extracts} and {assays}. Pairs: {fitted} fitted, {withheld} withheld, {untested} untested.\n"
 }
 
+pub fn gaps_between(group_count: Size) -> Text {
+  if group_count <= 1 { return "" }
+  "The fitted results fall into {group_count} unconnected groups, so pairs across them have no estimate.\n"
+}
+
 pub fn errors(found: Accuracy, withheld_count: Int) -> Text {
   if withheld_count == 0 {
     return "No results were withheld, so the error is unknown.\n"

@@ -59,6 +59,7 @@ spec fn is_untested(pair: Suggestion, tested: [Coverage]) -> Bool {
 // not be a number, or be infinitely bad, and then the pair doesn't count.
 spec fn is_candidate(pair: Suggestion, learned: Model, tested: [Coverage], goal: Goal) -> Bool {
   is_untested(pair, tested)
+    and learned.groups.link(pair.extract, pair.assay)
     and learned.extracts.get(pair.extract) is some(some(extract))
     and learned.assays.get(pair.assay) is some(some(assay))
     and identical(pair.score, factors.dot(extract, assay))
@@ -125,7 +126,9 @@ simd fn shortlist(
         invariant has_searched(pile, learned, tested, first, extract, assay)
 
         score = factors.dot(own, learned.assays[assay] else continue)
-        if goal.merit(score) > pile.bar and not tested[assay].has(extract) {
+        if goal.merit(score) > pile.bar
+            and learned.groups.link(extract, assay)
+            and not tested[assay].has(extract) {
           pile.add(Suggestion { extract, assay, score })
         }
       }

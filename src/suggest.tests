@@ -1,5 +1,6 @@
 import random
 import ./factors { Factors }
+import ./groups { Groups }
 import ./helpers { columns_of, planted_rows }
 import ./plain { Measurement }
 
@@ -34,7 +35,14 @@ fn expect_plain_best(extract_count: Size, assay_count: Size, goal: Goal, count: 
   var rng = random.new(seed)
   tested = planted_rows(extract_count, assay_count, 0.4, seed)
   extracts = coarse_factors(extract_count, edit rng)
-  learned = Model { scales: [], extracts, assays: coarse_factors(assay_count, edit rng) }
+  assays = coarse_factors(assay_count, edit rng)
+  groups = Groups {
+    extracts: extracts.map(_ => u32(rng.chance(0.1))),
+    assays: assays.map(_ => u32(rng.chance(0.1))),
+    count: 2,
+  }
+
+  learned = Model { scales: [], groups, extracts, assays }
   covered = coverage.of_assays(columns_of(tested, assay_count), extract_count)
   expect best(learned, covered, goal, count) == plain_best(learned, tested, goal).first_items(count)
 }
@@ -54,7 +62,8 @@ test "so it does with several groups of assays" (seed: u64, goal: Goal, count: u
 
 test "a score that isn't a number is never suggested, and hides no other" {
   extracts: List<Factors?> = [[F32.nan(); 16], [F32(1); 16]]
-  learned = Model { scales: [], extracts, assays: [[F32.nan(); 16], [F32(0.5); 16]] }
+  groups = Groups { extracts: [0, 0], assays: [0, 0], count: 1 }
+  learned = Model { scales: [], groups, extracts, assays: [[F32.nan(); 16], [F32(0.5); 16]] }
   covered = coverage.of_assays(columns_of([], 2), 2)
   expect best(learned, covered, each(Goal.all), 9)
     == [Suggestion { extract: 1, assay: 1, score: 8.0 }]
