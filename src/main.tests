@@ -182,6 +182,15 @@ test "an invisible mark in a name doesn't make a suggestion read like a tested p
   })
 }
 
+test "a suggestion that reads like a tested pair comes with a warning" with scenarios {
+  with_tool(() => {
+    // Only the thyme with a zero-width space has been tested against yeast.
+    stdout = run_command("--withhold 0", input: "{lookalikes}\nthyme\u{200b},yeast,8").stdout
+    expect stdout.lines()
+      .has(`These extracts' names look alike, but count as different: "thyme", "thyme\u{200b}"`)
+  })
+}
+
 test "another lab's assays aren't suggested if it shares no extract or assay" with scenarios {
   other_lab = "kelp,rust,5\nkelp,blight,50\ndulse,rust,1\ndulse,blight,10"
   with_tool(() => {
