@@ -1,5 +1,7 @@
 // These tests run the real main on a simulated machine.
 import printf
+import random
+import unicode
 import server/scenarios { CommandResult, run_command, start_command, write_file }
 import ./helpers { planted_rows }
 import ./plain { Measurement, Table }
@@ -188,6 +190,59 @@ test "a suggestion that reads like a tested pair comes with a warning" with scen
     stdout = run_command("--withhold 0", input: "{lookalikes}\nthyme\u{200b},yeast,8").stdout
     expect stdout.lines()
       .has(`These extracts' names look alike, but count as different: "thyme", "thyme\u{200b}"`)
+  })
+}
+
+// Returns each kind of difference that's easily missed, as pairs of texts that a reader takes
+// alike.
+fn disguises() -> List<List<(Text, Text)>> {
+  chars = List.filled_by(0x2100, code => u32(code)).filter_map(code => Char.of(code))
+  [
+    chars.filter(char => unicode.is_default_ignorable(char)).map(char => ("{char}", "")),
+    chars.filter(char => char.is_space() and char != ' ').map(char => ("{char}", " ")),
+    chars[0xc0..0x180]
+      .map(char => ("{char}", unicode.nfd("{char}")))
+      .filter(pair => pair.0 != pair.1),
+    [
+      ("\u{feff}", ""),
+      ("  ", " "),
+      ("S", "s"),
+      ("\u{b5}", "\u{3bc}"),
+      ("\u{2011}", "-"),
+      ("\u{2212}", "-"),
+    ],
+    [("\u{430}", "a"), ("\u{421}", "C"), ("\u{39f}", "O"), ("\u{fb01}", "fi"), ("\u{2082}", "2")],
+  ]
+}
+
+const all_disguises = disguises()
+
+test "it warns just when a suggested name has a look-alike, and shows how they differ" (
+  seed: u64,
+  is_assay: Bool,
+) with scenarios {
+  var rng = random.new(seed)
+  with_tool(() => {
+    for kind in all_disguises + [[("1", "2"), ("é", "e"), ("\u{b5}", "m")]] {
+      pair = kind[rng.below(kind.size)]
+      var spellings: List<Text> = ["x{pair.0}y", "x{pair.1}y"]
+      rng.shuffle(edit spellings)
+      (one, other) = ("\"{spellings[0]}\"", "\"{spellings[1]}\"")
+      lines = if is_assay {
+        "sage,{one},1\nmint,{one},2\nthyme,{other},3"
+      } else {
+        "{one},mold,20\n{other},mold,30\n{other},yeast,3"
+      }
+
+      stdout = run_command("--withhold 0", input: "{lookalikes}\n{lines}").stdout
+      warnings = stdout.lines().filter(line => line.contains("look alike"))
+      expect warnings.size == Int(all_disguises.has(kind))
+      for warning in warnings {
+        quoted = warning.split('"').list()
+        expect warning.contains(if is_assay { "assays" } else { "extracts" })
+        expect warning.is_ascii() and quoted.size == 5 and quoted[1] != quoted[3]
+      }
+    }
   })
 }
 
