@@ -27,6 +27,7 @@
 - Suggestions are the best `--top` pairs even if they're below their assay's mean. Ties go by the extract's name and then the assay's.
 - A pair whose score isn't a number, or is infinitely bad, is never suggested.
 - A control character or a direction mark in a name is printed as an escape, such as `\u{200e}`, and so is the backslash of anything that looks like one. So two names never print as the same text.
+- The report warns if a suggested name differs from another only in case, spacing, invisible characters, the encoding of a letter or a dash, or Cyrillic and Greek letters that are drawn like Latin ones. It spells both out in ASCII. Other look-alikes, such as O and 0, get no warning.
 - Estimates aren't held to a range, so a percentage can come out above 100.
 - In one step, an error counts as at most 3 standard deviations. Results that span orders of magnitude should be given as logarithms.
 - On one thread, the same file and options give the same output. On several, the order of visits varies from run to run, and so do the estimates and their ranking.

@@ -99,7 +99,7 @@ fn analyze(take known: Results, options: Options) -> Text {
   goal: ranking.Goal = if options.lowest { :lowest } else { :highest }
   pairs = suggest.best(learned, tested, goal, options.top)
   [
-    overview + report.gaps_between(learned.groups.count),
+    overview + report.gaps_between(learned.groups.count) + report.confusions(names, pairs),
     report.errors(errors, series.count(withheld)),
     report.suggestions(names, learned, pairs),
   ].join("\n")

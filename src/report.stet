@@ -2,6 +2,7 @@
 import printf
 import unicode
 import ./accuracy { Accuracy, Errors }
+import ./lookalikes
 import ./model { Model }
 import ./ranking { Suggestion }
 import ./results { Names }
@@ -19,6 +20,22 @@ pub fn overview(names: Names, fitted: Int, withheld: Int) -> Text {
 pub fn gaps_between(group_count: Size) -> Text {
   if group_count <= 1 { return "" }
   "The fitted results fall into {group_count} unconnected groups, so pairs across them have no estimate.\n"
+}
+
+// Warns of each suggested name that could be mistaken for another.
+pub fn confusions(names: Names, pairs: [Suggestion]) -> Text {
+  confusions_among("extracts", names.extracts, pairs.map(pair => pair.extract))
+    + confusions_among("assays", names.assays, pairs.map(pair => pair.assay))
+}
+
+fn confusions_among(kind: Str, names: [Text], shown: [Size]) -> Text {
+  var text = ""
+  for alike in lookalikes.sets(names, shown) {
+    listed = alike.map(name => "\"{in_ascii(name)}\"").join(", ")
+    text += "These {kind}' names look alike, but count as different: {listed}\n"
+  }
+
+  text
 }
 
 pub fn errors(found: Accuracy, withheld_count: Int) -> Text {
@@ -91,15 +108,20 @@ spec fn is_row_of(row: [Text], pair: Suggestion, names: Names) -> Bool {
 fn printable(name: Str) -> Text {
   var text = ""
   for char in name.replace(`\u{`, `\u{5c}u{`).chars {
-    if char.is_unsafe_to_print() {
-      text += `\u{` + Int(char).hex(1) + `}`
-    } else {
-      text.push_char(char)
-    }
+    if char.is_unsafe_to_print() { text += escape(char) } else { text.push_char(char) }
   }
 
   text
 }
+
+fn in_ascii(name: Str) -> Text {
+  printable(name)
+    .char_list()
+    .map(char => if Int(char) < 128 { "{char}" } else { escape(char) })
+    .join("")
+}
+
+fn escape(char: Char) -> Text { `\u{` + Int(char).hex(1) + `}` }
 
 // An assay's unit may be of any size, so this counts significant digits and not places.
 fn number(value: F64) -> Text { printf.format_double(value, 'g', 5) }
