@@ -277,6 +277,15 @@ test "putting separate labs' results in one file adds no pair to suggest, and lo
   })
 }
 
+test "an assay whose results are all the same isn't suggested, though one of them is a mean"
+    with scenarios {
+  flat = "sage,pH,0.1\nsage,pH,0.2\nmint,pH,0.15"
+  with_tool(() => {
+    expect pairs_to_suggest("{lookalikes}\n{flat}", "--withhold 0")
+      == ["basil yeast", "thyme yeast"]
+  })
+}
+
 test "a file with no results is reported as such" with scenarios {
   with_tool(() => {
     result = run_command("", input: "extract,assay,value\n")
