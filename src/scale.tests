@@ -1,5 +1,7 @@
+import random
 import ./helpers { columns_of }
 import ./plain { Measurement }
+import ./results { Results }
 
 fn scale_of(values: [F64]) -> Scale { Scale.of_values(values) else panic("there are values") }
 
@@ -15,6 +17,27 @@ test "equal results have a mean but no scores" {
   scale = scale_of(List.filled(each(1, 3, 10), value))
   expect scale.score(value) is none
   expect scale.value(0.0) == value
+}
+
+type Digits = Int where -999 <= it <= 999
+type Exponent = Int where -12 <= it <= 12
+
+test "an assay has scores just if its pairs' exact means differ" (
+  seed: u64,
+  digits: Digits,
+  exponent: Exponent,
+) {
+  var rng = random.new(seed)
+  for (mean, difference) in [(digits, 0), (digits, 1), (0, 0), (0, 1)] {
+    var text = "extract,assay,value\nlone,x,{mean + difference}e{exponent}\n"
+    for extract in 0..4 {
+      var offsets = List.filled_by(rng.below(6), _ => rng.between(-99, 99))
+      offsets.push(-offsets.sum())
+      for offset in offsets { text += "e{extract},x,{mean + offset}e{exponent}\n" }
+    }
+
+    expect of_assays(Results.parse(text).columns)[0]?.has_scores() == (difference != 0)
+  }
 }
 
 test "each assay is scaled by its own results" {
