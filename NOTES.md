@@ -18,9 +18,9 @@
 ## Other rules
 - The header's names may be in any order and case, and other columns are ignored. Spaces around a cell are dropped. Names of extracts and assays are otherwise compared exactly.
 - A value that's blank, or isn't a finite number (such as `NA` or `<5`), is refused with its line number.
-- A pair that's listed several times gets the mean of its values, and is withheld or fitted as a whole.
+- A pair that's listed several times gets the mean of its values, and is withheld or fitted as a whole. Values that cancel to twelve digits have a mean of zero.
 - Whether a pair is withheld depends only on its two names, `--withhold` and `--seed`, so the share is approximate, and a pair stays on its side as the file grows.
-- An assay whose fitted results are all the same has no column, and is never suggested. Nor is an extract that has no fitted result in any other assay. Their withheld results are estimated as the assay's mean.
+- An assay whose fitted results are all the same, to twelve digits, has no column, and is never suggested. Nor is an extract that has no fitted result in any other assay. Their withheld results are estimated as the assay's mean.
 - A pair has an estimate only if a chain of fitted results links its extract to its assay, through assays whose results vary. Other pairs are never suggested, and a withheld one is estimated as its assay's mean. If the results fall into several such groups, the report says how many.
 - A withheld result whose assay has no fitted result is left out of the error, and the report says how many were. The error in standard deviations also leaves out the assays whose fitted results are all the same.
 - The report warns if the error in standard deviations is over 99% of that of guessing each assay's mean.

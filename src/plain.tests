@@ -24,7 +24,12 @@ pub fn parse(text: Str) -> Table {
     for assay, name in assays {
       values = pairs.get((extract, name)) else continue
       var mean = values[0]
-      for i in 1..values.size { mean += values[i] / F64(i + 1) - mean / F64(i + 1) }
+      for i in 1..values.size {
+        before = mean
+        mean += values[i] / F64(i + 1) - mean / F64(i + 1)
+        if mean.abs() <= 1e-12 * before.abs() { mean = 0.0 }
+      }
+
       row.push(Measurement { assay, value: mean })
     }
 
@@ -83,7 +88,8 @@ fn scale_of(rows: [List<Measurement>], assay: Size) -> Scale? {
   if unit == 0.0 { return Scale { unit: 1.0, mean: 0.0, deviation: 0.0 } }
   mean = values.sum(value => value / unit) / F64(values.size)
   variance = values.sum(value => (value / unit - mean).powi(2)) / F64(values.size)
-  Scale { unit, mean, deviation: variance.sqrt() }
+  varies = values.any(value => (value / unit - values[0] / unit).abs() > 1e-12)
+  Scale { unit, mean, deviation: if varies { variance.sqrt() } else { 0.0 } }
 }
 
 fn Scale.score(self, value: F64) -> F64? {

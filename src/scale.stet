@@ -20,6 +20,10 @@ simd fn Scale.of_values(take values: List<F64>) -> Scale? {
 
   for edit value in values { value /= unit }
   mean = values.sum() / F64(values.size)
+  if values.all(value => (value - values[0]).abs() <= series.rounding_error) {
+    return Scale { unit, mean, deviation: 0.0 }
+  }
+
   variance = values.sum(value => (value - mean).powi(2)) / F64(values.size)
   Scale { unit, mean, deviation: variance.sqrt() }
 }

@@ -254,10 +254,14 @@ inline fn Series.sort_and_merge(edit self, extracts: [u32], extract_count: Size)
   @refill(sorted, codes)
 }
 
+// A mean of replicates is rounded, so a difference of up to this share of a value isn't a real one.
+pub const rounding_error = 1e-12
+
 // Unlike a sum, a running mean can't overflow, and it's exact if the values are all the same.
 fn Series.add_to_mean(edit self, mean_code: Code, count: Int, code: Code) -> Code {
   (mean, share) = (@value(mean_code), F64(count))
-  next = mean + (@value(code) / share - mean / share)
+  var next = mean + (@value(code) / share - mean / share)
+  if next.abs() <= rounding_error * mean.abs() { next = 0.0 }
   if mean_code < long_bit { return @long_code(next) }
   @long_values[mean_code - long_bit] = next
   mean_code
