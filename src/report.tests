@@ -28,6 +28,11 @@ test "it warns of a fit that hasn't beaten the baseline" {
   expect errors(Accuracy { measured: found, scored: found }, 5).contains("don't rely") == is_useless
 }
 
+test "it warns of an error that overflowed" {
+  found = Errors { count: 5, fit: each(F64.infinity(), F64.nan()), baseline: F64.infinity() }
+  expect errors(Accuracy { measured: found, scored: found }, 5).contains("don't rely")
+}
+
 test "names that differ are printed differently" {
   names: List<Text> = ["ab", "a\u{200e}b", "a\nb", "a\tb", "a\u{fffd}b", `a\u{a}b`, `a\u{5c}u{a}b`]
   printed = names.map(name => unicode.format_table([[printable(name)]], []))
