@@ -286,6 +286,26 @@ test "an assay whose results are all the same isn't suggested, though one of the
   })
 }
 
+test "a withheld result that's wildly off gets the warning, however large it is" (seed: u64)
+    with scenarios {
+  var known = planted(seed, 60, 3)
+  for edit row in known.rows {
+    for edit each in row { each.value *= 1e-9 }
+  }
+
+  (_, withheld) = plain.split(known, 30, seed)
+  extract = withheld.find_where(row => not row.is_empty()) else return
+  at = known.rows[extract].find(withheld[extract][0]) else panic("it came from there")
+  with_tool(() => {
+    for wild in [1.0, -1e100, 1e200, -1e300, F64.max_value()] {
+      var rows = copy known.rows
+      rows[extract][at].value = wild
+      result = run_command("--withhold 30 --rounds 5 --seed {seed}", input: as_csv(known, rows))
+      expect result.stdout.contains("don't rely")
+    }
+  })
+}
+
 test "a file with no results is reported as such" with scenarios {
   with_tool(() => {
     result = run_command("", input: "extract,assay,value\n")
