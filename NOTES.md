@@ -23,7 +23,7 @@
 - An assay whose fitted results are all the same, to twelve digits, has no column, and is never suggested. Nor is an extract that has no fitted result in any other assay. Their withheld results are estimated as the assay's mean.
 - A pair has an estimate only if a chain of fitted results links its extract to its assay, through assays whose results vary. Other pairs are never suggested, and a withheld one is estimated as its assay's mean. If the results fall into several such groups, the report says how many.
 - A withheld result whose assay has no fitted result is left out of the error, and the report says how many were. The error in standard deviations also leaves out the assays whose fitted results are all the same.
-- The report warns if the error in standard deviations is over 99% of that of guessing each assay's mean.
+- The report warns if the error in standard deviations is over 99% of that of guessing each assay's mean, or is too large to work out.
 - Suggestions are the best `--top` pairs even if they're below their assay's mean. Ties go by the extract's name and then the assay's.
 - A pair whose score isn't a number, or is infinitely bad, is never suggested.
 - A control character or a direction mark in a name is printed as an escape, such as `\u{200e}`, and so is the backslash of anything that looks like one. So two names never print as the same text.

@@ -56,7 +56,8 @@ pub fn errors(found: Accuracy, withheld_count: Int) -> Text {
     text += "This leaves out {left_out} whose assay has no fitted result.\n"
   }
 
-  if found.scored is some(scored) and scored.fit > useless_share * scored.baseline {
+  if found.scored is some(scored)
+      and (not scored.fit.is_finite() or scored.fit > useless_share * scored.baseline) {
     text += "The fit does little or no better than each assay's mean, so don't rely on its estimates.\n"
   }
 
