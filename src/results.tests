@@ -30,6 +30,10 @@ test "it reads a spreadsheet's export" {
   }
 }
 
+test "columns that are ignored may share a name" {
+  expect parse("extract,note,assay,Note,value\na,dried,x,twice,1\n") == parse("{header}a,x,1\n")
+}
+
 test "replicates are averaged, even if their sum would overflow" {
   expect parse("{header}a,x,1\na,y,9\na,x,2\na,x,6\n").rows[0].map(each => each.value) == [3.0, 9.0]
   expect parse("{header}a,x,1.7e308\na,x,1.7e308\n").rows[0][0].value == 1.7e308
