@@ -111,6 +111,32 @@ test "a header that the scanner can't find is left to the csv library" {
   expect table_of(from_bytes(text.bytes)) == plain.parse(text)
 }
 
+type Heading = note | unit | blank | extract | assay | value
+
+test "other columns change nothing, unless one repeats a column that's needed" (
+  others: List<(Heading, Bool)>,
+  seed: u64,
+) {
+  var columns: List<(Text, Text)> = [("extract", "a"), ("assay", "x"), ("value", "1")]
+  for (heading, is_upper) in others.first_items(4) {
+    name = if heading is :blank { "" } else { heading.name }
+    columns.push((if is_upper { name.upper_ascii() } else { copy name }, "2"))
+  }
+
+  var rng = random.new(seed)
+  rng.shuffle(edit columns)
+  text = "{columns.map(each => each.0).join(",")}\n{columns.map(each => each.1).join(",")}\n"
+  if others.first_items(4).any(other => other.0 is :extract | :assay | :value) {
+    expect from_bytes(text.bytes) fails results.BadLine {
+      line: 1,
+      problem: :not_csv(:duplicate_column),
+    }
+  } else {
+    expected = plain.parse("extract,assay,value\na,x,1\n")
+    expect scanned(text, Sizes {}) == expected and table_of(parse_slowly(text.bytes)) == expected
+  }
+}
+
 test "a file that shrinks while it's read isn't taken for a whole one" {
   text = "extract,assay,value\na,x,1\n"
   found = scan(text.size + 6, Sizes {}, (at, edit into) => {
