@@ -16,7 +16,7 @@
 9. The suggestions are the best of the untested pairs, in order, and none is repeated.
 
 ## Other rules
-- The header's names may be in any order and case, and other columns are ignored. Spaces around a cell are dropped. Names of extracts and assays are otherwise compared exactly.
+- The header's names may be in any order and case, and other columns are ignored, even if they share a name. A second extract, assay or value column is refused. Spaces around a cell are dropped. Names of extracts and assays are otherwise compared exactly.
 - A value that's blank, or isn't a finite number (such as `NA` or `<5`), is refused with its line number.
 - A pair that's listed several times gets the mean of its values, and is withheld or fitted as a whole. Values that cancel to twelve digits have a mean of zero.
 - Whether a pair is withheld depends only on its two names, `--withhold` and `--seed`, so the share is approximate, and a pair stays on its side as the file grows.

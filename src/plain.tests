@@ -12,6 +12,7 @@ pub data Measurement { assay: Size, value: F64 }
 // `rows[i]` has the measurements of `extracts[i]`, in order of assay. The names are sorted.
 pub data Table { extracts: List<Text>, assays: List<Text>, rows: List<List<Measurement>> }
 
+// Unlike the command, it refuses a header in which even the ignored columns share a name.
 pub fn parse(text: Str) -> Table {
   pairs = read_pairs(text) catch csv.ParseError(e) {
     fail BadLine { line: e.line, problem: :not_csv(e.kind) }

@@ -50,7 +50,8 @@ pub fn BadLine.message(self) -> Text {
 // Reads CSV whose header has the columns extract, assay and value.
 pub fn Results.parse(text: Str) -> Results {
   as_written = read_lines(text) catch csv.ParseError(e) {
-    fail BadLine { line: e.line, problem: :not_csv(e.kind) }
+    kind: csv.ErrorKind = if e.kind is :too_many_cells { :wrong_cell_count } else { e.kind }
+    fail BadLine { line: e.line, problem: :not_csv(kind) }
   }
 
   join_parts([as_written])
@@ -81,27 +82,38 @@ spec fn Part.has_pair(self, extract: Str, assay: Str) -> Bool {
 // How many cells a row has, and which of them matter.
 pub data Layout { cell_count: Size, extract_at: Size, assay_at: Size, value_at: Size }
 
+// Reads the header as a row, since the library's named readers let no two columns share a name.
 fn Layout.of(edit reader: csv.Reader) -> Layout {
-  reader.rename_columns(name => name.trim().lower_ascii())
+  headings: List<Text> = if reader.next() {
+    reader.row.map(name => name.trim().lower_ascii())
+  } else {
+    []
+  }
+
   Layout {
-    cell_count: reader.names.size,
-    extract_at: find_column(reader, "extract"),
-    assay_at: find_column(reader, "assay"),
-    value_at: find_column(reader, "value"),
+    cell_count: headings.size,
+    extract_at: find_column(headings, "extract", reader.line),
+    assay_at: find_column(headings, "assay", reader.line),
+    value_at: find_column(headings, "value", reader.line),
   }
 }
 
 // Returns none unless the line is a whole header that `Results.parse` accepts.
 pub fn Layout.of_header(line: [u8]) -> Layout? {
-  var reader = csv.named_reader(try line.utf8(), ',') catch _ { return none }
+  var reader = csv.reader(try line.utf8(), ',')
   Layout.of(edit reader) catch _ { return none }
 }
 
 fn read_lines(text: Str) -> Part {
-  var reader = csv.named_reader(text, ',')
-  Layout { extract_at, assay_at, value_at, .. } = Layout.of(edit reader)
+  var reader = csv.reader(text, ',')
+  Layout { cell_count, extract_at, assay_at, value_at } = Layout.of(edit reader)
+  reader.max_cells = cell_count
   var extracts = Map<Text, Size>(), assays = Map<Text, Size>(), columns = List<Series>()
   while reader.next() {
+    if reader.row.size < cell_count {
+      fail BadLine { line: reader.line, problem: :not_csv(:wrong_cell_count) }
+    }
+
     extract_name = unicode.trim(reader.row[extract_at])
     assay_name = unicode.trim(reader.row[assay_at])
     if extract_name.is_empty() or assay_name.is_empty() {
@@ -121,9 +133,13 @@ fn read_lines(text: Str) -> Part {
   Part { extracts: NameList.of(extracts), assays: NameList.of(assays), columns }
 }
 
-fn find_column(reader: csv.Reader, name: Str) -> Int {
-  reader.names.find_where(column => column == name)
-    else fail BadLine { line: reader.line, problem: :missing_column(name) }
+fn find_column(headings: [Text], name: Str, line: Int) -> Int {
+  if headings.count(heading => heading == name) > 1 {
+    fail BadLine { line, problem: :not_csv(:duplicate_column) }
+  }
+
+  headings.find_where(heading => heading == name)
+    else fail BadLine { line, problem: :missing_column(name) }
 }
 
 fn finite_number(cell: Str) -> F64? {
