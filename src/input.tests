@@ -137,6 +137,13 @@ test "other columns change nothing, unless one repeats a column that's needed" (
   }
 }
 
+test "any kind of space around a heading or a value is dropped, as it is around a name" {
+  space = each("\u{a0}", "\u{2009}", "\u{202f}", "\u{3000}")
+  text = "{space}extract,assay,value{space}\na{space},x,{space}1{space}\n"
+  expected = plain.parse("extract,assay,value\na,x,1\n")
+  expect scanned(text, Sizes {}) == expected and table_of(parse_slowly(text.bytes)) == expected
+}
+
 test "a file that shrinks while it's read isn't taken for a whole one" {
   text = "extract,assay,value\na,x,1\n"
   found = scan(text.size + 6, Sizes {}, (at, edit into) => {
