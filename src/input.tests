@@ -29,8 +29,23 @@ const names: List<Text> = [
 ]
 
 const values: List<Text> = [
-  "1", "-0", "0.5", "-12.34", ".5", "5.", "99999999", "-1234.567", "123456789", "0.0001234", "+7",
-  "1.235e+04", " 3 ", "\"4.5\"", "\" 6\"", "1.7e308",
+  "1",
+  "-0",
+  "0.5",
+  "-12.34",
+  ".5",
+  "5.",
+  "99999999",
+  "-1234.567",
+  "123456789",
+  "0.0001234",
+  "+7",
+  "1.235e+04",
+  " 3 ",
+  "8\u{a0}",
+  "\"4.5\"",
+  "\" 6\"",
+  "1.7e308",
 ]
 
 // Each of these is wrong in some cells, or in all.

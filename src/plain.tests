@@ -42,7 +42,7 @@ pub fn parse(text: Str) -> Table {
 
 fn read_pairs(text: Str) -> Map<(Text, Text), List<F64>> {
   var reader = csv.named_reader(text, ','), pairs = Map<(Text, Text), List<F64>>()
-  reader.rename_columns(name => name.trim().lower_ascii())
+  reader.rename_columns(name => unicode.trim(name).lower_ascii())
   at = ["extract", "assay", "value"].map(name => {
     reader.names.find_where(column => column == name)
       else fail BadLine { line: reader.line, problem: :missing_column(name) }
@@ -52,7 +52,7 @@ fn read_pairs(text: Str) -> Map<(Text, Text), List<F64>> {
     extract: Text = unicode.trim(reader.row[at[0]])
     assay: Text = unicode.trim(reader.row[at[1]])
     if extract == "" or assay == "" { fail BadLine { line: reader.line, problem: :blank_name } }
-    cell = reader.row[at[2]].trim()
+    cell = unicode.trim(reader.row[at[2]])
     value = cell.to_float() else F64.nan()
     if not value.is_finite() {
       fail BadLine { line: reader.line, problem: :not_a_number(cell) }

@@ -85,7 +85,7 @@ pub data Layout { cell_count: Size, extract_at: Size, assay_at: Size, value_at: 
 // Reads the header as a row, since the library's named readers let no two columns share a name.
 fn Layout.of(edit reader: csv.Reader) -> Layout {
   headings: List<Text> = if reader.next() {
-    reader.row.map(name => name.trim().lower_ascii())
+    reader.row.map(name => unicode.trim(name).lower_ascii())
   } else {
     []
   }
@@ -120,7 +120,7 @@ fn read_lines(text: Str) -> Part {
       fail BadLine { line: reader.line, problem: :blank_name }
     }
 
-    cell = reader.row[value_at].trim()
+    cell = unicode.trim(reader.row[value_at])
     value = finite_number(cell)
       else fail BadLine { line: reader.line, problem: :not_a_number(cell) }
     assay = number_of(edit assays, assay_name)

@@ -153,7 +153,7 @@ fn Assays.switch_to(edit self, cell: [u8], tag: Tag) {
 }
 
 fn Assays.long_code(edit self, cell: [u8]) -> Code {
-  @columns[@latest].long_code(contents(cell).trim().to_float() else fail GaveUp {})
+  @columns[@latest].long_code(contents(cell).to_float() else fail GaveUp {})
 }
 
 fn Assays.end_run(edit self) {
@@ -174,15 +174,16 @@ pub fn Scanner.finish(take self) -> Part {
 
 const line_breaks = ascii_set("\r\n")
 
-// Removes the line breaks and the quotes around a cell.
-fn contents(cell: [u8]) -> [u8] {
+// Removes the line breaks, the quotes and the spaces around a cell.
+fn contents(cell: [u8]) -> Str {
   bare = cell.trim_chars(line_breaks)
-  if bare.starts_with("\"") { bare[1..bare.size - 1] } else { bare }
+  inside = if bare.starts_with("\"") { bare[1..bare.size - 1] } else { bare }
+  unicode.trim(inside.utf8() else panic("its row was UTF-8"))
 }
 
 // Passes `f` the name that a cell spells.
 fn with_name<R: Owned>(spelling: [u8], f: fn(Str) -> R) -> R {
-  name = unicode.trim(contents(spelling).utf8() else panic("its row was UTF-8"))
+  name = contents(spelling)
   if name.is_empty() { fail GaveUp {} }
   if name.has('"') { f(name.replace("\"\"", "\"")) } else { f(name) }
 }
