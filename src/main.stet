@@ -42,10 +42,27 @@ data Options {
 
 Options is cli.Cli { file as "FILE", withhold as "--withhold PERCENT" }
 
+fn Options.settings(self) -> fit.Settings {
+  fit.Settings {
+    threads: @threads else cores.count(),
+    factors: @factors,
+    rounds: @rounds,
+    penalty: @penalty,
+    seed: @seed,
+  }
+}
+
 fn analyze(take known: Results, options: Options) -> Text {
   // The fit is never shown a withheld result, but the search for untested pairs sees them all.
   claim before fit.fit(shown, _, _) {
     any holdout.split(_, _, _, _) returned split { identical(shown, split.fitted) }
+  }
+
+  // Nor can one reach it through its settings.
+  claim before Options.settings(asked) { identical(asked, options) }
+  claim before fit.fit(_, extract_count, given) {
+    extract_count == old known.names.extracts.size
+      and any Options.settings(_) returned settings { identical(given, settings) }
   }
 
   claim before coverage.of_assays(covered, _) { identical(covered, old known.columns) }
@@ -54,8 +71,11 @@ fn analyze(take known: Results, options: Options) -> Text {
   }
 
   // What's split is the table that was read, and the suggestions come from the only fit.
-  claim before holdout.split(whole, named, _, _) {
-    identical(whole, old known.columns) and named == old known.names
+  claim before holdout.split(whole, named, percent, seed) {
+    identical(whole, old known.columns)
+      and named == old known.names
+      and percent == options.withhold
+      and seed == options.seed
   }
 
   claim fit.fit.calls.size <= 1
@@ -65,8 +85,19 @@ fn analyze(take known: Results, options: Options) -> Text {
       and any fit.fit(_, _, _) returned found { identical(model, found) }
   }
 
-  claim before report.suggestions(_, _, listed) {
-    any suggest.best(_, _, _, _) returned found { identical(listed, found) }
+  claim before report.suggestions(named, _, listed) {
+    named == old known.names
+      and any suggest.best(_, _, _, _) returned found { identical(listed, found) }
+  }
+
+  // The error that's reported is that fit's, on just the results that it wasn't shown.
+  claim before accuracy.measure(model, hidden) {
+    (any fit.fit(_, _, _) returned found { identical(model, found) })
+      and any holdout.split(_, _, _, _) returned split { identical(hidden, split.withheld) }
+  }
+
+  claim before report.errors(reported, _) {
+    any accuracy.measure(_, _) returned found { identical(reported, found) }
   }
 
   // No suggestion's two names have a result in the table that was read.
@@ -86,15 +117,7 @@ fn analyze(take known: Results, options: Options) -> Text {
   tested = coverage.of_assays(columns, names.extracts.size)
   Split { fitted, withheld } = holdout.split(columns, names, options.withhold, options.seed)
   overview = report.overview(names, series.count(fitted), series.count(withheld))
-  settings = fit.Settings {
-    threads: options.threads else cores.count(),
-    factors: options.factors,
-    rounds: options.rounds,
-    penalty: options.penalty,
-    seed: options.seed,
-  }
-
-  learned = fit.fit(fitted, names.extracts.size, settings)
+  learned = fit.fit(fitted, names.extracts.size, options.settings())
   errors = accuracy.measure(learned, withheld)
   goal: ranking.Goal = if options.lowest { :lowest } else { :highest }
   pairs = suggest.best(learned, tested, goal, options.top)
