@@ -3,6 +3,10 @@
 ## Open questions about the spec
 - **Is a high result or a low one promising?** The spec doesn't say. High is assumed, and `--lowest` turns that around for every assay. A file that mixes the two kinds needs the sign of one kind flipped first.
 - **How do assays in different units compare?** Pairs are ranked by how many standard deviations their estimate is from their own assay's mean.
+- **Should names that look alike be merged?** "Sage" and "sage", or a name with and without a zero-width space, count as different, so one can be suggested for a test that the other has had. The report only warns of it. Merging them would end that, but could silently mix two things that really differ.
+- **How much evidence should a suggestion need?** Any chain of results between its extract and its assay will do. So if one result is all that joins two labs' tables, pairs across them are suggested, though they change with `--seed`, and the error on withheld results doesn't show it. The alternative is a minimum of shared results, or suggesting only what several fits agree on.
+- **May a column be held back until the others catch up?** The spec rules out a global barrier, so none is. A column that needs few threads then finishes its rounds early, and is estimated less well. For assays of 16 results, the error in standard deviations was 0.45 on 1 to 4 threads, 0.55 on 64 and 0.79 on 256. With more threads than cores, any columns can drift 30 rounds apart, which adds about 1% to the error. Serving the laggards first mends neither. Holding columns back should, but threads would sometimes wait with mail in hand.
+- **Should one assay be able to decide the warning?** The error is a root mean square, so one withheld result that's far from its assay's few, close fitted ones can swamp it, and set off the warning about a fit that's otherwise good. The alternative is a median, or a cap on each miss.
 
 ## Rules that must always hold
 1. Every column is held by exactly one thread or mailbox. None is ever copied or lost.
@@ -13,7 +17,7 @@
 6. No thread waits at a global barrier, and the fit ends however the threads are scheduled.
 7. Each assay that has scores gets exactly one column, which is retired only after its last round.
 8. A name gets exactly one number, and a pair in the file ends up with exactly one result.
-9. The suggestions are the best of the untested pairs, in order, and none is repeated.
+9. The suggestions are the best of the untested pairs that a chain of fitted results links, in order, and none is repeated.
 
 ## Other rules
 - The header's names may be in any order and case, and other columns are ignored, even if they share a name. A second extract, assay or value column is refused. Spaces around a cell are dropped. Names of extracts and assays are otherwise compared exactly.
@@ -31,7 +35,6 @@
 - Estimates aren't held to a range, so a percentage can come out above 100.
 - In one step, an error counts as at most 3 standard deviations. Results that span orders of magnitude should be given as logarithms.
 - On one thread, the same file and options give the same output. On several, the order of visits varies from run to run, and so do the estimates and their ranking.
-- A column that needs few threads finishes its rounds before the others. So on dozens of threads, an assay with only a handful of results is estimated less well than on a few.
 - On several threads, an extract can take a step in up to four columns at once. Each of those steps goes by the error from before the first.
 - An assay with over 1,024 fitted results takes smaller steps, which add up to at most 1,024 full ones a round. At full pace, a library of tens of thousands of extracts got stuck with a poor fit.
-- Nothing guarantees the best fit, least of all if `--factors` leaves none to spare. The error on withheld results shows how good it is.
+- Nothing guarantees the best fit, least of all if `--factors` leaves none to spare, or if a few dozen extracts have tens of thousands of assays and are fitted on one thread. The error on withheld results shows how good it is.

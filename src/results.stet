@@ -7,7 +7,7 @@ import unicode
 import ./names { NameList }
 import ./series { Series }
 
-// The names are sorted, so that nothing depends on the order of the file's lines.
+// The names are sorted, so that their numbers don't depend on the order of the file's lines.
 pub data Names { extracts: List<Text>, assays: List<Text> }
 
 // Says that a name stands for just one extract, or just one assay.
