@@ -1,11 +1,6 @@
 # Notes
 
 ## Open questions about the spec
-- **Is a high result or a low one promising?** The spec doesn't say. High is assumed, and `--lowest` turns that around for every assay. A file that mixes the two kinds needs the sign of one kind flipped first.
-- **How do assays in different units compare?** Pairs are ranked by how many standard deviations their estimate is from their own assay's mean.
-- **Should names that look alike be merged?** "Sage" and "sage", or a name with and without a zero-width space, count as different, so one can be suggested for a test that the other has had. The report only warns of it. Merging them would end that, but could silently mix two things that really differ.
-- **How much evidence should a suggestion need?** Any chain of results between its extract and its assay will do. So if one result is all that joins two labs' tables, pairs across them are suggested, though they change with `--seed`, and the error on withheld results doesn't show it. The alternative is a minimum of shared results, or suggesting only what several fits agree on.
-- **May a column be held back until the others catch up?** The spec rules out a global barrier, so none is. A column that needs few threads then finishes its rounds early, and is estimated less well. For assays of 16 results, the error in standard deviations was 0.45 on 1 to 4 threads, 0.55 on 64 and 0.79 on 256. With more threads than cores, any columns can drift 30 rounds apart, which adds about 1% to the error. Serving the laggards first mends neither. Holding columns back should, but threads would sometimes wait with mail in hand.
 - **Should one assay be able to decide the warning?** The error is a root mean square, so one withheld result that's far from its assay's few, close fitted ones can swamp it, and set off the warning about a fit that's otherwise good. The alternative is a median, or a cap on each miss.
 
 ## Rules that must always hold
@@ -25,16 +20,20 @@
 - A pair that's listed several times gets the mean of its values, and is withheld or fitted as a whole. Values that cancel to twelve digits have a mean of zero.
 - Whether a pair is withheld depends only on its two names, `--withhold` and `--seed`, so the share is approximate, and a pair stays on its side as the file grows.
 - An assay whose fitted results are all the same, to twelve digits, has no column, and is never suggested. Nor is an extract that has no fitted result in any other assay. Their withheld results are estimated as the assay's mean.
-- A pair has an estimate only if a chain of fitted results links its extract to its assay, through assays whose results vary. Other pairs are never suggested, and a withheld one is estimated as its assay's mean. If the results fall into several such groups, the report says how many.
+- A pair has an estimate only if a chain of fitted results links its extract to its assay, through assays whose results vary. Any such chain is enough for a suggestion, even if one result is all that joins two labs' tables. Other pairs are never suggested, and a withheld one is estimated as its assay's mean. If the results fall into several such groups, the report says how many.
 - A withheld result whose assay has no fitted result is left out of the error, and the report says how many were. The error in standard deviations also leaves out the assays whose fitted results are all the same.
 - The report warns if the error in standard deviations is over 99% of that of guessing each assay's mean, or is too large to work out.
+- High results are promising, unless `--lowest` is given, which turns that around for every assay. A file that mixes the two kinds needs the sign of one kind flipped first.
+- Pairs are ranked by how many standard deviations their estimate is from their own assay's mean.
 - Suggestions are the best `--top` pairs even if they're below their assay's mean. Ties go by the extract's name and then the assay's.
 - A pair whose score isn't a number, or is infinitely bad, is never suggested.
 - A control character or a direction mark in a name is printed as an escape, such as `\u{200e}`, and so is the backslash of anything that looks like one. So two names never print as the same text.
+- Names that look alike, such as "Sage" and "sage", stay different, so one can be suggested for a test that the other has had.
 - The report warns if a suggested name differs from another only in case, spacing, invisible characters, the encoding of a letter or a dash, or Cyrillic and Greek letters that are drawn like Latin ones. It spells both out in ASCII. Other look-alikes, such as O and 0, get no warning.
 - Estimates aren't held to a range, so a percentage can come out above 100.
 - In one step, an error counts as at most 3 standard deviations. Results that span orders of magnitude should be given as logarithms.
 - On one thread, the same file and options give the same output. On several, the order of visits varies from run to run, and so do the estimates and their ranking.
+- No column is held back until the others catch up. One that needs few threads finishes its rounds early, and with more threads than cores, any columns can drift 30 rounds apart.
 - On several threads, an extract can take a step in up to four columns at once. Each of those steps goes by the error from before the first.
 - An assay with over 1,024 fitted results takes smaller steps, which add up to at most 1,024 full ones a round. At full pace, a library of tens of thousands of extracts got stuck with a poor fit.
 - Nothing guarantees the best fit, least of all if `--factors` leaves none to spare, or if a few dozen extracts have tens of thousands of assays and are fitted on one thread. The error on withheld results shows how good it is.
