@@ -6,8 +6,9 @@ folder=$(mktemp -d)
 trap 'rm -r "$folder"' EXIT
 python3 "$(dirname "$0")/make_export.py" > "$folder/export.csv"
 
-# The error is a little higher with more threads than cores.
-for run in 1:0.333 4:0.333 7:0.334; do
+# The error is a little higher with more threads than cores, and varies from run to run. On 7 it has
+# reached 0.3351, and its limit is just under 2% over the 0.3317 of one thread.
+for run in 1:0.333 4:0.333 7:0.338; do
   threads=${run%:*}
   env time -f "$threads threads: %e s, %M KB" \
     "$program" "$folder/export.csv" --threads $threads > "$folder/out"
