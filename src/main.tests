@@ -364,3 +364,105 @@ test "on one thread, it gives the plain version's answers for made-up tables" (
   settings = plain.Settings { factors: count, rounds: 4, penalty: 0.1, seed }
   with_tool(() => expect_plain_answers(input, percent, settings))
 }
+
+fn expect_report(input: Str, arguments: Str, stdout: Str) {
+  with_tool(() => {
+    write_file("results.csv", input)
+    expect run_command("results.csv {arguments}") == CommandResult { stdout }
+  })
+}
+
+test "one barely started assay doesn't ruin the error in standard deviations" with scenarios {
+  lines = """
+    basil,pilot,10.0
+    mint,pilot,10.1
+    sage,pilot,14
+    """
+  expected = """
+    36 extracts and 11 assays. Pairs: 174 fitted, 17 withheld, 205 untested.
+
+    Error on withheld results (root mean square):
+    unit                 results  this fit  assay's mean
+    as measured               17    15.371        53.553
+    standard deviations       16     1.021        1.5117
+    The error in standard deviations leaves out 1 result whose assay has only 1 to 4 fitted results.
+
+    Promising untested pairs (the score is in standard deviations from the assay's mean):
+    extract  assay              estimate  score
+    ginkgo   pilot                10.164   2.28
+    mint     S. aureus zone mm    20.978   2.05
+    tansy    E. coli zone mm      15.416   2.04
+
+    """
+  expect_report(example.utf8_lossy() + lines, "--factors 3 --threads 1 --top 3", expected)
+}
+
+test "an assay of four fitted pairs is small, even if one is listed twice, and five isn't"
+    with scenarios {
+  lines = """
+    basil,pilot,10.0
+    basil,pilot,10.2
+    mint,pilot,12
+    neem,pilot,9
+    hops,pilot,15
+    sage,pilot,14
+    thyme,pilot,8
+    basil,trial,31
+    mint,trial,35
+    neem,trial,28
+    hops,trial,40
+    sage,trial,33
+    clove,trial,36
+    """
+  expected = """
+    36 extracts and 12 assays. Pairs: 181 fitted, 19 withheld, 232 untested.
+
+    Error on withheld results (root mean square):
+    unit                 results  this fit  assay's mean
+    as measured               19    16.651        50.661
+    standard deviations       17    0.9934        1.4749
+    The error in standard deviations leaves out 2 results whose assay has only 1 to 4 fitted results.
+
+    Promising untested pairs (the score is in standard deviations from the assay's mean):
+    extract  assay            estimate  score
+    ginkgo   trial              45.749   3.06
+    ginkgo   pilot              17.655   2.69
+    tansy    Candida zone mm    19.673   2.16
+
+    """
+  expect_report(example.utf8_lossy() + lines, "--factors 3 --threads 1 --top 3", expected)
+}
+
+test "the notes on what's left out come in order, and before the warning" with scenarios {
+  lines = """
+    basil,pilot,7
+    sage,pilot,9
+    birch,MIC,2
+    clove,MIC,4
+    basil,trial,31
+    mint,trial,35
+    neem,trial,28
+    hops,trial,40
+    sage,trial,33
+    clove,trial,3600
+    """
+  expected = """
+    36 extracts and 13 assays. Pairs: 178 fitted, 20 withheld, 270 untested.
+
+    Error on withheld results (root mean square):
+    unit                 results  this fit  assay's mean
+    as measured               18    840.69        842.26
+    standard deviations       17    214.63        214.66
+    This leaves out 2 results whose assay has no fitted result.
+    The error in standard deviations leaves out 1 result whose assay has only 1 to 4 fitted results.
+    The fit does little or no better than each assay's mean, so don't rely on its estimates.
+
+    Promising untested pairs (the score is in standard deviations from the assay's mean):
+    extract  assay            estimate  score
+    ginkgo   trial               43.87   2.60
+    tansy    Candida zone mm    19.547   2.12
+    tansy    E. coli zone mm    15.415   2.04
+
+    """
+  expect_report(example.utf8_lossy() + lines, "--factors 3 --threads 1 --top 3", expected)
+}
