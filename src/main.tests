@@ -301,7 +301,7 @@ test "a withheld result that's wildly off gets the warning, however large it is"
       var rows = copy known.rows
       rows[extract][at].value = wild
       result = run_command("--withhold 30 --rounds 5 --seed {seed}", input: as_csv(known, rows))
-      expect result.stdout.contains("don't rely")
+      expect result.stdout.contains(no_better)
     }
   })
 }
@@ -330,12 +330,20 @@ fn expect_plain_answers(input: Str, percent: holdout.Percent, settings: plain.Se
   counts = [fitted, withheld].map(rows => rows.sum(row => row.size))
   expect lines[0].contains(" {counts[0]} fitted, {counts[1]} withheld")
 
-  (measured, scored) = learned.misses(withheld)
+  (measured, scored) = learned.misses(fitted, withheld)
   for (unit, misses) in [("as measured", measured), ("standard deviations", scored)] {
     error = five_digits(plain.root_mean_square(misses.map(miss => miss.0)))
     baseline = five_digits(plain.root_mean_square(misses.map(miss => miss.1)))
     expect lines.has("{unit} {misses.size} {error} {baseline}") == not misses.is_empty()
   }
+
+  small_count = withheld.sum(row => row.count(each => plain.is_small(fitted, each.assay)))
+  left_out = small_count.with_noun("result", "results")
+  expect lines.has(
+    "The error in standard deviations leaves out {left_out} whose assay has only 1 to 4 fitted results."
+  ) == (small_count > 0)
+  expect lines.has("There are too few results to judge the fit, so don't rely on its estimates.")
+    == (small_count > 0 and scored.is_empty())
 
   pairs = learned.ranking(known.rows).map(((extract, assay, score)) => {
     estimate = learned.scales[assay]?.value(score) else panic("it has a scale")
@@ -363,6 +371,64 @@ test "on one thread, it gives the plain version's answers for made-up tables" (
   input = as_csv(known, known.rows) + more
   settings = plain.Settings { factors: count, rounds: 4, penalty: 0.1, seed }
   with_tool(() => expect_plain_answers(input, percent, settings))
+}
+
+// Returns a file with three well-tested assays, and a tail of eight that have up to nine lines
+// each. Their results are equal, close together or far apart, and a pair may be listed twice.
+fn with_tail(seed: u64) -> Text {
+  known = planted(seed, 30, 3)
+  var text = as_csv(known, known.rows), rng = random.new(seed)
+  for assay in 0..8 {
+    spread = [0.0, 0.01, 5.0][rng.below(3)]
+    for _ in 0..=rng.below(9) {
+      text += "e{rng.below(30)},new{assay},{10.0 + spread * rng.normal()}\n"
+    }
+  }
+
+  text
+}
+
+test "on one thread, it gives the plain version's answers for a tail of barely started assays" (
+  seed: u64,
+  percent: holdout.Percent,
+) with scenarios {
+  settings = plain.Settings { factors: 3, rounds: 4, penalty: 0.1, seed }
+  with_tool(() => expect_plain_answers(with_tail(seed), percent, settings))
+}
+
+const no_better = "The fit does little or no better than each assay's mean"
+
+// Returns the cells of the row of standard deviations, if there is one, and whether the report
+// warns that the fit is no better than the mean.
+fn verdict(input: Str, arguments: Str) -> (List<Text>, Bool) {
+  result = run_command(arguments, input: input)
+  expect result.exit_code == 0
+  rows = result.stdout.lines().filter(line => line.starts_with("standard deviations"))
+  (rows.flat_map(row => row.words().map(word => copy word)), result.stdout.contains(no_better))
+}
+
+type FewThreads = Int where 1 <= it <= 4
+
+test "changing or removing a small assay's withheld results doesn't change the fit's verdict" (
+  seed: u64,
+  percent: holdout.Percent,
+  threads: FewThreads,
+) with scenarios {
+  known = plain.parse(with_tail(seed))
+  (fitted, withheld) = plain.split(known, percent, seed)
+  options = "--factors 2 --rounds 30 --withhold {percent} --threads {threads} --seed {seed}"
+  with_tool(() => {
+    original = verdict(as_csv(known, known.rows), options)
+    for replacement in [some(10.0), -1e6, F64.max_value(), none] {
+      changed = withheld.map(row => row.filter_map(each => {
+        if not plain.is_small(fitted, each.assay) { return each }
+        Measurement { ..each, value: try replacement }
+      }))
+
+      input = as_csv(known, fitted) + as_csv(known, changed).trim_prefix(header)
+      expect verdict(input, options) == original
+    }
+  })
 }
 
 fn expect_report(input: Str, arguments: Str, stdout: Str) {

@@ -257,15 +257,24 @@ fn Model.score(self, extract: Size, assay: Size) -> F64? {
   F64(dot(try @extracts[extract], try @assays[assay]))
 }
 
+pub fn is_small(fitted: [List<Measurement>], assay: Size) -> Bool {
+  fitted.count(row => row.any(each => each.assay == assay)) is 1..=4
+}
+
 // Returns the errors of the fit and of the assay's mean for each withheld result, first as measured
 // and then in standard deviations.
-pub fn Model.misses(self, withheld: [List<Measurement>]) -> (List<(F64, F64)>, List<(F64, F64)>) {
+pub fn Model.misses(
+  self,
+  fitted: [List<Measurement>],
+  withheld: [List<Measurement>],
+) -> (List<(F64, F64)>, List<(F64, F64)>) {
   var measured = List<(F64, F64)>(), scored = List<(F64, F64)>()
   for extract, row in withheld {
     for each in row {
       scale = @scales[each.assay] else continue
       estimate = @score(extract, each.assay) else 0.0
       measured.push((scale.value(estimate) - each.value, scale.value(0.0) - each.value))
+      if is_small(fitted, each.assay) { continue }
       if scale.score(each.value) is some(actual) { scored.push((estimate - actual, -actual)) }
     }
   }
