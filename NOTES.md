@@ -1,7 +1,7 @@
 # Notes
 
 ## Open questions about the spec
-- **Should one assay be able to decide the warning?** The error is a root mean square, so one withheld result that's far from its assay's few, close fitted ones can swamp it, and set off the warning about a fit that's otherwise good. The alternative is a median, or a cap on each miss.
+None.
 
 ## Rules that must always hold
 1. Every column is held by exactly one thread or mailbox. None is ever copied or lost.
@@ -13,6 +13,7 @@
 7. Each assay that has scores gets exactly one column, which is retired only after its last round.
 8. A name gets exactly one number, and a pair in the file ends up with exactly one result.
 9. The suggestions are the best of the untested pairs that a chain of fitted results links, in order, and none is repeated.
+10. No withheld result of a small assay affects the error in standard deviations, or the warning that the fit does no better than the mean.
 
 ## Other rules
 - The header's names may be in any order and case, and other columns are ignored, even if they share a name. A second extract, assay or value column is refused. Spaces around a cell are dropped. Names of extracts and assays are otherwise compared exactly.
@@ -22,6 +23,7 @@
 - An assay whose fitted results are all the same, to twelve digits, has no column, and is never suggested. Nor is an extract that has no fitted result in any other assay. Their withheld results are estimated as the assay's mean.
 - A pair has an estimate only if a chain of fitted results links its extract to its assay, through assays whose results vary. Any such chain is enough for a suggestion, even if one result is all that joins two labs' tables. Other pairs are never suggested, and a withheld one is estimated as its assay's mean. If the results fall into several such groups, the report says how many.
 - A withheld result whose assay has no fitted result is left out of the error, and the report says how many were. The error in standard deviations also leaves out the assays whose fitted results are all the same.
+- An assay is small if it has 1 to 4 fitted results, whether or not they vary. A pair that's listed twice counts once. Its withheld results are left out of both columns of the `standard deviations` row, and the report says how many were. If there are any and that row has no results, the row is omitted, and the report says that there are too few results to judge the fit. A small assay is fitted, counted `as measured` and suggested like any other.
 - The report warns if the error in standard deviations is over 99% of that of guessing each assay's mean, or is too large to work out.
 - High results are promising, unless `--lowest` is given, which turns that around for every assay. A file that mixes the two kinds needs the sign of one kind flipped first.
 - Pairs are ranked by how many standard deviations their estimate is from their own assay's mean.

@@ -8,8 +8,9 @@ import ./series { Series }
 pub data Errors { count: Size, fit: F64, baseline: F64 }
 
 // `measured` is in the file's own units, and covers the assays that have fitted results. `scored`
-// is in standard deviations, and covers those whose fitted results vary.
-pub data Accuracy { measured: Errors?, scored: Errors? }
+// is in standard deviations, and covers those whose fitted results vary, unless they're small.
+// `small_count` is how many withheld results the small assays have, whether or not they vary.
+pub data Accuracy { measured: Errors?, scored: Errors?, small_count: Int }
 
 pub fn measure(learned: Model, withheld: [Series]) -> Accuracy {
   by_assay = parallel.filled_by(withheld.size, assay => tally(learned, assay, withheld[assay]))
@@ -19,7 +20,12 @@ pub fn measure(learned: Model, withheld: [Series]) -> Accuracy {
     scored.add(more_scored)
   }
 
-  Accuracy { measured: measured.errors(), scored: scored.errors() }
+  var small_count = 0
+  for assay, column in withheld {
+    if learned.scales[assay]?.is_small() == true { small_count += column.size() }
+  }
+
+  Accuracy { measured: measured.errors(), scored: scored.errors(), small_count }
 }
 
 // Adds up one assay's misses, as measured and in standard deviations.
@@ -32,7 +38,7 @@ simd fn tally(learned: Model, assay: Size, column: Series) -> (Tally, Tally) {
     // Where nothing was learned, the estimate is the assay's mean, which is a score of 0.
     estimate = learned.score(column.extract(i), assay) else 0.0
     measured.push(Miss { fit: scale.value(estimate) - value, baseline: scale.value(0.0) - value })
-    if scale.score(value) is some(actual) {
+    if not scale.is_small() and scale.score(value) is some(actual) {
       scored.push(Miss { fit: estimate - actual, baseline: -actual })
     }
   }

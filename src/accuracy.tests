@@ -14,12 +14,16 @@ fn row(cells: [(Size, F64)]) -> List<Measurement> {
   cells.map(((assay, value)) => Measurement { assay, value })
 }
 
-// Assay 0 has a mean of 20 and a deviation of 10. Assay 1 is always 5, and assay 2 has no results.
-fn small_model() -> Model {
-  fitted = columns_of([row([(0, 10.0), (1, 5.0)]), row([(0, 30.0)])], 3)
+// With an even number of extracts, assay 0 has a mean of 20 and a deviation of 10. Assay 1 is
+// always 5, and assay 2 has no results.
+fn model_of(extract_count: Size) -> Model {
+  rows = List.filled_by(extract_count, i => row([(0, [10.0, 30.0][i % 2]), (1, 5.0)]))
+  fitted = columns_of(rows, 3)
   scales = scale.of_assays(fitted)
-  groups = Groups.of(fitted, 2, scales)
-  Model { scales, groups, extracts: [only(2.0), none], assays: [only(0.5), none, none] }
+  groups = Groups.of(fitted, extract_count, scales)
+  var extracts = List<Factors?>.filled(extract_count, none)
+  extracts[0] = only(2.0)
+  Model { scales, groups, extracts, assays: [only(0.5), none, none] }
 }
 
 fn matches(errors: Errors?, count: Size, fit_squares: F64, baseline_squares: F64) -> Bool {
@@ -32,14 +36,18 @@ fn matches(errors: Errors?, count: Size, fit_squares: F64, baseline_squares: F64
 test "errors worked out by hand" {
   // The estimates are 30, 5 and none for the first extract, and 20 for the second.
   withheld = columns_of([row([(0, 34.0), (1, 7.0), (2, 99.0)]), row([(0, 17.0)])], 3)
-  found = measure(small_model(), withheld)
+  found = measure(model_of(6), withheld)
   expect matches(found.measured, 3, 16.0 + 4.0 + 9.0, 196.0 + 4.0 + 9.0)
   expect matches(found.scored, 2, 0.16 + 0.09, 1.96 + 0.09)
+  expect found.small_count == 0
+
+  // With four fitted results, both assays are small, though only one of them varies.
+  expect measure(model_of(4), withheld) == Accuracy { ..found, scored: none, small_count: 3 }
 }
 
 test "with nothing to compare, there's no error rather than an error of zero" {
   withheld = columns_of([row([(2, 1.0)]), []], 3)
-  expect measure(small_model(), withheld) == Accuracy { measured: none, scored: none }
+  expect measure(model_of(6), withheld) == Accuracy { measured: none, scored: none, small_count: 0 }
 }
 
 test "extreme units neither overflow nor vanish" {

@@ -6,6 +6,7 @@ import ./lookalikes
 import ./model { Model }
 import ./ranking { Suggestion }
 import ./results { Names }
+import ./scale { small_limit }
 
 // A fit gets a warning if it leaves more than this share of the baseline's error.
 const useless_share = 0.99
@@ -54,6 +55,15 @@ pub fn errors(found: Accuracy, withheld_count: Int) -> Text {
   if measured.count < withheld_count {
     left_out = (withheld_count - measured.count).with_noun("result", "results")
     text += "This leaves out {left_out} whose assay has no fitted result.\n"
+  }
+
+  if found.small_count > 0 {
+    left_out = found.small_count.with_noun("result", "results")
+    text += "The error in standard deviations leaves out {left_out} "
+    text += "whose assay has only 1 to {small_limit} fitted results.\n"
+    if found.scored is none {
+      text += "There are too few results to judge the fit, so don't rely on its estimates.\n"
+    }
   }
 
   if found.scored is some(scored)

@@ -5,7 +5,11 @@ import ./series { Series }
 
 // `mean` and `deviation` are in multiples of `unit`, which is the largest magnitude among the
 // assay's values. That keeps every sum and square in range, however large or small the values are.
-pub type Scale { unit: F64, mean: F64, deviation: F64 }
+// `count` is how many values there were.
+pub type Scale { count: Size, unit: F64, mean: F64, deviation: F64 }
+
+// The most results that a small assay has.
+pub const small_limit = 4
 
 // Returns each assay's scale, or none for an assay that has no results.
 pub fn of_assays(columns: [Series]) -> List<Scale?> {
@@ -14,22 +18,26 @@ pub fn of_assays(columns: [Series]) -> List<Scale?> {
 
 simd fn Scale.of_values(take values: List<F64>) -> Scale? {
   if values.is_empty() { return none }
+  count = values.size
   var unit = 0.0
   for value in values { unit = max(unit, value.abs()) }
-  if unit == 0.0 { return Scale { unit: 1.0, mean: 0.0, deviation: 0.0 } }
+  if unit == 0.0 { return Scale { count, unit: 1.0, mean: 0.0, deviation: 0.0 } }
 
   for edit value in values { value /= unit }
-  mean = values.sum() / F64(values.size)
+  mean = values.sum() / F64(count)
   if values.all(value => (value - values[0]).abs() <= series.rounding_error) {
-    return Scale { unit, mean, deviation: 0.0 }
+    return Scale { count, unit, mean, deviation: 0.0 }
   }
 
-  variance = values.sum(value => (value - mean).powi(2)) / F64(values.size)
-  Scale { unit, mean, deviation: variance.sqrt() }
+  variance = values.sum(value => (value - mean).powi(2)) / F64(count)
+  Scale { count, unit, mean, deviation: variance.sqrt() }
 }
 
 // An assay whose results are all the same has no scores, since it can't tell extracts apart.
 pub fn Scale.has_scores(self) -> Bool { @deviation > 0.0 }
+
+// A few results can lie close together by chance, so their deviation is no measure of an error.
+pub fn Scale.is_small(self) -> Bool { @count <= small_limit }
 
 pub fn Scale.score(self, value: F64) -> F64? {
   if @has_scores() { (value / @unit - @mean) / @deviation } else { none }
