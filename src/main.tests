@@ -24,7 +24,7 @@ test "it reads a file or standard input" with scenarios {
 
       No results were withheld, so the error is unknown.
 
-      There are no untested pairs to suggest.
+      No untested pair has an estimate.
 
       """
     expect run_command("small.csv") == CommandResult { stdout: expected }
@@ -531,4 +531,81 @@ test "the notes on what's left out come in order, and before the warning" with s
 
     """
   expect_report(example.utf8_lossy() + lines, "--factors 3 --threads 1 --top 3", expected)
+}
+
+test "with --top 0, it says that no suggestions were asked for" with scenarios {
+  expected = """
+    36 extracts and 10 assays. Pairs: 172 fitted, 16 withheld, 172 untested.
+
+    Error on withheld results (root mean square):
+    unit                 results  this fit  assay's mean
+    as measured               16    12.727        55.192
+    standard deviations       16    1.0168        1.5117
+
+    No suggestions were asked for.
+
+    """
+  expect_report(example.utf8_lossy(), "--factors 3 --threads 1 --top 0", expected)
+}
+
+test "a file of small assays has too few results to judge the fit" with scenarios {
+  lines = """
+    basil,pilot,10
+    mint,pilot,14
+    sage,pilot,13
+    basil,trial,31
+    mint,trial,35
+    neem,trial,28
+    clove,trial,36
+    """
+  expected = """
+    5 extracts and 2 assays. Pairs: 5 fitted, 2 withheld, 3 untested.
+
+    Error on withheld results (root mean square):
+    unit         results  this fit  assay's mean
+    as measured        2    3.3747        3.3747
+    The error in standard deviations leaves out 2 results whose assay has only 1 to 4 fitted results.
+    There are too few results to judge the fit, so don't rely on its estimates.
+
+    No suggestions were asked for.
+
+    """
+  expect_report(header + lines, "--threads 1 --top 0", expected)
+}
+
+test "it says so if the untested pairs all lie across unconnected groups" with scenarios {
+  lines = """
+    basil,pilot,10
+    mint,pilot,14
+    neem,trial,28
+    hops,trial,40
+    """
+  expected = """
+    4 extracts and 2 assays. Pairs: 4 fitted, 0 withheld, 4 untested.
+    The fitted results fall into 2 unconnected groups, so pairs across them have no estimate.
+
+    No results were withheld, so the error is unknown.
+
+    No untested pair has an estimate.
+
+    """
+  expect_report(header + lines, "--threads 1 --withhold 0", expected)
+}
+
+test "a full table has no untested pairs, even with --top 0" with scenarios {
+  lines = """
+    basil,pilot,10
+    mint,pilot,14
+    basil,trial,28
+    mint,trial,40
+    """
+  expected = """
+    2 extracts and 2 assays. Pairs: 4 fitted, 0 withheld, 0 untested.
+
+    No results were withheld, so the error is unknown.
+
+    There are no untested pairs to suggest.
+
+    """
+  expect_report(header + lines, "--threads 1 --withhold 0 --top 0", expected)
 }
