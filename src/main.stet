@@ -110,8 +110,15 @@ fn analyze(take known: Results, options: Options) -> Text {
     }
   }
 
-  // Those suggestions are what the report ends with.
-  claim any report.suggestions(_, _, _) returned text { result.ends_with(text) }
+  // Those suggestions are what the report ends with. It says that there are no untested pairs only
+  // if the table has as many results as pairs.
+  claim any report.suggestions(_, _, _) returned text {
+    result.ends_with(text)
+      and if text == "There are no untested pairs to suggest.\n" {
+        series.count(old known.columns)
+          == old known.names.extracts.size * old known.names.assays.size
+      }
+  }
 
   (names, columns) = known.take_apart()
   tested = coverage.of_assays(columns, names.extracts.size)

@@ -609,3 +609,27 @@ test "a full table has no untested pairs, even with --top 0" with scenarios {
     """
   expect_report(header + lines, "--threads 1 --withhold 0 --top 0", expected)
 }
+
+test "for every small table, the last line gives the true reason if nothing is suggested"
+    with scenarios {
+  (top, percent) = (each(0, 1), each(0, 50))
+  with_tool(() => {
+    // Each bit says whether one of the pairs of three extracts and two assays is tested.
+    for bits in 0..64 {
+      tested = List.filled_by(6, i => i).filter(i => (bits >> i) & 1 == 1)
+      input = header + tested.map(i => "e{i / 2},a{i % 2},{i}\n").join("")
+      known = plain.parse(input)
+      is_full = known.rows.all(row => row.size == known.assays.size)
+      (fitted, _) = plain.split(known, percent, 1)
+      settings = plain.Settings { factors: 1, rounds: 1, penalty: 0.05, seed: 1 }
+      estimates = plain.fit(fitted, known.assays.size, settings).ranking(known.rows)
+
+      stdout = run_command("--top {top} --withhold {percent} --rounds 1", input: input).stdout
+      expect stdout.contains(" 0 untested.") == is_full
+      expect stdout.ends_with("\nThere are no untested pairs to suggest.\n") == is_full
+      expect stdout.ends_with("\nNo suggestions were asked for.\n") == (not is_full and top == 0)
+      expect stdout.ends_with("\nNo untested pair has an estimate.\n")
+        == (not is_full and top > 0 and estimates.is_empty())
+    }
+  })
+}
