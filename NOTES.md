@@ -14,6 +14,7 @@ None.
 8. A name gets exactly one number, and a pair in the file ends up with exactly one result.
 9. The suggestions are the best of the untested pairs that a chain of fitted results links, in order, and none is repeated.
 10. No withheld result of a small assay affects the error in standard deviations, or the warning that the fit does no better than the mean.
+11. The report says that there are no untested pairs only when there are none.
 
 ## Other rules
 - The header's names may be in any order and case, and other columns are ignored, even if they share a name. A second extract, assay or value column is refused. Spaces around a cell are dropped. Names of extracts and assays are otherwise compared exactly.
@@ -28,6 +29,7 @@ None.
 - High results are promising, unless `--lowest` is given, which turns that around for every assay. A file that mixes the two kinds needs the sign of one kind flipped first.
 - Pairs are ranked by how many standard deviations their estimate is from their own assay's mean.
 - Suggestions are the best `--top` pairs even if they're below their assay's mean. Ties go by the extract's name and then the assay's.
+- When nothing is suggested, the report ends with the first reason that fits: there are no untested pairs, `--top 0` asked for none, or no untested pair has an estimate.
 - A pair whose score isn't a number, or is infinitely bad, is never suggested.
 - A control character or a direction mark in a name is printed as an escape, such as `\u{200e}`, and so is the backslash of anything that looks like one. So two names never print as the same text.
 - Names that look alike, such as "Sage" and "sage", stay different, so one can be suggested for a test that the other has had.

@@ -85,7 +85,7 @@ fn analyze(take known: Results, options: Options) -> Text {
       and any fit.fit(_, _, _) returned found { identical(model, found) }
   }
 
-  claim before report.suggestions(named, _, listed) {
+  claim before report.suggestions(named, _, listed, _, _) {
     named == old known.names
       and any suggest.best(_, _, _, _) returned found { identical(listed, found) }
   }
@@ -101,7 +101,7 @@ fn analyze(take known: Results, options: Options) -> Text {
   }
 
   // No suggestion's two names have a result in the table that was read.
-  claim before report.suggestions(named, _, listed) {
+  claim before report.suggestions(named, _, listed, _, _) {
     every pair in listed {
       if named.extracts.get(pair.extract) is some(extract)
           and named.assays.get(pair.assay) is some(assay) {
@@ -112,7 +112,7 @@ fn analyze(take known: Results, options: Options) -> Text {
 
   // Those suggestions are what the report ends with. It says that there are no untested pairs only
   // if the table has as many results as pairs.
-  claim any report.suggestions(_, _, _) returned text {
+  claim any report.suggestions(_, _, _, _, _) returned text {
     result.ends_with(text)
       and if text == "There are no untested pairs to suggest.\n" {
         series.count(old known.columns)
@@ -120,10 +120,11 @@ fn analyze(take known: Results, options: Options) -> Text {
       }
   }
 
+  untested = known.untested_count()
   (names, columns) = known.take_apart()
   tested = coverage.of_assays(columns, names.extracts.size)
   Split { fitted, withheld } = holdout.split(columns, names, options.withhold, options.seed)
-  overview = report.overview(names, series.count(fitted), series.count(withheld))
+  overview = report.overview(names, series.count(fitted), series.count(withheld), untested)
   learned = fit.fit(fitted, names.extracts.size, options.settings())
   errors = accuracy.measure(learned, withheld)
   goal: ranking.Goal = if options.lowest { :lowest } else { :highest }
@@ -131,7 +132,7 @@ fn analyze(take known: Results, options: Options) -> Text {
   [
     overview + report.gaps_between(learned.groups.count) + report.confusions(names, pairs),
     report.errors(errors, series.count(withheld)),
-    report.suggestions(names, learned, pairs),
+    report.suggestions(names, learned, pairs, untested, options.top),
   ].join("\n")
 }
 

@@ -11,10 +11,9 @@ import ./scale { small_limit }
 // A fit gets a warning if it leaves more than this share of the baseline's error.
 const useless_share = 0.99
 
-pub fn overview(names: Names, fitted: Int, withheld: Int) -> Text {
+pub fn overview(names: Names, fitted: Int, withheld: Int, untested: Int) -> Text {
   extracts = names.extracts.size.with_noun("extract", "extracts")
   assays = names.assays.size.with_noun("assay", "assays")
-  untested = names.extracts.size * names.assays.size - fitted - withheld
   "{extracts} and {assays}. Pairs: {fitted} fitted, {withheld} withheld, {untested} untested.\n"
 }
 
@@ -81,7 +80,14 @@ fn error_row(unit: Str, found: Errors) -> List<Text> {
 const suggestions_title =
   "Promising untested pairs (the score is in standard deviations from the assay's mean):\n"
 
-pub fn suggestions(names: Names, learned: Model, pairs: [Suggestion]) -> Text {
+// `pairs` are the best of the `untested` ones, of which `top` were asked for.
+pub fn suggestions(
+  names: Names,
+  learned: Model,
+  pairs: [Suggestion],
+  untested: Int,
+  top: Size,
+) -> Text {
   // After its heading, the table has a row for each pair, in order and under the pair's own names.
   claim pairs.is_empty() or any unicode.format_table(rows, _) returned table {
     result == suggestions_title + table
@@ -89,7 +95,7 @@ pub fn suggestions(names: Names, learned: Model, pairs: [Suggestion]) -> Text {
       and every i, pair in pairs { is_row_of(rows[i + 1], pair, names) }
   }
 
-  if pairs.is_empty() { return "There are no untested pairs to suggest.\n" }
+  if pairs.is_empty() { return why_none(untested, top) }
   var rows: List<List<Text>> = [["extract", "assay", "estimate", "score"]]
   for i, pair in pairs {
     invariant rows.size == i + 1 and every k in 0..i { is_row_of(rows[k + 1], pairs[k], names) }
@@ -104,6 +110,12 @@ pub fn suggestions(names: Names, learned: Model, pairs: [Suggestion]) -> Text {
   }
 
   suggestions_title + unicode.format_table(rows, [:left, :left, :right, :right])
+}
+
+table why_none(untested: Int, top: Size) -> Str {
+  0 | _ => "There are no untested pairs to suggest.\n"
+  _ | 0 => "No suggestions were asked for.\n"
+  _ | _ => "No untested pair has an estimate.\n"
 }
 
 spec fn is_row_of(row: [Text], pair: Suggestion, names: Names) -> Bool {

@@ -29,6 +29,10 @@ pub spec fn Results.has_pair(self, extract: Str, assay: Str) -> Bool {
   }
 }
 
+pub fn Results.untested_count(self) -> Int {
+  @names.extracts.size * @names.assays.size - series.count(@columns)
+}
+
 pub fn Results.take_apart(take self) -> (Names, List<Series>) { (take @names, take @columns) }
 
 pub type Problem = not_csv(csv.ErrorKind) | missing_column(Text) | blank_name | not_a_number(Text)
