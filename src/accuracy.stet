@@ -13,9 +13,17 @@ pub data Errors { count: Size, fit: F64, baseline: F64 }
 pub data Accuracy { measured: Errors?, scored: Errors?, small_count: Int }
 
 pub fn measure(learned: Model, withheld: [Series]) -> Accuracy {
+  // The error in standard deviations counts all the results of the assays that it covers, and no
+  // others.
+  claim (result.scored?.count else 0)
+    == range_list(0, withheld.size).sum(assay => scored_count(learned, withheld, assay))
+
   by_assay = parallel.filled_by(withheld.size, assay => tally(learned, assay, withheld[assay]))
   var measured = Tally {}, scored = Tally {}
-  for (more_measured, more_scored) in by_assay {
+  for done, (more_measured, more_scored) in by_assay {
+    invariant scored.count
+      == range_list(0, done).sum(assay => scored_count(learned, withheld, assay))
+
     measured.add(more_measured)
     scored.add(more_scored)
   }
@@ -28,13 +36,28 @@ pub fn measure(learned: Model, withheld: [Series]) -> Accuracy {
   Accuracy { measured: measured.errors(), scored: scored.errors(), small_count }
 }
 
+spec fn scored_count(learned: Model, withheld: [Series], assay: Int) -> Int {
+  if counts_in_deviations(learned, assay) { withheld.get(assay)?.size() else 0 } else { 0 }
+}
+
+// Says that the assay has at least five fitted results, and that they vary.
+spec fn counts_in_deviations(learned: Model, assay: Int) -> Bool {
+  learned.scales.get(assay) is some(some(scale)) and scale.count >= 5 and scale.has_scores()
+}
+
 // Adds up one assay's misses, as measured and in standard deviations.
 simd fn tally(learned: Model, assay: Size, column: Series) -> (Tally, Tally) {
+  // Whatever a small assay's withheld results are, they add nothing in standard deviations.
+  claim if not counts_in_deviations(learned, assay) { identical(result.1, Tally {}) }
+  claim result.1.count == if counts_in_deviations(learned, assay) { column.size() } else { 0 }
+
   scale = learned.scales[assay] else return (Tally {}, Tally {})
   var measured = List<Miss>(), scored = List<Miss>()
   measured.reserve(column.size())
   scored.reserve(column.size())
   for i, value in column.values() {
+    invariant scored.size == if counts_in_deviations(learned, assay) { i } else { 0 }
+
     // Where nothing was learned, the estimate is the assay's mean, which is a score of 0.
     estimate = learned.score(column.extract(i), assay) else 0.0
     measured.push(Miss { fit: scale.value(estimate) - value, baseline: scale.value(0.0) - value })

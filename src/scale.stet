@@ -6,7 +6,7 @@ import ./series { Series }
 // `mean` and `deviation` are in multiples of `unit`, which is the largest magnitude among the
 // assay's values. That keeps every sum and square in range, however large or small the values are.
 // `count` is how many values there were.
-pub type Scale { count: Size, unit: F64, mean: F64, deviation: F64 }
+pub type Scale { pub readonly count: Size, unit: F64, mean: F64, deviation: F64 }
 
 // The most results that a small assay has.
 pub const small_limit = 4
