@@ -39,7 +39,10 @@ pub inline fn Tag.of(text: [u8], start: Int, end: Int) -> Tag {
     prove every k in 0..16 {
       tag.byte(k) == if k < size { bytes[k] } else { 0xff }
     } by {
+      // The padding is zero under the name, and all ones after it.
       prove padding.byte(k) == if k < size { 0 } else { 0xff } by { cases size }
+
+      // So laying it over the text keeps the name's bytes, and hides the rest.
       prove tag.byte(k) == bytes[k] | padding.byte(k) by { cases k }
     }
 
