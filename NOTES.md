@@ -12,13 +12,21 @@ None.
 6. No thread waits at a global barrier, and the fit ends however the threads are scheduled.
 7. Each assay that has scores gets exactly one column, which is retired only after its last round.
 8. A name gets exactly one number, and a pair in the file ends up with exactly one result.
-9. The suggestions are the best of the untested pairs that a chain of fitted results links, in order, and none is repeated.
+9. The suggestions are the best of the untested pairs that a chain of fitted results links, outside the assays marked `neither`, each judged in its own assay's direction. They're in order, and none is repeated.
 10. No withheld result of a small assay affects the error in standard deviations, or the warning that the fit does no better than the mean.
 11. The report says that there are no untested pairs only when there are none.
+12. Before it's rounded for printing, no estimate is outside its assay's limits, or below zero in a log assay.
+13. An assay's direction and limits never change the fit.
+14. Without `--assays`, every answer is what it was before that option, and comes as fast.
 
 ## Other rules
 - The header's names may be in any order and case, and other columns are ignored, even if they share a name. A second extract, assay or value column is refused. Spaces around a cell are dropped. Names of extracts and assays are otherwise compared exactly.
-- A value that's blank, or isn't a finite number (such as `NA` or `<5`), is refused with its line number.
+- The file of `--assays` has its header, spaces and names treated in the same way. It needs the column `assay` and at least one of `better`, `scale`, `min` and `max`, and none of those twice. Its words may be in any case.
+- That file is read before the results. It's refused with its name, a line number and exit 1 for bad CSV, bytes that aren't UTF-8, a bad header, a blank or repeated assay, an unknown word, a limit that isn't a finite number, a min above the max, or a log assay with a max of zero or less. If it can't be read, the exit code is 2.
+- If any described assays have no line in the results, the report's second line lists them, in the description's order and escaped as in the suggestions. The wording is the same for just one.
+- A value that's blank, or isn't a finite number (such as `NA` or `<5`), is refused with its line number. But in a described assay, even one whose other cells are blank, a number may follow one `>` or `<` and any spaces, and counts as just that number. `>=5` is refused everywhere.
+- A value of zero or less in a log assay, such as `<0`, is refused with its line number, even if it would be withheld.
+- A log assay is treated as though each line gave its value's logarithm, and that goes for the rules below on means and on results that are the same. Scores and the `standard deviations` row stay on that scale. Estimates and the `as measured` row are in the file's units, so there the assay's mean is geometric.
 - A pair that's listed several times gets the mean of its values, and is withheld or fitted as a whole. Values that cancel to twelve digits have a mean of zero.
 - Whether a pair is withheld depends only on its two names, `--withhold` and `--seed`, so the share is approximate, and a pair stays on its side as the file grows.
 - An assay whose fitted results are all the same, to twelve digits, has no column, and is never suggested. Nor is an extract that has no fitted result in any other assay. Their withheld results are estimated as the assay's mean.
@@ -26,16 +34,17 @@ None.
 - A withheld result whose assay has no fitted result is left out of the error, and the report says how many were. The error in standard deviations also leaves out the assays whose fitted results are all the same.
 - An assay is small if it has 1 to 4 fitted results, whether or not they vary. A pair that's listed twice counts once. Its withheld results are left out of both columns of the `standard deviations` row, and the report says how many were. If there are any and that row has no results, the row is omitted, and the report says that there are too few results to judge the fit. A small assay is fitted, counted `as measured` and suggested like any other.
 - The report warns if the error in standard deviations is over 99% of that of guessing each assay's mean, or is too large to work out.
-- High results are promising, unless `--lowest` is given, which turns that around for every assay. A file that mixes the two kinds needs the sign of one kind flipped first.
-- Pairs are ranked by how many standard deviations their estimate is from their own assay's mean.
-- Suggestions are the best `--top` pairs even if they're below their assay's mean. Ties go by the extract's name and then the assay's.
-- When nothing is suggested, the report ends with the first reason that fits: there are no untested pairs, `--top 0` asked for none, or no untested pair has an estimate.
+- High results are promising, unless `--lowest` is given, which turns that around for every assay that has no `better` of its own.
+- An assay marked `neither` is fitted, links extracts and counts in the errors, but is never suggested. Its untested pairs still count as untested.
+- All pairs are ranked in one list, by how many standard deviations they lie from their own assay's mean, in its good direction. A score is printed with its own sign.
+- Suggestions are the best `--top` pairs even if they're on the bad side of their assay's mean. Ties go by the extract's name and then the assay's.
+- When nothing is suggested, the report ends with the first reason that fits: there are no untested pairs, `--top 0` asked for none, or no untested pair has an estimate. If the results have an assay marked `neither`, that last one adds "outside the assays marked neither".
 - A pair whose score isn't a number, or is infinitely bad, is never suggested.
 - A control character or a direction mark in a name is printed as an escape, such as `\u{200e}`, and so is the backslash of anything that looks like one. So two names never print as the same text.
 - Names that look alike, such as "Sage" and "sage", stay different, so one can be suggested for a test that the other has had.
 - The report warns if a suggested name differs from another only in case, spacing, invisible characters, the encoding of a letter or a dash, or Cyrillic and Greek letters that are drawn like Latin ones. It spells both out in ASCII. Other look-alikes, such as O and 0, get no warning.
-- Estimates aren't held to a range, so a percentage can come out above 100.
-- In one step, an error counts as at most 3 standard deviations. Results that span orders of magnitude should be given as logarithms.
+- An estimate beyond its assay's `min` or `max` becomes that limit, in the suggestions and in the `this fit` column of both error rows, even if the estimate is just the assay's mean. Scores, the ranking and the `assay's mean` column ignore limits, and a result beyond one is used as it is. Without limits, a percentage can come out above 100.
+- In one step, an error counts as at most 3 standard deviations. So results that span orders of magnitude need the log scale.
 - On one thread, the same file and options give the same output. On several, the order of visits varies from run to run, and so do the estimates and their ranking.
 - No column is held back until the others catch up. One that needs few threads finishes its rounds early, and with more threads than cores, any columns can drift 30 rounds apart.
 - On several threads, an extract can take a step in up to four columns at once. Each of those steps goes by the error from before the first.
