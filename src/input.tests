@@ -1,6 +1,7 @@
 import random
 import ./helpers { table_of }
 import ./plain { Table }
+import ./sheet { BadLine }
 
 const names: List<Text> = [
   "a",
@@ -142,10 +143,7 @@ test "other columns change nothing, unless one repeats a column that's needed" (
   rng.shuffle(edit columns)
   text = "{columns.map(each => each.0).join(",")}\n{columns.map(each => each.1).join(",")}\n"
   if others.first_items(4).any(other => other.0 is :extract | :assay | :value) {
-    expect from_bytes(text.bytes) fails results.BadLine {
-      line: 1,
-      problem: :not_csv(:duplicate_column),
-    }
+    expect from_bytes(text.bytes) fails BadLine { line: 1, problem: :not_csv(:duplicate_column) }
   } else {
     expected = plain.parse("extract,assay,value\na,x,1\n")
     expect scanned(text, Sizes {}) == expected and table_of(parse_slowly(text.bytes)) == expected

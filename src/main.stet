@@ -15,9 +15,10 @@ import ./input { NotUtf8 }
 import ./mail
 import ./ranking
 import ./report
-import ./results { BadLine, Results }
+import ./results { Results }
 import ./series
 import ./shard
+import ./sheet { BadLine }
 import ./suggest
 
 // Columns are made, sent, collected and retired only by the functions whose claims cover that.

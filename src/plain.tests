@@ -5,7 +5,7 @@ import random
 import splitmix
 import unicode
 import xxh
-import ./results { BadLine }
+import ./sheet { BadLine }
 
 pub data Measurement { assay: Size, value: F64 }
 

@@ -1,0 +1,69 @@
+// How the lines of a CSV file are read, and what can be wrong with one.
+import csv
+import unicode
+
+pub type Problem = not_csv(csv.ErrorKind) | missing_column(Text) | blank_name | not_a_number(Text)
+
+pub data BadLine { line: Int, problem: Problem }
+
+pub fn BadLine.message(self) -> Text {
+  reason: Text = match @problem {
+    :not_csv(kind) => "{kind.message()}"
+    :missing_column(name) => "the header has no column called {name}"
+    :blank_name => "an extract or an assay has no name"
+    :not_a_number(cell) =>
+      "\"{cell}\" isn't a finite number (leave out the pairs that are untested)"
+  }
+
+  "line {@line}: {reason}"
+}
+
+// The headings are in lower case, and have no spaces around them.
+pub data Header { line: Int, headings: List<Text> }
+
+// Reads the header as a row, since the library's named readers let no two columns share a name.
+pub fn Header.read(edit reader: csv.Reader) -> Header {
+  headings: List<Text> = if next_row(edit reader) {
+    reader.row.map(name => unicode.trim(name).lower_ascii())
+  } else {
+    []
+  }
+
+  reader.max_cells = headings.size
+  Header { line: reader.line, headings }
+}
+
+// Returns the position of a column that may be left out.
+pub fn Header.find(self, name: Str) -> Size? {
+  if @headings.count(heading => heading == name) > 1 {
+    fail BadLine { line: @line, problem: :not_csv(:duplicate_column) }
+  }
+
+  @headings.find_where(heading => heading == name)
+}
+
+pub fn Header.position(self, name: Str) -> Size {
+  @find(name) else fail BadLine { line: @line, problem: :missing_column(name) }
+}
+
+// Moves on to the next row, if there is one. It has to have a cell for each heading.
+pub fn Header.read_row(self, edit reader: csv.Reader) -> Bool {
+  if not next_row(edit reader) { return false }
+  if reader.row.size < @headings.size {
+    fail BadLine { line: reader.line, problem: :not_csv(:wrong_cell_count) }
+  }
+
+  true
+}
+
+fn next_row(edit reader: csv.Reader) -> Bool {
+  reader.next() catch e {
+    kind: csv.ErrorKind = if e.kind is :too_many_cells { :wrong_cell_count } else { e.kind }
+    fail BadLine { line: e.line, problem: :not_csv(kind) }
+  }
+}
+
+pub fn finite_number(cell: Str) -> F64? {
+  number = try cell.to_float()
+  if number.is_finite() { number } else { none }
+}
