@@ -82,7 +82,7 @@ fn analyze(take known: Results, options: Options) -> Text {
   claim fit.fit.calls.size <= 1
   claim before suggest.best(model, _, sought, count) {
     count == options.top
-      and (sought is :lowest) == options.lowest
+      and (every each in sought { each is some(own) and (own is :lowest) == options.lowest })
       and any fit.fit(_, _, _) returned found { identical(model, found) }
   }
 
@@ -129,7 +129,8 @@ fn analyze(take known: Results, options: Options) -> Text {
   learned = fit.fit(fitted, names.extracts.size, options.settings())
   errors = accuracy.measure(learned, withheld)
   goal: ranking.Goal = if options.lowest { :lowest } else { :highest }
-  pairs = suggest.best(learned, tested, goal, options.top)
+  pairs =
+    suggest.best(learned, tested, List<ranking.Goal?>.filled(names.assays.size, goal), options.top)
   [
     overview + report.gaps_between(learned.groups.count) + report.confusions(names, pairs),
     report.errors(errors, series.count(withheld)),

@@ -1,6 +1,7 @@
 // The order of suggestions, and how to keep the best few of many.
 
-pub data Suggestion { extract: Size, assay: Size, score: F32 }
+// `goal` is the assay's own.
+pub data Suggestion { extract: Size, assay: Size, score: F32, goal: Goal }
 
 // Which end of an assay's range is the promising one.
 pub type Goal = highest | lowest
@@ -12,25 +13,29 @@ pub inline fn Goal.merit(self, score: F32) -> F32 {
   }
 }
 
+pub inline fn Suggestion.merit(self) -> F32 { @goal.merit(@score) }
+
 pub spec fn Suggestion.is_before(self, extract: Int, assay: Int) -> Bool {
   @extract < extract or (@extract == extract and @assay < assay)
 }
 
-pub spec fn Goal.prefers(self, a: Suggestion, b: Suggestion) -> Bool {
-  if a.score == b.score { return a.is_before(b.extract, b.assay) }
-  match self {
-    :highest => a.score > b.score
-    :lowest => a.score < b.score
-  }
+// How far the score lies in its assay's good direction.
+spec fn Suggestion.lead(self) -> F32 {
+  if @goal is :lowest { -@score } else { @score }
+}
+
+pub spec fn Suggestion.beats(self, other: Suggestion) -> Bool {
+  if @lead() == other.lead() { return @is_before(other.extract, other.assay) }
+  @lead() > other.lead()
 }
 
 pub spec fn Suggestion.is_in(self, pairs: [Suggestion]) -> Bool {
   any pair in pairs { identical(pair, self) }
 }
 
-pub spec fn is_in_order(pairs: [Suggestion], goal: Goal) -> Bool {
+pub spec fn is_in_order(pairs: [Suggestion]) -> Bool {
   every j in 0..pairs.size {
-    every i in 0..j { goal.prefers(pairs[i], pairs[j]) }
+    every i in 0..j { pairs[i].beats(pairs[j]) }
   }
 }
 
@@ -43,14 +48,13 @@ pub spec fn are_different(pairs: [Suggestion]) -> Bool {
 }
 
 // Says that the pair needs no more thought: it's been found, or `count` better ones have.
-pub spec fn is_settled(pair: Suggestion, found: [Suggestion], goal: Goal, count: Int) -> Bool {
+pub spec fn is_settled(pair: Suggestion, found: [Suggestion], count: Int) -> Bool {
   opaque
-  pair.is_in(found) or found.count(each => goal.prefers(each, pair)) >= count
+  pair.is_in(found) or found.count(each => each.beats(pair)) >= count
 }
 
 // Pairs pile up and are culled now and then, which raises the bar for later ones.
 pub type Pile {
-  pub readonly goal: Goal,
   pub readonly count: Size,
   pub readonly found: List<Suggestion> = [],
   pub readonly bar: F32 = -F32.infinity(),
@@ -59,68 +63,61 @@ pub type Pile {
     and not @bar.is_nan()
     and every pair in @found { not pair.score.is_nan() }
 
-pub inline fn Pile.new(goal: Goal, count: Size) -> Pile { Pile { goal, count } }
+pub inline fn Pile.new(count: Size) -> Pile { Pile { count } }
 
 pub fn Pile.add(edit self, added: Suggestion) {
   proved require not added.score.is_nan()
     and every pair in @found { pair.is_before(added.extract, added.assay) }
-  claim @goal == old @goal and @count == old @count
+  claim @count == old @count
   claim every pair in @found { identical(pair, added) or pair.is_in(old @found) }
-  claim is_settled(added, @found, @goal, @count)
+  claim is_settled(added, @found, @count)
   claim every pair: Suggestion {
-    if is_settled(pair, old @found, @goal, @count) { is_settled(pair, @found, @goal, @count) }
+    if is_settled(pair, old @found, @count) { is_settled(pair, @found, @count) }
   }
 
   // A later pair that doesn't clear a new bar can be ignored.
   claim identical(@bar, old @bar) or every pair: Suggestion {
-    if added.is_before(pair.extract, pair.assay) and @goal.merit(pair.score) <= @bar {
-      is_settled(pair, @found, @goal, @count)
+    if added.is_before(pair.extract, pair.assay) and pair.merit() <= @bar {
+      is_settled(pair, @found, @count)
     }
   }
 
   @found.push(added)
   if @found.size == 2 * @count {
-    keep_best(edit @found, @goal, @count)
-    @bar = @goal.merit(@found[@count - 1].score)
+    keep_best(edit @found, @count)
+    @bar = @found[@count - 1].merit()
   }
 }
 
 // Sorts the pairs, best first, and drops all but `count` of them.
-pub fn keep_best(edit found: List<Suggestion>, goal: Goal, count: Size) {
+pub fn keep_best(edit found: List<Suggestion>, count: Size) {
   proved require are_different(found) and every pair in found { not pair.score.is_nan() }
   claim every pair in found { pair.is_in(old found) }
-  claim found.size == min(old found.size, count)
-    and is_in_order(found, goal)
-    and are_different(found)
+  claim found.size == min(old found.size, count) and is_in_order(found) and are_different(found)
   claim every pair: Suggestion {
-    if is_settled(pair, old found, goal, count) {
-      is_settled(pair, found, goal, count)
+    if is_settled(pair, old found, count) {
+      is_settled(pair, found, count)
         and (pair.is_in(found)
-          or (found.size == count and every listed in found { goal.prefers(listed, pair) }))
+          or (found.size == count and every listed in found { listed.beats(pair) }))
     }
   }
 
-  found.sort_by(each => (-goal.merit(each.score), each.extract, each.assay))
-  prove is_in_order(found, goal)
+  found.sort_by(each => (-each.merit(), each.extract, each.assay))
+  prove is_in_order(found)
   spec sorted = found
   found.truncate(count)
   prove every pair: Suggestion {
-    if is_settled(pair, old found, goal, count) {
-      pair.is_in(found)
-        or (found.size == count and every listed in found { goal.prefers(listed, pair) })
+    if is_settled(pair, old found, count) {
+      pair.is_in(found) or (found.size == count and every listed in found { listed.beats(pair) })
     }
   } by {
-    better_ones_come_first(sorted, goal, pair)
+    better_ones_come_first(sorted, pair)
   }
 }
 
-proof fn better_ones_come_first(sorted: [Suggestion], goal: Goal, pair: Suggestion) {
-  require is_in_order(sorted, goal)
-  claim every i in 0..sorted.count(each => goal.prefers(each, pair)) {
-    goal.prefers(sorted[i], pair)
-  }
+proof fn better_ones_come_first(sorted: [Suggestion], pair: Suggestion) {
+  require is_in_order(sorted)
+  claim every i in 0..sorted.count(each => each.beats(pair)) { sorted[i].beats(pair) }
 
-  if sorted.size > 0 {
-    better_ones_come_first(sorted[..sorted.size - 1], goal, pair)
-  }
+  if sorted.size > 0 { better_ones_come_first(sorted[..sorted.size - 1], pair) }
 }

@@ -14,24 +14,31 @@ fn coarse_factors(count: Size, edit rng: random.Rng) -> List<Factors?> {
   })
 }
 
-fn plain_best(learned: Model, tested: [List<Measurement>], goal: Goal) -> List<Suggestion> {
+fn plain_best(learned: Model, tested: [List<Measurement>], goals: [Goal?]) -> List<Suggestion> {
   var all = List<Suggestion>()
   for extract, row in tested {
     for assay in 0..learned.assays.size {
       if row.any(each => each.assay == assay) { continue }
-      if learned.score(extract, assay) is some(score) {
-        all.push(Suggestion { extract, assay, score: F32(score) })
+      if learned.score(extract, assay) is some(score) and goals[assay] is some(goal) {
+        all.push(Suggestion { extract, assay, score: F32(score), goal })
       }
     }
   }
 
-  all.sort_with((a, b) => if goal is :highest { a.score > b.score } else { a.score < b.score })
+  all.sort_with((a, b) => match (a.goal, b.goal) {
+    (:highest, :highest) => a.score > b.score
+    (:lowest, :lowest) => a.score < b.score
+    (:highest, :lowest) => a.score + b.score > 0.0
+    (:lowest, :highest) => a.score + b.score < 0.0
+  })
+
   all
 }
 
 type ExtractCount = Int where 0 <= it <= 600
 
-fn expect_plain_best(extract_count: Size, assay_count: Size, goal: Goal, count: Size, seed: u64) {
+fn expect_plain_best(extract_count: Size, goals: [Goal?], count: Size, seed: u64) {
+  assay_count = goals.size
   var rng = random.new(seed)
   tested = planted_rows(extract_count, assay_count, 0.4, seed)
   extracts = coarse_factors(extract_count, edit rng)
@@ -44,7 +51,8 @@ fn expect_plain_best(extract_count: Size, assay_count: Size, goal: Goal, count: 
 
   learned = Model { scales: [], groups, extracts, assays }
   covered = coverage.of_assays(columns_of(tested, assay_count), extract_count)
-  expect best(learned, covered, goal, count) == plain_best(learned, tested, goal).first_items(count)
+  expect best(learned, covered, goals, count)
+    == plain_best(learned, tested, goals).first_items(count)
 }
 
 test "it agrees with sorting every untested pair" (
@@ -53,11 +61,22 @@ test "it agrees with sorting every untested pair" (
   goal: Goal,
   count: Size,
 ) {
-  expect_plain_best(extract_count, 4, goal, count, seed)
+  expect_plain_best(extract_count, List<Goal?>.filled(4, goal), count, seed)
 }
 
 test "so it does with several groups of assays" (seed: u64, goal: Goal, count: u8) {
-  expect_plain_best(100, 2 * group_size + 3, goal, count, seed)
+  expect_plain_best(100, List<Goal?>.filled(2 * group_size + 3, goal), count, seed)
+}
+
+test "so it does when each assay has its own goal, or none" (seed: u64, count: u8) {
+  var rng = random.new(~seed)
+  choices: List<Goal?> = [:highest, :lowest, none]
+
+  // With long runs, some groups of assays have only one goal, or none at all.
+  for run in [1, group_size + 1] {
+    picks = List.filled_by(2 * group_size + 3, _ => choices[rng.below(3)])
+    expect_plain_best(100, List.filled_by(picks.size, i => picks[i / run]), count, seed)
+  }
 }
 
 test "a score that isn't a number is never suggested, and hides no other" {
@@ -65,6 +84,7 @@ test "a score that isn't a number is never suggested, and hides no other" {
   groups = Groups { extracts: [0, 0], assays: [0, 0], count: 1 }
   learned = Model { scales: [], groups, extracts, assays: [[F32.nan(); 16], [F32(0.5); 16]] }
   covered = coverage.of_assays(columns_of([], 2), 2)
-  expect best(learned, covered, each(Goal.all), 9)
-    == [Suggestion { extract: 1, assay: 1, score: 8.0 }]
+  goal = each(Goal.all)
+  expect best(learned, covered, [each(Goal.all), goal], 9)
+    == [Suggestion { extract: 1, assay: 1, score: 8.0, goal }]
 }
