@@ -8,12 +8,13 @@ import system
 import ./accuracy
 import ./column
 import ./coverage
+import ./descriptions { Better, Descriptions }
 import ./factors
 import ./fit
 import ./holdout { Split }
 import ./input { NotUtf8 }
 import ./mail
-import ./ranking
+import ./ranking { Goal }
 import ./report
 import ./results { Results }
 import ./series
@@ -31,8 +32,10 @@ claim never uses column.Column.retire except [fit.work]
 // Estimates missing assay results, and suggests which untested pairs to try next.
 data Options {
   file: cli.File?,  // CSV with the columns extract, assay and value (default: standard input)
+  // CSV with the columns assay and better (high, low or neither); use it for an IC50
+  assays: cli.File?,
   top: Size = 20,  // suggest N pairs
-  lowest: Bool,  // low results are the promising ones, as with an IC50
+  lowest: Bool,  // low results are the promising ones, wherever --assays doesn't say
   withhold: holdout.Percent = 10,  // keep this percentage of the results out of the fit, to test it
   factors: factors.FactorCount = 16,  // learn N numbers for each extract and assay
   rounds: fit.Rounds = 100,  // send each column around N times
@@ -41,7 +44,9 @@ data Options {
   seed: u64 = 1,  // picks the withheld results and the starting factors
 }
 
-Options is cli.Cli { file as "FILE", withhold as "--withhold PERCENT" }
+Options is cli.Cli {
+  file as "FILE", assays as "--assays FILE", withhold as "--withhold PERCENT"
+}
 
 fn Options.settings(self) -> fit.Settings {
   fit.Settings {
@@ -53,7 +58,7 @@ fn Options.settings(self) -> fit.Settings {
   }
 }
 
-fn analyze(take known: Results, options: Options) -> Text {
+fn analyze(take known: Results, described: Descriptions, options: Options) -> Text {
   // The fit is never shown a withheld result, but the search for untested pairs sees them all.
   claim before fit.fit(shown, _, _) {
     any holdout.split(_, _, _, _) returned split { identical(shown, split.fitted) }
@@ -80,13 +85,18 @@ fn analyze(take known: Results, options: Options) -> Text {
   }
 
   claim fit.fit.calls.size <= 1
-  claim before suggest.best(model, _, sought, count) {
-    count == options.top
-      and (every each in sought { each is some(own) and (own is :lowest) == options.lowest })
-      and any fit.fit(_, _, _) returned found { identical(model, found) }
+  claim before suggest.best(model, _, _, count) {
+    count == options.top and any fit.fit(_, _, _) returned found { identical(model, found) }
   }
 
-  claim before report.suggestions(named, _, listed, _, _) {
+  // Each assay is searched in the direction that was asked for.
+  claim before suggest.best(_, _, sought, _) {
+    sought.size == old known.names.assays.size and every assay, name in old known.names.assays {
+      is_asked_for(sought[assay], described.of(name).better, options.lowest)
+    }
+  }
+
+  claim before report.suggestions(named, _, listed, _, _, _) {
     named == old known.names
       and any suggest.best(_, _, _, _) returned found { identical(listed, found) }
   }
@@ -102,7 +112,7 @@ fn analyze(take known: Results, options: Options) -> Text {
   }
 
   // No suggestion's two names have a result in the table that was read.
-  claim before report.suggestions(named, _, listed, _, _) {
+  claim before report.suggestions(named, _, listed, _, _, _) {
     every pair in listed {
       if named.extracts.get(pair.extract) is some(extract)
           and named.assays.get(pair.assay) is some(assay) {
@@ -113,7 +123,7 @@ fn analyze(take known: Results, options: Options) -> Text {
 
   // Those suggestions are what the report ends with. It says that there are no untested pairs only
   // if the table has as many results as pairs.
-  claim any report.suggestions(_, _, _, _, _) returned text {
+  claim any report.suggestions(_, _, _, _, _, _) returned text {
     result.ends_with(text)
       and if text == "There are no untested pairs to suggest.\n" {
         series.count(old known.columns)
@@ -128,14 +138,21 @@ fn analyze(take known: Results, options: Options) -> Text {
   overview = report.overview(names, series.count(fitted), series.count(withheld), untested)
   learned = fit.fit(fitted, names.extracts.size, options.settings())
   errors = accuracy.measure(learned, withheld)
-  goal: ranking.Goal = if options.lowest { :lowest } else { :highest }
-  pairs =
-    suggest.best(learned, tested, List<ranking.Goal?>.filled(names.assays.size, goal), options.top)
+  goals = names.assays.map(name => descriptions.goal_of(described.of(name).better, options.lowest))
+  pairs = suggest.best(learned, tested, goals, options.top)
   [
-    overview + report.gaps_between(learned.groups.count) + report.confusions(names, pairs),
+    overview
+      + report.absences(described.missing_from(names.assays))
+      + report.gaps_between(learned.groups.count)
+      + report.confusions(names, pairs),
     report.errors(errors, series.count(withheld)),
-    report.suggestions(names, learned, pairs, untested, options.top),
+    report.suggestions(names, learned, pairs, untested, options.top, goals.has(none)),
   ].join("\n")
+}
+
+spec fn is_asked_for(goal: Goal?, better: Better?, is_lowest: Bool) -> Bool {
+  (goal is none) == (better is some(:neither))
+    and (goal is some(:lowest)) == (better is some(:low) or (better is none and is_lowest))
 }
 
 // Prints the message on standard error, with any control characters escaped, and returns the code.
@@ -145,6 +162,16 @@ fn report_error(exit_code: u8, message: Str) -> u8 {
 
 fn main() -> u8 {
   options = cli.read<Options>("columns") catch e { return cli.report(e) }
+  var described = Descriptions.new()
+  if options.assays is some(file) {
+    described = Descriptions.parse(io.read(file.path())) catch e {
+      return match e {
+        BadLine(bad) => report_error(1, "\"{file.text()}\": {bad.message()}")
+        io.Error(error) => report_error(2, "{error}")
+      }
+    }
+  }
+
   known = input.read(options.file?.path()) catch e {
     return match e {
       BadLine(bad) => report_error(1, bad.message())
@@ -153,7 +180,7 @@ fn main() -> u8 {
     }
   }
 
-  output = analyze(known, options)
+  output = analyze(known, described, options)
   io.with_stdout(add => add(output)) catch e {
     return report_error(3, "the output is incomplete: {e.text()}")
   }

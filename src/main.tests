@@ -633,3 +633,81 @@ test "for every small table, the last line gives the true reason if nothing is s
     }
   })
 }
+
+// Runs the command on one thread, with `description` as the file of --assays.
+fn run_described(description: Str, input: Str, arguments: Str) -> CommandResult {
+  write_file("assays.csv", description)
+  run_command("--assays assays.csv --threads 1 {arguments}", input: input)
+}
+
+test "an assay's own direction outranks --lowest, which is the default for the rest"
+    with scenarios {
+  with_tool(() => {
+    for (better, option, first) in [
+      ("high", "", "thyme"),
+      ("high", "--lowest", "thyme"),
+      ("low", "", "basil"),
+      ("low", "--lowest", "basil"),
+      ("", "", "thyme"),
+      ("", "--lowest", "basil"),
+    ] {
+      arguments = "--withhold 0 --factors 1 {option}"
+      result = run_described("assay,better\nyeast,{better}\nmold,neither", lookalikes, arguments)
+      expect suggested(result.stdout)[0][0] == first
+    }
+  })
+}
+
+test "the last line mentions the assays marked neither, just if the results have one"
+    with scenarios {
+  lines = """
+    basil,zone,12
+    mint,zone,8
+    sage,zone,18
+    basil,toxicity,20
+    mint,toxicity,11
+    """
+  expected = """
+    3 extracts and 2 assays. Pairs: 5 fitted, 0 withheld, 1 untested.
+
+    No results were withheld, so the error is unknown.
+
+    No untested pair has an estimate, outside the assays marked neither.
+
+    """
+  description = "assay,better\ntoxicity,neither\n"
+  with_tool(() => {
+    expect run_described(description, header + lines, "--withhold 0")
+      == CommandResult { stdout: expected }
+    expect run_described(description, header + lines, "--withhold 0 --top 0").stdout
+      .ends_with("\nNo suggestions were asked for.\n")
+    expect run_described(description, header + lines + "\nsage,toxicity,9", "").stdout
+      .ends_with("\nThere are no untested pairs to suggest.\n")
+    expect run_described(description, small, "").stdout
+      .ends_with("\nNo untested pair has an estimate.\n")
+  })
+}
+
+test "described assays that have no results are listed on the second line" with scenarios {
+  description = "assay,better\nzone,high\nmold,low\nYeast,\nmic\u{200e},low\n"
+  input = "{lookalikes}\nkelp,rust,5\ndulse,rust,1"
+  with_tool(() => {
+    lines = run_described(description, input, "--withhold 0").stdout.lines().map(line => copy line)
+    expect lines[1] == `These described assays have no results: "zone", "Yeast", "mic\u{200e}"`
+    expect lines[2].contains("2 unconnected groups")
+
+    // An assay has results even if they're all withheld.
+    stdout = run_described("assay,better\nx,low\ny,low", small, "--withhold 99").stdout
+    expect stdout.contains(" 0 fitted") and not stdout.contains("no results:")
+  })
+}
+
+test "a description that's bad, or can't be read, is refused under its name" with scenarios {
+  input = "{header}mint,IC50,12\nsage,IC50,3\n"
+  with_tool(() => {
+    expect run_described("assay,better\nIC50,low\nMIC,low\nIC50,low\n", input, "")
+      == refused(1, `"assays.csv": line 4: "IC50" is already described`)
+    expect run_command("--assays missing.csv", input: input)
+      == refused(2, `"missing.csv": no such file or folder`)
+  })
+}

@@ -17,6 +17,13 @@ pub fn overview(names: Names, fitted: Int, withheld: Int, untested: Int) -> Text
   "{extracts} and {assays}. Pairs: {fitted} fitted, {withheld} withheld, {untested} untested.\n"
 }
 
+// Lists the assays that are described, but have no line in the results.
+pub fn absences(assays: [Text]) -> Text {
+  if assays.is_empty() { return "" }
+  listed = assays.map(name => "\"{printable(name)}\"").join(", ")
+  "These described assays have no results: {listed}\n"
+}
+
 pub fn gaps_between(group_count: Size) -> Text {
   if group_count <= 1 { return "" }
   "The fitted results fall into {group_count} unconnected groups, so pairs across them have no estimate.\n"
@@ -80,13 +87,15 @@ fn error_row(unit: Str, found: Errors) -> List<Text> {
 const suggestions_title =
   "Promising untested pairs (the score is in standard deviations from the assay's mean):\n"
 
-// `pairs` are the best of the `untested` ones, of which `top` were asked for.
+// `pairs` are the best of the `untested` ones, of which `top` were asked for. `has_neither` says
+// that an assay in the results is marked neither.
 pub fn suggestions(
   names: Names,
   learned: Model,
   pairs: [Suggestion],
   untested: Int,
   top: Size,
+  has_neither: Bool,
 ) -> Text {
   // After its heading, the table has a row for each pair, in order and under the pair's own names.
   claim pairs.is_empty() or any unicode.format_table(rows, _) returned table {
@@ -95,7 +104,7 @@ pub fn suggestions(
       and every i, pair in pairs { is_row_of(rows[i + 1], pair, names) }
   }
 
-  if pairs.is_empty() { return why_none(untested, top) }
+  if pairs.is_empty() { return why_none(untested, top, has_neither) }
   var rows: List<List<Text>> = [["extract", "assay", "estimate", "score"]]
   for i, pair in pairs {
     invariant rows.size == i + 1 and every k in 0..i { is_row_of(rows[k + 1], pairs[k], names) }
@@ -112,10 +121,11 @@ pub fn suggestions(
   suggestions_title + unicode.format_table(rows, [:left, :left, :right, :right])
 }
 
-table why_none(untested: Int, top: Size) -> Str {
-  0 | _ => "There are no untested pairs to suggest.\n"
-  _ | 0 => "No suggestions were asked for.\n"
-  _ | _ => "No untested pair has an estimate.\n"
+table why_none(untested: Int, top: Size, has_neither: Bool) -> Str {
+  0 | _ | _     => "There are no untested pairs to suggest.\n"
+  _ | 0 | _     => "No suggestions were asked for.\n"
+  _ | _ | false => "No untested pair has an estimate.\n"
+  _ | _ | true  => "No untested pair has an estimate, outside the assays marked neither.\n"
 }
 
 spec fn is_row_of(row: [Text], pair: Suggestion, names: Names) -> Bool {

@@ -2,7 +2,14 @@
 import csv
 import unicode
 
-pub type Problem = not_csv(csv.ErrorKind) | missing_column(Text) | blank_name | not_a_number(Text)
+pub type Problem =
+  | not_csv(csv.ErrorKind)
+  | missing_column(Text)
+  | blank_name
+  | not_a_number(Text)
+  | blank_assay
+  | repeated_assay(Text)
+  | unknown_word(cell: Text, choices: Text)
 
 pub data BadLine { line: Int, problem: Problem }
 
@@ -13,9 +20,20 @@ pub fn BadLine.message(self) -> Text {
     :blank_name => "an extract or an assay has no name"
     :not_a_number(cell) =>
       "\"{cell}\" isn't a finite number (leave out the pairs that are untested)"
+    :blank_assay => "the assay has no name"
+    :repeated_assay(name) => "\"{name}\" is already described"
+    :unknown_word(cell, choices) => "\"{cell}\" isn't {choices}"
   }
 
   "line {@line}: {reason}"
+}
+
+pub fn text_of(bytes: [u8]) -> Str {
+  bytes.utf8() else {
+    at = bytes.split('\n').list().find_where(line => line.utf8() is none)
+      else panic("some line isn't UTF-8")
+    fail BadLine { line: at + 1, problem: :not_csv(:invalid_utf8) }
+  }
 }
 
 // The headings are in lower case, and have no spaces around them.

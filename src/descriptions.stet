@@ -1,0 +1,68 @@
+// Reads the file of `--assays`, in which the chemists describe their assays.
+import csv
+import unicode
+import ./ranking { Goal }
+import ./sheet { BadLine, Header }
+
+pub type Better = high | low | neither
+
+// `better` is none if the file doesn't say.
+pub type Description { pub readonly better: Better? = none }
+
+// The assays that are described, in the file's order.
+pub type Descriptions { by_name: Map<Text, Description> = Map() }
+
+pub fn Descriptions.new() -> Descriptions { Descriptions {} }
+
+// An assay that isn't described gets the defaults.
+pub fn Descriptions.of(self, assay: Str) -> Description { @by_name.get(assay) else Description {} }
+
+// Returns the described assays that aren't among these.
+pub fn Descriptions.missing_from(self, assays: [Text]) -> List<Text> {
+  present = Set.of(assays)
+  @by_name.keys().filter(name => not present.has(name))
+}
+
+// Returns none for an assay that's never suggested. `is_lowest` is the option `--lowest`.
+pub table goal_of(better: Better?, is_lowest: Bool) -> Goal? {
+  some(:high)    | _     => :highest
+  some(:low)     | _     => :lowest
+  some(:neither) | _     => none
+  none           | false => :highest
+  none           | true  => :lowest
+}
+
+// The columns besides `assay`, of which a file needs at least one.
+const traits: List<Text> = ["better"]
+
+pub fn Descriptions.parse(bytes: [u8]) -> Descriptions {
+  var reader = csv.reader(sheet.text_of(bytes), ',')
+  header = Header.read(edit reader)
+  assay_at = header.position("assay")
+  positions = traits.map(name => header.find(name))
+  if positions.all(at => at is none) {
+    fail BadLine { line: header.line, problem: :missing_column(traits.join(" or ")) }
+  }
+
+  var by_name = Map<Text, Description>()
+  while header.read_row(edit reader) {
+    line = reader.line
+    name = unicode.trim(reader.row[assay_at])
+    if name.is_empty() { fail BadLine { line, problem: :blank_assay } }
+    if by_name.has(name) { fail BadLine { line, problem: :repeated_assay(name) } }
+    cells =
+      positions.map(at => if at is some(found) { copy unicode.trim(reader.row[found]) } else { "" })
+    by_name[name] = Description.parse(cells[0]) catch problem { fail BadLine { line, problem } }
+  }
+
+  Descriptions { by_name }
+}
+
+// A cell is empty if it's blank, or its column is missing.
+fn Description.parse(better: Str) -> Description { Description { better: parse_better(better) } }
+
+fn parse_better(cell: Str) -> Better? {
+  if cell.is_empty() { return none }
+  Better.from_name(cell.lower_ascii())
+    else fail sheet.Problem.unknown_word(cell, "high, low or neither")
+}

@@ -1,0 +1,40 @@
+fn refusal(text: [u8]) -> Text {
+  _ = Descriptions.parse(text) catch e { return e.message() }
+  "accepted"
+}
+
+test "headings, other columns, spaces and names are treated as in the results" {
+  text = "\u{feff}note, BETTER\u{a0},Note,Assay\r\nx, Low ,y,\" IC50, 24 h \"\r\n\r\n,NEITHER,,tox\r\n,,,Tox"
+  found = Descriptions.parse(text)
+  expect found.by_name.keys() == ["IC50, 24 h", "tox", "Tox"]
+  expect ["IC50, 24 h", "tox", "Tox", "TOX"].map(name => found.of(name).better)
+    == [:low, :neither, none, none]
+}
+
+test "a file may describe no assay at all" {
+  expect Descriptions.parse("assay,better\n") == Descriptions.new()
+}
+
+test "a bad header is refused" {
+  expect refusal("") == "line 1: the header has no column called assay"
+  expect refusal("\nname,better\n") == "line 2: the header has no column called assay"
+  expect refusal("assay,unit\n") == "line 1: the header has no column called better"
+  expect Descriptions.parse("assay,better,{each("Assay", " better")}\n") fails BadLine {
+    line: 1,
+    problem: :not_csv(:duplicate_column),
+  }
+}
+
+test "a bad line is refused, with its number" {
+  start = "assay,better\nIC50,low\n\n"
+  expect refusal("{start} ,low\n") == "line 4: the assay has no name"
+  expect refusal("{start} IC50,low\n") == "line 4: \"IC50\" is already described"
+  expect refusal("{start}MIC,lower\n") == "line 4: \"lower\" isn't high, low or neither"
+  expect Descriptions.parse(
+    "{start}{each("MIC", "MIC,low,", "M\"IC,low", "\"MIC,low")}"
+  ) fails BadLine { line: 4, problem: :not_csv(_) }
+  expect Descriptions.parse(concat([start, [u8(0xb5)], "M,low\nMIC,low\n"])) fails BadLine {
+    line: 4,
+    problem: :not_csv(:invalid_utf8),
+  }
+}
