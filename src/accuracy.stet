@@ -1,5 +1,6 @@
 // Measures a model's error on the withheld results.
 import parallel
+import ./descriptions { Description }
 import ./model { Model }
 import ./series { Series }
 
@@ -12,13 +13,17 @@ pub data Errors { count: Size, fit: F64, baseline: F64 }
 // `small_count` is how many withheld results the small assays have, whether or not they vary.
 pub data Accuracy { measured: Errors?, scored: Errors?, small_count: Int }
 
-pub fn measure(learned: Model, withheld: [Series]) -> Accuracy {
+// `withheld` and `described` are both by assay.
+pub fn measure(learned: Model, withheld: [Series], described: [Description]) -> Accuracy {
   // The error in standard deviations counts all the results of the assays that it covers, and no
   // others.
   claim (result.scored?.count else 0)
     == range_list(0, withheld.size).sum(assay => scored_count(learned, withheld, assay))
 
-  by_assay = parallel.filled_by(withheld.size, assay => tally(learned, assay, withheld[assay]))
+  by_assay = parallel.filled_by(withheld.size, assay => {
+    tally(learned, assay, withheld[assay], described[assay])
+  })
+
   var measured = Tally {}, scored = Tally {}
   for done, (more_measured, more_scored) in by_assay {
     invariant scored.count
@@ -46,7 +51,12 @@ spec fn counts_in_deviations(learned: Model, assay: Int) -> Bool {
 }
 
 // Adds up one assay's misses, as measured and in standard deviations.
-simd fn tally(learned: Model, assay: Size, column: Series) -> (Tally, Tally) {
+simd fn tally(
+  learned: Model,
+  assay: Size,
+  column: Series,
+  description: Description,
+) -> (Tally, Tally) {
   // Whatever a small assay's withheld results are, they add nothing in standard deviations.
   claim if not counts_in_deviations(learned, assay) { identical(result.1, Tally {}) }
   claim result.1.count == if counts_in_deviations(learned, assay) { column.size() } else { 0 }
@@ -59,10 +69,18 @@ simd fn tally(learned: Model, assay: Size, column: Series) -> (Tally, Tally) {
     invariant scored.size == if counts_in_deviations(learned, assay) { i } else { 0 }
 
     // Where nothing was learned, the estimate is the assay's mean, which is a score of 0.
-    estimate = learned.score(column.extract(i), assay) else 0.0
-    measured.push(Miss { fit: scale.value(estimate) - value, baseline: scale.value(0.0) - value })
+    score = learned.score(column.extract(i), assay) else 0.0
+    unlimited = scale.value(score)
+    estimate = description.estimate(unlimited)
+    measured.push(Miss { fit: estimate - value, baseline: scale.value(0.0) - value })
     if not scale.is_small() and scale.score(value) is some(actual) {
-      scored.push(Miss { fit: estimate - actual, baseline: -actual })
+      limited_score = if description.is_beyond_limits(unlimited) {
+        scale.score(estimate) else panic("the assay has scores")
+      } else {
+        score
+      }
+
+      scored.push(Miss { fit: limited_score - actual, baseline: -actual })
     }
   }
 

@@ -1,3 +1,4 @@
+import ./descriptions { Descriptions }
 import ./factors { Factors }
 import ./groups { Groups }
 import ./helpers { columns_of }
@@ -26,6 +27,14 @@ fn model_of(extract_count: Size) -> Model {
   Model { scales, groups, extracts, assays: [only(0.5), none, none] }
 }
 
+// Describes the three assays, given the first one's and the second one's cells for min and max.
+fn limited(first: Str, second: Str) -> List<Description> {
+  described = Descriptions.parse("assay,min,max\n0,{first}\n1,{second}")
+  List.filled_by(3, assay => described.of("{assay}"))
+}
+
+fn defaults() -> List<Description> { limited(",", ",") }
+
 fn matches(errors: Errors?, count: Size, fit_squares: F64, baseline_squares: F64) -> Bool {
   errors is some(found)
     and found.count == count
@@ -36,18 +45,28 @@ fn matches(errors: Errors?, count: Size, fit_squares: F64, baseline_squares: F64
 test "errors worked out by hand" {
   // The estimates are 30, 5 and none for the first extract, and 20 for the second.
   withheld = columns_of([row([(0, 34.0), (1, 7.0), (2, 99.0)]), row([(0, 17.0)])], 3)
-  found = measure(model_of(6), withheld)
+  found = measure(model_of(6), withheld, defaults())
   expect matches(found.measured, 3, 16.0 + 4.0 + 9.0, 196.0 + 4.0 + 9.0)
   expect matches(found.scored, 2, 0.16 + 0.09, 1.96 + 0.09)
   expect found.small_count == 0
 
   // With four fitted results, both assays are small, though only one of them varies.
-  expect measure(model_of(4), withheld) == Accuracy { ..found, scored: none, small_count: 3 }
+  expect measure(model_of(4), withheld, defaults())
+    == Accuracy { ..found, scored: none, small_count: 3 }
+}
+
+test "limits hold for the fit's estimates in both rows, but not for the mean or the results" {
+  // The estimates of 30 and 5 become 28 and 6, and the second extract's 20 becomes 21.
+  withheld = columns_of([row([(0, 34.0), (1, 7.0)]), row([(0, 17.0)])], 3)
+  found = measure(model_of(6), withheld, limited("21,28", "6,"))
+  expect matches(found.measured, 3, 36.0 + 1.0 + 16.0, 196.0 + 4.0 + 9.0)
+  expect matches(found.scored, 2, 0.36 + 0.16, 1.96 + 0.09)
 }
 
 test "with nothing to compare, there's no error rather than an error of zero" {
   withheld = columns_of([row([(2, 1.0)]), []], 3)
-  expect measure(model_of(6), withheld) == Accuracy { measured: none, scored: none, small_count: 0 }
+  expect measure(model_of(6), withheld, defaults())
+    == Accuracy { measured: none, scored: none, small_count: 0 }
 }
 
 test "extreme units neither overflow nor vanish" {

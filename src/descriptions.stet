@@ -2,12 +2,38 @@
 import csv
 import unicode
 import ./ranking { Goal }
-import ./sheet { BadLine, Header }
+import ./sheet { BadLine, Header, Problem }
 
 pub type Better = high | low | neither
 
-// `better` is none if the file doesn't say.
-pub type Description { pub readonly better: Better? = none }
+// `better` is none if the file doesn't say, and a limit that it doesn't give is infinite.
+pub type Description {
+  pub readonly better: Better? = none,
+  pub readonly min: F64 = -F64.infinity(),
+  pub readonly max: F64 = F64.infinity(),
+}
+  claim @min <= @max
+
+// Returns the estimate to report, given the fit's own value for a pair.
+pub fn Description.estimate(self, value: F64) -> F64 {
+  claim if value < @min {
+    result == @min
+  } else if value > @max {
+    result == @max
+  } else {
+    identical(result, value)
+  }
+
+  claim @allows(result)
+
+  if value < @min { @min } else if value > @max { @max } else { value }
+}
+
+pub fn Description.is_beyond_limits(self, value: F64) -> Bool { value < @min or value > @max }
+
+pub spec fn Description.allows(self, estimate: F64) -> Bool {
+  not (estimate < @min or estimate > @max)
+}
 
 // The assays that are described, in the file's order.
 pub type Descriptions { by_name: Map<Text, Description> = Map() }
@@ -33,7 +59,7 @@ pub table goal_of(better: Better?, is_lowest: Bool) -> Goal? {
 }
 
 // The columns besides `assay`, of which a file needs at least one.
-const traits: List<Text> = ["better"]
+const traits: List<Text> = ["better", "min", "max"]
 
 pub fn Descriptions.parse(bytes: [u8]) -> Descriptions {
   var reader = csv.reader(sheet.text_of(bytes), ',')
@@ -52,17 +78,28 @@ pub fn Descriptions.parse(bytes: [u8]) -> Descriptions {
     if by_name.has(name) { fail BadLine { line, problem: :repeated_assay(name) } }
     cells =
       positions.map(at => if at is some(found) { copy unicode.trim(reader.row[found]) } else { "" })
-    by_name[name] = Description.parse(cells[0]) catch problem { fail BadLine { line, problem } }
+    by_name[name] = Description.parse(cells[0], cells[1], cells[2]) catch problem {
+      fail BadLine { line, problem }
+    }
   }
 
   Descriptions { by_name }
 }
 
 // A cell is empty if it's blank, or its column is missing.
-fn Description.parse(better: Str) -> Description { Description { better: parse_better(better) } }
+fn Description.parse(better: Str, min_cell: Str, max_cell: Str) -> Description {
+  min = parse_limit(min_cell) else -F64.infinity()
+  max = parse_limit(max_cell) else F64.infinity()
+  if min > max { fail Problem.min_above_max }
+  Description { better: parse_better(better), min, max }
+}
 
 fn parse_better(cell: Str) -> Better? {
   if cell.is_empty() { return none }
-  Better.from_name(cell.lower_ascii())
-    else fail sheet.Problem.unknown_word(cell, "high, low or neither")
+  Better.from_name(cell.lower_ascii()) else fail Problem.unknown_word(cell, "high, low or neither")
+}
+
+fn parse_limit(cell: Str) -> F64? {
+  if cell.is_empty() { return none }
+  sheet.finite_number(cell) else fail Problem.not_a_limit(cell)
 }

@@ -18,7 +18,7 @@ test "a file may describe no assay at all" {
 test "a bad header is refused" {
   expect refusal("") == "line 1: the header has no column called assay"
   expect refusal("\nname,better\n") == "line 2: the header has no column called assay"
-  expect refusal("assay,unit\n") == "line 1: the header has no column called better"
+  expect refusal("assay,unit\n") == "line 1: the header has no column called better or min or max"
   expect Descriptions.parse("assay,better,{each("Assay", " better")}\n") fails BadLine {
     line: 1,
     problem: :not_csv(:duplicate_column),
@@ -37,4 +37,27 @@ test "a bad line is refused, with its number" {
     line: 4,
     problem: :not_csv(:invalid_utf8),
   }
+}
+
+test "an estimate beyond a limit becomes that limit, and a blank is no limit" {
+  found = Descriptions.parse("assay,Max,min\nboth, 100 ,0\nlow,,-2.5\nhigh,1e3,\npoint,7,7\nfree,,")
+  estimates = ["both", "low", "high", "point", "free", "other"].map(name => {
+    [-1e300, 50.0, 1e300].map(value => found.of(name).estimate(value)).list()
+  })
+
+  expect estimates == [
+    [0.0, 50.0, 100.0],
+    [-2.5, 50.0, 1e300],
+    [-1e300, 50.0, 1000.0],
+    [7.0, 7.0, 7.0],
+    [-1e300, 50.0, 1e300],
+    [-1e300, 50.0, 1e300],
+  ]
+}
+
+test "limits have to be finite numbers, in order" {
+  cell = each("none", "inf", "nan", "1e999", ">100", "100%")
+  expect refusal("assay,{each("min", "max")}\nx,{cell}")
+    == "line 2: the limit \"{cell}\" isn't a finite number"
+  expect refusal("assay,min,max\nx,0,100\ny,2,1.5") == "line 3: the min is above the max"
 }

@@ -32,7 +32,7 @@ claim never uses column.Column.retire except [fit.work]
 // Estimates missing assay results, and suggests which untested pairs to try next.
 data Options {
   file: cli.File?,  // CSV with the columns extract, assay and value (default: standard input)
-  // CSV with the columns assay and better (high, low or neither); use it for an IC50
+  // CSV with the columns assay, better (high, low or neither), min and max; use it for an IC50
   assays: cli.File?,
   top: Size = 20,  // suggest N pairs
   lowest: Bool,  // low results are the promising ones, wherever --assays doesn't say
@@ -102,13 +102,13 @@ fn analyze(take known: Results, described: Descriptions, options: Options) -> Te
   }
 
   // The error that's reported is that fit's, on just the results that it wasn't shown.
-  claim before accuracy.measure(model, hidden) {
+  claim before accuracy.measure(model, hidden, _) {
     (any fit.fit(_, _, _) returned found { identical(model, found) })
       and any holdout.split(_, _, _, _) returned split { identical(hidden, split.withheld) }
   }
 
   claim before report.errors(reported, _) {
-    any accuracy.measure(_, _) returned found { identical(reported, found) }
+    any accuracy.measure(_, _, _) returned found { identical(reported, found) }
   }
 
   // No suggestion's two names have a result in the table that was read.
@@ -137,8 +137,9 @@ fn analyze(take known: Results, described: Descriptions, options: Options) -> Te
   Split { fitted, withheld } = holdout.split(columns, names, options.withhold, options.seed)
   overview = report.overview(names, series.count(fitted), series.count(withheld), untested)
   learned = fit.fit(fitted, names.extracts.size, options.settings())
-  errors = accuracy.measure(learned, withheld)
-  goals = names.assays.map(name => descriptions.goal_of(described.of(name).better, options.lowest))
+  by_assay = names.assays.map(name => described.of(name))
+  errors = accuracy.measure(learned, withheld, by_assay)
+  goals = by_assay.map(each => descriptions.goal_of(each.better, options.lowest))
   pairs = suggest.best(learned, tested, goals, options.top)
   [
     overview
@@ -146,7 +147,7 @@ fn analyze(take known: Results, described: Descriptions, options: Options) -> Te
       + report.gaps_between(learned.groups.count)
       + report.confusions(names, pairs),
     report.errors(errors, series.count(withheld)),
-    report.suggestions(names, learned, pairs, untested, options.top, goals.has(none)),
+    report.suggestions(names, learned, pairs, untested, options.top, by_assay),
   ].join("\n")
 }
 

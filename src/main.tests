@@ -315,14 +315,37 @@ test "a file with no results is reported as such" with scenarios {
 
 fn five_digits(value: F64) -> Text { printf.format_double(value, 'g', 5) }
 
+fn as_description(described: Map<Text, plain.Description>) -> Text {
+  var text = "assay,better,min,max\n"
+  for name, each in described {
+    limits = [each.min, each.max].map(limit => if limit is some(number) { "{number}" } else { "" })
+    text += "{name},{each.better},{limits.join(",")}\n"
+  }
+
+  text
+}
+
 // Checks every number that the command prints for `input` on one thread.
-fn expect_plain_answers(input: Str, percent: holdout.Percent, settings: plain.Settings) {
+fn expect_plain_answers(
+  input: Str,
+  percent: holdout.Percent,
+  settings: plain.Settings,
+  described: Map<Text, plain.Description> = Map(),
+  is_lowest: Bool = false,
+) {
   known = plain.parse(input)
+  by_assay = known.assays.map(name => described.get(name) else plain.Description {})
   (fitted, withheld) = plain.split(known, percent, settings.seed)
   learned = plain.fit(fitted, known.assays.size, settings)
-  fit_options = "--factors {settings.factors} --rounds {settings.rounds} --seed {settings.seed}"
+  var options = "--factors {settings.factors} --rounds {settings.rounds} --seed {settings.seed}"
+  if is_lowest { options += " --lowest" }
+  if not described.is_empty() {
+    write_file("assays.csv", as_description(described))
+    options += " --assays assays.csv"
+  }
+
   stdout = run_command(
-    "--threads 1 --top 999 --withhold {percent} --penalty {settings.penalty} {fit_options}",
+    "--threads 1 --top 999 --withhold {percent} --penalty {settings.penalty} {options}",
     input: input,
   ).stdout
   lines = stdout.lines().map(line => line.words().list().join(" "))
@@ -330,7 +353,7 @@ fn expect_plain_answers(input: Str, percent: holdout.Percent, settings: plain.Se
   counts = [fitted, withheld].map(rows => rows.sum(row => row.size))
   expect lines[0].contains(" {counts[0]} fitted, {counts[1]} withheld")
 
-  (measured, scored) = learned.misses(fitted, withheld)
+  (measured, scored) = learned.misses(fitted, withheld, by_assay)
   for (unit, misses) in [("as measured", measured), ("standard deviations", scored)] {
     error = five_digits(plain.root_mean_square(misses.map(miss => miss.0)))
     baseline = five_digits(plain.root_mean_square(misses.map(miss => miss.1)))
@@ -345,8 +368,10 @@ fn expect_plain_answers(input: Str, percent: holdout.Percent, settings: plain.Se
   expect lines.has("There are too few results to judge the fit, so don't rely on its estimates.")
     == (small_count > 0 and scored.is_empty())
 
-  pairs = learned.ranking(known.rows).map(((extract, assay, score)) => {
-    estimate = learned.scales[assay]?.value(score) else panic("it has a scale")
+  best = plain.directed(learned.ranking(known.rows), by_assay, is_lowest)
+  pairs = best.map(((extract, assay, score)) => {
+    value = learned.scales[assay]?.value(score) else panic("it has a scale")
+    estimate = by_assay[assay].limited(value)
     "{known.extracts[extract]} {known.assays[assay]} {five_digits(estimate)} {score.to_fixed(2)}"
   })
 
@@ -709,5 +734,63 @@ test "a description that's bad, or can't be read, is refused under its name" wit
       == refused(1, `"assays.csv": line 4: "IC50" is already described`)
     expect run_command("--assays missing.csv", input: input)
       == refused(2, `"missing.csv": no such file or folder`)
+  })
+}
+
+// Describes most of the assays. Each limit is one of the assay's results, so it often takes effect.
+fn made_up_descriptions(known: Table, seed: u64) -> Map<Text, plain.Description> {
+  var rng = random.new(~seed), described = Map<Text, plain.Description>()
+  for assay, name in known.assays {
+    values =
+      known.rows.flat_map(row => row.filter(each => each.assay == assay).map(each => each.value))
+    if values.is_empty() or rng.chance(0.2) { continue }
+    limits = List.filled_by(2, _ => values[rng.below(values.size)]).sorted_by(value => value)
+    described[name] = plain.Description {
+      better: ["high", "low", "neither", ""][rng.below(4)],
+      min: if rng.chance(0.5) { limits[0] } else { none },
+      max: if rng.chance(0.5) { limits[1] } else { none },
+    }
+  }
+
+  described
+}
+
+test "on one thread, it gives the plain version's answers for described assays" (
+  seed: u64,
+  percent: holdout.Percent,
+  is_lowest: Bool,
+) with scenarios {
+  input = with_tail(seed)
+  described = made_up_descriptions(plain.parse(input), seed)
+  settings = plain.Settings { factors: 3, rounds: 20, penalty: 0.1, seed }
+  with_tool(() => expect_plain_answers(input, percent, settings, described, is_lowest))
+}
+
+test "directions and limits change no score, and no estimate is beyond a limit" (
+  seed: u64,
+  threads: FewThreads,
+) with scenarios {
+  known = planted(seed, 20, 8)
+  described = made_up_descriptions(known, seed)
+  (input, options) = (as_csv(known, known.rows), "--threads {threads} --seed {seed}")
+  with_tool(() => {
+    write_file("assays.csv", as_description(described))
+    found = suggest_all(input, "{options} --assays assays.csv")
+    wanted =
+      suggest_all(input, options).filter(cells => described.get(cells[1])?.better != "neither")
+    scores =
+      [found, wanted].map(rows => rows.map(cells => "{cells[0]} {cells[1]} {cells[3]}").sorted())
+    expect scores[0] == scores[1]
+    for cells in found {
+      own = described.get(cells[1]) else continue
+      estimate = cells[2].to_float() else panic("it's a number")
+      if own.min is some(least) {
+        expect five_digits(least).to_float() is some(low) and estimate >= low
+      }
+
+      if own.max is some(most) {
+        expect five_digits(most).to_float() is some(high) and estimate <= high
+      }
+    }
   })
 }

@@ -12,6 +12,15 @@ pub data Measurement { assay: Size, value: F64 }
 // `rows[i]` has the measurements of `extracts[i]`, in order of assay. The names are sorted.
 pub data Table { extracts: List<Text>, assays: List<Text>, rows: List<List<Measurement>> }
 
+// A line of the file of --assays. `better` is "high", "low", "neither" or blank.
+pub data Description { better: Text = "", min: F64? = none, max: F64? = none }
+
+pub fn Description.limited(self, estimate: F64) -> F64 {
+  if @min is some(least) and estimate < least { return least }
+  if @max is some(most) and estimate > most { return most }
+  estimate
+}
+
 // Unlike the command, it refuses a header in which even the ignored columns share a name.
 pub fn parse(text: Str) -> Table {
   pairs = read_pairs(text) catch csv.ParseError(e) {
@@ -267,15 +276,19 @@ pub fn Model.misses(
   self,
   fitted: [List<Measurement>],
   withheld: [List<Measurement>],
+  described: [Description],
 ) -> (List<(F64, F64)>, List<(F64, F64)>) {
   var measured = List<(F64, F64)>(), scored = List<(F64, F64)>()
   for extract, row in withheld {
     for each in row {
       scale = @scales[each.assay] else continue
-      estimate = @score(extract, each.assay) else 0.0
-      measured.push((scale.value(estimate) - each.value, scale.value(0.0) - each.value))
+      var score = @score(extract, each.assay) else 0.0
+      estimate = described[each.assay].limited(scale.value(score))
+      measured.push((estimate - each.value, scale.value(0.0) - each.value))
       if is_small(fitted, each.assay) { continue }
-      if scale.score(each.value) is some(actual) { scored.push((estimate - actual, -actual)) }
+      actual = scale.score(each.value) else continue
+      if estimate != scale.value(score) { score = scale.score(estimate) else continue }
+      scored.push((score - actual, -actual))
     }
   }
 
@@ -299,4 +312,18 @@ pub fn Model.ranking(self, tested: [List<Measurement>]) -> List<(Size, Size, F64
   }
 
   pairs.sorted_by(pair => -pair.2)
+}
+
+// Turns that ranking into the suggestions, by each assay's direction.
+pub fn directed(
+  ranking: [(Size, Size, F64)],
+  described: [Description],
+  is_lowest: Bool,
+) -> List<(Size, Size, F64)> {
+  ranking
+    .filter(pair => described[pair.1].better != "neither")
+    .sorted_by(((extract, assay, score)) => {
+      better = described[assay].better
+      (if better == "low" or (better == "" and is_lowest) { score } else { -score }, extract, assay)
+    })
 }

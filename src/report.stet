@@ -2,6 +2,7 @@
 import printf
 import unicode
 import ./accuracy { Accuracy, Errors }
+import ./descriptions { Description }
 import ./lookalikes
 import ./model { Model }
 import ./ranking { Suggestion }
@@ -87,15 +88,15 @@ fn error_row(unit: Str, found: Errors) -> List<Text> {
 const suggestions_title =
   "Promising untested pairs (the score is in standard deviations from the assay's mean):\n"
 
-// `pairs` are the best of the `untested` ones, of which `top` were asked for. `has_neither` says
-// that an assay in the results is marked neither.
+// `pairs` are the best of the `untested` ones, of which `top` were asked for. `described` is by
+// assay.
 pub fn suggestions(
   names: Names,
   learned: Model,
   pairs: [Suggestion],
   untested: Int,
   top: Size,
-  has_neither: Bool,
+  described: [Description],
 ) -> Text {
   // After its heading, the table has a row for each pair, in order and under the pair's own names.
   claim pairs.is_empty() or any unicode.format_table(rows, _) returned table {
@@ -104,7 +105,10 @@ pub fn suggestions(
       and every i, pair in pairs { is_row_of(rows[i + 1], pair, names) }
   }
 
-  if pairs.is_empty() { return why_none(untested, top, has_neither) }
+  if pairs.is_empty() {
+    return why_none(untested, top, described.any(each => each.better is some(:neither)))
+  }
+
   var rows: List<List<Text>> = [["extract", "assay", "estimate", "score"]]
   for i, pair in pairs {
     invariant rows.size == i + 1 and every k in 0..i { is_row_of(rows[k + 1], pairs[k], names) }
@@ -113,7 +117,7 @@ pub fn suggestions(
     rows.push([
       printable(names.extracts[pair.extract]),
       printable(names.assays[pair.assay]),
-      number(scale.value(pair.score)),
+      number(described[pair.assay].estimate(scale.value(pair.score))),
       F64(pair.score).to_fixed(2),
     ])
   }

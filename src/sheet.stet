@@ -10,6 +10,8 @@ pub type Problem =
   | blank_assay
   | repeated_assay(Text)
   | unknown_word(cell: Text, choices: Text)
+  | not_a_limit(Text)
+  | min_above_max
 
 pub data BadLine { line: Int, problem: Problem }
 
@@ -23,6 +25,8 @@ pub fn BadLine.message(self) -> Text {
     :blank_assay => "the assay has no name"
     :repeated_assay(name) => "\"{name}\" is already described"
     :unknown_word(cell, choices) => "\"{cell}\" isn't {choices}"
+    :not_a_limit(cell) => "the limit \"{cell}\" isn't a finite number"
+    :min_above_max => "the min is above the max"
   }
 
   "line {@line}: {reason}"
