@@ -40,6 +40,8 @@ pub type Descriptions { by_name: Map<Text, Description> = Map() }
 
 pub fn Descriptions.new() -> Descriptions { Descriptions {} }
 
+pub fn Descriptions.has(self, assay: Str) -> Bool { @by_name.has(assay) }
+
 // An assay that isn't described gets the defaults.
 pub fn Descriptions.of(self, assay: Str) -> Description { @by_name.get(assay) else Description {} }
 

@@ -1,6 +1,7 @@
 // Reads the input on all cores. Each takes a stretch of it, and holds only a little at a time.
 import cores
 import io
+import ./descriptions { Descriptions }
 import ./results { Layout, Part, Results }
 import ./scanner { Scanner, margin }
 
@@ -13,22 +14,29 @@ data Sizes { buffer: Size = 64 * 1024, part: Size = 1 << 20 }
 const max_parts = 16
 
 // Reads standard input if there's no path.
-pub fn read(path: Path?) -> Results {
+pub fn read(path: Path?, described: Descriptions) -> Results {
   opened: io.File? = if path is some(named) { io.open(named) } else { io.open_stdin() }
-  file = take opened else return from_bytes(io.read_stdin())
+  file = take opened else return from_bytes(io.read_stdin(), described)
   stat = file.stat()
-  if stat.kind is not :file or stat.size == 0 { return from_bytes(file.into_reader().read_all()) }
-  scan(stat.size, Sizes {}, (at, edit into) => file.read_at(at, edit into))
-    else parse_slowly(file.into_reader().read_all())
+  if stat.kind is not :file or stat.size == 0 {
+    return from_bytes(file.into_reader().read_all(), described)
+  }
+
+  scan(stat.size, described, Sizes {}, (at, edit into) => file.read_at(at, edit into))
+    else parse_slowly(file.into_reader().read_all(), described)
 }
 
-fn from_bytes(bytes: [u8]) -> Results { scan_bytes(bytes, Sizes {}) else parse_slowly(bytes) }
+fn from_bytes(bytes: [u8], described: Descriptions) -> Results {
+  scan_bytes(bytes, described, Sizes {}) else parse_slowly(bytes, described)
+}
 
 // Finds what's wrong with an input that the scanner gave up on.
-fn parse_slowly(bytes: [u8]) -> Results { Results.parse(bytes.utf8() else fail NotUtf8 {}) }
+fn parse_slowly(bytes: [u8], described: Descriptions) -> Results {
+  Results.parse(bytes.utf8() else fail NotUtf8 {}, described)
+}
 
-fn scan_bytes(bytes: [u8], sizes: Sizes) -> Results? {
-  scan(bytes.size, sizes, (at, edit into) => {
+fn scan_bytes(bytes: [u8], described: Descriptions, sizes: Sizes) -> Results? {
+  scan(bytes.size, described, sizes, (at, edit into) => {
     into.copy_from(bytes[at..at + into.size])
     into.size
   })
@@ -37,6 +45,7 @@ fn scan_bytes(bytes: [u8], sizes: Sizes) -> Results? {
 // `read_at` fills a buffer from an offset, and returns how many bytes it got.
 fn scan<E: Copy>(
   size: Size,
+  described: Descriptions,
   sizes: Sizes,
   read_at: concurrent fn(Int, edit [u8]) -> Int fails E,
 ) -> Results? {
@@ -51,9 +60,13 @@ fn scan<E: Copy>(
   }
 
   cuts.push(size)
-  scan_parts(layout, cuts, sizes, read_at) else {
+  scan_parts(layout, described, cuts, sizes, read_at) else {
     // A cut may have fallen on a line break inside quotes.
-    if cuts.size > 2 { scan_parts(layout, [header.size, size], sizes, read_at) } else { none }
+    if cuts.size > 2 {
+      scan_parts(layout, described, [header.size, size], sizes, read_at)
+    } else {
+      none
+    }
   }
 }
 
@@ -72,12 +85,14 @@ fn line_at<E>(
 
 fn scan_parts<E: Copy>(
   layout: Layout,
+  described: Descriptions,
   cuts: [Size],
   sizes: Sizes,
   read_at: concurrent fn(Int, edit [u8]) -> Int fails E,
 ) -> Results? {
   ranges = List.filled_by(cuts.size - 1, part => (cuts[part], cuts[part + 1]))
-  scanned = cores.map(ranges, ((start, end)) => scan_part(layout, start, end, sizes, read_at))
+  scanned =
+    cores.map(ranges, ((start, end)) => scan_part(layout, described, start, end, sizes, read_at))
   var parts = List<Part>()
   for part in take scanned { parts.push(try part) }
   results.join_parts(parts)
@@ -86,12 +101,13 @@ fn scan_parts<E: Copy>(
 // Returns none unless the bytes from `start` to `end` are whole rows, and nothing's wrong in them.
 fn scan_part<E>(
   layout: Layout,
+  described: Descriptions,
   start: Size,
   end: Size,
   sizes: Sizes,
   read_at: concurrent fn(Int, edit [u8]) -> Int fails E,
 ) -> Part? {
-  var rows = Scanner.new(layout), buffer = List<u8>(), at = start, held: Size = 0
+  var rows = Scanner.new(layout, described), buffer = List<u8>(), at = start, held: Size = 0
   while at < end {
     // What's held over is an unfinished row. If it's long, the buffer doubles.
     count = min(max(sizes.buffer, held), end - at)

@@ -1,5 +1,5 @@
 import random
-import ./helpers { table_of }
+import ./helpers { as_description, table_of }
 import ./plain { Table }
 import ./sheet { BadLine }
 
@@ -75,7 +75,11 @@ fn made_up_csv(line_count: Size, slip_chance: F64, edit rng: random.Rng) -> Text
   text + pick(["", "\n", "\r\n", "\n\n", if slip_chance > 0.0 { "\r" } else { "" }], edit rng)
 }
 
-fn scanned(text: Str, sizes: Sizes) -> Table? { table_of(try scan_bytes(text.bytes, sizes)) }
+const undescribed = Descriptions.new()
+
+fn scanned(text: Str, sizes: Sizes, described: Descriptions = undescribed) -> Table? {
+  table_of(try scan_bytes(text.bytes, described, sizes))
+}
 
 test "the scanner reads what the plain version does, and gives up on just what that refuses" (
   seed: u64,
@@ -118,13 +122,13 @@ test "a long file with many names is read the same in any number of parts" {
 
 test "bytes that aren't UTF-8 are refused, even in a column that's ignored or after a bad line" {
   start = each("extract,assay,value,note\na,x,1,", "extract,assay,value,note\na,x,NA,\na,x,1,")
-  expect from_bytes(concat([start, [u8(0xe9)], "\n"])) fails NotUtf8 {}
+  expect from_bytes(concat([start, [u8(0xe9)], "\n"]), undescribed) fails NotUtf8 {}
 }
 
 test "a header that the scanner can't find is left to the csv library" {
   header = each("\n\nextract,assay,value,note", "extract,assay,value,\"two\nlines\"")
   text = "{header}\na,x,1,\n"
-  expect table_of(from_bytes(text.bytes)) == plain.parse(text)
+  expect table_of(from_bytes(text.bytes, undescribed)) == plain.parse(text)
 }
 
 type Heading = note | unit | blank | extract | assay | value
@@ -143,10 +147,14 @@ test "other columns change nothing, unless one repeats a column that's needed" (
   rng.shuffle(edit columns)
   text = "{columns.map(each => each.0).join(",")}\n{columns.map(each => each.1).join(",")}\n"
   if others.first_items(4).any(other => other.0 is :extract | :assay | :value) {
-    expect from_bytes(text.bytes) fails BadLine { line: 1, problem: :not_csv(:duplicate_column) }
+    expect from_bytes(text.bytes, undescribed) fails BadLine {
+      line: 1,
+      problem: :not_csv(:duplicate_column),
+    }
   } else {
     expected = plain.parse("extract,assay,value\na,x,1\n")
-    expect scanned(text, Sizes {}) == expected and table_of(parse_slowly(text.bytes)) == expected
+    expect scanned(text, Sizes {}) == expected
+      and table_of(parse_slowly(text.bytes, undescribed)) == expected
   }
 }
 
@@ -154,12 +162,13 @@ test "any kind of space around a heading or a value is dropped, as it is around 
   space = each("\u{a0}", "\u{2009}", "\u{202f}", "\u{3000}")
   text = "{space}extract,assay,value{space}\na{space},x,{space}1{space}\n"
   expected = plain.parse("extract,assay,value\na,x,1\n")
-  expect scanned(text, Sizes {}) == expected and table_of(parse_slowly(text.bytes)) == expected
+  expect scanned(text, Sizes {}) == expected
+    and table_of(parse_slowly(text.bytes, undescribed)) == expected
 }
 
 test "a file that shrinks while it's read isn't taken for a whole one" {
   text = "extract,assay,value\na,x,1\n"
-  found = scan(text.size + 6, Sizes {}, (at, edit into) => {
+  found = scan(text.size + 6, undescribed, Sizes {}, (at, edit into) => {
     left = text.bytes[at..]
     into[..left.size].copy_from(left)
     left.size
@@ -203,4 +212,63 @@ test "names that differ in just one byte are told apart, even on neighboring lin
   }
 
   expect scanned(text, Sizes {}) == plain.parse(text)
+}
+
+const inequalities: List<Text> = [
+  ">100",
+  "<0.5",
+  "> 99999999",
+  " <\u{a0}7 ",
+  "\">1.5\"",
+  ">123456789",
+  "<1e-3",
+  ">+2",
+  ">-4",
+  "<0",
+]
+
+const wrong_inequalities: List<Text> = [">", "< ", ">>1", "<>1", ">=1", "1>", "->1", ">-", ">1e999"]
+
+fn expect_plain_reading(text: Str, described: Map<Text, plain.Description>, sizes: Sizes) {
+  parsed = Descriptions.parse(as_description(described))
+  expected: Table? = plain.parse(text, described) catch _ { none }
+  slowly: Table? = table_of(parse_slowly(text.bytes, parsed)) catch _ { none }
+  expect scanned(text, sizes, parsed) == expected and slowly == expected
+}
+
+const some_described = Map<Text, plain.Description>.of_pairs([
+  ("a", plain.Description {}),
+  ("say \"a\"", plain.Description {}),
+])
+
+test "both readers treat every value as the plain version does, in each kind of assay" {
+  for value in inequalities + wrong_inequalities + values + slips {
+    for assay in names {
+      for ending in ["", "\r\n"] {
+        expect_plain_reading(
+          "extract,assay,value\ne,{assay},{value}{ending}",
+          some_described,
+          Sizes {},
+        )
+      }
+    }
+  }
+}
+
+test "so they do when described assays are mixed, repeated and spelled in several ways" (
+  seed: u64,
+) {
+  var rng = random.new(seed), text = "extract,assay,value\n"
+  for _ in 0..rng.below(400) {
+    assay = pick(["a", "\" a \"", "\"say \"\"a\"\"\"", "b"], edit rng)
+    value =
+      pick(if assay == "b" or rng.chance(0.5) { values[..] } else { inequalities[..] }, edit rng)
+    text += "e{rng.below(60)},{assay},{value}\n"
+  }
+
+  expect scanned(text, Sizes {}, Descriptions.parse(as_description(some_described))) is not none
+  expect_plain_reading(text, some_described, Sizes {
+    buffer: 50 + rng.below(4000),
+    part: 1 + rng.below(4000),
+  })
 }

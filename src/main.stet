@@ -173,7 +173,7 @@ fn main() -> u8 {
     }
   }
 
-  known = input.read(options.file?.path()) catch e {
+  known = input.read(options.file?.path(), described) catch e {
     return match e {
       BadLine(bad) => report_error(1, bad.message())
       NotUtf8(_) => report_error(1, "the input isn't UTF-8")

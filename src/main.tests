@@ -3,7 +3,7 @@ import printf
 import random
 import unicode
 import server/scenarios { CommandResult, run_command, start_command, write_file }
-import ./helpers { planted_rows }
+import ./helpers { as_description, planted_rows }
 import ./plain { Measurement, Table }
 
 const header = "extract,assay,value\n"
@@ -315,16 +315,6 @@ test "a file with no results is reported as such" with scenarios {
 
 fn five_digits(value: F64) -> Text { printf.format_double(value, 'g', 5) }
 
-fn as_description(described: Map<Text, plain.Description>) -> Text {
-  var text = "assay,better,min,max\n"
-  for name, each in described {
-    limits = [each.min, each.max].map(limit => if limit is some(number) { "{number}" } else { "" })
-    text += "{name},{each.better},{limits.join(",")}\n"
-  }
-
-  text
-}
-
 // Checks every number that the command prints for `input` on one thread.
 fn expect_plain_answers(
   input: Str,
@@ -333,7 +323,7 @@ fn expect_plain_answers(
   described: Map<Text, plain.Description> = Map(),
   is_lowest: Bool = false,
 ) {
-  known = plain.parse(input)
+  known = plain.parse(input, described)
   by_assay = known.assays.map(name => described.get(name) else plain.Description {})
   (fitted, withheld) = plain.split(known, percent, settings.seed)
   learned = plain.fit(fitted, known.assays.size, settings)
@@ -792,5 +782,13 @@ test "directions and limits change no score, and no estimate is beyond a limit" 
         expect five_digits(most).to_float() is some(high) and estimate <= high
       }
     }
+  })
+}
+
+test "a value like >100 is still refused in an assay that isn't described" with scenarios {
+  input = "{header}mint,IC50,>100\nsage,IC50,3\nmint,MIC,>512\n"
+  with_tool(() => {
+    expect run_described("assay,better\nIC50,low\n", input, "")
+      == refused(1, `line 4: ">512" isn't a finite number (leave out the pairs that are untested)`)
   })
 }

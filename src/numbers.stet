@@ -30,6 +30,15 @@ pub simd fn Numbers.decode(self, edit codes: [Code; group_size]) {
   }
 }
 
+// Reads just one cell.
+pub fn code_of_cell(cell: [u8]) -> Code {
+  digits = cell.strip_prefix("-") else cell
+  if digits.size > 8 { return not_short }
+  var word = u64(0)
+  for byte in reverse digits { word = (word <<% 8) | byte }
+  code_of(word, u64(digits.size), digits.size < cell.size)
+}
+
 // A one in each byte of a word.
 const ones: u64 = 0x0101_0101_0101_0101
 

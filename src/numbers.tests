@@ -4,6 +4,7 @@ fn short_value(cell: [u8]) -> F64? {
   var numbers = Numbers.new(), codes: [Code; group_size] = [0; group_size]
   numbers.set(7, concat([cell, ",9.9-9999"]), 0, cell.size)
   numbers.decode(edit codes)
+  expect code_of_cell(cell) == codes[7]
   if codes[7] == not_short { none } else { Series.new().value(codes[7]) }
 }
 

@@ -22,8 +22,8 @@ pub fn Description.limited(self, estimate: F64) -> F64 {
 }
 
 // Unlike the command, it refuses a header in which even the ignored columns share a name.
-pub fn parse(text: Str) -> Table {
-  pairs = read_pairs(text) catch csv.ParseError(e) {
+pub fn parse(text: Str, described: Map<Text, Description> = Map()) -> Table {
+  pairs = read_pairs(text, described) catch csv.ParseError(e) {
     fail BadLine { line: e.line, problem: :not_csv(e.kind) }
   }
 
@@ -49,7 +49,7 @@ pub fn parse(text: Str) -> Table {
   Table { extracts, assays, rows }
 }
 
-fn read_pairs(text: Str) -> Map<(Text, Text), List<F64>> {
+fn read_pairs(text: Str, described: Map<Text, Description>) -> Map<(Text, Text), List<F64>> {
   var reader = csv.named_reader(text, ','), pairs = Map<(Text, Text), List<F64>>()
   reader.rename_columns(name => unicode.trim(name).lower_ascii())
   at = ["extract", "assay", "value"].map(name => {
@@ -62,7 +62,8 @@ fn read_pairs(text: Str) -> Map<(Text, Text), List<F64>> {
     assay: Text = unicode.trim(reader.row[at[1]])
     if extract == "" or assay == "" { fail BadLine { line: reader.line, problem: :blank_name } }
     cell = unicode.trim(reader.row[at[2]])
-    value = cell.to_float() else F64.nan()
+    has_sign = described.has(assay) and (cell.starts_with(">") or cell.starts_with("<"))
+    value = unicode.trim(cell[Int(has_sign)..]).to_float() else F64.nan()
     if not value.is_finite() {
       fail BadLine { line: reader.line, problem: :not_a_number(cell) }
     }

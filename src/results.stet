@@ -4,6 +4,7 @@ part joining
 import csv
 import parallel
 import unicode
+import ./descriptions { Descriptions }
 import ./names { NameList }
 import ./series { Series }
 import ./sheet { BadLine, Header }
@@ -37,7 +38,9 @@ pub fn Results.untested_count(self) -> Int {
 pub fn Results.take_apart(take self) -> (Names, List<Series>) { (take @names, take @columns) }
 
 // Reads CSV whose header has the columns extract, assay and value.
-pub fn Results.parse(text: Str) -> Results { join_parts([read_lines(text)]) }
+pub fn Results.parse(text: Str, described: Descriptions) -> Results {
+  join_parts([read_lines(text, described)])
+}
 
 // The results in a stretch of the file, in its order. A name's position is its number in `columns`.
 // An extract may have several, if it was spelled in several ways.
@@ -79,7 +82,7 @@ pub fn Layout.of_header(line: [u8]) -> Layout? {
   Layout.of(Header.read(edit reader)) catch _ { return none }
 }
 
-fn read_lines(text: Str) -> Part {
+fn read_lines(text: Str, described: Descriptions) -> Part {
   var reader = csv.reader(text, ',')
   header = Header.read(edit reader)
   Layout { extract_at, assay_at, value_at, .. } = Layout.of(header)
@@ -92,7 +95,8 @@ fn read_lines(text: Str) -> Part {
     }
 
     cell = unicode.trim(reader.row[value_at])
-    value = sheet.finite_number(cell)
+    number = if described.has(assay_name) { sheet.after_inequality(cell) else cell } else { cell }
+    value = sheet.finite_number(number)
       else fail BadLine { line: reader.line, problem: :not_a_number(cell) }
     assay = number_of(edit assays, assay_name)
     if assay == columns.size { columns.push(Series.new()) }

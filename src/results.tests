@@ -3,10 +3,12 @@ import ./plain { Measurement, Table }
 
 const header = "extract,assay,value\n"
 
-fn parse(text: Str) -> Table { table_of(Results.parse(text)) }
+fn parse(text: Str, described: Descriptions = Descriptions.new()) -> Table {
+  table_of(Results.parse(text, described))
+}
 
-fn refusal(text: Str) -> Text {
-  _ = Results.parse(text) catch e { return e.message() }
+fn refusal(text: Str, described: Descriptions = Descriptions.new()) -> Text {
+  _ = Results.parse(text, described) catch e { return e.message() }
   "accepted"
 }
 
@@ -47,7 +49,24 @@ test "a bad line is refused, with its number" {
   expect refusal("{header}a,,1\n") == "line 2: an extract or an assay has no name"
   expect refusal("{header}a,x,1\na,x\n").starts_with("line 3: ")
   cell = each("", "NA", "nan", "inf", "1e999", "<5")
-  expect Results.parse("{header}a,x,{cell}\n") fails BadLine { line: 2, problem: :not_a_number(_) }
+  expect parse("{header}a,x,{cell}\n") fails BadLine { line: 2, problem: :not_a_number(_) }
+}
+
+test "in a described assay, a number may follow one > or <" {
+  described = Descriptions.parse("assay,better\nx,")
+  cell = each(">-2.5", "<-2.5", " > -2.5 ", "<\u{a0}-25e-1")
+  expect parse("{header}a,x,{cell}\n", described) == parse("{header}a,x,-2.5\n")
+  expect parse("{header}a,X,{cell}\n", described) fails BadLine {
+    line: 2,
+    problem: :not_a_number(_),
+  }
+
+  for wrong in [">", ">>5", "<>5", ">=5", "5>", "->5", ">NA", ">1e999"] {
+    expect parse("{header}a,x,{wrong}\n", described) fails BadLine {
+      line: 2,
+      problem: :not_a_number(_),
+    }
+  }
 }
 
 type Name = a | b | c

@@ -1,4 +1,5 @@
 import random
+import ./descriptions { Descriptions }
 import ./helpers { columns_of }
 import ./plain { Measurement }
 import ./results { Results }
@@ -36,7 +37,8 @@ test "an assay has scores just if its pairs' exact means differ" (
       for offset in offsets { text += "e{extract},x,{mean + offset}e{exponent}\n" }
     }
 
-    expect of_assays(Results.parse(text).columns)[0]?.has_scores() == (difference != 0)
+    expect of_assays(Results.parse(text, Descriptions.new()).columns)[0]?.has_scores()
+      == (difference != 0)
   }
 }
 

@@ -2,10 +2,12 @@
 // and leaves that to the csv library.
 import unicode
 import ./cells { Cells }
+import ./descriptions { Descriptions }
 import ./names { NameList }
 import ./numbers { Numbers, group_size, not_short }
 import ./results { Layout, Part }
 import ./series { Code, Series }
+import ./sheet
 import ./spellings { Spellings }
 import ./tags { Tag, no_tag }
 
@@ -18,7 +20,7 @@ pub type Scanner {
   layout: Layout,
   found: Cells = Cells.new(),
   extracts: Spellings = Spellings.new(),
-  assays: Assays = Assays {},
+  assays: Assays,
 }
 
 // All spellings of an assay get the same number, so that replicates stay in the file's order.
@@ -26,10 +28,12 @@ pub type Scanner {
 // then. Gathering those lets a column be allocated at its exact size, if the file goes assay by
 // assay.
 type Assays {
+  described: read Descriptions,
   spellings: Spellings = Spellings.new(),
   by_spelling: List<u32> = [],
   by_name: Map<Text, u32> = Map(),
   columns: List<Series> = [],
+  are_described: List<Bool> = [],
   latest: u32 = 0,
   latest_spelling: u32 = 0,
   latest_tag: Tag = no_tag,
@@ -37,7 +41,9 @@ type Assays {
   run_codes: List<Code> = [],
 }
 
-pub fn Scanner.new(layout: Layout) -> Scanner { Scanner { layout } }
+pub fn Scanner.new(layout: Layout, described: Descriptions) -> Scanner {
+  Scanner { layout, assays: Assays { described } }
+}
 
 // Reads the whole rows in `text[..size]`, and returns where the last of them ends.
 pub fn Scanner.add_rows(edit self, text: [u8], size: Size) -> Size {
@@ -111,7 +117,7 @@ simd fn Assays.add(edit self, names: Strip, values: Strip, extracts: [u32], edit
     row = @end_of_run(names, first + 1, codes.size)
     if codes[first..row].has(not_short) {
       for i in first..row {
-        if codes[i] == not_short { codes[i] = @long_code(values.cell(i)) }
+        if codes[i] == not_short { codes[i] = @slow_code(values.cell(i)) }
       }
     }
 
@@ -145,15 +151,26 @@ fn Assays.switch_to(edit self, cell: [u8], tag: Tag) {
   if spelling == @by_spelling.size {
     number = with_name(cell, name => copy @by_name.get_or_insert(name, u32(@columns.size)))
     @by_spelling.push(number)
-    if number == @columns.size { @columns.push(Series.new()) }
+    if number == @columns.size {
+      @columns.push(Series.new())
+      @are_described.push(with_name(cell, name => @described.has(name)))
+    }
   }
 
   if @by_spelling[spelling] != @latest { @end_run() }
   (@latest, @latest_spelling, @latest_tag) = (@by_spelling[spelling], spelling, tag)
 }
 
-fn Assays.long_code(edit self, cell: [u8]) -> Code {
-  @columns[@latest].long_code(contents(cell).to_float() else fail GaveUp {})
+fn Assays.slow_code(edit self, cell: [u8]) -> Code {
+  var number = contents(cell)
+  if @are_described[@latest] and sheet.after_inequality(number) is some(rest) {
+    // Most of a screen's results can be like ">100", so they mustn't take more room than others.
+    code = numbers.code_of_cell(rest)
+    if code != not_short { return code }
+    number = rest
+  }
+
+  @columns[@latest].long_code(number.to_float() else fail GaveUp {})
 }
 
 fn Assays.end_run(edit self) {

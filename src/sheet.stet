@@ -89,3 +89,8 @@ pub fn finite_number(cell: Str) -> F64? {
   number = try cell.to_float()
   if number.is_finite() { number } else { none }
 }
+
+// Returns what follows the sign in a cell such as ">100" or "< 0.5".
+pub fn after_inequality(cell: Str) -> Str? {
+  unicode.trim(try (cell.strip_prefix(">") else cell.strip_prefix("<")))
+}
