@@ -62,6 +62,7 @@ simd fn tally(
   claim result.1.count == if counts_in_deviations(learned, assay) { column.size() } else { 0 }
 
   scale = learned.scales[assay] else return (Tally {}, Tally {})
+  mean = description.to_file_units(scale.value(0.0))
   var measured = List<Miss>(), scored = List<Miss>()
   measured.reserve(column.size())
   scored.reserve(column.size())
@@ -70,12 +71,13 @@ simd fn tally(
 
     // Where nothing was learned, the estimate is the assay's mean, which is a score of 0.
     score = learned.score(column.extract(i), assay) else 0.0
-    unlimited = scale.value(score)
+    unlimited = description.to_file_units(scale.value(score))
     estimate = description.estimate(unlimited)
-    measured.push(Miss { fit: estimate - value, baseline: scale.value(0.0) - value })
+    as_measured = description.to_file_units(value)
+    measured.push(Miss { fit: estimate - as_measured, baseline: mean - as_measured })
     if not scale.is_small() and scale.score(value) is some(actual) {
       limited_score = if description.is_beyond_limits(unlimited) {
-        scale.score(estimate) else panic("the assay has scores")
+        scale.score(description.to_fit_units(estimate)) else panic("the assay has scores")
       } else {
         score
       }

@@ -6,15 +6,26 @@ import ./sheet { BadLine, Header, Problem }
 
 pub type Better = high | low | neither
 
-// `better` is none if the file doesn't say, and a limit that it doesn't give is infinite.
+// `better` is none if the file doesn't say, and a limit that it doesn't give is infinite. But the
+// `min` of a log assay is at least zero.
 pub type Description {
   pub readonly better: Better? = none,
+  pub readonly is_log: Bool = false,
   pub readonly min: F64 = -F64.infinity(),
   pub readonly max: F64 = F64.infinity(),
 }
-  claim @min <= @max
+  claim @min <= @max and if @is_log { @min >= 0.0 }
 
-// Returns the estimate to report, given the fit's own value for a pair.
+// The table and the fit have the logarithms of a log assay's values.
+pub fn Description.to_file_units(self, value: F64) -> F64 {
+  if @is_log { value.exp() } else { value }
+}
+
+pub fn Description.to_fit_units(self, value: F64) -> F64 {
+  if @is_log { value.ln() } else { value }
+}
+
+// Returns the estimate to report, given the fit's own, in the file's units.
 pub fn Description.estimate(self, value: F64) -> F64 {
   claim if value < @min {
     result == @min
@@ -32,7 +43,7 @@ pub fn Description.estimate(self, value: F64) -> F64 {
 pub fn Description.is_beyond_limits(self, value: F64) -> Bool { value < @min or value > @max }
 
 pub spec fn Description.allows(self, estimate: F64) -> Bool {
-  not (estimate < @min or estimate > @max)
+  not (estimate < @min or estimate > @max or (@is_log and estimate < 0.0))
 }
 
 // The assays that are described, in the file's order.
@@ -61,7 +72,7 @@ pub table goal_of(better: Better?, is_lowest: Bool) -> Goal? {
 }
 
 // The columns besides `assay`, of which a file needs at least one.
-const traits: List<Text> = ["better", "min", "max"]
+const traits: List<Text> = ["better", "scale", "min", "max"]
 
 pub fn Descriptions.parse(bytes: [u8]) -> Descriptions {
   var reader = csv.reader(sheet.text_of(bytes), ',')
@@ -80,7 +91,7 @@ pub fn Descriptions.parse(bytes: [u8]) -> Descriptions {
     if by_name.has(name) { fail BadLine { line, problem: :repeated_assay(name) } }
     cells =
       positions.map(at => if at is some(found) { copy unicode.trim(reader.row[found]) } else { "" })
-    by_name[name] = Description.parse(cells[0], cells[1], cells[2]) catch problem {
+    by_name[name] = Description.parse(cells[0], cells[1], cells[2], cells[3]) catch problem {
       fail BadLine { line, problem }
     }
   }
@@ -89,16 +100,31 @@ pub fn Descriptions.parse(bytes: [u8]) -> Descriptions {
 }
 
 // A cell is empty if it's blank, or its column is missing.
-fn Description.parse(better: Str, min_cell: Str, max_cell: Str) -> Description {
+fn Description.parse(better: Str, scale: Str, min_cell: Str, max_cell: Str) -> Description {
+  is_log = parse_is_log(scale)
   min = parse_limit(min_cell) else -F64.infinity()
   max = parse_limit(max_cell) else F64.infinity()
   if min > max { fail Problem.min_above_max }
-  Description { better: parse_better(better), min, max }
+  if is_log and max <= 0.0 { fail Problem.log_max_not_positive }
+  Description {
+    better: parse_better(better),
+    is_log,
+    min: if is_log and min <= 0.0 { 0.0 } else { min },
+    max,
+  }
 }
 
 fn parse_better(cell: Str) -> Better? {
   if cell.is_empty() { return none }
   Better.from_name(cell.lower_ascii()) else fail Problem.unknown_word(cell, "high, low or neither")
+}
+
+fn parse_is_log(cell: Str) -> Bool {
+  match cell.lower_ascii() {
+    "" | "linear" => false
+    "log" => true
+    else => fail Problem.unknown_word(cell, "linear or log")
+  }
 }
 
 fn parse_limit(cell: Str) -> F64? {

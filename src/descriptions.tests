@@ -18,7 +18,8 @@ test "a file may describe no assay at all" {
 test "a bad header is refused" {
   expect refusal("") == "line 1: the header has no column called assay"
   expect refusal("\nname,better\n") == "line 2: the header has no column called assay"
-  expect refusal("assay,unit\n") == "line 1: the header has no column called better or min or max"
+  expect refusal("assay,unit\n")
+    == "line 1: the header has no column called better or scale or min or max"
   expect Descriptions.parse("assay,better,{each("Assay", " better")}\n") fails BadLine {
     line: 1,
     problem: :not_csv(:duplicate_column),
@@ -60,4 +61,12 @@ test "limits have to be finite numbers, in order" {
   expect refusal("assay,{each("min", "max")}\nx,{cell}")
     == "line 2: the limit \"{cell}\" isn't a finite number"
   expect refusal("assay,min,max\nx,0,100\ny,2,1.5") == "line 3: the min is above the max"
+}
+
+test "a scale is linear or log, and a log assay needs room above zero" {
+  found = Descriptions.parse("assay,scale,min,max\na, LOG ,-5,1e-9\nb,Linear,,0\nc,,,-1")
+  expect ["a", "b", "c", "d"].map(name => found.of(name).is_log) == [true, false, false, false]
+  expect refusal("assay,scale\nx,ln") == "line 2: \"ln\" isn't linear or log"
+  expect refusal("assay,scale,max\nx,log,{each("0", "-0", "-3")}")
+    == "line 2: the max of a log assay has to be above zero"
 }

@@ -89,10 +89,11 @@ pub fn cells_of<O: Offset>(own: Shard<O>, assay: Size) -> List<(Size, F32)> {
 
 // Writes the file of --assays.
 pub fn as_description(described: Map<Text, plain.Description>) -> Text {
-  var text = "assay,better,min,max\n"
+  var text = "assay,better,scale,min,max\n"
   for name, each in described {
     limits = [each.min, each.max].map(limit => if limit is some(number) { "{number}" } else { "" })
-    text += "\"{name.replace("\"", "\"\"")}\",{each.better},{limits.join(",")}\n"
+    scale = if each.is_log { "log" } else { "linear" }
+    text += "\"{name.replace("\"", "\"\"")}\",{each.better},{scale},{limits.join(",")}\n"
   }
 
   text

@@ -151,7 +151,7 @@ fn withhold(edit column: Series, extract_keys: [u64], assay_key: u64, percent: P
   }
 
   // Both sides are made afresh, so that neither has the other's long values.
-  var fitted = Series.new(), withheld = Series.new()
+  var fitted = column.empty_like(), withheld = column.empty_like()
   fitted.extend_from(column, extracts[..codes.size - count], codes[..codes.size - count])
   withheld.extend_from(column, aside[..count], aside_codes[..count])
   prove identical(fitted.results(), kept)

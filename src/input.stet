@@ -95,7 +95,7 @@ fn scan_parts<E: Copy>(
     cores.map(ranges, ((start, end)) => scan_part(layout, described, start, end, sizes, read_at))
   var parts = List<Part>()
   for part in take scanned { parts.push(try part) }
-  results.join_parts(parts)
+  results.join_parts(parts, described)
 }
 
 // Returns none unless the bytes from `start` to `end` are whole rows, and nothing's wrong in them.

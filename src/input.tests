@@ -237,7 +237,7 @@ fn expect_plain_reading(text: Str, described: Map<Text, plain.Description>, size
 }
 
 const some_described = Map<Text, plain.Description>.of_pairs([
-  ("a", plain.Description {}),
+  ("a", plain.Description { is_log: true }),
   ("say \"a\"", plain.Description {}),
 ])
 
@@ -263,6 +263,11 @@ test "so they do when described assays are mixed, repeated and spelled in severa
     assay = pick(["a", "\" a \"", "\"say \"\"a\"\"\"", "b"], edit rng)
     value =
       pick(if assay == "b" or rng.chance(0.5) { values[..] } else { inequalities[..] }, edit rng)
+    if assay.trim_chars(ascii_set("\" ")) == "a"
+        and (value.starts_with("-") or value is ">-4" | "<0") {
+      continue
+    }
+
     text += "e{rng.below(60)},{assay},{value}\n"
   }
 

@@ -2,7 +2,7 @@
 part of results
 
 // Joins the parts of a file, which are given in order.
-pub fn join_parts(take parts: List<Part>) -> Results {
+pub fn join_parts(take parts: List<Part>, described: Descriptions) -> Results {
   // No pair is lost, and none is made up.
   claim every extract: Text {
     every assay: Text {
@@ -31,7 +31,8 @@ pub fn join_parts(take parts: List<Part>) -> Results {
   (assays, assay_numbers) = names.sort(assay_lists)
   numbering = Numbering { extracts: extract_numbers, assays: assay_numbers }
   spec pieces = by_part
-  columns = join_columns(by_part, numbering, extracts.size, assays.size)
+  are_logs = assays.map(name => described.of(name).is_log)
+  columns = join_columns(by_part, numbering, extracts.size, are_logs)
   joined = Results { names: Names { extracts, assays }, columns }
   proof same_pairs_by_name(old parts, pieces, numbering, joined)
   joined
@@ -60,23 +61,25 @@ spec fn Numbering.has_pair(self, by_part: [List<Series>], extract: u32, assay: I
   }
 }
 
+// `are_logs` says of each assay whether it's on the log scale.
 fn join_columns(
   take by_part: List<List<Series>>,
   numbering: Numbering,
   extract_count: Size,
-  assay_count: Size,
+  are_logs: [Bool],
 ) -> List<Series> {
-  claim result.size == assay_count and every column in result { column.is_merged() }
+  claim result.size == are_logs.size and every column in result { column.is_merged() }
   claim every assay, column in result {
     every extract: u32 {
       column.has(extract) == numbering.has_pair(old by_part, extract, assay)
     }
   }
 
+  assay_count = are_logs.size
   var pieces = group_by_assay(by_part, numbering, assay_count)
   var columns = List.filled(assay_count, Series.new())
   parallel.each_index(assay_count, assay => {
-    columns[assay] = join(pieces[assay].take(), numbering, extract_count)
+    columns[assay] = join(pieces[assay].take(), numbering, extract_count, are_logs[assay])
   })
 
   columns
@@ -145,7 +148,12 @@ spec fn Numbering.are_grouped(
   }
 }
 
-fn join(take pieces: List<Piece>, numbering: Numbering, extract_count: Size) -> Series {
+fn join(
+  take pieces: List<Piece>,
+  numbering: Numbering,
+  extract_count: Size,
+  is_log: Bool,
+) -> Series {
   claim result.is_merged()
   claim every extract: u32 {
     result.has(extract) == numbering.pieces_have(old pieces, extract)
@@ -166,6 +174,7 @@ fn join(take pieces: List<Piece>, numbering: Numbering, extract_count: Size) -> 
     }
   }
 
+  if is_log { joined.take_logarithms() }
   joined.merge_replicates(extracts, extract_count)
   joined
 }

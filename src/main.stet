@@ -32,7 +32,8 @@ claim never uses column.Column.retire except [fit.work]
 // Estimates missing assay results, and suggests which untested pairs to try next.
 data Options {
   file: cli.File?,  // CSV with the columns extract, assay and value (default: standard input)
-  // CSV with the columns assay, better (high, low or neither), min and max; use it for an IC50
+  // CSV with the column assay, and any of better (high, low or neither), scale (linear or log), min
+  // and max; for an IC50, give it better = low and scale = log
   assays: cli.File?,
   top: Size = 20,  // suggest N pairs
   lowest: Bool,  // low results are the promising ones, wherever --assays doesn't say

@@ -361,7 +361,7 @@ fn expect_plain_answers(
   best = plain.directed(learned.ranking(known.rows), by_assay, is_lowest)
   pairs = best.map(((extract, assay, score)) => {
     value = learned.scales[assay]?.value(score) else panic("it has a scale")
-    estimate = by_assay[assay].limited(value)
+    estimate = by_assay[assay].limited(by_assay[assay].turned_back(value))
     "{known.extracts[extract]} {known.assays[assay]} {five_digits(estimate)} {score.to_fixed(2)}"
   })
 
@@ -756,6 +756,69 @@ test "on one thread, it gives the plain version's answers for described assays" 
   with_tool(() => expect_plain_answers(input, percent, settings, described, is_lowest))
 }
 
+// Returns a file in which a0 to a2 span orders of magnitude. Some of their pairs are repeated, and
+// their values are written with few digits or many, and some after a sign.
+fn with_potencies(seed: u64) -> Text {
+  var text = copy header, rng = random.new(seed)
+  for extract, row in planted(seed, 20).rows {
+    for each in row {
+      for _ in 0..=Int(rng.chance(0.2)) {
+        value = each.value + 0.1 * rng.normal()
+        cell = if each.assay > 2 {
+          "{value}"
+        } else {
+          ["", "", ">", "< "][rng.below(4)]
+            + printf.format_double((value / 3.0).exp(), 'g', [2, 4, 17][rng.below(3)])
+        }
+
+        text += "e{extract},a{each.assay},{cell}\n"
+      }
+    }
+  }
+
+  text
+}
+
+test "so it does when some of them are on the log scale" (seed: u64, percent: holdout.Percent)
+    with scenarios {
+  input = with_potencies(seed)
+  potencies =
+    Map<Text, plain.Description>.of(["a0", "a1", "a2"], name => (name, plain.Description {}))
+  var described = made_up_descriptions(plain.parse(input, potencies), seed)
+  for name, usual in potencies { described.get_or_insert(name, usual).is_log = true }
+  settings = plain.Settings { factors: 3, rounds: 20, penalty: 0.1, seed }
+  with_tool(() => expect_plain_answers(input, percent, settings, described))
+}
+
+test "a log assay's withheld results change no estimate either" (seed: u64, threads: FewThreads)
+    with scenarios {
+  input = with_potencies(seed)
+  description = "assay,scale,max\na0,log,\na1,log,5\na2,log,"
+  lines = input.lines()[1..].map(line => line.split(',').map(cell => copy cell))
+  known = plain.parse(header + lines.map(cells => "{cells[0]},{cells[1]},1\n").join(""))
+  (_, withheld) = plain.split(known, 30, seed)
+  falsified = lines.map(cells => {
+    extract = known.extracts.find(cells[0]) else panic("it came from there")
+    is_withheld = withheld[extract].any(each => known.assays[each.assay] == cells[1])
+    "{cells[0]},{cells[1]},{if is_withheld { "1e9" } else { cells[2][..] }}\n"
+  })
+
+  options = "--assays assays.csv --withhold 30 --threads {threads} --seed {seed}"
+  with_tool(() => {
+    write_file("assays.csv", description)
+    expect suggest_all(header + falsified.join(""), options) == suggest_all(input, options)
+  })
+}
+
+test "a value of zero in a log assay is refused, even if it would be withheld" with scenarios {
+  input = "{header}mint,zone,0\nmint,IC50,12\nsage,IC50,3\nbasil,IC50,0\n"
+  option = each("", "--withhold 0", "--withhold 99")
+  with_tool(() => {
+    expect run_described("assay,scale\nIC50,log\nzone,linear\n", input, option)
+      == refused(1, `line 5: "0" isn't above zero, as the values of a log assay have to be`)
+  })
+}
+
 test "directions and limits change no score, and no estimate is beyond a limit" (
   seed: u64,
   threads: FewThreads,
@@ -788,7 +851,7 @@ test "directions and limits change no score, and no estimate is beyond a limit" 
 test "a value like >100 is still refused in an assay that isn't described" with scenarios {
   input = "{header}mint,IC50,>100\nsage,IC50,3\nmint,MIC,>512\n"
   with_tool(() => {
-    expect run_described("assay,better\nIC50,low\n", input, "")
+    expect run_described("assay,scale\nIC50,log\n", input, "")
       == refused(1, `line 4: ">512" isn't a finite number (leave out the pairs that are untested)`)
   })
 }

@@ -13,7 +13,11 @@ pub data Measurement { assay: Size, value: F64 }
 pub data Table { extracts: List<Text>, assays: List<Text>, rows: List<List<Measurement>> }
 
 // A line of the file of --assays. `better` is "high", "low", "neither" or blank.
-pub data Description { better: Text = "", min: F64? = none, max: F64? = none }
+pub data Description { better: Text = "", is_log: Bool = false, min: F64? = none, max: F64? = none }
+
+pub fn Description.turned_back(self, value: F64) -> F64 {
+  if @is_log { value.exp() } else { value }
+}
 
 pub fn Description.limited(self, estimate: F64) -> F64 {
   if @min is some(least) and estimate < least { return least }
@@ -68,7 +72,12 @@ fn read_pairs(text: Str, described: Map<Text, Description>) -> Map<(Text, Text),
       fail BadLine { line: reader.line, problem: :not_a_number(cell) }
     }
 
-    pairs.get_or_insert((extract, assay), []).push(value)
+    is_log = described.get(assay)?.is_log == true
+    if is_log and value <= 0.0 {
+      fail BadLine { line: reader.line, problem: :no_logarithm(cell) }
+    }
+
+    pairs.get_or_insert((extract, assay), []).push(if is_log { value.ln() } else { value })
   }
 
   pairs
@@ -284,11 +293,18 @@ pub fn Model.misses(
     for each in row {
       scale = @scales[each.assay] else continue
       var score = @score(extract, each.assay) else 0.0
-      estimate = described[each.assay].limited(scale.value(score))
-      measured.push((estimate - each.value, scale.value(0.0) - each.value))
+      own = described[each.assay]
+      [guess, mean, result] = [scale.value(score), scale.value(0.0), each.value].map(
+        value => own.turned_back(value)
+      ) else panic("there are three")
+      estimate = own.limited(guess)
+      measured.push((estimate - result, mean - result))
       if is_small(fitted, each.assay) { continue }
       actual = scale.score(each.value) else continue
-      if estimate != scale.value(score) { score = scale.score(estimate) else continue }
+      if estimate != guess {
+        score = scale.score(if own.is_log { estimate.ln() } else { estimate }) else continue
+      }
+
       scored.push((score - actual, -actual))
     }
   }

@@ -114,10 +114,11 @@ pub fn suggestions(
     invariant rows.size == i + 1 and every k in 0..i { is_row_of(rows[k + 1], pairs[k], names) }
 
     scale = learned.scales[pair.assay] else panic("an assay that has factors has a scale")
+    description = described[pair.assay]
     rows.push([
       printable(names.extracts[pair.extract]),
       printable(names.assays[pair.assay]),
-      number(described[pair.assay].estimate(scale.value(pair.score))),
+      number(description.estimate(description.to_file_units(scale.value(pair.score)))),
       F64(pair.score).to_fixed(2),
     ])
   }

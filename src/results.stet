@@ -17,7 +17,8 @@ pub spec fn Names.are_different(self) -> Bool {
   names.are_different(@extracts) and names.are_different(@assays)
 }
 
-// `columns[i]` has the results of `names.assays[i]`, in order of extract.
+// `columns[i]` has the results of `names.assays[i]`, in order of extract. For a log assay, they're
+// logarithms.
 pub type Results { pub readonly names: Names, pub readonly columns: List<Series> }
   // No pair of names has two results.
   claim @names.are_different() and @columns.size == @names.assays.size
@@ -39,7 +40,7 @@ pub fn Results.take_apart(take self) -> (Names, List<Series>) { (take @names, ta
 
 // Reads CSV whose header has the columns extract, assay and value.
 pub fn Results.parse(text: Str, described: Descriptions) -> Results {
-  join_parts([read_lines(text, described)])
+  join_parts([read_lines(text, described)], described)
 }
 
 // The results in a stretch of the file, in its order. A name's position is its number in `columns`.
@@ -98,6 +99,10 @@ fn read_lines(text: Str, described: Descriptions) -> Part {
     number = if described.has(assay_name) { sheet.after_inequality(cell) else cell } else { cell }
     value = sheet.finite_number(number)
       else fail BadLine { line: reader.line, problem: :not_a_number(cell) }
+    if value <= 0.0 and described.of(assay_name).is_log {
+      fail BadLine { line: reader.line, problem: :no_logarithm(cell) }
+    }
+
     assay = number_of(edit assays, assay_name)
     if assay == columns.size { columns.push(Series.new()) }
     code = columns[assay].long_code(value)

@@ -69,6 +69,19 @@ test "in a described assay, a number may follow one > or <" {
   }
 }
 
+test "a log assay has logarithms, so repeats of 1 and 100 make 10" {
+  described = Descriptions.parse("assay,scale\nx,log")
+  row = parse("{header}a,x,1\na,y,1\na,x,>100\na,y,100\n", described).rows[0]
+  expect (row[0].value.exp() - 10.0).abs() < 1e-13 and row[1].value == 50.5
+}
+
+test "a value of zero or less is refused in a log assay, even if its repeats outweigh it" {
+  described = Descriptions.parse("assay,scale\nx,log")
+  cell = each("0", "-0", "-3", "<0", "1e-999")
+  expect refusal("{header}a,y,-1\na,x,50\na,x,{cell}\n", described)
+    == "line 4: \"{cell}\" isn't above zero, as the values of a log assay have to be"
+}
+
 type Name = a | b | c
 
 test "it agrees with a plain search of the lines" (lines: List<(Name, Name, i8)>) {

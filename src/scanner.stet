@@ -182,6 +182,13 @@ fn Assays.end_run(edit self) {
 
 pub fn Scanner.finish(take self) -> Part {
   @assays.end_run()
+  for name, number in @assays.by_name {
+    if @assays.described.of(name).is_log
+        and @assays.columns[number].values().any(value => value <= 0.0) {
+      fail GaveUp {}
+    }
+  }
+
   spelled = (take @extracts).into_names()
   var extracts = NameList.with_room_of(spelled)
   for number in 0..spelled.size() { with_name(spelled.get(number), name => extracts.push(name)) }

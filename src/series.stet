@@ -27,15 +27,22 @@ inline fn short_value(code: Code) -> F64 {
 
 // Each result has an extract's number and a code. `lows` and `highs` have the two halves of those
 // numbers, but `highs` stays empty for as long as it would be all zeros.
+//
+// If `is_log` is set, a short code stands for the logarithm of its number, which would otherwise
+// have to be stored as a long value. Long values are always stored as they're meant.
 pub type Series {
   lows: List<u16> = [],
   highs: List<u16> = [],
   pub readonly codes: List<Code> = [],
   long_values: List<F64> = [],
+  pub readonly is_log: Bool = false,
 }
   claim @lows.size == @codes.size and (@highs.is_empty() or @highs.size == @lows.size)
 
 pub fn Series.new() -> Series { Series {} }
+
+// Returns an empty series that can be extended from this one.
+pub fn Series.empty_like(self) -> Series { Series { is_log: @is_log } }
 
 pub inline fn Series.size(self) -> Size { @codes.size }
 
@@ -53,15 +60,17 @@ pub simd fn Series.extracts(self) -> List<u32> {
 }
 
 pub inline fn Series.value(self, code: Code) -> F64 {
-  if code >= long_bit { @long_values[code - long_bit] } else { short_value(code) }
+  if code >= long_bit { return @long_values[code - long_bit] }
+  if @is_log { short_value(code).ln() } else { short_value(code) }
 }
 
 // What a code stands for, or none if it points past the end of `long_values`.
-spec fn meaning(code: Code, long_values: [F64]) -> F64? {
-  if code >= long_bit { long_values.get(code - long_bit) } else { short_value(code) }
+spec fn meaning(code: Code, long_values: [F64], is_log: Bool) -> F64? {
+  if code >= long_bit { return long_values.get(code - long_bit) }
+  if is_log { short_value(code).ln() } else { short_value(code) }
 }
 
-pub spec fn Series.meaning(self, code: Code) -> F64? { meaning(code, @long_values) }
+pub spec fn Series.meaning(self, code: Code) -> F64? { meaning(code, @long_values, @is_log) }
 
 // Each result's extract and value.
 pub spec fn Series.results(self) -> [(u32, F64?)] {
@@ -82,7 +91,12 @@ pub simd fn Series.values(self) -> List<F64> {
     if @meaning(code) is some(value) { identical(result[i], value) }
   }
 
-  var values = @codes.map(code => short_value(code))
+  var values = if @is_log {
+    @codes.map(code => short_value(code).ln())
+  } else {
+    @codes.map(code => short_value(code))
+  }
+
   if not @long_values.is_empty() {
     for i, code in @codes {
       if code >= long_bit { values[i] = @value(code) }
@@ -90,6 +104,14 @@ pub simd fn Series.values(self) -> List<F64> {
   }
 
   values
+}
+
+// Replaces each value, which has to be above zero, with its logarithm.
+pub simd fn Series.take_logarithms(edit self) {
+  require not @is_log
+
+  for edit value in @long_values { value = value.ln() }
+  @is_log = true
 }
 
 // Stores a value that has no short code, and returns a code that's good for this series alone.
@@ -123,6 +145,7 @@ pub simd fn Series.extend(edit self, extracts: [u32], codes: [Code]) {
 
 // Adds results whose codes are another series'.
 pub fn Series.extend_from(edit self, other: Series, extracts: [u32], codes: [Code]) {
+  require @is_log == other.is_log
   claim @size() == old @size() + extracts.size
   claim every i in 0..extracts.size { @extract(old @size() + i) == extracts[i] }
   claim codes.size == extracts.size

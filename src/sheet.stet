@@ -7,11 +7,13 @@ pub type Problem =
   | missing_column(Text)
   | blank_name
   | not_a_number(Text)
+  | no_logarithm(Text)
   | blank_assay
   | repeated_assay(Text)
   | unknown_word(cell: Text, choices: Text)
   | not_a_limit(Text)
   | min_above_max
+  | log_max_not_positive
 
 pub data BadLine { line: Int, problem: Problem }
 
@@ -22,11 +24,13 @@ pub fn BadLine.message(self) -> Text {
     :blank_name => "an extract or an assay has no name"
     :not_a_number(cell) =>
       "\"{cell}\" isn't a finite number (leave out the pairs that are untested)"
+    :no_logarithm(cell) => "\"{cell}\" isn't above zero, as the values of a log assay have to be"
     :blank_assay => "the assay has no name"
     :repeated_assay(name) => "\"{name}\" is already described"
     :unknown_word(cell, choices) => "\"{cell}\" isn't {choices}"
     :not_a_limit(cell) => "the limit \"{cell}\" isn't a finite number"
     :min_above_max => "the min is above the max"
+    :log_max_not_positive => "the max of a log assay has to be above zero"
   }
 
   "line {@line}: {reason}"
