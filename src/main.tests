@@ -855,3 +855,157 @@ test "a value like >100 is still refused in an assay that isn't described" with 
       == refused(1, `line 4: ">512" isn't a finite number (leave out the pairs that are untested)`)
   })
 }
+
+const mixed_units = """
+  extract,assay,value
+  basil,IC50,>100
+  basil,MIC,512
+  basil,inhibition %,6
+  basil,toxicity,10.8
+  birch,IC50,8.45
+  birch,MIC,32
+  birch,inhibition %,74
+  birch,toxicity,21.5
+  borage,MIC,32
+  borage,inhibition %,42
+  burdock,IC50,12.8
+  burdock,MIC,32
+  burdock,inhibition %,70
+  burdock,toxicity,22.4
+  clove,IC50,5.15
+  clove,MIC,8
+  clove,inhibition %,86
+  comfrey,IC50,13
+  comfrey,MIC,16
+  comfrey,inhibition %,75
+  comfrey,toxicity,23.6
+  fennel,IC50,3.75
+  fennel,MIC,4
+  fennel,inhibition %,104
+  fennel,toxicity,31.4
+  ginger,IC50,>100
+  ginger,MIC,128
+  ginger,toxicity,12.3
+  ginkgo,IC50,26.1
+  ginkgo,toxicity,19.2
+  juniper,MIC,512
+  juniper,toxicity,11.3
+  lavender,IC50,>100
+  lavender,MIC,128
+  lavender,inhibition %,32
+  licorice,IC50,55.5
+  licorice,MIC,32
+  licorice,inhibition %,61
+  licorice,toxicity,20.5
+  mint,MIC,2
+  neem,IC50,19.2
+  neem,MIC,16
+  oregano,IC50,13.6
+  oregano,MIC,16
+  oregano,toxicity,23.9
+  sage,IC50,0.247
+  sage,toxicity,34.7
+  """
+
+test "potencies, percentages and a toxicity screen are ranked in one list" with scenarios {
+  description = """
+    assay,better,scale,min,max
+    IC50,low,log,,100
+    MIC,low,log,,
+    inhibition %,high,linear,0,100
+    toxicity,neither,,,
+    """
+  expected = """
+    16 extracts and 4 assays. Pairs: 37 fitted, 10 withheld, 17 untested.
+
+    Error on withheld results (root mean square):
+    unit                 results  this fit  assay's mean
+    as measured               10    8.5782        42.406
+    standard deviations       10   0.23874       0.60817
+
+    Promising untested pairs (the score is in standard deviations from the assay's mean):
+    extract  assay         estimate  score
+    sage     inhibition %       100   1.86
+    sage     MIC              1.691  -1.73
+    mint     inhibition %       100   1.38
+    mint     IC50            2.0672  -1.18
+    neem     inhibition %    66.103   0.15
+    oregano  inhibition %    66.044   0.15
+    borage   IC50            13.663   0.03
+    ginkgo   MIC             57.042   0.29
+    ginkgo   inhibition %    48.988  -0.32
+    ginger   inhibition %    26.175  -0.95
+    juniper  IC50               100   1.32
+    juniper  inhibition %    11.406  -1.36
+
+    """
+  with_tool(() => {
+    write_file("assays.csv", description)
+    write_file("results.csv", mixed_units)
+    expect run_command("results.csv --assays assays.csv --threads 1 --factors 2")
+      == CommandResult { stdout: expected }
+  })
+}
+
+test "a loosely written description is read, and the rest get the defaults" with scenarios {
+  description = "Scale,unit,ASSAY, Better \nlinear,mm,zone,\nLog,uM, IC50 ,\nlog,ug/ml,mic,LOW\n,%,inhibition %,High\n"
+  expected = """
+    16 extracts and 4 assays. Pairs: 37 fitted, 10 withheld, 17 untested.
+    These described assays have no results: "zone", "mic"
+
+    Error on withheld results (root mean square):
+    unit                 results  this fit  assay's mean
+    as measured               10     54.46        66.878
+    standard deviations       10   0.39687        0.5652
+
+    Promising untested pairs (the score is in standard deviations from the assay's mean):
+    extract   assay         estimate  score
+    sage      inhibition %    126.44   1.82
+    sage      MIC            -143.38  -1.40
+    lavender  toxicity        14.365  -0.90
+    mint      inhibition %    78.037   0.48
+    mint      IC50            7.7484  -0.34
+    borage    IC50            9.2689  -0.22
+    neem      inhibition %     66.42   0.16
+    oregano   inhibition %    65.731   0.14
+    neem      toxicity         21.48   0.03
+
+    """
+  with_tool(() => {
+    expect run_described(description, mixed_units, "--factors 2 --lowest --top 9")
+      == CommandResult { stdout: expected }
+  })
+}
+
+test "repeats, signs and a min work together" with scenarios {
+  description = "assay,better,scale,min\nIC50,low,log,0\nzone,,,10\n"
+  input = """
+    extract,assay,value
+    basil,IC50,1
+    basil,IC50,100
+    mint,IC50,> 1000
+    sage,IC50,<0.1
+    basil,zone,12
+    mint,zone,<6
+    sage,zone,18
+    neem,zone,17
+    clove,zone,7
+    thyme,IC50,500
+    """
+  expected = """
+    6 extracts and 2 assays. Pairs: 9 fitted, 0 withheld, 3 untested.
+
+    No results were withheld, so the error is unknown.
+
+    Promising untested pairs (the score is in standard deviations from the assay's mean):
+    extract  assay  estimate  score
+    neem     IC50     1.1044  -0.87
+    thyme    zone         10  -0.60
+    clove    IC50     656.57   0.87
+
+    """
+  with_tool(() => {
+    expect run_described(description, input, "--factors 1 --withhold 0")
+      == CommandResult { stdout: expected }
+  })
+}
