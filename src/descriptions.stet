@@ -56,6 +56,11 @@ pub fn Descriptions.has(self, assay: Str) -> Bool { @by_name.has(assay) }
 // An assay that isn't described gets the defaults.
 pub fn Descriptions.of(self, assay: Str) -> Description { @by_name.get(assay) else Description {} }
 
+// Says that the list has the description of each of these assays.
+pub spec fn Descriptions.are_listed(self, list: [Description], assays: [Text]) -> Bool {
+  list.size == assays.size and every i, name in assays { identical(list[i], @of(name)) }
+}
+
 // Returns the described assays that aren't among these.
 pub fn Descriptions.missing_from(self, assays: [Text]) -> List<Text> {
   present = Set.of(assays)

@@ -102,6 +102,21 @@ fn analyze(take known: Results, described: Descriptions, options: Options) -> Te
       and any suggest.best(_, _, _, _) returned found { identical(listed, found) }
   }
 
+  // No suggestion is in an assay that's marked neither.
+  claim before report.suggestions(named, _, listed, _, _, _) {
+    every pair in listed {
+      named.assays.get(pair.assay) is some(assay)
+        and described.of(assay).better is not some(:neither)
+    }
+  }
+
+  // The suggestions and the errors go by each assay's own description.
+  claim before report.suggestions(_, _, _, _, _, given) {
+    described.are_listed(given, old known.names.assays)
+  }
+
+  claim before accuracy.measure(_, _, given) { described.are_listed(given, old known.names.assays) }
+
   // The error that's reported is that fit's, on just the results that it wasn't shown.
   claim before accuracy.measure(model, hidden, _) {
     (any fit.fit(_, _, _) returned found { identical(model, found) })

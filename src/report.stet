@@ -99,10 +99,11 @@ pub fn suggestions(
   described: [Description],
 ) -> Text {
   // After its heading, the table has a row for each pair, in order and under the pair's own names.
+  // Its estimate is one that the assay's description allows.
   claim pairs.is_empty() or any unicode.format_table(rows, _) returned table {
     result == suggestions_title + table
       and rows.size == pairs.size + 1
-      and every i, pair in pairs { is_row_of(rows[i + 1], pair, names) }
+      and every i, pair in pairs { is_row_of(rows[i + 1], pair, names, described) }
   }
 
   if pairs.is_empty() {
@@ -111,7 +112,8 @@ pub fn suggestions(
 
   var rows: List<List<Text>> = [["extract", "assay", "estimate", "score"]]
   for i, pair in pairs {
-    invariant rows.size == i + 1 and every k in 0..i { is_row_of(rows[k + 1], pairs[k], names) }
+    invariant rows.size == i + 1
+      and every k in 0..i { is_row_of(rows[k + 1], pairs[k], names, described) }
 
     scale = learned.scales[pair.assay] else panic("an assay that has factors has a scale")
     description = described[pair.assay]
@@ -133,12 +135,14 @@ table why_none(untested: Int, top: Size, has_neither: Bool) -> Str {
   _ | _ | true  => "No untested pair has an estimate, outside the assays marked neither.\n"
 }
 
-spec fn is_row_of(row: [Text], pair: Suggestion, names: Names) -> Bool {
+spec fn is_row_of(row: [Text], pair: Suggestion, names: Names, described: [Description]) -> Bool {
   row.size == 4
     and names.extracts.get(pair.extract) is some(extract)
     and names.assays.get(pair.assay) is some(assay)
     and row[0] == printable(extract)
     and row[1] == printable(assay)
+    and described.get(pair.assay) is some(description)
+    and any estimate: F64 { description.allows(estimate) and row[2] == number(estimate) }
 }
 
 // The table would drop or replace a control character or a direction mark, and an untested pair
