@@ -63,7 +63,7 @@ pub spec fn Descriptions.are_listed(self, list: [Description], assays: [Text]) -
 
 // Returns the described assays that aren't among these.
 pub fn Descriptions.missing_from(self, assays: [Text]) -> List<Text> {
-  present = Set.of(assays)
+  present = Set.of(assays.filter(name => @has(name)))
   @by_name.keys().filter(name => not present.has(name))
 }
 
