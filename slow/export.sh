@@ -23,3 +23,24 @@ done
 "$program" "$folder/export.csv" --threads 4 --factors 5 > "$folder/out"
 awk '/^standard deviations/ { is_near = $4 < 0.34 } END { exit !is_near }' "$folder/out" ||
   { echo "the fit with five factors is poor:"; head "$folder/out"; exit 1; }
+
+# With every assay described, on the log scale and with a third of its values like >100, the export
+# may take up to a tenth more memory, and a third more time in the best of five runs.
+awk -F , -v described="$folder/assays.csv" '
+  NR == FNR { if (FNR > 1 && $3 * $3 > most[$2] * most[$2]) most[$2] = $3; next }
+  FNR == 1 { print; print "assay,better,scale,min,max" > described; next }
+  !seen[$2]++ { print $2 "," (++count % 2 ? "low" : "high") ",log,0.001,1000" > described }
+  { printf "%s,%s,%s%.4g\n", $1, $2, FNR % 3 ? "" : ">", exp(6 * $3 / most[$2]) }
+' "$folder/export.csv" "$folder/export.csv" > "$folder/potencies.csv"
+
+for _ in 1 2 3 4 5; do
+  env time -a -o "$folder/plain" -f '%e %M' "$program" "$folder/export.csv" --threads 4 > /dev/null
+  env time -a -o "$folder/described" -f '%e %M' \
+    "$program" "$folder/potencies.csv" --threads 4 --assays "$folder/assays.csv" > "$folder/out"
+done
+
+set -- $(sort -n "$folder/plain" | head -n 1) $(sort -n "$folder/described" | head -n 1)
+echo "described: $3 s, $4 KB, against $1 s, $2 KB"
+awk "BEGIN { exit !($3 < $1 * 4 / 3 && $4 < $2 * 1.1) }" || { echo "that's too much"; exit 1; }
+awk '/^standard deviations/ { is_near = $4 > 0.331 && $4 < 0.333 } END { exit !is_near }' "$folder/out" ||
+  { echo "the report on described assays is wrong:"; head "$folder/out"; exit 1; }

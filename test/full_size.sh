@@ -44,6 +44,22 @@ STET_CORES=1 "$PROGRAM" results.csv $quick > expected
 awk -F , '{ printf "\"%s\",\"%s\",%s\r\n", $1, $2, $3 }' results.csv | "$PROGRAM" $quick |
   cmp - expected
 
+# Described assays of potencies, some written like >100, get the scores that their logarithms do.
+awk -F , 'NR == 1 { print; print > "logarithms.csv"; print "assay,better,scale" > "assays.csv"; next }
+  !seen[$2]++ { print $2 ",low,log" > "assays.csv" }
+  {
+    value = sprintf("%.4g", exp($3 - substr($2, 2)))
+    print $1 "," $2 "," (NR % 3 ? "" : ">") value
+    printf "%s,%s,%.17g\n", $1, $2, log(value) > "logarithms.csv"
+  }' results.csv > potencies.csv
+
+scores() { awk '/^standard deviations/ { print $3, $4, $5 } /^e[0-9]/ { print $1, $2, $4 }' "$1"; }
+"$PROGRAM" logarithms.csv --threads 1 --top 100 --lowest > out
+scores out > expected
+"$PROGRAM" potencies.csv --threads 1 --top 100 --assays assays.csv > out
+[ "$(wc -l < expected)" -eq 101 ]
+scores out | cmp - expected
+
 # About 70,000 extracts are too many for 16-bit numbers, and on 2 threads, for 16-bit offsets. Every
 # assay ranks them in the same order, so the best are among the last.
 awk 'BEGIN {

@@ -34,6 +34,11 @@ cat in > pipe &
 expect_exit 3 sh -c '"$PROGRAM" in > /dev/full'
 expect_text err 'the output is incomplete'
 
+printf 'assay,better\nz,low\n' > assays.csv
+expect_exit 0 "$PROGRAM" in --assays assays.csv
+expect_text out 'have no results: "z"'
+expect_exit 2 "$PROGRAM" in --assays .
+
 printf 'mint,y,NA\n' >> in
 expect_exit 1 "$PROGRAM" < in
 expect_text err 'line 5: "NA"'
@@ -43,3 +48,4 @@ expect_text err 'no such file or folder'
 
 expect_exit 0 "$PROGRAM" --help
 expect_text out usage
+expect_text out 'for an IC50'
