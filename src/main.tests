@@ -856,65 +856,10 @@ test "a value like >100 is still refused in an assay that isn't described" with 
   })
 }
 
-const mixed_units = """
-  extract,assay,value
-  basil,IC50,>100
-  basil,MIC,512
-  basil,inhibition %,6
-  basil,toxicity,10.8
-  birch,IC50,8.45
-  birch,MIC,32
-  birch,inhibition %,74
-  birch,toxicity,21.5
-  borage,MIC,32
-  borage,inhibition %,42
-  burdock,IC50,12.8
-  burdock,MIC,32
-  burdock,inhibition %,70
-  burdock,toxicity,22.4
-  clove,IC50,5.15
-  clove,MIC,8
-  clove,inhibition %,86
-  comfrey,IC50,13
-  comfrey,MIC,16
-  comfrey,inhibition %,75
-  comfrey,toxicity,23.6
-  fennel,IC50,3.75
-  fennel,MIC,4
-  fennel,inhibition %,104
-  fennel,toxicity,31.4
-  ginger,IC50,>100
-  ginger,MIC,128
-  ginger,toxicity,12.3
-  ginkgo,IC50,26.1
-  ginkgo,toxicity,19.2
-  juniper,MIC,512
-  juniper,toxicity,11.3
-  lavender,IC50,>100
-  lavender,MIC,128
-  lavender,inhibition %,32
-  licorice,IC50,55.5
-  licorice,MIC,32
-  licorice,inhibition %,61
-  licorice,toxicity,20.5
-  mint,MIC,2
-  neem,IC50,19.2
-  neem,MIC,16
-  oregano,IC50,13.6
-  oregano,MIC,16
-  oregano,toxicity,23.9
-  sage,IC50,0.247
-  sage,toxicity,34.7
-  """
+const mixed_units: [u8] = embed "../mixed.csv"
+const mixed_assays: [u8] = embed "../mixed_assays.csv"
 
 test "potencies, percentages and a toxicity screen are ranked in one list" with scenarios {
-  description = """
-    assay,better,scale,min,max
-    IC50,low,log,,100
-    MIC,low,log,,
-    inhibition %,high,linear,0,100
-    toxicity,neither,,,
-    """
   expected = """
     16 extracts and 4 assays. Pairs: 37 fitted, 10 withheld, 17 untested.
 
@@ -940,7 +885,7 @@ test "potencies, percentages and a toxicity screen are ranked in one list" with 
 
     """
   with_tool(() => {
-    write_file("assays.csv", description)
+    write_file("assays.csv", mixed_assays)
     write_file("results.csv", mixed_units)
     expect run_command("results.csv --assays assays.csv --threads 1 --factors 2")
       == CommandResult { stdout: expected }
@@ -972,7 +917,7 @@ test "a loosely written description is read, and the rest get the defaults" with
 
     """
   with_tool(() => {
-    expect run_described(description, mixed_units, "--factors 2 --lowest --top 9")
+    expect run_described(description, mixed_units.utf8_lossy(), "--factors 2 --lowest --top 9")
       == CommandResult { stdout: expected }
   })
 }
