@@ -67,6 +67,7 @@ simd fn tally(
   measured.reserve(column.size())
   scored.reserve(column.size())
   for i, value in column.values() {
+    // Either all of the results so far count in standard deviations, or none does.
     invariant scored.size == if counts_in_deviations(learned, assay) { i } else { 0 }
 
     // Where nothing was learned, the estimate is the assay's mean, which is a score of 0.

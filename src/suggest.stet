@@ -164,6 +164,7 @@ simd fn shortlist(
 
   var pile = ranking.Pile.new(count)
   for extract in first..end {
+    // No better pair of an earlier extract has been skipped.
     invariant has_searched(pile, learned, tested, goals, first, extract, 0)
 
     // Many extracts can't clear the bar in any assay, and the rest can only in a few groups.
