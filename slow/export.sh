@@ -42,5 +42,6 @@ done
 set -- $(sort -n "$folder/plain" | head -n 1) $(sort -n "$folder/described" | head -n 1)
 echo "described: $3 s, $4 KB, against $1 s, $2 KB"
 awk "BEGIN { exit !($3 < $1 * 4 / 3 && $4 < $2 * 1.1) }" || { echo "that's too much"; exit 1; }
-awk '/^standard deviations/ { is_near = $4 > 0.331 && $4 < 0.333 } END { exit !is_near }' "$folder/out" ||
+awk '/^standard deviations/ { is_near = $4 > 0.331 && $4 < 0.333 } END { exit !is_near }' \
+  "$folder/out" ||
   { echo "the report on described assays is wrong:"; head "$folder/out"; exit 1; }

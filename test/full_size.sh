@@ -45,7 +45,8 @@ awk -F , '{ printf "\"%s\",\"%s\",%s\r\n", $1, $2, $3 }' results.csv | "$PROGRAM
   cmp - expected
 
 # Described assays of potencies, some written like >100, get the scores that their logarithms do.
-awk -F , 'NR == 1 { print; print > "logarithms.csv"; print "assay,better,scale" > "assays.csv"; next }
+awk -F , '
+  NR == 1 { print; print > "logarithms.csv"; print "assay,better,scale" > "assays.csv"; next }
   !seen[$2]++ { print $2 ",low,log" > "assays.csv" }
   {
     value = sprintf("%.4g", exp($3 - substr($2, 2)))
