@@ -1,33 +1,37 @@
 # Notes
 
 ## Open questions about the spec
-None.
+- Should a pair whose values are all ignored be suggested for another test? The ticket doesn't say, and SPEC.md allows only untested pairs, so it isn't (rule 5). The report's first line then counts it as none of fitted, withheld and untested, so those three can add up to less than extracts times assays.
 
 ## Rules that must always hold
 1. Every column is held by exactly one thread or mailbox. None is ever copied or lost.
 2. A column visits each thread that has results to fit for it exactly once, and no other thread, before it starts another round.
 3. A column goes to the shortest queue among the threads that it still has to visit, as its sender last saw those queues.
 4. Withheld results never influence the fit.
-5. A pair that has been tested is never suggested, even if its result was withheld.
+5. A pair that has been tested is never suggested, even if its result was withheld or all of its values were ignored.
 6. No thread waits at a global barrier, and the fit ends however the threads are scheduled.
 7. Each assay that has scores gets exactly one column, which is retired only after its last round.
-8. A name gets exactly one number, and a pair in the file ends up with exactly one result.
+8. A name gets exactly one number, and a pair in the file ends up with exactly one result, unless all of its values are ignored.
 9. The suggestions are the best of the untested pairs that a chain of fitted results links, outside the assays marked `neither`, each judged in its own assay's direction. They're in order, and none is repeated.
 10. No withheld result of a small assay affects the error in standard deviations, or the warning that the fit does no better than the mean.
 11. The report says that there are no untested pairs only when there are none.
 12. Before it's rounded for printing, no estimate is outside its assay's limits, or below zero in a log assay.
 13. An assay's direction and limits never change the fit.
-14. Without `--assays`, every answer is what it was before that option, and comes as fast.
+14. Without `--assays`, every answer is what it was before that option, and comes as fast. So it is without the columns `ignore_below` and `ignore_above`.
+15. An ignored value takes no part in the fit, its assay's mean and standard deviation, or the errors. Changing it to another that's ignored changes no estimate and no error.
 
 ## Other rules
 - The header's names may be in any order and case, and other columns are ignored, even if they share a name. A second extract, assay or value column is refused. Spaces around a cell are dropped. Names of extracts and assays are otherwise compared exactly.
-- The file of `--assays` has its header, spaces and names treated in the same way. It needs the column `assay` and at least one of `better`, `scale`, `min` and `max`, and none of those twice. Its words may be in any case.
-- That file is read before the results. It's refused with its name, a line number and exit 1 for bad CSV, bytes that aren't UTF-8, a bad header, a blank or repeated assay, an unknown word, a limit that isn't a finite number, a min above the max, or a log assay with a max of zero or less. If it can't be read, the exit code is 2.
+- The file of `--assays` has its header, spaces and names treated in the same way. It needs the column `assay` and at least one of `better`, `scale`, `min`, `max`, `ignore_below` and `ignore_above`, and none of those twice. Its words may be in any case.
+- That file is read before the results. It's refused with its name, a line number and exit 1 for bad CSV, bytes that aren't UTF-8, a bad header, a blank or repeated assay, an unknown word, a limit or a bound that isn't a finite number, a min above the max, an `ignore_below` above the `ignore_above`, or a log assay with a max of zero or less. If it can't be read, the exit code is 2.
 - If any described assays have no line in the results, the report's second line lists them, in the description's order and escaped as in the suggestions. The wording is the same for just one.
 - A value that's blank, or isn't a finite number (such as `NA` or `<5`), is refused with its line number. But in a described assay, even one whose other cells are blank, a number may follow one `>` or `<` and any spaces, and counts as just that number. `>=5` is refused everywhere.
-- A value of zero or less in a log assay, such as `<0`, is refused with its line number, even if it would be withheld.
+- A value of zero or less in a log assay, such as `<0`, is refused with its line number, even if it would be withheld, unless it's ignored. An `ignore_below` of 0 keeps 0, which is then refused.
+- A value is ignored if it's below its assay's `ignore_below` or above its `ignore_above`, in the file's units. Each line is judged alone, before repeats are averaged, and `>100` is judged as 100. A value that isn't a finite number is refused, whatever the bounds.
+- If any values were ignored, the report counts their lines for each assay that had some, in the description's order and escaped as in the suggestions. That comes after its first line, and after any list of described assays with no results.
+- An extract or an assay whose values are all ignored still counts in the report's first line, and such an assay isn't listed as having no results. An ignored value links nothing, and doesn't count toward the five fitted results that keep an assay from being small.
 - A log assay is treated as though each line gave its value's logarithm, and that goes for the rules below on means and on results that are the same. Scores and the `standard deviations` row stay on that scale. Estimates and the `as measured` row are in the file's units, so there the assay's mean is geometric.
-- A pair that's listed several times gets the mean of its values, and is withheld or fitted as a whole. Values that cancel to twelve digits have a mean of zero.
+- A pair that's listed several times gets the mean of its values that aren't ignored, and is withheld or fitted as a whole. Values that cancel to twelve digits have a mean of zero.
 - Whether a pair is withheld depends only on its two names, `--withhold` and `--seed`, so the share is approximate, and a pair stays on its side as the file grows.
 - An assay whose fitted results are all the same, to twelve digits, has no column, and is never suggested. Nor is an extract that has no fitted result in any other assay. Their withheld results are estimated as the assay's mean.
 - A pair has an estimate only if a chain of fitted results links its extract to its assay, through assays whose results vary. Any such chain is enough for a suggestion, even if one result is all that joins two labs' tables. Other pairs are never suggested, and a withheld one is estimated as its assay's mean. If the results fall into several such groups, the report says how many.
