@@ -6,15 +6,24 @@ import ./sheet { BadLine, Header, Problem }
 
 pub type Better = high | low | neither
 
-// `better` is none if the file doesn't say, and a limit that it doesn't give is infinite. But the
-// `min` of a log assay is at least zero.
+// `min` and `max` are limits on the estimates, and the last two fields are bounds on the values
+// that are read. `better` is none if the file doesn't say, and a limit or a bound that it doesn't
+// give is infinite. But the `min` of a log assay is at least zero.
 pub type Description {
   pub readonly better: Better? = none,
   pub readonly is_log: Bool = false,
   pub readonly min: F64 = -F64.infinity(),
   pub readonly max: F64 = F64.infinity(),
+  pub readonly ignore_below: F64 = -F64.infinity(),
+  pub readonly ignore_above: F64 = F64.infinity(),
 }
   claim @min <= @max and if @is_log { @min >= 0.0 }
+  claim @ignore_below <= @ignore_above
+
+// The value is one line's, in the file's units.
+pub inline fn Description.ignores(self, value: F64) -> Bool {
+  value < @ignore_below or value > @ignore_above
+}
 
 // The table and the fit have the logarithms of a log assay's values.
 pub fn Description.to_file_units(self, value: F64) -> F64 {
@@ -77,7 +86,7 @@ pub table goal_of(better: Better?, is_lowest: Bool) -> Goal? {
 }
 
 // The columns besides `assay`, of which a file needs at least one.
-const traits: List<Text> = ["better", "scale", "min", "max"]
+const traits: List<Text> = ["better", "scale", "min", "max", "ignore_below", "ignore_above"]
 
 pub fn Descriptions.parse(bytes: [u8]) -> Descriptions {
   var reader = csv.reader(sheet.text_of(bytes), ',')
@@ -96,26 +105,31 @@ pub fn Descriptions.parse(bytes: [u8]) -> Descriptions {
     if by_name.has(name) { fail BadLine { line, problem: :repeated_assay(name) } }
     cells =
       positions.map(at => if at is some(found) { copy unicode.trim(reader.row[found]) } else { "" })
-    by_name[name] = Description.parse(cells[0], cells[1], cells[2], cells[3]) catch problem {
-      fail BadLine { line, problem }
-    }
+    by_name[name] = Description.parse(cells) catch problem { fail BadLine { line, problem } }
   }
 
   Descriptions { by_name }
 }
 
-// A cell is empty if it's blank, or its column is missing.
-fn Description.parse(better: Str, scale: Str, min_cell: Str, max_cell: Str) -> Description {
+// There's a cell for each of the `traits`. It's empty if it's blank, or its column is missing.
+fn Description.parse(cells: [Text]) -> Description {
+  [better, scale, min_cell, max_cell, below_cell, above_cell] =
+    cells else panic("there are six traits")
   is_log = parse_is_log(scale)
   min = parse_limit(min_cell) else -F64.infinity()
   max = parse_limit(max_cell) else F64.infinity()
   if min > max { fail Problem.min_above_max }
   if is_log and max <= 0.0 { fail Problem.log_max_not_positive }
+  ignore_below = parse_bound(below_cell) else -F64.infinity()
+  ignore_above = parse_bound(above_cell) else F64.infinity()
+  if ignore_below > ignore_above { fail Problem.bounds_out_of_order }
   Description {
     better: parse_better(better),
     is_log,
     min: if is_log and min <= 0.0 { 0.0 } else { min },
     max,
+    ignore_below,
+    ignore_above,
   }
 }
 
@@ -135,4 +149,9 @@ fn parse_is_log(cell: Str) -> Bool {
 fn parse_limit(cell: Str) -> F64? {
   if cell.is_empty() { return none }
   sheet.finite_number(cell) else fail Problem.not_a_limit(cell)
+}
+
+fn parse_bound(cell: Str) -> F64? {
+  if cell.is_empty() { return none }
+  sheet.finite_number(cell) else fail Problem.not_a_bound(cell)
 }

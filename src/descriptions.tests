@@ -19,7 +19,7 @@ test "a bad header is refused" {
   expect refusal("") == "line 1: the header has no column called assay"
   expect refusal("\nname,better\n") == "line 2: the header has no column called assay"
   expect refusal("assay,unit\n")
-    == "line 1: the header has no column called better or scale or min or max"
+    == "line 1: the header has no column called better or scale or min or max or ignore_below or ignore_above"
   expect Descriptions.parse("assay,better,{each("Assay", " better")}\n") fails BadLine {
     line: 1,
     problem: :not_csv(:duplicate_column),
@@ -69,4 +69,38 @@ test "a scale is linear or log, and a log assay needs room above zero" {
   expect refusal("assay,scale\nx,ln") == "line 2: \"ln\" isn't linear or log"
   expect refusal("assay,scale,max\nx,log,{each("0", "-0", "-3")}")
     == "line 2: the max of a log assay has to be above zero"
+}
+
+test "a value beyond a bound is ignored, one that equals it isn't, and a blank is no bound" {
+  text = "assay, Ignore_Above,ignore_below,max\nboth, 120 ,-20,100\nlow,,0,\nhigh,0,,\npoint,120,120,\nfree,,,100"
+  found = Descriptions.parse(text)
+  kept = ["both", "low", "high", "point", "free", "other"].map(name => {
+    [-1e300, -20.0, -0.0, 120.0, 120.5].filter(value => not found.of(name).ignores(value))
+  })
+
+  expect kept == [
+    [-20.0, 0.0, 120.0],
+    [0.0, 120.0, 120.5],
+    [-1e300, -20.0, 0.0],
+    [120.0],
+    [-1e300, -20.0, 0.0, 120.0, 120.5],
+    [-1e300, -20.0, 0.0, 120.0, 120.5],
+  ]
+}
+
+test "either bound is enough as a column, but not twice" {
+  column = each("ignore_below", "ignore_above")
+  expect refusal("assay,{column}\nx,5") == "accepted"
+  expect Descriptions.parse("assay,{column},{column}\n") fails BadLine {
+    line: 1,
+    problem: :not_csv(:duplicate_column),
+  }
+}
+
+test "bounds have to be finite numbers, in order" {
+  cell = each("none", "inf", "-inf", "nan", "1e999", ">100", "100%")
+  expect refusal("assay,{each("ignore_below", "ignore_above")}\nx,{cell}")
+    == "line 2: the bound \"{cell}\" isn't a finite number"
+  expect refusal("assay,ignore_below,ignore_above\nIC50,5,5\nzone,50,0")
+    == "line 3: the ignore_below is above the ignore_above"
 }

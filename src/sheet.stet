@@ -14,6 +14,8 @@ pub type Problem =
   | not_a_limit(Text)
   | min_above_max
   | log_max_not_positive
+  | not_a_bound(Text)
+  | bounds_out_of_order
 
 pub data BadLine { line: Int, problem: Problem }
 
@@ -31,6 +33,8 @@ pub fn BadLine.message(self) -> Text {
     :not_a_limit(cell) => "the limit \"{cell}\" isn't a finite number"
     :min_above_max => "the min is above the max"
     :log_max_not_positive => "the max of a log assay has to be above zero"
+    :not_a_bound(cell) => "the bound \"{cell}\" isn't a finite number"
+    :bounds_out_of_order => "the ignore_below is above the ignore_above"
   }
 
   "line {@line}: {reason}"
