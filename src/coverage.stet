@@ -1,6 +1,6 @@
 // Remembers which pairs were tested, in far less room than their results take.
 import parallel
-import ./bits { is_set, with_bit }
+import ./bits { has_bit, set_bit }
 import ./series { Series }
 
 // The extracts that have a result in one assay: either a bit for each extract, or a sorted list of
@@ -46,17 +46,4 @@ pub fn Coverage.has(self, extract: Size) -> Bool {
       at < numbers.size and numbers[at] == extract
     }
   }
-}
-
-inline fn has_bit(words: [u64], at: Size) -> Bool {
-  at / 64 < words.size and is_set(words[at / 64], at % 64)
-}
-
-inline fn set_bit(edit words: [u64], at: Size) {
-  claim has_bit(words, at)
-  claim every other: Size {
-    other == at or has_bit(words, other) == has_bit(old words, other)
-  }
-
-  words[at / 64] = with_bit(words[at / 64], at % 64)
 }
