@@ -20,6 +20,10 @@ pub type Description {
   claim @min <= @max and if @is_log { @min >= 0.0 }
   claim @ignore_below <= @ignore_above
 
+pub fn Description.has_bounds(self) -> Bool {
+  @ignore_below > -F64.infinity() or @ignore_above < F64.infinity()
+}
+
 // The value is one line's, in the file's units.
 pub inline fn Description.ignores(self, value: F64) -> Bool {
   value < @ignore_below or value > @ignore_above

@@ -1,7 +1,9 @@
 // Made-up results for tests.
 import random
+import ./coverage { Coverage }
 import ./descent { Offset, batch_size }
 import ./factors { width }
+import ./ignoring { Ignored }
 import ./plain { Measurement, Table }
 import ./results { Results }
 import ./scale
@@ -56,7 +58,29 @@ pub fn rows_of(columns: [Series], extract_count: Size) -> List<List<Measurement>
 
 pub fn table_of(known: Results) -> Table {
   rows = rows_of(known.columns, known.names.extracts.size)
-  Table { extracts: known.names.extracts, assays: known.names.assays, rows }
+  var ignored_lines = Map<Text, Int>(), without_result = Set<(Size, Size)>()
+  for assay, each in known.ignored {
+    if each.line_count > 0 { ignored_lines[known.names.assays[assay]] = each.line_count }
+    expect Set.of(each.extracts).size == each.extracts.size
+    for extract in each.extracts { without_result.add((extract, assay)) }
+  }
+
+  Table {
+    extracts: known.names.extracts,
+    assays: known.names.assays,
+    rows,
+    ignored_lines,
+    without_result,
+  }
+}
+
+pub fn coverage_of(
+  rows: [List<Measurement>],
+  assay_count: Size,
+  extract_count: Size,
+) -> List<Coverage> {
+  ignored = List.filled(assay_count, Ignored.nothing())
+  coverage.of_assays(columns_of(rows, assay_count), ignored, extract_count)
 }
 
 pub fn shards_of<O: Offset + Plain>(
@@ -89,9 +113,12 @@ pub fn cells_of<O: Offset>(own: Shard<O>, assay: Size) -> List<(Size, F32)> {
 
 // Writes the file of --assays.
 pub fn as_description(described: Map<Text, plain.Description>) -> Text {
-  var text = "assay,better,scale,min,max\n"
+  var text = "assay,better,scale,min,max,ignore_below,ignore_above\n"
   for name, each in described {
-    limits = [each.min, each.max].map(limit => if limit is some(number) { "{number}" } else { "" })
+    limits = [each.min, each.max, each.ignore_below, each.ignore_above].map(limit => {
+      if limit is some(number) { "{number}" } else { "" }
+    })
+
     scale = if each.is_log { "log" } else { "linear" }
     text += "\"{name.replace("\"", "\"\"")}\",{each.better},{scale},{limits.join(",")}\n"
   }

@@ -31,9 +31,9 @@ pub fn join_parts(take parts: List<Part>, described: Descriptions) -> Results {
   (assays, assay_numbers) = names.sort(assay_lists)
   numbering = Numbering { extracts: extract_numbers, assays: assay_numbers }
   spec pieces = by_part
-  are_logs = assays.map(name => described.of(name).is_log)
-  columns = join_columns(by_part, numbering, extracts.size, are_logs)
-  joined = Results { names: Names { extracts, assays }, columns }
+  by_assay = assays.map(name => described.of(name))
+  (columns, ignored) = join_columns(by_part, numbering, extracts.size, by_assay)
+  joined = Results { names: Names { extracts, assays }, columns, ignored }
   proof same_pairs_by_name(old parts, pieces, numbering, joined)
   joined
 }
@@ -61,28 +61,32 @@ spec fn Numbering.has_pair(self, by_part: [List<Series>], extract: u32, assay: I
   }
 }
 
-// `are_logs` says of each assay whether it's on the log scale.
+// `described` is by assay.
 fn join_columns(
   take by_part: List<List<Series>>,
   numbering: Numbering,
   extract_count: Size,
-  are_logs: [Bool],
-) -> List<Series> {
-  claim result.size == are_logs.size and every column in result { column.is_merged() }
-  claim every assay, column in result {
+  described: [Description],
+) -> (List<Series>, List<Ignored>) {
+  claim result.0.size == described.size and every column in result.0 { column.is_merged() }
+  claim every assay, column in result.0 {
     every extract: u32 {
       column.has(extract) == numbering.has_pair(old by_part, extract, assay)
     }
   }
 
-  assay_count = are_logs.size
+  assay_count = described.size
   var pieces = group_by_assay(by_part, numbering, assay_count)
   var columns = List.filled(assay_count, Series.new())
+  var ignored = List.filled(assay_count, Ignored.nothing())
   parallel.each_index(assay_count, assay => {
-    columns[assay] = join(pieces[assay].take(), numbering, extract_count, are_logs[assay])
+    (column, left_out) =
+      join_assay(pieces[assay].take(), numbering, extract_count, described[assay])
+    columns[assay] = column
+    ignored[assay] = left_out
   })
 
-  columns
+  (columns, ignored)
 }
 
 // One part's results for one assay.
@@ -146,6 +150,25 @@ spec fn Numbering.are_grouped(
       }
     }
   }
+}
+
+// Each line is judged alone, so the ignored ones go before the rest are joined and averaged.
+fn join_assay(
+  take pieces: List<Piece>,
+  numbering: Numbering,
+  extract_count: Size,
+  description: Description,
+) -> (Series, Ignored) {
+  var removed = List<u32>()
+  for edit piece in pieces {
+    for own in ignoring.remove_from(edit piece.column, description) {
+      removed.push(numbering.extracts[piece.part][own])
+    }
+  }
+
+  column = join(pieces, numbering, extract_count, description.is_log)
+  ignored = Ignored.of(removed, column, extract_count)
+  (column, ignored)
 }
 
 fn join(

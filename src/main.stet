@@ -12,6 +12,7 @@ import ./descriptions { Better, Descriptions }
 import ./factors
 import ./fit
 import ./holdout { Split }
+import ./ignoring
 import ./input { NotUtf8 }
 import ./mail
 import ./ranking { Goal }
@@ -72,9 +73,12 @@ fn analyze(take known: Results, described: Descriptions, options: Options) -> Te
       and any Options.settings(_) returned settings { identical(given, settings) }
   }
 
-  claim before coverage.of_assays(covered, _) { identical(covered, old known.columns) }
+  claim before coverage.of_assays(covered, others, _) {
+    identical(covered, old known.columns) and identical(others, old known.ignored)
+  }
+
   claim before suggest.best(_, searched, _, _) {
-    any coverage.of_assays(_, _) returned found { identical(searched, found) }
+    any coverage.of_assays(_, _, _) returned found { identical(searched, found) }
   }
 
   // What's split is the table that was read, and the suggestions come from the only fit.
@@ -127,7 +131,7 @@ fn analyze(take known: Results, described: Descriptions, options: Options) -> Te
     any accuracy.measure(_, _, _) returned found { identical(reported, found) }
   }
 
-  // No suggestion's two names have a result in the table that was read.
+  // No suggestion's two names are a pair in the table that was read, with or without a result.
   claim before report.suggestions(named, _, listed, _, _, _) {
     every pair in listed {
       if named.extracts.get(pair.extract) is some(extract)
@@ -138,18 +142,18 @@ fn analyze(take known: Results, described: Descriptions, options: Options) -> Te
   }
 
   // Those suggestions are what the report ends with. It says that there are no untested pairs only
-  // if the table has as many results as pairs.
+  // if the table has as many tested pairs as pairs.
   claim any report.suggestions(_, _, _, _, _, _) returned text {
     result.ends_with(text)
       and if text == "There are no untested pairs to suggest.\n" {
-        series.count(old known.columns)
+        series.count(old known.columns) + ignoring.pair_count(old known.ignored)
           == old known.names.extracts.size * old known.names.assays.size
       }
   }
 
   untested = known.untested_count()
-  (names, columns) = known.take_apart()
-  tested = coverage.of_assays(columns, names.extracts.size)
+  (names, columns, ignored) = known.take_apart()
+  tested = coverage.of_assays(columns, ignored, names.extracts.size)
   Split { fitted, withheld } = holdout.split(columns, names, options.withhold, options.seed)
   overview = report.overview(names, series.count(fitted), series.count(withheld), untested)
   learned = fit.fit(fitted, names.extracts.size, options.settings())

@@ -341,7 +341,8 @@ fn expect_plain_answers(
   lines = stdout.lines().map(line => line.words().list().join(" "))
 
   counts = [fitted, withheld].map(rows => rows.sum(row => row.size))
-  expect lines[0].contains(" {counts[0]} fitted, {counts[1]} withheld")
+  untested = known.extracts.size * known.assays.size - counts.sum() - known.without_result.size
+  expect lines[0].ends_with(" {counts[0]} fitted, {counts[1]} withheld, {untested} untested.")
 
   (measured, scored) = learned.misses(fitted, withheld, by_assay)
   for (unit, misses) in [("as measured", measured), ("standard deviations", scored)] {
@@ -358,7 +359,9 @@ fn expect_plain_answers(
   expect lines.has("There are too few results to judge the fit, so don't rely on its estimates.")
     == (small_count > 0 and scored.is_empty())
 
-  best = plain.directed(learned.ranking(known.rows), by_assay, is_lowest)
+  ranking =
+    learned.ranking(known.rows).filter(pair => not known.without_result.has((pair.0, pair.1)))
+  best = plain.directed(ranking, by_assay, is_lowest)
   pairs = best.map(((extract, assay, score)) => {
     value = learned.scales[assay]?.value(score) else panic("it has a scale")
     estimate = by_assay[assay].limited(by_assay[assay].turned_back(value))
@@ -952,5 +955,58 @@ test "repeats, signs and a min work together" with scenarios {
   with_tool(() => {
     expect run_described(description, input, "--factors 1 --withhold 0")
       == CommandResult { stdout: expected }
+  })
+}
+
+test "a pair whose values are all ignored was still tested, so it isn't suggested" with scenarios {
+  description = "assay,ignore_above\nyeast,100\n"
+  with_tool(() => {
+    stdout = run_described(description, "{lookalikes}\nthyme,yeast,900", "--withhold 0").stdout
+    expect stdout.starts_with("4 extracts and 2 assays. Pairs: 6 fitted, 0 withheld, 1 untested.\n")
+    expect suggested(stdout).map(cells => cells[..2].join(" ")) == ["basil yeast"]
+
+    full = "{lookalikes}\nthyme,yeast,900\nbasil,yeast,101\nbasil,yeast,102"
+    expect run_described(description, full, "--withhold 0").stdout
+      .ends_with("\nThere are no untested pairs to suggest.\n")
+  })
+}
+
+// Gives most of the assays bounds. Each is one of the assay's values, so some lines are just on it.
+fn with_bounds(
+  take described: Map<Text, plain.Description>,
+  input: Str,
+  seed: u64,
+) -> Map<Text, plain.Description> {
+  var rng = random.new(seed), by_assay = Map<Text, List<F64>>()
+  for line in input.lines()[1..] {
+    cells = line.split(',').list()
+    value = cells[2].trim_chars(ascii_set("<> ")).to_float() else panic("it's a number")
+    by_assay.get_or_insert(cells[1], []).push(value)
+  }
+
+  for name, values in by_assay {
+    bounds = List.filled_by(2, _ => values[rng.below(values.size)]).sorted_by(value => value)
+    edit own = described.get_or_insert(name, plain.Description {})
+    if rng.chance(0.5) { own.ignore_below = bounds[0] }
+    if rng.chance(0.5) { own.ignore_above = bounds[1] }
+  }
+
+  described
+}
+
+test "on one thread, it gives the plain version's answers when values are ignored" (
+  seed: u64,
+  percent: holdout.Percent,
+) with scenarios {
+  settings = plain.Settings { factors: 3, rounds: 20, penalty: 0.1, seed }
+  (tail, potencies) = (with_tail(seed), with_potencies(seed))
+  limited = made_up_descriptions(plain.parse(tail), seed)
+  logs = Map<Text, plain.Description>.of(
+    ["a0", "a1"],
+    name => (name, plain.Description { is_log: true }),
+  )
+  with_tool(() => {
+    expect_plain_answers(tail, percent, settings, with_bounds(limited, tail, seed))
+    expect_plain_answers(potencies, percent, settings, with_bounds(logs, potencies, seed))
   })
 }

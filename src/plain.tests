@@ -10,10 +10,25 @@ import ./sheet { BadLine }
 pub data Measurement { assay: Size, value: F64 }
 
 // `rows[i]` has the measurements of `extracts[i]`, in order of assay. The names are sorted.
-pub data Table { extracts: List<Text>, assays: List<Text>, rows: List<List<Measurement>> }
+// `ignored_lines` counts those for each assay that had some, and `without_result` has the extract
+// and the assay of each pair that has no other lines.
+pub data Table {
+  extracts: List<Text>,
+  assays: List<Text>,
+  rows: List<List<Measurement>>,
+  ignored_lines: Map<Text, Int> = Map(),
+  without_result: Set<(Size, Size)> = Set(),
+}
 
 // A line of the file of --assays. `better` is "high", "low", "neither" or blank.
-pub data Description { better: Text = "", is_log: Bool = false, min: F64? = none, max: F64? = none }
+pub data Description {
+  better: Text = "",
+  is_log: Bool = false,
+  min: F64? = none,
+  max: F64? = none,
+  ignore_below: F64? = none,
+  ignore_above: F64? = none,
+}
 
 pub fn Description.turned_back(self, value: F64) -> F64 {
   if @is_log { value.exp() } else { value }
@@ -23,6 +38,10 @@ pub fn Description.limited(self, estimate: F64) -> F64 {
   if @min is some(least) and estimate < least { return least }
   if @max is some(most) and estimate > most { return most }
   estimate
+}
+
+pub fn Description.keeps(self, value: F64) -> Bool {
+  (@ignore_below else value) <= value <= (@ignore_above else value)
 }
 
 // Unlike the command, it refuses a header in which even the ignored columns share a name.
@@ -36,7 +55,8 @@ pub fn parse(text: Str, described: Map<Text, Description> = Map()) -> Table {
   rows = extracts.map(extract => {
     var row = List<Measurement>()
     for assay, name in assays {
-      values = pairs.get((extract, name)) else continue
+      values = (pairs.get((extract, name)) else continue).filter_map(value => value)
+      if values.is_empty() { continue }
       var mean = values[0]
       for i in 1..values.size {
         before = mean
@@ -50,11 +70,23 @@ pub fn parse(text: Str, described: Map<Text, Description> = Map()) -> Table {
     row
   })
 
-  Table { extracts, assays, rows }
+  var ignored_lines = Map<Text, Int>(), without_result = Set<(Size, Size)>()
+  for (extract, assay), values in pairs {
+    count = values.count(value => value is none)
+    if count > 0 { ignored_lines.get_or_insert(assay, 0) += count }
+    if count == values.size {
+      without_result.add(
+        (extracts.count(name => name < extract), assays.count(name => name < assay))
+      )
+    }
+  }
+
+  Table { extracts, assays, rows, ignored_lines, without_result }
 }
 
-fn read_pairs(text: Str, described: Map<Text, Description>) -> Map<(Text, Text), List<F64>> {
-  var reader = csv.named_reader(text, ','), pairs = Map<(Text, Text), List<F64>>()
+// An ignored value is none.
+fn read_pairs(text: Str, described: Map<Text, Description>) -> Map<(Text, Text), List<F64?>> {
+  var reader = csv.named_reader(text, ','), pairs = Map<(Text, Text), List<F64?>>()
   reader.rename_columns(name => unicode.trim(name).lower_ascii())
   at = ["extract", "assay", "value"].map(name => {
     reader.names.find_where(column => column == name)
@@ -75,6 +107,11 @@ fn read_pairs(text: Str, described: Map<Text, Description>) -> Map<(Text, Text),
     is_log = described.get(assay)?.is_log == true
     if is_log and value <= 0.0 {
       fail BadLine { line: reader.line, problem: :no_logarithm(cell) }
+    }
+
+    if described.get(assay)?.keeps(value) == false {
+      pairs.get_or_insert((extract, assay), []).push(none)
+      continue
     }
 
     pairs.get_or_insert((extract, assay), []).push(if is_log { value.ln() } else { value })

@@ -4,7 +4,8 @@ part joining
 import csv
 import parallel
 import unicode
-import ./descriptions { Descriptions }
+import ./descriptions { Description, Descriptions }
+import ./ignoring { Ignored }
 import ./names { NameList }
 import ./series { Series }
 import ./sheet { BadLine, Header }
@@ -18,25 +19,34 @@ pub spec fn Names.are_different(self) -> Bool {
 }
 
 // `columns[i]` has the results of `names.assays[i]`, in order of extract. For a log assay, they're
-// logarithms.
-pub type Results { pub readonly names: Names, pub readonly columns: List<Series> }
+// logarithms. `ignored[i]` has that assay's other tested pairs.
+pub type Results {
+  pub readonly names: Names,
+  pub readonly columns: List<Series>,
+  pub readonly ignored: List<Ignored>,
+}
   // No pair of names has two results.
   claim @names.are_different() and @columns.size == @names.assays.size
+  claim @ignored.size == @columns.size
   claim every column in @columns { column.is_merged() }
 
+// Says that the pair was tested, whether or not it has a result.
 pub spec fn Results.has_pair(self, extract: Str, assay: Str) -> Bool {
   any a, column in @columns {
     @names.assays[a] == assay and any number: u32 {
-      column.has(number) and @names.extracts.get(number) == extract
+      (column.has(number) or @ignored[a].extracts.has(number))
+        and @names.extracts.get(number) == extract
     }
   }
 }
 
 pub fn Results.untested_count(self) -> Int {
-  @names.extracts.size * @names.assays.size - series.count(@columns)
+  @names.extracts.size * @names.assays.size - series.count(@columns) - ignoring.pair_count(@ignored)
 }
 
-pub fn Results.take_apart(take self) -> (Names, List<Series>) { (take @names, take @columns) }
+pub fn Results.take_apart(take self) -> (Names, List<Series>, List<Ignored>) {
+  (take @names, take @columns, take @ignored)
+}
 
 // Reads CSV whose header has the columns extract, assay and value.
 pub fn Results.parse(text: Str, described: Descriptions) -> Results {

@@ -99,3 +99,18 @@ test "it agrees with a plain search of the lines" (lines: List<(Name, Name, i8)>
     }
   }
 }
+
+test "each line is judged alone, so 45 and an ignored 4500 make 45" {
+  described = Descriptions.parse("assay,ignore_below,ignore_above\nx,0,100")
+  found =
+    parse("{header}a,x,4500\na,y,4500\na,x,45\nb,x,-60\nb,x,160\nc,x,>100\nc,x,<0\n", described)
+  expect found.rows.map(row => row.map(each => each.value)) == [[45.0, 4500.0], [], [50.0]]
+  expect found.ignored_lines.entry_list().map(each => "{each.key} {each.value}") == ["x 3"]
+  expect found.without_result.keys() == [(1, 0)]
+}
+
+test "a log assay's bounds are in the file's units" {
+  described = Descriptions.parse("assay,scale,ignore_below,ignore_above\nx,log,2,100")
+  found = parse("{header}a,x,1.9\nb,x,2\nc,x,1e2\nd,x,100.00000000000001\n", described)
+  expect found.rows.map(row => row.map(each => each.value)) == [[], [2.0.ln()], [100.0.ln()], []]
+}

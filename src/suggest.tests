@@ -1,7 +1,7 @@
 import random
 import ./factors { Factors }
 import ./groups { Groups }
-import ./helpers { columns_of, planted_rows }
+import ./helpers { columns_of, coverage_of, planted_rows }
 import ./plain { Measurement }
 
 // Small whole numbers, so that many scores tie. Some extracts and assays have no factors.
@@ -50,7 +50,7 @@ fn expect_plain_best(extract_count: Size, goals: [Goal?], count: Size, seed: u64
   }
 
   learned = Model { scales: [], groups, extracts, assays }
-  covered = coverage.of_assays(columns_of(tested, assay_count), extract_count)
+  covered = coverage_of(tested, assay_count, extract_count)
   expect best(learned, covered, goals, count)
     == plain_best(learned, tested, goals).first_items(count)
 }
@@ -83,7 +83,7 @@ test "a score that isn't a number is never suggested, and hides no other" {
   extracts: List<Factors?> = [[F32.nan(); 16], [F32(1); 16]]
   groups = Groups { extracts: [0, 0], assays: [0, 0], count: 1 }
   learned = Model { scales: [], groups, extracts, assays: [[F32.nan(); 16], [F32(0.5); 16]] }
-  covered = coverage.of_assays(columns_of([], 2), 2)
+  covered = coverage_of([], 2, 2)
   goal = each(Goal.all)
   expect best(learned, covered, [each(Goal.all), goal], 9)
     == [Suggestion { extract: 1, assay: 1, score: 8.0, goal }]
