@@ -29,6 +29,11 @@ pub inline fn Description.ignores(self, value: F64) -> Bool {
   value < @ignore_below or value > @ignore_above
 }
 
+// A value that's ignored needs no logarithm.
+pub inline fn Description.refuses(self, value: F64) -> Bool {
+  @is_log and value <= 0.0 and not @ignores(value)
+}
+
 // The table and the fit have the logarithms of a log assay's values.
 pub fn Description.to_file_units(self, value: F64) -> F64 {
   if @is_log { value.exp() } else { value }

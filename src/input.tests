@@ -277,3 +277,33 @@ test "so they do when described assays are mixed, repeated and spelled in severa
     part: 1 + rng.below(4000),
   })
 }
+
+const some_bounded = Map<Text, plain.Description>.of_pairs([
+  ("a", plain.Description { is_log: true, ignore_below: 0.5, ignore_above: 100.0 }),
+  ("b", plain.Description { ignore_below: -12.34, ignore_above: 99999999.0 }),
+  ("é", plain.Description { is_log: true, ignore_below: 0.0 }),
+  ("say \"a\"", plain.Description { is_log: true, ignore_above: -4.0 }),
+])
+
+test "both readers ignore and refuse just the values that the plain version does" {
+  for value in inequalities + wrong_inequalities + values + slips + ["inf", "-inf", "-1e999"] {
+    for assay in ["a", "\" a \"", "b", "é", "\"say \"\"a\"\"\""] {
+      expect_plain_reading("extract,assay,value\ne,{assay},{value}\n", some_bounded, Sizes {})
+    }
+  }
+}
+
+test "so they do when a pair's lines lie in several parts, and are spelled in several ways" (
+  seed: u64,
+) {
+  var rng = random.new(seed), text = "extract,assay,value\n"
+  for _ in 0..rng.below(400) {
+    extract = pick(["e", " e"], edit rng) + "{rng.below(80)}"
+    assay = pick(["a", "\" a \"", "b"], edit rng)
+    text += "{extract},{assay},{pick(values + inequalities, edit rng)}\n"
+  }
+
+  sizes = Sizes { buffer: 50 + rng.below(4000), part: 1 + rng.below(4000) }
+  expect scanned(text, sizes, Descriptions.parse(as_description(some_bounded))) is not none
+  expect_plain_reading(text, some_bounded, sizes)
+}

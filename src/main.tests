@@ -1010,3 +1010,32 @@ test "on one thread, it gives the plain version's answers when values are ignore
     expect_plain_answers(potencies, percent, settings, with_bounds(logs, potencies, seed))
   })
 }
+
+test "bad lines and bad bounds are refused, with their numbers" with scenarios {
+  (description, lines, message) = each(
+    (
+      "assay,scale,ignore_below,ignore_above\nIC50,log,0.001,\nMIC,log,,1024\n",
+      "mint,IC50,12\nmint,IC50,-999\nsage,IC50,3\nsage,MIC,0\n",
+      `line 5: "0" isn't above zero, as the values of a log assay have to be`,
+    ),
+    (
+      "assay,ignore_below,ignore_above\nzone,0,50\n",
+      "mint,zone,12\nmint,zone,1200\nsage,zone,NA\n",
+      `line 4: "NA" isn't a finite number (leave out the pairs that are untested)`,
+    ),
+    (
+      "assay,ignore_below,ignore_above\nIC50,5,5\nzone,50,0\n",
+      "mint,zone,12\nsage,zone,3\n",
+      `"assays.csv": line 3: the ignore_below is above the ignore_above`,
+    ),
+    (
+      "assay,better,ignore_above\nzone,high,inf\n",
+      "mint,zone,12\nsage,zone,3\n",
+      `"assays.csv": line 2: the bound "inf" isn't a finite number`,
+    ),
+  )
+  with_tool(() => {
+    write_file("results.csv", header + lines)
+    expect run_described(description, "", "results.csv") == refused(1, message)
+  })
+}

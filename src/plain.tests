@@ -104,14 +104,14 @@ fn read_pairs(text: Str, described: Map<Text, Description>) -> Map<(Text, Text),
       fail BadLine { line: reader.line, problem: :not_a_number(cell) }
     }
 
-    is_log = described.get(assay)?.is_log == true
-    if is_log and value <= 0.0 {
-      fail BadLine { line: reader.line, problem: :no_logarithm(cell) }
-    }
-
     if described.get(assay)?.keeps(value) == false {
       pairs.get_or_insert((extract, assay), []).push(none)
       continue
+    }
+
+    is_log = described.get(assay)?.is_log == true
+    if is_log and value <= 0.0 {
+      fail BadLine { line: reader.line, problem: :no_logarithm(cell) }
     }
 
     pairs.get_or_insert((extract, assay), []).push(if is_log { value.ln() } else { value })

@@ -109,7 +109,7 @@ fn read_lines(text: Str, described: Descriptions) -> Part {
     number = if described.has(assay_name) { sheet.after_inequality(cell) else cell } else { cell }
     value = sheet.finite_number(number)
       else fail BadLine { line: reader.line, problem: :not_a_number(cell) }
-    if value <= 0.0 and described.of(assay_name).is_log {
+    if value <= 0.0 and described.of(assay_name).refuses(value) {
       fail BadLine { line: reader.line, problem: :no_logarithm(cell) }
     }
 

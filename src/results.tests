@@ -114,3 +114,17 @@ test "a log assay's bounds are in the file's units" {
   found = parse("{header}a,x,1.9\nb,x,2\nc,x,1e2\nd,x,100.00000000000001\n", described)
   expect found.rows.map(row => row.map(each => each.value)) == [[], [2.0.ln()], [100.0.ln()], []]
 }
+
+test "a value of zero or less is refused in a log assay just if it isn't ignored" {
+  described = Descriptions.parse("assay,scale,ignore_below\nx,log,0.001\ny,log,0\nz,log,")
+  cell = each("0", "-0", "<0", "1e-999")
+  expect refusal("{header}a,x,{cell}\na,x,-999\na,y,-999\n", described) == "accepted"
+  expect refusal("{header}a,x,{cell}\na,{each("y", "z")},{cell}\n", described)
+    == "line 3: \"{cell}\" isn't above zero, as the values of a log assay have to be"
+}
+
+test "every other bad line is still refused, even if its value is beyond a bound" {
+  described = Descriptions.parse("assay,ignore_below,ignore_above\nx,0,50")
+  line = each("a,x,inf", "a,x,-inf", "a,x,1e999", "a,x,nan", "a,x,", "a,x,>=99", ",x,99", "a,x,99,")
+  expect parse("{header}a,x,1200\n{line}\n", described) fails BadLine { line: 3, .. }
+}

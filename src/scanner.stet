@@ -183,8 +183,9 @@ fn Assays.end_run(edit self) {
 pub fn Scanner.finish(take self) -> Part {
   @assays.end_run()
   for name, number in @assays.by_name {
-    if @assays.described.of(name).is_log
-        and @assays.columns[number].values().any(value => value <= 0.0) {
+    description = @assays.described.of(name)
+    if description.is_log
+        and @assays.columns[number].values().any(value => description.refuses(value)) {
       fail GaveUp {}
     }
   }
