@@ -85,6 +85,11 @@ pub fn Descriptions.missing_from(self, assays: [Text]) -> List<Text> {
   @by_name.keys().filter(name => not present.has(name))
 }
 
+// Puts counts for some of the described assays in the description's order.
+pub fn Descriptions.in_order(self, counts: Map<Text, Size>) -> List<(Text, Size)> {
+  @by_name.filter_map((name, _) => (copy name, try counts.get(name)))
+}
+
 // Returns none for an assay that's never suggested. `is_lowest` is the option `--lowest`.
 pub table goal_of(better: Better?, is_lowest: Bool) -> Goal? {
   some(:high)    | _     => :highest

@@ -152,6 +152,7 @@ fn analyze(take known: Results, described: Descriptions, options: Options) -> Te
   }
 
   untested = known.untested_count()
+  ignored_counts = described.in_order(known.ignored_counts())
   (names, columns, ignored) = known.take_apart()
   tested = coverage.of_assays(columns, ignored, names.extracts.size)
   Split { fitted, withheld } = holdout.split(columns, names, options.withhold, options.seed)
@@ -164,6 +165,7 @@ fn analyze(take known: Results, described: Descriptions, options: Options) -> Te
   [
     overview
       + report.absences(described.missing_from(names.assays))
+      + report.ignored_values(ignored_counts)
       + report.gaps_between(learned.groups.count)
       + report.confusions(names, pairs),
     report.errors(errors, series.count(withheld)),

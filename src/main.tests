@@ -344,6 +344,10 @@ fn expect_plain_answers(
   untested = known.extracts.size * known.assays.size - counts.sum() - known.without_result.size
   expect lines[0].ends_with(" {counts[0]} fitted, {counts[1]} withheld, {untested} untested.")
 
+  ignored = described.keys().filter_map(name => "{try known.ignored_lines.get(name)} in \"{name}\"")
+  expect lines.filter(line => line.starts_with("Values ignored")).join("\n")
+    == if ignored.is_empty() { "" } else { "Values ignored: {ignored.join(", ")}" }
+
   (measured, scored) = learned.misses(fitted, withheld, by_assay)
   for (unit, misses) in [("as measured", measured), ("standard deviations", scored)] {
     error = five_digits(plain.root_mean_square(misses.map(miss => miss.0)))
@@ -1037,5 +1041,149 @@ test "bad lines and bad bounds are refused, with their numbers" with scenarios {
   with_tool(() => {
     write_file("results.csv", header + lines)
     expect run_described(description, "", "results.csv") == refused(1, message)
+  })
+}
+
+test "mistyped repeats are ignored, and leave the estimates as they were" with scenarios {
+  description = """
+    assay,better,scale,min,max,ignore_below,ignore_above
+    inhibition %,high,linear,0,100,-20,120
+    MIC,low,log,,,0.1,1024
+    IC50,low,log,,100,0.001,100
+    toxicity,neither,,,,,
+    """
+  slips = """
+    clove,inhibition %,8600
+    comfrey,IC50,13000
+    birch,inhibition %,7400
+    neem,IC50,0
+    oregano,IC50,-999
+
+    """
+  expected = """
+    16 extracts and 4 assays. Pairs: 37 fitted, 10 withheld, 17 untested.
+    Values ignored: 2 in "inhibition %", 3 in "IC50"
+
+    Error on withheld results (root mean square):
+    unit                 results  this fit  assay's mean
+    as measured               10    8.5782        42.406
+    standard deviations       10   0.23874       0.60817
+
+    Promising untested pairs (the score is in standard deviations from the assay's mean):
+    extract  assay         estimate  score
+    sage     inhibition %       100   1.86
+    sage     MIC              1.691  -1.73
+    mint     inhibition %       100   1.38
+    mint     IC50            2.0672  -1.18
+
+    """
+  with_tool(() => {
+    write_file("results.csv", concat([mixed_units, slips]))
+    expect run_described(description, "", "results.csv --factors 2 --top 4")
+      == CommandResult { stdout: expected }
+  })
+}
+
+test "each ignored line is counted, after the assays that have no results" with scenarios {
+  description = " Ignore_Above ,Assay\n120,inhibition %\n50,halo\n,zone\n"
+  input = """
+    extract,assay,value
+    basil,inhibition %,45
+    basil,inhibition %,4500
+    basil,inhibition %,4500
+    mint,inhibition %,10
+    mint,inhibition %,120
+    sage,inhibition %,-5
+    sage,inhibition %,120.5
+    basil,zone,12
+    mint,zone,15
+    sage,zone,6
+    neem,zone,14
+    """
+  expected = """
+    4 extracts and 2 assays. Pairs: 7 fitted, 0 withheld, 1 untested.
+    These described assays have no results: "halo"
+    Values ignored: 3 in "inhibition %"
+
+    No results were withheld, so the error is unknown.
+
+    Promising untested pairs (the score is in standard deviations from the assay's mean):
+    extract  assay         estimate  score
+    neem     inhibition %    47.993   0.44
+
+    """
+  with_tool(() => {
+    expect run_described(description, input, "--factors 1 --withhold 0")
+      == CommandResult { stdout: expected }
+  })
+}
+
+test "a value like >100 is judged as just that number" with scenarios {
+  description = "assay,better,scale,ignore_below,ignore_above\nIC50,low,log,0.5,100\n"
+  input = """
+    extract,assay,value
+    basil,IC50,>100
+    basil,IC50,> 1000
+    mint,IC50,<0.5
+    mint,IC50,<0.1
+    mint,IC50,8
+    sage,IC50,20
+    basil,zone,6
+    mint,zone,18
+    sage,zone,11
+    neem,zone,15
+    """
+  expected = """
+    4 extracts and 2 assays. Pairs: 7 fitted, 0 withheld, 1 untested.
+    Values ignored: 2 in "IC50"
+
+    No results were withheld, so the error is unknown.
+
+    Promising untested pairs (the score is in standard deviations from the assay's mean):
+    extract  assay  estimate  score
+    neem     IC50     8.5087  -0.39
+
+    """
+  with_tool(() => {
+    expect run_described(description, input, "--factors 1 --withhold 0")
+      == CommandResult { stdout: expected }
+  })
+}
+
+test "a value on a bound or beyond a max is kept, and then no line is added" with scenarios {
+  description = "assay,max,ignore_below,ignore_above\ninhibition %,100,-20,120\nzone,,6,18\n"
+  input = """
+    extract,assay,value
+    basil,zone,6
+    mint,zone,18
+    basil,inhibition %,20
+    mint,inhibition %,103
+    """
+  expected = """
+    2 extracts and 2 assays. Pairs: 4 fitted, 0 withheld, 0 untested.
+
+    No results were withheld, so the error is unknown.
+
+    There are no untested pairs to suggest.
+
+    """
+  with_tool(() => {
+    expect run_described(description, input, "--withhold 0") == CommandResult { stdout: expected }
+  })
+}
+
+test "an extract or an assay whose values are all ignored still counts, but links nothing"
+    with scenarios {
+  description = "assay,scale,ignore_below\nyeast,,0\nmic\u{200e},log,1\nrust,,0\n"
+  slips = "kelp,yeast,-1\nsage,rust,-1\nsage,mic\u{200e},0\nnettle,mic\u{200e},0.5"
+  input = "{lookalikes}\nkelp,rust,5\ndulse,rust,1\n{slips}"
+  with_tool(() => {
+    stdout = run_described(description, input, "--withhold 0").stdout
+    expect stdout.lines()[..3] == [
+      "7 extracts and 4 assays. Pairs: 8 fitted, 0 withheld, 16 untested.",
+      `Values ignored: 1 in "yeast", 2 in "mic\u{200e}", 1 in "rust"`,
+      "The fitted results fall into 2 unconnected groups, so pairs across them have no estimate.",
+    ]
+    expect suggested(stdout).map(cells => cells[..2].join(" ")) == ["thyme yeast", "basil yeast"]
   })
 }

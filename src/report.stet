@@ -25,6 +25,13 @@ pub fn absences(assays: [Text]) -> Text {
   "These described assays have no results: {listed}\n"
 }
 
+// Says how many lines were ignored in each of these assays.
+pub fn ignored_values(counts: [(Text, Size)]) -> Text {
+  if counts.is_empty() { return "" }
+  listed = counts.map(((name, count)) => "{count} in \"{printable(name)}\"").join(", ")
+  "Values ignored: {listed}\n"
+}
+
 pub fn gaps_between(group_count: Size) -> Text {
   if group_count <= 1 { return "" }
   "The fitted results fall into {group_count} unconnected groups, so pairs across them have no estimate.\n"

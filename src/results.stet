@@ -44,6 +44,16 @@ pub fn Results.untested_count(self) -> Int {
   @names.extracts.size * @names.assays.size - series.count(@columns) - ignoring.pair_count(@ignored)
 }
 
+// Counts the ignored lines of each assay that had some.
+pub fn Results.ignored_counts(self) -> Map<Text, Size> {
+  var counts = Map<Text, Size>()
+  for assay, each in @ignored {
+    if each.line_count > 0 { counts[@names.assays[assay]] = each.line_count }
+  }
+
+  counts
+}
+
 pub fn Results.take_apart(take self) -> (Names, List<Series>, List<Ignored>) {
   (take @names, take @columns, take @ignored)
 }
