@@ -1187,3 +1187,36 @@ test "an extract or an assay whose values are all ignored still counts, but link
     expect suggested(stdout).map(cells => cells[..2].join(" ")) == ["thyme yeast", "basil yeast"]
   })
 }
+
+test "changing or removing the ignored values changes no estimate and no error" (
+  seed: u64,
+  percent: holdout.Percent,
+  threads: FewThreads,
+) with scenarios {
+  // The slips fall on tested pairs, on untested ones, and on an extract and an assay of their own.
+  var rng = random.new(~seed)
+  pairs = List.filled_by(30, _ => "e{rng.below(21)},a{rng.below(6)}")
+  wild: List<Text> = ["-1e308", "-1001", "<-2000", "1000001", ">1e7", "4.5600000001e9", "1.7e308"]
+  good = with_potencies(seed).trim_prefix(header)
+  files = List.filled_by(2, _ => {
+    slips = pairs.map(pair => "{pair},{wild[rng.below(wild.size)]}\n")
+    header + slips[..15].join("") + good + slips[15..].join("")
+  })
+
+  scales = List.filled_by(6, i => "a{i},{if i < 3 { "log" } else { "linear" }},-1000,1e6\n")
+  options = "--top 999 --rounds 5 --withhold {percent} --threads {threads} --seed {seed}"
+  with_tool(() => {
+    write_file("assays.csv", "assay,scale,ignore_below,ignore_above\n" + scales.join(""))
+    [first, second, without] = [files[0], files[1], header + good].map(input => {
+      run_command("--assays assays.csv {options}", input: input)
+    }) else panic("there are three")
+
+    expect first.exit_code == 0 and first == second
+
+    // Once they're gone from the file, their pairs may count as untested.
+    expect first.stdout.cut_text("\n\n").1?.cut_text("\n\n").0
+      == without.stdout.cut_text("\n\n").1?.cut_text("\n\n").0
+    expect suggested(first.stdout)
+      == suggested(without.stdout).filter(cells => not pairs.has("{cells[0]},{cells[1]}"))
+  })
+}
