@@ -10,6 +10,14 @@ pub fn join_parts(take parts: List<Part>, described: Descriptions) -> Results {
     }
   }
 
+  // A pair has a result just if one of its values isn't ignored.
+  claim every extract: Text {
+    every assay: Text {
+      result.has_result(extract, assay)
+        == any part in old parts { part.keeps_pair(extract, assay, described.of(assay)) }
+    }
+  }
+
   var extract_lists = List<NameList>()
   var assay_lists = List<NameList>()
   var by_part = List<List<Series>>()
@@ -35,6 +43,7 @@ pub fn join_parts(take parts: List<Part>, described: Descriptions) -> Results {
   (columns, ignored) = join_columns(by_part, numbering, extracts.size, by_assay)
   joined = Results { names: Names { extracts, assays }, columns, ignored }
   proof same_pairs_by_name(old parts, pieces, numbering, joined)
+  proof same_results_by_name(old parts, pieces, numbering, joined, described)
   joined
 }
 
@@ -61,6 +70,33 @@ spec fn Numbering.has_pair(self, by_part: [List<Series>], extract: u32, assay: I
   }
 }
 
+// These two say the same of the lines that the description doesn't ignore.
+spec fn Numbering.piece_keeps(
+  self,
+  part: Int,
+  piece: Series,
+  extract: u32,
+  description: Description,
+) -> Bool {
+  any own: u32 {
+    ignoring.keeps_any(piece, own, description) and is_renumbered(@extracts, part, own, extract)
+  }
+}
+
+spec fn Numbering.keeps_pair(
+  self,
+  by_part: [List<Series>],
+  extract: u32,
+  assay: Int,
+  description: Description,
+) -> Bool {
+  any part, columns in by_part {
+    any own, piece in columns {
+      is_renumbered(@assays, part, own, assay) and @piece_keeps(part, piece, extract, description)
+    }
+  }
+}
+
 // `described` is by assay.
 fn join_columns(
   take by_part: List<List<Series>>,
@@ -69,10 +105,22 @@ fn join_columns(
   described: [Description],
 ) -> (List<Series>, List<Ignored>) {
   claim result.0.size == described.size and every column in result.0 { column.is_merged() }
+  claim result.1.size == described.size
   claim every assay, column in result.0 {
     every extract: u32 {
-      column.has(extract) == numbering.has_pair(old by_part, extract, assay)
+      column.has(extract) == numbering.keeps_pair(old by_part, extract, assay, described[assay])
     }
+  }
+
+  claim every assay, column in result.0 {
+    every extract: u32 {
+      (column.has(extract) or result.1[assay].extracts.has(extract))
+        == numbering.has_pair(old by_part, extract, assay)
+    }
+  }
+
+  claim every assay, column in result.0 {
+    every extract in result.1[assay].extracts { not column.has(extract) }
   }
 
   assay_count = described.size
@@ -96,6 +144,15 @@ spec fn Numbering.pieces_have(self, pieces: [Piece], extract: u32) -> Bool {
   any piece in pieces { @piece_has(piece.part, piece.column, extract) }
 }
 
+spec fn Numbering.pieces_keep(
+  self,
+  pieces: [Piece],
+  extract: u32,
+  description: Description,
+) -> Bool {
+  any piece in pieces { @piece_keeps(piece.part, piece.column, extract, description) }
+}
+
 // Each assay gets a piece from each part that mentions it.
 fn group_by_assay(
   take by_part: List<List<Series>>,
@@ -106,6 +163,15 @@ fn group_by_assay(
   claim every assay, group in result {
     every extract: u32 {
       numbering.pieces_have(group, extract) == numbering.has_pair(old by_part, extract, assay)
+    }
+  }
+
+  claim every assay, group in result {
+    every extract: u32 {
+      every description: Description {
+        numbering.pieces_keep(group, extract, description)
+          == numbering.keeps_pair(old by_part, extract, assay, description)
+      }
     }
   }
 
@@ -159,16 +225,52 @@ fn join_assay(
   extract_count: Size,
   description: Description,
 ) -> (Series, Ignored) {
+  claim result.0.is_merged()
+  claim every extract in result.1.extracts { not result.0.has(extract) }
+  claim every extract: u32 {
+    result.0.has(extract) == numbering.pieces_keep(old pieces, extract, description)
+  }
+
+  claim every extract: u32 {
+    (result.0.has(extract) or result.1.extracts.has(extract))
+      == numbering.pieces_have(old pieces, extract)
+  }
+
   var removed = List<u32>()
-  for edit piece in pieces {
-    for own in ignoring.remove_from(edit piece.column, description) {
-      removed.push(numbering.extracts[piece.part][own])
+  for i in 0..pieces.size {
+    invariant every k in i..pieces.size { identical(pieces[k], (old pieces)[k]) }
+    invariant every extract: u32 {
+      numbering.pieces_have(pieces[..i], extract)
+        == numbering.pieces_keep((old pieces)[..i], extract, description)
     }
+
+    invariant every extract: u32 {
+      (numbering.pieces_have(pieces[..i], extract) or removed.has(extract))
+        == numbering.pieces_have((old pieces)[..i], extract)
+    }
+
+    removed.append(numbering.remove_ignored(edit pieces[i], description))
   }
 
   column = join(pieces, numbering, extract_count, description.is_log)
   ignored = Ignored.of(removed, column, extract_count)
   (column, ignored)
+}
+
+// Returns each ignored line's extract, as it's numbered in the whole table.
+fn Numbering.remove_ignored(self, edit piece: Piece, description: Description) -> List<u32> {
+  claim piece.part == old piece.part
+  claim every extract: u32 {
+    @piece_has(piece.part, piece.column, extract)
+      == @piece_keeps(piece.part, old piece.column, extract, description)
+  }
+
+  claim every extract: u32 {
+    (@piece_has(piece.part, piece.column, extract) or result.has(extract))
+      == @piece_has(piece.part, old piece.column, extract)
+  }
+
+  ignoring.remove_from(edit piece.column, description).map(own => @extracts[piece.part][own])
 }
 
 fn join(
@@ -235,7 +337,8 @@ proof fn same_pairs_by_name(
 
   require every assay, column in joined.columns {
     every extract: u32 {
-      column.has(extract) == numbering.has_pair(by_part, extract, assay)
+      (column.has(extract) or joined.ignored[assay].extracts.has(extract))
+        == numbering.has_pair(by_part, extract, assay)
     }
   }
 
@@ -259,7 +362,65 @@ proof fn same_pairs_by_name(
         if a < part.assays.size() and e < part.extracts.size() and column.has(e) {
           numbering.piece_has(i, column, numbering.extracts[i][e])
             and numbering.has_pair(by_part, numbering.extracts[i][e], numbering.assays[i][a])
-            and joined.columns[numbering.assays[i][a]].has(numbering.extracts[i][e])
+            and (joined.columns[numbering.assays[i][a]].has(numbering.extracts[i][e])
+              or joined.ignored[numbering.assays[i][a]].extracts.has(numbering.extracts[i][e]))
+        }
+      }
+    }
+  }
+}
+
+// So it is with the pairs that have a value that isn't ignored.
+proof fn same_results_by_name(
+  parts: [Part],
+  by_part: [List<Series>],
+  numbering: Numbering,
+  joined: Results,
+  described: Descriptions,
+) {
+  require by_part.size == parts.size,
+    numbering.extracts.size == parts.size,
+    numbering.assays.size == parts.size
+  require every i, part in parts {
+    identical(by_part[i], part.columns)
+      and part.extracts.is_numbered(numbering.extracts[i], joined.names.extracts)
+      and part.assays.is_numbered(numbering.assays[i], joined.names.assays)
+  }
+
+  require every assay, column in joined.columns {
+    every extract: u32 {
+      column.has(extract)
+        == numbering.keeps_pair(by_part, extract, assay, described.of(joined.names.assays[assay]))
+    }
+  }
+
+  claim every extract: Text {
+    every assay: Text {
+      if joined.has_result(extract, assay) {
+        any part in parts { part.keeps_pair(extract, assay, described.of(assay)) }
+      }
+    }
+  }
+
+  claim every extract: Text {
+    every assay: Text {
+      if any part in parts { part.keeps_pair(extract, assay, described.of(assay)) } {
+        joined.has_result(extract, assay)
+      }
+    }
+  }
+
+  prove every i, part in parts {
+    every a, column in part.columns {
+      every e: u32 {
+        if a < part.assays.size() and e < part.extracts.size() {
+          (extract, assay) = (numbering.extracts[i][e], numbering.assays[i][a])
+          description = described.of(joined.names.assays[assay])
+          if ignoring.keeps_any(column, e, description) {
+            numbering.piece_keeps(i, column, extract, description)
+              and numbering.keeps_pair(by_part, extract, assay, description)
+              and joined.columns[assay].has(extract)
+          }
         }
       }
     }

@@ -30,12 +30,25 @@ pub type Results {
   claim @ignored.size == @columns.size
   claim every column in @columns { column.is_merged() }
 
+  // Nor does a pair that has one count as having only ignored values.
+  claim every assay, column in @columns {
+    every extract in @ignored[assay].extracts { not column.has(extract) }
+  }
+
 // Says that the pair was tested, whether or not it has a result.
 pub spec fn Results.has_pair(self, extract: Str, assay: Str) -> Bool {
   any a, column in @columns {
     @names.assays[a] == assay and any number: u32 {
       (column.has(number) or @ignored[a].extracts.has(number))
         and @names.extracts.get(number) == extract
+    }
+  }
+}
+
+spec fn Results.has_result(self, extract: Str, assay: Str) -> Bool {
+  any a, column in @columns {
+    @names.assays[a] == assay and any number: u32 {
+      column.has(number) and @names.extracts.get(number) == extract
     }
   }
 }
@@ -82,6 +95,15 @@ spec fn Part.has_pair(self, extract: Str, assay: Str) -> Bool {
   any a, column in @columns {
     @assays.has_at(a, assay)
       and any number: u32 { column.has(number) and @extracts.has_at(number, extract) }
+  }
+}
+
+// Says that the pair has a line that the description doesn't ignore.
+spec fn Part.keeps_pair(self, extract: Str, assay: Str, description: Description) -> Bool {
+  any a, column in @columns {
+    @assays.has_at(a, assay) and any number: u32 {
+      ignoring.keeps_any(column, number, description) and @extracts.has_at(number, extract)
+    }
   }
 }
 
