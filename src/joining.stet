@@ -238,7 +238,6 @@ fn join_assay(
 
   var removed = List<u32>()
   for i in 0..pieces.size {
-    invariant every k in i..pieces.size { identical(pieces[k], (old pieces)[k]) }
     invariant every extract: u32 {
       numbering.pieces_have(pieces[..i], extract)
         == numbering.pieces_keep((old pieces)[..i], extract, description)
