@@ -45,3 +45,23 @@ awk "BEGIN { exit !($3 < $1 * 4 / 3 && $4 < $2 * 1.1) }" || { echo "that's too m
 awk '/^standard deviations/ { is_near = $4 > 0.331 && $4 < 0.333 } END { exit !is_near }' \
   "$folder/out" ||
   { echo "the report on described assays is wrong:"; head "$folder/out"; exit 1; }
+
+# The same goes for the export with bounds on every assay, and one line in a thousand mistyped.
+awk -F , -v bounds="$folder/bounds.csv" '
+  NR == 1 { print; print "assay,ignore_below,ignore_above" > bounds; next }
+  !seen[$2]++ { print $2 ",-1e4,1e4" > bounds }
+  { print NR % 1000 ? $0 : $1 "," $2 ",456000" }
+' "$folder/export.csv" > "$folder/mistyped.csv"
+
+for _ in 1 2 3 4 5; do
+  env time -a -o "$folder/bounded" -f '%e %M' \
+    "$program" "$folder/mistyped.csv" --threads 4 --assays "$folder/bounds.csv" > "$folder/out"
+done
+
+set -- $1 $2 $(sort -n "$folder/bounded" | head -n 1)
+echo "bounded: $3 s, $4 KB, against $1 s, $2 KB"
+awk "BEGIN { exit !($3 < $1 * 4 / 3 && $4 < $2 * 1.1) }" || { echo "that's too much"; exit 1; }
+grep -q ' 34140376 untested' "$folder/out" &&
+  awk '/^standard deviations/ { is_near = $4 > 0.331 && $4 < 0.333 } END { exit !is_near }' \
+    "$folder/out" ||
+  { echo "the report with bounds is wrong:"; head "$folder/out" | cut -c -100; exit 1; }

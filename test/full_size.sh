@@ -61,6 +61,27 @@ scores out > expected
 [ "$(wc -l < expected)" -eq 101 ]
 scores out | cmp - expected
 
+# One line in a thousand is mistyped, and bounds get the estimates that weeding those out by hand
+# does. But their pairs were tested, so they aren't suggested, and don't count as untested.
+awk -F , '
+  BEGIN { print "assay,ignore_below,ignore_above" > "bounds.csv" }
+  NR == 1 { print; print > "weeded.csv"; next }
+  { offset = substr($2, 2) }
+  !seen[$2]++ { print $2 "," offset - 100 "," offset + 100 > "bounds.csv" }
+  NR % 1000 { print; print > "weeded.csv"; next }
+  { print $1 "," $2 "," (NR % 2000 ? 4560 : -999); print $1, $2 > "slips" }
+' results.csv > mistyped.csv
+
+"$PROGRAM" weeded.csv --threads 1 --top 200000 | tr -s ' ' |
+  awk 'NR == FNR { slips[$0]; next } FNR > 1 && !(($1 " " $2) in slips)' slips - |
+  head -n 190000 > expected
+"$PROGRAM" mistyped.csv --threads 1 --top 200000 --assays bounds.csv | tr -s ' ' > out
+tail -n +3 out | head -n 190000 | cmp - expected
+awk -v slips="$(wc -l < slips)" 'NR == 1 { missing = 9000 * 900 - $7 - $9 - $11 }
+  /^Values ignored:/ { for (i = 3; i < NF; i += 3) ignored += $i }
+  END { exit !(missing == slips && ignored == slips) }' out ||
+  { echo "the ignored values are miscounted:"; head -n 2 out; exit 1; }
+
 # About 70,000 extracts are too many for 16-bit numbers, and on 2 threads, for 16-bit offsets. Every
 # assay ranks them in the same order, so the best are among the last.
 awk 'BEGIN {
