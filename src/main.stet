@@ -33,8 +33,10 @@ claim never uses column.Column.retire except [fit.work]
 // Estimates missing assay results, and suggests which untested pairs to try next.
 data Options {
   file: cli.File?,  // CSV with the columns extract, assay and value (default: standard input)
-  // CSV with the column assay, and any of better (high, low or neither), scale (linear or log), min
-  // and max; for an IC50, give it better = low and scale = log
+  // CSV with the column assay, and any of better (high, low or neither), scale (linear or log),
+  // min, max, ignore_below and ignore_above; for an IC50, give it better = low and scale = log;
+  // min and max only limit the estimates, while a value below ignore_below or above ignore_above is
+  // left out of the fit and the errors, as a mistake
   assays: cli.File?,
   top: Size = 20,  // suggest N pairs
   lowest: Bool,  // low results are the promising ones, wherever --assays doesn't say

@@ -49,3 +49,5 @@ expect_text err 'no such file or folder'
 expect_exit 0 "$PROGRAM" --help
 expect_text out usage
 expect_text out 'for an IC50'
+expect_text out ignore_below
+expect_text out ignore_above
