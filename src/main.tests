@@ -1351,3 +1351,67 @@ test "the warning takes ten extracts in either outer quarter, and a suggestion" 
     ) == CommandResult { stdout: expected }
   })
 }
+
+// Returns a file of two screens, with ties, repeats and slips. Each of six retests is run on about
+// a quarter of the extracts, from one end of a screen, and sometimes on one more from anywhere.
+fn with_retests(edit rng: random.Rng) -> Text {
+  var text = copy header, rankings = List<List<Size>>()
+  for screen in 0..2 {
+    (count, levels) = (38 + rng.below(40), [8, 60, 9999][rng.below(3)])
+    values = List.filled_by(count, _ => 1 + rng.below(levels))
+    for extract, value in values {
+      text += "e{extract},screen{screen},{value}\n"
+      if rng.chance(0.05) {
+        text += "e{extract},screen{screen},{[value + 2, 456000][rng.below(2)]}\n"
+      }
+    }
+
+    ranking = List<Size>.filled_by(count, i => i).sorted_by(i => values[i])
+    rankings.extend([copy ranking, ranking.reversed()])
+  }
+
+  for retest in 0..6 {
+    ranking = rankings[rng.below(4)]
+    var picked = copy ranking[..ranking.size / 4 + 1 - rng.below(5)]
+    if rng.chance(0.3) { picked.push(rng.below(90)) }
+    for extract in picked { text += "e{extract},retest{retest},{rng.normal()}\n" }
+  }
+
+  text
+}
+
+const on_extremes =
+  "These assays were run only on another assay's extremes, so don't rely on their estimates: "
+
+test "it lists just the suggested assays that were run only on another's extremes" (
+  seed: u64,
+  threads: FewThreads,
+) with scenarios {
+  var rng = random.new(seed)
+  input = with_retests(edit rng)
+  (percent, top) = ([0, 5, 20][rng.below(3)], [0, 5, 999, 999][rng.below(4)])
+  described = Map<Text, plain.Description>.of_pairs([
+    ("screen0", plain.Description { is_log: true, ignore_above: 1e4 }),
+    ("screen1", plain.Description { better: "neither" }),
+    ("retest0", plain.Description { better: "neither", ignore_below: -1.0 }),
+    ("retest1", plain.Description { better: "low", ignore_above: 1.0 }),
+  ])
+
+  known = plain.parse(input, described)
+  (fitted, _) = plain.split(known, percent, seed)
+  options = "--top {top} --rounds 3 --withhold {percent} --threads {threads} --seed {seed}"
+  with_tool(() => {
+    write_file("assays.csv", as_description(described))
+    stdout = run_command("--assays assays.csv {options}", input: input).stdout
+    var listed = List<Text>()
+    for assay, name in known.assays {
+      if suggested(stdout).any(cells => cells[1] == name)
+          and plain.is_run_on_extremes(fitted, assay, known.assays.size) {
+        listed.push("\"{name}\"")
+      }
+    }
+
+    expect stdout.contains(on_extremes) == not listed.is_empty()
+    expect listed.is_empty() or stdout.contains("\n{on_extremes}{listed.join(", ")}\n\n")
+  })
+}

@@ -140,7 +140,7 @@ pub fn split(
 pub data Scale { unit: F64, mean: F64, deviation: F64 }
 
 fn scale_of(rows: [List<Measurement>], assay: Size) -> Scale? {
-  values = rows.flat_map(row => row.filter(each => each.assay == assay).map(each => each.value))
+  values = values_in(rows, assay)
   unit = try values.map(value => value.abs()).max()
   if unit == 0.0 { return Scale { unit: 1.0, mean: 0.0, deviation: 0.0 } }
   mean = values.sum(value => value / unit) / F64(values.size)
@@ -380,4 +380,24 @@ pub fn directed(
       better = described[assay].better
       (if better == "low" or (better == "" and is_lowest) { score } else { -score }, extract, assay)
     })
+}
+
+// Says whether ten or more extracts have fitted results in both this assay and some other, three
+// quarters of whose results are below all of theirs, or above. Results that agree to twelve digits
+// are the same.
+pub fn is_run_on_extremes(fitted: [List<Measurement>], assay: Size, assay_count: Size) -> Bool {
+  own_rows = fitted.filter(row => row.any(each => each.assay == assay))
+  for other in 0..assay_count {
+    (all, theirs) = (values_in(fitted, other), values_in(own_rows, other))
+    if other == assay or theirs.size < 10 { continue }
+    below = all.count(value => theirs.all(their => value + 1e-12 * value.abs() < their))
+    above = all.count(value => theirs.all(their => value - 1e-12 * value.abs() > their))
+    if F64(max(below, above)) >= 0.75 * F64(all.size) { return true }
+  }
+
+  false
+}
+
+fn values_in(rows: [List<Measurement>], assay: Size) -> List<F64> {
+  rows.flat_map(row => row.filter(each => each.assay == assay).map(each => each.value))
 }
