@@ -47,10 +47,11 @@
 - A control character or a direction mark in a name is printed as an escape, such as `\u{200e}`, and so is the backslash of anything that looks like one. So two names never print as the same text.
 - Names that look alike, such as "Sage" and "sage", stay different, so one can be suggested for a test that the other has had.
 - The report warns if a suggested name differs from another only in case, spacing, invisible characters, the encoding of a letter or a dash, or Cyrillic and Greek letters that are drawn like Latin ones. It spells both out in ASCII. Other look-alikes, such as O and 0, get no warning.
+- The warning about assays that were run only on another's extremes goes by fitted results alone, so withheld and ignored ones don't count, and repeats count as their mean. Results that agree to twelve digits are tied, so neither is below the other. The other assay may be marked `neither`. The line lists only suggested assays, by name and escaped as in the suggestions, and it ends the report's first paragraph.
 - An estimate beyond its assay's `min` or `max` becomes that limit, in the suggestions and in the `this fit` column of both error rows, even if the estimate is just the assay's mean. Scores, the ranking and the `assay's mean` column ignore limits, and a result beyond one is used as it is. Without limits, a percentage can come out above 100.
 - In one step, an error counts as at most 3 standard deviations. So results that span orders of magnitude need the log scale.
 - On one thread, the same file and options give the same output. On several, the order of visits varies from run to run, and so do the estimates and their ranking.
 - No column is held back until the others catch up. One that needs few threads finishes its rounds early, and with more threads than cores, any columns can drift 30 rounds apart.
 - On several threads, an extract can take a step in up to four columns at once. Each of those steps goes by the error from before the first.
 - An assay with over 1,024 fitted results takes smaller steps, which add up to at most 1,024 full ones a round. At full pace, a library of tens of thousands of extracts got stuck with a poor fit.
-- Nothing guarantees the best fit, least of all if `--factors` leaves none to spare, or if a few dozen extracts have tens of thousands of assays and are fitted on one thread. The error on withheld results shows how good it is.
+- Nothing guarantees the best fit, least of all if `--factors` leaves none to spare, or if a few dozen extracts have tens of thousands of assays and are fitted on one thread. The error on withheld results shows how good it is for pairs like the tested ones.

@@ -1,4 +1,5 @@
 // Remembers which pairs were tested, in far less room than their results take.
+import masks
 import parallel
 import ./bits { has_bit, set_bit }
 import ./ignoring { Ignored }
@@ -55,6 +56,26 @@ pub fn Coverage.has(self, extract: Size) -> Bool {
     :sparse(numbers) => {
       at = numbers.partition_point(number => number < extract)
       at < numbers.size and numbers[at] == extract
+    }
+  }
+}
+
+// Returns the extracts' numbers, in order.
+pub simd fn Coverage.extracts(self) -> List<u32> {
+  match self {
+    :sparse(numbers) => numbers
+    :dense(words) => {
+      var numbers = List.filled(words.sum(word => word.count_ones()), u32(0)), count: Size = 0
+      for i, word in words {
+        var left = word
+        while left != 0 {
+          numbers[count] = u32(64 * i + masks.first_set_bit(left))
+          count += 1
+          left = masks.clear_first_set_bit(left)
+        }
+      }
+
+      numbers
     }
   }
 }

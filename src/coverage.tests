@@ -6,6 +6,8 @@ test "it has exactly the tested pairs, whether they're few or many" (seed: u64) 
     for extract, row in rows {
       expect covered.has(extract) == row.any(each => each.assay == assay)
     }
+
+    expect covered.extracts() == columns_of(rows, 3)[assay].extracts()
   }
 }
 

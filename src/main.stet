@@ -9,6 +9,7 @@ import ./accuracy
 import ./column
 import ./coverage
 import ./descriptions { Better, Descriptions }
+import ./extremes
 import ./factors
 import ./fit
 import ./holdout { Split }
@@ -159,17 +160,20 @@ fn analyze(take known: Results, described: Descriptions, options: Options) -> Te
   tested = coverage.of_assays(columns, ignored, names.extracts.size)
   Split { fitted, withheld } = holdout.split(columns, names, options.withhold, options.seed)
   overview = report.overview(names, series.count(fitted), series.count(withheld), untested)
+  standings = extremes.standings(fitted, tested)
   learned = fit.fit(fitted, names.extracts.size, options.settings())
   by_assay = names.assays.map(name => described.of(name))
   errors = accuracy.measure(learned, withheld, by_assay)
   goals = by_assay.map(each => descriptions.goal_of(each.better, options.lowest))
   pairs = suggest.best(learned, tested, goals, options.top)
+  retests = extremes.among(pairs.map(pair => pair.assay), standings, tested, names.extracts.size)
   [
     overview
       + report.absences(described.missing_from(names.assays))
       + report.ignored_values(ignored_counts)
       + report.gaps_between(learned.groups.count)
-      + report.confusions(names, pairs),
+      + report.confusions(names, pairs)
+      + report.run_on_extremes(retests.map(assay => names.assays[assay])),
     report.errors(errors, series.count(withheld)),
     report.suggestions(names, learned, pairs, untested, options.top, by_assay),
   ].join("\n")

@@ -1415,3 +1415,16 @@ test "it lists just the suggested assays that were run only on another's extreme
     expect listed.is_empty() or stdout.contains("\n{on_extremes}{listed.join(", ")}\n\n")
   })
 }
+
+test "the warning about retests escapes their names, and comes after the other warnings"
+    with scenarios {
+  input = header
+    + lines_of("screen", 1, List.filled_by(40, i => "{i}").join(" "))
+    + lines_of("ré\u{200e}", 1, "1 2 3 4 5 6 7 8 9 10")
+    + lines_of("Ré", 31, "1 2 3 4 5 6 7 8 9 10")
+  with_tool(() => {
+    lines = run_command("--withhold 0 --top 99", input: input).stdout.lines().map(line => copy line)
+    expect lines[1].contains("look alike")
+    expect lines[2] == on_extremes + `"Ré", "ré\u{200e}"` and lines[3] == ""
+  })
+}

@@ -20,9 +20,21 @@ pub fn overview(names: Names, fitted: Int, withheld: Int, untested: Int) -> Text
 
 // Lists the assays that are described, but have no line in the results.
 pub fn absences(assays: [Text]) -> Text {
-  if assays.is_empty() { return "" }
-  listed = assays.map(name => "\"{printable(name)}\"").join(", ")
-  "These described assays have no results: {listed}\n"
+  line_of_names("These described assays have no results", assays)
+}
+
+pub fn run_on_extremes(assays: [Text]) -> Text {
+  line_of_names(
+    "These assays were run only on another assay's extremes, so don't rely on their estimates",
+    assays,
+  )
+}
+
+// There's no line if there are no names.
+fn line_of_names(start: Str, names: [Text]) -> Text {
+  if names.is_empty() { return "" }
+  listed = names.map(name => "\"{printable(name)}\"").join(", ")
+  "{start}: {listed}\n"
 }
 
 // Says how many lines were ignored in each of these assays.

@@ -110,5 +110,18 @@ for threads in 1 4; do
     { echo "the fit of long columns is poor on $threads threads:"; head out; exit 1; }
 done
 
+# Each of 20 screens of 2,000 extracts has two retests: one of its hits, and one of extracts that are
+# picked at random. Just the first kind gets the warning.
+planted 2000 20 1 3 0.3 > screens.csv
+tail -n +2 screens.csv | LC_ALL=C sort -t , -k 3,3nr | awk -F , '
+  ++rank[$2] <= 200 && rand() < 0.8 { print $1 ",hits " $2 "," $3 }
+  rand() < 0.1 { print $1 ",sample " $2 "," $3 }
+' | cat screens.csv - > retests.csv
+
+"$PROGRAM" retests.csv --top 100000 > out
+hits=$(seq 0 19 | LC_ALL=C sort | sed 's/.*/"hits a&"/' | paste -s -d , | sed 's/,/, /g')
+[ "$(sed -n 's/^These assays were run only on .*: //p' out)" = "$hits" ] ||
+  { echo "the warning about retests is wrong:"; head -n 3 out; exit 1; }
+
 # With many more threads than cores, mailboxes are often empty, so a lost wake-up would hang here.
 head -n 20000 results.csv | timeout 60 "$PROGRAM" --threads 256 --rounds 5 > /dev/null
