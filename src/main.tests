@@ -904,6 +904,7 @@ test "a loosely written description is read, and the rest get the defaults" with
   expected = """
     16 extracts and 4 assays. Pairs: 37 fitted, 10 withheld, 17 untested.
     These described assays have no results: "zone", "mic"
+    These columns of the description aren't used: "unit"
 
     Error on withheld results (root mean square):
     unit                 results  this fit  assay's mean
@@ -1426,5 +1427,56 @@ test "the warning about retests escapes their names, and comes after the other w
     lines = run_command("--withhold 0 --top 99", input: input).stdout.lines().map(line => copy line)
     expect lines[1].contains("look alike")
     expect lines[2] == on_extremes + `"Ré", "ré\u{200e}"` and lines[3] == ""
+  })
+}
+
+const with_slip = """
+  extract,assay,value
+  sage,inhibition %,47
+  mint,inhibition %,4560
+  rue,inhibition %,12
+  sage,MIC,8
+  rue,MIC,64
+  neem,MIC,16
+
+  """
+
+test "a misspelled column in the description is listed" with scenarios {
+  description = "assay,max, Ignore above ,,notes\ninhibition %,100,120,,plate reader\nIC50,,,,\n"
+  expected = """
+    4 extracts and 2 assays. Pairs: 6 fitted, 0 withheld, 2 untested.
+    These described assays have no results: "IC50"
+    These columns of the description aren't used: "Ignore above", "notes"
+
+    No results were withheld, so the error is unknown.
+
+    Promising untested pairs (the score is in standard deviations from the assay's mean):
+    extract  assay         estimate  score
+    neem     inhibition %       100   0.36
+    mint     MIC             5.0944  -0.98
+
+    """
+  with_tool(() => {
+    expect run_described(description, with_slip, "--factors 1 --withhold 0")
+      == CommandResult { stdout: expected }
+  })
+}
+
+test "spelled right, it isn't, and the pair that it empties counts nowhere" with scenarios {
+  description = "assay,ignore_above\ninhibition %,120\n"
+  expected = """
+    4 extracts and 2 assays. Pairs: 5 fitted, 0 withheld, 2 untested.
+    Values ignored: 1 in "inhibition %"
+
+    No results were withheld, so the error is unknown.
+
+    Promising untested pairs (the score is in standard deviations from the assay's mean):
+    extract  assay         estimate  score
+    neem     inhibition %    31.879   0.14
+
+    """
+  with_tool(() => {
+    expect run_described(description, with_slip, "--factors 1 --withhold 0")
+      == CommandResult { stdout: expected }
   })
 }
