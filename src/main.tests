@@ -1480,3 +1480,46 @@ test "spelled right, it isn't, and the pair that it empties counts nowhere" with
       == CommandResult { stdout: expected }
   })
 }
+
+// A heading as it's written, a cell for it, and how it's listed if it isn't used.
+const headings: List<(Text, Text, Text)> = [
+  ("better", "low", ""),
+  (" SCALE\u{a0}", "log", ""),
+  ("Min", "25", ""),
+  ("\"max\"", "30", ""),
+  ("Ignore_Below", "20", ""),
+  ("ignore_above", "120", ""),
+  (" Ignore above ", "120", "Ignore above"),
+  ("\u{a0}maximum", "30", "maximum"),
+  ("notes", "low", "notes"),
+  ("notes", "log", "notes"),
+  ("Notes", "", "Notes"),
+  ("value", "1", "value"),
+  ("\"unit, µ\"", "1", "unit, µ"),
+  ("min\u{200e}", "40", `min\u{200e}`),
+  ("\"ignore\nbelow\"", "20", `ignore\u{a}below`),
+]
+
+test "a description's other columns are listed as they're written, and change nothing else" (
+  seed: u64,
+) with scenarios {
+  var rng = random.new(seed)
+  var columns = headings.filter(_ => rng.chance(0.25))
+  columns.push_unique(headings[rng.below(6)])
+  columns.extend([("Assay", "inhibition %", ""), ("", "1", ""), (" ", "1", "")])
+  rng.shuffle(edit columns)
+  with_tool(() => {
+    [all, used] = [columns, columns.filter(column => column.2 == "")].map(some_columns => {
+      description = "{some_columns.map(column => column.0).join(",")}\n"
+        + some_columns.map(column => column.1).join(",")
+      run_described(description, with_slip, "--factors 1 --withhold 0")
+    }) else panic("there are two")
+
+    expect used.exit_code == 0 and not used.stdout.contains("aren't used")
+    unused = columns.filter(column => column.2 != "").map(column => "\"{column.2}\"")
+    if unused.is_empty() { return }
+    (first_paragraph, some(rest)) = used.stdout.cut_text("\n\n") else panic("there are three")
+    line = "These columns of the description aren't used: {unused.join(", ")}"
+    expect all == CommandResult { stdout: "{first_paragraph}\n{line}\n\n{rest}" }
+  })
+}
