@@ -23,6 +23,7 @@
 ## Other rules
 - The header's names may be in any order and case, and other columns are ignored, even if they share a name. A second extract, assay or value column is refused. Spaces around a cell are dropped. Names of extracts and assays are otherwise compared exactly.
 - The file of `--assays` has its header, spaces and names treated in the same way. It needs the column `assay` and at least one of `better`, `scale`, `min`, `max`, `ignore_below` and `ignore_above`, and none of those twice. Its words may be in any case.
+- Its other columns are accepted, and the report lists them in the header's order, once for each column, spelled as written without the spaces around them, and escaped as in the suggestions. Blank headings are left out. That line comes last in the first paragraph, but for the warning about extremes. The results' other columns get no mention.
 - That file is read before the results. It's refused with its name, a line number and exit 1 for bad CSV, bytes that aren't UTF-8, a bad header, a blank or repeated assay, an unknown word, a limit or a bound that isn't a finite number, a min above the max, an `ignore_below` above the `ignore_above`, or a log assay with a max of zero or less. If it can't be read, the exit code is 2.
 - If any described assays have no line in the results, the report's second line lists them, in the description's order and escaped as in the suggestions. The wording is the same for just one.
 - A value that's blank, or isn't a finite number (such as `NA` or `<5`), is refused with its line number. But in a described assay, even one whose other cells are blank, a number may follow one `>` or `<` and any spaces, and counts as just that number. `>=5` is refused everywhere.

@@ -64,8 +64,12 @@ pub spec fn Description.allows(self, estimate: F64) -> Bool {
   not (estimate < @min or estimate > @max or (@is_log and estimate < 0.0))
 }
 
-// The assays that are described, in the file's order.
-pub type Descriptions { by_name: Map<Text, Description> = Map() }
+// The assays that are described, and the headings of the columns that aren't used. Both are in the
+// file's order.
+pub type Descriptions {
+  by_name: Map<Text, Description> = Map(),
+  pub readonly unused_columns: List<Text> = [],
+}
 
 pub fn Descriptions.new() -> Descriptions { Descriptions {} }
 
@@ -122,7 +126,8 @@ pub fn Descriptions.parse(bytes: [u8]) -> Descriptions {
     by_name[name] = Description.parse(cells) catch problem { fail BadLine { line, problem } }
   }
 
-  Descriptions { by_name }
+  unused_columns = header.besides(positions.filter_map(at => at) + [assay_at])
+  Descriptions { by_name, unused_columns }
 }
 
 // There's a cell for each of the `traits`. It's empty if it's blank, or its column is missing.

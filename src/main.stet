@@ -173,6 +173,7 @@ fn analyze(take known: Results, described: Descriptions, options: Options) -> Te
       + report.ignored_values(ignored_counts)
       + report.gaps_between(learned.groups.count)
       + report.confusions(names, pairs)
+      + report.unused_columns(described.unused_columns)
       + report.run_on_extremes(retests.map(assay => names.assays[assay])),
     report.errors(errors, series.count(withheld)),
     report.suggestions(names, learned, pairs, untested, options.top, by_assay),

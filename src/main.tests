@@ -1424,9 +1424,11 @@ test "the warning about retests escapes their names, and comes after the other w
     + lines_of("ré\u{200e}", 1, "1 2 3 4 5 6 7 8 9 10")
     + lines_of("Ré", 31, "1 2 3 4 5 6 7 8 9 10")
   with_tool(() => {
-    lines = run_command("--withhold 0 --top 99", input: input).stdout.lines().map(line => copy line)
+    stdout = run_described("assay,min,notes", input, "--withhold 0 --top 99").stdout
+    lines = stdout.lines()
     expect lines[1].contains("look alike")
-    expect lines[2] == on_extremes + `"Ré", "ré\u{200e}"` and lines[3] == ""
+    expect lines[2] == `These columns of the description aren't used: "notes"`
+    expect lines[3] == on_extremes + `"Ré", "ré\u{200e}"` and lines[4] == ""
   })
 }
 

@@ -23,6 +23,10 @@ pub fn absences(assays: [Text]) -> Text {
   line_of_names("These described assays have no results", assays)
 }
 
+pub fn unused_columns(headings: [Text]) -> Text {
+  line_of_names("These columns of the description aren't used", headings)
+}
+
 pub fn run_on_extremes(assays: [Text]) -> Text {
   line_of_names(
     "These assays were run only on another assay's extremes, so don't rely on their estimates",

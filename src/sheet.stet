@@ -48,13 +48,13 @@ pub fn text_of(bytes: [u8]) -> Str {
   }
 }
 
-// The headings are in lower case, and have no spaces around them.
+// The headings are as they were written, without the spaces around them.
 pub data Header { line: Int, headings: List<Text> }
 
 // Reads the header as a row, since the library's named readers let no two columns share a name.
 pub fn Header.read(edit reader: csv.Reader) -> Header {
   headings: List<Text> = if next_row(edit reader) {
-    reader.row.map(name => unicode.trim(name).lower_ascii())
+    reader.row.map(name => copy unicode.trim(name))
   } else {
     []
   }
@@ -65,15 +65,25 @@ pub fn Header.read(edit reader: csv.Reader) -> Header {
 
 // Returns the position of a column that may be left out.
 pub fn Header.find(self, name: Str) -> Size? {
-  if @headings.count(heading => heading == name) > 1 {
+  if @headings.count(heading => heading.equals_no_case_ascii(name)) > 1 {
     fail BadLine { line: @line, problem: :not_csv(:duplicate_column) }
   }
 
-  @headings.find_where(heading => heading == name)
+  @headings.find_where(heading => heading.equals_no_case_ascii(name))
 }
 
 pub fn Header.position(self, name: Str) -> Size {
   @find(name) else fail BadLine { line: @line, problem: :missing_column(name) }
+}
+
+// Returns the headings that aren't blank, and aren't at any of these positions.
+pub fn Header.besides(self, positions: [Size]) -> List<Text> {
+  var others = List<Text>()
+  for at, heading in @headings {
+    if not heading.is_empty() and not positions.has(at) { others.push(heading) }
+  }
+
+  others
 }
 
 // Moves on to the next row, if there is one. It has to have a cell for each heading.
