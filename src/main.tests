@@ -1525,3 +1525,57 @@ test "a description's other columns are listed as they're written, and change no
     expect all == CommandResult { stdout: "{first_paragraph}\n{line}\n\n{rest}" }
   })
 }
+
+test "a missing space, or a Cyrillic capital, gets the warning about look-alikes" with scenarios {
+  input = """
+    extract,assay,value
+    Мята,E. coli,1
+    sage,E. coli,2
+    sage,E.coli,2
+    мята,E.coli,4
+
+    """
+  expected = """
+    3 extracts and 2 assays. Pairs: 4 fitted, 0 withheld, 2 untested.
+    These extracts' names look alike, but count as different: "\\u\{41c}\\u\{44f}\\u\{442}\\u\{430}", "\\u\{43c}\\u\{44f}\\u\{442}\\u\{430}"
+    These assays' names look alike, but count as different: "E. coli", "E.coli"
+
+    No results were withheld, so the error is unknown.
+
+    Promising untested pairs (the score is in standard deviations from the assay's mean):
+    extract  assay    estimate  score
+    Мята     E.coli      3.421   0.42
+    мята     E. coli    1.3119  -0.38
+
+    """
+  expect_report(input, "--threads 1 --factors 1 --withhold 0", expected)
+}
+
+test "so does a control character or a Greek capital, but nine and vine don't" with scenarios {
+  input = """
+    extract,assay,value
+    nine,α-amylase,1
+    mint,α-amylase,2
+    vine,α-amylase,4
+    vine,Α-Amylase,5
+    rue,Α-Amylase,1
+    rue,α-amylase,1.5
+    mint\u{7f},Α-Amylase,2
+    mint\u{7f},α-amylase,3
+
+    """
+  expected = """
+    5 extracts and 2 assays. Pairs: 8 fitted, 0 withheld, 2 untested.
+    These extracts' names look alike, but count as different: "mint", "mint\\u\{7f}"
+    These assays' names look alike, but count as different: "\\u\{391}-Amylase", "\\u\{3b1}-amylase"
+
+    No results were withheld, so the error is unknown.
+
+    Promising untested pairs (the score is in standard deviations from the assay's mean):
+    extract  assay      estimate  score
+    mint     Α-Amylase    2.3301  -0.20
+    nine     Α-Amylase    1.2198  -0.85
+
+    """
+  expect_report(input, "--threads 1 --factors 1 --withhold 0", expected)
+}
