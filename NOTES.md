@@ -47,7 +47,8 @@
 - A pair whose score isn't a number, or is infinitely bad, is never suggested.
 - A control character or a direction mark in a name is printed as an escape, such as `\u{200e}`, and so is the backslash of anything that looks like one. So two names never print as the same text.
 - Names that look alike, such as "Sage" and "sage", stay different, so one can be suggested for a test that the other has had.
-- The report warns if a suggested name differs from another only in case, spacing, invisible characters, the encoding of a letter or a dash, or Cyrillic and Greek letters that are drawn like Latin ones. It spells both out in ASCII. Other look-alikes, such as O and 0, get no warning.
+- The warning about look-alikes compares names letter by letter. Two letters look alike if they differ only in case, or if they do once each Greek or Cyrillic letter that README.md lists is read as its Latin one. That doesn't chain: Greek Ν looks like N and like ν, and ν like v, but n doesn't look like v, nor μ like m. Turkish İ and ı count as i, and other accents make a different letter.
+- That warning has a line for each suggested name that has look-alikes, which lists it and all of those, in ASCII. A line whose names are all on another is left out.
 - The warning about assays that were run only on another's extremes goes by fitted results alone, so withheld and ignored ones don't count, and repeats count as their mean. Results that agree to twelve digits are tied, so neither is below the other. The other assay may be marked `neither`. The line lists only suggested assays, by name and escaped as in the suggestions, and it ends the report's first paragraph.
 - An estimate beyond its assay's `min` or `max` becomes that limit, in the suggestions and in the `this fit` column of both error rows, even if the estimate is just the assay's mean. Scores, the ranking and the `assay's mean` column ignore limits, and a result beyond one is used as it is. Without limits, a percentage can come out above 100.
 - In one step, an error counts as at most 3 standard deviations. So results that span orders of magnitude need the log scale.
