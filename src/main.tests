@@ -1579,3 +1579,33 @@ test "so does a control character or a Greek capital, but nine and vine don't" w
     """
   expect_report(input, "--threads 1 --factors 1 --withhold 0", expected)
 }
+
+test "a spreadsheet's empty rows are skipped in both files" with scenarios {
+  input = ",,\r\nextract,assay,value\r\nsage,MIC,1\r\n,,\r\nmint,MIC,2\r\n , ,\r\nrue,MIC,4\r\n"
+    + "\"\",\"\",\"\"\r\nsage,IC50,1\r\n  \r\nrue,IC50,4\r\n,,,,\r\n,"
+  expected = """
+    3 extracts and 2 assays. Pairs: 5 fitted, 0 withheld, 1 untested.
+
+    No results were withheld, so the error is unknown.
+
+    Promising untested pairs (the score is in standard deviations from the assay's mean):
+    extract  assay  estimate  score
+    mint     IC50     2.3185  -0.12
+
+    """
+  with_tool(() => {
+    write_file("results.csv", input)
+    expect run_described(
+      "assay,better\n,\nIC50,low\n,\n",
+      "",
+      "results.csv --factors 1 --withhold 0",
+    ) == CommandResult { stdout: expected }
+  })
+}
+
+test "they count in line numbers, and a row with just a note is still refused" with scenarios {
+  input = "extract,assay,value,note\nsage,MIC,1,\n,,,\n,,,\nmint,MIC,2,\n,,,new plate\n"
+  with_tool(() => {
+    expect run_command("", input: input) == refused(1, "line 6: an extract or an assay has no name")
+  })
+}
