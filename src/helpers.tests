@@ -125,3 +125,15 @@ pub fn as_description(described: Map<Text, plain.Description>) -> Text {
 
   text
 }
+
+// Returns up to `most` empty rows, with their line breaks. Each has one to six cells.
+pub fn empty_rows(most: Size, edit rng: random.Rng) -> Text {
+  blanks: List<Text> = ["", "", "", " ", "\t", "\u{a0} ", "\u{3000}", "\"\"", "\" \"", "\"\r\n\""]
+  var text = ""
+  for _ in 0..rng.below(most + 1) {
+    text += List.filled_by(1 + rng.below(6), _ => copy blanks[rng.below(blanks.size)]).join(",")
+    text += ["\n", "\r\n"][rng.below(2)]
+  }
+
+  text
+}

@@ -1,5 +1,5 @@
 import random
-import ./helpers { as_description, table_of }
+import ./helpers { as_description, empty_rows, table_of }
 import ./plain { Table }
 import ./sheet { BadLine }
 
@@ -61,9 +61,10 @@ fn made_up_csv(line_count: Size, slip_chance: F64, edit rng: random.Rng) -> Text
   var header: List<Text> = ["extract", "\"Assay\"", " value", "note", "plate"]
   header.truncate(3 + rng.below(3))
   rng.shuffle(edit header)
-  var text = pick(["", "\u{feff}"], edit rng) + header.join(",")
+  var text = pick(["", "\u{feff}"], edit rng) + empty_rows(4, edit rng) + header.join(",")
   for _ in 0..line_count {
     text += pick(["\n", "\n", "\n", "\r\n", "\n\n", "\r\n\r\n"], edit rng)
+    if rng.chance(0.2) { text += empty_rows(3, edit rng) }
     cells = header.map(column => {
       if rng.chance(slip_chance) { return pick(slips, edit rng) }
       pick(if column == " value" { values[..] } else { names[..] }, edit rng)
@@ -72,7 +73,10 @@ fn made_up_csv(line_count: Size, slip_chance: F64, edit rng: random.Rng) -> Text
     text += cells.join(",")
   }
 
-  text + pick(["", "\n", "\r\n", "\n\n", if slip_chance > 0.0 { "\r" } else { "" }], edit rng)
+  text + pick(
+    ["", "\n", "\r\n", "\n\n", "\n,", "\n \n\"\"", if slip_chance > 0.0 { "\r" } else { "" }],
+    edit rng,
+  )
 }
 
 const undescribed = Descriptions.new()
@@ -306,4 +310,19 @@ test "so they do when a pair's lines lie in several parts, and are spelled in se
   sizes = Sizes { buffer: 50 + rng.below(4000), part: 1 + rng.below(4000) }
   expect scanned(text, sizes, Descriptions.parse(as_description(some_bounded))) is not none
   expect_plain_reading(text, some_bounded, sizes)
+}
+
+test "both readers skip just the rows that the plain version does, wherever they are" {
+  marks: List<Text> = ["", "1", ",", "\"", " ", "\u{a0}", "\u{feff}", "\r", "\n"]
+  mix = "{each(marks)}{each(marks)}{each(marks)}{each(marks)}"
+  (header, row) = ("extract,assay,value\n", "{"a".repeat(57)},x,1\n")
+  for text in ["{mix}\n{header}{row}", "{header}{row}{mix}\n{row}", "{header}{row}{mix}"] {
+    expect_plain_reading(text, Map(), Sizes {})
+  }
+}
+
+test "a byte order mark is only dropped at the very start, and not after an empty row" {
+  (before, after) = (each("", "\u{feff}"), each("", "\u{feff}"))
+  text = "{before}{each("", "\n", ",,\n")}{after}extract,assay,value\na,x,1\n"
+  expect_plain_reading(text, Map(), Sizes {})
 }

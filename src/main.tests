@@ -3,7 +3,7 @@ import printf
 import random
 import unicode
 import server/scenarios { CommandResult, run_command, start_command, write_file }
-import ./helpers { as_description, planted_rows }
+import ./helpers { as_description, empty_rows, planted_rows }
 import ./plain { Measurement, Table }
 
 const header = "extract,assay,value\n"
@@ -1607,5 +1607,47 @@ test "they count in line numbers, and a row with just a note is still refused" w
   input = "extract,assay,value,note\nsage,MIC,1,\n,,,\n,,,\nmint,MIC,2,\n,,,new plate\n"
   with_tool(() => {
     expect run_command("", input: input) == refused(1, "line 6: an extract or an assay has no name")
+  })
+}
+
+// Returns the rows with empty ones among them, and with just as many blank lines in their place.
+fn padded(rows: [Text], edit rng: random.Rng) -> (Text, Text) {
+  var with_empty = "", with_blank = ""
+  for row in rows.map(row => "{row}\n") + [""] {
+    gap = empty_rows(2, edit rng)
+    with_empty += gap + row
+    with_blank += "\n".repeat(gap.count("\n")) + row
+  }
+
+  (with_empty, with_blank)
+}
+
+test "adding empty rows to either file changes no report, and only moves a refusal's line" (
+  seed: u64,
+) with scenarios {
+  var rng = random.new(seed)
+  var files =
+    [mixed_assays, mixed_units].map(file => file.utf8_lossy().lines().map(row => copy row))
+  if rng.chance(0.5) {
+    slips: List<Text> = [
+      ",,x",
+      ",,,,,,x",
+      ",,,,,,\"",
+      " \"\"",
+      ",\r,",
+      "\u{0}",
+      "\"\"\"\"",
+      "\",\"",
+    ]
+    edit rows = files[rng.below(2)]
+    rows.insert(rng.below(rows.size + 1), slips[rng.below(slips.size)])
+  }
+
+  (description, input) = (padded(files[0], edit rng), padded(files[1], edit rng))
+  with_tool(() => {
+    found = run_described(description.0, input.0, "--rounds 3")
+    expect found == run_described(description.1, input.1, "--rounds 3")
+    without = run_described(files[0].join("\n"), files[1].join("\n"), "--rounds 3")
+    expect found.stdout == without.stdout and found.exit_code == without.exit_code
   })
 }

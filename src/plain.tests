@@ -44,7 +44,6 @@ pub fn Description.keeps(self, value: F64) -> Bool {
   (@ignore_below else value) <= value <= (@ignore_above else value)
 }
 
-// Unlike the command, it refuses a header in which even the ignored columns share a name.
 pub fn parse(text: Str, described: Map<Text, Description> = Map()) -> Table {
   pairs = read_pairs(text, described) catch csv.ParseError(e) {
     fail BadLine { line: e.line, problem: :not_csv(e.kind) }
@@ -84,16 +83,38 @@ pub fn parse(text: Str, described: Map<Text, Description> = Map()) -> Table {
   Table { extracts, assays, rows, ignored_lines, without_result }
 }
 
+// Moves on to the next row that has something besides spaces in a cell, if there is one.
+fn next_filled_row(edit reader: csv.Reader) -> Bool {
+  while reader.next() {
+    if reader.row.any(cell => unicode.trim(cell) != "") { return true }
+  }
+
+  false
+}
+
 // An ignored value is none.
 fn read_pairs(text: Str, described: Map<Text, Description>) -> Map<(Text, Text), List<F64?>> {
-  var reader = csv.named_reader(text, ','), pairs = Map<(Text, Text), List<F64?>>()
-  reader.rename_columns(name => unicode.trim(name).lower_ascii())
+  var reader = csv.reader(text, ','), pairs = Map<(Text, Text), List<F64?>>()
+  headings: List<Text> = if next_filled_row(edit reader) {
+    reader.row.map(name => unicode.trim(name).lower_ascii())
+  } else {
+    []
+  }
+
   at = ["extract", "assay", "value"].map(name => {
-    reader.names.find_where(column => column == name)
+    if headings.count(column => column == name) > 1 {
+      fail BadLine { line: reader.line, problem: :not_csv(:duplicate_column) }
+    }
+
+    headings.find_where(column => column == name)
       else fail BadLine { line: reader.line, problem: :missing_column(name) }
   })
 
-  while reader.next() {
+  while next_filled_row(edit reader) {
+    if reader.row.size != headings.size {
+      fail BadLine { line: reader.line, problem: :not_csv(:wrong_cell_count) }
+    }
+
     extract: Text = unicode.trim(reader.row[at[0]])
     assay: Text = unicode.trim(reader.row[at[1]])
     if extract == "" or assay == "" { fail BadLine { line: reader.line, problem: :blank_name } }
