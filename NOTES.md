@@ -17,11 +17,15 @@
 11. The report says that there are no untested pairs only when there are none.
 12. Before it's rounded for printing, no estimate is outside its assay's limits, or below zero in a log assay.
 13. An assay's direction and limits never change the fit.
-14. Without `--assays`, every answer is what it was before that option, and comes as fast. So it is without the columns `ignore_below` and `ignore_above`.
+14. Without `--assays`, every answer is what it was before that option, and comes as fast, apart from the warnings and the skipping of empty rows that came later. So it is without the columns `ignore_below` and `ignore_above`.
 15. An ignored value takes no part in the fit, its assay's mean and standard deviation, or the errors. Changing it to another that's ignored changes no estimate and no error.
+16. Adding empty rows to either file changes no report.
+17. A warning changes nothing else in the report: no count, estimate, error or suggestion.
+18. A 200 MB file takes little more time or memory for the warnings, or for empty rows among its results.
 
 ## Other rules
 - The header's names may be in any order and case, and other columns are ignored, even if they share a name. A second extract, assay or value column is refused. Spaces around a cell are dropped. Names of extracts and assays are otherwise compared exactly.
+- An empty row may have any number of cells, and any kind of space in them, even a line break inside quotes. It counts in line numbers. It has to be good CSV, so a space outside its quotes or a lone CR is still refused. A byte order mark has to come before it.
 - The file of `--assays` has its header, spaces and names treated in the same way. It needs the column `assay` and at least one of `better`, `scale`, `min`, `max`, `ignore_below` and `ignore_above`, and none of those twice. Its words may be in any case.
 - Its other columns are accepted, and the report lists them in the header's order, once for each column, spelled as written without the spaces around them, and escaped as in the suggestions. Blank headings are left out. That line comes last in the first paragraph, but for the warning about extremes. The results' other columns get no mention.
 - That file is read before the results. It's refused with its name, a line number and exit 1 for bad CSV, bytes that aren't UTF-8, a bad header, a blank or repeated assay, an unknown word, a limit or a bound that isn't a finite number, a min above the max, an `ignore_below` above the `ignore_above`, or a log assay with a max of zero or less. If it can't be read, the exit code is 2.

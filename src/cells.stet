@@ -1,6 +1,7 @@
 // Finds where the cells of CSV rows are, and checks their quotes, 64 bytes at a time. Each mask has
 // a bit for each byte of such a block.
 import masks
+import ./blanks
 
 const block_size = 64
 
@@ -10,9 +11,14 @@ pub const margin = block_size
 // The text isn't rows of CSV that all have the right number of cells.
 pub type Malformed {}
 
-// Cell i of the text is from `starts[i]` up to the byte before `starts[i + 1]`. It keeps any
-// quotes, any blank lines before it, and the CR of a CR LF after it.
-pub type Cells { pub readonly starts: List<u32> = [], pub readonly row_count: Size = 0 }
+// For each row that isn't empty, `starts` has where each of its cells starts, and then where the
+// row ends. So a cell is from `starts[i]` up to the byte before `starts[i + 1]`. It keeps any
+// quotes, and the CR of a CR LF after it. `all_starts` has just the cells, but of every row.
+pub type Cells {
+  all_starts: List<u32> = [],
+  pub readonly starts: List<u32> = [],
+  pub readonly row_count: Size = 0,
+}
 
 pub fn Cells.new() -> Cells { Cells {} }
 
@@ -27,16 +33,15 @@ pub simd fn Cells.find(edit self, text: [u8], size: u32, cells_per_row: Size) ->
     in_text = if size - at >= block_size { ~u64(0) } else { (u64(1) << (size - at)) - 1 }
     marks = Marks.of(block, in_text, before)
     faults |= marks.faults(before)
-    row_ends = marks.line_ends & ~marks.blank_lines(before)
-    row_count += row_ends.count_ones()
+    row_count += marks.line_ends.count_ones()
     before = marks
 
     // Writing eight at a time, whether or not there are that many, saves unpredictable branches.
-    var ends = marks.commas | row_ends
+    var ends = marks.commas | marks.line_ends
     found = ends.count_ones()
-    @starts.grow_to(count + block_size, 0)
+    @all_starts.grow_to(count + block_size, 0)
     loop {
-      edit out = @starts[count + found - ends.count_ones()..][..8]
+      edit out = @all_starts[count + found - ends.count_ones()..][..8]
       for k in 0..8 {
         out[k] = u32.wrap(at + 1 + masks.first_set_bit(ends))
         ends = masks.clear_first_set_bit(ends)
@@ -48,14 +53,25 @@ pub simd fn Cells.find(edit self, text: [u8], size: u32, cells_per_row: Size) ->
     count += found
   }
 
-  // A row has the right number of cells if the last of them, and so no other, ends in LF.
-  if faults != 0 or row_count * cells_per_row >= count { fail Malformed {} }
-  for row in 1..=row_count {
-    if text[@starts[row * cells_per_row] - 1] != '\n' { fail Malformed {} }
+  if faults != 0 { fail Malformed {} }
+  all_starts = @all_starts[..count]
+  @starts.clear()
+  var first: Size = 0
+  for _ in 0..row_count {
+    if blanks.skip_row(text[..size], all_starts[first]) is some(end) {
+      while all_starts[first] < end { first += 1 }
+      continue
+    }
+
+    // If two short rows pass for one, the cells run out before the rows do.
+    next = first + cells_per_row
+    if next >= count or text[all_starts[next] - 1] != '\n' { fail Malformed {} }
+    @starts.extend(all_starts[first..=next])
+    first = next
   }
 
-  @row_count = row_count
-  if before.quoted >> 63 == 0 { size } else { @starts[row_count * cells_per_row] }
+  @row_count = @starts.size / (cells_per_row + 1)
+  all_starts[first]
 }
 
 // `quoted` runs from each opening quote to the byte before its closing one, and the masks after it
@@ -66,7 +82,6 @@ data Marks {
   commas: u64 = 0,
   line_ends: u64 = 0,
   returns: u64 = 0,
-  leading_returns: u64 = 0,
 }
 
 inline fn Marks.of(block: [u8], in_text: u64, before: Marks) -> Marks {
@@ -80,25 +95,17 @@ inline fn Marks.of(block: [u8], in_text: u64, before: Marks) -> Marks {
 
   quoted ^= 0 -% (before.quoted >> 63)
   outside = in_text & ~quoted
-  line_ends = masks.bitmask_x64(k => block[k] == '\n') & outside
-  returns = masks.bitmask_x64(k => block[k] == '\r') & outside
   Marks {
     quotes,
     quoted,
     commas: masks.bitmask_x64(k => block[k] == ',') & outside,
-    line_ends,
-    returns,
-    leading_returns: returns & after(line_ends, before.line_ends),
+    line_ends: masks.bitmask_x64(k => block[k] == '\n') & outside,
+    returns: masks.bitmask_x64(k => block[k] == '\r') & outside,
   }
 }
 
 // Marks the bytes that come after marked ones, given the same mask for the block before.
 inline fn after(mask: u64, mask_before: u64) -> u64 { (mask <<% 1) | (mask_before >> 63) }
-
-// Marks the LFs of lines that have nothing else, or just a CR.
-inline fn Marks.blank_lines(self, before: Marks) -> u64 {
-  @line_ends & after(@line_ends | @leading_returns, before.line_ends | before.leading_returns)
-}
 
 // A quote may only open at the start of a cell, and close at its end. A CR needs an LF after it.
 inline fn Marks.faults(self, before: Marks) -> u64 {

@@ -1,6 +1,7 @@
 // Reads the file of `--assays`, in which the chemists describe their assays.
 import csv
 import unicode
+import ./blanks
 import ./ranking { Goal }
 import ./sheet { BadLine, Header, Problem }
 
@@ -106,7 +107,9 @@ pub table goal_of(better: Better?, is_lowest: Bool) -> Goal? {
 // The columns besides `assay`, of which a file needs at least one.
 const traits: List<Text> = ["better", "scale", "min", "max", "ignore_below", "ignore_above"]
 
-pub fn Descriptions.parse(bytes: [u8]) -> Descriptions {
+pub fn Descriptions.parse(file: [u8]) -> Descriptions {
+  var bytes = copy file
+  blanks.erase_rows(edit bytes)
   var reader = csv.reader(sheet.text_of(bytes), ',')
   header = Header.read(edit reader)
   assay_at = header.position("assay")

@@ -1,6 +1,7 @@
 // Reads the input on all cores. Each takes a stretch of it, and holds only a little at a time.
 import cores
 import io
+import ./blanks
 import ./descriptions { Descriptions }
 import ./results { Layout, Part, Results }
 import ./scanner { Scanner, margin }
@@ -26,12 +27,13 @@ pub fn read(path: Path?, described: Descriptions) -> Results {
     else parse_slowly(file.into_reader().read_all(), described)
 }
 
-fn from_bytes(bytes: [u8], described: Descriptions) -> Results {
+fn from_bytes(take bytes: List<u8>, described: Descriptions) -> Results {
   scan_bytes(bytes, described, Sizes {}) else parse_slowly(bytes, described)
 }
 
 // Finds what's wrong with an input that the scanner gave up on.
-fn parse_slowly(bytes: [u8], described: Descriptions) -> Results {
+fn parse_slowly(take bytes: List<u8>, described: Descriptions) -> Results {
+  blanks.erase_rows(edit bytes)
   Results.parse(bytes.utf8() else fail NotUtf8 {}, described)
 }
 
@@ -49,10 +51,11 @@ fn scan<E: Copy>(
   sizes: Sizes,
   read_at: concurrent fn(Int, edit [u8]) -> Int fails E,
 ) -> Results? {
-  header = try line_at(0, size, sizes, read_at)
+  start = header_start(size, sizes, read_at)
+  header = try line_at(start, size, sizes, read_at)
   layout = try Layout.of_header(header)
 
-  var cuts: List<Size> = [header.size]
+  var cuts: List<Size> = [start + header.size]
   part_count = min(min(cores.count(), max_parts), size.ceil_div(sizes.part))
   for part in 1..part_count {
     at = max(size / part_count * part, cuts[part - 1])
@@ -63,11 +66,38 @@ fn scan<E: Copy>(
   scan_parts(layout, described, cuts, sizes, read_at) else {
     // A cut may have fallen on a line break inside quotes.
     if cuts.size > 2 {
-      scan_parts(layout, described, [header.size, size], sizes, read_at)
+      scan_parts(layout, described, [cuts[0], size], sizes, read_at)
     } else {
       none
     }
   }
+}
+
+// Skips any byte order mark, and then the empty rows that each fit in a buffer.
+fn header_start<E>(
+  size: Size,
+  sizes: Sizes,
+  read_at: concurrent fn(Int, edit [u8]) -> Int fails E,
+) -> Size {
+  var start: Size = 0
+  loop {
+    buffer = buffer_at(start, size, sizes, read_at)
+    var at = if start == 0 { blanks.first_row_start(buffer) } else { 0 }
+    while blanks.skip_row(buffer, at) is some(next) and buffer[next - 1] == '\n' { at = next }
+    if at == 0 { return start }
+    start += at
+  }
+}
+
+fn buffer_at<E>(
+  start: Size,
+  size: Size,
+  sizes: Sizes,
+  read_at: concurrent fn(Int, edit [u8]) -> Int fails E,
+) -> List<u8> {
+  var buffer = List.filled(min(sizes.buffer, size - start), u8(0))
+  buffer.truncate(read_at(start, edit buffer))
+  buffer
 }
 
 // Returns the bytes from `start` to the end of the line, with any LF, if they fit in a buffer.
@@ -77,8 +107,7 @@ fn line_at<E>(
   sizes: Sizes,
   read_at: concurrent fn(Int, edit [u8]) -> Int fails E,
 ) -> List<u8>? {
-  var buffer = List.filled(min(sizes.buffer, size - start), u8(0))
-  buffer.truncate(read_at(start, edit buffer))
+  buffer = buffer_at(start, size, sizes, read_at)
   if buffer.find('\n') is some(at) { return copy buffer[..at + 1] }
   if start + buffer.size == size { buffer } else { none }
 }

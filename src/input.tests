@@ -130,7 +130,11 @@ test "bytes that aren't UTF-8 are refused, even in a column that's ignored or af
 }
 
 test "a header that the scanner can't find is left to the csv library" {
-  header = each("\n\nextract,assay,value,note", "extract,assay,value,\"two\nlines\"")
+  header = each(
+    "\n\nextract,assay,value,note",
+    "{",".repeat(70_000)}\nextract,assay,value,note",
+    "extract,assay,value,\"two\nlines\"",
+  )
   text = "{header}\na,x,1,\n"
   expect table_of(from_bytes(text.bytes, undescribed)) == plain.parse(text)
 }

@@ -71,7 +71,7 @@ pub fn Results.take_apart(take self) -> (Names, List<Series>, List<Ignored>) {
   (take @names, take @columns, take @ignored)
 }
 
-// Reads CSV whose header has the columns extract, assay and value.
+// Reads CSV whose header has the columns extract, assay and value, and whose empty rows are erased.
 pub fn Results.parse(text: Str, described: Descriptions) -> Results {
   join_parts([read_lines(text, described)], described)
 }
@@ -119,9 +119,10 @@ fn Layout.of(header: Header) -> Layout {
   }
 }
 
-// Returns none unless the line is a whole header that `Results.parse` accepts.
+// Returns none unless the line is a whole header that `Results.parse` accepts. Any byte order mark
+// counts as part of a heading, since the line comes after the file's own.
 pub fn Layout.of_header(line: [u8]) -> Layout? {
-  var reader = csv.reader(try line.utf8(), ',')
+  var reader = csv.reader_with_blank_lines(try line.utf8(), ',')
   Layout.of(Header.read(edit reader)) catch _ { return none }
 }
 

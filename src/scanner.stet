@@ -58,12 +58,13 @@ pub fn Scanner.add_rows(edit self, text: [u8], size: Size) -> Size {
   var tags = [no_tag; group_size], values = Numbers.new()
   var extract_numbers: [u32; group_size] = [0; group_size]
   var codes: [Code; group_size] = [0; group_size]
+  stride = cell_count + 1
   for first in 0..@found.row_count by group_size {
     count = min(group_size, @found.row_count - first)
-    starts = @found.starts[first * cell_count..]
-    extracts = Strip { text, starts: starts[extract_at..], stride: cell_count }
-    assays = Strip { text, starts: starts[assay_at..], stride: cell_count }
-    value_cells = Strip { text, starts: starts[value_at..], stride: cell_count }
+    starts = @found.starts[first * stride..]
+    extracts = Strip { text, starts: starts[extract_at..], stride }
+    assays = Strip { text, starts: starts[assay_at..], stride }
+    value_cells = Strip { text, starts: starts[value_at..], stride }
     read_extracts(extracts, edit tags[..count], edit @extracts, edit extract_numbers[..count])
     read_values(value_cells, count, edit values)
     values.decode(edit codes)
@@ -197,11 +198,9 @@ pub fn Scanner.finish(take self) -> Part {
   Part.new(extracts, NameList.of(@assays.by_name), take @assays.columns)
 }
 
-const line_breaks = ascii_set("\r\n")
-
-// Removes the line breaks, the quotes and the spaces around a cell.
+// Removes any CR after a cell, and the quotes and the spaces around it.
 fn contents(cell: [u8]) -> Str {
-  bare = cell.trim_chars(line_breaks)
+  bare = cell.strip_suffix("\r") else cell
   inside = if bare.starts_with("\"") { bare[1..bare.size - 1] } else { bare }
   unicode.trim(inside.utf8() else panic("its row was UTF-8"))
 }
