@@ -65,3 +65,17 @@ grep -q ' 34140376 untested' "$folder/out" &&
   awk '/^standard deviations/ { is_near = $4 > 0.331 && $4 < 0.333 } END { exit !is_near }' \
     "$folder/out" ||
   { echo "the report with bounds is wrong:"; head "$folder/out" | cut -c -100; exit 1; }
+
+# And for the export with an empty row before every tenth line, starting with the header.
+awk 'NR % 10 == 1 { print (NR % 20 == 1 ? ",," : "\"\", ,,,") } { print }' "$folder/export.csv" \
+  > "$folder/gaps.csv"
+
+for _ in 1 2 3 4 5; do
+  env time -a -o "$folder/gaps" -f '%e %M' "$program" "$folder/gaps.csv" --threads 4 > "$folder/out"
+done
+
+set -- $1 $2 $(sort -n "$folder/gaps" | head -n 1)
+echo "with empty rows: $3 s, $4 KB, against $1 s, $2 KB"
+awk "BEGIN { exit !($3 < $1 * 4 / 3 && $4 < $2 * 1.1) }" || { echo "that's too much"; exit 1; }
+grep -q '5724845 fitted, 634779 withheld, 34140376 untested' "$folder/out" ||
+  { echo "the report with empty rows is wrong:"; head "$folder/out"; exit 1; }

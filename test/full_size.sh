@@ -44,6 +44,10 @@ STET_CORES=1 "$PROGRAM" results.csv $quick > expected
 awk -F , '{ printf "\"%s\",\"%s\",%s\r\n", $1, $2, $3 }' results.csv | "$PROGRAM" $quick |
   cmp - expected
 
+# Nor do empty rows, before the header or among the results.
+awk '{ print (NR % 3 == 1 ? ",," : NR % 3 ? "\"\", ,,,\r" : ""); print }' results.csv > gaps.csv
+"$PROGRAM" gaps.csv $quick | cmp - expected
+
 # Described assays of potencies, some written like >100, get the scores that their logarithms do.
 awk -F , '
   NR == 1 { print; print > "logarithms.csv"; print "assay,better,scale" > "assays.csv"; next }
