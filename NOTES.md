@@ -1,7 +1,7 @@
 # Notes
 
 ## Open questions about the spec
-- Should a pair whose values are all ignored be suggested for another test? The ticket doesn't say, and SPEC.md allows only untested pairs, so it isn't (rule 5). The report's first line then counts it as none of fitted, withheld and untested, so those three can add up to less than extracts times assays.
+None.
 
 ## Rules that must always hold
 1. Every column is held by exactly one thread or mailbox. None is ever copied or lost.
@@ -34,6 +34,7 @@
 - A value of zero or less in a log assay, such as `<0`, is refused with its line number, even if it would be withheld, unless it's ignored. An `ignore_below` of 0 keeps 0, which is then refused.
 - A value is ignored if it's below its assay's `ignore_below` or above its `ignore_above`, in the file's units. Each line is judged alone, before repeats are averaged, and `>100` is judged as 100. A value that isn't a finite number is refused, whatever the bounds.
 - If any values were ignored, the report counts their lines for each assay that had some, in the description's order and escaped as in the suggestions. That comes after its first line, and after any list of described assays with no results.
+- A pair whose values are all ignored counts as none of fitted, withheld and untested, so those three can add up to less than extracts times assays.
 - An extract or an assay whose values are all ignored still counts in the report's first line, and such an assay isn't listed as having no results. An ignored value links nothing, and doesn't count toward the five fitted results that keep an assay from being small.
 - A log assay is treated as though each line gave its value's logarithm, and that goes for the rules below on means and on results that are the same. Scores and the `standard deviations` row stay on that scale. Estimates and the `as measured` row are in the file's units, so there the assay's mean is geometric.
 - A pair that's listed several times gets the mean of its values that aren't ignored, and is withheld or fitted as a whole. Values that cancel to twelve digits have a mean of zero.
