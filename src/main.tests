@@ -1622,6 +1622,8 @@ fn padded(rows: [Text], edit rng: random.Rng) -> (Text, Text) {
   (with_empty, with_blank)
 }
 
+const unclosed_row = ",,,,,,\""
+
 test "adding empty rows to either file changes no report, and only moves a refusal's line" (
   seed: u64,
 ) with scenarios {
@@ -1632,7 +1634,7 @@ test "adding empty rows to either file changes no report, and only moves a refus
     slips: List<Text> = [
       ",,x",
       ",,,,,,x",
-      ",,,,,,\"",
+      unclosed_row,
       " \"\"",
       ",\r,",
       "\u{0}",
@@ -1646,8 +1648,22 @@ test "adding empty rows to either file changes no report, and only moves a refus
   (description, input) = (padded(files[0], edit rng), padded(files[1], edit rng))
   with_tool(() => {
     found = run_described(description.0, input.0, "--rounds 3")
-    expect found == run_described(description.1, input.1, "--rounds 3")
     without = run_described(files[0].join("\n"), files[1].join("\n"), "--rounds 3")
     expect found.stdout == without.stdout and found.exit_code == without.exit_code
+
+    // What follows an unclosed quote isn't rows, so a quote there changes what's wrong.
+    if files.any(rows => rows.has(unclosed_row)) { return }
+    expect found == run_described(description.1, input.1, "--rounds 3")
+  })
+}
+
+test "lines that look like empty rows are part of the cell if its quote isn't closed"
+    with scenarios {
+  start = "assay,min\n,\nx,\"\n,\n"
+  with_tool(() => {
+    expect run_described(start, small, "")
+      == refused(1, `"assays.csv": line 3: a quote isn't closed`)
+    expect run_described(start + "\" \"\n", small, "")
+      == refused(1, `"assays.csv": line 5: there's text after a cell's closing quote`)
   })
 }
