@@ -114,8 +114,8 @@ for threads in 1 4; do
     { echo "the fit of long columns is poor on $threads threads:"; head out; exit 1; }
 done
 
-# Each of 20 screens of 2,000 extracts has two retests: one of its hits, and one of extracts that are
-# picked at random. Just the first kind gets the warning.
+# Each of 20 screens of 2,000 extracts has two retests: one of its hits, and one of extracts that
+# are picked at random. Just the first kind gets the warning.
 planted 2000 20 1 3 0.3 > screens.csv
 tail -n +2 screens.csv | LC_ALL=C sort -t , -k 3,3nr | awk -F , '
   ++rank[$2] <= 200 && rand() < 0.8 { print $1 ",hits " $2 "," $3 }
