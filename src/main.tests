@@ -9,8 +9,43 @@ import ./plain { Measurement, Table }
 const header = "extract,assay,value\n"
 const small = "extract,assay,value\nsage,x,1\nsage,y,2\nmint,x,3\n"
 
-fn with_tool(scene: fn()) {
-  scenarios.run(main, autostart: false, files: [("small.csv", small)], scene)
+fn with_tool(scene: fn()) { scenarios.run(main, autostart: false, scene) }
+
+// Where the command gets the results from.
+type Source = standard_input | file
+
+// Runs the command. `assays` is the text of the file of --assays, if it's given one.
+fn run(
+  options: Str,
+  results: [u8],
+  assays: Str? = none,
+  from: Source = :standard_input,
+) -> CommandResult {
+  var arguments = copy options
+  if assays is some(text) {
+    write_file("assays.csv", text)
+    arguments += " --assays assays.csv"
+  }
+
+  match from {
+    :standard_input => run_command(arguments, input: results)
+    :file => {
+      write_file("results.csv", results)
+      run_command("results.csv {arguments}")
+    }
+  }
+}
+
+// Returns what a run prints. It has to succeed.
+fn report_of(
+  options: Str,
+  results: [u8],
+  assays: Str? = none,
+  from: Source = :standard_input,
+) -> Text {
+  result = run(options, results, assays, from)
+  expect result.exit_code == 0 and result.stderr == ""
+  result.stdout
 }
 
 fn refused(exit_code: u8, message: Str) -> CommandResult {
@@ -27,24 +62,22 @@ test "it reads a file or standard input" with scenarios {
       No untested pair has an estimate.
 
       """
-    expect run_command("small.csv") == CommandResult { stdout: expected }
-    expect run_command("", input: small) == CommandResult { stdout: expected }
+    expect report_of("", small, from: each(Source.all)) == expected
   })
 }
 
 test "input that can't be used is refused" with scenarios {
   with_tool(() => {
-    expect run_command("absent") == refused(2, "\"absent\": no such file or folder")
-    expect run_command("", input: "a,b\n")
-      == refused(1, "line 1: the header has no column called extract")
-    write_file("latin1.csv", [u8(0xe9)])
-    expect run_command("latin1.csv") == refused(1, "the input isn't UTF-8")
+    expect run("absent", "") == refused(2, "\"absent\": no such file or folder")
+    expect run("", "a,b\n") == refused(1, "line 1: the header has no column called extract")
+    expect run("", [u8(0xe9)], from: :file) == refused(1, "the input isn't UTF-8")
   })
 }
 
 test "a reader that goes away ends the tool with 141" with scenarios {
   with_tool(() => {
-    process = start_command("small.csv")
+    write_file("results.csv", small)
+    process = start_command("results.csv")
     process.close_output()
     expect process.wait_for_exit(1m) == 141
   })
@@ -62,7 +95,7 @@ test "an option that's out of range is refused" with scenarios {
     "--penalty nan",
   )
   with_tool(() => {
-    result = run_command("small.csv {option}")
+    result = run(option, small, from: :file)
     expect result.exit_code == 2 and result.stdout == ""
   })
 }
@@ -84,18 +117,22 @@ fn suggested(stdout: Str) -> List<List<Text>> {
   rest.lines().map(line => line.words().map(word => copy word))
 }
 
+// Returns each suggestion's extract and assay, as in "sage yeast".
+fn suggested_pairs(stdout: Str) -> List<Text> {
+  suggested(stdout).map(cells => cells[..2].join(" "))
+}
+
 test "a pair is estimated from the extracts that act alike, in the assay's own units"
     with scenarios {
   with_tool(() => {
     // One result can only pin down one factor. Any others would keep part of their random start.
     arguments = "--withhold 0 --factors 1 --rounds 400"
-    highest = suggested(run_command(arguments, input: lookalikes).stdout)
+    highest = suggested(report_of(arguments, lookalikes))
     expect highest.map(cells => cells[..2].join(" ")) == ["thyme yeast", "basil yeast"]
     expect highest[0][2].to_float() is some(high) and 8.0 < high < 10.0
     expect highest[1][2].to_float() is some(low) and 0.0 < low < 2.0
 
-    lowest = suggested(run_command("{arguments} --lowest --top 1", input: lookalikes).stdout)
-    expect lowest.map(cells => cells[..2].join(" ")) == ["basil yeast"]
+    expect suggested_pairs(report_of("{arguments} --lowest --top 1", lookalikes)) == ["basil yeast"]
   })
 }
 
@@ -118,16 +155,8 @@ fn as_csv(names: Table, rows: [List<Measurement>]) -> Text {
   text
 }
 
-// Returns every pair that the command can suggest.
-fn suggest_all(input: Str, arguments: Str) -> List<List<Text>> {
-  result = run_command("--top 9999 --rounds 5 {arguments}", input: input)
-  expect result.exit_code == 0
-  suggested(result.stdout)
-}
-
-fn pairs_to_suggest(input: Str, arguments: Str) -> List<Text> {
-  suggest_all(input, arguments).map(cells => cells[..2].join(" ")).sorted()
-}
+// Options for a quick fit, and a list of every pair that the command can suggest.
+const every_pair = "--top 9999 --rounds 5"
 
 fn expect_no_influence(known: Table, percent: holdout.Percent, threads: Int, seed: u64) {
   (fitted, withheld) = plain.split(known, percent, seed)
@@ -137,13 +166,13 @@ fn expect_no_influence(known: Table, percent: holdout.Percent, threads: Int, see
 
   with_tool(() => {
     // Simulated threads take their turns in the same order each time, so a run repeats exactly.
-    same = "--threads {threads} --seed {seed}"
-    original = suggest_all(as_csv(known, known.rows), "{same} --withhold {percent}")
-    expect suggest_all(as_csv(known, falsified), "{same} --withhold {percent}") == original
+    same = "{every_pair} --threads {threads} --seed {seed}"
+    original = suggested(report_of("{same} --withhold {percent}", as_csv(known, known.rows)))
+    expect suggested(report_of("{same} --withhold {percent}", as_csv(known, falsified))) == original
 
     // Once they're gone from the file, the withheld pairs count as untested too.
     whole_file = as_csv(known, known.rows)
-    without = suggest_all(as_csv(known, fitted), "{same} --withhold 0")
+    without = suggested(report_of("{same} --withhold 0", as_csv(known, fitted)))
     expect without.filter(cells => not whole_file.contains("{cells[0]},{cells[1]},")) == original
   })
 }
@@ -169,7 +198,9 @@ test "no pair in the file is suggested, even if it's withheld" (seed: u64) with 
   known = planted(seed)
   input = as_csv(known, known.rows)
   with_tool(() => {
-    for cells in suggest_all(input, "--threads 3 --withhold 30 --seed {seed}") {
+    for cells in suggested(
+      report_of("{every_pair} --threads 3 --withhold 30 --seed {seed}", input)
+    ) {
       expect not input.contains("{cells[0]},{cells[1]},")
     }
   })
@@ -178,8 +209,8 @@ test "no pair in the file is suggested, even if it's withheld" (seed: u64) with 
 test "an invisible mark in a name doesn't make a suggestion read like a tested pair"
     with scenarios {
   with_tool(() => {
-    pairs = suggest_all("{lookalikes}\nsage\u{200e},mold,80", "--withhold 0")
-      .map(cells => cells[..2].join(" "))
+    pairs =
+      suggested_pairs(report_of("{every_pair} --withhold 0", "{lookalikes}\nsage\u{200e},mold,80"))
     expect pairs.sorted() == ["basil yeast", `sage\u{200e} yeast`, "thyme yeast"]
   })
 }
@@ -187,7 +218,7 @@ test "an invisible mark in a name doesn't make a suggestion read like a tested p
 test "a suggestion that reads like a tested pair comes with a warning" with scenarios {
   with_tool(() => {
     // Only the thyme with a zero-width space has been tested against yeast.
-    stdout = run_command("--withhold 0", input: "{lookalikes}\nthyme\u{200b},yeast,8").stdout
+    stdout = report_of("--withhold 0", "{lookalikes}\nthyme\u{200b},yeast,8")
     expect stdout.lines()
       .has(`These extracts' names look alike, but count as different: "thyme", "thyme\u{200b}"`)
   })
@@ -234,7 +265,7 @@ test "it warns just when a suggested name has a look-alike, and shows how they d
         "{one},mold,20\n{other},mold,30\n{other},yeast,3"
       }
 
-      stdout = run_command("--withhold 0", input: "{lookalikes}\n{lines}").stdout
+      stdout = report_of("--withhold 0", "{lookalikes}\n{lines}")
       warnings = stdout.lines().filter(line => line.contains("look alike"))
       expect warnings.size == Int(all_disguises.has(kind))
       for warning in warnings {
@@ -249,10 +280,9 @@ test "it warns just when a suggested name has a look-alike, and shows how they d
 test "another lab's assays aren't suggested if it shares no extract or assay" with scenarios {
   other_lab = "kelp,rust,5\nkelp,blight,50\ndulse,rust,1\ndulse,blight,10"
   with_tool(() => {
-    pairs =
-      suggest_all("{lookalikes}\n{other_lab}", "--withhold 0").map(cells => cells[..2].join(" "))
+    pairs = suggested_pairs(report_of("{every_pair} --withhold 0", "{lookalikes}\n{other_lab}"))
     expect pairs.sorted() == ["basil yeast", "thyme yeast"]
-    expect run_command("--withhold 0", input: "{lookalikes}\n{other_lab}").stdout
+    expect report_of("--withhold 0", "{lookalikes}\n{other_lab}")
       .contains("fall into 2 unconnected groups")
   })
 }
@@ -270,10 +300,10 @@ test "putting separate labs' results in one file adds no pair to suggest, and lo
     as_csv(own, own.rows).trim_prefix(header) + "e0-{lab},control,1\n"
   })
 
-  options = "--withhold {percent} --threads {threads} --seed {seed}"
+  options = "{every_pair} --withhold {percent} --threads {threads} --seed {seed}"
   with_tool(() => {
-    apart = labs.flat_map(lines => pairs_to_suggest(header + lines, options))
-    expect pairs_to_suggest(header + labs.join(""), options) == apart.sorted()
+    apart = labs.flat_map(lines => suggested_pairs(report_of(options, header + lines)))
+    expect suggested_pairs(report_of(options, header + labs.join(""))).sorted() == apart.sorted()
   })
 }
 
@@ -281,7 +311,7 @@ test "an assay whose results are all the same isn't suggested, though one of the
     with scenarios {
   flat = "sage,pH,0.1\nsage,pH,0.2\nmint,pH,0.15"
   with_tool(() => {
-    expect pairs_to_suggest("{lookalikes}\n{flat}", "--withhold 0")
+    expect suggested_pairs(report_of("{every_pair} --withhold 0", "{lookalikes}\n{flat}")).sorted()
       == ["basil yeast", "thyme yeast"]
   })
 }
@@ -300,16 +330,15 @@ test "a withheld result that's wildly off gets the warning, however large it is"
     for wild in [1.0, -1e100, 1e200, -1e300, F64.max_value()] {
       var rows = copy known.rows
       rows[extract][at].value = wild
-      result = run_command("--withhold 30 --rounds 5 --seed {seed}", input: as_csv(known, rows))
-      expect result.stdout.contains(no_better)
+      stdout = report_of("--withhold 30 --rounds 5 --seed {seed}", as_csv(known, rows))
+      expect stdout.contains(no_better)
     }
   })
 }
 
 test "a file with no results is reported as such" with scenarios {
   with_tool(() => {
-    result = run_command("", input: "extract,assay,value\n")
-    expect result.exit_code == 0 and result.stdout.starts_with("0 extracts and 0 assays.")
+    expect report_of("", header).starts_with("0 extracts and 0 assays.")
   })
 }
 
@@ -329,15 +358,9 @@ fn expect_plain_answers(
   learned = plain.fit(fitted, known.assays.size, settings)
   var options = "--factors {settings.factors} --rounds {settings.rounds} --seed {settings.seed}"
   if is_lowest { options += " --lowest" }
-  if not described.is_empty() {
-    write_file("assays.csv", as_description(described))
-    options += " --assays assays.csv"
-  }
-
-  stdout = run_command(
-    "--threads 1 --top 999 --withhold {percent} --penalty {settings.penalty} {options}",
-    input: input,
-  ).stdout
+  options += " --threads 1 --top 999 --withhold {percent} --penalty {settings.penalty}"
+  description: Text? = if described.is_empty() { none } else { as_description(described) }
+  stdout = report_of(options, input, description)
   lines = stdout.lines().map(line => line.words().list().join(" "))
 
   counts = [fitted, withheld].map(rows => rows.sum(row => row.size))
@@ -422,11 +445,9 @@ const no_better = "The fit does little or no better than each assay's mean"
 
 // Returns the cells of the row of standard deviations, if there is one, and whether the report
 // warns that the fit is no better than the mean.
-fn verdict(input: Str, arguments: Str) -> (List<Text>, Bool) {
-  result = run_command(arguments, input: input)
-  expect result.exit_code == 0
-  rows = result.stdout.lines().filter(line => line.starts_with("standard deviations"))
-  (rows.flat_map(row => row.words().map(word => copy word)), result.stdout.contains(no_better))
+fn verdict(stdout: Str) -> (List<Text>, Bool) {
+  rows = stdout.lines().filter(line => line.starts_with("standard deviations"))
+  (rows.flat_map(row => row.words().map(word => copy word)), stdout.contains(no_better))
 }
 
 type FewThreads = Int where 1 <= it <= 4
@@ -440,7 +461,7 @@ test "changing or removing a small assay's withheld results doesn't change the f
   (fitted, withheld) = plain.split(known, percent, seed)
   options = "--factors 2 --rounds 30 --withhold {percent} --threads {threads} --seed {seed}"
   with_tool(() => {
-    original = verdict(as_csv(known, known.rows), options)
+    original = verdict(report_of(options, as_csv(known, known.rows)))
     for replacement in [some(10.0), -1e6, F64.max_value(), none] {
       changed = withheld.map(row => row.filter_map(each => {
         if not plain.is_small(fitted, each.assay) { return each }
@@ -448,15 +469,8 @@ test "changing or removing a small assay's withheld results doesn't change the f
       }))
 
       input = as_csv(known, fitted) + as_csv(known, changed).trim_prefix(header)
-      expect verdict(input, options) == original
+      expect verdict(report_of(options, input)) == original
     }
-  })
-}
-
-fn expect_report(input: Str, arguments: Str, stdout: Str) {
-  with_tool(() => {
-    write_file("results.csv", input)
-    expect run_command("results.csv {arguments}") == CommandResult { stdout }
   })
 }
 
@@ -482,7 +496,10 @@ test "one barely started assay doesn't ruin the error in standard deviations" wi
     tansy    E. coli zone mm      15.416   2.04
 
     """
-  expect_report(example.utf8_lossy() + lines, "--factors 3 --threads 1 --top 3", expected)
+  with_tool(() => {
+    expect report_of("--factors 3 --threads 1 --top 3", example.utf8_lossy() + lines, from: :file)
+      == expected
+  })
 }
 
 test "an assay of four fitted pairs is small, even if one is listed twice, and five isn't"
@@ -518,7 +535,10 @@ test "an assay of four fitted pairs is small, even if one is listed twice, and f
     tansy    Candida zone mm    19.673   2.16
 
     """
-  expect_report(example.utf8_lossy() + lines, "--factors 3 --threads 1 --top 3", expected)
+  with_tool(() => {
+    expect report_of("--factors 3 --threads 1 --top 3", example.utf8_lossy() + lines, from: :file)
+      == expected
+  })
 }
 
 test "the notes on what's left out come in order, and before the warning" with scenarios {
@@ -552,7 +572,10 @@ test "the notes on what's left out come in order, and before the warning" with s
     tansy    E. coli zone mm    15.415   2.04
 
     """
-  expect_report(example.utf8_lossy() + lines, "--factors 3 --threads 1 --top 3", expected)
+  with_tool(() => {
+    expect report_of("--factors 3 --threads 1 --top 3", example.utf8_lossy() + lines, from: :file)
+      == expected
+  })
 }
 
 test "with --top 0, it says that no suggestions were asked for" with scenarios {
@@ -567,7 +590,9 @@ test "with --top 0, it says that no suggestions were asked for" with scenarios {
     No suggestions were asked for.
 
     """
-  expect_report(example.utf8_lossy(), "--factors 3 --threads 1 --top 0", expected)
+  with_tool(() => {
+    expect report_of("--factors 3 --threads 1 --top 0", example, from: :file) == expected
+  })
 }
 
 test "a file of small assays has too few results to judge the fit" with scenarios {
@@ -592,7 +617,9 @@ test "a file of small assays has too few results to judge the fit" with scenario
     No suggestions were asked for.
 
     """
-  expect_report(header + lines, "--threads 1 --top 0", expected)
+  with_tool(() => {
+    expect report_of("--threads 1 --top 0", header + lines, from: :file) == expected
+  })
 }
 
 test "it says so if the untested pairs all lie across unconnected groups" with scenarios {
@@ -611,7 +638,9 @@ test "it says so if the untested pairs all lie across unconnected groups" with s
     No untested pair has an estimate.
 
     """
-  expect_report(header + lines, "--threads 1 --withhold 0", expected)
+  with_tool(() => {
+    expect report_of("--threads 1 --withhold 0", header + lines, from: :file) == expected
+  })
 }
 
 test "a full table has no untested pairs, even with --top 0" with scenarios {
@@ -629,7 +658,9 @@ test "a full table has no untested pairs, even with --top 0" with scenarios {
     There are no untested pairs to suggest.
 
     """
-  expect_report(header + lines, "--threads 1 --withhold 0 --top 0", expected)
+  with_tool(() => {
+    expect report_of("--threads 1 --withhold 0 --top 0", header + lines, from: :file) == expected
+  })
 }
 
 test "for every small table, the last line gives the true reason if nothing is suggested"
@@ -646,7 +677,7 @@ test "for every small table, the last line gives the true reason if nothing is s
       settings = plain.Settings { factors: 1, rounds: 1, penalty: 0.05, seed: 1 }
       estimates = plain.fit(fitted, known.assays.size, settings).ranking(known.rows)
 
-      stdout = run_command("--top {top} --withhold {percent} --rounds 1", input: input).stdout
+      stdout = report_of("--top {top} --withhold {percent} --rounds 1", input)
       expect stdout.contains(" 0 untested.") == is_full
       expect stdout.ends_with("\nThere are no untested pairs to suggest.\n") == is_full
       expect stdout.ends_with("\nNo suggestions were asked for.\n") == (not is_full and top == 0)
@@ -654,12 +685,6 @@ test "for every small table, the last line gives the true reason if nothing is s
         == (not is_full and top > 0 and estimates.is_empty())
     }
   })
-}
-
-// Runs the command on one thread, with `description` as the file of --assays.
-fn run_described(description: Str, input: Str, arguments: Str) -> CommandResult {
-  write_file("assays.csv", description)
-  run_command("--assays assays.csv --threads 1 {arguments}", input: input)
 }
 
 test "an assay's own direction outranks --lowest, which is the default for the rest"
@@ -673,9 +698,9 @@ test "an assay's own direction outranks --lowest, which is the default for the r
       ("", "", "thyme"),
       ("", "--lowest", "basil"),
     ] {
-      arguments = "--withhold 0 --factors 1 {option}"
-      result = run_described("assay,better\nyeast,{better}\nmold,neither", lookalikes, arguments)
-      expect suggested(result.stdout)[0][0] == first
+      description = "assay,better\nyeast,{better}\nmold,neither"
+      stdout = report_of("--threads 1 --withhold 0 --factors 1 {option}", lookalikes, description)
+      expect suggested(stdout)[0][0] == first
     }
   })
 }
@@ -699,13 +724,12 @@ test "the last line mentions the assays marked neither, just if the results have
     """
   description = "assay,better\ntoxicity,neither\n"
   with_tool(() => {
-    expect run_described(description, header + lines, "--withhold 0")
-      == CommandResult { stdout: expected }
-    expect run_described(description, header + lines, "--withhold 0 --top 0").stdout
+    expect report_of("--threads 1 --withhold 0", header + lines, description) == expected
+    expect report_of("--threads 1 --withhold 0 --top 0", header + lines, description)
       .ends_with("\nNo suggestions were asked for.\n")
-    expect run_described(description, header + lines + "\nsage,toxicity,9", "").stdout
+    expect report_of("--threads 1", header + lines + "\nsage,toxicity,9", description)
       .ends_with("\nThere are no untested pairs to suggest.\n")
-    expect run_described(description, small, "").stdout
+    expect report_of("--threads 1", small, description)
       .ends_with("\nNo untested pair has an estimate.\n")
   })
 }
@@ -714,12 +738,12 @@ test "described assays that have no results are listed on the second line" with 
   description = "assay,better\nzone,high\nmold,low\nYeast,\nmic\u{200e},low\n"
   input = "{lookalikes}\nkelp,rust,5\ndulse,rust,1"
   with_tool(() => {
-    lines = run_described(description, input, "--withhold 0").stdout.lines().map(line => copy line)
+    lines = report_of("--threads 1 --withhold 0", input, description).lines().map(line => copy line)
     expect lines[1] == `These described assays have no results: "zone", "Yeast", "mic\u{200e}"`
     expect lines[2].contains("2 unconnected groups")
 
     // An assay has results even if they're all withheld.
-    stdout = run_described("assay,better\nx,low\ny,low", small, "--withhold 99").stdout
+    stdout = report_of("--threads 1 --withhold 99", small, "assay,better\nx,low\ny,low")
     expect stdout.contains(" 0 fitted") and not stdout.contains("no results:")
   })
 }
@@ -727,10 +751,9 @@ test "described assays that have no results are listed on the second line" with 
 test "a description that's bad, or can't be read, is refused under its name" with scenarios {
   input = "{header}mint,IC50,12\nsage,IC50,3\n"
   with_tool(() => {
-    expect run_described("assay,better\nIC50,low\nMIC,low\nIC50,low\n", input, "")
+    expect run("--threads 1", input, "assay,better\nIC50,low\nMIC,low\nIC50,low\n")
       == refused(1, `"assays.csv": line 4: "IC50" is already described`)
-    expect run_command("--assays missing.csv", input: input)
-      == refused(2, `"missing.csv": no such file or folder`)
+    expect run("--assays missing.csv", input) == refused(2, `"missing.csv": no such file or folder`)
   })
 }
 
@@ -810,10 +833,10 @@ test "a log assay's withheld results change no estimate either" (seed: u64, thre
     "{cells[0]},{cells[1]},{if is_withheld { "1e9" } else { cells[2][..] }}\n"
   })
 
-  options = "--assays assays.csv --withhold 30 --threads {threads} --seed {seed}"
+  options = "{every_pair} --withhold 30 --threads {threads} --seed {seed}"
   with_tool(() => {
-    write_file("assays.csv", description)
-    expect suggest_all(header + falsified.join(""), options) == suggest_all(input, options)
+    expect suggested(report_of(options, header + falsified.join(""), description))
+      == suggested(report_of(options, input, description))
   })
 }
 
@@ -821,7 +844,7 @@ test "a value of zero in a log assay is refused, even if it would be withheld" w
   input = "{header}mint,zone,0\nmint,IC50,12\nsage,IC50,3\nbasil,IC50,0\n"
   option = each("", "--withhold 0", "--withhold 99")
   with_tool(() => {
-    expect run_described("assay,scale\nIC50,log\nzone,linear\n", input, option)
+    expect run("--threads 1 {option}", input, "assay,scale\nIC50,log\nzone,linear\n")
       == refused(1, `line 5: "0" isn't above zero, as the values of a log assay have to be`)
   })
 }
@@ -832,12 +855,11 @@ test "directions and limits change no score, and no estimate is beyond a limit" 
 ) with scenarios {
   known = planted(seed, 20, 8)
   described = made_up_descriptions(known, seed)
-  (input, options) = (as_csv(known, known.rows), "--threads {threads} --seed {seed}")
+  (input, options) = (as_csv(known, known.rows), "{every_pair} --threads {threads} --seed {seed}")
   with_tool(() => {
-    write_file("assays.csv", as_description(described))
-    found = suggest_all(input, "{options} --assays assays.csv")
-    wanted =
-      suggest_all(input, options).filter(cells => described.get(cells[1])?.better != "neither")
+    found = suggested(report_of(options, input, as_description(described)))
+    wanted = suggested(report_of(options, input))
+      .filter(cells => described.get(cells[1])?.better != "neither")
     scores =
       [found, wanted].map(rows => rows.map(cells => "{cells[0]} {cells[1]} {cells[3]}").sorted())
     expect scores[0] == scores[1]
@@ -858,7 +880,7 @@ test "directions and limits change no score, and no estimate is beyond a limit" 
 test "a value like >100 is still refused in an assay that isn't described" with scenarios {
   input = "{header}mint,IC50,>100\nsage,IC50,3\nmint,MIC,>512\n"
   with_tool(() => {
-    expect run_described("assay,scale\nIC50,log\n", input, "")
+    expect run("--threads 1", input, "assay,scale\nIC50,log\n")
       == refused(1, `line 4: ">512" isn't a finite number (leave out the pairs that are untested)`)
   })
 }
@@ -892,10 +914,8 @@ test "potencies, percentages and a toxicity screen are ranked in one list" with 
 
     """
   with_tool(() => {
-    write_file("assays.csv", mixed_assays)
-    write_file("results.csv", mixed_units)
-    expect run_command("results.csv --assays assays.csv --threads 1 --factors 2")
-      == CommandResult { stdout: expected }
+    expect report_of("--threads 1 --factors 2", mixed_units, mixed_assays.utf8_lossy(), from: :file)
+      == expected
   })
 }
 
@@ -925,8 +945,8 @@ test "a loosely written description is read, and the rest get the defaults" with
 
     """
   with_tool(() => {
-    expect run_described(description, mixed_units.utf8_lossy(), "--factors 2 --lowest --top 9")
-      == CommandResult { stdout: expected }
+    expect report_of("--threads 1 --factors 2 --lowest --top 9", mixed_units, description)
+      == expected
   })
 }
 
@@ -958,20 +978,19 @@ test "repeats, signs and a min work together" with scenarios {
 
     """
   with_tool(() => {
-    expect run_described(description, input, "--factors 1 --withhold 0")
-      == CommandResult { stdout: expected }
+    expect report_of("--threads 1 --factors 1 --withhold 0", input, description) == expected
   })
 }
 
 test "a pair whose values are all ignored was still tested, so it isn't suggested" with scenarios {
   description = "assay,ignore_above\nyeast,100\n"
   with_tool(() => {
-    stdout = run_described(description, "{lookalikes}\nthyme,yeast,900", "--withhold 0").stdout
+    stdout = report_of("--threads 1 --withhold 0", "{lookalikes}\nthyme,yeast,900", description)
     expect stdout.starts_with("4 extracts and 2 assays. Pairs: 6 fitted, 0 withheld, 1 untested.\n")
-    expect suggested(stdout).map(cells => cells[..2].join(" ")) == ["basil yeast"]
+    expect suggested_pairs(stdout) == ["basil yeast"]
 
     full = "{lookalikes}\nthyme,yeast,900\nbasil,yeast,101\nbasil,yeast,102"
-    expect run_described(description, full, "--withhold 0").stdout
+    expect report_of("--threads 1 --withhold 0", full, description)
       .ends_with("\nThere are no untested pairs to suggest.\n")
   })
 }
@@ -1040,8 +1059,7 @@ test "bad lines and bad bounds are refused, with their numbers" with scenarios {
     ),
   )
   with_tool(() => {
-    write_file("results.csv", header + lines)
-    expect run_described(description, "", "results.csv") == refused(1, message)
+    expect run("--threads 1", header + lines, description, from: :file) == refused(1, message)
   })
 }
 
@@ -1079,9 +1097,8 @@ test "mistyped repeats are ignored, and leave the estimates as they were" with s
 
     """
   with_tool(() => {
-    write_file("results.csv", concat([mixed_units, slips]))
-    expect run_described(description, "", "results.csv --factors 2 --top 4")
-      == CommandResult { stdout: expected }
+    input = concat([mixed_units, slips])
+    expect report_of("--threads 1 --factors 2 --top 4", input, description, from: :file) == expected
   })
 }
 
@@ -1114,8 +1131,7 @@ test "each ignored line is counted, after the assays that have no results" with 
 
     """
   with_tool(() => {
-    expect run_described(description, input, "--factors 1 --withhold 0")
-      == CommandResult { stdout: expected }
+    expect report_of("--threads 1 --factors 1 --withhold 0", input, description) == expected
   })
 }
 
@@ -1146,8 +1162,7 @@ test "a value like >100 is judged as just that number" with scenarios {
 
     """
   with_tool(() => {
-    expect run_described(description, input, "--factors 1 --withhold 0")
-      == CommandResult { stdout: expected }
+    expect report_of("--threads 1 --factors 1 --withhold 0", input, description) == expected
   })
 }
 
@@ -1169,7 +1184,7 @@ test "a value on a bound or beyond a max is kept, and then no line is added" wit
 
     """
   with_tool(() => {
-    expect run_described(description, input, "--withhold 0") == CommandResult { stdout: expected }
+    expect report_of("--threads 1 --withhold 0", input, description) == expected
   })
 }
 
@@ -1179,13 +1194,13 @@ test "an extract or an assay whose values are all ignored still counts, but link
   slips = "kelp,yeast,-1\nsage,rust,-1\nsage,mic\u{200e},0\nnettle,mic\u{200e},0.5"
   input = "{lookalikes}\nkelp,rust,5\ndulse,rust,1\n{slips}"
   with_tool(() => {
-    stdout = run_described(description, input, "--withhold 0").stdout
+    stdout = report_of("--threads 1 --withhold 0", input, description)
     expect stdout.lines()[..3] == [
       "7 extracts and 4 assays. Pairs: 8 fitted, 0 withheld, 16 untested.",
       `Values ignored: 1 in "yeast", 2 in "mic\u{200e}", 1 in "rust"`,
       "The fitted results fall into 2 unconnected groups, so pairs across them have no estimate.",
     ]
-    expect suggested(stdout).map(cells => cells[..2].join(" ")) == ["thyme yeast", "basil yeast"]
+    expect suggested_pairs(stdout) == ["thyme yeast", "basil yeast"]
   })
 }
 
@@ -1206,19 +1221,19 @@ test "changing or removing the ignored values changes no estimate and no error" 
 
   scales = List.filled_by(6, i => "a{i},{if i < 3 { "log" } else { "linear" }},-1000,1e6\n")
   options = "--top 999 --rounds 5 --withhold {percent} --threads {threads} --seed {seed}"
+  description = "assay,scale,ignore_below,ignore_above\n" + scales.join("")
   with_tool(() => {
-    write_file("assays.csv", "assay,scale,ignore_below,ignore_above\n" + scales.join(""))
     [first, second, without] = [files[0], files[1], header + good].map(input => {
-      run_command("--assays assays.csv {options}", input: input)
+      report_of(options, input, description)
     }) else panic("there are three")
 
-    expect first.exit_code == 0 and first == second
+    expect first == second
 
     // Once they're gone from the file, their pairs may count as untested.
-    expect first.stdout.cut_text("\n\n").1?.cut_text("\n\n").0
-      == without.stdout.cut_text("\n\n").1?.cut_text("\n\n").0
-    expect suggested(first.stdout)
-      == suggested(without.stdout).filter(cells => not pairs.has("{cells[0]},{cells[1]}"))
+    expect first.cut_text("\n\n").1?.cut_text("\n\n").0
+      == without.cut_text("\n\n").1?.cut_text("\n\n").0
+    expect suggested(first)
+      == suggested(without).filter(cells => not pairs.has("{cells[0]},{cells[1]}"))
   })
 }
 
@@ -1283,7 +1298,10 @@ test "a retest of only a screen's hits comes with a warning" with scenarios {
   screens = lines_of("screen A", 1, screen_a)
     + lines_of("screen B", 1, screen_b)
     + lines_of("screen C", 1, screen_c)
-  expect_report(header + screens + retests, "--threads 1 --factors 3 --top 3", expected)
+  with_tool(() => {
+    expect report_of("--threads 1 --factors 3 --top 3", header + screens + retests, from: :file)
+      == expected
+  })
 }
 
 test "the warning takes ten extracts in either outer quarter, and a suggestion" with scenarios {
@@ -1345,11 +1363,9 @@ test "the warning takes ten extracts in either outer quarter, and a suggestion" 
 
     """
   with_tool(() => {
-    expect run_described(
-      "assay,better\ntoxicity,neither\n",
-      input,
-      "--factors 2 --withhold 0 --top 40",
-    ) == CommandResult { stdout: expected }
+    description = "assay,better\ntoxicity,neither\n"
+    expect report_of("--threads 1 --factors 2 --withhold 0 --top 40", input, description)
+      == expected
   })
 }
 
@@ -1402,8 +1418,7 @@ test "it lists just the suggested assays that were run only on another's extreme
   (fitted, _) = plain.split(known, percent, seed)
   options = "--top {top} --rounds 3 --withhold {percent} --threads {threads} --seed {seed}"
   with_tool(() => {
-    write_file("assays.csv", as_description(described))
-    stdout = run_command("--assays assays.csv {options}", input: input).stdout
+    stdout = report_of(options, input, as_description(described))
     var listed = List<Text>()
     for assay, name in known.assays {
       if suggested(stdout).any(cells => cells[1] == name)
@@ -1424,7 +1439,7 @@ test "the warning about retests escapes their names, and comes after the other w
     + lines_of("ré\u{200e}", 1, "1 2 3 4 5 6 7 8 9 10")
     + lines_of("Ré", 31, "1 2 3 4 5 6 7 8 9 10")
   with_tool(() => {
-    stdout = run_described("assay,min,notes", input, "--withhold 0 --top 99").stdout
+    stdout = report_of("--threads 1 --withhold 0 --top 99", input, "assay,min,notes")
     lines = stdout.lines()
     expect lines[1].contains("look alike")
     expect lines[2] == `These columns of the description aren't used: "notes"`
@@ -1459,8 +1474,7 @@ test "a misspelled column in the description is listed" with scenarios {
 
     """
   with_tool(() => {
-    expect run_described(description, with_slip, "--factors 1 --withhold 0")
-      == CommandResult { stdout: expected }
+    expect report_of("--threads 1 --factors 1 --withhold 0", with_slip, description) == expected
   })
 }
 
@@ -1478,8 +1492,7 @@ test "spelled right, it isn't, and the pair that it empties counts nowhere" with
 
     """
   with_tool(() => {
-    expect run_described(description, with_slip, "--factors 1 --withhold 0")
-      == CommandResult { stdout: expected }
+    expect report_of("--threads 1 --factors 1 --withhold 0", with_slip, description) == expected
   })
 }
 
@@ -1514,15 +1527,15 @@ test "a description's other columns are listed as they're written, and change no
     [all, used] = [columns, columns.filter(column => column.2 == "")].map(some_columns => {
       description = "{some_columns.map(column => column.0).join(",")}\n"
         + some_columns.map(column => column.1).join(",")
-      run_described(description, with_slip, "--factors 1 --withhold 0")
+      report_of("--threads 1 --factors 1 --withhold 0", with_slip, description)
     }) else panic("there are two")
 
-    expect used.exit_code == 0 and not used.stdout.contains("aren't used")
+    expect not used.contains("aren't used")
     unused = columns.filter(column => column.2 != "").map(column => "\"{column.2}\"")
     if unused.is_empty() { return }
-    (first_paragraph, some(rest)) = used.stdout.cut_text("\n\n") else panic("there are three")
+    (first_paragraph, some(rest)) = used.cut_text("\n\n") else panic("there are three")
     line = "These columns of the description aren't used: {unused.join(", ")}"
-    expect all == CommandResult { stdout: "{first_paragraph}\n{line}\n\n{rest}" }
+    expect all == "{first_paragraph}\n{line}\n\n{rest}"
   })
 }
 
@@ -1548,7 +1561,9 @@ test "a missing space, or a Cyrillic capital, gets the warning about look-alikes
     мята     E. coli    1.3119  -0.38
 
     """
-  expect_report(input, "--threads 1 --factors 1 --withhold 0", expected)
+  with_tool(() => {
+    expect report_of("--threads 1 --factors 1 --withhold 0", input, from: :file) == expected
+  })
 }
 
 test "so does a control character or a Greek capital, but nine and vine don't" with scenarios {
@@ -1577,7 +1592,9 @@ test "so does a control character or a Greek capital, but nine and vine don't" w
     nine     Α-Amylase    1.2198  -0.85
 
     """
-  expect_report(input, "--threads 1 --factors 1 --withhold 0", expected)
+  with_tool(() => {
+    expect report_of("--threads 1 --factors 1 --withhold 0", input, from: :file) == expected
+  })
 }
 
 test "a spreadsheet's empty rows are skipped in both files" with scenarios {
@@ -1594,19 +1611,16 @@ test "a spreadsheet's empty rows are skipped in both files" with scenarios {
 
     """
   with_tool(() => {
-    write_file("results.csv", input)
-    expect run_described(
-      "assay,better\n,\nIC50,low\n,\n",
-      "",
-      "results.csv --factors 1 --withhold 0",
-    ) == CommandResult { stdout: expected }
+    description = "assay,better\n,\nIC50,low\n,\n"
+    expect report_of("--threads 1 --factors 1 --withhold 0", input, description, from: :file)
+      == expected
   })
 }
 
 test "they count in line numbers, and a row with just a note is still refused" with scenarios {
   input = "extract,assay,value,note\nsage,MIC,1,\n,,,\n,,,\nmint,MIC,2,\n,,,new plate\n"
   with_tool(() => {
-    expect run_command("", input: input) == refused(1, "line 6: an extract or an assay has no name")
+    expect run("", input) == refused(1, "line 6: an extract or an assay has no name")
   })
 }
 
@@ -1647,13 +1661,13 @@ test "adding empty rows to either file changes no report, and only moves a refus
 
   (description, input) = (padded(files[0], edit rng), padded(files[1], edit rng))
   with_tool(() => {
-    found = run_described(description.0, input.0, "--rounds 3")
-    without = run_described(files[0].join("\n"), files[1].join("\n"), "--rounds 3")
+    found = run("--threads 1 --rounds 3", input.0, description.0)
+    without = run("--threads 1 --rounds 3", files[1].join("\n"), files[0].join("\n"))
     expect found.stdout == without.stdout and found.exit_code == without.exit_code
 
     // What follows an unclosed quote isn't rows, so a quote there changes what's wrong.
     if files.any(rows => rows.has(unclosed_row)) { return }
-    expect found == run_described(description.1, input.1, "--rounds 3")
+    expect found == run("--threads 1 --rounds 3", input.1, description.1)
   })
 }
 
@@ -1661,9 +1675,9 @@ test "lines that look like empty rows are part of the cell if its quote isn't cl
     with scenarios {
   start = "assay,min\n,\nx,\"\n,\n"
   with_tool(() => {
-    expect run_described(start, small, "")
+    expect run("--threads 1", small, start)
       == refused(1, `"assays.csv": line 3: a quote isn't closed`)
-    expect run_described(start + "\" \"\n", small, "")
+    expect run("--threads 1", small, start + "\" \"\n")
       == refused(1, `"assays.csv": line 5: there's text after a cell's closing quote`)
   })
 }
