@@ -2,38 +2,42 @@
 import printf
 import random
 import unicode
-import server/scenarios { CommandResult, run_command, start_command, write_file }
+import server/scenarios { CommandResult, run_command, start_command }
 import ./helpers { as_description, empty_rows, planted_rows }
 import ./plain { Measurement, Table }
 
 const header = "extract,assay,value\n"
 const small = "extract,assay,value\nsage,x,1\nsage,y,2\nmint,x,3\n"
 
-fn with_tool(scene: fn()) { scenarios.run(main, autostart: false, scene) }
+with scenarios
 
 // Where the command gets the results from.
 type Source = standard_input | file
 
-// Runs the command. `assays` is the text of the file of --assays, if it's given one.
+// Runs the command on a new machine. `assays` is the text of the file of --assays, if it gets one.
 fn run(
   options: Str,
   results: [u8],
   assays: Str? = none,
   from: Source = :standard_input,
 ) -> CommandResult {
-  var arguments = copy options
-  if assays is some(text) {
-    write_file("assays.csv", text)
-    arguments += " --assays assays.csv"
+  var arguments = copy options, input: [u8] = results, files = List<(Str, [u8])>()
+  if from is :file {
+    (arguments, input) = ("results.csv {options}", [])
+    files.push(("results.csv", results))
   }
 
-  match from {
-    :standard_input => run_command(arguments, input: results)
-    :file => {
-      write_file("results.csv", results)
-      run_command("results.csv {arguments}")
-    }
+  if assays is some(text) {
+    arguments += " --assays assays.csv"
+    files.push(("assays.csv", text.bytes))
   }
+
+  var ended = CommandResult {}
+  scenarios.run(main, autostart: false, files: files, () => {
+    ended = run_command(arguments, input: input)
+  })
+
+  ended
 }
 
 // Returns what a run prints. It has to succeed.
@@ -52,38 +56,33 @@ fn refused(exit_code: u8, message: Str) -> CommandResult {
   CommandResult { exit_code, stderr: "columns: {message}\n" }
 }
 
-test "it reads a file or standard input" with scenarios {
-  with_tool(() => {
-    expected = """
-      2 extracts and 2 assays. Pairs: 3 fitted, 0 withheld, 1 untested.
+test "it reads a file or standard input" {
+  expected = """
+    2 extracts and 2 assays. Pairs: 3 fitted, 0 withheld, 1 untested.
 
-      No results were withheld, so the error is unknown.
+    No results were withheld, so the error is unknown.
 
-      No untested pair has an estimate.
+    No untested pair has an estimate.
 
-      """
-    expect report_of("", small, from: each(Source.all)) == expected
-  })
+    """
+  expect report_of("", small, from: each(Source.all)) == expected
 }
 
-test "input that can't be used is refused" with scenarios {
-  with_tool(() => {
-    expect run("absent", "") == refused(2, "\"absent\": no such file or folder")
-    expect run("", "a,b\n") == refused(1, "line 1: the header has no column called extract")
-    expect run("", [u8(0xe9)], from: :file) == refused(1, "the input isn't UTF-8")
-  })
+test "input that can't be used is refused" {
+  expect run("absent", "") == refused(2, "\"absent\": no such file or folder")
+  expect run("", "a,b\n") == refused(1, "line 1: the header has no column called extract")
+  expect run("", [u8(0xe9)], from: :file) == refused(1, "the input isn't UTF-8")
 }
 
-test "a reader that goes away ends the tool with 141" with scenarios {
-  with_tool(() => {
-    write_file("results.csv", small)
+test "a reader that goes away ends the tool with 141" {
+  scenarios.run(main, autostart: false, files: [("results.csv", small)], () => {
     process = start_command("results.csv")
     process.close_output()
     expect process.wait_for_exit(1m) == 141
   })
 }
 
-test "an option that's out of range is refused" with scenarios {
+test "an option that's out of range is refused" {
   option = each(
     "--threads 0",
     "--threads 257",
@@ -94,10 +93,8 @@ test "an option that's out of range is refused" with scenarios {
     "--penalty -1",
     "--penalty nan",
   )
-  with_tool(() => {
-    result = run(option, small, from: :file)
-    expect result.exit_code == 2 and result.stdout == ""
-  })
+  result = run(option, small, from: :file)
+  expect result.exit_code == 2 and result.stdout == ""
 }
 
 // Sage and thyme act alike, as do mint and basil, and the two assays agree.
@@ -122,18 +119,15 @@ fn suggested_pairs(stdout: Str) -> List<Text> {
   suggested(stdout).map(cells => cells[..2].join(" "))
 }
 
-test "a pair is estimated from the extracts that act alike, in the assay's own units"
-    with scenarios {
-  with_tool(() => {
-    // One result can only pin down one factor. Any others would keep part of their random start.
-    arguments = "--withhold 0 --factors 1 --rounds 400"
-    highest = suggested(report_of(arguments, lookalikes))
-    expect highest.map(cells => cells[..2].join(" ")) == ["thyme yeast", "basil yeast"]
-    expect highest[0][2].to_float() is some(high) and 8.0 < high < 10.0
-    expect highest[1][2].to_float() is some(low) and 0.0 < low < 2.0
+test "a pair is estimated from the extracts that act alike, in the assay's own units" {
+  // One result can only pin down one factor. Any others would keep part of their random start.
+  arguments = "--withhold 0 --factors 1 --rounds 400"
+  highest = suggested(report_of(arguments, lookalikes))
+  expect highest.map(cells => cells[..2].join(" ")) == ["thyme yeast", "basil yeast"]
+  expect highest[0][2].to_float() is some(high) and 8.0 < high < 10.0
+  expect highest[1][2].to_float() is some(low) and 0.0 < low < 2.0
 
-    expect suggested_pairs(report_of("{arguments} --lowest --top 1", lookalikes)) == ["basil yeast"]
-  })
+  expect suggested_pairs(report_of("{arguments} --lowest --top 1", lookalikes)) == ["basil yeast"]
 }
 
 fn planted(seed: u64, extract_count: Size = 9, assay_count: Size = 5) -> Table {
@@ -164,23 +158,21 @@ fn expect_no_influence(known: Table, percent: holdout.Percent, threads: Int, see
     withheld[i].map(each => Measurement { ..each, value: 1e6 - each.value }) + fitted[i]
   })
 
-  with_tool(() => {
-    // Simulated threads take their turns in the same order each time, so a run repeats exactly.
-    same = "{every_pair} --threads {threads} --seed {seed}"
-    original = suggested(report_of("{same} --withhold {percent}", as_csv(known, known.rows)))
-    expect suggested(report_of("{same} --withhold {percent}", as_csv(known, falsified))) == original
+  // Simulated threads take their turns in the same order each time, so a run repeats exactly.
+  same = "{every_pair} --threads {threads} --seed {seed}"
+  original = suggested(report_of("{same} --withhold {percent}", as_csv(known, known.rows)))
+  expect suggested(report_of("{same} --withhold {percent}", as_csv(known, falsified))) == original
 
-    // Once they're gone from the file, the withheld pairs count as untested too.
-    whole_file = as_csv(known, known.rows)
-    without = suggested(report_of("{same} --withhold 0", as_csv(known, fitted)))
-    expect without.filter(cells => not whole_file.contains("{cells[0]},{cells[1]},")) == original
-  })
+  // Once they're gone from the file, the withheld pairs count as untested too.
+  whole_file = as_csv(known, known.rows)
+  without = suggested(report_of("{same} --withhold 0", as_csv(known, fitted)))
+  expect without.filter(cells => not whole_file.contains("{cells[0]},{cells[1]},")) == original
 }
 
 test "changing or removing the withheld results changes no estimate" (
   seed: u64,
   percent: holdout.Percent,
-) with scenarios {
+) {
   expect_no_influence(planted(seed), percent, 1, seed)
 }
 
@@ -190,38 +182,28 @@ test "nor does it on several threads, with enough assays to fill their lanes" (
   seed: u64,
   percent: holdout.Percent,
   threads: SeveralThreads,
-) with scenarios {
+) {
   expect_no_influence(planted(seed, 36, 40), percent, threads, seed)
 }
 
-test "no pair in the file is suggested, even if it's withheld" (seed: u64) with scenarios {
+test "no pair in the file is suggested, even if it's withheld" (seed: u64) {
   known = planted(seed)
   input = as_csv(known, known.rows)
-  with_tool(() => {
-    for cells in suggested(
-      report_of("{every_pair} --threads 3 --withhold 30 --seed {seed}", input)
-    ) {
-      expect not input.contains("{cells[0]},{cells[1]},")
-    }
-  })
+  stdout = report_of("{every_pair} --threads 3 --withhold 30 --seed {seed}", input)
+  for cells in suggested(stdout) { expect not input.contains("{cells[0]},{cells[1]},") }
 }
 
-test "an invisible mark in a name doesn't make a suggestion read like a tested pair"
-    with scenarios {
-  with_tool(() => {
-    pairs =
-      suggested_pairs(report_of("{every_pair} --withhold 0", "{lookalikes}\nsage\u{200e},mold,80"))
-    expect pairs.sorted() == ["basil yeast", `sage\u{200e} yeast`, "thyme yeast"]
-  })
+test "an invisible mark in a name doesn't make a suggestion read like a tested pair" {
+  pairs =
+    suggested_pairs(report_of("{every_pair} --withhold 0", "{lookalikes}\nsage\u{200e},mold,80"))
+  expect pairs.sorted() == ["basil yeast", `sage\u{200e} yeast`, "thyme yeast"]
 }
 
-test "a suggestion that reads like a tested pair comes with a warning" with scenarios {
-  with_tool(() => {
-    // Only the thyme with a zero-width space has been tested against yeast.
-    stdout = report_of("--withhold 0", "{lookalikes}\nthyme\u{200b},yeast,8")
-    expect stdout.lines()
-      .has(`These extracts' names look alike, but count as different: "thyme", "thyme\u{200b}"`)
-  })
+test "a suggestion that reads like a tested pair comes with a warning" {
+  // Only the thyme with a zero-width space has been tested against yeast.
+  stdout = report_of("--withhold 0", "{lookalikes}\nthyme\u{200b},yeast,8")
+  expect stdout.lines()
+    .has(`These extracts' names look alike, but count as different: "thyme", "thyme\u{200b}"`)
 }
 
 // Returns each kind of difference that's easily missed, as pairs of texts that a reader takes
@@ -251,47 +233,43 @@ const all_disguises = disguises()
 test "it warns just when a suggested name has a look-alike, and shows how they differ" (
   seed: u64,
   is_assay: Bool,
-) with scenarios {
+) {
   var rng = random.new(seed)
-  with_tool(() => {
-    for kind in all_disguises + [[("1", "2"), ("é", "e"), ("\u{b5}", "m")]] {
-      pair = kind[rng.below(kind.size)]
-      var spellings: List<Text> = ["x{pair.0}y", "x{pair.1}y"]
-      rng.shuffle(edit spellings)
-      (one, other) = ("\"{spellings[0]}\"", "\"{spellings[1]}\"")
-      lines = if is_assay {
-        "sage,{one},1\nmint,{one},2\nthyme,{other},3"
-      } else {
-        "{one},mold,20\n{other},mold,30\n{other},yeast,3"
-      }
-
-      stdout = report_of("--withhold 0", "{lookalikes}\n{lines}")
-      warnings = stdout.lines().filter(line => line.contains("look alike"))
-      expect warnings.size == Int(all_disguises.has(kind))
-      for warning in warnings {
-        quoted = warning.split('"').list()
-        expect warning.contains(if is_assay { "assays" } else { "extracts" })
-        expect warning.is_ascii() and quoted.size == 5 and quoted[1] != quoted[3]
-      }
+  for kind in all_disguises + [[("1", "2"), ("é", "e"), ("\u{b5}", "m")]] {
+    pair = kind[rng.below(kind.size)]
+    var spellings: List<Text> = ["x{pair.0}y", "x{pair.1}y"]
+    rng.shuffle(edit spellings)
+    (one, other) = ("\"{spellings[0]}\"", "\"{spellings[1]}\"")
+    lines = if is_assay {
+      "sage,{one},1\nmint,{one},2\nthyme,{other},3"
+    } else {
+      "{one},mold,20\n{other},mold,30\n{other},yeast,3"
     }
-  })
+
+    stdout = report_of("--withhold 0", "{lookalikes}\n{lines}")
+    warnings = stdout.lines().filter(line => line.contains("look alike"))
+    expect warnings.size == Int(all_disguises.has(kind))
+    for warning in warnings {
+      quoted = warning.split('"').list()
+      expect warning.contains(if is_assay { "assays" } else { "extracts" })
+      expect warning.is_ascii() and quoted.size == 5 and quoted[1] != quoted[3]
+    }
+  }
 }
 
-test "another lab's assays aren't suggested if it shares no extract or assay" with scenarios {
+test "another lab's assays aren't suggested if it shares no extract or assay" {
   other_lab = "kelp,rust,5\nkelp,blight,50\ndulse,rust,1\ndulse,blight,10"
-  with_tool(() => {
-    pairs = suggested_pairs(report_of("{every_pair} --withhold 0", "{lookalikes}\n{other_lab}"))
-    expect pairs.sorted() == ["basil yeast", "thyme yeast"]
-    expect report_of("--withhold 0", "{lookalikes}\n{other_lab}")
-      .contains("fall into 2 unconnected groups")
-  })
+  pairs = suggested_pairs(report_of("{every_pair} --withhold 0", "{lookalikes}\n{other_lab}"))
+  expect pairs.sorted() == ["basil yeast", "thyme yeast"]
+  expect report_of("--withhold 0", "{lookalikes}\n{other_lab}")
+    .contains("fall into 2 unconnected groups")
 }
 
 test "putting separate labs' results in one file adds no pair to suggest, and loses none" (
   seed: u64,
   percent: holdout.Percent,
   threads: SeveralThreads,
-) with scenarios {
+) {
   // The labs have only a control in common, whose results are all the same and so say nothing.
   labs = List.filled_by(3, lab => {
     var own = planted(seed +% u64(lab), 6, 3)
@@ -301,23 +279,17 @@ test "putting separate labs' results in one file adds no pair to suggest, and lo
   })
 
   options = "{every_pair} --withhold {percent} --threads {threads} --seed {seed}"
-  with_tool(() => {
-    apart = labs.flat_map(lines => suggested_pairs(report_of(options, header + lines)))
-    expect suggested_pairs(report_of(options, header + labs.join(""))).sorted() == apart.sorted()
-  })
+  apart = labs.flat_map(lines => suggested_pairs(report_of(options, header + lines)))
+  expect suggested_pairs(report_of(options, header + labs.join(""))).sorted() == apart.sorted()
 }
 
-test "an assay whose results are all the same isn't suggested, though one of them is a mean"
-    with scenarios {
+test "an assay whose results are all the same isn't suggested, though one of them is a mean" {
   flat = "sage,pH,0.1\nsage,pH,0.2\nmint,pH,0.15"
-  with_tool(() => {
-    expect suggested_pairs(report_of("{every_pair} --withhold 0", "{lookalikes}\n{flat}")).sorted()
-      == ["basil yeast", "thyme yeast"]
-  })
+  expect suggested_pairs(report_of("{every_pair} --withhold 0", "{lookalikes}\n{flat}")).sorted()
+    == ["basil yeast", "thyme yeast"]
 }
 
-test "a withheld result that's wildly off gets the warning, however large it is" (seed: u64)
-    with scenarios {
+test "a withheld result that's wildly off gets the warning, however large it is" (seed: u64) {
   var known = planted(seed, 60, 3)
   for edit row in known.rows {
     for edit each in row { each.value *= 1e-9 }
@@ -326,20 +298,16 @@ test "a withheld result that's wildly off gets the warning, however large it is"
   (_, withheld) = plain.split(known, 30, seed)
   extract = withheld.find_where(row => not row.is_empty()) else return
   at = known.rows[extract].find(withheld[extract][0]) else panic("it came from there")
-  with_tool(() => {
-    for wild in [1.0, -1e100, 1e200, -1e300, F64.max_value()] {
-      var rows = copy known.rows
-      rows[extract][at].value = wild
-      stdout = report_of("--withhold 30 --rounds 5 --seed {seed}", as_csv(known, rows))
-      expect stdout.contains(no_better)
-    }
-  })
+  for wild in [1.0, -1e100, 1e200, -1e300, F64.max_value()] {
+    var rows = copy known.rows
+    rows[extract][at].value = wild
+    stdout = report_of("--withhold 30 --rounds 5 --seed {seed}", as_csv(known, rows))
+    expect stdout.contains(no_better)
+  }
 }
 
-test "a file with no results is reported as such" with scenarios {
-  with_tool(() => {
-    expect report_of("", header).starts_with("0 extracts and 0 assays.")
-  })
+test "a file with no results is reported as such" {
+  expect report_of("", header).starts_with("0 extracts and 0 assays.")
 }
 
 fn five_digits(value: F64) -> Text { printf.format_double(value, 'g', 5) }
@@ -400,22 +368,22 @@ fn expect_plain_answers(
 
 const example: [u8] = embed "../example.csv"
 
-test "on one thread, it gives the plain version's answers for the example" with scenarios {
+test "on one thread, it gives the plain version's answers for the example" {
   settings = plain.Settings { factors: 16, rounds: 100, penalty: 0.05, seed: 1 }
-  with_tool(() => expect_plain_answers(example.utf8_lossy(), 10, settings))
+  expect_plain_answers(example.utf8_lossy(), 10, settings)
 }
 
 test "on one thread, it gives the plain version's answers for made-up tables" (
   seed: u64,
   percent: holdout.Percent,
   count: factors.FactorCount,
-) with scenarios {
+) {
   // Two tables under the same names, so that some pairs are repeated.
   known = planted(seed)
   more = as_csv(known, planted(seed +% 1).rows).trim_prefix("extract,assay,value\n")
   input = as_csv(known, known.rows) + more
   settings = plain.Settings { factors: count, rounds: 4, penalty: 0.1, seed }
-  with_tool(() => expect_plain_answers(input, percent, settings))
+  expect_plain_answers(input, percent, settings)
 }
 
 // Returns a file with three well-tested assays, and a tail of eight that have up to nine lines
@@ -436,9 +404,9 @@ fn with_tail(seed: u64) -> Text {
 test "on one thread, it gives the plain version's answers for a tail of barely started assays" (
   seed: u64,
   percent: holdout.Percent,
-) with scenarios {
+) {
   settings = plain.Settings { factors: 3, rounds: 4, penalty: 0.1, seed }
-  with_tool(() => expect_plain_answers(with_tail(seed), percent, settings))
+  expect_plain_answers(with_tail(seed), percent, settings)
 }
 
 const no_better = "The fit does little or no better than each assay's mean"
@@ -456,25 +424,23 @@ test "changing or removing a small assay's withheld results doesn't change the f
   seed: u64,
   percent: holdout.Percent,
   threads: FewThreads,
-) with scenarios {
+) {
   known = plain.parse(with_tail(seed))
   (fitted, withheld) = plain.split(known, percent, seed)
   options = "--factors 2 --rounds 30 --withhold {percent} --threads {threads} --seed {seed}"
-  with_tool(() => {
-    original = verdict(report_of(options, as_csv(known, known.rows)))
-    for replacement in [some(10.0), -1e6, F64.max_value(), none] {
-      changed = withheld.map(row => row.filter_map(each => {
-        if not plain.is_small(fitted, each.assay) { return each }
-        Measurement { ..each, value: try replacement }
-      }))
+  original = verdict(report_of(options, as_csv(known, known.rows)))
+  for replacement in [some(10.0), -1e6, F64.max_value(), none] {
+    changed = withheld.map(row => row.filter_map(each => {
+      if not plain.is_small(fitted, each.assay) { return each }
+      Measurement { ..each, value: try replacement }
+    }))
 
-      input = as_csv(known, fitted) + as_csv(known, changed).trim_prefix(header)
-      expect verdict(report_of(options, input)) == original
-    }
-  })
+    input = as_csv(known, fitted) + as_csv(known, changed).trim_prefix(header)
+    expect verdict(report_of(options, input)) == original
+  }
 }
 
-test "one barely started assay doesn't ruin the error in standard deviations" with scenarios {
+test "one barely started assay doesn't ruin the error in standard deviations" {
   lines = """
     basil,pilot,10.0
     mint,pilot,10.1
@@ -496,14 +462,11 @@ test "one barely started assay doesn't ruin the error in standard deviations" wi
     tansy    E. coli zone mm      15.416   2.04
 
     """
-  with_tool(() => {
-    expect report_of("--factors 3 --threads 1 --top 3", example.utf8_lossy() + lines, from: :file)
-      == expected
-  })
+  expect report_of("--factors 3 --threads 1 --top 3", example.utf8_lossy() + lines, from: :file)
+    == expected
 }
 
-test "an assay of four fitted pairs is small, even if one is listed twice, and five isn't"
-    with scenarios {
+test "an assay of four fitted pairs is small, even if one is listed twice, and five isn't" {
   lines = """
     basil,pilot,10.0
     basil,pilot,10.2
@@ -535,13 +498,11 @@ test "an assay of four fitted pairs is small, even if one is listed twice, and f
     tansy    Candida zone mm    19.673   2.16
 
     """
-  with_tool(() => {
-    expect report_of("--factors 3 --threads 1 --top 3", example.utf8_lossy() + lines, from: :file)
-      == expected
-  })
+  expect report_of("--factors 3 --threads 1 --top 3", example.utf8_lossy() + lines, from: :file)
+    == expected
 }
 
-test "the notes on what's left out come in order, and before the warning" with scenarios {
+test "the notes on what's left out come in order, and before the warning" {
   lines = """
     basil,pilot,7
     sage,pilot,9
@@ -572,13 +533,11 @@ test "the notes on what's left out come in order, and before the warning" with s
     tansy    E. coli zone mm    15.415   2.04
 
     """
-  with_tool(() => {
-    expect report_of("--factors 3 --threads 1 --top 3", example.utf8_lossy() + lines, from: :file)
-      == expected
-  })
+  expect report_of("--factors 3 --threads 1 --top 3", example.utf8_lossy() + lines, from: :file)
+    == expected
 }
 
-test "with --top 0, it says that no suggestions were asked for" with scenarios {
+test "with --top 0, it says that no suggestions were asked for" {
   expected = """
     36 extracts and 10 assays. Pairs: 172 fitted, 16 withheld, 172 untested.
 
@@ -590,12 +549,10 @@ test "with --top 0, it says that no suggestions were asked for" with scenarios {
     No suggestions were asked for.
 
     """
-  with_tool(() => {
-    expect report_of("--factors 3 --threads 1 --top 0", example, from: :file) == expected
-  })
+  expect report_of("--factors 3 --threads 1 --top 0", example, from: :file) == expected
 }
 
-test "a file of small assays has too few results to judge the fit" with scenarios {
+test "a file of small assays has too few results to judge the fit" {
   lines = """
     basil,pilot,10
     mint,pilot,14
@@ -617,12 +574,10 @@ test "a file of small assays has too few results to judge the fit" with scenario
     No suggestions were asked for.
 
     """
-  with_tool(() => {
-    expect report_of("--threads 1 --top 0", header + lines, from: :file) == expected
-  })
+  expect report_of("--threads 1 --top 0", header + lines, from: :file) == expected
 }
 
-test "it says so if the untested pairs all lie across unconnected groups" with scenarios {
+test "it says so if the untested pairs all lie across unconnected groups" {
   lines = """
     basil,pilot,10
     mint,pilot,14
@@ -638,12 +593,10 @@ test "it says so if the untested pairs all lie across unconnected groups" with s
     No untested pair has an estimate.
 
     """
-  with_tool(() => {
-    expect report_of("--threads 1 --withhold 0", header + lines, from: :file) == expected
-  })
+  expect report_of("--threads 1 --withhold 0", header + lines, from: :file) == expected
 }
 
-test "a full table has no untested pairs, even with --top 0" with scenarios {
+test "a full table has no untested pairs, even with --top 0" {
   lines = """
     basil,pilot,10
     mint,pilot,14
@@ -658,55 +611,47 @@ test "a full table has no untested pairs, even with --top 0" with scenarios {
     There are no untested pairs to suggest.
 
     """
-  with_tool(() => {
-    expect report_of("--threads 1 --withhold 0 --top 0", header + lines, from: :file) == expected
-  })
+  expect report_of("--threads 1 --withhold 0 --top 0", header + lines, from: :file) == expected
 }
 
-test "for every small table, the last line gives the true reason if nothing is suggested"
-    with scenarios {
+test "for every small table, the last line gives the true reason if nothing is suggested" {
   (top, percent) = (each(0, 1), each(0, 50))
-  with_tool(() => {
-    // Each bit says whether one of the pairs of three extracts and two assays is tested.
-    for bits in 0..64 {
-      tested = List.filled_by(6, i => i).filter(i => (bits >> i) & 1 == 1)
-      input = header + tested.map(i => "e{i / 2},a{i % 2},{i}\n").join("")
-      known = plain.parse(input)
-      is_full = known.rows.all(row => row.size == known.assays.size)
-      (fitted, _) = plain.split(known, percent, 1)
-      settings = plain.Settings { factors: 1, rounds: 1, penalty: 0.05, seed: 1 }
-      estimates = plain.fit(fitted, known.assays.size, settings).ranking(known.rows)
 
-      stdout = report_of("--top {top} --withhold {percent} --rounds 1", input)
-      expect stdout.contains(" 0 untested.") == is_full
-      expect stdout.ends_with("\nThere are no untested pairs to suggest.\n") == is_full
-      expect stdout.ends_with("\nNo suggestions were asked for.\n") == (not is_full and top == 0)
-      expect stdout.ends_with("\nNo untested pair has an estimate.\n")
-        == (not is_full and top > 0 and estimates.is_empty())
-    }
-  })
+  // Each bit says whether one of the pairs of three extracts and two assays is tested.
+  for bits in 0..64 {
+    tested = List.filled_by(6, i => i).filter(i => (bits >> i) & 1 == 1)
+    input = header + tested.map(i => "e{i / 2},a{i % 2},{i}\n").join("")
+    known = plain.parse(input)
+    is_full = known.rows.all(row => row.size == known.assays.size)
+    (fitted, _) = plain.split(known, percent, 1)
+    settings = plain.Settings { factors: 1, rounds: 1, penalty: 0.05, seed: 1 }
+    estimates = plain.fit(fitted, known.assays.size, settings).ranking(known.rows)
+
+    stdout = report_of("--top {top} --withhold {percent} --rounds 1", input)
+    expect stdout.contains(" 0 untested.") == is_full
+    expect stdout.ends_with("\nThere are no untested pairs to suggest.\n") == is_full
+    expect stdout.ends_with("\nNo suggestions were asked for.\n") == (not is_full and top == 0)
+    expect stdout.ends_with("\nNo untested pair has an estimate.\n")
+      == (not is_full and top > 0 and estimates.is_empty())
+  }
 }
 
-test "an assay's own direction outranks --lowest, which is the default for the rest"
-    with scenarios {
-  with_tool(() => {
-    for (better, option, first) in [
-      ("high", "", "thyme"),
-      ("high", "--lowest", "thyme"),
-      ("low", "", "basil"),
-      ("low", "--lowest", "basil"),
-      ("", "", "thyme"),
-      ("", "--lowest", "basil"),
-    ] {
-      description = "assay,better\nyeast,{better}\nmold,neither"
-      stdout = report_of("--threads 1 --withhold 0 --factors 1 {option}", lookalikes, description)
-      expect suggested(stdout)[0][0] == first
-    }
-  })
+test "an assay's own direction outranks --lowest, which is the default for the rest" {
+  for (better, option, first) in [
+    ("high", "", "thyme"),
+    ("high", "--lowest", "thyme"),
+    ("low", "", "basil"),
+    ("low", "--lowest", "basil"),
+    ("", "", "thyme"),
+    ("", "--lowest", "basil"),
+  ] {
+    description = "assay,better\nyeast,{better}\nmold,neither"
+    stdout = report_of("--threads 1 --withhold 0 --factors 1 {option}", lookalikes, description)
+    expect suggested(stdout)[0][0] == first
+  }
 }
 
-test "the last line mentions the assays marked neither, just if the results have one"
-    with scenarios {
+test "the last line mentions the assays marked neither, just if the results have one" {
   lines = """
     basil,zone,12
     mint,zone,8
@@ -723,38 +668,32 @@ test "the last line mentions the assays marked neither, just if the results have
 
     """
   description = "assay,better\ntoxicity,neither\n"
-  with_tool(() => {
-    expect report_of("--threads 1 --withhold 0", header + lines, description) == expected
-    expect report_of("--threads 1 --withhold 0 --top 0", header + lines, description)
-      .ends_with("\nNo suggestions were asked for.\n")
-    expect report_of("--threads 1", header + lines + "\nsage,toxicity,9", description)
-      .ends_with("\nThere are no untested pairs to suggest.\n")
-    expect report_of("--threads 1", small, description)
-      .ends_with("\nNo untested pair has an estimate.\n")
-  })
+  expect report_of("--threads 1 --withhold 0", header + lines, description) == expected
+  expect report_of("--threads 1 --withhold 0 --top 0", header + lines, description)
+    .ends_with("\nNo suggestions were asked for.\n")
+  expect report_of("--threads 1", header + lines + "\nsage,toxicity,9", description)
+    .ends_with("\nThere are no untested pairs to suggest.\n")
+  expect report_of("--threads 1", small, description)
+    .ends_with("\nNo untested pair has an estimate.\n")
 }
 
-test "described assays that have no results are listed on the second line" with scenarios {
+test "described assays that have no results are listed on the second line" {
   description = "assay,better\nzone,high\nmold,low\nYeast,\nmic\u{200e},low\n"
   input = "{lookalikes}\nkelp,rust,5\ndulse,rust,1"
-  with_tool(() => {
-    lines = report_of("--threads 1 --withhold 0", input, description).lines().map(line => copy line)
-    expect lines[1] == `These described assays have no results: "zone", "Yeast", "mic\u{200e}"`
-    expect lines[2].contains("2 unconnected groups")
+  lines = report_of("--threads 1 --withhold 0", input, description).lines().map(line => copy line)
+  expect lines[1] == `These described assays have no results: "zone", "Yeast", "mic\u{200e}"`
+  expect lines[2].contains("2 unconnected groups")
 
-    // An assay has results even if they're all withheld.
-    stdout = report_of("--threads 1 --withhold 99", small, "assay,better\nx,low\ny,low")
-    expect stdout.contains(" 0 fitted") and not stdout.contains("no results:")
-  })
+  // An assay has results even if they're all withheld.
+  stdout = report_of("--threads 1 --withhold 99", small, "assay,better\nx,low\ny,low")
+  expect stdout.contains(" 0 fitted") and not stdout.contains("no results:")
 }
 
-test "a description that's bad, or can't be read, is refused under its name" with scenarios {
+test "a description that's bad, or can't be read, is refused under its name" {
   input = "{header}mint,IC50,12\nsage,IC50,3\n"
-  with_tool(() => {
-    expect run("--threads 1", input, "assay,better\nIC50,low\nMIC,low\nIC50,low\n")
-      == refused(1, `"assays.csv": line 4: "IC50" is already described`)
-    expect run("--assays missing.csv", input) == refused(2, `"missing.csv": no such file or folder`)
-  })
+  expect run("--threads 1", input, "assay,better\nIC50,low\nMIC,low\nIC50,low\n")
+    == refused(1, `"assays.csv": line 4: "IC50" is already described`)
+  expect run("--assays missing.csv", input) == refused(2, `"missing.csv": no such file or folder`)
 }
 
 // Describes most of the assays. Each limit is one of the assay's results, so it often takes effect.
@@ -779,11 +718,11 @@ test "on one thread, it gives the plain version's answers for described assays" 
   seed: u64,
   percent: holdout.Percent,
   is_lowest: Bool,
-) with scenarios {
+) {
   input = with_tail(seed)
   described = made_up_descriptions(plain.parse(input), seed)
   settings = plain.Settings { factors: 3, rounds: 20, penalty: 0.1, seed }
-  with_tool(() => expect_plain_answers(input, percent, settings, described, is_lowest))
+  expect_plain_answers(input, percent, settings, described, is_lowest)
 }
 
 // Returns a file in which a0 to a2 span orders of magnitude. Some of their pairs are repeated, and
@@ -809,19 +748,17 @@ fn with_potencies(seed: u64) -> Text {
   text
 }
 
-test "so it does when some of them are on the log scale" (seed: u64, percent: holdout.Percent)
-    with scenarios {
+test "so it does when some of them are on the log scale" (seed: u64, percent: holdout.Percent) {
   input = with_potencies(seed)
   potencies =
     Map<Text, plain.Description>.of(["a0", "a1", "a2"], name => (name, plain.Description {}))
   var described = made_up_descriptions(plain.parse(input, potencies), seed)
   for name, usual in potencies { described.get_or_insert(name, usual).is_log = true }
   settings = plain.Settings { factors: 3, rounds: 20, penalty: 0.1, seed }
-  with_tool(() => expect_plain_answers(input, percent, settings, described))
+  expect_plain_answers(input, percent, settings, described)
 }
 
-test "a log assay's withheld results change no estimate either" (seed: u64, threads: FewThreads)
-    with scenarios {
+test "a log assay's withheld results change no estimate either" (seed: u64, threads: FewThreads) {
   input = with_potencies(seed)
   description = "assay,scale,max\na0,log,\na1,log,5\na2,log,"
   lines = input.lines()[1..].map(line => line.split(',').map(cell => copy cell))
@@ -834,61 +771,53 @@ test "a log assay's withheld results change no estimate either" (seed: u64, thre
   })
 
   options = "{every_pair} --withhold 30 --threads {threads} --seed {seed}"
-  with_tool(() => {
-    expect suggested(report_of(options, header + falsified.join(""), description))
-      == suggested(report_of(options, input, description))
-  })
+  expect suggested(report_of(options, header + falsified.join(""), description))
+    == suggested(report_of(options, input, description))
 }
 
-test "a value of zero in a log assay is refused, even if it would be withheld" with scenarios {
+test "a value of zero in a log assay is refused, even if it would be withheld" {
   input = "{header}mint,zone,0\nmint,IC50,12\nsage,IC50,3\nbasil,IC50,0\n"
   option = each("", "--withhold 0", "--withhold 99")
-  with_tool(() => {
-    expect run("--threads 1 {option}", input, "assay,scale\nIC50,log\nzone,linear\n")
-      == refused(1, `line 5: "0" isn't above zero, as the values of a log assay have to be`)
-  })
+  expect run("--threads 1 {option}", input, "assay,scale\nIC50,log\nzone,linear\n")
+    == refused(1, `line 5: "0" isn't above zero, as the values of a log assay have to be`)
 }
 
 test "directions and limits change no score, and no estimate is beyond a limit" (
   seed: u64,
   threads: FewThreads,
-) with scenarios {
+) {
   known = planted(seed, 20, 8)
   described = made_up_descriptions(known, seed)
   (input, options) = (as_csv(known, known.rows), "{every_pair} --threads {threads} --seed {seed}")
-  with_tool(() => {
-    found = suggested(report_of(options, input, as_description(described)))
-    wanted = suggested(report_of(options, input))
-      .filter(cells => described.get(cells[1])?.better != "neither")
-    scores =
-      [found, wanted].map(rows => rows.map(cells => "{cells[0]} {cells[1]} {cells[3]}").sorted())
-    expect scores[0] == scores[1]
-    for cells in found {
-      own = described.get(cells[1]) else continue
-      estimate = cells[2].to_float() else panic("it's a number")
-      if own.min is some(least) {
-        expect five_digits(least).to_float() is some(low) and estimate >= low
-      }
-
-      if own.max is some(most) {
-        expect five_digits(most).to_float() is some(high) and estimate <= high
-      }
+  found = suggested(report_of(options, input, as_description(described)))
+  wanted = suggested(report_of(options, input))
+    .filter(cells => described.get(cells[1])?.better != "neither")
+  scores =
+    [found, wanted].map(rows => rows.map(cells => "{cells[0]} {cells[1]} {cells[3]}").sorted())
+  expect scores[0] == scores[1]
+  for cells in found {
+    own = described.get(cells[1]) else continue
+    estimate = cells[2].to_float() else panic("it's a number")
+    if own.min is some(least) {
+      expect five_digits(least).to_float() is some(low) and estimate >= low
     }
-  })
+
+    if own.max is some(most) {
+      expect five_digits(most).to_float() is some(high) and estimate <= high
+    }
+  }
 }
 
-test "a value like >100 is still refused in an assay that isn't described" with scenarios {
+test "a value like >100 is still refused in an assay that isn't described" {
   input = "{header}mint,IC50,>100\nsage,IC50,3\nmint,MIC,>512\n"
-  with_tool(() => {
-    expect run("--threads 1", input, "assay,scale\nIC50,log\n")
-      == refused(1, `line 4: ">512" isn't a finite number (leave out the pairs that are untested)`)
-  })
+  expect run("--threads 1", input, "assay,scale\nIC50,log\n")
+    == refused(1, `line 4: ">512" isn't a finite number (leave out the pairs that are untested)`)
 }
 
 const mixed_units: [u8] = embed "../mixed.csv"
 const mixed_assays: [u8] = embed "../mixed_assays.csv"
 
-test "potencies, percentages and a toxicity screen are ranked in one list" with scenarios {
+test "potencies, percentages and a toxicity screen are ranked in one list" {
   expected = """
     16 extracts and 4 assays. Pairs: 37 fitted, 10 withheld, 17 untested.
 
@@ -913,13 +842,11 @@ test "potencies, percentages and a toxicity screen are ranked in one list" with 
     juniper  inhibition %    11.406  -1.36
 
     """
-  with_tool(() => {
-    expect report_of("--threads 1 --factors 2", mixed_units, mixed_assays.utf8_lossy(), from: :file)
-      == expected
-  })
+  expect report_of("--threads 1 --factors 2", mixed_units, mixed_assays.utf8_lossy(), from: :file)
+    == expected
 }
 
-test "a loosely written description is read, and the rest get the defaults" with scenarios {
+test "a loosely written description is read, and the rest get the defaults" {
   description = "Scale,unit,ASSAY, Better \nlinear,mm,zone,\nLog,uM, IC50 ,\nlog,ug/ml,mic,LOW\n,%,inhibition %,High\n"
   expected = """
     16 extracts and 4 assays. Pairs: 37 fitted, 10 withheld, 17 untested.
@@ -944,13 +871,10 @@ test "a loosely written description is read, and the rest get the defaults" with
     neem      toxicity         21.48   0.03
 
     """
-  with_tool(() => {
-    expect report_of("--threads 1 --factors 2 --lowest --top 9", mixed_units, description)
-      == expected
-  })
+  expect report_of("--threads 1 --factors 2 --lowest --top 9", mixed_units, description) == expected
 }
 
-test "repeats, signs and a min work together" with scenarios {
+test "repeats, signs and a min work together" {
   description = "assay,better,scale,min\nIC50,low,log,0\nzone,,,10\n"
   input = """
     extract,assay,value
@@ -977,22 +901,18 @@ test "repeats, signs and a min work together" with scenarios {
     clove    IC50     656.57   0.87
 
     """
-  with_tool(() => {
-    expect report_of("--threads 1 --factors 1 --withhold 0", input, description) == expected
-  })
+  expect report_of("--threads 1 --factors 1 --withhold 0", input, description) == expected
 }
 
-test "a pair whose values are all ignored was still tested, so it isn't suggested" with scenarios {
+test "a pair whose values are all ignored was still tested, so it isn't suggested" {
   description = "assay,ignore_above\nyeast,100\n"
-  with_tool(() => {
-    stdout = report_of("--threads 1 --withhold 0", "{lookalikes}\nthyme,yeast,900", description)
-    expect stdout.starts_with("4 extracts and 2 assays. Pairs: 6 fitted, 0 withheld, 1 untested.\n")
-    expect suggested_pairs(stdout) == ["basil yeast"]
+  stdout = report_of("--threads 1 --withhold 0", "{lookalikes}\nthyme,yeast,900", description)
+  expect stdout.starts_with("4 extracts and 2 assays. Pairs: 6 fitted, 0 withheld, 1 untested.\n")
+  expect suggested_pairs(stdout) == ["basil yeast"]
 
-    full = "{lookalikes}\nthyme,yeast,900\nbasil,yeast,101\nbasil,yeast,102"
-    expect report_of("--threads 1 --withhold 0", full, description)
-      .ends_with("\nThere are no untested pairs to suggest.\n")
-  })
+  full = "{lookalikes}\nthyme,yeast,900\nbasil,yeast,101\nbasil,yeast,102"
+  expect report_of("--threads 1 --withhold 0", full, description)
+    .ends_with("\nThere are no untested pairs to suggest.\n")
 }
 
 // Gives most of the assays bounds. Each is one of the assay's values, so some lines are just on it.
@@ -1021,7 +941,7 @@ fn with_bounds(
 test "on one thread, it gives the plain version's answers when values are ignored" (
   seed: u64,
   percent: holdout.Percent,
-) with scenarios {
+) {
   settings = plain.Settings { factors: 3, rounds: 20, penalty: 0.1, seed }
   (tail, potencies) = (with_tail(seed), with_potencies(seed))
   limited = made_up_descriptions(plain.parse(tail), seed)
@@ -1029,13 +949,11 @@ test "on one thread, it gives the plain version's answers when values are ignore
     ["a0", "a1"],
     name => (name, plain.Description { is_log: true }),
   )
-  with_tool(() => {
-    expect_plain_answers(tail, percent, settings, with_bounds(limited, tail, seed))
-    expect_plain_answers(potencies, percent, settings, with_bounds(logs, potencies, seed))
-  })
+  expect_plain_answers(tail, percent, settings, with_bounds(limited, tail, seed))
+  expect_plain_answers(potencies, percent, settings, with_bounds(logs, potencies, seed))
 }
 
-test "bad lines and bad bounds are refused, with their numbers" with scenarios {
+test "bad lines and bad bounds are refused, with their numbers" {
   (description, lines, message) = each(
     (
       "assay,scale,ignore_below,ignore_above\nIC50,log,0.001,\nMIC,log,,1024\n",
@@ -1058,12 +976,10 @@ test "bad lines and bad bounds are refused, with their numbers" with scenarios {
       `"assays.csv": line 2: the bound "inf" isn't a finite number`,
     ),
   )
-  with_tool(() => {
-    expect run("--threads 1", header + lines, description, from: :file) == refused(1, message)
-  })
+  expect run("--threads 1", header + lines, description, from: :file) == refused(1, message)
 }
 
-test "mistyped repeats are ignored, and leave the estimates as they were" with scenarios {
+test "mistyped repeats are ignored, and leave the estimates as they were" {
   description = """
     assay,better,scale,min,max,ignore_below,ignore_above
     inhibition %,high,linear,0,100,-20,120
@@ -1096,13 +1012,11 @@ test "mistyped repeats are ignored, and leave the estimates as they were" with s
     mint     IC50            2.0672  -1.18
 
     """
-  with_tool(() => {
-    input = concat([mixed_units, slips])
-    expect report_of("--threads 1 --factors 2 --top 4", input, description, from: :file) == expected
-  })
+  input = concat([mixed_units, slips])
+  expect report_of("--threads 1 --factors 2 --top 4", input, description, from: :file) == expected
 }
 
-test "each ignored line is counted, after the assays that have no results" with scenarios {
+test "each ignored line is counted, after the assays that have no results" {
   description = " Ignore_Above ,Assay\n120,inhibition %\n50,halo\n,zone\n"
   input = """
     extract,assay,value
@@ -1130,12 +1044,10 @@ test "each ignored line is counted, after the assays that have no results" with 
     neem     inhibition %    47.993   0.44
 
     """
-  with_tool(() => {
-    expect report_of("--threads 1 --factors 1 --withhold 0", input, description) == expected
-  })
+  expect report_of("--threads 1 --factors 1 --withhold 0", input, description) == expected
 }
 
-test "a value like >100 is judged as just that number" with scenarios {
+test "a value like >100 is judged as just that number" {
   description = "assay,better,scale,ignore_below,ignore_above\nIC50,low,log,0.5,100\n"
   input = """
     extract,assay,value
@@ -1161,12 +1073,10 @@ test "a value like >100 is judged as just that number" with scenarios {
     neem     IC50     8.5087  -0.39
 
     """
-  with_tool(() => {
-    expect report_of("--threads 1 --factors 1 --withhold 0", input, description) == expected
-  })
+  expect report_of("--threads 1 --factors 1 --withhold 0", input, description) == expected
 }
 
-test "a value on a bound or beyond a max is kept, and then no line is added" with scenarios {
+test "a value on a bound or beyond a max is kept, and then no line is added" {
   description = "assay,max,ignore_below,ignore_above\ninhibition %,100,-20,120\nzone,,6,18\n"
   input = """
     extract,assay,value
@@ -1183,32 +1093,27 @@ test "a value on a bound or beyond a max is kept, and then no line is added" wit
     There are no untested pairs to suggest.
 
     """
-  with_tool(() => {
-    expect report_of("--threads 1 --withhold 0", input, description) == expected
-  })
+  expect report_of("--threads 1 --withhold 0", input, description) == expected
 }
 
-test "an extract or an assay whose values are all ignored still counts, but links nothing"
-    with scenarios {
+test "an extract or an assay whose values are all ignored still counts, but links nothing" {
   description = "assay,scale,ignore_below\nyeast,,0\nmic\u{200e},log,1\nrust,,0\n"
   slips = "kelp,yeast,-1\nsage,rust,-1\nsage,mic\u{200e},0\nnettle,mic\u{200e},0.5"
   input = "{lookalikes}\nkelp,rust,5\ndulse,rust,1\n{slips}"
-  with_tool(() => {
-    stdout = report_of("--threads 1 --withhold 0", input, description)
-    expect stdout.lines()[..3] == [
-      "7 extracts and 4 assays. Pairs: 8 fitted, 0 withheld, 16 untested.",
-      `Values ignored: 1 in "yeast", 2 in "mic\u{200e}", 1 in "rust"`,
-      "The fitted results fall into 2 unconnected groups, so pairs across them have no estimate.",
-    ]
-    expect suggested_pairs(stdout) == ["thyme yeast", "basil yeast"]
-  })
+  stdout = report_of("--threads 1 --withhold 0", input, description)
+  expect stdout.lines()[..3] == [
+    "7 extracts and 4 assays. Pairs: 8 fitted, 0 withheld, 16 untested.",
+    `Values ignored: 1 in "yeast", 2 in "mic\u{200e}", 1 in "rust"`,
+    "The fitted results fall into 2 unconnected groups, so pairs across them have no estimate.",
+  ]
+  expect suggested_pairs(stdout) == ["thyme yeast", "basil yeast"]
 }
 
 test "changing or removing the ignored values changes no estimate and no error" (
   seed: u64,
   percent: holdout.Percent,
   threads: FewThreads,
-) with scenarios {
+) {
   // The slips fall on tested pairs, on untested ones, and on an extract and an assay of their own.
   var rng = random.new(~seed)
   pairs = List.filled_by(30, _ => "e{rng.below(21)},a{rng.below(6)}")
@@ -1222,19 +1127,17 @@ test "changing or removing the ignored values changes no estimate and no error" 
   scales = List.filled_by(6, i => "a{i},{if i < 3 { "log" } else { "linear" }},-1000,1e6\n")
   options = "--top 999 --rounds 5 --withhold {percent} --threads {threads} --seed {seed}"
   description = "assay,scale,ignore_below,ignore_above\n" + scales.join("")
-  with_tool(() => {
-    [first, second, without] = [files[0], files[1], header + good].map(input => {
-      report_of(options, input, description)
-    }) else panic("there are three")
+  [first, second, without] = [files[0], files[1], header + good].map(input => {
+    report_of(options, input, description)
+  }) else panic("there are three")
 
-    expect first == second
+  expect first == second
 
-    // Once they're gone from the file, their pairs may count as untested.
-    expect first.cut_text("\n\n").1?.cut_text("\n\n").0
-      == without.cut_text("\n\n").1?.cut_text("\n\n").0
-    expect suggested(first)
-      == suggested(without).filter(cells => not pairs.has("{cells[0]},{cells[1]}"))
-  })
+  // Once they're gone from the file, their pairs may count as untested.
+  expect first.cut_text("\n\n").1?.cut_text("\n\n").0
+    == without.cut_text("\n\n").1?.cut_text("\n\n").0
+  expect suggested(first)
+    == suggested(without).filter(cells => not pairs.has("{cells[0]},{cells[1]}"))
 }
 
 // Gives the values, which have spaces between them, to the extracts from number `first` on.
@@ -1244,7 +1147,7 @@ fn lines_of(assay: Str, first: Int, values: Str) -> Text {
   text
 }
 
-test "a retest of only a screen's hits comes with a warning" with scenarios {
+test "a retest of only a screen's hits comes with a warning" {
   screen_a = """
     35.6 42.4 46.6 42.0 37.4 46.6 48.8 37.5 38.2 46.7 52.5 59.1 47.1 44.5 37.3 49.7 37.4 41.6
     43.6 33.7 41.1 46.1 35.4 41.4 38.8 44.9 38.9 32.7 34.4 41.5 39.8 26.7 23.9 27.1 49.8 57.2
@@ -1298,13 +1201,11 @@ test "a retest of only a screen's hits comes with a warning" with scenarios {
   screens = lines_of("screen A", 1, screen_a)
     + lines_of("screen B", 1, screen_b)
     + lines_of("screen C", 1, screen_c)
-  with_tool(() => {
-    expect report_of("--threads 1 --factors 3 --top 3", header + screens + retests, from: :file)
-      == expected
-  })
+  expect report_of("--threads 1 --factors 3 --top 3", header + screens + retests, from: :file)
+    == expected
 }
 
-test "the warning takes ten extracts in either outer quarter, and a suggestion" with scenarios {
+test "the warning takes ten extracts in either outer quarter, and a suggestion" {
   input = header
     + lines_of("screen", 1, List.filled_by(40, i => "{i + 1}").join(" "))
     + lines_of("top ten", 31, "27 82 18 42 25 73 67 70 58 36")
@@ -1362,11 +1263,8 @@ test "the warning takes ten extracts in either outer quarter, and a suggestion" 
     NP-23    top eleven    54.008   0.06
 
     """
-  with_tool(() => {
-    description = "assay,better\ntoxicity,neither\n"
-    expect report_of("--threads 1 --factors 2 --withhold 0 --top 40", input, description)
-      == expected
-  })
+  description = "assay,better\ntoxicity,neither\n"
+  expect report_of("--threads 1 --factors 2 --withhold 0 --top 40", input, description) == expected
 }
 
 // Returns a file of two screens, with ties, repeats and slips. Each of six retests is run on about
@@ -1403,7 +1301,7 @@ const on_extremes =
 test "it lists just the suggested assays that were run only on another's extremes" (
   seed: u64,
   threads: FewThreads,
-) with scenarios {
+) {
   var rng = random.new(seed)
   input = with_retests(edit rng)
   (percent, top) = ([0, 5, 20][rng.below(3)], [0, 5, 999, 999][rng.below(4)])
@@ -1417,34 +1315,29 @@ test "it lists just the suggested assays that were run only on another's extreme
   known = plain.parse(input, described)
   (fitted, _) = plain.split(known, percent, seed)
   options = "--top {top} --rounds 3 --withhold {percent} --threads {threads} --seed {seed}"
-  with_tool(() => {
-    stdout = report_of(options, input, as_description(described))
-    var listed = List<Text>()
-    for assay, name in known.assays {
-      if suggested(stdout).any(cells => cells[1] == name)
-          and plain.is_run_on_extremes(fitted, assay, known.assays.size) {
-        listed.push("\"{name}\"")
-      }
+  stdout = report_of(options, input, as_description(described))
+  var listed = List<Text>()
+  for assay, name in known.assays {
+    if suggested(stdout).any(cells => cells[1] == name)
+        and plain.is_run_on_extremes(fitted, assay, known.assays.size) {
+      listed.push("\"{name}\"")
     }
+  }
 
-    expect stdout.contains(on_extremes) == not listed.is_empty()
-    expect listed.is_empty() or stdout.contains("\n{on_extremes}{listed.join(", ")}\n\n")
-  })
+  expect stdout.contains(on_extremes) == not listed.is_empty()
+  expect listed.is_empty() or stdout.contains("\n{on_extremes}{listed.join(", ")}\n\n")
 }
 
-test "the warning about retests escapes their names, and comes after the other warnings"
-    with scenarios {
+test "the warning about retests escapes their names, and comes after the other warnings" {
   input = header
     + lines_of("screen", 1, List.filled_by(40, i => "{i}").join(" "))
     + lines_of("ré\u{200e}", 1, "1 2 3 4 5 6 7 8 9 10")
     + lines_of("Ré", 31, "1 2 3 4 5 6 7 8 9 10")
-  with_tool(() => {
-    stdout = report_of("--threads 1 --withhold 0 --top 99", input, "assay,min,notes")
-    lines = stdout.lines()
-    expect lines[1].contains("look alike")
-    expect lines[2] == `These columns of the description aren't used: "notes"`
-    expect lines[3] == on_extremes + `"Ré", "ré\u{200e}"` and lines[4] == ""
-  })
+  stdout = report_of("--threads 1 --withhold 0 --top 99", input, "assay,min,notes")
+  lines = stdout.lines()
+  expect lines[1].contains("look alike")
+  expect lines[2] == `These columns of the description aren't used: "notes"`
+  expect lines[3] == on_extremes + `"Ré", "ré\u{200e}"` and lines[4] == ""
 }
 
 const with_slip = """
@@ -1458,7 +1351,7 @@ const with_slip = """
 
   """
 
-test "a misspelled column in the description is listed" with scenarios {
+test "a misspelled column in the description is listed" {
   description = "assay,max, Ignore above ,,notes\ninhibition %,100,120,,plate reader\nIC50,,,,\n"
   expected = """
     4 extracts and 2 assays. Pairs: 6 fitted, 0 withheld, 2 untested.
@@ -1473,12 +1366,10 @@ test "a misspelled column in the description is listed" with scenarios {
     mint     MIC             5.0944  -0.98
 
     """
-  with_tool(() => {
-    expect report_of("--threads 1 --factors 1 --withhold 0", with_slip, description) == expected
-  })
+  expect report_of("--threads 1 --factors 1 --withhold 0", with_slip, description) == expected
 }
 
-test "spelled right, it isn't, and the pair that it empties counts nowhere" with scenarios {
+test "spelled right, it isn't, and the pair that it empties counts nowhere" {
   description = "assay,ignore_above\ninhibition %,120\n"
   expected = """
     4 extracts and 2 assays. Pairs: 5 fitted, 0 withheld, 2 untested.
@@ -1491,9 +1382,7 @@ test "spelled right, it isn't, and the pair that it empties counts nowhere" with
     neem     inhibition %    31.879   0.14
 
     """
-  with_tool(() => {
-    expect report_of("--threads 1 --factors 1 --withhold 0", with_slip, description) == expected
-  })
+  expect report_of("--threads 1 --factors 1 --withhold 0", with_slip, description) == expected
 }
 
 // A heading as it's written, a cell for it, and how it's listed if it isn't used.
@@ -1517,29 +1406,27 @@ const headings: List<(Text, Text, Text)> = [
 
 test "a description's other columns are listed as they're written, and change nothing else" (
   seed: u64,
-) with scenarios {
+) {
   var rng = random.new(seed)
   var columns = headings.filter(_ => rng.chance(0.25))
   columns.push_unique(headings[rng.below(6)])
   columns.extend([("Assay", "inhibition %", ""), ("", "1", ""), (" ", "1", "")])
   rng.shuffle(edit columns)
-  with_tool(() => {
-    [all, used] = [columns, columns.filter(column => column.2 == "")].map(some_columns => {
-      description = "{some_columns.map(column => column.0).join(",")}\n"
-        + some_columns.map(column => column.1).join(",")
-      report_of("--threads 1 --factors 1 --withhold 0", with_slip, description)
-    }) else panic("there are two")
+  [all, used] = [columns, columns.filter(column => column.2 == "")].map(some_columns => {
+    description = "{some_columns.map(column => column.0).join(",")}\n"
+      + some_columns.map(column => column.1).join(",")
+    report_of("--threads 1 --factors 1 --withhold 0", with_slip, description)
+  }) else panic("there are two")
 
-    expect not used.contains("aren't used")
-    unused = columns.filter(column => column.2 != "").map(column => "\"{column.2}\"")
-    if unused.is_empty() { return }
-    (first_paragraph, some(rest)) = used.cut_text("\n\n") else panic("there are three")
-    line = "These columns of the description aren't used: {unused.join(", ")}"
-    expect all == "{first_paragraph}\n{line}\n\n{rest}"
-  })
+  expect not used.contains("aren't used")
+  unused = columns.filter(column => column.2 != "").map(column => "\"{column.2}\"")
+  if unused.is_empty() { return }
+  (first_paragraph, some(rest)) = used.cut_text("\n\n") else panic("there are three")
+  line = "These columns of the description aren't used: {unused.join(", ")}"
+  expect all == "{first_paragraph}\n{line}\n\n{rest}"
 }
 
-test "a missing space, or a Cyrillic capital, gets the warning about look-alikes" with scenarios {
+test "a missing space, or a Cyrillic capital, gets the warning about look-alikes" {
   input = """
     extract,assay,value
     Мята,E. coli,1
@@ -1561,12 +1448,10 @@ test "a missing space, or a Cyrillic capital, gets the warning about look-alikes
     мята     E. coli    1.3119  -0.38
 
     """
-  with_tool(() => {
-    expect report_of("--threads 1 --factors 1 --withhold 0", input, from: :file) == expected
-  })
+  expect report_of("--threads 1 --factors 1 --withhold 0", input, from: :file) == expected
 }
 
-test "so does a control character or a Greek capital, but nine and vine don't" with scenarios {
+test "so does a control character or a Greek capital, but nine and vine don't" {
   input = """
     extract,assay,value
     nine,α-amylase,1
@@ -1592,12 +1477,10 @@ test "so does a control character or a Greek capital, but nine and vine don't" w
     nine     Α-Amylase    1.2198  -0.85
 
     """
-  with_tool(() => {
-    expect report_of("--threads 1 --factors 1 --withhold 0", input, from: :file) == expected
-  })
+  expect report_of("--threads 1 --factors 1 --withhold 0", input, from: :file) == expected
 }
 
-test "a spreadsheet's empty rows are skipped in both files" with scenarios {
+test "a spreadsheet's empty rows are skipped in both files" {
   input = ",,\r\nextract,assay,value\r\nsage,MIC,1\r\n,,\r\nmint,MIC,2\r\n , ,\r\nrue,MIC,4\r\n"
     + "\"\",\"\",\"\"\r\nsage,IC50,1\r\n  \r\nrue,IC50,4\r\n,,,,\r\n,"
   expected = """
@@ -1610,18 +1493,14 @@ test "a spreadsheet's empty rows are skipped in both files" with scenarios {
     mint     IC50     2.3185  -0.12
 
     """
-  with_tool(() => {
-    description = "assay,better\n,\nIC50,low\n,\n"
-    expect report_of("--threads 1 --factors 1 --withhold 0", input, description, from: :file)
-      == expected
-  })
+  description = "assay,better\n,\nIC50,low\n,\n"
+  expect report_of("--threads 1 --factors 1 --withhold 0", input, description, from: :file)
+    == expected
 }
 
-test "they count in line numbers, and a row with just a note is still refused" with scenarios {
+test "they count in line numbers, and a row with just a note is still refused" {
   input = "extract,assay,value,note\nsage,MIC,1,\n,,,\n,,,\nmint,MIC,2,\n,,,new plate\n"
-  with_tool(() => {
-    expect run("", input) == refused(1, "line 6: an extract or an assay has no name")
-  })
+  expect run("", input) == refused(1, "line 6: an extract or an assay has no name")
 }
 
 // Returns the rows with empty ones among them, and with just as many blank lines in their place.
@@ -1640,7 +1519,7 @@ const unclosed_row = ",,,,,,\""
 
 test "adding empty rows to either file changes no report, and only moves a refusal's line" (
   seed: u64,
-) with scenarios {
+) {
   var rng = random.new(seed)
   var files =
     [mixed_assays, mixed_units].map(file => file.utf8_lossy().lines().map(row => copy row))
@@ -1660,24 +1539,19 @@ test "adding empty rows to either file changes no report, and only moves a refus
   }
 
   (description, input) = (padded(files[0], edit rng), padded(files[1], edit rng))
-  with_tool(() => {
-    found = run("--threads 1 --rounds 3", input.0, description.0)
-    without = run("--threads 1 --rounds 3", files[1].join("\n"), files[0].join("\n"))
-    expect found.stdout == without.stdout and found.exit_code == without.exit_code
+  found = run("--threads 1 --rounds 3", input.0, description.0)
+  without = run("--threads 1 --rounds 3", files[1].join("\n"), files[0].join("\n"))
+  expect found.stdout == without.stdout and found.exit_code == without.exit_code
 
-    // What follows an unclosed quote isn't rows, so a quote there changes what's wrong.
-    if files.any(rows => rows.has(unclosed_row)) { return }
-    expect found == run("--threads 1 --rounds 3", input.1, description.1)
-  })
+  // What follows an unclosed quote isn't rows, so a quote there changes what's wrong.
+  if files.any(rows => rows.has(unclosed_row)) { return }
+  expect found == run("--threads 1 --rounds 3", input.1, description.1)
 }
 
-test "lines that look like empty rows are part of the cell if its quote isn't closed"
-    with scenarios {
+test "lines that look like empty rows are part of the cell if its quote isn't closed" {
   start = "assay,min\n,\nx,\"\n,\n"
-  with_tool(() => {
-    expect run("--threads 1", small, start)
-      == refused(1, `"assays.csv": line 3: a quote isn't closed`)
-    expect run("--threads 1", small, start + "\" \"\n")
-      == refused(1, `"assays.csv": line 5: there's text after a cell's closing quote`)
-  })
+  expect run("--threads 1", small, start)
+    == refused(1, `"assays.csv": line 3: a quote isn't closed`)
+  expect run("--threads 1", small, start + "\" \"\n")
+    == refused(1, `"assays.csv": line 5: there's text after a cell's closing quote`)
 }
