@@ -42,7 +42,7 @@ fn matches(errors: Errors?, count: Size, fit_squares: F64, baseline_squares: F64
     and (found.baseline - (baseline_squares / F64(count)).sqrt()).abs() < 1e-9
 }
 
-test "errors worked out by hand" {
+test "the errors match sums that were worked out by hand" {
   // The estimates are 30, 5 and none for the first extract, and 20 for the second.
   withheld = columns_of([row([(0, 34.0), (1, 7.0), (2, 99.0)]), row([(0, 17.0)])], 3)
   found = measure(model_of(6), withheld, defaults())

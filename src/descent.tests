@@ -69,7 +69,11 @@ fn plain_descend(
 
 type CellCount = Int where 0 <= it <= 30
 
-test "it agrees with the plain version" (seed: u64, count: FactorCount, cell_count: CellCount) {
+test "a column's descent agrees with the plain version" (
+  seed: u64,
+  count: FactorCount,
+  cell_count: CellCount,
+) {
   var rng = random.new(seed)
   var column = starting(count, edit rng)
   var extracts = List.filled_by(40, _ => starting(count, edit rng))

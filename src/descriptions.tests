@@ -15,7 +15,7 @@ test "a file may describe no assay at all" {
   expect Descriptions.parse("assay,better\n") == Descriptions.new()
 }
 
-test "a bad header is refused" {
+test "a description's bad header is refused" {
   expect refusal("") == "line 1: the header has no column called assay"
   expect refusal("\nname,better\n") == "line 2: the header has no column called assay"
   expect refusal("assay,unit\n")
@@ -26,7 +26,7 @@ test "a bad header is refused" {
   }
 }
 
-test "a bad line is refused, with its number" {
+test "a description's bad line is refused, with its number" {
   start = "assay,better\nIC50,low\n\n"
   expect refusal("{start} ,low\n") == "line 4: the assay has no name"
   expect refusal("{start} IC50,low\n") == "line 4: \"IC50\" is already described"

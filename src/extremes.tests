@@ -20,7 +20,7 @@ fn is_retest_listed(screen: [F64]) -> Bool {
   listed(rows, 2) == [1]
 }
 
-test "three quarters is enough, but a tie isn't below or above, even if it's rounded" {
+test "a result is extreme if it's beyond three quarters, but not if it's tied, even by rounding" {
   (sign, unit) = (each(1.0, -1.0), each(1e-300, 1.0, 1e307))
   for (misses, last_miss, hit, is_listed) in [
     (30, 1.0, 2.0, true),
@@ -36,7 +36,7 @@ test "three quarters is enough, but a tie isn't below or above, even if it's rou
   }
 }
 
-test "it agrees with the plain version on more than 64 assays, with few extracts or many" {
+test "retests are found as the plain version finds them, among more than 64 assays of any size" {
   var rng = random.new(each(1..=3)), rows = List.filled(each(60, 1500), List<Measurement>())
   for assay in 0..140 {
     // The first few are screens, which rank the first 60 extracts in turn from their own starts.

@@ -4,7 +4,7 @@ import ./plain { Measurement }
 // Planted tables have no noise, so they need hardly any penalty.
 const usual = Settings { threads: 3, factors: 3, rounds: 1000, penalty: 0.002, seed: 1 }
 
-test "it recovers the results that were left out of a planted table" {
+test "the fit recovers the results that were left out of a planted table" {
   whole = planted_rows(60, 12, 1.0, 7)
 
   // The gaps are random. A regular pattern of them can leave several tables that fit equally well.
@@ -26,7 +26,7 @@ test "it recovers the results that were left out of a planted table" {
   expect (squared_error / F64(is_known.count(known => not known))).sqrt() < 0.03
 }
 
-test "it converges even if every extract is in all four lanes at once" {
+test "the fit converges even if every extract is in all four lanes at once" {
   // Full columns of one length go through the extracts in step. Each hand has ten of them.
   rows = planted_rows(48, 40, 1.0, 7)
   learned =
@@ -53,18 +53,15 @@ test "nothing is learned about an extract or an assay that has no scores" {
   expect learned.assays.map(found => found is not none) == [true, false, false]
 }
 
-test "on one thread, it learns exactly what the plain version does" (
-  seed: u64,
-  count: FactorCount,
-) {
+test "one thread learns exactly what the plain version does" (seed: u64, count: FactorCount) {
   expect_plain_fit(planted_rows(70, 5, 0.4, seed), count, seed)
 }
 
-test "so it does with too many extracts for narrow offsets" {
+test "one thread learns what the plain version does, with too many extracts for narrow offsets" {
   expect_plain_fit(planted_rows(18_000, 5, 0.5, 1), 16, 1)
 }
 
-test "so it does with columns on either side of the length that slows them" {
+test "one thread matches the plain version on either side of the length that slows a column" {
   expect_plain_fit(planted_rows(each(1024, 1025), 5, 1.0, 1), 3, 1)
 }
 
@@ -176,8 +173,10 @@ test "however threads are scheduled, each round takes a column once to each thre
   audit_fit(planted_rows(6, 4, 0.5, seed), 4, threads, seed)
 }
 
-test "so it does when a hand has more columns than there are lanes" (seed: u64, threads: FewThreads)
-    with Audit = Ledger {} {
+test "a column visits each of its threads once a round, even if a hand overfills the lanes" (
+  seed: u64,
+  threads: FewThreads,
+) with Audit = Ledger {} {
   // Some columns need one thread or none, and others have several batches on each.
   var rng = random.new(seed)
   rows = planted_rows(36, 64, 1.0, seed)

@@ -1,7 +1,7 @@
 import ./helpers { columns_of, planted_rows }
 import ./plain
 
-test "it links just what a plain search does" (seed: u64) {
+test "groups link just the pairs that a plain search does" (seed: u64) {
   for chance in [0.03, 0.08, 0.15] {
     rows = planted_rows(24, 16, chance, seed)
     columns = columns_of(rows, 16)

@@ -20,7 +20,7 @@ fn split_rows(known: Table, percent: Percent, seed: u64) -> Rows {
 
 fn count(rows: [List<Measurement>]) -> Int { rows.sum(row => row.size) }
 
-test "it withholds the same pairs as the plain version" (percent: Percent, seed: u64) {
+test "the split withholds the same pairs as the plain version" (percent: Percent, seed: u64) {
   parts = split_rows(full_grid(7), percent, seed)
   expect (parts.fitted, parts.withheld) == plain.split(full_grid(7), percent, seed)
 }

@@ -263,7 +263,7 @@ test "both readers treat every value as the plain version does, in each kind of 
   }
 }
 
-test "so they do when described assays are mixed, repeated and spelled in several ways" (
+test "both readers match the plain version on described assays, mixed, repeated and respelled" (
   seed: u64,
 ) {
   var rng = random.new(seed), text = "extract,assay,value\n"
@@ -301,7 +301,7 @@ test "both readers ignore and refuse just the values that the plain version does
   }
 }
 
-test "so they do when a pair's lines lie in several parts, and are spelled in several ways" (
+test "both readers ignore the right values when a pair's lines are in several parts and spellings" (
   seed: u64,
 ) {
   var rng = random.new(seed), text = "extract,assay,value\n"

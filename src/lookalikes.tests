@@ -7,7 +7,7 @@ fn all_chars() -> List<Char> {
   List.filled_by(0x2_0000, code => u32(code)).filter_map(code => Char.of(code))
 }
 
-test "case is overlooked in every alphabet" {
+test "names look alike if they differ only in case, in every alphabet" {
   for char in all_chars().filter(char => unicode.is_upper(char) or unicode.is_lower(char)) {
     name = "{char}"
     for other in [unicode.upper(name), unicode.lower(name), unicode.lower_simple(name)] {
@@ -18,7 +18,7 @@ test "case is overlooked in every alphabet" {
   expect is_warned("İncir", "incir") and is_warned("Ihlamur", "ıhlamur")
 }
 
-test "so is every space, control character and invisible character, anywhere in a name" {
+test "names look alike if they differ by any space, control or invisible character, anywhere" {
   name = each("mint", "мята", "e\u{301}\u{323}").char_list().map(char => "{char}")
   unseen = all_chars().filter(char => {
     char.is_space() or Int(char) is 0..=0x1f | 0x7f..=0x9f or unicode.is_default_ignorable(char)
@@ -73,7 +73,9 @@ fn former_look(name: Str) -> Text {
   unicode.name_key(unicode.words(seen.join("")).join(" "))
 }
 
-test "letters, accents and spaces that looked alike in any mix still do" (seed: u64) {
+test "any mix of letters, accents and spaces that former_look takes alike gets the warning" (
+  seed: u64,
+) {
   var rng = random.new(seed)
   kinds = ["iIİıІΙι", "nNΝνv", "ᾳᾼαßẞs", "\u{301}\u{307}\u{323}\u{345}\u{34f}´ \u{0}"]
   pool = (kinds[rng.below(3)] + kinds[3]).char_list()

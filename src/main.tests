@@ -7,7 +7,7 @@ import ./helpers { as_description, empty_rows, planted_rows }
 import ./plain { Measurement, Table }
 
 const header = "extract,assay,value\n"
-const small = "extract,assay,value\nsage,x,1\nsage,y,2\nmint,x,3\n"
+const three_results = "extract,assay,value\nsage,x,1\nsage,y,2\nmint,x,3\n"
 
 with scenarios
 
@@ -56,7 +56,7 @@ fn refused(exit_code: u8, message: Str) -> CommandResult {
   CommandResult { exit_code, stderr: "columns: {message}\n" }
 }
 
-test "it reads a file or standard input" {
+test "the command reads a file or standard input" {
   expected = """
     2 extracts and 2 assays. Pairs: 3 fitted, 0 withheld, 1 untested.
 
@@ -65,7 +65,7 @@ test "it reads a file or standard input" {
     No untested pair has an estimate.
 
     """
-  expect report_of("", small, from: each(Source.all)) == expected
+  expect report_of("", three_results, from: each(Source.all)) == expected
 }
 
 test "input that can't be used is refused" {
@@ -75,7 +75,7 @@ test "input that can't be used is refused" {
 }
 
 test "a reader that goes away ends the tool with 141" {
-  scenarios.run(main, autostart: false, files: [("results.csv", small)], () => {
+  scenarios.run(main, autostart: false, files: [("results.csv", three_results)], () => {
     process = start_command("results.csv")
     process.close_output()
     expect process.wait_for_exit(1m) == 141
@@ -93,12 +93,12 @@ test "an option that's out of range is refused" {
     "--penalty -1",
     "--penalty nan",
   )
-  result = run(option, small, from: :file)
+  result = run(option, three_results, from: :file)
   expect result.exit_code == 2 and result.stdout == ""
 }
 
 // Sage and thyme act alike, as do mint and basil, and the two assays agree.
-const lookalikes = """
+const four_herbs = """
   extract,assay,value
   sage,mold,90
   sage,yeast,9
@@ -122,12 +122,12 @@ fn suggested_pairs(stdout: Str) -> List<Text> {
 test "a pair is estimated from the extracts that act alike, in the assay's own units" {
   // One result can only pin down one factor. Any others would keep part of their random start.
   arguments = "--withhold 0 --factors 1 --rounds 400"
-  highest = suggested(report_of(arguments, lookalikes))
+  highest = suggested(report_of(arguments, four_herbs))
   expect highest.map(cells => cells[..2].join(" ")) == ["thyme yeast", "basil yeast"]
   expect highest[0][2].to_float() is some(high) and 8.0 < high < 10.0
   expect highest[1][2].to_float() is some(low) and 0.0 < low < 2.0
 
-  expect suggested_pairs(report_of("{arguments} --lowest --top 1", lookalikes)) == ["basil yeast"]
+  expect suggested_pairs(report_of("{arguments} --lowest --top 1", four_herbs)) == ["basil yeast"]
 }
 
 fn planted(seed: u64, extract_count: Size = 9, assay_count: Size = 5) -> Table {
@@ -178,7 +178,7 @@ test "changing or removing the withheld results changes no estimate" (
 
 type SeveralThreads = Int where 2 <= it <= 4
 
-test "nor does it on several threads, with enough assays to fill their lanes" (
+test "withheld results change no estimate on several threads, with their lanes full" (
   seed: u64,
   percent: holdout.Percent,
   threads: SeveralThreads,
@@ -195,13 +195,13 @@ test "no pair in the file is suggested, even if it's withheld" (seed: u64) {
 
 test "an invisible mark in a name doesn't make a suggestion read like a tested pair" {
   pairs =
-    suggested_pairs(report_of("{every_pair} --withhold 0", "{lookalikes}\nsage\u{200e},mold,80"))
+    suggested_pairs(report_of("{every_pair} --withhold 0", "{four_herbs}\nsage\u{200e},mold,80"))
   expect pairs.sorted() == ["basil yeast", `sage\u{200e} yeast`, "thyme yeast"]
 }
 
 test "a suggestion that reads like a tested pair comes with a warning" {
   // Only the thyme with a zero-width space has been tested against yeast.
-  stdout = report_of("--withhold 0", "{lookalikes}\nthyme\u{200b},yeast,8")
+  stdout = report_of("--withhold 0", "{four_herbs}\nthyme\u{200b},yeast,8")
   expect stdout.lines()
     .has(`These extracts' names look alike, but count as different: "thyme", "thyme\u{200b}"`)
 }
@@ -230,7 +230,7 @@ fn disguises() -> List<List<(Text, Text)>> {
 
 const all_disguises = disguises()
 
-test "it warns just when a suggested name has a look-alike, and shows how they differ" (
+test "the report warns just when a suggested name has a look-alike, and shows how they differ" (
   seed: u64,
   is_assay: Bool,
 ) {
@@ -246,7 +246,7 @@ test "it warns just when a suggested name has a look-alike, and shows how they d
       "{one},mold,20\n{other},mold,30\n{other},yeast,3"
     }
 
-    stdout = report_of("--withhold 0", "{lookalikes}\n{lines}")
+    stdout = report_of("--withhold 0", "{four_herbs}\n{lines}")
     warnings = stdout.lines().filter(line => line.contains("look alike"))
     expect warnings.size == Int(all_disguises.has(kind))
     for warning in warnings {
@@ -259,9 +259,9 @@ test "it warns just when a suggested name has a look-alike, and shows how they d
 
 test "another lab's assays aren't suggested if it shares no extract or assay" {
   other_lab = "kelp,rust,5\nkelp,blight,50\ndulse,rust,1\ndulse,blight,10"
-  pairs = suggested_pairs(report_of("{every_pair} --withhold 0", "{lookalikes}\n{other_lab}"))
+  pairs = suggested_pairs(report_of("{every_pair} --withhold 0", "{four_herbs}\n{other_lab}"))
   expect pairs.sorted() == ["basil yeast", "thyme yeast"]
-  expect report_of("--withhold 0", "{lookalikes}\n{other_lab}")
+  expect report_of("--withhold 0", "{four_herbs}\n{other_lab}")
     .contains("fall into 2 unconnected groups")
 }
 
@@ -285,11 +285,13 @@ test "putting separate labs' results in one file adds no pair to suggest, and lo
 
 test "an assay whose results are all the same isn't suggested, though one of them is a mean" {
   flat = "sage,pH,0.1\nsage,pH,0.2\nmint,pH,0.15"
-  expect suggested_pairs(report_of("{every_pair} --withhold 0", "{lookalikes}\n{flat}")).sorted()
+  expect suggested_pairs(report_of("{every_pair} --withhold 0", "{four_herbs}\n{flat}")).sorted()
     == ["basil yeast", "thyme yeast"]
 }
 
-test "a withheld result that's wildly off gets the warning, however large it is" (seed: u64) {
+test "a withheld result that's wildly off gets the warning of a poor fit, however large it is" (
+  seed: u64,
+) {
   var known = planted(seed, 60, 3)
   for edit row in known.rows {
     for edit each in row { each.value *= 1e-9 }
@@ -368,12 +370,12 @@ fn expect_plain_answers(
 
 const example: [u8] = embed "../example.csv"
 
-test "on one thread, it gives the plain version's answers for the example" {
+test "one thread gives the plain version's answers for the example" {
   settings = plain.Settings { factors: 16, rounds: 100, penalty: 0.05, seed: 1 }
   expect_plain_answers(example.utf8_lossy(), 10, settings)
 }
 
-test "on one thread, it gives the plain version's answers for made-up tables" (
+test "one thread gives the plain version's answers for made-up tables" (
   seed: u64,
   percent: holdout.Percent,
   count: factors.FactorCount,
@@ -401,7 +403,7 @@ fn with_tail(seed: u64) -> Text {
   text
 }
 
-test "on one thread, it gives the plain version's answers for a tail of barely started assays" (
+test "one thread gives the plain version's answers for a tail of barely started assays" (
   seed: u64,
   percent: holdout.Percent,
 ) {
@@ -502,7 +504,7 @@ test "an assay of four fitted pairs is small, even if one is listed twice, and f
     == expected
 }
 
-test "the notes on what's left out come in order, and before the warning" {
+test "the notes on what the errors leave out come in order, and before the warning of a poor fit" {
   lines = """
     basil,pilot,7
     sage,pilot,9
@@ -537,7 +539,7 @@ test "the notes on what's left out come in order, and before the warning" {
     == expected
 }
 
-test "with --top 0, it says that no suggestions were asked for" {
+test "with --top 0, the report says that no suggestions were asked for" {
   expected = """
     36 extracts and 10 assays. Pairs: 172 fitted, 16 withheld, 172 untested.
 
@@ -577,7 +579,7 @@ test "a file of small assays has too few results to judge the fit" {
   expect report_of("--threads 1 --top 0", header + lines, from: :file) == expected
 }
 
-test "it says so if the untested pairs all lie across unconnected groups" {
+test "no untested pair has an estimate if they all lie across unconnected groups" {
   lines = """
     basil,pilot,10
     mint,pilot,14
@@ -646,7 +648,7 @@ test "an assay's own direction outranks --lowest, which is the default for the r
     ("", "--lowest", "basil"),
   ] {
     description = "assay,better\nyeast,{better}\nmold,neither"
-    stdout = report_of("--threads 1 --withhold 0 --factors 1 {option}", lookalikes, description)
+    stdout = report_of("--threads 1 --withhold 0 --factors 1 {option}", four_herbs, description)
     expect suggested(stdout)[0][0] == first
   }
 }
@@ -673,19 +675,19 @@ test "the last line mentions the assays marked neither, just if the results have
     .ends_with("\nNo suggestions were asked for.\n")
   expect report_of("--threads 1", header + lines + "\nsage,toxicity,9", description)
     .ends_with("\nThere are no untested pairs to suggest.\n")
-  expect report_of("--threads 1", small, description)
+  expect report_of("--threads 1", three_results, description)
     .ends_with("\nNo untested pair has an estimate.\n")
 }
 
 test "described assays that have no results are listed on the second line" {
   description = "assay,better\nzone,high\nmold,low\nYeast,\nmic\u{200e},low\n"
-  input = "{lookalikes}\nkelp,rust,5\ndulse,rust,1"
+  input = "{four_herbs}\nkelp,rust,5\ndulse,rust,1"
   lines = report_of("--threads 1 --withhold 0", input, description).lines().map(line => copy line)
   expect lines[1] == `These described assays have no results: "zone", "Yeast", "mic\u{200e}"`
   expect lines[2].contains("2 unconnected groups")
 
   // An assay has results even if they're all withheld.
-  stdout = report_of("--threads 1 --withhold 99", small, "assay,better\nx,low\ny,low")
+  stdout = report_of("--threads 1 --withhold 99", three_results, "assay,better\nx,low\ny,low")
   expect stdout.contains(" 0 fitted") and not stdout.contains("no results:")
 }
 
@@ -714,7 +716,7 @@ fn made_up_descriptions(known: Table, seed: u64) -> Map<Text, plain.Description>
   described
 }
 
-test "on one thread, it gives the plain version's answers for described assays" (
+test "one thread gives the plain version's answers for described assays" (
   seed: u64,
   percent: holdout.Percent,
   is_lowest: Bool,
@@ -748,7 +750,10 @@ fn with_potencies(seed: u64) -> Text {
   text
 }
 
-test "so it does when some of them are on the log scale" (seed: u64, percent: holdout.Percent) {
+test "one thread gives the plain version's answers for assays on the log scale" (
+  seed: u64,
+  percent: holdout.Percent,
+) {
   input = with_potencies(seed)
   potencies =
     Map<Text, plain.Description>.of(["a0", "a1", "a2"], name => (name, plain.Description {}))
@@ -758,7 +763,7 @@ test "so it does when some of them are on the log scale" (seed: u64, percent: ho
   expect_plain_answers(input, percent, settings, described)
 }
 
-test "a log assay's withheld results change no estimate either" (seed: u64, threads: FewThreads) {
+test "a log assay's withheld results change no estimate" (seed: u64, threads: FewThreads) {
   input = with_potencies(seed)
   description = "assay,scale,max\na0,log,\na1,log,5\na2,log,"
   lines = input.lines()[1..].map(line => line.split(',').map(cell => copy cell))
@@ -808,7 +813,7 @@ test "directions and limits change no score, and no estimate is beyond a limit" 
   }
 }
 
-test "a value like >100 is still refused in an assay that isn't described" {
+test "a value like >100 is refused in an assay that isn't described" {
   input = "{header}mint,IC50,>100\nsage,IC50,3\nmint,MIC,>512\n"
   expect run("--threads 1", input, "assay,scale\nIC50,log\n")
     == refused(1, `line 4: ">512" isn't a finite number (leave out the pairs that are untested)`)
@@ -846,7 +851,7 @@ test "potencies, percentages and a toxicity screen are ranked in one list" {
     == expected
 }
 
-test "a loosely written description is read, and the rest get the defaults" {
+test "a loosely written description is read, and what it leaves out gets the defaults" {
   description = "Scale,unit,ASSAY, Better \nlinear,mm,zone,\nLog,uM, IC50 ,\nlog,ug/ml,mic,LOW\n,%,inhibition %,High\n"
   expected = """
     16 extracts and 4 assays. Pairs: 37 fitted, 10 withheld, 17 untested.
@@ -874,7 +879,7 @@ test "a loosely written description is read, and the rest get the defaults" {
   expect report_of("--threads 1 --factors 2 --lowest --top 9", mixed_units, description) == expected
 }
 
-test "repeats, signs and a min work together" {
+test "repeats, values like >100 and a min work together" {
   description = "assay,better,scale,min\nIC50,low,log,0\nzone,,,10\n"
   input = """
     extract,assay,value
@@ -906,11 +911,11 @@ test "repeats, signs and a min work together" {
 
 test "a pair whose values are all ignored was still tested, so it isn't suggested" {
   description = "assay,ignore_above\nyeast,100\n"
-  stdout = report_of("--threads 1 --withhold 0", "{lookalikes}\nthyme,yeast,900", description)
+  stdout = report_of("--threads 1 --withhold 0", "{four_herbs}\nthyme,yeast,900", description)
   expect stdout.starts_with("4 extracts and 2 assays. Pairs: 6 fitted, 0 withheld, 1 untested.\n")
   expect suggested_pairs(stdout) == ["basil yeast"]
 
-  full = "{lookalikes}\nthyme,yeast,900\nbasil,yeast,101\nbasil,yeast,102"
+  full = "{four_herbs}\nthyme,yeast,900\nbasil,yeast,101\nbasil,yeast,102"
   expect report_of("--threads 1 --withhold 0", full, description)
     .ends_with("\nThere are no untested pairs to suggest.\n")
 }
@@ -938,7 +943,7 @@ fn with_bounds(
   described
 }
 
-test "on one thread, it gives the plain version's answers when values are ignored" (
+test "one thread gives the plain version's answers when values are ignored" (
   seed: u64,
   percent: holdout.Percent,
 ) {
@@ -1047,7 +1052,7 @@ test "each ignored line is counted, after the assays that have no results" {
   expect report_of("--threads 1 --factors 1 --withhold 0", input, description) == expected
 }
 
-test "a value like >100 is judged as just that number" {
+test "a bound judges a value like >100 as just that number" {
   description = "assay,better,scale,ignore_below,ignore_above\nIC50,low,log,0.5,100\n"
   input = """
     extract,assay,value
@@ -1076,7 +1081,7 @@ test "a value like >100 is judged as just that number" {
   expect report_of("--threads 1 --factors 1 --withhold 0", input, description) == expected
 }
 
-test "a value on a bound or beyond a max is kept, and then no line is added" {
+test "a value on a bound or beyond a max is kept, and the report mentions no ignored values" {
   description = "assay,max,ignore_below,ignore_above\ninhibition %,100,-20,120\nzone,,6,18\n"
   input = """
     extract,assay,value
@@ -1099,7 +1104,7 @@ test "a value on a bound or beyond a max is kept, and then no line is added" {
 test "an extract or an assay whose values are all ignored still counts, but links nothing" {
   description = "assay,scale,ignore_below\nyeast,,0\nmic\u{200e},log,1\nrust,,0\n"
   slips = "kelp,yeast,-1\nsage,rust,-1\nsage,mic\u{200e},0\nnettle,mic\u{200e},0.5"
-  input = "{lookalikes}\nkelp,rust,5\ndulse,rust,1\n{slips}"
+  input = "{four_herbs}\nkelp,rust,5\ndulse,rust,1\n{slips}"
   stdout = report_of("--threads 1 --withhold 0", input, description)
   expect stdout.lines()[..3] == [
     "7 extracts and 4 assays. Pairs: 8 fitted, 0 withheld, 16 untested.",
@@ -1205,7 +1210,7 @@ test "a retest of only a screen's hits comes with a warning" {
     == expected
 }
 
-test "the warning takes ten extracts in either outer quarter, and a suggestion" {
+test "the warning about retests takes ten extracts in either outer quarter, and a suggestion" {
   input = header
     + lines_of("screen", 1, List.filled_by(40, i => "{i + 1}").join(" "))
     + lines_of("top ten", 31, "27 82 18 42 25 73 67 70 58 36")
@@ -1298,7 +1303,7 @@ fn with_retests(edit rng: random.Rng) -> Text {
 const on_extremes =
   "These assays were run only on another assay's extremes, so don't rely on their estimates: "
 
-test "it lists just the suggested assays that were run only on another's extremes" (
+test "the report lists just the suggested assays that were run only on another's extremes" (
   seed: u64,
   threads: FewThreads,
 ) {
@@ -1369,7 +1374,7 @@ test "a misspelled column in the description is listed" {
   expect report_of("--threads 1 --factors 1 --withhold 0", with_slip, description) == expected
 }
 
-test "spelled right, it isn't, and the pair that it empties counts nowhere" {
+test "ignore_above isn't listed as unused, and a pair whose one value it ignores counts nowhere" {
   description = "assay,ignore_above\ninhibition %,120\n"
   expected = """
     4 extracts and 2 assays. Pairs: 5 fitted, 0 withheld, 2 untested.
@@ -1451,7 +1456,7 @@ test "a missing space, or a Cyrillic capital, gets the warning about look-alikes
   expect report_of("--threads 1 --factors 1 --withhold 0", input, from: :file) == expected
 }
 
-test "so does a control character or a Greek capital, but nine and vine don't" {
+test "a control character or a Greek capital makes a look-alike, but nine and vine aren't alike" {
   input = """
     extract,assay,value
     nine,α-amylase,1
@@ -1498,7 +1503,7 @@ test "a spreadsheet's empty rows are skipped in both files" {
     == expected
 }
 
-test "they count in line numbers, and a row with just a note is still refused" {
+test "empty rows count in line numbers, and a row with just a note is refused" {
   input = "extract,assay,value,note\nsage,MIC,1,\n,,,\n,,,\nmint,MIC,2,\n,,,new plate\n"
   expect run("", input) == refused(1, "line 6: an extract or an assay has no name")
 }
@@ -1550,8 +1555,8 @@ test "adding empty rows to either file changes no report, and only moves a refus
 
 test "lines that look like empty rows are part of the cell if its quote isn't closed" {
   start = "assay,min\n,\nx,\"\n,\n"
-  expect run("--threads 1", small, start)
+  expect run("--threads 1", three_results, start)
     == refused(1, `"assays.csv": line 3: a quote isn't closed`)
-  expect run("--threads 1", small, start + "\" \"\n")
+  expect run("--threads 1", three_results, start + "\" \"\n")
     == refused(1, `"assays.csv": line 5: there's text after a cell's closing quote`)
 }

@@ -11,12 +11,15 @@ fn short_value(cell: [u8]) -> F64? {
 // These are the digits, their neighbors in ASCII, and the bytes that differ from a point by a bit.
 const alphabet: [u8] = "0123456789..-/:*&,>+e \u{ae}".bytes
 
-test "it gives exactly what to_float does, or nothing" (picks: List<u8>) {
+test "a short cell is read exactly as to_float reads it, or not at all" (picks: List<u8>) {
   cell = picks.first_items(10).map(pick => alphabet[pick % alphabet.size])
   if short_value(cell) is some(value) { expect value.bits() == cell.to_float()?.bits() }
 }
 
-test "it reads every number of up to eight digits and a point" (digits: u32, is_negative: Bool) {
+test "every number of up to eight digits and a point is read as a short one" (
+  digits: u32,
+  is_negative: Bool,
+) {
   for size in 1..=8 {
     whole = (Int(digits) * 7919).zero_pad(8).last_bytes(size)
     for point in 0..=size {

@@ -17,26 +17,26 @@ test "the errors are a table, with a note about any results that it leaves out" 
     == expected + "This leaves out 1 result whose assay has no fitted result.\n"
 }
 
-test "it says why an error is unknown" {
+test "the report says why an error is unknown" {
   nothing = Accuracy { measured: none, scored: none, small_count: 0 }
   expect errors(nothing, 0).starts_with("No results were withheld")
   expect errors(nothing, 2).starts_with("Every withheld result's assay has no fitted result")
 }
 
-test "it warns of a fit that hasn't beaten the baseline" {
+test "the report warns of a fit that hasn't beaten the baseline" {
   (fit, is_useless) = each((0.9, false), (0.999, true), (1.2, true))
   found = Errors { count: 5, fit, baseline: 1.0 }
   text = errors(Accuracy { measured: found, scored: found, small_count: 0 }, 5)
   expect text.contains("don't rely") == is_useless
 }
 
-test "it warns of an error that overflowed" {
+test "the report warns of an error that overflowed" {
   found = Errors { count: 5, fit: each(F64.infinity(), F64.nan()), baseline: F64.infinity() }
   expect errors(Accuracy { measured: found, scored: found, small_count: 0 }, 5)
     .contains("don't rely")
 }
 
-test "without a row of standard deviations, it warns just if small assays were left out" {
+test "without a row of standard deviations, the report warns just if small assays were left out" {
   small_count = each(0, 1, 5)
   measured = Errors { count: 5, fit: 1.0, baseline: 1.0 }
   text = errors(Accuracy { measured, scored: none, small_count }, 5)

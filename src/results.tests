@@ -23,7 +23,7 @@ test "names are sorted, and each row is in order of assay" {
   }
 }
 
-test "it reads a spreadsheet's export" {
+test "a spreadsheet's export of results is read" {
   text = "\u{feff}Value,note, Assay ,EXTRACT\r\n 4 ,dried,x,\"sage, leaf\u{a0}\"\r\n\r\n"
   expect parse(text) == Table {
     extracts: ["sage, leaf"],
@@ -42,7 +42,7 @@ test "replicates are averaged, even if their sum would overflow" {
   expect parse("{header}a,x,1.7e308\na,x,-1.7e308\n").rows[0][0].value == 0.0
 }
 
-test "a bad line is refused, with its number" {
+test "a bad line of the results is refused, with its number" {
   expect refusal("") == "line 1: the header has no column called extract"
   expect refusal("extract,assay\n") == "line 1: the header has no column called value"
   expect refusal("{header}a,x,1\n ,x,1\n") == "line 3: an extract or an assay has no name"
@@ -84,7 +84,7 @@ test "a value of zero or less is refused in a log assay, even if its repeats out
 
 type Name = a | b | c
 
-test "it agrees with a plain search of the lines" (lines: List<(Name, Name, i8)>) {
+test "the table agrees with a plain search of the lines" (lines: List<(Name, Name, i8)>) {
   text = header + lines.map(((extract, assay, value)) => "{extract},{assay},{value}\n").join("")
   results = parse(text)
   expect results == plain.parse(text)
@@ -123,7 +123,7 @@ test "a value of zero or less is refused in a log assay just if it isn't ignored
     == "line 3: \"{cell}\" isn't above zero, as the values of a log assay have to be"
 }
 
-test "every other bad line is still refused, even if its value is beyond a bound" {
+test "a malformed line is refused, even if its value is beyond a bound" {
   described = Descriptions.parse("assay,ignore_below,ignore_above\nx,0,50")
   line = each("a,x,inf", "a,x,-inf", "a,x,1e999", "a,x,nan", "a,x,", "a,x,>=99", ",x,99", "a,x,99,")
   expect parse("{header}a,x,1200\n{line}\n", described) fails BadLine { line: 3, .. }

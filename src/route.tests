@@ -9,7 +9,7 @@ test "a column that no thread needs has no route" {
   expect Route.through([false, false]) is none
 }
 
-test "it goes to the shortest queue that it hasn't visited" {
+test "a column goes to the shortest queue that it hasn't visited" {
   var route = route_through([true, false, true, true])
   queue_lengths: List<Size> = [5, 0, 9, 2]
   for expected in [3, 0, 2, 3] {

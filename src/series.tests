@@ -26,7 +26,7 @@ test "replicates are averaged, whichever kinds of code they have" {
   expect column.values() == [3.0, 5.0, 4.0]
 }
 
-test "it keeps extracts' numbers whole, whenever the first large one comes" (
+test "a series keeps extracts' numbers whole, whenever the first large one comes" (
   groups: List<List<u16>>,
   large: u32,
 ) {

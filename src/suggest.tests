@@ -55,7 +55,7 @@ fn expect_plain_best(extract_count: Size, goals: [Goal?], count: Size, seed: u64
     == plain_best(learned, tested, goals).first_items(count)
 }
 
-test "it agrees with sorting every untested pair" (
+test "the search agrees with sorting every untested pair" (
   seed: u64,
   extract_count: ExtractCount,
   goal: Goal,
@@ -64,11 +64,18 @@ test "it agrees with sorting every untested pair" (
   expect_plain_best(extract_count, List<Goal?>.filled(4, goal), count, seed)
 }
 
-test "so it does with several groups of assays" (seed: u64, goal: Goal, count: u8) {
+test "the search agrees with sorting when there are several groups of assays" (
+  seed: u64,
+  goal: Goal,
+  count: u8,
+) {
   expect_plain_best(100, List<Goal?>.filled(2 * group_size + 3, goal), count, seed)
 }
 
-test "so it does when each assay has its own goal, or none" (seed: u64, count: u8) {
+test "the search agrees with sorting when each assay has its own goal, or none" (
+  seed: u64,
+  count: u8,
+) {
   var rng = random.new(~seed)
   choices: List<Goal?> = [:highest, :lowest, none]
 
