@@ -1,21 +1,23 @@
-// These tests run the real main on a simulated machine.
+// These tests run the real main on a simulated machine. Those in command/ do too, by the same
+// helpers, and have a file for each subject.
 import printf
 import random
 import unicode
 import server/scenarios { CommandResult, run_command, start_command }
-import ./helpers { as_description, empty_rows, planted_rows }
+import ./command/samples {
+  FewThreads, SeveralThreads, as_csv, example, four_herbs, header, made_up_descriptions,
+  mixed_assays, mixed_units, planted, three_results, with_potencies, with_tail,
+}
+import ./helpers { as_description, empty_rows }
 import ./plain { Measurement, Table }
-
-const header = "extract,assay,value\n"
-const three_results = "extract,assay,value\nsage,x,1\nsage,y,2\nmint,x,3\n"
 
 with scenarios
 
 // Where the command gets the results from.
-type Source = standard_input | file
+pub type Source = standard_input | file
 
 // Runs the command on a new machine. `assays` is the text of the file of --assays, if it gets one.
-fn run(
+pub fn run(
   options: Str,
   results: [u8],
   assays: Str? = none,
@@ -41,7 +43,7 @@ fn run(
 }
 
 // Returns what a run prints. It has to succeed.
-fn report_of(
+pub fn report_of(
   options: Str,
   results: [u8],
   assays: Str? = none,
@@ -52,9 +54,25 @@ fn report_of(
   result.stdout
 }
 
-fn refused(exit_code: u8, message: Str) -> CommandResult {
+pub fn refused(exit_code: u8, message: Str) -> CommandResult {
   CommandResult { exit_code, stderr: "columns: {message}\n" }
 }
+
+// Options for a quick fit, and a list of every pair that the command can suggest.
+pub const every_pair = "--top 9999 --rounds 5"
+
+// Returns the cells of each line in the table of suggestions.
+pub fn suggested(stdout: Str) -> List<List<Text>> {
+  (_, some(rest)) = stdout.cut_text("score\n") else return []
+  rest.lines().map(line => line.words().map(word => copy word))
+}
+
+// Returns each suggestion's extract and assay, as in "sage yeast".
+pub fn suggested_pairs(stdout: Str) -> List<Text> {
+  suggested(stdout).map(cells => cells[..2].join(" "))
+}
+
+pub fn five_digits(value: F64) -> Text { printf.format_double(value, 'g', 5) }
 
 test "the command reads a file or standard input" {
   expected = """
@@ -97,28 +115,6 @@ test "an option that's out of range is refused" {
   expect result.exit_code == 2 and result.stdout == ""
 }
 
-// Sage and thyme act alike, as do mint and basil, and the two assays agree.
-const four_herbs = """
-  extract,assay,value
-  sage,mold,90
-  sage,yeast,9
-  mint,mold,10
-  mint,yeast,1
-  thyme,mold,90
-  basil,mold,10
-  """
-
-// Returns the cells of each line in the table of suggestions.
-fn suggested(stdout: Str) -> List<List<Text>> {
-  (_, some(rest)) = stdout.cut_text("score\n") else return []
-  rest.lines().map(line => line.words().map(word => copy word))
-}
-
-// Returns each suggestion's extract and assay, as in "sage yeast".
-fn suggested_pairs(stdout: Str) -> List<Text> {
-  suggested(stdout).map(cells => cells[..2].join(" "))
-}
-
 test "a pair is estimated from the extracts that act alike, in the assay's own units" {
   // One result can only pin down one factor. Any others would keep part of their random start.
   arguments = "--withhold 0 --factors 1 --rounds 400"
@@ -129,28 +125,6 @@ test "a pair is estimated from the extracts that act alike, in the assay's own u
 
   expect suggested_pairs(report_of("{arguments} --lowest --top 1", four_herbs)) == ["basil yeast"]
 }
-
-fn planted(seed: u64, extract_count: Size = 9, assay_count: Size = 5) -> Table {
-  Table {
-    extracts: List.filled_by(extract_count, i => "e{i}"),
-    assays: List.filled_by(assay_count, i => "a{i}"),
-    rows: planted_rows(extract_count, assay_count, 0.6, seed),
-  }
-}
-
-fn as_csv(names: Table, rows: [List<Measurement>]) -> Text {
-  var text = "extract,assay,value\n"
-  for extract, row in rows {
-    for each in row {
-      text += "{names.extracts[extract]},{names.assays[each.assay]},{each.value}\n"
-    }
-  }
-
-  text
-}
-
-// Options for a quick fit, and a list of every pair that the command can suggest.
-const every_pair = "--top 9999 --rounds 5"
 
 fn expect_no_influence(known: Table, percent: holdout.Percent, threads: Int, seed: u64) {
   (fitted, withheld) = plain.split(known, percent, seed)
@@ -175,8 +149,6 @@ test "changing or removing the withheld results changes no estimate" (
 ) {
   expect_no_influence(planted(seed), percent, 1, seed)
 }
-
-type SeveralThreads = Int where 2 <= it <= 4
 
 test "withheld results change no estimate on several threads, with their lanes full" (
   seed: u64,
@@ -312,8 +284,6 @@ test "a file with no results is reported as such" {
   expect report_of("", header).starts_with("0 extracts and 0 assays.")
 }
 
-fn five_digits(value: F64) -> Text { printf.format_double(value, 'g', 5) }
-
 // Checks every number that the command prints for `input` on one thread.
 fn expect_plain_answers(
   input: Str,
@@ -368,8 +338,6 @@ fn expect_plain_answers(
   expect suggested(stdout).map(cells => cells.join(" ")) == pairs
 }
 
-const example: [u8] = embed "../example.csv"
-
 test "one thread gives the plain version's answers for the example" {
   settings = plain.Settings { factors: 16, rounds: 100, penalty: 0.05, seed: 1 }
   expect_plain_answers(example.utf8_lossy(), 10, settings)
@@ -388,21 +356,6 @@ test "one thread gives the plain version's answers for made-up tables" (
   expect_plain_answers(input, percent, settings)
 }
 
-// Returns a file with three well-tested assays, and a tail of eight that have up to nine lines
-// each. Their results are equal, close together or far apart, and a pair may be listed twice.
-fn with_tail(seed: u64) -> Text {
-  known = planted(seed, 30, 3)
-  var text = as_csv(known, known.rows), rng = random.new(seed)
-  for assay in 0..8 {
-    spread = [0.0, 0.01, 5.0][rng.below(3)]
-    for _ in 0..=rng.below(9) {
-      text += "e{rng.below(30)},new{assay},{10.0 + spread * rng.normal()}\n"
-    }
-  }
-
-  text
-}
-
 test "one thread gives the plain version's answers for a tail of barely started assays" (
   seed: u64,
   percent: holdout.Percent,
@@ -419,8 +372,6 @@ fn verdict(stdout: Str) -> (List<Text>, Bool) {
   rows = stdout.lines().filter(line => line.starts_with("standard deviations"))
   (rows.flat_map(row => row.words().map(word => copy word)), stdout.contains(no_better))
 }
-
-type FewThreads = Int where 1 <= it <= 4
 
 test "changing or removing a small assay's withheld results doesn't change the fit's verdict" (
   seed: u64,
@@ -698,24 +649,6 @@ test "a description that's bad, or can't be read, is refused under its name" {
   expect run("--assays missing.csv", input) == refused(2, `"missing.csv": no such file or folder`)
 }
 
-// Describes most of the assays. Each limit is one of the assay's results, so it often takes effect.
-fn made_up_descriptions(known: Table, seed: u64) -> Map<Text, plain.Description> {
-  var rng = random.new(~seed), described = Map<Text, plain.Description>()
-  for assay, name in known.assays {
-    values =
-      known.rows.flat_map(row => row.filter(each => each.assay == assay).map(each => each.value))
-    if values.is_empty() or rng.chance(0.2) { continue }
-    limits = List.filled_by(2, _ => values[rng.below(values.size)]).sorted_by(value => value)
-    described[name] = plain.Description {
-      better: ["high", "low", "neither", ""][rng.below(4)],
-      min: if rng.chance(0.5) { limits[0] } else { none },
-      max: if rng.chance(0.5) { limits[1] } else { none },
-    }
-  }
-
-  described
-}
-
 test "one thread gives the plain version's answers for described assays" (
   seed: u64,
   percent: holdout.Percent,
@@ -725,29 +658,6 @@ test "one thread gives the plain version's answers for described assays" (
   described = made_up_descriptions(plain.parse(input), seed)
   settings = plain.Settings { factors: 3, rounds: 20, penalty: 0.1, seed }
   expect_plain_answers(input, percent, settings, described, is_lowest)
-}
-
-// Returns a file in which a0 to a2 span orders of magnitude. Some of their pairs are repeated, and
-// their values are written with few digits or many, and some after a sign.
-fn with_potencies(seed: u64) -> Text {
-  var text = copy header, rng = random.new(seed)
-  for extract, row in planted(seed, 20).rows {
-    for each in row {
-      for _ in 0..=Int(rng.chance(0.2)) {
-        value = each.value + 0.1 * rng.normal()
-        cell = if each.assay > 2 {
-          "{value}"
-        } else {
-          ["", "", ">", "< "][rng.below(4)]
-            + printf.format_double((value / 3.0).exp(), 'g', [2, 4, 17][rng.below(3)])
-        }
-
-        text += "e{extract},a{each.assay},{cell}\n"
-      }
-    }
-  }
-
-  text
 }
 
 test "one thread gives the plain version's answers for assays on the log scale" (
@@ -818,9 +728,6 @@ test "a value like >100 is refused in an assay that isn't described" {
   expect run("--threads 1", input, "assay,scale\nIC50,log\n")
     == refused(1, `line 4: ">512" isn't a finite number (leave out the pairs that are untested)`)
 }
-
-const mixed_units: [u8] = embed "../mixed.csv"
-const mixed_assays: [u8] = embed "../mixed_assays.csv"
 
 test "potencies, percentages and a toxicity screen are ranked in one list" {
   expected = """
