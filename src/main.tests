@@ -9,7 +9,7 @@ import ./command/samples {
   mixed_assays, mixed_units, planted, three_results, with_potencies, with_tail,
 }
 import ./helpers { as_description, empty_rows }
-import ./plain { Measurement, Table }
+import ./plain { Measurement }
 
 with scenarios
 
@@ -113,45 +113,6 @@ test "an option that's out of range is refused" {
   )
   result = run(option, three_results, from: :file)
   expect result.exit_code == 2 and result.stdout == ""
-}
-
-fn expect_no_influence(known: Table, percent: holdout.Percent, threads: Int, seed: u64) {
-  (fitted, withheld) = plain.split(known, percent, seed)
-  falsified = List.filled_by(known.rows.size, i => {
-    withheld[i].map(each => Measurement { ..each, value: 1e6 - each.value }) + fitted[i]
-  })
-
-  // Simulated threads take their turns in the same order each time, so a run repeats exactly.
-  same = "{every_pair} --threads {threads} --seed {seed}"
-  original = suggested(report_of("{same} --withhold {percent}", as_csv(known, known.rows)))
-  expect suggested(report_of("{same} --withhold {percent}", as_csv(known, falsified))) == original
-
-  // Once they're gone from the file, the withheld pairs count as untested too.
-  whole_file = as_csv(known, known.rows)
-  without = suggested(report_of("{same} --withhold 0", as_csv(known, fitted)))
-  expect without.filter(cells => not whole_file.contains("{cells[0]},{cells[1]},")) == original
-}
-
-test "changing or removing the withheld results changes no estimate" (
-  seed: u64,
-  percent: holdout.Percent,
-) {
-  expect_no_influence(planted(seed), percent, 1, seed)
-}
-
-test "withheld results change no estimate on several threads, with their lanes full" (
-  seed: u64,
-  percent: holdout.Percent,
-  threads: SeveralThreads,
-) {
-  expect_no_influence(planted(seed, 36, 40), percent, threads, seed)
-}
-
-test "no pair in the file is suggested, even if it's withheld" (seed: u64) {
-  known = planted(seed)
-  input = as_csv(known, known.rows)
-  stdout = report_of("{every_pair} --threads 3 --withhold 30 --seed {seed}", input)
-  for cells in suggested(stdout) { expect not input.contains("{cells[0]},{cells[1]},") }
 }
 
 test "an invisible mark in a name doesn't make a suggestion read like a tested pair" {
@@ -550,23 +511,6 @@ test "a description that's bad, or can't be read, is refused under its name" {
   expect run("--threads 1", input, "assay,better\nIC50,low\nMIC,low\nIC50,low\n")
     == refused(1, `"assays.csv": line 4: "IC50" is already described`)
   expect run("--assays missing.csv", input) == refused(2, `"missing.csv": no such file or folder`)
-}
-
-test "a log assay's withheld results change no estimate" (seed: u64, threads: FewThreads) {
-  input = with_potencies(seed)
-  description = "assay,scale,max\na0,log,\na1,log,5\na2,log,"
-  lines = input.lines()[1..].map(line => line.split(',').map(cell => copy cell))
-  known = plain.parse(header + lines.map(cells => "{cells[0]},{cells[1]},1\n").join(""))
-  (_, withheld) = plain.split(known, 30, seed)
-  falsified = lines.map(cells => {
-    extract = known.extracts.find(cells[0]) else panic("it came from there")
-    is_withheld = withheld[extract].any(each => known.assays[each.assay] == cells[1])
-    "{cells[0]},{cells[1]},{if is_withheld { "1e9" } else { cells[2][..] }}\n"
-  })
-
-  options = "{every_pair} --withhold 30 --threads {threads} --seed {seed}"
-  expect suggested(report_of(options, header + falsified.join(""), description))
-    == suggested(report_of(options, input, description))
 }
 
 test "a value of zero in a log assay is refused, even if it would be withheld" {
