@@ -157,6 +157,12 @@ test "a description that's bad, or can't be read, is refused under its name" {
   expect run("--assays missing.csv", input) == refused(2, `"missing.csv": no such file or folder`)
 }
 
+test "a max that isn't a number is refused as a limit, even beside a good bound" {
+  description = "assay,max,ignore_above\nzone,100%,120\n"
+  expect run("", "{header}sage,zone,18\n", description, from: :file)
+    == refused(1, `"assays.csv": line 2: the limit "100%" isn't a finite number`)
+}
+
 test "a value of zero in a log assay is refused, even if it would be withheld" {
   input = "{header}mint,zone,0\nmint,IC50,12\nsage,IC50,3\nbasil,IC50,0\n"
   option = each("", "--withhold 0", "--withhold 99")

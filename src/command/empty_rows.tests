@@ -82,3 +82,8 @@ test "adding empty rows to either file changes no report, and only moves a refus
   if files.any(rows => rows.has(unclosed_row)) { return }
   expect found == run("--threads 1 --rounds 3", input.1, description.1)
 }
+
+test "a bad header after empty rows is refused with its own line number" {
+  expect run("", ",,,\n\nextract,assay,value,Value\nsage,zone,18,19\n", from: :file)
+    == refused(1, "line 3: two columns have the same name")
+}

@@ -176,3 +176,23 @@ test "the notes on what the errors leave out come in order, and before the warni
   expect report_of("--factors 3 --threads 1 --top 3", example.utf8_lossy() + lines, from: :file)
     == expected
 }
+
+test "the error is unknown if no withheld result's assay has a fitted one" {
+  input = """
+    extract,assay,value
+    mint,zone,8
+    rue,zone,11
+    neem,zone,15
+    birch,MIC,2
+
+    """
+  expected = """
+    4 extracts and 2 assays. Pairs: 3 fitted, 1 withheld, 4 untested.
+
+    Every withheld result's assay has no fitted result, so the error is unknown.
+
+    No untested pair has an estimate.
+
+    """
+  expect report_of("--threads 1", input, from: :file) == expected
+}

@@ -2,7 +2,7 @@
 import random
 import server/scenarios
 import ../helpers { as_description }
-import ../main { report_of, run, suggested }
+import ../main { report_of, suggested }
 import ../plain
 import ./samples { FewThreads, header }
 

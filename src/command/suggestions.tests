@@ -1,7 +1,7 @@
 // Which pairs can be suggested, and what the report says when none is.
 import server/scenarios
 import ../holdout
-import ../main { every_pair, report_of, suggested_pairs }
+import ../main { Source, every_pair, report_of, suggested_pairs }
 import ../plain
 import ./samples { SeveralThreads, as_csv, example, four_herbs, header, planted, three_results }
 
@@ -86,7 +86,15 @@ test "a full table has no untested pairs, even with --top 0" {
 }
 
 test "a file with no results is reported as such" {
-  expect report_of("", header).starts_with("0 extracts and 0 assays.")
+  expected = """
+    0 extracts and 0 assays. Pairs: 0 fitted, 0 withheld, 0 untested.
+
+    No results were withheld, so the error is unknown.
+
+    There are no untested pairs to suggest.
+
+    """
+  expect report_of("", header, from: each(Source.all)) == expected
 }
 
 test "for every small table, the last line gives the true reason if nothing is suggested" {
@@ -135,4 +143,31 @@ test "the last line mentions the assays marked neither, just if the results have
     .ends_with("\nThere are no untested pairs to suggest.\n")
   expect report_of("--threads 1", three_results, description)
     .ends_with("\nNo untested pair has an estimate.\n")
+}
+
+test "an assay with two results is suggested, and one whose results are all the same isn't named" {
+  input = """
+    extract,assay,value
+    sage,zone,18
+    mint,zone,8
+    rue,zone,11
+    sage,new,50.1
+    mint,new,50
+    sage,pH,6.1
+    sage,pH,6.3
+    mint,pH,6.2
+    kelp,pH,6.2
+
+    """
+  expected = """
+    4 extracts and 3 assays. Pairs: 8 fitted, 0 withheld, 4 untested.
+
+    No results were withheld, so the error is unknown.
+
+    Promising untested pairs (the score is in standard deviations from the assay's mean):
+    extract  assay  estimate  score
+    rue      new      50.049  -0.01
+
+    """
+  expect report_of("--threads 1 --factors 1 --withhold 0", input, from: :file) == expected
 }
