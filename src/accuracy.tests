@@ -80,8 +80,8 @@ test "tallies add up to the plain version's error, even with misses of zero or i
   for a in sizes {
     for b in sizes {
       var total = Tally {}
-      for group in [[a, a], [a, b], [b, b]] {
-        total.add(Tally.of(group.map(size => Miss { fit: size, baseline: 0.0 })))
+      for added in [[a, a], [a, b], [b, b]] {
+        total.add(Tally.of(added.map(size => Miss { fit: size, baseline: 0.0 })))
       }
 
       expected = plain.root_mean_square([a, a, a, b, b, b])

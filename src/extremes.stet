@@ -61,9 +61,9 @@ pub fn among(
   candidates = Set.of(shown).keys().filter(assay => by_assay[assay] is not none).sorted()
 
   // One pass over the results settles 64 assays, which each get a bit of a word.
-  for group in candidates.chunks(64) {
+  for chunk in candidates.chunks(64) {
     var members = List.filled(extract_count, u64(0))
-    for bit, assay in group {
+    for bit, assay in chunk {
       own = by_assay[assay] else panic("a candidate has standings")
       for at, extract in tested[assay].extracts() {
         members[extract] |= u64(has_bit(own.not_low, at) or has_bit(own.not_high, at)) << bit
@@ -74,7 +74,7 @@ pub fn among(
       by_assay[other]?.matches(tested[other], members) else 0
     })
 
-    for bit, assay in group {
+    for bit, assay in chunk {
       if matches.any(mask => is_set(mask, bit)) { found.push(assay) }
     }
   }
@@ -82,7 +82,7 @@ pub fn among(
   found
 }
 
-// `members[extract]` marks the assays of a group in which that extract has a fitted result. Returns
+// `members[extract]` marks the assays of a chunk in which that extract has a fitted result. Returns
 // the ones that were run only on this assay's extremes. It's never one of them itself, since most
 // of its own results aren't low, and most aren't high.
 simd fn Standings.matches(self, tested: Coverage, members: [u64]) -> u64 {

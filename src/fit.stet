@@ -138,13 +138,13 @@ fn work<O: Offset + Plain>(thread: Thread, own: Shard<O>, settings: Settings) ->
   var table = own.new_table(() => factors.starting(settings.factors, edit rng))
   var sender = mail.Sender.new(settings.threads), retired = List<(Size, Factors)>()
   column_count = own.column_count()
-  hand_limit = mail.hand_limit(column_count, settings.threads)
+  hand_capacity = mail.hand_capacity(column_count, settings.threads)
 
   // Several threads take the columns in no fixed order anyway. One keeps to a simple, exact one.
   in_turn = settings.threads == 1
   var visits_due = column_count * Int(settings.rounds)
   while visits_due > 0 {
-    var hand = mail.receive(thread, hand_limit), traveling = List<Column>()
+    var hand = mail.receive(thread, hand_capacity), traveling = List<Column>()
     column.visit(
       edit hand,
       thread,

@@ -122,8 +122,8 @@ AuditedMail is Mail {
     Mail.deliver(thread, columns)
   }
 
-  fn collect(self, thread: Int, limit: Size) -> List<Column> {
-    columns = Mail.collect(thread, limit)
+  fn collect(self, thread: Int, most: Size) -> List<Column> {
+    columns = Mail.collect(thread, most)
     Audit.collected(columns.map(each => each.assay), thread)
     columns
   }

@@ -115,12 +115,12 @@ pub fn cells_of<O: Offset>(own: Shard<O>, assay: Size) -> List<(Size, F32)> {
 pub fn as_description(described: Map<Text, plain.Description>) -> Text {
   var text = "assay,better,scale,min,max,ignore_below,ignore_above\n"
   for name, each in described {
-    limits = [each.min, each.max, each.ignore_below, each.ignore_above].map(limit => {
-      if limit is some(number) { "{number}" } else { "" }
+    numbers = [each.min, each.max, each.ignore_below, each.ignore_above].map(given => {
+      if given is some(number) { "{number}" } else { "" }
     })
 
     scale = if each.is_log { "log" } else { "linear" }
-    text += "\"{name.replace("\"", "\"\"")}\",{each.better},{scale},{limits.join(",")}\n"
+    text += "\"{name.replace("\"", "\"\"")}\",{each.better},{scale},{numbers.join(",")}\n"
   }
 
   text

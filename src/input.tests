@@ -191,7 +191,7 @@ test "replicates are averaged in the file's order, however their names are spell
   expect scanned(text, Sizes {})?.rows == [[plain.Measurement { assay: 0, value: 1.0 / 3.0 }]]
 }
 
-test "awkward rows are read the same when there are several groups of them" (seed: u64) {
+test "awkward rows are read the same when there are several chunks of them" (seed: u64) {
   var rng = random.new(seed)
   text = made_up_csv(600, 0.0, edit rng)
   sizes = Sizes { buffer: 50 + rng.below(40_000), part: 1 + rng.below(60_000) }

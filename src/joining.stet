@@ -124,7 +124,7 @@ fn join_columns(
   }
 
   assay_count = described.size
-  var pieces = group_by_assay(by_part, numbering, assay_count)
+  var pieces = pieces_by_assay(by_part, numbering, assay_count)
   var columns = List.filled(assay_count, Series.new())
   var ignored = List.filled(assay_count, Ignored.nothing())
   parallel.each_index(assay_count, assay => {
@@ -154,22 +154,22 @@ spec fn Numbering.pieces_keep(
 }
 
 // Each assay gets a piece from each part that mentions it.
-fn group_by_assay(
+fn pieces_by_assay(
   take by_part: List<List<Series>>,
   numbering: Numbering,
   assay_count: Size,
 ) -> List<List<Piece>> {
   claim result.size == assay_count
-  claim every assay, group in result {
+  claim every assay, gathered in result {
     every extract: u32 {
-      numbering.pieces_have(group, extract) == numbering.has_pair(old by_part, extract, assay)
+      numbering.pieces_have(gathered, extract) == numbering.has_pair(old by_part, extract, assay)
     }
   }
 
-  claim every assay, group in result {
+  claim every assay, gathered in result {
     every extract: u32 {
       every description: Description {
-        numbering.pieces_keep(group, extract, description)
+        numbering.pieces_keep(gathered, extract, description)
           == numbering.keeps_pair(old by_part, extract, assay, description)
       }
     }
@@ -178,10 +178,10 @@ fn group_by_assay(
   spec all = by_part
   var pieces = List.filled(assay_count, List<Piece>())
   for part, columns in take by_part {
-    invariant numbering.are_grouped(pieces, all, part, 0)
+    invariant numbering.are_gathered(pieces, all, part, 0)
 
     for own, column in take columns {
-      invariant numbering.are_grouped(pieces, all, part, own)
+      invariant numbering.are_gathered(pieces, all, part, own)
 
       pieces[numbering.assays[part][own]].push(Piece { part, column })
     }
@@ -190,16 +190,16 @@ fn group_by_assay(
   pieces
 }
 
-// Says that each group has only its own assay's pieces, and has all that come before the given one.
-spec fn Numbering.are_grouped(
+// Says that each assay has only its own pieces, and has all that come before the given one.
+spec fn Numbering.are_gathered(
   self,
-  groups: [List<Piece>],
+  by_assay: [List<Piece>],
   by_part: [List<Series>],
   next_part: Int,
   next_own: Int,
 ) -> Bool {
-  are_own = every assay, group in groups {
-    every piece in group {
+  are_own = every assay, gathered in by_assay {
+    every piece in gathered {
       piece.part < by_part.size and any own, column in by_part[piece.part] {
         is_renumbered(@assays, piece.part, own, assay) and identical(column, piece.column)
       }
@@ -208,10 +208,10 @@ spec fn Numbering.are_grouped(
 
   are_own and every part, columns in by_part {
     every own, column in columns {
-      every assay, group in groups {
+      every assay, gathered in by_assay {
         if (part < next_part or (part == next_part and own < next_own))
             and is_renumbered(@assays, part, own, assay) {
-          any piece in group { piece.part == part and identical(column, piece.column) }
+          any piece in gathered { piece.part == part and identical(column, piece.column) }
         }
       }
     }

@@ -13,7 +13,7 @@ const has_mail = tasks.Notify.new()
 // the queue.
 pub port Mail {
   deliver(thread: Int, take columns: List<Column>) -> Size
-  collect(thread: Int, limit: Size) -> List<Column>
+  collect(thread: Int, most: Size) -> List<Column>
   queue_length(thread: Int) -> Size
 }
 
@@ -29,11 +29,11 @@ pub Mailbox is Mail {
     @queue.size
   }
 
-  fn collect(edit self, _thread: Int, limit: Size) -> List<Column> {
+  fn collect(edit self, _thread: Int, most: Size) -> List<Column> {
     claim identical(result + @queue.items(), old @queue.items())
-    claim result.size == min(old @queue.size, limit)
+    claim result.size == min(old @queue.size, most)
 
-    hand_size = min(@queue.size, limit)
+    hand_size = min(@queue.size, most)
     var hand = List<Column>()
     hand.reserve(hand_size)
     while hand.size < hand_size and @queue.pop_front() is some(column) { hand.push(column) }
@@ -58,19 +58,19 @@ pub fn close_mailboxes(take mailboxes: List<Mailbox>) {
 
 // A thread passes nothing on until it has worked through its hand, so it takes at most half of its
 // share of the columns. Otherwise it could hold them all while the other threads had none.
-pub fn hand_limit(column_count: Size, thread_count: Size) -> Size {
+pub fn hand_capacity(column_count: Size, thread_count: Size) -> Size {
   min(column_count.ceil_div(2 * thread_count), max_hand)
 }
 
-// Returns the oldest columns in the thread's mailbox, up to `limit`, and waits if there are none.
-pub fn receive(thread: Thread, limit: Size) -> List<Column> {
-  waiting = Mail.collect(thread, limit)
+// Returns the oldest columns in the thread's mailbox, up to `most`, and waits if there are none.
+pub fn receive(thread: Thread, most: Size) -> List<Column> {
+  waiting = Mail.collect(thread, most)
   if not waiting.is_empty() { return waiting }
   discard_empty(waiting)
 
   has_arrived = has_mail.derive(thread).wait_until(forever, () => Mail.queue_length(thread) > 0)
   if not has_arrived { panic("nothing cancels a fit") }
-  Mail.collect(thread, limit)
+  Mail.collect(thread, most)
 }
 
 // What one thread believes about the queues' lengths. Asking every mailbox would take a lock for

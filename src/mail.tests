@@ -69,5 +69,7 @@ test "a waiting thread gets each column once, while two others send at the same 
 }
 
 test "a hand is at most half of a thread's share of the columns, but never empty" {
-  expect hand_limit(900, 4) == 113 and hand_limit(3, 256) == 1 and hand_limit(9000, 1) == max_hand
+  expect hand_capacity(900, 4) == 113
+    and hand_capacity(3, 256) == 1
+    and hand_capacity(9000, 1) == max_hand
 }

@@ -2,17 +2,17 @@
 import parallel
 import ./spellings { Spellings }
 
-// Name i is between `bounds[i]` and `bounds[i + 1]`.
-pub type NameList { bytes: List<u8> = [], bounds: List<Size> = [0] }
-  claim @bounds.last() == @bytes.size and every bound in @bounds { bound <= @bytes.size }
-  claim every i in 1..@bounds.size { @bounds[i - 1] <= @bounds[i] }
+// Name i is between `edges[i]` and `edges[i + 1]`.
+pub type NameList { bytes: List<u8> = [], edges: List<Size> = [0] }
+  claim @edges.last() == @bytes.size and every edge in @edges { edge <= @bytes.size }
+  claim every i in 1..@edges.size { @edges[i - 1] <= @edges[i] }
 
 pub spec fn NameList.items(self) -> [[u8]] {
   opaque
 
   claim result.size == @size()
 
-  range_list(0, @size()).map(number => @bytes[@bounds[number]..@bounds[number + 1]])
+  range_list(0, @size()).map(number => @bytes[@edges[number]..@edges[number + 1]])
 }
 
 pub spec fn NameList.has_at(self, number: Int, name: [u8]) -> Bool {
@@ -39,7 +39,7 @@ pub fn NameList.new() -> NameList { NameList {} }
 pub fn NameList.with_room_of(other: NameList) -> NameList {
   var list = NameList {}
   list.bytes.reserve_exact(other.bytes.size)
-  list.bounds.reserve_exact(other.size())
+  list.edges.reserve_exact(other.size())
   list
 }
 
@@ -52,12 +52,12 @@ pub fn NameList.of<N>(numbers: Map<Text, N>) -> NameList {
   list
 }
 
-pub fn NameList.size(self) -> Size { @bounds.size - 1 }
+pub fn NameList.size(self) -> Size { @edges.size - 1 }
 
 pub fn NameList.get(self, number: Size) -> [u8] {
   claim number < @size() and result == @items()[number]
 
-  @bytes[@bounds[number]..@bounds[number + 1]]
+  @bytes[@edges[number]..@edges[number + 1]]
 }
 
 // The name has to be UTF-8.
@@ -67,7 +67,7 @@ pub fn NameList.push(edit self, name: [u8]) {
   claim if (old self).is_utf8() and is_utf8(name) { @is_utf8() }
 
   @bytes.extend(name)
-  @bounds.push(@bytes.size)
+  @edges.push(@bytes.size)
 }
 
 pub spec fn are_different(names: [Text]) -> Bool {

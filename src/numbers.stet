@@ -1,16 +1,16 @@
 // Reads short decimal numbers, such as -12.34, several at a time.
 import ./series { Code }
 
-pub const group_size = 256
+pub const chunk_size = 256
 
 // Stands for a cell that isn't at most eight digits and a point, after any minus sign.
 pub const not_short = Code.max_value()
 
-// A group of cells. Each has the eight bytes after its sign, and how many of them are its own.
+// A chunk of cells. Each has the eight bytes after its sign, and how many of them are its own.
 pub type Numbers {
-  words: [u64; group_size] = [0; group_size],
-  sizes: [u64; group_size] = [0; group_size],
-  are_negative: [u8; group_size] = [0; group_size],
+  words: [u64; chunk_size] = [0; chunk_size],
+  sizes: [u64; chunk_size] = [0; chunk_size],
+  are_negative: [u8; chunk_size] = [0; chunk_size],
 }
 
 pub fn Numbers.new() -> Numbers { Numbers {} }
@@ -24,8 +24,8 @@ pub inline fn Numbers.set(edit self, i: Size, text: [u8], start: Size, end: Size
   @are_negative[i] = u8(sign_size)
 }
 
-pub simd fn Numbers.decode(self, edit codes: [Code; group_size]) {
-  for i in 0..group_size {
+pub simd fn Numbers.decode(self, edit codes: [Code; chunk_size]) {
+  for i in 0..chunk_size {
     codes[i] = code_of(@words[i], @sizes[i], @are_negative[i] != 0)
   }
 }

@@ -1,7 +1,7 @@
 import ./series { Series }
 
 fn short_value(cell: [u8]) -> F64? {
-  var numbers = Numbers.new(), codes: [Code; group_size] = [0; group_size]
+  var numbers = Numbers.new(), codes: [Code; chunk_size] = [0; chunk_size]
   numbers.set(7, concat([cell, ",9.9-9999"]), 0, cell.size)
   numbers.decode(edit codes)
   expect code_of_cell(cell) == codes[7]

@@ -17,14 +17,14 @@ pub spec fn Ranks.keys(self) -> [Int] {
   keys_below(@words, 64 * @words.size)
 }
 
-// Each key has to be below `bound`. A key that's repeated counts once.
-pub inline fn Ranks.of(keys: [u32], bound: Size) -> Ranks {
+// Each key has to be below `end`. A key that's repeated counts once.
+pub inline fn Ranks.of(keys: [u32], end: Size) -> Ranks {
   claim every key in keys { result.keys().has(key) }
   claim every key in result.keys() {
     any given in keys { given == key }
   }
 
-  var words = List.filled(bound.ceil_div(64), u64(0))
+  var words = List.filled(end.ceil_div(64), u64(0))
   for i, key in keys {
     invariant every k in 0..i { has_key(words, keys[k]) }
     invariant every other in 0..64 * words.size {

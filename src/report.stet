@@ -7,7 +7,7 @@ import ./lookalikes
 import ./model { Model }
 import ./ranking { Suggestion }
 import ./results { Names }
-import ./scale { small_limit }
+import ./scale { largest_small_count }
 
 // A fit gets a warning if it leaves more than this share of the baseline's error.
 const useless_share = 0.99
@@ -90,7 +90,7 @@ pub fn errors(found: Accuracy, withheld_count: Int) -> Text {
   if found.small_count > 0 {
     left_out = found.small_count.with_noun("result", "results")
     text += "The error in standard deviations leaves out {left_out} "
-    text += "whose assay has only 1 to {small_limit} fitted results.\n"
+    text += "whose assay has only 1 to {largest_small_count} fitted results.\n"
     if found.scored is none {
       text += "There are too few results to judge the fit, so don't rely on its estimates.\n"
     }

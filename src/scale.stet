@@ -9,7 +9,7 @@ import ./series { Series }
 pub type Scale { pub readonly count: Size, unit: F64, mean: F64, deviation: F64 }
 
 // The most results that a small assay has.
-pub const small_limit = 4
+pub const largest_small_count = 4
 
 // Returns each assay's scale, or none for an assay that has no results.
 pub fn of_assays(columns: [Series]) -> List<Scale?> {
@@ -37,7 +37,7 @@ simd fn Scale.of_values(take values: List<F64>) -> Scale? {
 pub fn Scale.has_scores(self) -> Bool { @deviation > 0.0 }
 
 // A few results can lie close together by chance, so their deviation is no measure of an error.
-pub fn Scale.is_small(self) -> Bool { @count <= small_limit }
+pub fn Scale.is_small(self) -> Bool { @count <= largest_small_count }
 
 pub fn Scale.score(self, value: F64) -> F64? {
   if @has_scores() { (value / @unit - @mean) / @deviation } else { none }

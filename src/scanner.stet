@@ -4,7 +4,7 @@ import unicode
 import ./cells { Cells }
 import ./descriptions { Descriptions }
 import ./names { NameList }
-import ./numbers { Numbers, group_size, not_short }
+import ./numbers { Numbers, chunk_size, not_short }
 import ./results { Layout, Part }
 import ./series { Code, Series }
 import ./sheet
@@ -54,13 +54,13 @@ pub fn Scanner.add_rows(edit self, text: [u8], size: Size) -> Size {
   Layout { cell_count, extract_at, assay_at, value_at } = @layout
   used = @found.find(text, u32.of(end) else fail GaveUp {}, cell_count)
 
-  // Each stage takes a group of rows, in a short loop of its own.
-  var tags = [no_tag; group_size], values = Numbers.new()
-  var extract_numbers: [u32; group_size] = [0; group_size]
-  var codes: [Code; group_size] = [0; group_size]
+  // Each stage takes a chunk of rows, in a short loop of its own.
+  var tags = [no_tag; chunk_size], values = Numbers.new()
+  var extract_numbers: [u32; chunk_size] = [0; chunk_size]
+  var codes: [Code; chunk_size] = [0; chunk_size]
   stride = cell_count + 1
-  for first in 0..@found.row_count by group_size {
-    count = min(group_size, @found.row_count - first)
+  for first in 0..@found.row_count by chunk_size {
+    count = min(chunk_size, @found.row_count - first)
     starts = @found.starts[first * stride..]
     extracts = Strip { text, starts: starts[extract_at..], stride }
     assays = Strip { text, starts: starts[assay_at..], stride }
@@ -74,7 +74,7 @@ pub fn Scanner.add_rows(edit self, text: [u8], size: Size) -> Size {
   used
 }
 
-// One of the file's columns, in a group of rows.
+// One of the file's columns, in a chunk of rows.
 data Strip { text: [u8], starts: [u32], stride: Size }
 
 // Passes `f` each of the first `count` rows, and where its cell starts and ends.
@@ -100,7 +100,7 @@ simd fn read_extracts(names: Strip, edit tags: [Tag], edit known: Spellings, edi
 }
 
 simd fn read_values(cells: Strip, count: Size, edit values: Numbers) {
-  require count <= group_size
+  require count <= chunk_size
 
   cells.each(count, (row, start, end) => {
     values.set(row, cells.text, start, end - Int(cells.text[max(end - 1, 0)] == '\r'))

@@ -27,13 +27,13 @@ test "replicates are averaged, whichever kinds of code they have" {
 }
 
 test "a series keeps extracts' numbers whole, whenever the first large one comes" (
-  groups: List<List<u16>>,
+  chunks: List<List<u16>>,
   large: u32,
 ) {
   var column = Series {}, expected = List<u32>()
-  for group in groups {
-    extracts = group.map(number => if number % 7 == 1 { large } else { u32(number) })
-    column.extend(extracts, List.filled(group.size, u32(0)))
+  for chunk in chunks {
+    extracts = chunk.map(number => if number % 7 == 1 { large } else { u32(number) })
+    column.extend(extracts, List.filled(chunk.size, u32(0)))
     expected.extend(extracts)
   }
 

@@ -1,6 +1,6 @@
 // Picks the most promising of the pairs that have never been tested.
 import parallel
-import ./bounds { Bounds }
+import ./envelopes { Envelope }
 import ./coverage { Coverage }
 import ./factors { Factors }
 import ./model { Model }
@@ -27,10 +27,10 @@ pub fn best(learned: Model, tested: [Coverage], goals: [Goal?], count: Size) -> 
   }
 
   if count == 0 { return [] }
-  limits = Limits.of(learned.assays, goals)
+  sieves = Sieves.of(learned.assays, goals)
   starts = List<Size>.filled_by(job_count + 1, job => learned.extracts.size * job / job_count)
   shortlists = parallel.filled_by(job_count, job => {
-    shortlist(learned, tested, starts[job], starts[job + 1], limits, goals, count)
+    shortlist(learned, tested, starts[job], starts[job + 1], sieves, goals, count)
   })
 
   var found = List<Suggestion>()
@@ -69,33 +69,39 @@ spec fn is_candidate(pair: Suggestion, learned: Model, tested: [Coverage], goals
     and pair.merit() > -F32.infinity()
 }
 
-// Bounds on the factors of some assays, for each goal that any of them has.
-type Reach { highest: Bounds?, lowest: Bounds? }
+// Rules out the extracts that can't score well enough in any of some assays. It has an envelope of
+// their factors for each goal that any of them has.
+type Sieve { highest: Envelope?, lowest: Envelope? }
 
-spec fn Reach.contains(self, assay: Factors, goal: Goal) -> Bool {
+spec fn Sieve.contains(self, assay: Factors, goal: Goal) -> Bool {
   match goal {
-    :highest => @highest is some(bounds) and bounds.contain(assay)
-    :lowest => @lowest is some(bounds) and bounds.contain(assay)
+    :highest => @highest is some(envelope) and envelope.contains(assay)
+    :lowest => @lowest is some(envelope) and envelope.contains(assay)
   }
 }
 
-fn Reach.of(assays: [Factors?], goals: [Goal?]) -> Reach {
+fn Sieve.of(assays: [Factors?], goals: [Goal?]) -> Sieve {
   require goals.size == assays.size
   claim every i, each in assays {
     if each is some(assay) and goals[i] is some(goal) { result.contains(assay, goal) }
   }
 
-  Reach { highest: bounds_for(:highest, assays, goals), lowest: bounds_for(:lowest, assays, goals) }
+  Sieve {
+    highest: envelope_for(:highest, assays, goals),
+    lowest: envelope_for(:lowest, assays, goals),
+  }
 }
 
-fn bounds_for(goal: Goal, assays: [Factors?], goals: [Goal?]) -> Bounds? {
+fn envelope_for(goal: Goal, assays: [Factors?], goals: [Goal?]) -> Envelope? {
   require goals.size == assays.size
   claim every i, each in assays {
-    if each is some(assay) and goals[i] == goal { result is some(bounds) and bounds.contain(assay) }
+    if each is some(assay) and goals[i] == goal {
+      result is some(envelope) and envelope.contains(assay)
+    }
   }
 
   if not goals.has(goal) { return none }
-  Bounds.of(List<Factors?>.filled_by(assays.size, i => if goals[i] == goal {
+  Envelope.of(List<Factors?>.filled_by(assays.size, i => if goals[i] == goal {
     assays[i]
   } else {
     none
@@ -103,41 +109,41 @@ fn bounds_for(goal: Goal, assays: [Factors?], goals: [Goal?]) -> Bounds? {
 }
 
 // Says that the extract can't clear the bar in any of those assays.
-inline fn Reach.rules_out(self, extract: Factors, bar: F32) -> Bool {
+inline fn Sieve.rules_out(self, extract: Factors, bar: F32) -> Bool {
   claim every assay: Factors {
     every goal: Goal {
       if result and @contains(assay, goal) { not (goal.merit(factors.dot(extract, assay)) > bar) }
     }
   }
 
-  (if @highest is some(bounds) { bounds.highest_score(extract) <= bar } else { true })
-    and (if @lowest is some(bounds) { -bounds.lowest_score(extract) <= bar } else { true })
+  (if @highest is some(envelope) { envelope.highest_score(extract) <= bar } else { true })
+    and (if @lowest is some(envelope) { -envelope.lowest_score(extract) <= bar } else { true })
 }
 
-// The reach of all of the assays, and a tighter one for each `group_size` of them.
-type Limits { overall: Reach, by_group: List<Reach> }
+// A sieve for all of the assays, and a finer one for each `chunk_size` of them.
+type Sieves { overall: Sieve, by_chunk: List<Sieve> }
 
-const group_size = 16
+const chunk_size = 16
 
-spec fn Limits.contain(self, assays: [Factors?], goals: [Goal?]) -> Bool {
-  @by_group.size == assays.size.ceil_div(group_size)
+spec fn Sieves.contain(self, assays: [Factors?], goals: [Goal?]) -> Bool {
+  @by_chunk.size == assays.size.ceil_div(chunk_size)
     and goals.size == assays.size
     and every i, each in assays {
       if each is some(assay) and goals[i] is some(goal) {
-        @overall.contains(assay, goal) and @by_group[i / group_size].contains(assay, goal)
+        @overall.contains(assay, goal) and @by_chunk[i / chunk_size].contains(assay, goal)
       }
     }
 }
 
-fn Limits.of(assays: [Factors?], goals: [Goal?]) -> Limits {
+fn Sieves.of(assays: [Factors?], goals: [Goal?]) -> Sieves {
   require goals.size == assays.size
   claim result.contain(assays, goals)
 
-  by_group = List.filled_by(assays.size.ceil_div(group_size), group => {
-    Reach.of(assays.chunk_up_to(group, group_size), goals.chunk_up_to(group, group_size))
+  by_chunk = List.filled_by(assays.size.ceil_div(chunk_size), chunk => {
+    Sieve.of(assays.chunk_up_to(chunk, chunk_size), goals.chunk_up_to(chunk, chunk_size))
   })
 
-  Limits { overall: Reach.of(assays, goals), by_group }
+  Sieves { overall: Sieve.of(assays, goals), by_chunk }
 }
 
 // Returns some untested pairs of the extracts from `first` up to `end`, including the best `count`.
@@ -146,11 +152,11 @@ simd fn shortlist(
   tested: [Coverage],
   first: Size,
   end: Size,
-  limits: Limits,
+  sieves: Sieves,
   goals: [Goal?],
   count: Size,
 ) -> List<Suggestion> {
-  proved require count > 0 and limits.contain(learned.assays, goals)
+  proved require count > 0 and sieves.contain(learned.assays, goals)
   claim are_different(result)
   claim every pair in result {
     is_candidate(pair, learned, tested, goals) and first <= pair.extract < end
@@ -167,14 +173,14 @@ simd fn shortlist(
     // No better pair of an earlier extract has been skipped.
     invariant has_searched(pile, learned, tested, goals, first, extract, 0)
 
-    // Many extracts can't clear the bar in any assay, and the rest can only in a few groups.
+    // Many extracts can't clear the bar in any assay, and the rest can only in a few chunks.
     own = learned.extracts[extract] else continue
-    if limits.overall.rules_out(own, pile.bar) { continue }
-    for group, group_limits in limits.by_group {
-      invariant has_searched(pile, learned, tested, goals, first, extract, group_size * group)
+    if sieves.overall.rules_out(own, pile.bar) { continue }
+    for chunk, sieve in sieves.by_chunk {
+      invariant has_searched(pile, learned, tested, goals, first, extract, chunk_size * chunk)
 
-      if group_limits.rules_out(own, pile.bar) { continue }
-      for assay in group_size * group..min(group_size * (group + 1), learned.assays.size) {
+      if sieve.rules_out(own, pile.bar) { continue }
+      for assay in chunk_size * chunk..min(chunk_size * (chunk + 1), learned.assays.size) {
         invariant has_searched(pile, learned, tested, goals, first, extract, assay)
 
         goal = goals[assay] else continue

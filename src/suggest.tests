@@ -64,12 +64,12 @@ test "the search agrees with sorting every untested pair" (
   expect_plain_best(extract_count, List<Goal?>.filled(4, goal), count, seed)
 }
 
-test "the search agrees with sorting when there are several groups of assays" (
+test "the search agrees with sorting when there are several chunks of assays" (
   seed: u64,
   goal: Goal,
   count: u8,
 ) {
-  expect_plain_best(100, List<Goal?>.filled(2 * group_size + 3, goal), count, seed)
+  expect_plain_best(100, List<Goal?>.filled(2 * chunk_size + 3, goal), count, seed)
 }
 
 test "the search agrees with sorting when each assay has its own goal, or none" (
@@ -79,9 +79,9 @@ test "the search agrees with sorting when each assay has its own goal, or none" 
   var rng = random.new(~seed)
   choices: List<Goal?> = [:highest, :lowest, none]
 
-  // With long runs, some groups of assays have only one goal, or none at all.
-  for run in [1, group_size + 1] {
-    picks = List.filled_by(2 * group_size + 3, _ => choices[rng.below(3)])
+  // With long runs, some chunks of assays have only one goal, or none at all.
+  for run in [1, chunk_size + 1] {
+    picks = List.filled_by(2 * chunk_size + 3, _ => choices[rng.below(3)])
     expect_plain_best(100, List.filled_by(picks.size, i => picks[i / run]), count, seed)
   }
 }

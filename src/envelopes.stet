@@ -1,25 +1,26 @@
-// Limits on the scores that an extract can have in any assay, which let the search skip it.
+// The highest and lowest scores that an extract could have in some assays, which let the search
+// skip it.
 //
-// A limit is itself a `dot`, of terms that are each at least as extreme as a real score's. Rounding
+// Each is itself a `dot`, of terms that are each at least as extreme as a real score's. Rounding
 // keeps numbers in order, so it needs no margin for error.
 import ./factors { Factors, dot, width }
 
 // Each factor of each assay is between `low` and `high`, or isn't a number.
-pub type Bounds { low: Factors, high: Factors }
+pub type Envelope { low: Factors, high: Factors }
 
-pub spec fn Bounds.contain(self, assay: Factors) -> Bool {
+pub spec fn Envelope.contains(self, assay: Factors) -> Bool {
   every k in 0..width { assay[k].is_nan() or @low[k] <= assay[k] <= @high[k] }
 }
 
-pub fn Bounds.of(assays: [Factors?]) -> Bounds {
+pub fn Envelope.of(assays: [Factors?]) -> Envelope {
   claim every each in assays {
-    if each is some(assay) { result.contain(assay) }
+    if each is some(assay) { result.contains(assay) }
   }
 
   var low = [F32(0); width], high = [F32(0); width]
   for k in 0..width { (low[k], high[k]) = range_of(assays, k) }
 
-  Bounds { low, high }
+  Envelope { low, high }
 }
 
 spec fn is_range(assays: [Factors?], k: Int, low: F32, high: F32) -> Bool {
@@ -44,14 +45,14 @@ fn range_of(assays: [Factors?], k: Size) -> (F32, F32) {
   (low, high)
 }
 
-pub inline fn Bounds.highest_score(self, extract: Factors) -> F32 {
+pub inline fn Envelope.highest_score(self, extract: Factors) -> F32 {
   claim every assay: Factors {
-    if @contain(assay) { not (dot(extract, assay) > result) }
+    if @contains(assay) { not (dot(extract, assay) > result) }
   }
 
   best = corner(extract, @low, @high)
   prove every assay: Factors {
-    if @contain(assay) { not (dot(extract, assay) > dot(extract, best)) }
+    if @contains(assay) { not (dot(extract, assay) > dot(extract, best)) }
   } by {
     prove every k in 0..width { not (extract[k] * assay[k] > extract[k] * best[k]) } by {
       product_keeps_order(extract[k], @low[k], assay[k], @high[k])
@@ -63,14 +64,14 @@ pub inline fn Bounds.highest_score(self, extract: Factors) -> F32 {
   dot(extract, best)
 }
 
-pub inline fn Bounds.lowest_score(self, extract: Factors) -> F32 {
+pub inline fn Envelope.lowest_score(self, extract: Factors) -> F32 {
   claim every assay: Factors {
-    if @contain(assay) { not (result > dot(extract, assay)) }
+    if @contains(assay) { not (result > dot(extract, assay)) }
   }
 
   worst = corner(extract, @high, @low)
   prove every assay: Factors {
-    if @contain(assay) { not (dot(extract, worst) > dot(extract, assay)) }
+    if @contains(assay) { not (dot(extract, worst) > dot(extract, assay)) }
   } by {
     prove every k in 0..width { not (extract[k] * worst[k] > extract[k] * assay[k]) } by {
       product_keeps_order(extract[k], @low[k], assay[k], @high[k])
