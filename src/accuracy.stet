@@ -13,15 +13,19 @@ pub data Errors { count: Size, fit: F64, baseline: F64 }
 // `small_count` is how many withheld results the small assays have, whether or not they vary.
 pub data Accuracy { measured: Errors?, scored: Errors?, small_count: Int }
 
-// `withheld` and `described` are both by assay.
-pub fn measure(learned: Model, withheld: [Series], described: [Description]) -> Accuracy {
+// `withheld` is by assay.
+pub fn measure(
+  learned: Model,
+  withheld: [Series],
+  descriptions_by_assay: [Description],
+) -> Accuracy {
   // The error in standard deviations counts all the results of the assays that it covers, and no
   // others.
   claim (result.scored?.count else 0)
     == range_list(0, withheld.size).sum(assay => scored_count(learned, withheld, assay))
 
   by_assay = parallel.filled_by(withheld.size, assay => {
-    tally(learned, assay, withheld[assay], described[assay])
+    tally(learned, assay, withheld[assay], descriptions_by_assay[assay])
   })
 
   var measured = Tally {}, scored = Tally {}

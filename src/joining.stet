@@ -39,8 +39,8 @@ pub fn join_parts(take parts: List<Part>, described: Descriptions) -> Results {
   (assays, assay_numbers) = names.sort(assay_lists)
   numbering = Numbering { extracts: extract_numbers, assays: assay_numbers }
   spec pieces = by_part
-  by_assay = assays.map(name => described.of(name))
-  (columns, ignored) = join_columns(by_part, numbering, extracts.size, by_assay)
+  descriptions_by_assay = assays.map(name => described.of(name))
+  (columns, ignored) = join_columns(by_part, numbering, extracts.size, descriptions_by_assay)
   joined = Results { names: Names { extracts, assays }, columns, ignored }
   proof same_pairs_by_name(old parts, pieces, numbering, joined)
   proof same_results_by_name(old parts, pieces, numbering, joined, described)
@@ -97,18 +97,19 @@ spec fn Numbering.keeps_pair(
   }
 }
 
-// `described` is by assay.
 fn join_columns(
   take by_part: List<List<Series>>,
   numbering: Numbering,
   extract_count: Size,
-  described: [Description],
+  descriptions_by_assay: [Description],
 ) -> (List<Series>, List<Ignored>) {
-  claim result.0.size == described.size and every column in result.0 { column.is_merged() }
-  claim result.1.size == described.size
+  claim result.0.size == descriptions_by_assay.size
+    and every column in result.0 { column.is_merged() }
+  claim result.1.size == descriptions_by_assay.size
   claim every assay, column in result.0 {
     every extract: u32 {
-      column.has(extract) == numbering.keeps_pair(old by_part, extract, assay, described[assay])
+      column.has(extract)
+        == numbering.keeps_pair(old by_part, extract, assay, descriptions_by_assay[assay])
     }
   }
 
@@ -123,13 +124,13 @@ fn join_columns(
     every extract in result.1[assay].extracts { not column.has(extract) }
   }
 
-  assay_count = described.size
+  assay_count = descriptions_by_assay.size
   var pieces = pieces_by_assay(by_part, numbering, assay_count)
   var columns = List.filled(assay_count, Series.new())
   var ignored = List.filled(assay_count, Ignored.nothing())
   parallel.each_index(assay_count, assay => {
     (column, left_out) =
-      join_assay(pieces[assay].take(), numbering, extract_count, described[assay])
+      join_assay(pieces[assay].take(), numbering, extract_count, descriptions_by_assay[assay])
     columns[assay] = column
     ignored[assay] = left_out
   })

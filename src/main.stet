@@ -162,9 +162,9 @@ fn analyze(take known: Results, described: Descriptions, options: Options) -> Te
   overview = report.overview(names, series.count(fitted), series.count(withheld), untested)
   standings = extremes.standings(fitted, tested)
   learned = fit.fit(fitted, names.extracts.size, options.settings())
-  by_assay = names.assays.map(name => described.of(name))
-  errors = accuracy.measure(learned, withheld, by_assay)
-  goals = by_assay.map(each => descriptions.goal_of(each.better, options.lowest))
+  descriptions_by_assay = names.assays.map(name => described.of(name))
+  errors = accuracy.measure(learned, withheld, descriptions_by_assay)
+  goals = descriptions_by_assay.map(each => descriptions.goal_of(each.better, options.lowest))
   pairs = suggest.best(learned, tested, goals, options.top)
   retests = extremes.among(pairs.map(pair => pair.assay), standings, tested, names.extracts.size)
   [
@@ -176,7 +176,7 @@ fn analyze(take known: Results, described: Descriptions, options: Options) -> Te
       + report.unused_columns(described.unused_columns)
       + report.run_on_extremes(retests.map(assay => names.assays[assay])),
     report.errors(errors, series.count(withheld)),
-    report.suggestions(names, learned, pairs, untested, options.top, by_assay),
+    report.suggestions(names, learned, pairs, untested, options.top, descriptions_by_assay),
   ].join("\n")
 }
 

@@ -344,14 +344,14 @@ pub fn Model.misses(
   self,
   fitted: [List<Measurement>],
   withheld: [List<Measurement>],
-  described: [Description],
+  descriptions_by_assay: [Description],
 ) -> (List<(F64, F64)>, List<(F64, F64)>) {
   var measured = List<(F64, F64)>(), scored = List<(F64, F64)>()
   for extract, row in withheld {
     for each in row {
       scale = @scales[each.assay] else continue
       var score = @score(extract, each.assay) else 0.0
-      own = described[each.assay]
+      own = descriptions_by_assay[each.assay]
       [guess, mean, result] = [scale.value(score), scale.value(0.0), each.value].map(
         value => own.turned_back(value)
       ) else panic("there are three")
@@ -392,13 +392,13 @@ pub fn Model.ranking(self, tested: [List<Measurement>]) -> List<(Size, Size, F64
 // Turns that ranking into the suggestions, by each assay's direction.
 pub fn directed(
   ranking: [(Size, Size, F64)],
-  described: [Description],
+  descriptions_by_assay: [Description],
   is_lowest: Bool,
 ) -> List<(Size, Size, F64)> {
   ranking
-    .filter(pair => described[pair.1].better != "neither")
+    .filter(pair => descriptions_by_assay[pair.1].better != "neither")
     .sorted_by(((extract, assay, score)) => {
-      better = described[assay].better
+      better = descriptions_by_assay[assay].better
       (if better == "low" or (better == "" and is_lowest) { score } else { -score }, extract, assay)
     })
 }

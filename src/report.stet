@@ -111,35 +111,35 @@ fn error_row(unit: Str, found: Errors) -> List<Text> {
 const suggestions_title =
   "Promising untested pairs (the score is in standard deviations from the assay's mean):\n"
 
-// `pairs` are the best of the `untested` ones, of which `top` were asked for. `described` is by
-// assay.
+// `pairs` are the best of the `untested` ones, of which `top` were asked for.
 pub fn suggestions(
   names: Names,
   learned: Model,
   pairs: [Suggestion],
   untested: Int,
   top: Size,
-  described: [Description],
+  descriptions_by_assay: [Description],
 ) -> Text {
   // After its heading, the table has a row for each pair, in order and under the pair's own names.
   // Its estimate is one that the assay's description allows.
   claim pairs.is_empty() or any unicode.format_table(rows, _) returned table {
     result == suggestions_title + table
       and rows.size == pairs.size + 1
-      and every i, pair in pairs { is_row_of(rows[i + 1], pair, names, described) }
+      and every i, pair in pairs { is_row_of(rows[i + 1], pair, names, descriptions_by_assay) }
   }
 
   if pairs.is_empty() {
-    return why_none(untested, top, described.any(each => each.better is some(:neither)))
+    return why_none(untested, top, descriptions_by_assay.any(each => each.better is some(:neither)))
   }
 
   var rows: List<List<Text>> = [["extract", "assay", "estimate", "score"]]
   for i, pair in pairs {
-    invariant rows.size == i + 1
-      and every k in 0..i { is_row_of(rows[k + 1], pairs[k], names, described) }
+    invariant rows.size == i + 1 and every k in 0..i {
+      is_row_of(rows[k + 1], pairs[k], names, descriptions_by_assay)
+    }
 
     scale = learned.scales[pair.assay] else panic("an assay that has factors has a scale")
-    description = described[pair.assay]
+    description = descriptions_by_assay[pair.assay]
     rows.push([
       printable(names.extracts[pair.extract]),
       printable(names.assays[pair.assay]),
@@ -158,13 +158,18 @@ table why_none(untested: Int, top: Size, has_neither: Bool) -> Str {
   _ | _ | true  => "No untested pair has an estimate, outside the assays marked neither.\n"
 }
 
-spec fn is_row_of(row: [Text], pair: Suggestion, names: Names, described: [Description]) -> Bool {
+spec fn is_row_of(
+  row: [Text],
+  pair: Suggestion,
+  names: Names,
+  descriptions_by_assay: [Description],
+) -> Bool {
   row.size == 4
     and names.extracts.get(pair.extract) is some(extract)
     and names.assays.get(pair.assay) is some(assay)
     and row[0] == printable(extract)
     and row[1] == printable(assay)
-    and described.get(pair.assay) is some(description)
+    and descriptions_by_assay.get(pair.assay) is some(description)
     and any estimate: F64 { description.allows(estimate) and row[2] == number(estimate) }
 }
 

@@ -10,9 +10,9 @@ import ./series { Series }
 
 pub type ThreadCount = Int where 1 <= it <= max_threads
 
-// Says which extracts each thread has. It also numbers them, through all of the threads: `seats`
+// `by_thread` has each thread's extracts. They're numbered through all of the threads: `seats`
 // has each extract's number, and `first_seats` each thread's first, and then the total.
-pub type Seating { hands: List<List<Size>>, seats: List<u32>, first_seats: List<Size> }
+pub type Seating { by_thread: List<List<Size>>, seats: List<u32>, first_seats: List<Size> }
 
 // One thread's extracts, and in `portions[assay]` their scores in that assay.
 //
@@ -36,14 +36,14 @@ pub fn deal(
   // each run would drag the column its own way.
   rng.shuffle(edit extracts)
 
-  var hands = List.filled(thread_count, List<Size>()), loads = List.filled(thread_count, 0)
+  var by_thread = List.filled(thread_count, List<Size>()), loads = List.filled(thread_count, 0)
   for extract in extracts {
     lightest = loads.find_min_by(load => load) else panic("there's at least one thread")
-    hands[lightest].push(extract)
+    by_thread[lightest].push(extract)
     loads[lightest] += score_counts[extract]
   }
 
-  Seating.of(hands, extract_count)
+  Seating.of(by_thread, extract_count)
 }
 
 fn count_scores(columns: [Series], extract_count: Size, scales: [Scale?]) -> List<u32> {
@@ -63,19 +63,21 @@ fn count_scores(columns: [Series], extract_count: Size, scales: [Scale?]) -> Lis
   )
 }
 
-fn Seating.of(take hands: List<List<Size>>, extract_count: Size) -> Seating {
+fn Seating.of(take by_thread: List<List<Size>>, extract_count: Size) -> Seating {
   var seats = List.filled(extract_count, u32(0)), first_seats: List<Size> = [0], next: Size = 0
-  for hand in hands {
-    for position, extract in hand { seats[extract] = u32(next + position) }
-    next += hand.size
+  for own in by_thread {
+    for position, extract in own { seats[extract] = u32(next + position) }
+    next += own.size
     first_seats.push(next)
   }
 
-  Seating { hands, seats, first_seats }
+  Seating { by_thread, seats, first_seats }
 }
 
 // Says whether u16 will do for the shards' offsets.
-pub fn Seating.is_narrow(self) -> Bool { @hands.all(hand => batch_size + hand.size <= narrow_rows) }
+pub fn Seating.is_narrow(self) -> Bool {
+  @by_thread.all(own => batch_size + own.size <= narrow_rows)
+}
 
 // Returns a shard for each thread. Each column is freed as soon as it's been divided among them.
 pub fn Seating.shards<O: Offset + Plain>(
@@ -89,7 +91,7 @@ pub fn Seating.shards<O: Offset + Plain>(
     portions[assay] = @divide<O>(cells)
   })
 
-  var shards = @hands.map(hand => Shard<O> { extracts: hand })
+  var shards = @by_thread.map(own => Shard<O> { extracts: own })
   for column in take portions {
     for thread, portion in take column { shards[thread].portions.push(portion) }
   }
@@ -115,7 +117,7 @@ simd fn in_dealt_order(column: Series, assay_scale: Scale?, seats: [u32]) -> Lis
 // Returns each thread's portion of one column's cells.
 simd fn Seating.divide<O: Offset + Plain>(self, cells: [Cell]) -> List<Portion<O>> {
   cuts = @first_seats.map(first => cells.partition_point(cell => cell.seat < first))
-  List.filled_by(@hands.size, thread => {
+  List.filled_by(@by_thread.size, thread => {
     own = cells[cuts[thread]..cuts[thread + 1]]
     Portion {
       batches: List.filled_by(own.size.ceil_div(batch_size), n => {
