@@ -1,4 +1,5 @@
 // Makes one table from the parts of a file, each of which has numbered the names in its own way.
+// The terms that these claims use are defined in joining_proof.stet.
 part of results
 
 // Joins the parts of a file, which are given in order.
@@ -6,7 +7,8 @@ pub fn join_parts(take parts: List<Part>, described: Descriptions) -> Results {
   // No pair is lost, and none is made up.
   claim every extract: Text {
     every assay: Text {
-      result.has_pair(extract, assay) == any part in old parts { part.has_pair(extract, assay) }
+      result.has_pair(extract, assay)
+        == any part in old parts { part.has_pair(extract, assay, :all) }
     }
   }
 
@@ -14,7 +16,7 @@ pub fn join_parts(take parts: List<Part>, described: Descriptions) -> Results {
   claim every extract: Text {
     every assay: Text {
       result.has_result(extract, assay)
-        == any part in old parts { part.keeps_pair(extract, assay, described.of(assay)) }
+        == any part in old parts { part.has_pair(extract, assay, :kept_by(described.of(assay))) }
     }
   }
 
@@ -42,60 +44,12 @@ pub fn join_parts(take parts: List<Part>, described: Descriptions) -> Results {
   descriptions_by_assay = assays.map(name => described.of(name))
   (columns, ignored) = join_columns(by_part, numbering, extracts.size, descriptions_by_assay)
   joined = Results { names: Names { extracts, assays }, columns, ignored }
-  proof same_pairs_by_name(old parts, pieces, numbering, joined)
-  proof same_results_by_name(old parts, pieces, numbering, joined, described)
+  proof same_pairs_by_name(old parts, pieces, numbering, joined.names)
   joined
 }
 
 // `extracts[part][i]` is the number in the whole table of that part's extract i, and so for assays.
 data Numbering { extracts: List<List<u32>>, assays: List<List<u32>> }
-
-// Says that the part's column has the extract whose number in the whole table is given.
-spec fn Numbering.piece_has(self, part: Int, piece: Series, extract: u32) -> Bool {
-  any own: u32 {
-    piece.has(own) and is_renumbered(@extracts, part, own, extract)
-  }
-}
-
-spec fn is_renumbered(numbers: [List<u32>], part: Int, own: Int, whole: Int) -> Bool {
-  0 <= part < numbers.size and 0 <= own < numbers[part].size and numbers[part][own] == whole
-}
-
-// Says that some part has the pair whose numbers in the whole table are given.
-spec fn Numbering.has_pair(self, by_part: [List<Series>], extract: u32, assay: Int) -> Bool {
-  any part, columns in by_part {
-    any own, piece in columns {
-      is_renumbered(@assays, part, own, assay) and @piece_has(part, piece, extract)
-    }
-  }
-}
-
-// These two say the same of the lines that the description doesn't ignore.
-spec fn Numbering.piece_keeps(
-  self,
-  part: Int,
-  piece: Series,
-  extract: u32,
-  description: Description,
-) -> Bool {
-  any own: u32 {
-    ignoring.keeps_any(piece, own, description) and is_renumbered(@extracts, part, own, extract)
-  }
-}
-
-spec fn Numbering.keeps_pair(
-  self,
-  by_part: [List<Series>],
-  extract: u32,
-  assay: Int,
-  description: Description,
-) -> Bool {
-  any part, columns in by_part {
-    any own, piece in columns {
-      is_renumbered(@assays, part, own, assay) and @piece_keeps(part, piece, extract, description)
-    }
-  }
-}
 
 fn join_columns(
   take by_part: List<List<Series>>,
@@ -109,14 +63,14 @@ fn join_columns(
   claim every assay, column in result.0 {
     every extract: u32 {
       column.has(extract)
-        == numbering.keeps_pair(old by_part, extract, assay, descriptions_by_assay[assay])
+        == numbering.has_pair(old by_part, extract, assay, :kept_by(descriptions_by_assay[assay]))
     }
   }
 
   claim every assay, column in result.0 {
     every extract: u32 {
       (column.has(extract) or result.1[assay].extracts.has(extract))
-        == numbering.has_pair(old by_part, extract, assay)
+        == numbering.has_pair(old by_part, extract, assay, :all)
     }
   }
 
@@ -141,19 +95,6 @@ fn join_columns(
 // One part's results for one assay.
 data Piece { part: Size, column: Series }
 
-spec fn Numbering.pieces_have(self, pieces: [Piece], extract: u32) -> Bool {
-  any piece in pieces { @piece_has(piece.part, piece.column, extract) }
-}
-
-spec fn Numbering.pieces_keep(
-  self,
-  pieces: [Piece],
-  extract: u32,
-  description: Description,
-) -> Bool {
-  any piece in pieces { @piece_keeps(piece.part, piece.column, extract, description) }
-}
-
 // Each assay gets a piece from each part that mentions it.
 fn pieces_by_assay(
   take by_part: List<List<Series>>,
@@ -163,60 +104,26 @@ fn pieces_by_assay(
   claim result.size == assay_count
   claim every assay, gathered in result {
     every extract: u32 {
-      numbering.pieces_have(gathered, extract) == numbering.has_pair(old by_part, extract, assay)
-    }
-  }
-
-  claim every assay, gathered in result {
-    every extract: u32 {
-      every description: Description {
-        numbering.pieces_keep(gathered, extract, description)
-          == numbering.keeps_pair(old by_part, extract, assay, description)
+      every lines: Lines {
+        numbering.pieces_have(gathered, extract, lines)
+          == numbering.has_pair(old by_part, extract, assay, lines)
       }
     }
   }
 
-  spec all = by_part
+  spec given = by_part
   var pieces = List.filled(assay_count, List<Piece>())
   for part, columns in take by_part {
-    invariant numbering.are_gathered(pieces, all, part, 0)
+    invariant numbering.are_gathered(pieces, given, part, 0)
 
     for own, column in take columns {
-      invariant numbering.are_gathered(pieces, all, part, own)
+      invariant numbering.are_gathered(pieces, given, part, own)
 
       pieces[numbering.assays[part][own]].push(Piece { part, column })
     }
   }
 
   pieces
-}
-
-// Says that each assay has only its own pieces, and has all that come before the given one.
-spec fn Numbering.are_gathered(
-  self,
-  by_assay: [List<Piece>],
-  by_part: [List<Series>],
-  next_part: Int,
-  next_own: Int,
-) -> Bool {
-  are_own = every assay, gathered in by_assay {
-    every piece in gathered {
-      piece.part < by_part.size and any own, column in by_part[piece.part] {
-        is_renumbered(@assays, piece.part, own, assay) and identical(column, piece.column)
-      }
-    }
-  }
-
-  are_own and every part, columns in by_part {
-    every own, column in columns {
-      every assay, gathered in by_assay {
-        if (part < next_part or (part == next_part and own < next_own))
-            and is_renumbered(@assays, part, own, assay) {
-          any piece in gathered { piece.part == part and identical(column, piece.column) }
-        }
-      }
-    }
-  }
 }
 
 // Each line is judged alone, so the ignored ones go before the rest are joined and averaged.
@@ -229,24 +136,24 @@ fn join_assay(
   claim result.0.is_merged()
   claim every extract in result.1.extracts { not result.0.has(extract) }
   claim every extract: u32 {
-    result.0.has(extract) == numbering.pieces_keep(old pieces, extract, description)
+    result.0.has(extract) == numbering.pieces_have(old pieces, extract, :kept_by(description))
   }
 
   claim every extract: u32 {
     (result.0.has(extract) or result.1.extracts.has(extract))
-      == numbering.pieces_have(old pieces, extract)
+      == numbering.pieces_have(old pieces, extract, :all)
   }
 
   var removed = List<u32>()
   for i in 0..pieces.size {
     invariant every extract: u32 {
-      numbering.pieces_have(pieces[..i], extract)
-        == numbering.pieces_keep((old pieces)[..i], extract, description)
+      numbering.pieces_have(pieces[..i], extract, :all)
+        == numbering.pieces_have((old pieces)[..i], extract, :kept_by(description))
     }
 
     invariant every extract: u32 {
-      (numbering.pieces_have(pieces[..i], extract) or removed.has(extract))
-        == numbering.pieces_have((old pieces)[..i], extract)
+      (numbering.pieces_have(pieces[..i], extract, :all) or removed.has(extract))
+        == numbering.pieces_have((old pieces)[..i], extract, :all)
     }
 
     removed.append(numbering.remove_ignored(edit pieces[i], description))
@@ -261,13 +168,13 @@ fn join_assay(
 fn Numbering.remove_ignored(self, edit piece: Piece, description: Description) -> List<u32> {
   claim piece.part == old piece.part
   claim every extract: u32 {
-    @piece_has(piece.part, piece.column, extract)
-      == @piece_keeps(piece.part, old piece.column, extract, description)
+    @piece_has(piece.part, piece.column, extract, :all)
+      == @piece_has(piece.part, old piece.column, extract, :kept_by(description))
   }
 
   claim every extract: u32 {
-    (@piece_has(piece.part, piece.column, extract) or result.has(extract))
-      == @piece_has(piece.part, old piece.column, extract)
+    (@piece_has(piece.part, piece.column, extract, :all) or result.has(extract))
+      == @piece_has(piece.part, old piece.column, extract, :all)
   }
 
   ignoring.remove_from(edit piece.column, description).map(own => @extracts[piece.part][own])
@@ -281,13 +188,13 @@ fn join(
 ) -> Series {
   claim result.is_merged()
   claim every extract: u32 {
-    result.has(extract) == numbering.pieces_have(old pieces, extract)
+    result.has(extract) == numbering.pieces_have(old pieces, extract, :all)
   }
 
   var joined = Series.new(), extracts = List<u32>()
   for i, piece in take pieces {
     invariant every extract: u32 {
-      extracts.has(extract) == numbering.pieces_have((old pieces)[..i], extract)
+      extracts.has(extract) == numbering.pieces_have((old pieces)[..i], extract, :all)
     }
 
     renumbered = numbering.extracts_of(piece)
@@ -307,7 +214,7 @@ fn join(
 // Returns each result's extract, as it's numbered in the whole table.
 fn Numbering.extracts_of(self, piece: Piece) -> List<u32> {
   claim every extract: u32 {
-    result.has(extract) == @piece_has(piece.part, piece.column, extract)
+    result.has(extract) == @piece_has(piece.part, piece.column, extract, :all)
   }
 
   var extracts = piece.column.extracts()
@@ -317,112 +224,4 @@ fn Numbering.extracts_of(self, piece: Piece) -> List<u32> {
   }
 
   extracts
-}
-
-// A table that has the parts' pairs by their numbers has them by their names too.
-proof fn same_pairs_by_name(
-  parts: [Part],
-  by_part: [List<Series>],
-  numbering: Numbering,
-  joined: Results,
-) {
-  require by_part.size == parts.size,
-    numbering.extracts.size == parts.size,
-    numbering.assays.size == parts.size
-  require every i, part in parts {
-    identical(by_part[i], part.columns)
-      and part.extracts.is_numbered(numbering.extracts[i], joined.names.extracts)
-      and part.assays.is_numbered(numbering.assays[i], joined.names.assays)
-  }
-
-  require every assay, column in joined.columns {
-    every extract: u32 {
-      (column.has(extract) or joined.ignored[assay].extracts.has(extract))
-        == numbering.has_pair(by_part, extract, assay)
-    }
-  }
-
-  claim every extract: Text {
-    every assay: Text {
-      if joined.has_pair(extract, assay) {
-        any part in parts { part.has_pair(extract, assay) }
-      }
-    }
-  }
-
-  claim every extract: Text {
-    every assay: Text {
-      if any part in parts { part.has_pair(extract, assay) } { joined.has_pair(extract, assay) }
-    }
-  }
-
-  prove every i, part in parts {
-    every a, column in part.columns {
-      every e: u32 {
-        if a < part.assays.size() and e < part.extracts.size() and column.has(e) {
-          numbering.piece_has(i, column, numbering.extracts[i][e])
-            and numbering.has_pair(by_part, numbering.extracts[i][e], numbering.assays[i][a])
-            and (joined.columns[numbering.assays[i][a]].has(numbering.extracts[i][e])
-              or joined.ignored[numbering.assays[i][a]].extracts.has(numbering.extracts[i][e]))
-        }
-      }
-    }
-  }
-}
-
-// So it is with the pairs that have a value that isn't ignored.
-proof fn same_results_by_name(
-  parts: [Part],
-  by_part: [List<Series>],
-  numbering: Numbering,
-  joined: Results,
-  described: Descriptions,
-) {
-  require by_part.size == parts.size,
-    numbering.extracts.size == parts.size,
-    numbering.assays.size == parts.size
-  require every i, part in parts {
-    identical(by_part[i], part.columns)
-      and part.extracts.is_numbered(numbering.extracts[i], joined.names.extracts)
-      and part.assays.is_numbered(numbering.assays[i], joined.names.assays)
-  }
-
-  require every assay, column in joined.columns {
-    every extract: u32 {
-      column.has(extract)
-        == numbering.keeps_pair(by_part, extract, assay, described.of(joined.names.assays[assay]))
-    }
-  }
-
-  claim every extract: Text {
-    every assay: Text {
-      if joined.has_result(extract, assay) {
-        any part in parts { part.keeps_pair(extract, assay, described.of(assay)) }
-      }
-    }
-  }
-
-  claim every extract: Text {
-    every assay: Text {
-      if any part in parts { part.keeps_pair(extract, assay, described.of(assay)) } {
-        joined.has_result(extract, assay)
-      }
-    }
-  }
-
-  prove every i, part in parts {
-    every a, column in part.columns {
-      every e: u32 {
-        if a < part.assays.size() and e < part.extracts.size() {
-          (extract, assay) = (numbering.extracts[i][e], numbering.assays[i][a])
-          description = described.of(joined.names.assays[assay])
-          if ignoring.keeps_any(column, e, description) {
-            numbering.piece_keeps(i, column, extract, description)
-              and numbering.keeps_pair(by_part, extract, assay, description)
-              and joined.columns[assay].has(extract)
-          }
-        }
-      }
-    }
-  }
 }

@@ -1,5 +1,5 @@
 // Reads the chemists' file of results into a sparse table.
-part joining
+part joining, joining_proof
 
 import csv
 import parallel
@@ -89,22 +89,6 @@ pub fn Part.new(
   proved require extracts.is_utf8() and assays.is_utf8()
 
   Part { extracts, assays, columns }
-}
-
-spec fn Part.has_pair(self, extract: Str, assay: Str) -> Bool {
-  any a, column in @columns {
-    @assays.has_at(a, assay)
-      and any number: u32 { column.has(number) and @extracts.has_at(number, extract) }
-  }
-}
-
-// Says that the pair has a line that the description doesn't ignore.
-spec fn Part.keeps_pair(self, extract: Str, assay: Str, description: Description) -> Bool {
-  any a, column in @columns {
-    @assays.has_at(a, assay) and any number: u32 {
-      ignoring.keeps_any(column, number, description) and @extracts.has_at(number, extract)
-    }
-  }
 }
 
 // How many cells a row has, and which of them matter.
