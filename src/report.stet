@@ -2,6 +2,7 @@
 import printf
 import unicode
 import ./accuracy { Accuracy, Errors }
+import ./analysis { Answers }
 import ./descriptions { Description }
 import ./lookalikes
 import ./model { Model }
@@ -12,22 +13,56 @@ import ./scale { largest_small_count }
 // A fit gets a warning if it leaves more than this share of the baseline's error.
 const useless_share = 0.99
 
-pub fn overview(names: Names, fitted: Int, withheld: Int, untested: Int) -> Text {
+pub fn whole(answers: Answers) -> Text {
+  // The errors and the suggestions are printed from the answers' own.
+  claim before errors(reported, _) { identical(reported, answers.trial.errors) }
+  claim before suggestions(named, _, listed, _, _, given) {
+    named == answers.names
+      and identical(listed, answers.pairs)
+      and identical(given, answers.descriptions_by_assay)
+  }
+
+  // It ends with the suggestions, and only says that there are no untested pairs if that's so.
+  claim any suggestions(_, _, _, _, _, _) returned text {
+    result.ends_with(text)
+      and if text == "There are no untested pairs to suggest.\n" { answers.untested_count == 0 }
+  }
+
+  Answers { names, descriptions_by_assay, untested_count, trial, top, pairs, .. } = answers
+  first_paragraph(answers)
+    + "\n"
+    + errors(trial.errors, trial.withheld_count)
+    + "\n"
+    + suggestions(names, trial.learned, pairs, untested_count, top, descriptions_by_assay)
+}
+
+// The counts, and then a line for each note or warning that applies.
+fn first_paragraph(answers: Answers) -> Text {
+  Answers { names, trial, .. } = answers
+  overview(names, trial.fitted_count, trial.withheld_count, answers.untested_count)
+    + assays_without_results(answers.assays_without_results)
+    + ignored_values(answers.ignored_counts)
+    + unconnected_groups(trial.learned.groups.count)
+    + lookalike_names(names, answers.pairs)
+    + unused_columns(answers.unused_columns)
+    + run_on_extremes(answers.retests.map(assay => names.assays[assay]))
+}
+
+fn overview(names: Names, fitted: Int, withheld: Int, untested: Int) -> Text {
   extracts = names.extracts.size.with_noun("extract", "extracts")
   assays = names.assays.size.with_noun("assay", "assays")
   "{extracts} and {assays}. Pairs: {fitted} fitted, {withheld} withheld, {untested} untested.\n"
 }
 
-// Lists the assays that are described, but have no line in the results.
-pub fn absences(assays: [Text]) -> Text {
+fn assays_without_results(assays: [Text]) -> Text {
   line_of_names("These described assays have no results", assays)
 }
 
-pub fn unused_columns(headings: [Text]) -> Text {
+fn unused_columns(headings: [Text]) -> Text {
   line_of_names("These columns of the description aren't used", headings)
 }
 
-pub fn run_on_extremes(assays: [Text]) -> Text {
+fn run_on_extremes(assays: [Text]) -> Text {
   line_of_names(
     "These assays were run only on another assay's extremes, so don't rely on their estimates",
     assays,
@@ -42,24 +77,24 @@ fn line_of_names(start: Str, names: [Text]) -> Text {
 }
 
 // Says how many lines were ignored in each of these assays.
-pub fn ignored_values(counts: [(Text, Size)]) -> Text {
+fn ignored_values(counts: [(Text, Size)]) -> Text {
   if counts.is_empty() { return "" }
   listed = counts.map(((name, count)) => "{count} in \"{printable(name)}\"").join(", ")
   "Values ignored: {listed}\n"
 }
 
-pub fn gaps_between(group_count: Size) -> Text {
+fn unconnected_groups(group_count: Size) -> Text {
   if group_count <= 1 { return "" }
   "The fitted results fall into {group_count} unconnected groups, so pairs across them have no estimate.\n"
 }
 
 // Warns of each suggested name that could be mistaken for another.
-pub fn confusions(names: Names, pairs: [Suggestion]) -> Text {
-  confusions_among("extracts", names.extracts, pairs.map(pair => pair.extract))
-    + confusions_among("assays", names.assays, pairs.map(pair => pair.assay))
+fn lookalike_names(names: Names, pairs: [Suggestion]) -> Text {
+  lookalikes_among("extracts", names.extracts, pairs.map(pair => pair.extract))
+    + lookalikes_among("assays", names.assays, pairs.map(pair => pair.assay))
 }
 
-fn confusions_among(kind: Str, names: [Text], shown: [Size]) -> Text {
+fn lookalikes_among(kind: Str, names: [Text], shown: [Size]) -> Text {
   var text = ""
   for alike in lookalikes.sets(names, shown) {
     listed = alike.map(name => "\"{in_ascii(name)}\"").join(", ")
@@ -69,7 +104,7 @@ fn confusions_among(kind: Str, names: [Text], shown: [Size]) -> Text {
   text
 }
 
-pub fn errors(found: Accuracy, withheld_count: Int) -> Text {
+fn errors(found: Accuracy, withheld_count: Int) -> Text {
   if withheld_count == 0 {
     return "No results were withheld, so the error is unknown.\n"
   }
@@ -112,7 +147,7 @@ const suggestions_title =
   "Promising untested pairs (the score is in standard deviations from the assay's mean):\n"
 
 // `pairs` are the best of the `untested` ones, of which `top` were asked for.
-pub fn suggestions(
+fn suggestions(
   names: Names,
   learned: Model,
   pairs: [Suggestion],
