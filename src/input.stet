@@ -6,8 +6,6 @@ import ./descriptions { Descriptions }
 import ./results { Layout, Part, Results }
 import ./scanner { Scanner, margin }
 
-pub type NotUtf8 {}
-
 // `buffer` is how many bytes a core reads at once, and `part` is how many are worth a core.
 data Sizes { buffer: Size = 64 * 1024, part: Size = 1 << 20 }
 
@@ -24,17 +22,11 @@ pub fn read(path: Path?, described: Descriptions) -> Results {
   }
 
   scan(stat.size, described, Sizes {}, (at, edit into) => file.read_at(at, edit into))
-    else parse_slowly(file.into_reader().read_all(), described)
+    else Results.parse(file.into_reader().read_all(), described)
 }
 
 fn from_bytes(take bytes: List<u8>, described: Descriptions) -> Results {
-  scan_bytes(bytes, described, Sizes {}) else parse_slowly(bytes, described)
-}
-
-// Finds what's wrong with an input that the scanner gave up on.
-fn parse_slowly(take bytes: List<u8>, described: Descriptions) -> Results {
-  blanks.erase_rows(edit bytes)
-  Results.parse(bytes.utf8() else fail NotUtf8 {}, described)
+  scan_bytes(bytes, described, Sizes {}) else Results.parse(bytes, described)
 }
 
 fn scan_bytes(bytes: [u8], described: Descriptions, sizes: Sizes) -> Results? {

@@ -1,6 +1,7 @@
 import random
 import ./helpers { as_description, empty_rows, table_of }
 import ./plain { Table }
+import ./results { NotUtf8 }
 import ./sheet { BadLine }
 
 const names: List<Text> = [
@@ -162,7 +163,7 @@ test "other columns change nothing, unless one repeats a column that's needed" (
   } else {
     expected = plain.parse("extract,assay,value\na,x,1\n")
     expect scanned(text, Sizes {}) == expected
-      and table_of(parse_slowly(text.bytes, undescribed)) == expected
+      and table_of(Results.parse(text.bytes, undescribed)) == expected
   }
 }
 
@@ -171,7 +172,7 @@ test "any kind of space around a heading or a value is dropped, as it is around 
   text = "{space}extract,assay,value{space}\na{space},x,{space}1{space}\n"
   expected = plain.parse("extract,assay,value\na,x,1\n")
   expect scanned(text, Sizes {}) == expected
-    and table_of(parse_slowly(text.bytes, undescribed)) == expected
+    and table_of(Results.parse(text.bytes, undescribed)) == expected
 }
 
 test "a file that shrinks while it's read isn't taken for a whole one" {
@@ -240,7 +241,7 @@ const wrong_inequalities: List<Text> = [">", "< ", ">>1", "<>1", ">=1", "1>", "-
 fn expect_plain_reading(text: Str, described: Map<Text, plain.Description>, sizes: Sizes) {
   parsed = Descriptions.parse(as_description(described))
   expected: Table? = plain.parse(text, described) catch _ { none }
-  slowly: Table? = table_of(parse_slowly(text.bytes, parsed)) catch _ { none }
+  slowly: Table? = table_of(Results.parse(text.bytes, parsed)) catch _ { none }
   expect scanned(text, sizes, parsed) == expected and slowly == expected
 }
 

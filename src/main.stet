@@ -8,10 +8,11 @@ import ./analysis
 import ./column
 import ./descriptions { Descriptions }
 import ./fit
-import ./input { NotUtf8 }
+import ./input
 import ./mail
 import ./options { Options }
 import ./report
+import ./results { NotUtf8 }
 import ./sheet { BadLine }
 
 // Columns are made, sent, collected and retired only by the functions whose claims cover that.

@@ -4,6 +4,7 @@ part joining, joining_proof
 import csv
 import parallel
 import unicode
+import ./blanks
 import ./descriptions { Description, Descriptions }
 import ./ignoring { Ignored }
 import ./names { NameList }
@@ -71,9 +72,13 @@ pub fn Results.take_apart(take self) -> (Names, List<Series>, List<Ignored>) {
   (take @names, take @columns, take @ignored)
 }
 
-// Reads CSV whose header has the columns extract, assay and value, and whose empty rows are erased.
-pub fn Results.parse(text: Str, described: Descriptions) -> Results {
-  join_parts([read_lines(text, described)], described)
+pub type NotUtf8 {}
+
+// Reads a whole file of CSV, whose header has the columns extract, assay and value. It's slower
+// than the scanner, but says what's wrong with a bad one.
+pub fn Results.parse(take file: List<u8>, described: Descriptions) -> Results {
+  blanks.erase_rows(edit file)
+  join_parts([read_lines(file.utf8() else fail NotUtf8 {}, described)], described)
 }
 
 // The results in a stretch of the file, in its order. A name's position is its number in `columns`.

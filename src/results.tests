@@ -4,11 +4,11 @@ import ./plain { Measurement, Table }
 const header = "extract,assay,value\n"
 
 fn parse(text: Str, described: Descriptions = Descriptions.new()) -> Table {
-  table_of(Results.parse(text, described))
+  table_of(Results.parse(text.bytes, described))
 }
 
 fn refusal(text: Str, described: Descriptions = Descriptions.new()) -> Text {
-  _ = Results.parse(text, described) catch e { return e.message() }
+  _ = Results.parse(text.bytes, described) catch BadLine(bad) { return bad.message() }
   "accepted"
 }
 
@@ -30,6 +30,11 @@ test "a spreadsheet's export of results is read" {
     assays: ["x"],
     rows: [[Measurement { assay: 0, value: 4.0 }]],
   }
+}
+
+test "empty rows in the results are skipped, but count in line numbers" {
+  expect parse(",,\n{header} ,\"\"\na,x,1\n,,,,") == parse("{header}a,x,1\n")
+  expect refusal(",,\n{header},\na,,1\n") == "line 4: an extract or an assay has no name"
 }
 
 test "columns that are ignored may share a name" {

@@ -37,7 +37,7 @@ test "an assay has scores just if its pairs' exact means differ" (
       for offset in offsets { text += "e{extract},x,{mean + offset}e{exponent}\n" }
     }
 
-    expect of_assays(Results.parse(text, Descriptions.new()).columns)[0]?.has_scores()
+    expect of_assays(Results.parse(text.bytes, Descriptions.new()).columns)[0]?.has_scores()
       == (difference != 0)
   }
 }
