@@ -105,7 +105,7 @@ pub table goal_of(better: Better?, is_lowest: Bool) -> Goal? {
 }
 
 // The columns besides `assay`, of which a file needs at least one.
-const traits: List<Text> = ["better", "scale", "min", "max", "ignore_below", "ignore_above"]
+type Property = better | scale | min | max | ignore_below | ignore_above
 
 pub fn Descriptions.parse(file: [u8]) -> Descriptions {
   var bytes = copy file
@@ -113,9 +113,10 @@ pub fn Descriptions.parse(file: [u8]) -> Descriptions {
   var reader = csv.reader(sheet.text_of(bytes), ',')
   header = Header.read(edit reader)
   assay_at = header.position("assay")
-  positions = traits.map(name => header.find(name))
+  positions = Property.all.map(property => header.find(property.name))
   if positions.all(at => at is none) {
-    fail BadLine { line: header.line, problem: :missing_column(traits.join(" or ")) }
+    choices = Property.all.map(property => property.name).join(" or ")
+    fail BadLine { line: header.line, problem: :missing_column(choices) }
   }
 
   var by_name = Map<Text, Description>()
@@ -124,29 +125,29 @@ pub fn Descriptions.parse(file: [u8]) -> Descriptions {
     name = unicode.trim(reader.row[assay_at])
     if name.is_empty() { fail BadLine { line, problem: :blank_assay } }
     if by_name.has(name) { fail BadLine { line, problem: :repeated_assay(name) } }
-    cells =
-      positions.map(at => if at is some(found) { copy unicode.trim(reader.row[found]) } else { "" })
-    by_name[name] = Description.parse(cells) catch problem { fail BadLine { line, problem } }
+    by_name[name] = Description.parse(property => {
+      if positions[Int(property)] is some(at) { unicode.trim(reader.row[at]) } else { "" }
+    }) catch problem {
+      fail BadLine { line, problem }
+    }
   }
 
   unused_columns = header.besides(positions.filter_map(at => at) + [assay_at])
   Descriptions { by_name, unused_columns }
 }
 
-// There's a cell for each of the `traits`. It's empty if it's blank, or its column is missing.
-fn Description.parse(cells: [Text]) -> Description {
-  [better, scale, min_cell, max_cell, below_cell, above_cell] =
-    cells else panic("there are six traits")
-  is_log = parse_is_log(scale)
-  min = parse_limit(min_cell) else -F64.infinity()
-  max = parse_limit(max_cell) else F64.infinity()
+// A property's `cell` is empty if it's blank, or its column is missing.
+fn Description.parse(cell: fn(Property) -> Text) -> Description {
+  is_log = parse_is_log(cell(:scale))
+  min = parse_number("limit", cell(:min)) else -F64.infinity()
+  max = parse_number("limit", cell(:max)) else F64.infinity()
   if min > max { fail Problem.min_above_max }
   if is_log and max <= 0.0 { fail Problem.log_max_not_positive }
-  ignore_below = parse_bound(below_cell) else -F64.infinity()
-  ignore_above = parse_bound(above_cell) else F64.infinity()
+  ignore_below = parse_number("bound", cell(:ignore_below)) else -F64.infinity()
+  ignore_above = parse_number("bound", cell(:ignore_above)) else F64.infinity()
   if ignore_below > ignore_above { fail Problem.bounds_out_of_order }
   Description {
-    better: parse_better(better),
+    better: parse_better(cell(:better)),
     is_log,
     min: if is_log and min <= 0.0 { 0.0 } else { min },
     max,
@@ -168,12 +169,8 @@ fn parse_is_log(cell: Str) -> Bool {
   }
 }
 
-fn parse_limit(cell: Str) -> F64? {
+// `noun` is what a refusal calls the number.
+fn parse_number(noun: Str, cell: Str) -> F64? {
   if cell.is_empty() { return none }
-  sheet.finite_number(cell) else fail Problem.not_a_limit(cell)
-}
-
-fn parse_bound(cell: Str) -> F64? {
-  if cell.is_empty() { return none }
-  sheet.finite_number(cell) else fail Problem.not_a_bound(cell)
+  sheet.finite_number(cell) else fail Problem.not_finite(noun, cell)
 }

@@ -11,10 +11,9 @@ pub type Problem =
   | blank_assay
   | repeated_assay(Text)
   | unknown_word(cell: Text, choices: Text)
-  | not_a_limit(Text)
+  | not_finite(noun: Text, cell: Text)
   | min_above_max
   | log_max_not_positive
-  | not_a_bound(Text)
   | bounds_out_of_order
 
 pub data BadLine { line: Int, problem: Problem }
@@ -30,10 +29,9 @@ pub fn BadLine.message(self) -> Text {
     :blank_assay => "the assay has no name"
     :repeated_assay(name) => "\"{name}\" is already described"
     :unknown_word(cell, choices) => "\"{cell}\" isn't {choices}"
-    :not_a_limit(cell) => "the limit \"{cell}\" isn't a finite number"
+    :not_finite(noun, cell) => "the {noun} \"{cell}\" isn't a finite number"
     :min_above_max => "the min is above the max"
     :log_max_not_positive => "the max of a log assay has to be above zero"
-    :not_a_bound(cell) => "the bound \"{cell}\" isn't a finite number"
     :bounds_out_of_order => "the ignore_below is above the ignore_above"
   }
 
