@@ -1,30 +1,27 @@
 // Finds where the cells of CSV rows are, and checks their quotes, 64 bytes at a time. Each mask has
 // a bit for each byte of such a block.
 import masks
-import ./blanks
 
 const block_size = 64
 
 // How many bytes have to be readable after the rows. What they are doesn't matter.
 pub const margin = block_size
 
-// The text isn't rows of CSV that all have the right number of cells.
+// A quote or a CR is where CSV can't have one.
 pub type Malformed {}
 
-// For each row that isn't empty, `starts` has where each of its cells starts, and then where the
-// row ends. So a cell is from `starts[i]` up to the byte before `starts[i + 1]`. It keeps any
-// quotes, and the CR of a CR LF after it. `all_starts` has just the cells, but of every row.
-pub type Cells {
-  all_starts: List<u32> = [],
-  pub readonly starts: List<u32> = [],
-  pub readonly row_count: Size = 0,
-}
+// It's reused for each stretch of text, so `buffer` is longer than the `count` starts in it.
+pub type Cells { buffer: List<u32> = [], count: Size = 0, pub readonly row_count: Size = 0 }
 
 pub fn Cells.new() -> Cells { Cells {} }
 
+// Cell i is from `starts[i]` up to the byte before `starts[i + 1]`. It keeps any quotes, and the CR
+// of a CR LF after it.
+pub fn Cells.starts(self) -> [u32] { @buffer[..@count] }
+
 // Finds the cells in `text[..size]`, which has to end in LF. If that's inside quotes, the last row
-// is left out. Returns how many bytes it has dealt with.
-pub simd fn Cells.find(edit self, text: [u8], size: u32, cells_per_row: Size) -> Size {
+// isn't counted.
+pub simd fn Cells.find(edit self, text: [u8], size: u32) {
   require Int(size) + margin <= text.size
 
   var count: Size = 1, row_count: Size = 0, before = Marks { line_ends: 1 << 63 }, faults = u64(0)
@@ -39,9 +36,9 @@ pub simd fn Cells.find(edit self, text: [u8], size: u32, cells_per_row: Size) ->
     // Writing eight at a time, whether or not there are that many, saves unpredictable branches.
     var ends = marks.commas | marks.line_ends
     found = ends.count_ones()
-    @all_starts.grow_to(count + block_size, 0)
+    @buffer.grow_to(count + block_size, 0)
     loop {
-      edit out = @all_starts[count + found - ends.count_ones()..][..8]
+      edit out = @buffer[count + found - ends.count_ones()..][..8]
       for k in 0..8 {
         out[k] = u32.wrap(at + 1 + masks.first_set_bit(ends))
         ends = masks.clear_first_set_bit(ends)
@@ -54,24 +51,7 @@ pub simd fn Cells.find(edit self, text: [u8], size: u32, cells_per_row: Size) ->
   }
 
   if faults != 0 { fail Malformed {} }
-  all_starts = @all_starts[..count]
-  @starts.clear()
-  var first: Size = 0
-  for _ in 0..row_count {
-    if blanks.skip_row(text[..size], all_starts[first]) is some(end) {
-      while all_starts[first] < end { first += 1 }
-      continue
-    }
-
-    // If two short rows pass for one, the cells run out before the rows do.
-    next = first + cells_per_row
-    if next >= count or text[all_starts[next] - 1] != '\n' { fail Malformed {} }
-    @starts.extend(all_starts[first..=next])
-    first = next
-  }
-
-  @row_count = @starts.size / (cells_per_row + 1)
-  all_starts[first]
+  (@count, @row_count) = (count, row_count)
 }
 
 // `quoted` runs from each opening quote to the byte before its closing one, and the masks after it

@@ -6,6 +6,7 @@ import ./descriptions { Descriptions }
 import ./names { NameList }
 import ./numbers { Numbers, chunk_size, not_short }
 import ./results { Layout, Part }
+import ./rows { Rows }
 import ./series { Code, Series }
 import ./sheet
 import ./spellings { Spellings }
@@ -19,6 +20,7 @@ pub const margin = max(cells.margin, tags.margin)
 pub type Scanner {
   layout: Layout,
   found: Cells = Cells.new(),
+  filled: Rows = Rows.new(),
   extracts: Spellings = Spellings.new(),
   assays: Assays,
 }
@@ -52,21 +54,21 @@ pub fn Scanner.add_rows(edit self, text: [u8], size: Size) -> Size {
   end = (text[..size].find_last('\n') else return 0) + 1
   if text[..end].utf8() is none { fail GaveUp {} }
   Layout { cell_count, extract_at, assay_at, value_at } = @layout
-  used = @found.find(text, u32.of(end) else fail GaveUp {}, cell_count)
+  @found.find(text, u32.of(end) else fail GaveUp {})
+  used = @filled.find(text[..end], @found, cell_count)
 
   // Each stage takes a chunk of rows, in a short loop of its own.
   var tags = [no_tag; chunk_size], values = Numbers.new()
   var extract_numbers: [u32; chunk_size] = [0; chunk_size]
   var codes: [Code; chunk_size] = [0; chunk_size]
-  stride = cell_count + 1
-  for first in 0..@found.row_count by chunk_size {
-    count = min(chunk_size, @found.row_count - first)
-    starts = @found.starts[first * stride..]
-    extracts = Strip { text, starts: starts[extract_at..], stride }
-    assays = Strip { text, starts: starts[assay_at..], stride }
-    value_cells = Strip { text, starts: starts[value_at..], stride }
+  starts = @found.starts()
+  for first_cells in @filled.first_cells.chunks(chunk_size) {
+    count = first_cells.size
+    extracts = Strip { text, starts: starts[extract_at..], first_cells }
+    assays = Strip { text, starts: starts[assay_at..], first_cells }
+    value_cells = Strip { text, starts: starts[value_at..], first_cells }
     read_extracts(extracts, edit tags[..count], edit @extracts, edit extract_numbers[..count])
-    read_values(value_cells, count, edit values)
+    read_values(value_cells, edit values)
     values.decode(edit codes)
     @assays.add(assays, value_cells, extract_numbers[..count], edit codes[..count])
   }
@@ -74,37 +76,38 @@ pub fn Scanner.add_rows(edit self, text: [u8], size: Size) -> Size {
   used
 }
 
-// One of the file's columns, in a chunk of rows.
-data Strip { text: [u8], starts: [u32], stride: Size }
+// One of the file's columns, in a chunk of rows. `starts` begins at that column's first cell, so
+// the number of a row's first cell picks out the row's cell in this column.
+data Strip { text: [u8], starts: [u32], first_cells: [u32] }
 
-// Passes `f` each of the first `count` rows, and where its cell starts and ends.
-inline fn Strip.each(self, count: Size, f: fn(Size, Int, Int)) {
-  var at = 0
-  for row in 0..count {
-    f(row, @starts[at], Int(@starts[at + 1]) - 1)
-    at += @stride
-  }
+// Returns where the row's cell starts and ends.
+inline fn Strip.span(self, row: Size) -> (Int, Int) {
+  at = Int(@first_cells[row])
+  (@starts[at], Int(@starts[at + 1]) - 1)
 }
 
 fn Strip.cell(self, row: Size) -> [u8] {
-  @text[@starts[row * @stride]..@starts[row * @stride + 1] - 1]
+  (start, end) = @span(row)
+  @text[start..end]
 }
 
 inline fn Strip.tag(self, row: Size) -> Tag {
-  Tag.of(@text, @starts[row * @stride], Int(@starts[row * @stride + 1]) - 1)
+  (start, end) = @span(row)
+  Tag.of(@text, start, end)
 }
 
 simd fn read_extracts(names: Strip, edit tags: [Tag], edit known: Spellings, edit numbers: [u32]) {
-  names.each(tags.size, (row, start, end) => { tags[row] = Tag.of(names.text, start, end) })
+  for row in 0..tags.size { tags[row] = names.tag(row) }
   known.number_all(tags, row => names.cell(row), edit numbers)
 }
 
-simd fn read_values(cells: Strip, count: Size, edit values: Numbers) {
-  require count <= chunk_size
+simd fn read_values(cells: Strip, edit values: Numbers) {
+  require cells.first_cells.size <= chunk_size
 
-  cells.each(count, (row, start, end) => {
+  for row in 0..cells.first_cells.size {
+    (start, end) = cells.span(row)
     values.set(row, cells.text, start, end - Int(cells.text[max(end - 1, 0)] == '\r'))
-  })
+  }
 }
 
 // Adds each row's result to its assay, and reads any value that wasn't short.
@@ -131,17 +134,14 @@ simd fn Assays.add(edit self, names: Strip, values: Strip, extracts: [u32], edit
 inline fn Assays.end_of_run(self, names: Strip, from: Size, count: Size) -> Size {
   latest = @spellings.names.get(@latest_spelling)
   tag = @latest_tag
-  var at = from * names.stride
   for row in from..count {
-    (start, end) = (Int(names.starts[at]), Int(names.starts[at + 1]) - 1)
+    (start, end) = names.span(row)
     if end - start != latest.size { return row }
     if latest.size <= 16 {
       if Tag.of(names.text, start, start + latest.size) != tag { return row }
     } else if names.text[start..end] != latest {
       return row
     }
-
-    at += names.stride
   }
 
   count
