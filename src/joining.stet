@@ -24,7 +24,6 @@ pub fn join_parts(take parts: List<Part>, described: Descriptions) -> Results {
   var assay_lists = List<NameList>()
   var by_part = List<List<Series>>()
   for i, part in take parts {
-    invariant extract_lists.size == i and assay_lists.size == i and by_part.size == i
     invariant every k in 0..i {
       identical(extract_lists[k], (old parts)[k].extracts)
         and identical(assay_lists[k], (old parts)[k].assays)

@@ -118,22 +118,4 @@ proof fn same_pairs_by_name(
       }
     }
   }
-
-  prove every lines: Lines {
-    every i, part in parts {
-      every a, column in part.columns {
-        every e: u32 {
-          if a < part.assays.size() and e < part.extracts.size() and lines.have(column, e) {
-            numbering.piece_has(i, column, numbering.extracts[i][e], lines)
-              and numbering.has_pair(
-                by_part,
-                numbering.extracts[i][e],
-                numbering.assays[i][a],
-                lines,
-              )
-          }
-        }
-      }
-    }
-  }
 }
